@@ -1,0 +1,50 @@
+// These tests run the real main on a simulated network, disk and clock.
+import server/scenarios { checkpoint, send_sigterm, set_disk_fault, write_bytes }
+
+with scenarios
+
+fn with_server(scenario: fn()) {
+  scenarios.run(main, settings: ["--listen", "127.0.0.1:8090"], scenario)
+}
+
+// Sends lines on the named connection, which stays open. Returns the replies, if there were any.
+fn send(connection: Str, lines: Str) -> Text {
+  write_bytes(connection, "{lines}\n", 10s).bytes().utf8_lossy().trim_end()
+}
+
+// Returns whether these lines get just this reply, and then the connection is closed.
+fn closes_with(connection: Str, lines: Str, expected: Str) -> Bool {
+  reply = write_bytes(connection, "{lines}\n", 10s)
+  reply.bytes() == "{expected}\n" and reply.is_closed()
+}
+
+fn greet(connection: Str) { expect send(connection, "HELLO shop") == "OK" }
+
+test "a bad argument is rejected, and a line that isn't a command closes the connection" {
+  with_server(() => {
+    greet("a")
+    expect send("a", "DECLARE /cart - Escape pay pay") == "ERR bad"
+    expect send("a", "DECLARE /cart - Escape pay") == "OK"
+    expect closes_with("a", "EAT pears\nDECLARE /cart - -", "ERR unknown")
+    expect closes_with("b", "DECLARE /cart - -", "ERR unknown")
+    expect closes_with("c", "HELLO {"x".repeat(2_000)}", "ERR long")
+  })
+}
+
+test "a write that can't be saved isn't acknowledged" {
+  with_server(() => {
+    greet("a")
+    set_disk_fault(:full)
+    expect closes_with("a", "DECLARE /cart - Escape pay", "ERR down")
+  })
+}
+
+test "a shutdown doesn't wait for an idle client" {
+  with_server(() => {
+    greet("a")
+    since = checkpoint()
+    send_sigterm()
+    expect since.exit_codes() == [0]
+    expect checkpoint().at - since.at < 1000
+  })
+}

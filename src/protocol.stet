@@ -1,0 +1,43 @@
+// Parses a line into a request. README.md describes the commands.
+import ./rejection { Rejection }
+import ./site { Declaration, KeyName, Name, PageState }
+
+pub type Request = declare(PageState, Declaration)
+
+// Returns the site that a connection's first line names.
+pub fn parse_greeting(line: [u8]) -> Name {
+  ["HELLO", site_name] = words_of(line) else fail Rejection.unknown
+  parse_name(site_name)
+}
+
+pub fn parse(line: [u8]) -> Request {
+  words = words_of(line)
+  match words {
+    ["DECLARE", page, dialog, keys, ..] =>
+      :declare(parse_state(page, dialog), parse_declaration(keys, words[4..]))
+    else => fail Rejection.unknown
+  }
+}
+
+fn words_of(line: [u8]) -> List<Str> { (line.utf8() else fail Rejection.unknown).words().list() }
+
+fn parse_name(word: Str) -> Name { Name.of(word) else fail Rejection.bad }
+
+fn parse_key(word: Str) -> KeyName { KeyName.of(word) else fail Rejection.bad }
+
+fn parse_state(page: Str, dialog: Str) -> PageState {
+  if page == site.nothing { fail Rejection.bad }
+  PageState { page: parse_name(page), dialog: parse_name(dialog) }
+}
+
+fn parse_declaration(keys: Str, control_words: [Str]) -> Declaration {
+  key_words: List<Str> = if keys == site.nothing { [] } else { keys.split(',').list() }
+  if key_words.size > site.max_exit_keys or control_words.size > site.max_controls {
+    fail Rejection.bad
+  }
+
+  // A control that was listed twice would have no one position in the reading order.
+  controls = control_words.map(word => parse_name(word))
+  if Set.of(controls).size != controls.size { fail Rejection.bad }
+  Declaration { exit_keys: key_words.map(word => parse_key(word)), controls }
+}

@@ -1,0 +1,30 @@
+// The terms in which a site is described: its page states, their controls, and keys.
+
+pub const max_name_size = 256
+pub const max_controls = 1_000
+const max_key_size = 32
+pub const max_exit_keys = 16
+
+// The name of a site, page, dialog, control or session.
+pub type Name = Text where 1 <= it.size <= max_name_size and is_word(it)
+
+// A key with its modifiers, such as "Shift+Tab". Keys are compared by their spelling.
+pub type KeyName = Text where 1 <= it.size <= max_key_size and is_word(it)
+
+// Replies separate words by spaces and columns by bars, and are read in terminals.
+fn is_word(text: Str) -> Bool {
+  text.chars.all(c => not (c.is_space() or c.is_unsafe_to_print() or c == '|'))
+}
+
+// Stands in for a name where there's none, as for the dialog of a page that has none open.
+pub const nothing: Name = "-"
+
+// A dialog that's open on top of another is named by both, as in "address/confirm".
+pub data PageState { page: Name, dialog: Name }
+pub PageState is Ordered
+
+pub fn PageState.text(self) -> Text { "{@page} {@dialog}" }
+
+// What a page state is meant to offer. Its controls are in reading order.
+pub data Declaration { exit_keys: List<KeyName>, controls: List<Name> }
+  where exit_keys.size <= max_exit_keys and controls.size <= max_controls
