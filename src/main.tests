@@ -3,8 +3,15 @@ import server/scenarios { checkpoint, send_sigterm, set_disk_fault, write_bytes 
 
 with scenarios
 
+const ann = "ann-0123456789abcdef"
+const bo = "bo-0123456789abcdefg"
+
 fn with_server(scenario: fn()) {
-  scenarios.run(main, settings: ["--listen", "127.0.0.1:8090"], scenario)
+  scenarios.run(
+    main,
+    settings: ["--listen", "127.0.0.1:8090", "TOKENS=ann:{ann},bo:{bo}"],
+    scenario,
+  )
 }
 
 // Sends lines on the named connection, which stays open. Returns the replies, if there were any.
@@ -18,7 +25,17 @@ fn closes_with(connection: Str, lines: Str, expected: Str) -> Bool {
   reply.bytes() == "{expected}\n" and reply.is_closed()
 }
 
-fn greet(connection: Str) { expect send(connection, "HELLO shop") == "OK" }
+fn greet(connection: Str, token: Str = ann, site_name: Str = "shop") {
+  expect send(connection, "HELLO {token} {site_name}") == "OK"
+}
+
+test "a wrong token closes the connection, and the lines after it aren't run" {
+  with_server(() => {
+    expect closes_with("a", "HELLO {ann}x shop\nDECLARE /cart - -", "ERR denied")
+    expect closes_with("b", "HELLO shop\nDECLARE /cart - -", "ERR unknown")
+    greet("c", bo)
+  })
+}
 
 test "a bad argument is rejected, and a line that isn't a command closes the connection" {
   with_server(() => {

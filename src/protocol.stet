@@ -4,10 +4,12 @@ import ./site { Declaration, KeyName, Name, PageState }
 
 pub type Request = declare(PageState, Declaration)
 
-// Returns the site that a connection's first line names.
-pub fn parse_greeting(line: [u8]) -> Name {
-  ["HELLO", site_name] = words_of(line) else fail Rejection.unknown
-  parse_name(site_name)
+// A connection's first line. The token borrows from it.
+pub data Greeting { token: Str, site_name: Name }
+
+pub fn parse_greeting(line: [u8]) -> Greeting {
+  ["HELLO", token, site_name] = words_of(line) else fail Rejection.unknown
+  Greeting { token, site_name: parse_name(site_name) }
 }
 
 pub fn parse(line: [u8]) -> Request {

@@ -1,6 +1,8 @@
 // Handles one connection. A write gets its reply only once it's on disk.
 import error
 import net
+import server/auth_throttle
+import server/config
 import server/listener
 import server/rules
 import ./protocol
@@ -20,10 +22,21 @@ pub const options: listener.Options = listener.Options {
   files_per_connection: 0,
 }
 
-pub fn handle_connection(edit connection: listener.Connection) {
-  site_name = protocol.parse_greeting(
-    connection.read_line(max_greeting_size)
-  ) catch Rejection(reason) {
+// Who is connected, and which site they're auditing. Only `sign_in` makes one.
+check Visitor { auditor: Text, site_name: Name }
+
+fn sign_in(socket: net.Conn, line: [u8], tokens: config.Tokens) -> Visitor {
+  greeting = protocol.parse_greeting(line)
+  match auth_throttle.verify_token_text(socket, greeting.token, tokens) {
+    :valid(auditor) => Visitor { auditor, site_name: greeting.site_name }
+    :invalid => fail Rejection.denied
+    :try_later => fail Rejection.busy
+  }
+}
+
+pub fn handle_connection(edit connection: listener.Connection, tokens: config.Tokens) {
+  greeting = connection.read_line(max_greeting_size)
+  visitor = sign_in(connection.socket, greeting, tokens) catch reason {
     return connection.send("ERR {reason.name}\n")
   }
 
@@ -32,7 +45,7 @@ pub fn handle_connection(edit connection: listener.Connection) {
   loop {
     connection.mark_idle()  // A shutdown doesn't wait for a connection that is between requests.
     line = connection.read_line(max_line_size)
-    reply = respond(site_name, protocol.parse(line)) catch e {
+    reply = respond(visitor, protocol.parse(line)) catch e {
       match e {
         // The client may be speaking another protocol, so its later lines mustn't run as commands.
         Rejection(:unknown) => return connection.send("ERR unknown\n")
@@ -48,7 +61,8 @@ pub fn handle_connection(edit connection: listener.Connection) {
   }
 }
 
-fn respond(site_name: Name, request: protocol.Request) -> Text {
+fn respond(visitor: Visitor, request: protocol.Request) -> Text {
+  site_name = visitor.site_name
   match request {
     :declare(page_state, declaration) => {
       database.change(rules.no_caller(), (state, _) => {
