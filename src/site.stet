@@ -28,3 +28,19 @@ pub fn PageState.text(self) -> Text { "{@page} {@dialog}" }
 // What a page state is meant to offer. Its controls are in reading order.
 pub data Declaration { exit_keys: List<KeyName>, controls: List<Name> }
   where exit_keys.size <= max_exit_keys and controls.size <= max_controls
+
+// Somewhere that focus can be.
+pub data Place { state: PageState, control: Name }
+pub Place is Ordered
+
+pub fn Place.text(self) -> Text { "{@state.text()} {@control}" }
+
+// Focus has left the page, as for the address bar.
+pub const browser: Place = Place {
+  state: PageState { page: nothing, dialog: nothing },
+  control: nothing,
+}
+
+// A key press, with where focus was before and after it.
+pub data Move { from: Place, key: KeyName, to: Place }
+pub Move is Ordered

@@ -1,0 +1,85 @@
+// Joins one session's events into moves. This is the only place where a move is made from events.
+import server/store
+import ./site { browser, KeyName, Move, Place }
+
+// A helper numbers each session's events 1, 2, 3 and so on.
+pub type EventNumber = Int where it >= 1
+
+pub type Action =
+  | load   // A page was loaded.
+  | focus  // Focus moved without a key press, as by a click or a timer.
+  | press(KeyName)
+
+// `place` is where focus was after the action.
+pub data Event { number: EventNumber, action: Action, place: Place }
+
+// What an event adds to the map.
+pub type Observation =
+  | ignored   // Its number isn't above the session's last.
+  | conflict  // It has the session's last number, but another place.
+  | loaded(Place)
+  | focused(Place)
+  | landed(Place)  // A key press reached this place, but it isn't known from where.
+  | moved(Move)
+
+pub type Session {
+  pub readonly last_number: Int = 0,
+  // Where the last event left focus. It's none if that was outside the page, where the helper can't
+  // see which of the browser's controls has focus, or if it's in doubt.
+  pub readonly position: Place? = none,
+} where position != some(browser)
+
+pub Session is store.Row
+
+pub fn Session.new() -> Session { Session {} }
+
+pub fn Session.observe(edit self, event: Event) -> Observation {
+  // **Gaps.** There's a move exactly when a key press directly follows an event on the page.
+  spec is_next = event.number == old @last_number + 1
+
+  claim (result is :moved(_))
+    == (is_next and event.action is :press(_) and old @position is not none)
+  claim if result is :moved(move) {
+    old @position == move.from and event.action == :press(move.key) and move.to == event.place
+  }
+
+  // **Repeats.** Only an event with a new number adds anything, and its number is then used up.
+  claim (result is :ignored | :conflict) == (event.number <= old @last_number)
+  claim @last_number == max(old @last_number, event.number)
+
+  place: Place? = if event.place == browser { none } else { event.place }
+  if event.number < @last_number { return :ignored }
+  if event.number == @last_number {
+    if place == @position { return :ignored }
+
+    // Two helpers may be using one session's name, so the next event could follow either's.
+    @position = none
+    return :conflict
+  }
+
+  origin = if event.number - 1 == @last_number { @position } else { none }
+  @last_number = event.number
+  @position = place
+  match event.action {
+    :load => :loaded(event.place)
+    :focus => :focused(event.place)
+    :press(key) => {
+      from = origin else return :landed(event.place)
+      :moved(Move { from, key, to: event.place })
+    }
+  }
+}
+
+fn observe_both(take session: Session, first: Event, second: Event) -> Observation {
+  _ = session.observe(first)
+  session.observe(second)
+}
+
+// The harm that the gap rule prevents is a move that nobody made. Whatever came before, a move that
+// follows an event starts where that event ended, and no number lies between the two.
+pub proof fn no_move_is_invented(session: Session, first: Event, second: Event) {
+  require first.number >= session.last_number
+  claim if observe_both(session, first, second) is :moved(move) {
+    second.number == first.number + 1 and move.from == first.place and move.from != browser
+  }
+}

@@ -1,0 +1,48 @@
+import ./site { Name, PageState }
+
+fn at(control: Name) -> Place {
+  Place { state: PageState { page: "/", dialog: "-" }, control }
+}
+
+fn Session.tab(edit self, number: EventNumber, place: Place) -> Observation {
+  @observe(Event { number, action: :press("Tab"), place })
+}
+
+fn tabbed(from: Name, to: Name) -> Observation {
+  :moved(Move { from: at(from), key: "Tab", to: at(to) })
+}
+
+test "a key press is joined to the event before it" {
+  var session = Session()
+  expect session.observe(Event { number: 1, action: :load, place: at("a") }) == :loaded(at("a"))
+  expect session.tab(2, at("b")) == tabbed("a", "b")
+  expect session.observe(Event { number: 3, action: :focus, place: at("x") }) == :focused(at("x"))
+  expect session.tab(4, at("y")) == tabbed("x", "y")
+}
+
+test "no move crosses a gap, even if the missing event comes late" {
+  var session = Session()
+  expect session.tab(1, at("a")) == :landed(at("a"))
+  expect session.tab(3, at("c")) == :landed(at("c"))
+  expect session.tab(2, at("b")) == :ignored
+  expect session.tab(4, at("d")) == tabbed("c", "d")
+  expect session.tab(Int.max_value(), at("e")) == :landed(at("e"))
+  expect session.tab(Int.max_value(), at("e")) == :ignored
+}
+
+test "a move can end in the browser, but can't start there" {
+  var session = Session()
+  _ = session.tab(1, at("a"))
+  expect session.tab(2, browser) == :moved(Move { from: at("a"), key: "Tab", to: browser })
+  expect session.tab(2, browser) == :ignored
+  expect session.tab(3, at("a")) == :landed(at("a"))
+}
+
+test "a repeat changes nothing, unless it disagrees, and then the next press isn't joined" {
+  var session = Session()
+  _ = session.tab(1, at("a"))
+  expect session.tab(1, at("a")) == :ignored
+  expect session.tab(2, at("b")) == tabbed("a", "b")
+  expect session.tab(2, at("x")) == :conflict
+  expect session.tab(3, at("y")) == :landed(at("y"))
+}
