@@ -65,3 +65,27 @@ test "a shutdown doesn't wait for an idle client" {
     expect checkpoint().at - since.at < 1000
   })
 }
+
+test "a helper that reconnects learns where its session stopped" {
+  with_server(() => {
+    greet("a")
+    expect send("a", "RESUME s\nLOAD s 1 / - body\nKEY s 2 Tab / - a") == "OK 0\nOK\nOK"
+
+    greet("again")
+    expect send("again", "RESUME s") == "OK 2"
+    expect send("again", "KEY s 2 Tab / - a\nKEY s 3 Tab / - b") == "OK old\nOK"
+    expect send("again", "KEY s 5 Tab / - d") == "OK unjoined"
+    expect send("again", "KEY s 5 Tab / - x\nKEY s 6 Tab / - y") == "ERR conflict\nOK unjoined"
+  })
+}
+
+test "a session belongs to one auditor and one site" {
+  with_server(() => {
+    greet("a")
+    greet("other auditor", bo)
+    greet("other site", site_name: "blog")
+    expect send("a", "LOAD s 1 / - body") == "OK"
+    expect send("other auditor", "KEY s 2 Tab / - a") == "OK unjoined"
+    expect send("other site", "KEY s 2 Tab / - a") == "OK unjoined"
+  })
+}

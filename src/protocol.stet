@@ -1,8 +1,12 @@
 // Parses a line into a request. README.md describes the commands.
 import ./rejection { Rejection }
-import ./site { Declaration, KeyName, Name, PageState }
+import ./sessions { Action, Event, EventNumber }
+import ./site { Declaration, KeyName, Name, PageState, Place }
 
-pub type Request = declare(PageState, Declaration)
+pub type Request =
+  | declare(PageState, Declaration)
+  | record(session: Name, event: Event)
+  | resume(session: Name)
 
 // A connection's first line. The token borrows from it.
 pub data Greeting { token: Str, site_name: Name }
@@ -17,6 +21,11 @@ pub fn parse(line: [u8]) -> Request {
   match words {
     ["DECLARE", page, dialog, keys, ..] =>
       :declare(parse_state(page, dialog), parse_declaration(keys, words[4..]))
+    ["LOAD", session, number, _, _, _] => parse_event(session, number, :load, words[3..])
+    ["FOCUS", session, number, _, _, _] => parse_event(session, number, :focus, words[3..])
+    ["KEY", session, number, key, _, _, _] =>
+      parse_event(session, number, :press(parse_key(key)), words[4..])
+    ["RESUME", session] => :resume(parse_name(session))
     else => fail Rejection.unknown
   }
 }
@@ -42,4 +51,18 @@ fn parse_declaration(keys: Str, control_words: [Str]) -> Declaration {
   controls = control_words.map(word => parse_name(word))
   if Set.of(controls).size != controls.size { fail Rejection.bad }
   Declaration { exit_keys: key_words.map(word => parse_key(word)), controls }
+}
+
+fn parse_place(words: [Str]) -> Place {
+  [page, dialog, control] = words else fail Rejection.unknown
+  if words.all(word => word == site.nothing) { return site.browser }
+  Place { state: parse_state(page, dialog), control: parse_name(control) }
+}
+
+fn parse_event(session: Str, number_word: Str, action: Action, place_words: [Str]) -> Request {
+  digits = number_word.parse_digits(10) else fail Rejection.bad
+  number = EventNumber.of(digits) else fail Rejection.bad
+  place = parse_place(place_words)
+  if action is :load and place == site.browser { fail Rejection.bad }
+  :record(parse_name(session), Event { number, action, place })
 }

@@ -6,8 +6,21 @@ test "a declaration has its exit keys, and its controls in order" {
   expect parse("DECLARE /cart - -") is :declare(_, declaration) and declaration.exit_keys.is_empty()
 }
 
+test "an event ends at a control, or in the browser" {
+  pay = Place { state: PageState { page: "/cart", dialog: "-" }, control: "pay" }
+  expect parse("LOAD s 1 /cart - pay")
+    == :record("s", Event { number: 1, action: :load, place: pay })
+  expect parse("KEY s 2 Tab - - -")
+    == :record("s", Event { number: 2, action: :press("Tab"), place: site.browser })
+}
+
 test "a malformed argument is rejected" {
   line = each(
+    "KEY s 0 Tab /cart - pay",
+    "KEY s -1 Tab /cart - pay",
+    "KEY s 9223372036854775808 Tab /cart - pay",
+    "KEY s 1 Tab - - pay",
+    "LOAD s 1 - - -",
     "DECLARE - - Escape pay",
     "DECLARE /cart - Escape, pay",
     "DECLARE /cart - Escape pay pay",

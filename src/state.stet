@@ -2,19 +2,54 @@
 import server/saved_state
 import server/store
 import ./rejection { Rejection }
-import ./site { Declaration, Name, PageState }
+import ./sessions { Event, Observation, Session }
+import ./site { Declaration, Move, Name, PageState, Place }
 
-// A report reads a whole site, so these quotas bound its time and memory.
-pub data Quotas { declarations: Size = 1_000 }
+// These are for each site. A report reads a whole site, so they bound its time and memory.
+pub data Quotas {
+  declarations: Size = 1_000,
+  places: Size = 50_000,
+  moves: Size = 150_000,
+  sessions: Size = 100_000,
+}
 
-pub type State { declarations: store.Table<(Name, PageState), Declaration> = store.Table() }
+// The ways that focus has come to a place, other than by a move.
+pub data Arrivals { has_loaded: Bool = false, has_landed: Bool = false }
+
+pub data Tally { times: Int = 0 }
+
+// A site, an auditor, and that auditor's name for the session.
+pub type SessionKey = (Name, Text, Name)
+
+pub type State {
+  pub readonly declarations: store.Table<(Name, PageState), Declaration> = store.Table(),
+  pub readonly places: store.Table<(Name, Place), Arrivals> = store.Table(),
+  pub readonly moves: store.Table<(Name, Move), Tally> = store.Table(),
+  sessions: store.Table<SessionKey, Session> = store.Table(),
+}
+
 pub State is store.Tables
 
 pub const database = saved_state.Database<State>.new()
 
 pub State is saved_state.Stored {
-  fn rules(_before: State, _after: State, edit _tx: saved_state.Tx) {}
+  // This runs after every change, and nothing is saved if a rule is broken.
+  fn rules(before: State, after: State, edit tx: saved_state.Tx) {
+    numbers_rise = after.sessions.all_changes(before.sessions, (_, earlier, later) => {
+      (later?.last_number else 0) >= (earlier?.last_number else 0)
+    })
+
+    tx.guard_rule("a session's last number never goes back", numbers_rise)
+
+    ends_are_known = after.moves.all_changes(before.moves, ((site_name, move), _, _) => {
+      after.places.has((site_name, move.from)) and after.places.has((site_name, move.to))
+    })
+
+    tx.guard_rule("both ends of a move are places on its site", ends_are_known)
+  }
 }
+
+pub fn State.new() -> State { State {} }
 
 // Replaces any earlier declaration of this page state. If this fails, discard the State.
 pub fn State.declare(
@@ -26,4 +61,50 @@ pub fn State.declare(
 ) {
   @declarations.put((site_name, page_state), declaration)
   if @declarations.count_under(site_name) > quotas.declarations { fail Rejection.full }
+}
+
+// A session that hasn't begun has no events.
+pub fn State.session(self, key: SessionKey) -> Session { @sessions.get(key) else Session() }
+
+// Adds an event to its session, and what it shows to the site's map. If this fails, discard the
+// State.
+pub fn State.record(
+  edit self,
+  key: SessionKey,
+  event: Event,
+  quotas: Quotas = Quotas {},
+) -> Observation {
+  site_name = key.0
+  var session = @session(key)
+  observation = session.observe(event)
+  if observation is :ignored { return observation }
+
+  @sessions.put(key, session)
+  match observation {
+    :ignored | :conflict => {}
+    :loaded(place) => @add_place(site_name, place, Arrivals { has_loaded: true })
+    :landed(place) => @add_place(site_name, place, Arrivals { has_landed: true })
+    :focused(place) => @add_place(site_name, place, Arrivals {})
+    :moved(move) => {
+      @add_place(site_name, move.to, Arrivals {})
+      tally = @moves.get((site_name, move)) else Tally {}
+      @moves.put((site_name, move), Tally { times: tally.times + 1 })
+    }
+  }
+
+  if @sessions.count_under(site_name) > quotas.sessions
+      or @places.count_under(site_name) > quotas.places
+      or @moves.count_under(site_name) > quotas.moves {
+    fail Rejection.full
+  }
+
+  observation
+}
+
+fn State.add_place(edit self, site_name: Name, place: Place, arrivals: Arrivals) {
+  earlier = @places.get((site_name, place)) else Arrivals {}
+  @places.put((site_name, place), Arrivals {
+    has_loaded: earlier.has_loaded or arrivals.has_loaded,
+    has_landed: earlier.has_landed or arrivals.has_landed,
+  })
 }

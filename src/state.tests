@@ -8,3 +8,44 @@ test "a site at its quota can still replace a declaration, and doesn't hold up o
   state.declare("shop2", cart, empty, quotas)
   expect state.declare("shop", PageState { ..cart, dialog: "help" }, empty, quotas) fails :full
 }
+
+const session_key: SessionKey = ("shop", "ann", "s")
+
+fn at(control: Name) -> Place {
+  Place { state: PageState { page: "/", dialog: "-" }, control }
+}
+
+fn tab(number: sessions.EventNumber, control: Name) -> Event {
+  Event { number, action: :press("Tab"), place: at(control) }
+}
+
+test "a new session, place or move is refused at its quota, and a known one isn't" {
+  var state = State {}
+  quotas = Quotas { sessions: 1, places: 2, moves: 2 }
+  for i, control in ["a", "b", "a", "b"] {
+    _ = state.record(session_key, tab(i + 1, Name(control)), quotas)
+  }
+
+  other_key: SessionKey = ("shop", "bo", "s")
+  (key, event) =
+    each((other_key, tab(1, "a")), (session_key, tab(9, "c")), (session_key, tab(5, "b")))
+  expect state.record(key, event, quotas) fails :full
+}
+
+// Returns whether the rules allow this edit, after one event.
+fn is_allowed(make_edit: fn(edit State) fails Rejection) -> Bool {
+  var before = State {}
+  _ = before.record(session_key, tab(1, "a"))
+
+  var after = copy before, tx = saved_state.fake_tx("", Moment.epoch())
+  make_edit(edit after)
+  saved_state.run_rules(before, after, edit tx)
+  tx.broken_rule is none
+}
+
+test "the rules refuse to forget a session, or to save a move to an unknown place" {
+  expect is_allowed(state => { _ = state.record(session_key, tab(2, "b")) })
+  expect not is_allowed(state => state.sessions.remove(session_key))
+  stray = Move { from: at("a"), key: "Tab", to: at("x") }
+  expect not is_allowed(state => state.moves.put(("shop", stray), Tally { times: 1 }))
+}

@@ -71,6 +71,20 @@ fn respond(visitor: Visitor, request: protocol.Request) -> Text {
 
       "OK"
     }
+    :record(session, event) => {
+      observation = database.change(rules.no_caller(), (state, _) => {
+        state.record((site_name, visitor.auditor, session), event)
+      })
+
+      match observation {
+        :ignored => "OK old"
+        :conflict => "ERR conflict"
+        :landed(_) => "OK unjoined"
+        :loaded(_) | :focused(_) | :moved(_) => "OK"
+      }
+    }
+    :resume(session) =>
+      "OK {database.state().session((site_name, visitor.auditor, session)).last_number}"
   }
 }
 
