@@ -1,5 +1,6 @@
 // These tests run the real main on a simulated network, disk and clock.
-import server/scenarios { checkpoint, send_sigterm, set_disk_fault, write_bytes }
+import tasks
+import server/scenarios { power_loss, start, checkpoint, send_sigterm, set_disk_fault, write_bytes }
 
 with scenarios
 
@@ -34,6 +35,7 @@ test "a wrong token closes the connection, and the lines after it aren't run" {
     expect closes_with("a", "HELLO {ann}x shop\nDECLARE /cart - -", "ERR denied")
     expect closes_with("b", "HELLO shop\nDECLARE /cart - -", "ERR unknown")
     greet("c", bo)
+    expect send("c", "STATES") == "OK 0 of 0"
   })
 }
 
@@ -87,5 +89,60 @@ test "a session belongs to one auditor and one site" {
     expect send("a", "LOAD s 1 / - body") == "OK"
     expect send("other auditor", "KEY s 2 Tab / - a") == "OK unjoined"
     expect send("other site", "KEY s 2 Tab / - a") == "OK unjoined"
+  })
+}
+
+test "a gap leaves no move on the map, and one site's moves aren't on another's" {
+  with_server(() => {
+    greet("a")
+    _ = send("a", "LOAD s 1 / - a\nKEY s 3 Tab / - c\nKEY s 2 Tab / - b\nKEY s 4 Tab / - d")
+
+    // An event that's rejected leaves a gap too.
+    expect send("a", "KEY s 5 Tab / - e|f\nKEY s 6 Tab / - g") == "ERR bad\nOK unjoined"
+    expect send("a", "MAP / -") == "OK 1 of 1\nc | Tab | / - d | 1 time"
+
+    greet("b", site_name: "sho")
+    expect send("b", "MAP / -") == "OK 0 of 0"
+  })
+}
+
+fn two_events(session: Str) -> Text { "LOAD {session} 1 / - a\nKEY {session} 2 Tab / - b" }
+
+test "helpers that send at once add up, and a session that's sent twice counts once" {
+  with_server(() => {
+    for i in 0..3 { greet("helper-{i}") }
+    simulate(only: [], () => {
+      _ = tasks.map_index(3, i => send("helper-{i}", two_events("s{i / 2}")))
+    })
+
+    greet("reader")
+    expect send("reader", "MAP / -") == "OK 1 of 1\na | Tab | / - b | 2 times"
+  })
+}
+
+test "a session carries on after a power failure" {
+  with_server(() => {
+    greet("before")
+    expect send("before", two_events("s")) == "OK\nOK"
+
+    power_loss()
+    start([])
+    greet("after")
+    expect send("after", "KEY s 3 Tab / - c") == "OK"
+    expect send("after", "MAP / -")
+      == "OK 2 of 2\na | Tab | / - b | 1 time\nb | Tab | / - c | 1 time"
+  })
+}
+
+test "whatever fails, an acknowledged event is kept, and a resent one counts once" {
+  with_server(() => {
+    greet("before")
+    expect send("before", "LOAD s 1 / - a") == "OK"
+    reply = simulate(() => send("before", "KEY s 2 Tab / - b"))
+
+    greet("after")
+    retry = send("after", "KEY s 2 Tab / - b")
+    expect retry == "OK old" or (retry == "OK" and reply != "OK")
+    expect send("after", "MAP / -") == "OK 1 of 1\na | Tab | / - b | 1 time"
   })
 }

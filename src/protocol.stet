@@ -3,10 +3,13 @@ import ./rejection { Rejection }
 import ./sessions { Action, Event, EventNumber }
 import ./site { Declaration, KeyName, Name, PageState, Place }
 
+pub type Query = states | map(PageState)
+
 pub type Request =
   | declare(PageState, Declaration)
   | record(session: Name, event: Event)
   | resume(session: Name)
+  | query(query: Query, skip: Size)
 
 // A connection's first line. The token borrows from it.
 pub data Greeting { token: Str, site_name: Name }
@@ -26,6 +29,8 @@ pub fn parse(line: [u8]) -> Request {
     ["KEY", session, number, key, _, _, _] =>
       parse_event(session, number, :press(parse_key(key)), words[4..])
     ["RESUME", session] => :resume(parse_name(session))
+    ["STATES", ..] => :query(:states, parse_skip(words[1..]))
+    ["MAP", page, dialog, ..] => :query(:map(parse_state(page, dialog)), parse_skip(words[3..]))
     else => fail Rejection.unknown
   }
 }
@@ -65,4 +70,13 @@ fn parse_event(session: Str, number_word: Str, action: Action, place_words: [Str
   place = parse_place(place_words)
   if action is :load and place == site.browser { fail Rejection.bad }
   :record(parse_name(session), Event { number, action, place })
+}
+
+// A query may end with the number of lines to skip.
+fn parse_skip(words: [Str]) -> Size {
+  match words {
+    [] => 0
+    [word] => Size.of(word.parse_digits(10) else fail Rejection.bad) else fail Rejection.bad
+    else => fail Rejection.unknown
+  }
 }

@@ -21,6 +21,7 @@ test "a malformed argument is rejected" {
     "KEY s 9223372036854775808 Tab /cart - pay",
     "KEY s 1 Tab - - pay",
     "LOAD s 1 - - -",
+    "STATES -1",
     "DECLARE - - Escape pay",
     "DECLARE /cart - Escape, pay",
     "DECLARE /cart - Escape pay pay",

@@ -1,19 +1,26 @@
 // Handles one connection. A write gets its reply only once it's on disk.
+import cores
 import error
 import net
 import server/auth_throttle
 import server/config
 import server/listener
 import server/rules
+import server/slots
 import ./protocol
 import ./rejection { Rejection }
+import ./reports
 import ./site { Name }
+import ./site_map { SiteMap }
 import ./state { database }
 
 const max_greeting_size = 1_024
 
 // This leaves room for the largest declaration.
 const max_line_size = 256 << 10
+
+const max_reports = 2
+const report_wait = 30s
 
 pub const options: listener.Options = listener.Options {
   idle_timeout: 30m,  // An auditor may stop to take notes.
@@ -85,7 +92,17 @@ fn respond(visitor: Visitor, request: protocol.Request) -> Text {
     }
     :resume(session) =>
       "OK {database.state().session((site_name, visitor.auditor, session)).last_number}"
+    :query(query, skip) => report(site_name, query, skip) else fail Rejection.busy
   }
+}
+
+// A report holds a copy of its site, so only a few run at once. Each works beside the connections,
+// so that events are still collected meanwhile.
+fn report(site_name: Name, query: protocol.Query, skip: Size) -> Text? {
+  try slots.run_when_free("reports", () => max_reports, report_wait, () => {
+    state = database.state()
+    cores.compute(() => reports.run(SiteMap(state, site_name), query, skip))
+  })
 }
 
 pub fn send_goodbye(socket: net.Conn, reason: listener.EndReason) {

@@ -1,0 +1,59 @@
+// Builds a site's map for a test, from sessions that are written as "body Tab search Tab out".
+// A control is on the page "/", "help:close" is in its dialog "help", "/cart::pay" is on another
+// page, and "out" is the browser.
+import ./protocol
+import ./reports
+import ./sessions { Action, Event }
+import ./site { KeyName, Name, PageState, Place }
+import ./site_map { SiteMap }
+import ./state { State }
+
+pub type Audit { state: State = State(), sessions: Int = 0 }
+
+pub fn Audit.new() -> Audit { Audit {} }
+
+pub fn place(word: Str) -> Place {
+  (page, dialog, control) = match word.split(':').list() {
+    ["out"] => return site.browser
+    [control] => ("/", "", control)
+    [dialog, control] => ("/", dialog, control)
+    [page, dialog, control] => (page, dialog, control)
+    else => panic("a place has at most three parts")
+  }
+
+  state = PageState {
+    page: Name(page),
+    dialog: if dialog == "" { site.nothing } else { Name(dialog) },
+  }
+
+  Place { state, control: Name(control) }
+}
+
+// Takes the arguments of DECLARE.
+pub fn Audit.declare(edit self, arguments: Str) {
+  :declare(state, declaration) = protocol.parse("DECLARE {arguments}") else panic("it's a DECLARE")
+  @state.declare("shop", state, declaration)
+}
+
+// These each add a session, which begins with a page load, a click or a gap.
+pub fn Audit.load(edit self, walk: Str) { @add_session(:load, walk) }
+pub fn Audit.click(edit self, walk: Str) { @add_session(:focus, walk) }
+pub fn Audit.land(edit self, walk: Str) { @add_session(:press("Tab"), walk) }
+
+fn Audit.add_session(edit self, first: Action, walk: Str) {
+  @sessions += 1
+  words = walk.words().list()
+  for i in 0..words.size by 2 {
+    action: Action = if i == 0 { first } else { :press(KeyName(words[i - 1])) }
+    event = Event { number: i / 2 + 1, action, place: place(words[i]) }
+    _ = @state.record(("shop", "ann", Name("s{@sessions}")), event)
+  }
+}
+
+pub fn Audit.map(self) -> SiteMap { SiteMap(@state, "shop") }
+
+// Returns the lines of a listing, without its heading.
+pub fn Audit.ask(self, line: Str) -> List<Text> {
+  :query(query, skip) = protocol.parse(line) else panic("it's a query")
+  reports.run(@map(), query, skip).lines()[1..].map(it => copy it)
+}

@@ -1,0 +1,43 @@
+// Answers the queries about a site's map.
+import ./listing
+import ./protocol { Query }
+import ./site { browser, PageState }
+import ./site_map { Link, NodeId, SiteMap }
+
+pub fn run(map: SiteMap, query: Query, skip: Size) -> Text {
+  match query {
+    :states => list_states(map, skip)
+    :map(state) => list_moves(map, state, skip)
+  }
+}
+
+data Coverage { controls: Int = 0, moves: Int = 0 }
+
+fn list_states(map: SiteMap, skip: Size) -> Text {
+  var seen = Map.of(map.declarations.keys(), state => (state, Coverage {}))
+  for node in map.nodes {
+    if node.place == browser { continue }
+    edit coverage = seen.get_or_insert(node.place.state, Coverage {})
+    coverage.controls += 1
+    coverage.moves += node.links.size
+  }
+
+  listing.reply(seen.keys().sorted(), skip, state => {
+    declared =
+      map.declarations.get(state).map(it => "{it.controls.size} declared") else "undeclared"
+    coverage = seen[state]
+    "{state.text()} | {declared} | {coverage.controls} seen | {coverage.moves.with_noun("move", "moves")}"
+  })
+}
+
+fn list_moves(map: SiteMap, state: PageState, skip: Size) -> Text {
+  var moves = List<(NodeId, Link)>()
+  for id, node in map.nodes {
+    if node.place.state == state { moves.extend(node.links.map(link => (id, link))) }
+  }
+
+  listing.reply(moves, skip, ((from, link)) => {
+    times = link.tally.times.with_noun("time", "times")
+    "{map.place(from).control} | {link.key} | {map.place(link.to).text()} | {times}"
+  })
+}

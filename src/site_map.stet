@@ -1,0 +1,46 @@
+// A site's stored places and moves, as a graph to search. It covers all of the site's page states,
+// since a loop or a route can pass through several.
+import ./site { Declaration, KeyName, Name, PageState, Place }
+import ./state { Arrivals, State, Tally }
+
+// An index into a SiteMap's nodes.
+pub type NodeId = Size
+
+// An observed move, from the node that holds it.
+pub data Link { key: KeyName, to: NodeId, tally: Tally }
+
+pub data Node { place: Place, arrivals: Arrivals, links: List<Link> = [] }
+
+pub type SiteMap {
+  pub readonly nodes: List<Node> = [],  // These are in the order of their places.
+  pub readonly declarations: Map<PageState, Declaration> = Map(),
+  ids: Map<Place, NodeId> = Map(),
+}
+
+pub fn SiteMap.new(state: State, site_name: Name) -> SiteMap {
+  var map = SiteMap {}
+  for row in state.declarations.all().under(site_name) {
+    map.declarations[row.key().1] = row.value()
+  }
+
+  for row in state.places.all().under(site_name) {
+    (_, place) = row.key()
+    map.ids[place] = map.nodes.size
+    map.nodes.push(Node { place, arrivals: row.value() })
+  }
+
+  for row in state.moves.all().under(site_name) {
+    (_, move) = row.key()
+    from = map.id_of(move.from)
+    to = map.id_of(move.to)
+    map.nodes[from].links.push(Link { key: move.key, to, tally: row.value() })
+  }
+
+  map
+}
+
+pub fn SiteMap.id_of(self, place: Place) -> NodeId {
+  @ids.get(place) else panic("State.rules keeps both ends of every move")
+}
+
+pub fn SiteMap.place(self, id: NodeId) -> read Place { @nodes[id].place }
