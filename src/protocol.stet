@@ -3,7 +3,15 @@ import ./rejection { Rejection }
 import ./sessions { Action, Event, EventNumber }
 import ./site { Declaration, KeyName, Name, PageState, Place }
 
-pub type Query = states | map(PageState)
+pub type Scope = whole_site | page(Name)
+pub type Query = states | map(PageState) | untried(Scope)
+
+pub fn Scope.has(self, state: PageState) -> Bool {
+  match self {
+    :whole_site => true
+    :page(page) => state.page == page
+  }
+}
 
 pub type Request =
   | declare(PageState, Declaration)
@@ -31,6 +39,7 @@ pub fn parse(line: [u8]) -> Request {
     ["RESUME", session] => :resume(parse_name(session))
     ["STATES", ..] => :query(:states, parse_skip(words[1..]))
     ["MAP", page, dialog, ..] => :query(:map(parse_state(page, dialog)), parse_skip(words[3..]))
+    ["UNTRIED", page, ..] => :query(:untried(parse_scope(page)), parse_skip(words[2..]))
     else => fail Rejection.unknown
   }
 }
@@ -70,6 +79,10 @@ fn parse_event(session: Str, number_word: Str, action: Action, place_words: [Str
   place = parse_place(place_words)
   if action is :load and place == site.browser { fail Rejection.bad }
   :record(parse_name(session), Event { number, action, place })
+}
+
+fn parse_scope(word: Str) -> Scope {
+  if word == site.nothing { :whole_site } else { :page(parse_name(word)) }
 }
 
 // A query may end with the number of lines to skip.

@@ -1,13 +1,15 @@
 // Answers the queries about a site's map.
 import ./listing
-import ./protocol { Query }
+import ./protocol { Query, Scope }
 import ./site { browser, PageState }
 import ./site_map { Link, NodeId, SiteMap }
+import ./wayfinder
 
 pub fn run(map: SiteMap, query: Query, skip: Size) -> Text {
   match query {
     :states => list_states(map, skip)
     :map(state) => list_moves(map, state, skip)
+    :untried(scope) => list_untried(map, scope, skip)
   }
 }
 
@@ -39,5 +41,14 @@ fn list_moves(map: SiteMap, state: PageState, skip: Size) -> Text {
   listing.reply(moves, skip, ((from, link)) => {
     times = link.tally.times.with_noun("time", "times")
     "{map.place(from).control} | {link.key} | {map.place(link.to).text()} | {times}"
+  })
+}
+
+fn list_untried(map: SiteMap, scope: Scope, skip: Size) -> Text {
+  ways = wayfinder.from_loads(map)
+  ids = map.ids_where(node => scope.has(node.place.state) and not map.untried_keys(node).is_empty())
+  listing.reply(ids, skip, id => {
+    keys = map.untried_keys(map.nodes[id]).join(" ")
+    "{map.place(id).text()} | {keys} | {ways.route_to(id).text()}"
   })
 }

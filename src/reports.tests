@@ -21,3 +21,32 @@ test "sessions are combined into a map for each page state" {
   expect audit.ask("MAP / - 3") == ["search | Tab | / - help | 1 time"]
   expect audit.ask("MAP / help").is_empty()
 }
+
+test "untried moves come with the shortest observed way to where they start" {
+  var audit = Audit()
+  audit.declare("/ - Escape,Tab a b c")
+  audit.load("body Tab a Tab b Tab c Tab out")
+  audit.load("body Tab a Enter c Enter /cart::pay")
+  audit.click("a Escape a Shift+Tab out")
+  audit.click("hidden Tab hidden")
+
+  expect audit.ask("UNTRIED /") == [
+    "/ - b | Shift+Tab Escape | load / - body then Tab*2",
+    "/ - body | Shift+Tab Escape | load / - body",
+    "/ - c | Shift+Tab Escape | load / - body then Tab Enter",
+    "/ - hidden | Shift+Tab Escape | focus / - hidden",
+  ]
+  expect audit.ask("UNTRIED - 4")
+    == ["/cart - pay | Tab Shift+Tab | load / - body then Tab Enter*2"]
+}
+
+test "a key that was pressed across a gap hasn't been tried, and isn't in a route" {
+  var audit = Audit()
+  audit.load("body")
+  audit.land("a Tab b")
+  expect audit.ask("UNTRIED /") == [
+    "/ - a | Shift+Tab | focus / - a",
+    "/ - b | Tab Shift+Tab | focus / - b",
+    "/ - body | Tab Shift+Tab | load / - body",
+  ]
+}

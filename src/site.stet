@@ -16,6 +16,9 @@ fn is_word(text: Str) -> Bool {
   text.chars.all(c => not (c.is_space() or c.is_unsafe_to_print() or c == '|'))
 }
 
+pub const tab: KeyName = "Tab"
+pub const shift_tab: KeyName = "Shift+Tab"
+
 // Stands in for a name where there's none, as for the dialog of a page that has none open.
 pub const nothing: Name = "-"
 

@@ -1,6 +1,6 @@
 // A site's stored places and moves, as a graph to search. It covers all of the site's page states,
 // since a loop or a route can pass through several.
-import ./site { Declaration, KeyName, Name, PageState, Place }
+import ./site { browser, shift_tab, tab, Declaration, KeyName, Name, PageState, Place }
 import ./state { Arrivals, State, Tally }
 
 // An index into a SiteMap's nodes.
@@ -10,6 +10,8 @@ pub type NodeId = Size
 pub data Link { key: KeyName, to: NodeId, tally: Tally }
 
 pub data Node { place: Place, arrivals: Arrivals, links: List<Link> = [] }
+
+pub fn Node.has_tried(self, key: KeyName) -> Bool { @links.any(link => link.key == key) }
 
 pub type SiteMap {
   pub readonly nodes: List<Node> = [],  // These are in the order of their places.
@@ -44,3 +46,26 @@ pub fn SiteMap.id_of(self, place: Place) -> NodeId {
 }
 
 pub fn SiteMap.place(self, id: NodeId) -> read Place { @nodes[id].place }
+
+pub fn SiteMap.ids_where(self, test: fn(Node) -> Bool) -> List<NodeId> {
+  var ids = List<NodeId>()
+  for id, node in @nodes {
+    if test(node) { ids.push(id) }
+  }
+
+  ids
+}
+
+// Tab and Shift+Tab are exit keys everywhere, whether or not they're declared.
+pub fn SiteMap.exit_keys(self, state: PageState) -> List<KeyName> {
+  var keys: List<KeyName> = [tab, shift_tab]
+  declaration = @declarations.get(state) else return keys
+  for key in declaration.exit_keys { keys.push_unique(key) }
+  keys
+}
+
+// Returns the exit keys that nobody has been seen to press here.
+pub fn SiteMap.untried_keys(self, node: Node) -> List<KeyName> {
+  if node.place == browser { return [] }
+  @exit_keys(node.place.state).filter(key => not node.has_tried(key))
+}
