@@ -4,7 +4,7 @@ import ./sessions { Action, Event, EventNumber }
 import ./site { Declaration, KeyName, Name, PageState, Place }
 
 pub type Scope = whole_site | page(Name)
-pub type Query = states | map(PageState) | untried(Scope)
+pub type Query = states | map(PageState) | findings(Scope) | untried(Scope)
 
 pub fn Scope.has(self, state: PageState) -> Bool {
   match self {
@@ -39,6 +39,7 @@ pub fn parse(line: [u8]) -> Request {
     ["RESUME", session] => :resume(parse_name(session))
     ["STATES", ..] => :query(:states, parse_skip(words[1..]))
     ["MAP", page, dialog, ..] => :query(:map(parse_state(page, dialog)), parse_skip(words[3..]))
+    ["FINDINGS", page, ..] => :query(:findings(parse_scope(page)), parse_skip(words[2..]))
     ["UNTRIED", page, ..] => :query(:untried(parse_scope(page)), parse_skip(words[2..]))
     else => fail Rejection.unknown
   }
@@ -61,11 +62,16 @@ fn parse_declaration(keys: Str, control_words: [Str]) -> Declaration {
     fail Rejection.bad
   }
 
-  // A control that was listed twice would have no one position in the reading order.
-  controls = control_words.map(word => parse_name(word))
-  if Set.of(controls).size != controls.size { fail Rejection.bad }
-  Declaration { exit_keys: key_words.map(word => parse_key(word)), controls }
+  declaration = Declaration {
+    exit_keys: key_words.map(word => parse_key(word)),
+    controls: control_words.map(word => parse_name(word)),
+  }
+
+  if has_repeats(key_words) or has_repeats(control_words) { fail Rejection.bad }
+  declaration
 }
+
+fn has_repeats(words: [Str]) -> Bool { Set.of(words.map(word => copy word)).size != words.size }
 
 fn parse_place(words: [Str]) -> Place {
   [page, dialog, control] = words else fail Rejection.unknown

@@ -28,7 +28,8 @@ test "a malformed argument is rejected" {
     "DECLARE /cart - Escape a|b",
     "DECLARE /cart - Escape \u{1b}[2J",
     "DECLARE /cart - Escape {"x".repeat(257)}",
-    "DECLARE /cart - {"F1,".repeat(16)}F2 pay",
+    "DECLARE /cart - Escape,Escape pay",
+    "DECLARE /cart - {List.filled_by(17, i => "F{i}").join(",")} pay",
     "DECLARE /cart - - {List.filled_by(1_001, i => "c{i}").join(" ")}",
   )
   expect parse(line) fails :bad

@@ -1,5 +1,7 @@
 // Answers the queries about a site's map.
+import ./findings
 import ./listing
+import ./loops
 import ./protocol { Query, Scope }
 import ./site { browser, PageState }
 import ./site_map { Link, NodeId, SiteMap }
@@ -9,6 +11,7 @@ pub fn run(map: SiteMap, query: Query, skip: Size) -> Text {
   match query {
     :states => list_states(map, skip)
     :map(state) => list_moves(map, state, skip)
+    :findings(scope) => list_findings(map, scope, skip)
     :untried(scope) => list_untried(map, scope, skip)
   }
 }
@@ -44,10 +47,20 @@ fn list_moves(map: SiteMap, state: PageState, skip: Size) -> Text {
   })
 }
 
+fn list_findings(map: SiteMap, scope: Scope, skip: Size) -> Text {
+  ways = wayfinder.from_loads(map)
+  listing.reply(findings.find(map, scope), skip, finding => findings.describe(map, ways, finding))
+}
+
+// The moves that would settle whether a loop is a trap come first.
 fn list_untried(map: SiteMap, scope: Scope, skip: Size) -> Text {
   ways = wayfinder.from_loads(map)
-  ids = map.ids_where(node => scope.has(node.place.state) and not map.untried_keys(node).is_empty())
-  listing.reply(ids, skip, id => {
+  ids = map.ids_where(node => {
+    node.place != browser and scope.has(node.place.state) and not map.untried_keys(node).is_empty()
+  })
+
+  in_loops = Set.of(loops.find(map).flat_map(it => it.members))
+  listing.reply(ids.sorted_by(id => not in_loops.has(id)), skip, id => {
     keys = map.untried_keys(map.nodes[id]).join(" ")
     "{map.place(id).text()} | {keys} | {ways.route_to(id).text()}"
   })

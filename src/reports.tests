@@ -31,10 +31,10 @@ test "untried moves come with the shortest observed way to where they start" {
   audit.click("hidden Tab hidden")
 
   expect audit.ask("UNTRIED /") == [
+    "/ - hidden | Shift+Tab Escape | focus / - hidden",  // It's in a loop, so it comes first.
     "/ - b | Shift+Tab Escape | load / - body then Tab*2",
     "/ - body | Shift+Tab Escape | load / - body",
     "/ - c | Shift+Tab Escape | load / - body then Tab Enter",
-    "/ - hidden | Shift+Tab Escape | focus / - hidden",
   ]
   expect audit.ask("UNTRIED - 4")
     == ["/cart - pay | Tab Shift+Tab | load / - body then Tab Enter*2"]

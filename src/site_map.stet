@@ -1,6 +1,6 @@
 // A site's stored places and moves, as a graph to search. It covers all of the site's page states,
 // since a loop or a route can pass through several.
-import ./site { browser, shift_tab, tab, Declaration, KeyName, Name, PageState, Place }
+import ./site { shift_tab, tab, Declaration, KeyName, Name, PageState, Place }
 import ./state { Arrivals, State, Tally }
 
 // An index into a SiteMap's nodes.
@@ -58,14 +58,12 @@ pub fn SiteMap.ids_where(self, test: fn(Node) -> Bool) -> List<NodeId> {
 
 // Tab and Shift+Tab are exit keys everywhere, whether or not they're declared.
 pub fn SiteMap.exit_keys(self, state: PageState) -> List<KeyName> {
-  var keys: List<KeyName> = [tab, shift_tab]
-  declaration = @declarations.get(state) else return keys
-  for key in declaration.exit_keys { keys.push_unique(key) }
-  keys
+  everywhere: List<KeyName> = [tab, shift_tab]
+  declaration = @declarations.get(state) else return everywhere
+  everywhere + declaration.exit_keys.filter(key => key != tab and key != shift_tab)
 }
 
 // Returns the exit keys that nobody has been seen to press here.
 pub fn SiteMap.untried_keys(self, node: Node) -> List<KeyName> {
-  if node.place == browser { return [] }
   @exit_keys(node.place.state).filter(key => not node.has_tried(key))
 }

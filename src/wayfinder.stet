@@ -33,3 +33,9 @@ pub fn Wayfinder.route_to(self, goal: NodeId) -> Route {
   if route.end != goal { panic("a search's path ends at its goal") }
   route
 }
+
+// Returns none if no way to any of them is known.
+pub fn Wayfinder.nearest(self, ids: [NodeId]) -> NodeId? {
+  (_, id) = try ids.filter_map(id => @search.paths.cost(id).map(cost => (cost, id))).min()
+  id
+}
