@@ -1,14 +1,15 @@
 // Gathers a site's findings, and words each one for an auditor.
+import ./dialogs { Visit }
 import ./loops { Loop }
 import ./protocol { Scope }
 import ./routes { Route }
-import ./site { tab, Place }
+import ./site { tab, PageState, Place }
 import ./site_map { NodeId, SiteMap }
 import ./wayfinder { Wayfinder }
 
 const max_named_controls = 10
 
-pub type Finding = trap(Loop) | unconfirmed_loop(Loop)
+pub type Finding = trap(Loop) | wrong_return(Visit) | unconfirmed_loop(Loop)
 
 // The confirmed findings come first.
 pub fn find(map: SiteMap, scope: Scope) -> List<Finding> {
@@ -16,6 +17,7 @@ pub fn find(map: SiteMap, scope: Scope) -> List<Finding> {
 
   var found = List<Finding>()
   found.append(closed.filter(it => it.is_trap).map(it => Finding.trap(it)))
+  found.append(wrong_returns(map, scope).map(it => Finding.wrong_return(it)))
   found.append(closed.filter(it => not it.is_trap).map(it => Finding.unconfirmed_loop(it)))
   found
 }
@@ -24,6 +26,7 @@ pub fn find(map: SiteMap, scope: Scope) -> List<Finding> {
 pub fn describe(map: SiteMap, ways: Wayfinder, finding: Finding) -> Text {
   match finding {
     :trap(found) => describe_loop(map, ways, found)
+    :wrong_return(visit) => describe_wrong_return(map, ways, visit)
     :unconfirmed_loop(found) => describe_loop(map, ways, found)
   }
 }
@@ -72,4 +75,36 @@ fn tab_around(map: SiteMap, edit route: Route) {
   while visited.add(route.end) {
     route.follow(map.nodes[route.end].links.find_where(link => link.key == tab) else return)
   }
+}
+
+// ## Dialogs
+
+// The ways of closing a dialog that all go to the same wrong place are one finding.
+fn wrong_returns(map: SiteMap, scope: Scope) -> List<Visit> {
+  var seen = Set<(Place, PageState, Place)>(), found = List<Visit>()
+  for visit in map.wrong_returns {
+    Visit { opening, closing } = visit
+    if scope.has(opening.from.state) and seen.add((opening.from, closing.from.state, closing.to)) {
+      found.push(visit)
+    }
+  }
+
+  found
+}
+
+fn describe_wrong_return(map: SiteMap, ways: Wayfinder, visit: Visit) -> Text {
+  Visit { opening, closing } = visit
+  var route = ways.route_to(map.id_of(opening.from)), finder = Wayfinder(map)
+  route.follow(map.link_index(opening))
+  if not finder.extend(
+    edit route,
+    map.id_of(closing.from),
+    it => it.is_inside(opening.from.state),
+  ) {
+    panic("a visit is one unbroken run of moves")
+  }
+
+  route.follow(map.link_index(closing))
+  message = "{closing.key} closes it and goes to {closing.to.control}, but it was opened from {opening.from.control}"
+  line("return", closing.from, message, route)
 }

@@ -63,3 +63,42 @@ test "a large loop names only its first controls" {
   audit.load("a Tab b Tab c Tab d Tab e Tab f Tab g Tab h Tab i Tab j Tab k Tab l Tab a")
   expect audit.ask("FINDINGS -") is [only] and only.contains("h, i, j and 2 more, but")
 }
+
+// Returns the findings of one kind.
+fn Audit.found(self, kind: Str) -> List<Text> {
+  @ask("FINDINGS -").filter(it => it.starts_with("{kind} |"))
+}
+
+test "a dialog that doesn't return to its opener is reported once, with the shortest way through" {
+  var audit = Audit()
+  audit.load("body Tab ask Enter help:a Tab help:b Tab help:a Tab help:b Escape body")
+  audit.load("body Tab ask Enter help:a Tab help:b Space body")
+  audit.load("body Tab ask Enter help:a Escape ask")
+  expect audit.found("return") == [
+    "return | / help b | Escape closes it and goes to body, but it was opened from ask | load / - body then Tab Enter Tab Escape",
+  ]
+}
+
+test "each of a dialog's openers, and each nested dialog, has its own way back" {
+  var audit = Audit()
+  audit.load(
+    "a Enter edit:ok Escape a Tab b Enter edit:ok Enter edit/sure:no Escape edit:ok Escape b"
+  )
+  audit.load("a Enter edit:ok Enter edit/sure:no Enter a")
+  expect audit.found("return").is_empty()
+
+  audit.load("a Enter edit:ok Enter edit/sure:no Escape edit:name")
+  audit.load("a Enter edit:ok Space editor:next Escape b")  // One dialog replaces another.
+  expect audit.found("return") == [
+    "return | / editor next | Escape closes it and goes to b, but it was opened from a | load / - a then Enter Space Escape",
+    "return | / edit/sure no | Escape closes it and goes to name, but it was opened from ok | load / - a then Enter*2 Escape",
+  ]
+}
+
+test "a dialog needn't return if its opener is unknown, it leaves the page, or it's tabbed out of" {
+  var audit = Audit()
+  audit.load(
+    each("help:a Escape body", "ask Enter help:a Enter /faq::top", "ask Enter help:a Tab next")
+  )
+  expect audit.found("return").is_empty()
+}

@@ -50,3 +50,19 @@ test "a key that was pressed across a gap hasn't been tried, and isn't in a rout
     "/ - body | Tab Shift+Tab | load / - body",
   ]
 }
+
+test "a route doesn't go into a dialog by one opener and out by another" {
+  var audit = Audit()
+  audit.load("a Enter edit:ok Escape a Tab b Tab c Tab d Enter edit:ok Escape d")
+  audit.land("edit:ok Escape c")
+  audit.click("e Enter edit:ok Escape e")
+  expect audit.ask("UNTRIED /").has("/ - c | Shift+Tab | load / - a then Tab*2")
+  expect audit.ask("UNTRIED /").has("/ - d | Tab Shift+Tab | load / - a then Tab*3")
+  expect audit.ask("UNTRIED /").has("/ - e | Tab Shift+Tab | focus / - e")
+}
+
+test "a route closes a dialog that the page loads with" {
+  var audit = Audit()
+  audit.load("cookies:accept Enter a")
+  expect audit.ask("UNTRIED /").has("/ - a | Tab Shift+Tab | load / cookies accept then Enter")
+}

@@ -1,5 +1,6 @@
 // Joins one session's events into moves. This is the only place where a move is made from events.
 import server/store
+import ./dialogs { Openings, Visit }
 import ./site { browser, KeyName, Move, Place }
 
 // A helper numbers each session's events 1, 2, 3 and so on.
@@ -20,13 +21,14 @@ pub type Observation =
   | loaded(Place)
   | focused(Place)
   | landed(Place)  // A key press reached this place, but it isn't known from where.
-  | moved(Move)
+  | moved(move: Move, closed: Visit?)
 
 pub type Session {
   pub readonly last_number: Int = 0,
   // Where the last event left focus. It's none if that was outside the page, where the helper can't
   // see which of the browser's controls has focus, or if it's in doubt.
   pub readonly position: Place? = none,
+  openings: Openings = Openings(),
 } where position != some(browser)
 
 pub Session is store.Row
@@ -37,9 +39,9 @@ pub fn Session.observe(edit self, event: Event) -> Observation {
   // **Gaps.** There's a move exactly when a key press directly follows an event on the page.
   spec is_next = event.number == old @last_number + 1
 
-  claim (result is :moved(_))
+  claim (result is :moved(_, _))
     == (is_next and event.action is :press(_) and old @position is not none)
-  claim if result is :moved(move) {
+  claim if result is :moved(move, _) {
     old @position == move.from and event.action == :press(move.key) and move.to == event.place
   }
 
@@ -60,13 +62,17 @@ pub fn Session.observe(edit self, event: Event) -> Observation {
   origin = if event.number - 1 == @last_number { @position } else { none }
   @last_number = event.number
   @position = place
+  if event.action is :press(key) and origin is some(from) {
+    move = Move { from, key, to: event.place }
+    return :moved(move, @openings.track(move))
+  }
+
+  // The run of key presses is broken, and any dialog may have been closed and opened again.
+  @openings = Openings()
   match event.action {
     :load => :loaded(event.place)
     :focus => :focused(event.place)
-    :press(key) => {
-      from = origin else return :landed(event.place)
-      :moved(Move { from, key, to: event.place })
-    }
+    :press(_) => :landed(event.place)
   }
 }
 
@@ -79,7 +85,7 @@ fn observe_both(take session: Session, first: Event, second: Event) -> Observati
 // follows an event starts where that event ended, and no number lies between the two.
 pub proof fn no_move_is_invented(session: Session, first: Event, second: Event) {
   require first.number >= session.last_number
-  claim if observe_both(session, first, second) is :moved(move) {
+  claim if observe_both(session, first, second) is :moved(move, _) {
     second.number == first.number + 1 and move.from == first.place and move.from != browser
   }
 }

@@ -9,7 +9,7 @@ fn Session.tab(edit self, number: EventNumber, place: Place) -> Observation {
 }
 
 fn tabbed(from: Name, to: Name) -> Observation {
-  :moved(Move { from: at(from), key: "Tab", to: at(to) })
+  :moved(Move { from: at(from), key: "Tab", to: at(to) }, none)
 }
 
 test "a key press is joined to the event before it" {
@@ -33,7 +33,7 @@ test "no move crosses a gap, even if the missing event comes late" {
 test "a move can end in the browser, but can't start there" {
   var session = Session()
   _ = session.tab(1, at("a"))
-  expect session.tab(2, browser) == :moved(Move { from: at("a"), key: "Tab", to: browser })
+  expect session.tab(2, browser) == :moved(Move { from: at("a"), key: "Tab", to: browser }, none)
   expect session.tab(2, browser) == :ignored
   expect session.tab(3, at("a")) == :landed(at("a"))
 }
@@ -45,4 +45,16 @@ test "a repeat changes nothing, unless it disagrees, and then the next press isn
   expect session.tab(2, at("b")) == tabbed("a", "b")
   expect session.tab(2, at("x")) == :conflict
   expect session.tab(3, at("y")) == :landed(at("y"))
+}
+
+test "a dialog's closing is only matched with its opening in an unbroken run" {
+  help = Place { state: PageState { page: "/", dialog: "help" }, control: "close" }
+  var session = Session()
+  _ = session.tab(1, at("a"))
+  _ = session.tab(2, help)
+
+  (number, action) = each((3, Action.press("Tab")), (4, Action.press("Tab")), (3, Action.focus))
+  _ = session.observe(Event { number, action, place: help })
+  :moved(_, closed) = session.tab(number + 1, at("b")) else panic("it follows the last event")
+  expect (closed is not none) == (number == 3 and action is :press(_))
 }

@@ -28,6 +28,13 @@ pub PageState is Ordered
 
 pub fn PageState.text(self) -> Text { "{@page} {@dialog}" }
 
+// Whether this is a dialog that's open on top of `outer`, directly or not.
+pub fn PageState.is_inside(self, outer: PageState) -> Bool {
+  if @page != outer.page or @dialog == nothing { return false }
+  outer.dialog == nothing
+    or (@dialog.strip_prefix(outer.dialog) is some(rest) and rest.starts_with("/"))
+}
+
 // What a page state is meant to offer. Its controls are in reading order.
 pub data Declaration { exit_keys: List<KeyName>, controls: List<Name> }
   where exit_keys.size <= max_exit_keys and controls.size <= max_controls

@@ -1,6 +1,7 @@
 // A site's stored places and moves, as a graph to search. It covers all of the site's page states,
 // since a loop or a route can pass through several.
-import ./site { shift_tab, tab, Declaration, KeyName, Name, PageState, Place }
+import ./dialogs { Visit }
+import ./site { shift_tab, tab, Declaration, KeyName, Move, Name, PageState, Place }
 import ./state { Arrivals, State, Tally }
 
 // An index into a SiteMap's nodes.
@@ -9,6 +10,10 @@ pub type NodeId = Size
 // An observed move, from the node that holds it.
 pub data Link { key: KeyName, to: NodeId, tally: Tally }
 
+// A dialog that returns people to its opener takes them nowhere new. If it has several openers, it
+// only looks on the map like a way from one to another.
+pub fn Link.leads_on(self) -> Bool { @tally.times > @tally.returns }
+
 pub data Node { place: Place, arrivals: Arrivals, links: List<Link> = [] }
 
 pub fn Node.has_tried(self, key: KeyName) -> Bool { @links.any(link => link.key == key) }
@@ -16,6 +21,7 @@ pub fn Node.has_tried(self, key: KeyName) -> Bool { @links.any(link => link.key 
 pub type SiteMap {
   pub readonly nodes: List<Node> = [],  // These are in the order of their places.
   pub readonly declarations: Map<PageState, Declaration> = Map(),
+  pub readonly wrong_returns: List<Visit> = [],
   ids: Map<Place, NodeId> = Map(),
 }
 
@@ -38,11 +44,19 @@ pub fn SiteMap.new(state: State, site_name: Name) -> SiteMap {
     map.nodes[from].links.push(Link { key: move.key, to, tally: row.value() })
   }
 
+  map.wrong_returns = state.wrong_returns.all().under(site_name).map(row => row.key().1)
   map
 }
 
 pub fn SiteMap.id_of(self, place: Place) -> NodeId {
   @ids.get(place) else panic("State.rules keeps both ends of every move")
+}
+
+// Returns a stored move's position among the links of the node where it starts.
+pub fn SiteMap.link_index(self, move: Move) -> Size {
+  to = @id_of(move.to)
+  @nodes[@id_of(move.from)].links.find_where(link => link.key == move.key and link.to == to)
+    else panic("a visit is stored along with its moves")
 }
 
 pub fn SiteMap.place(self, id: NodeId) -> read Place { @nodes[id].place }

@@ -1,6 +1,7 @@
 // The stored data. Each key begins with a site's name, so a site's rows are read together.
 import server/saved_state
 import server/store
+import ./dialogs { Visit }
 import ./rejection { Rejection }
 import ./sessions { Event, Observation, Session }
 import ./site { Declaration, Move, Name, PageState, Place }
@@ -10,13 +11,17 @@ pub data Quotas {
   declarations: Size = 1_000,
   places: Size = 50_000,
   moves: Size = 150_000,
+  wrong_returns: Size = 50_000,
   sessions: Size = 100_000,
 }
 
 // The ways that focus has come to a place, other than by a move.
 pub data Arrivals { has_loaded: Bool = false, has_landed: Bool = false }
 
-pub data Tally { times: Int = 0 }
+// `returns` counts the times that the move closed a dialog and went back to its opener.
+pub data Tally { times: Int = 0, returns: Int = 0 }
+
+pub data Seen {}
 
 // A site, an auditor, and that auditor's name for the session.
 pub type SessionKey = (Name, Text, Name)
@@ -25,6 +30,7 @@ pub type State {
   pub readonly declarations: store.Table<(Name, PageState), Declaration> = store.Table(),
   pub readonly places: store.Table<(Name, Place), Arrivals> = store.Table(),
   pub readonly moves: store.Table<(Name, Move), Tally> = store.Table(),
+  pub readonly wrong_returns: store.Table<(Name, Visit), Seen> = store.Table(),
   sessions: store.Table<SessionKey, Session> = store.Table(),
 }
 
@@ -85,20 +91,29 @@ pub fn State.record(
     :loaded(place) => @add_place(site_name, place, Arrivals { has_loaded: true })
     :landed(place) => @add_place(site_name, place, Arrivals { has_landed: true })
     :focused(place) => @add_place(site_name, place, Arrivals {})
-    :moved(move) => {
-      @add_place(site_name, move.to, Arrivals {})
-      tally = @moves.get((site_name, move)) else Tally {}
-      @moves.put((site_name, move), Tally { times: tally.times + 1 })
-    }
+    :moved(move, closed) => @add_move(site_name, move, closed)
   }
 
   if @sessions.count_under(site_name) > quotas.sessions
       or @places.count_under(site_name) > quotas.places
-      or @moves.count_under(site_name) > quotas.moves {
+      or @moves.count_under(site_name) > quotas.moves
+      or @wrong_returns.count_under(site_name) > quotas.wrong_returns {
     fail Rejection.full
   }
 
   observation
+}
+
+fn State.add_move(edit self, site_name: Name, move: Move, closed: Visit?) {
+  var tally = @moves.get((site_name, move)) else Tally {}
+  tally.times += 1
+  if closed is some(visit) {
+    if visit.returns_to_opener() { tally.returns += 1 }
+    if visit.is_wrong_return() { @wrong_returns.put((site_name, visit), Seen {}) }
+  }
+
+  @add_place(site_name, move.to, Arrivals {})
+  @moves.put((site_name, move), tally)
 }
 
 fn State.add_place(edit self, site_name: Name, place: Place, arrivals: Arrivals) {

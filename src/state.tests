@@ -32,6 +32,16 @@ test "a new session, place or move is refused at its quota, and a known one isn'
   expect state.record(key, event, quotas) fails :full
 }
 
+test "a wrong return is refused at its quota" {
+  var state = State {}
+  quotas = Quotas { wrong_returns: 0 }
+  help = Place { state: PageState { page: "/", dialog: "help" }, control: "close" }
+  _ = state.record(session_key, tab(1, "a"), quotas)
+  _ = state.record(session_key, Event { number: 2, action: :press("Enter"), place: help }, quotas)
+  closing = Event { number: 3, action: :press("Escape"), place: at("b") }
+  expect state.record(session_key, closing, quotas) fails :full
+}
+
 // Returns whether the rules allow this edit, after one event.
 fn is_allowed(make_edit: fn(edit State) fails Rejection) -> Bool {
   var before = State {}
