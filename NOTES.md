@@ -12,6 +12,6 @@ SPEC.md is a brief, so these are decisions that the owner may want to change.
 1. A loop is called a trap only after every declared exit key has been tried at every control in it, and never if someone has been seen to get out.
 2. The steps that reproduce a finding are moves that someone really made, and each starts where the one before it ended.
 3. Events on either side of a sequence gap are never joined into a move, and nor are events of different sessions.
-4. A control isn't called unreachable if the keyboard has reached it from a page load, or while there's an exit key left to try on its page.
+4. A control isn't called unreachable if the keyboard has reached it from a page load, or while there's an exit key left to try anywhere that the keyboard reaches on its page.
 5. An event that was acknowledged is never lost, and one that's sent again is never counted twice.
 6. Nobody without a token reads or changes anything.

@@ -2,32 +2,46 @@
 import ./dialogs { Visit }
 import ./loops { Loop }
 import ./protocol { Scope }
+import ./reach { Missed }
 import ./routes { Route }
-import ./site { tab, PageState, Place }
+import ./site { PageState, Place }
 import ./site_map { NodeId, SiteMap }
 import ./wayfinder { Wayfinder }
 
 const max_named_controls = 10
 
-pub type Finding = trap(Loop) | wrong_return(Visit) | unconfirmed_loop(Loop)
+pub type Finding = closed_loop(Loop) | missed(Missed) | wrong_return(Visit)
 
-// The confirmed findings come first.
-pub fn find(map: SiteMap, scope: Scope) -> List<Finding> {
-  closed = loops.find(map).filter(it => it.members.any(id => scope.has(map.place(id).state)))
-
+// Returns the findings that stop people first, and those that aren't confirmed last. `ways` has the
+// routes from the page loads.
+pub fn find(map: SiteMap, ways: Wayfinder, scope: Scope) -> List<Finding> {
   var found = List<Finding>()
-  found.append(closed.filter(it => it.is_trap).map(it => Finding.trap(it)))
-  found.append(wrong_returns(map, scope).map(it => Finding.wrong_return(it)))
-  found.append(closed.filter(it => not it.is_trap).map(it => Finding.unconfirmed_loop(it)))
-  found
+  for item in loops.find(map) {
+    if item.members.any(id => scope.has(map.place(id).state)) { found.push(:closed_loop(item)) }
+  }
+
+  for item in reach.find(map, ways) {
+    if scope.has(item.place.state) { found.push(:missed(item)) }
+  }
+
+  for item in wrong_returns(map, scope) { found.push(:wrong_return(item)) }
+
+  found.sorted_by(finding => not finding.is_confirmed())
 }
 
-// `ways` has the routes from the page loads.
+fn Finding.is_confirmed(self) -> Bool {
+  match self {
+    :closed_loop(found) => found.is_trap
+    :missed(missed) => missed.is_unreachable
+    :wrong_return(_) => true
+  }
+}
+
 pub fn describe(map: SiteMap, ways: Wayfinder, finding: Finding) -> Text {
   match finding {
-    :trap(found) => describe_loop(map, ways, found)
+    :closed_loop(found) => describe_loop(map, ways, found)
+    :missed(missed) => describe_missed(map, ways, missed)
     :wrong_return(visit) => describe_wrong_return(map, ways, visit)
-    :unconfirmed_loop(found) => describe_loop(map, ways, found)
   }
 }
 
@@ -72,8 +86,25 @@ fn describe_loop(map: SiteMap, ways: Wayfinder, found: Loop) -> Text {
 // Presses Tab until focus is back at a place where it has been, or Tab is untried.
 fn tab_around(map: SiteMap, edit route: Route) {
   var visited = Set<NodeId>()
-  while visited.add(route.end) {
-    route.follow(map.nodes[route.end].links.find_where(link => link.key == tab) else return)
+  while visited.add(route.end) { route.follow(map.nodes[route.end].find_tab() else return) }
+}
+
+// ## Unreachable controls
+
+// The route ends with the Tab that passes the control by, if that has been tried.
+fn describe_missed(map: SiteMap, ways: Wayfinder, missed: Missed) -> Text {
+  var route = ways.route_to(missed.near)
+  if map.nodes[missed.near].find_tab() is some(index) { route.follow(index) }
+
+  if missed.is_unreachable {
+    line(
+      "unreachable",
+      missed.place,
+      "every exit key was tried on this page, and no move gets here",
+      route,
+    )
+  } else {
+    line("unreached", missed.place, "no move gets here yet, but this page has untried moves", route)
   }
 }
 

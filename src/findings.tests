@@ -102,3 +102,42 @@ test "a dialog needn't return if its opener is unknown, it leaves the page, or i
   )
   expect audit.found("return").is_empty()
 }
+
+// Tab passes the coupon by. Only Shift+Tab on pay is untried.
+fn skips_coupon() -> Audit {
+  var audit = Audit()
+  audit.declare("/ - - name coupon pay")
+  audit.load("name Tab pay Tab out")
+  audit.load("name Shift+Tab out")
+  audit
+}
+
+test "a control is unreachable only when there's nothing left to try" {
+  var audit = skips_coupon()
+  expect audit.ask("FINDINGS /") == [
+    "unreached | / - coupon | no move gets here yet, but this page has untried moves | load / - name then Tab",
+  ]
+
+  audit.click("pay Shift+Tab name")
+  audit.click("coupon Escape coupon Tab pay")  // It takes a mouse to get here.
+  expect audit.ask("FINDINGS /") == [
+    "unreachable | / - coupon | every exit key was tried on this page, and no move gets here | load / - name then Tab",
+  ]
+
+  audit.click("pay Enter help:close")
+  expect audit.found("unreachable").is_empty()
+}
+
+test "a control that any key reaches isn't missed, even if the press came after a gap" {
+  var audit = skips_coupon()
+  if each(true, false) { audit.land("coupon") } else { audit.click("pay ArrowUp coupon") }
+  expect audit.ask("FINDINGS /").is_empty()
+}
+
+test "a page state that wasn't entered from a page load has no missed controls" {
+  var audit = Audit()
+  audit.declare("/ - - name pay")
+  audit.land("pay Tab pay Shift+Tab pay")
+  expect audit.ask("FINDINGS /")
+    == ["trap | / - pay | no exit key leads out of pay | focus / - pay then Tab"]
+}

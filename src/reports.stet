@@ -49,7 +49,11 @@ fn list_moves(map: SiteMap, state: PageState, skip: Size) -> Text {
 
 fn list_findings(map: SiteMap, scope: Scope, skip: Size) -> Text {
   ways = wayfinder.from_loads(map)
-  listing.reply(findings.find(map, scope), skip, finding => findings.describe(map, ways, finding))
+  listing.reply(
+    findings.find(map, ways, scope),
+    skip,
+    finding => findings.describe(map, ways, finding),
+  )
 }
 
 // The moves that would settle whether a loop is a trap come first.

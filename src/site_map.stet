@@ -18,6 +18,9 @@ pub data Node { place: Place, arrivals: Arrivals, links: List<Link> = [] }
 
 pub fn Node.has_tried(self, key: KeyName) -> Bool { @links.any(link => link.key == key) }
 
+// Returns the position of a link for Tab, or none if Tab is untried.
+pub fn Node.find_tab(self) -> Size? { @links.find_where(link => link.key == tab) }
+
 pub type SiteMap {
   pub readonly nodes: List<Node> = [],  // These are in the order of their places.
   pub readonly declarations: Map<PageState, Declaration> = Map(),
@@ -48,8 +51,11 @@ pub fn SiteMap.new(state: State, site_name: Name) -> SiteMap {
   map
 }
 
+// Returns none if focus has never been seen there.
+pub fn SiteMap.find(self, place: Place) -> NodeId? { @ids.get(place) }
+
 pub fn SiteMap.id_of(self, place: Place) -> NodeId {
-  @ids.get(place) else panic("State.rules keeps both ends of every move")
+  @find(place) else panic("State.rules keeps both ends of every move")
 }
 
 // Returns a stored move's position among the links of the node where it starts.

@@ -61,6 +61,8 @@ fn follow_path(edit route: Route, path: graph.ShortestPath, goal: NodeId) {
   if route.end != goal { panic("a search's path ends at its goal") }
 }
 
+pub fn Wayfinder.has_reached(self, id: NodeId) -> Bool { @search.paths.cost(id) is not none }
+
 // Returns none if no way to any of them is known.
 pub fn Wayfinder.nearest(self, ids: [NodeId]) -> NodeId? {
   (_, id) = try ids.filter_map(id => @search.paths.cost(id).map(cost => (cost, id))).min()

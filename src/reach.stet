@@ -1,0 +1,54 @@
+// Finds the declared controls that the keyboard hasn't reached.
+import graph
+import ./site { Name, PageState, Place }
+import ./site_map { NodeId, SiteMap }
+import ./wayfinder { Wayfinder }
+
+pub data Missed {
+  place: Place,
+  is_unreachable: Bool,  // There's no exit key left to try on its page.
+  near: NodeId,          // Where to look from, which is before it in reading order if possible.
+}
+
+// `ways` has the routes from the page loads. A page state that none of them enters is left out,
+// since nothing shows where its visitors would start.
+pub fn find(map: SiteMap, ways: Wayfinder) -> List<Missed> {
+  is_reached = reached_by_keyboard(map)
+
+  var unexplored_pages = Set<Name>(), entered = Map<PageState, List<NodeId>>()
+  for id, node in map.nodes {
+    if is_reached[id] and not map.untried_keys(node).is_empty() {
+      unexplored_pages.add(node.place.state.page)
+    }
+
+    if ways.has_reached(id) { entered.get_or_insert(node.place.state, []).push(id) }
+  }
+
+  var found = List<Missed>()
+  for state, ids in entered {
+    declaration = map.declarations.get(state) else continue
+    var near = ways.nearest(ids) else panic("they've all been reached")
+    for control in declaration.controls {
+      place = Place { state, control }
+      if map.find(place) is some(id) and is_reached[id] {
+        if ways.has_reached(id) { near = id }
+      } else {
+        found.push(Missed { place, is_unreachable: not unexplored_pages.has(state.page), near })
+      }
+    }
+  }
+
+  found
+}
+
+// A key press after a gap gets the benefit of the doubt. A click doesn't, and nor do the moves that
+// follow one.
+fn reached_by_keyboard(map: SiteMap) -> List<Bool> {
+  moves = graph.Graph.of(map.nodes, (edges, node) => {
+    for link in node.links {
+      if link.leads_on() { edges.add(link.to) }
+    }
+  })
+
+  moves.descendants(map.nodes.map(node => node.arrivals.has_loaded or node.arrivals.has_landed))
+}
