@@ -1,16 +1,22 @@
 // Gathers a site's findings, and words each one for an auditor.
 import ./dialogs { Visit }
 import ./loops { Loop }
+import ./order { Detour }
 import ./protocol { Scope }
 import ./reach { Missed }
 import ./routes { Route }
-import ./site { PageState, Place }
+import ./site { Move, PageState, Place }
 import ./site_map { NodeId, SiteMap }
 import ./wayfinder { Wayfinder }
 
 const max_named_controls = 10
 
-pub type Finding = closed_loop(Loop) | missed(Missed) | wrong_return(Visit)
+pub type Finding =
+  | closed_loop(Loop)
+  | missed(Missed)
+  | wrong_return(Visit)
+  | jump(Move)
+  | detour(Detour)
 
 // Returns the findings that stop people first, and those that aren't confirmed last. `ways` has the
 // routes from the page loads.
@@ -26,6 +32,15 @@ pub fn find(map: SiteMap, ways: Wayfinder, scope: Scope) -> List<Finding> {
 
   for item in wrong_returns(map, scope) { found.push(:wrong_return(item)) }
 
+  var finder = Wayfinder(map)
+  for state, declaration in map.declarations {
+    if not scope.has(state) { continue }
+    for item in order.find_jumps(map, state, declaration) { found.push(:jump(item)) }
+    for item in order.find_detours(map, edit finder, state, declaration) {
+      found.push(:detour(item))
+    }
+  }
+
   found.sorted_by(finding => not finding.is_confirmed())
 }
 
@@ -33,7 +48,7 @@ fn Finding.is_confirmed(self) -> Bool {
   match self {
     :closed_loop(found) => found.is_trap
     :missed(missed) => missed.is_unreachable
-    :wrong_return(_) => true
+    :wrong_return(_) | :jump(_) | :detour(_) => true
   }
 }
 
@@ -42,6 +57,8 @@ pub fn describe(map: SiteMap, ways: Wayfinder, finding: Finding) -> Text {
     :closed_loop(found) => describe_loop(map, ways, found)
     :missed(missed) => describe_missed(map, ways, missed)
     :wrong_return(visit) => describe_wrong_return(map, ways, visit)
+    :jump(move) => describe_jump(map, ways, move)
+    :detour(detour) => describe_detour(map, ways, detour)
   }
 }
 
@@ -138,4 +155,24 @@ fn describe_wrong_return(map: SiteMap, ways: Wayfinder, visit: Visit) -> Text {
   route.follow(map.link_index(closing))
   message = "{closing.key} closes it and goes to {closing.to.control}, but it was opened from {opening.from.control}"
   line("return", closing.from, message, route)
+}
+
+// ## Reading order
+
+fn describe_jump(map: SiteMap, ways: Wayfinder, move: Move) -> Text {
+  var route = ways.route_to(map.id_of(move.from))
+  route.follow(map.link_index(move))
+  line("jump", move.from, "{move.key} goes against reading order, to {move.to.control}", route)
+}
+
+fn describe_detour(map: SiteMap, ways: Wayfinder, detour: Detour) -> Text {
+  place = map.place(detour.from)
+  var route = ways.route_to(detour.from), finder = Wayfinder(map)
+  if not finder.extend(edit route, detour.to, it => it == place.state) {
+    panic("the same search found the detour")
+  }
+
+  next = map.place(detour.to).control
+  message = "{next} is read next, but the shortest known way is {detour.presses} presses"
+  line("detour", place, message, route)
 }

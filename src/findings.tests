@@ -141,3 +141,45 @@ test "a page state that wasn't entered from a page load has no missed controls" 
   expect audit.ask("FINDINGS /")
     == ["trap | / - pay | no exit key leads out of pay | focus / - pay then Tab"]
 }
+
+test "Tab going back in reading order is a jump, and so is Shift+Tab going on" {
+  var audit = Audit()
+  audit.declare("/ - - a b c")
+  audit.load("body Tab a Tab c Tab b Shift+Tab c ArrowUp a Shift+Tab body")
+  expect audit.found("jump") == [
+    "jump | / - b | Shift+Tab goes against reading order, to c | load / - body then Tab*3 Shift+Tab",
+    "jump | / - c | Tab goes against reading order, to b | load / - body then Tab*3",
+  ]
+  expect audit.ask("FINDINGS /cart").is_empty()
+}
+
+test "a dialog may wrap around, but a page may not" {
+  var audit = Audit()
+  audit.declare("/ help - a b c")
+  audit.load("help:a Tab help:b Tab help:c Tab help:a Shift+Tab help:c")
+  expect audit.found("jump").is_empty()
+
+  audit.declare("/ - - a b c")
+  audit.load("a Tab b Tab c Tab a")
+  audit.load("help:b Tab help:a")
+  expect audit.found("jump").size == 2
+}
+
+test "more than five presses to the next control is a detour, until a shorter way is seen" {
+  var audit = Audit()
+  audit.declare("/ - - menu item")
+  audit.load("body Tab menu Tab v Tab w Tab x Tab y Tab z Tab item")
+  expect audit.found("detour") == [
+    "detour | / - menu | item is read next, but the shortest known way is 6 presses | load / - body then Tab*7",
+  ]
+
+  audit.click("y End item")
+  expect audit.found("detour").is_empty()
+}
+
+test "a long way round isn't a detour while Tab is untried" {
+  var audit = Audit()
+  audit.declare("/ - - menu item")
+  audit.load("menu Home v Tab w Tab x Tab y Tab z Tab item")
+  expect audit.found("detour").is_empty()
+}

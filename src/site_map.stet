@@ -62,7 +62,7 @@ pub fn SiteMap.id_of(self, place: Place) -> NodeId {
 pub fn SiteMap.link_index(self, move: Move) -> Size {
   to = @id_of(move.to)
   @nodes[@id_of(move.from)].links.find_where(link => link.key == move.key and link.to == to)
-    else panic("a visit is stored along with its moves")
+    else panic("the move is on the map")
 }
 
 pub fn SiteMap.place(self, id: NodeId) -> read Place { @nodes[id].place }

@@ -42,6 +42,8 @@ pub fn Wayfinder.extend(
   goal: NodeId,
   may_enter: fn(PageState) -> Bool,
 ) -> Bool {
+  from constants
+
   @search.start([graph.Step { to: route.end, cost: 0 }])
   while @search.next() is some((at, _)) and at != goal { @explore(at, may_enter) }
   follow_path(edit route, @search.paths.path(goal) else return false, goal)

@@ -1,0 +1,59 @@
+// Compares the observed moves with each page state's reading order.
+import ./routes { Route }
+import ./site { shift_tab, tab, Declaration, Move, PageState, Place }
+import ./site_map { NodeId, SiteMap }
+import ./wayfinder { Wayfinder }
+
+// It's a detour if the next control in reading order takes more key presses than this.
+const max_presses = 5
+
+// Returns the moves in which Tab goes back in reading order, or Shift+Tab goes on.
+pub fn find_jumps(map: SiteMap, state: PageState, declaration: Declaration) -> List<Move> {
+  controls = declaration.controls
+  positions = Map.of_pairs(List.filled_by(controls.size, i => (controls[i], i)))
+
+  var jumps = List<Move>()
+  for from, control in controls {
+    place = Place { state, control }
+    id = map.find(place) else continue
+    for link in map.nodes[id].links {
+      target = map.place(link.to)
+      if target.state != state { continue }
+      to = positions.get(target.control) else continue
+
+      // A dialog is meant to wrap around from one end to the other.
+      wraps = state.dialog != site.nothing and (from - to).abs() == controls.size - 1
+      is_against = (link.key == tab and to < from) or (link.key == shift_tab and to > from)
+      if is_against and not wraps { jumps.push(Move { from: place, key: link.key, to: target }) }
+    }
+  }
+
+  jumps
+}
+
+// `to` follows `from` in reading order.
+pub data Detour { from: NodeId, to: NodeId, presses: Size }
+
+pub fn find_detours(
+  map: SiteMap,
+  edit finder: Wayfinder,
+  state: PageState,
+  declaration: Declaration,
+) -> List<Detour> {
+  ids = declaration.controls.map(control => map.find(Place { state, control }))
+
+  var detours = List<Detour>()
+  for i in 1..ids.size {
+    from = ids[i - 1] else continue
+    to = ids[i] else continue
+
+    // Until someone presses Tab here, the next control may well be one press away.
+    if not map.nodes[from].has_tried(tab) { continue }
+    var route = Route(map, from)
+    if finder.extend(edit route, to, it => it == state) and route.steps.size > max_presses {
+      detours.push(Detour { from, to, presses: route.steps.size })
+    }
+  }
+
+  detours
+}
