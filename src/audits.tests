@@ -35,6 +35,12 @@ pub fn Audit.declare(edit self, arguments: Str) {
   @state.declare("shop", state, declaration)
 }
 
+// Takes a LOAD, FOCUS or KEY line.
+pub fn Audit.send(edit self, line: Str) {
+  :record(session, event) = protocol.parse(line) else panic("it's an event")
+  _ = @state.record(("shop", "ann", session), event)
+}
+
 // These each add a session, which begins with a page load, a click or a gap.
 pub fn Audit.load(edit self, walk: Str) { @add_session(:load, walk) }
 pub fn Audit.click(edit self, walk: Str) { @add_session(:focus, walk) }
