@@ -9,6 +9,7 @@ import ./site { Declaration, Move, Name, PageState, Place }
 // These are for each site. A report reads a whole site, so they bound its time and memory.
 pub data Quotas {
   declarations: Size = 1_000,
+  declared_controls: Size = 50_000,
   places: Size = 50_000,
   moves: Size = 150_000,
   wrong_returns: Size = 50_000,
@@ -26,8 +27,19 @@ pub data Seen {}
 // A site, an auditor, and that auditor's name for the session.
 pub type SessionKey = (Name, Text, Name)
 
+pub data DeclarationIndexes { controls: store.Index<Name> }
+
+pub DeclarationIndexes is store.Indexes<(Name, PageState), Declaration> {
+  fn add_keys(edit self, key: (Name, PageState), declaration: Declaration) {
+    @controls.add_amount(key.0, declaration.controls.size)
+  }
+}
+
 pub type State {
-  pub readonly declarations: store.Table<(Name, PageState), Declaration> = store.Table(),
+  pub readonly declarations: store.Table<(
+    Name,
+    PageState,
+  ), Declaration, store.InMemory, DeclarationIndexes> = store.Table(),
   pub readonly places: store.Table<(Name, Place), Arrivals> = store.Table(),
   pub readonly moves: store.Table<(Name, Move), Tally> = store.Table(),
   pub readonly wrong_returns: store.Table<(Name, Visit), Seen> = store.Table(),
@@ -66,7 +78,10 @@ pub fn State.declare(
   quotas: Quotas = Quotas {},
 ) {
   @declarations.put((site_name, page_state), declaration)
-  if @declarations.count_under(site_name) > quotas.declarations { fail Rejection.full }
+  if @declarations.count_under(site_name) > quotas.declarations
+      or @declarations.sum_by(it => it.controls, site_name) > quotas.declared_controls {
+    fail Rejection.full
+  }
 }
 
 // A session that hasn't begun has no events.

@@ -9,6 +9,16 @@ test "a site at its quota can still replace a declaration, and doesn't hold up o
   expect state.declare("shop", PageState { ..cart, dialog: "help" }, empty, quotas) fails :full
 }
 
+test "the quota of declared controls is for all of a site's page states together" {
+  var state = State {}
+  quotas = Quotas { declared_controls: 3 }
+  cart = PageState { page: "/cart", dialog: "-" }
+  two = Declaration { exit_keys: [], controls: ["a", "b"] }
+  state.declare("shop", cart, two, quotas)
+  state.declare("shop", cart, two, quotas)
+  expect state.declare("shop", PageState { ..cart, dialog: "help" }, two, quotas) fails :full
+}
+
 const session_key: SessionKey = ("shop", "ann", "s")
 
 fn at(control: Name) -> Place {
