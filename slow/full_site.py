@@ -1,0 +1,114 @@
+#!/usr/bin/env python3
+"""Fills a site to its quotas, with names of the largest size, and times each report.
+
+Usage: slow/full_site.py PROGRAM
+"""
+import os, random, socket, subprocess, sys, tempfile, threading, time
+
+TOKEN = "ann-0123456789abcdef"
+PAGES, CONTROLS, MOVES = 50, 1_000, 150_000
+
+
+def name(text):
+    return text.rjust(256, "x")
+
+
+def place(page, control):
+    return f"{name(f'/{page}')} {name('dialog')} {name(str(control))}"
+
+
+class Client:
+    def __init__(self, port, site):
+        self.file = socket.create_connection(("127.0.0.1", port), timeout=300).makefile("rw")
+        assert self.ask(f"HELLO {TOKEN} {name(site)}") == "OK"
+
+    def ask(self, line):
+        self.file.write(line + "\n")
+        self.file.flush()
+        return self.file.readline().rstrip("\n")
+
+    def listing(self, line):
+        heading = self.ask(line)
+        assert heading.startswith("OK "), heading
+        return heading, [self.file.readline() for _ in range(int(heading.split()[1]))]
+
+
+def ring(page):
+    """Every control is in one trap, in a shuffled order, so nearly every pair is a detour."""
+    order = random.Random(page).sample(range(CONTROLS), CONTROLS)
+    yield None, place(page, order[0])
+    for key, step in [("Tab", 1), ("Shift+Tab", -1), ("Escape", 3)]:
+        for i in range(1, CONTROLS + 1):
+            yield key, place(page, order[i * step % CONTROLS])
+
+
+def tangle(part):
+    """One page has all of the site's moves, and no way to its even controls, so searches are long."""
+    rng = random.Random(part)
+    share = CONTROLS // PAGES
+    for control in range(part * share, (part + 1) * share):
+        yield None, place(0, control)
+        yield "Tab", place(0, 1)
+    for i in range(MOVES // PAGES - share):
+        yield f"F{part}-{i}", place(0, rng.randrange(1, CONTROLS, 2))
+
+
+def fill(port, site, walk, pages):
+    def send(part):
+        client = Client(port, site)
+        for number, (key, to) in enumerate(walk(part), 1):
+            event = f"KEY s{part} {number} {key}" if key else f"LOAD s{part} {number}"
+            replies.add(client.ask(f"{event} {to}"))
+
+    client, replies = Client(port, site), set()
+    controls = " ".join(name(str(control)) for control in range(CONTROLS))
+    for page in range(pages):
+        assert client.ask(f"DECLARE {name(f'/{page}')} {name('dialog')} Escape {controls}") == "OK"
+
+    began = time.time()
+    threads = [threading.Thread(target=send, args=[part]) for part in range(PAGES)]
+    for thread in threads:
+        thread.start()
+    for thread in threads:
+        thread.join()
+    assert replies == {"OK"}, replies
+    assert client.ask(f"KEY s0 {10**6} Tab {place(0, 1)}") == "OK unjoined"
+    assert client.ask(f"KEY s0 {10**6 + 1} OneMore {place(0, 1)}") == "ERR full"
+    print(f"{site}: filled in {time.time() - began:.1f} s")
+
+
+def report(port, site):
+    """Times each report, and the slowest reply to a helper that sends events meanwhile."""
+    def read():
+        client = Client(port, site)
+        for query in ["STATES", f"MAP {name('/0')} {name('dialog')}", "UNTRIED -", "FINDINGS -"]:
+            began = time.time()
+            heading, listings[query.split()[0]] = client.listing(query)
+            print(f"  {query.split()[0]}: {heading} in {time.time() - began:.1f} s")
+
+    listings, helper, slowest, number = {}, Client(port, "other"), 0, 0
+    reader = threading.Thread(target=read)
+    reader.start()
+    while reader.is_alive():
+        began, number = time.time(), number + 1
+        assert helper.ask(f"LOAD {site} {number} / - body") == "OK"
+        slowest = max(slowest, time.time() - began)
+        time.sleep(0.02)
+    print(f"  slowest event meanwhile: {slowest:.2f} s")
+    return listings["FINDINGS"]
+
+
+with tempfile.TemporaryDirectory() as folder:
+    command = [sys.argv[1], "--listen", "127.0.0.1:0", "--data", f"{folder}/data"]
+    environment = {**os.environ, "TOKENS": f"ann:{TOKEN}"}
+    server = subprocess.Popen(command, env=environment, stdout=subprocess.PIPE, text=True)
+    try:
+        port = int(server.stdout.readline().rsplit(":", 1)[1])
+        fill(port, "rings", ring, PAGES)
+        assert report(port, "rings")[0].startswith("trap |")
+        fill(port, "tangle", tangle, 1)
+        assert report(port, "tangle")
+        print(*[line for line in open(f"/proc/{server.pid}/status") if "VmHWM" in line], end="")
+    finally:
+        server.terminate()
+    assert server.wait() == 0
