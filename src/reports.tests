@@ -66,3 +66,9 @@ test "a route closes a dialog that the page loads with" {
   audit.load("cookies:accept Enter a")
   expect audit.ask("UNTRIED /").has("/ - a | Tab Shift+Tab | load / cookies accept then Enter")
 }
+
+test "a route uses Tab where another key goes to the same place" {
+  var audit = Audit()
+  audit.load("a Shift+Tab b Tab a Tab b Tab a")
+  expect audit.ask("UNTRIED /") == ["/ - b | Shift+Tab | load / - a then Tab"]
+}

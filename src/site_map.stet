@@ -47,6 +47,9 @@ pub fn SiteMap.new(state: State, site_name: Name) -> SiteMap {
     map.nodes[from].links.push(Link { key: move.key, to, tally: row.value() })
   }
 
+  // With Tab first, a route uses it where another key would do as well.
+  for edit node in map.nodes { node.links.sort_by(link => link.key != tab) }
+
   map.wrong_returns = state.wrong_returns.all().under(site_name).map(row => row.key().1)
   map
 }
