@@ -15,3 +15,19 @@ SPEC.md is a brief, so these are decisions that the owner may want to change.
 4. A control isn't called unreachable if the keyboard has reached it from a page load, or while there's an exit key left to try anywhere that the keyboard reaches on its page.
 5. An event that was acknowledged is never lost, and one that's sent again is never counted twice.
 6. Nobody without a token reads or changes anything.
+
+## Other rules
+- Nothing is ever forgotten, so a finding can outlive its fix. Audit a new version of a site under a new name.
+- An event that comes late doesn't fill its gap, and a rejected event leaves one.
+- A session's name is its auditor's own, on one site.
+- If a key has led to different places from one control, the map keeps each, and steps may use any of them.
+- Any observed move out of a loop is an exit, whatever its key, even one that follows a link.
+- A dialog is one page state, whichever control opened it. So a loop that opens a dialog counts as having that dialog's other ways out. A helper can prevent that by naming the dialog after its opener.
+- A state that isn't declared has no jumps, detours or missed controls, and a loop through it is never a trap.
+- A key press after a gap, or from the browser, counts as reaching its control. A click doesn't, and nor do the keys pressed after one.
+- Controls are only missed in a state that keys have entered from a page load.
+- A return is only judged if the dialog was opened and closed in one unbroken run of key presses, on the same page, and neither by Tab nor Shift+Tab.
+- Skipping forward in reading order isn't a jump, and nor is a dialog's wrapping between its first and last controls.
+- A detour is measured within one state, and only once Tab has been tried where it starts.
+- Steps close as few dialogs as they can, and then take the fewest presses. They never use a dialog's return to its opener as a way to get somewhere.
+- Each part of a listing is worked out afresh, so lines may shift if events arrive between two parts.

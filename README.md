@@ -1,2 +1,97 @@
 # focusmap
-A TCP server that collects keyboard focus movements from accessibility audits, and maps a site's real navigation. SPEC.md says what it's for.
+A TCP server for keyboard accessibility audits. A browser helper streams each key press and the control that it reached. The server combines the sessions into a map for each page state, and reports traps, unreachable controls, long detours, jumps against reading order and dialogs that return people to the wrong place. Each finding comes with the keys that reproduce it. The helper isn't part of this project.
+
+## Running it
+    stet build
+    TOKENS=ann:8f2c41d07be95a63 tmp/main --listen 127.0.0.1:7400 --data data
+
+`TOKENS` is a comma-separated list of `auditor:token`. Make up your own, from 16 random bytes each. Connections aren't encrypted, so use a tunnel between machines.
+
+Connect with any line-based client, and send this:
+
+    HELLO 8f2c41d07be95a63 shop
+    DECLARE /cart - Escape help coupon note bold pay
+    LOAD s1 1 /cart - body
+    KEY s1 2 Tab /cart - help
+    KEY s1 3 Enter /cart faq close
+    KEY s1 4 Escape /cart - body
+    KEY s1 5 Tab /cart - help
+    KEY s1 6 Tab /cart - note
+    KEY s1 7 Tab /cart - bold
+    KEY s1 8 Escape /cart - bold
+    KEY s1 9 Shift+Tab /cart - note
+    KEY s1 10 Shift+Tab /cart - bold
+    KEY s1 11 Tab /cart - note
+
+Each line gets `OK`. Focus is going round `note` and `bold`, but that isn't a trap yet. `UNTRIED /cart` begins with the move that would settle it:
+
+    OK 4 of 4
+    /cart - note | Escape | load /cart - body then Tab*2
+
+After `KEY s1 12 Escape /cart - note`, the reply to `FINDINGS /cart` is:
+
+    OK 6 of 6
+    trap | /cart - note | no exit key leads out of bold, note | load /cart - body then Tab*4
+    return | /cart faq close | Escape closes it and goes to body, but it was opened from help | load /cart - body then Tab Enter Escape
+    jump | /cart - note | Shift+Tab goes against reading order, to bold | load /cart - body then Tab*2 Shift+Tab
+    jump | /cart - bold | Tab goes against reading order, to note | load /cart - body then Tab*4
+    unreached | /cart - coupon | no move gets here yet, but this page has untried moves | load /cart - body then Tab*2
+    unreached | /cart - pay | no move gets here yet, but this page has untried moves | load /cart - body then Tab*4
+
+## The protocol
+A request is a line of UTF-8 words, and requests may be pipelined. A name has up to 256 bytes and a key up to 32, with no spaces, control characters or `|`, so percent-encode those.
+
+- A **state** is `PAGE DIALOG`. The dialog is `-` if none is open, and `outer/inner` if one is open on top of another.
+- A **place** is `PAGE DIALOG CONTROL`. `- - -` means that focus left the page, for the browser's own controls.
+
+| Request | Meaning |
+|-|-|
+| `HELLO token site` | Comes first. The rest of the connection is about this site. |
+| `DECLARE state keys control…` | Gives a state's exit keys, as `Escape,F6` or `-`, and its controls in reading order. Tab and Shift+Tab are always exit keys. It replaces any earlier declaration. |
+| `LOAD session n place` | A page was loaded, and focus is here. |
+| `KEY session n key place` | A key was pressed, and focus is now here, even if it didn't move. |
+| `FOCUS session n place` | Focus moved some other way, such as by a click. |
+| `RESUME session` | Replies `OK n` with the session's last number, or 0. |
+| `STATES [skip]` | Lists the site's states, and how much of each has been seen. |
+| `MAP state [skip]` | Lists a state's moves: control, key, place reached, and how often. |
+| `FINDINGS page [skip]` | Lists findings: kind, place, what's wrong, and steps. The page `-` is the whole site. |
+| `UNTRIED page [skip]` | Lists places, their untried exit keys, and steps to get there. |
+
+A listing is `OK n of total` and then n lines, at most 100. To read on, ask again and skip the lines that you have.
+
+### Events
+A helper numbers each session's events from 1, and gives each new session a new name. It should report a key once focus has settled, including a key that loads another page. It should leave typed text out, without using up numbers, since keys are stored and shown to every auditor.
+
+| Reply | Meaning |
+|-|-|
+| `OK` | The event is on disk. |
+| `OK unjoined` | It's on disk, but made no move, because it follows a gap or focus was outside the page. |
+| `OK old` | Its number isn't new, so it was ignored. It's always safe to send an event again. |
+| `ERR conflict` | It has the session's last number but another place, so the next key won't be joined to either. |
+
+Any request may get `ERR bad` for a malformed argument, `ERR full` if the site is at a quota, or `ERR busy`. The connection is closed after a refused `HELLO` (`ERR denied` for a wrong token), `ERR unknown`, `ERR long`, `ERR down`, or 30 idle minutes. After `ERR down` or no reply, a write may or may not have been saved, so send it again.
+
+### Findings
+| Kind | Meaning |
+|-|-|
+| `trap` | No observed move leaves this loop, and every exit key has been tried at every control in it. |
+| `unreachable` | No move reaches this declared control, and every exit key has been tried wherever the keyboard gets on its page. |
+| `return` | A dialog closed, and focus didn't go back to the control that opened it. |
+| `jump` | Tab went back in reading order, or Shift+Tab went on. |
+| `detour` | The shortest known way to the next control in reading order takes more than five presses. |
+| `loop`, `unreached` | These would be a `trap` or `unreachable`, but there's more to try or to declare. They come last. |
+
+Steps begin with `load` and a place, or with `focus` if no keys are known to get there from a page load. `Tab*4` is four presses.
+
+### Limits
+A site may have 1,000 declared states, 50,000 declared controls, 50,000 places, 150,000 different moves, 50,000 different wrong returns and 100,000 sessions. A declaration may have 1,000 controls and 16 keys. With that many places and moves, and the longest names, `FINDINGS` took under 4 seconds, and the server used about 500 MB (slow/full_site.py).
+
+## What's proved, and what's tested
+Proved:
+- A session joins a key press into a move exactly when the event numbered just before it left focus at a known place on the page, and the move starts there. An event whose number isn't new makes no move. Storing the move, and keeping sessions apart, is only tested.
+- A set of controls is judged a trap exactly when its states are declared, every exit key has been tried at each control, and no move on the map leaves it. No chain of moves gets out of one. Finding the loops to judge is only tested.
+- Each step of a route is a move on the map, and starts where the one before it ended. Reading the map from the store, choosing a short route and printing it are only tested.
+
+Checked as the server runs: a search's route ends at its goal, a session's last number never goes back, and both ends of a stored move are on the map.
+
+The rest is only tested. That includes the other findings, tokens, quotas, and that acknowledged events survive crashes and count once. The map, untried moves, traps and printed steps are also compared with a plain model, on random sessions with gaps and repeats.

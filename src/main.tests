@@ -146,3 +146,38 @@ test "whatever fails, an acknowledged event is kept, and a resent one counts onc
     expect send("after", "MAP / -") == "OK 1 of 1\na | Tab | / - b | 1 time"
   })
 }
+
+test "the README's example" {
+  with_server(() => {
+    greet("a")
+    session = """
+      DECLARE /cart - Escape help coupon note bold pay
+      LOAD s1 1 /cart - body
+      KEY s1 2 Tab /cart - help
+      KEY s1 3 Enter /cart faq close
+      KEY s1 4 Escape /cart - body
+      KEY s1 5 Tab /cart - help
+      KEY s1 6 Tab /cart - note
+      KEY s1 7 Tab /cart - bold
+      KEY s1 8 Escape /cart - bold
+      KEY s1 9 Shift+Tab /cart - note
+      KEY s1 10 Shift+Tab /cart - bold
+      KEY s1 11 Tab /cart - note
+      """
+    expect send("a", session).lines().count(it => it == "OK") == 12
+    expect send("a", "UNTRIED /cart")
+      .starts_with("OK 4 of 4\n/cart - note | Escape | load /cart - body then Tab*2\n")
+    expect send("a", "KEY s1 12 Escape /cart - note") == "OK"
+
+    findings = """
+      OK 6 of 6
+      trap | /cart - note | no exit key leads out of bold, note | load /cart - body then Tab*4
+      return | /cart faq close | Escape closes it and goes to body, but it was opened from help | load /cart - body then Tab Enter Escape
+      jump | /cart - note | Shift+Tab goes against reading order, to bold | load /cart - body then Tab*2 Shift+Tab
+      jump | /cart - bold | Tab goes against reading order, to note | load /cart - body then Tab*4
+      unreached | /cart - coupon | no move gets here yet, but this page has untried moves | load /cart - body then Tab*2
+      unreached | /cart - pay | no move gets here yet, but this page has untried moves | load /cart - body then Tab*4
+      """
+    expect send("a", "FINDINGS /cart") == findings
+  })
+}
