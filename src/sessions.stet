@@ -45,6 +45,13 @@ pub fn Session.observe(edit self, event: Event) -> Observation {
     old @position == move.from and event.action == :press(move.key) and move.to == event.place
   }
 
+  // A new event on the page can always be joined to, until a repeat disagrees with it.
+  claim if event.number > old @last_number and event.place != browser { @position == event.place }
+  claim if result is :ignored { @position == old @position }
+  claim if result is :conflict {
+    event.number == old @last_number and old @position != event.place
+  }
+
   // **Repeats.** Only an event with a new number adds anything, and its number is then used up.
   claim (result is :ignored | :conflict) == (event.number <= old @last_number)
   claim @last_number == max(old @last_number, event.number)
