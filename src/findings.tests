@@ -183,3 +183,12 @@ test "a long way round isn't a detour while Tab is untried" {
   audit.load("menu Home v Tab w Tab x Tab y Tab z Tab item")
   expect audit.found("detour").is_empty()
 }
+
+test "a way through the body that nobody took doesn't hide a detour" {
+  var audit = Audit()
+  audit.declare("/ - - a b")
+  audit.load("body Tab b Tab a Tab x1 Tab x2 Tab x3 Tab x4 Tab x5 Tab b Tab a Enter body")
+  expect audit.found("detour") == [
+    "detour | / - a | b is read next, but the shortest known way is 6 presses | load / - body then Tab*8",
+  ]
+}

@@ -134,6 +134,35 @@ test "a session carries on after a power failure" {
   })
 }
 
+test "steps tell two ways to the body apart, even with a restart after each event" {
+  with_server(() => {
+    events = """
+      LOAD s 1 / cookies accept
+      KEY s 2 Enter / - body
+      KEY s 3 Tab / - a
+      KEY s 4 Tab / - b
+      KEY s 5 Tab / - remove
+      KEY s 6 Enter / - body
+      KEY s 7 Tab / - c
+      """
+    restarts = each(false, true)
+    for i, event in events.lines() {
+      greet("helper-{i}")
+      expect send("helper-{i}", event) == "OK"
+      if restarts {
+        power_loss()
+        start([])
+      }
+    }
+
+    greet("reader")
+    untried = send("reader", "UNTRIED /")
+    expect untried.lines().has("/ - a | Shift+Tab | load / cookies accept then Enter Tab")
+    expect untried.lines()
+      .has("/ - c | Tab Shift+Tab | load / cookies accept then Enter Tab*3 Enter Tab")
+  })
+}
+
 test "whatever fails, an acknowledged event is kept, and a resent one counts once" {
   with_server(() => {
     greet("before")

@@ -72,3 +72,57 @@ test "a route uses Tab where another key goes to the same place" {
   audit.load("a Shift+Tab b Tab a Tab b Tab a")
   expect audit.ask("UNTRIED /") == ["/ - b | Shift+Tab | load / - a then Tab"]
 }
+
+// Returns the steps that UNTRIED gives for a place.
+fn Audit.steps_to(self, place: Str) -> Text {
+  lines = @ask("UNTRIED -")
+  line = lines.first_where(it => it.starts_with("{place} |")) else panic("it has an untried key")
+  line.split_text(" | ").list()[2]
+}
+
+test "steps go on from the body as someone did who had come there the same way" {
+  var audit = Audit()
+  audit.declare("/cart - - logo search size pay")
+  audit.send("LOAD s 1 /cart - body")
+  audit.send("KEY s 2 Tab /cart - logo")
+  audit.send("KEY s 3 Tab /cart - search")
+  audit.send("KEY s 4 Tab /cart - size")
+  audit.send("KEY s 5 Enter /cart guide close")
+  audit.send("KEY s 6 Escape /cart - body")
+  audit.send("KEY s 7 Shift+Tab /cart - size")
+  expect audit.ask("FINDINGS /cart")[0]
+    == "return | /cart guide close | Escape closes it and goes to body, but it was opened from size | load /cart - body then Tab*3 Enter Escape"
+
+  audit.send("KEY s 8 Enter /cart guide close")
+  audit.send("KEY s 9 Escape /cart - body")
+  audit.send("KEY s 10 Tab /cart - pay")
+  expect audit.ask("UNTRIED /cart")
+    .has("/cart - pay | Tab Shift+Tab | load /cart - body then Tab*3 Enter Escape Tab")
+  expect audit.ask("MAP /cart -").has("body | Tab | /cart - logo | 1 time")
+  expect audit.ask("MAP /cart -").has("body | Tab | /cart - pay | 1 time")
+
+  audit.send("KEY s 11 Shift+Tab /cart - size")
+  audit.send("KEY s 12 Tab /cart - pay")
+  expect audit.ask("UNTRIED /cart").has("/cart - pay | Tab | load /cart - body then Tab*4")
+}
+
+test "a move from the body after a gap or a click isn't one after a load" {
+  var audit = Audit()
+  audit.send("LOAD s 1 / - body")
+  audit.send("KEY s 3 Enter / - body")
+  audit.send("KEY s 4 Tab / - c")
+  audit.click("body Tab d")
+  expect audit.steps_to("/ - c") == "focus / - c"
+  expect audit.steps_to("/ - d") == "focus / - d"
+
+  audit.load("body Tab c")
+  expect audit.steps_to("/ - c") == "load / - body then Tab"
+  expect audit.steps_to("/ - d") == "focus / - d"
+}
+
+test "steps combine sessions at a control" {
+  var audit = Audit()
+  audit.load("body Tab a Tab b")
+  audit.click("b Tab c")
+  expect audit.steps_to("/ - c") == "load / - body then Tab*3"
+}
