@@ -14,6 +14,12 @@ pub type Action =
 // `place` is where focus was after the action.
 pub data Event { number: EventNumber, action: Action, place: Place }
 
+// How focus came to a body.
+pub type Approach =
+  | by_load
+  | by_move(Move)
+  | unknown  // Steps can't repeat it, as with a click or a gap. It's also this at any control.
+
 // What an event adds to the map.
 pub type Observation =
   | ignored   // Its number isn't above the session's last.
@@ -21,13 +27,14 @@ pub type Observation =
   | loaded(Place)
   | focused(Place)
   | landed(Place)  // A key press reached this place, but it isn't known from where.
-  | moved(move: Move, closed: Visit?)
+  | moved(move: Move, closed: Visit?, after: Approach)
 
 pub type Session {
   pub readonly last_number: Int = 0,
   // Where the last event left focus. It's none if that was outside the page, where the helper can't
   // see which of the browser's controls has focus, or if it's in doubt.
   pub readonly position: Place? = none,
+  pub readonly approach: Approach = :unknown,  // How focus came to `position`.
   openings: Openings = Openings(),
 } where position != some(browser)
 
@@ -39,9 +46,9 @@ pub fn Session.observe(edit self, event: Event) -> Observation {
   // **Gaps.** There's a move exactly when a key press directly follows an event on the page.
   spec is_next = event.number == old @last_number + 1
 
-  claim (result is :moved(_, _))
+  claim (result is :moved(_, _, _))
     == (is_next and event.action is :press(_) and old @position is not none)
-  claim if result is :moved(move, _) {
+  claim if result is :moved(move, _, _) {
     old @position == move.from and event.action == :press(move.key) and move.to == event.place
   }
 
@@ -69,10 +76,14 @@ pub fn Session.observe(edit self, event: Event) -> Observation {
   origin = if event.number - 1 == @last_number { @position } else { none }
   @last_number = event.number
   @position = place
+  after = replace(edit @approach, :unknown)
   if event.action is :press(key) and origin is some(from) {
     move = Move { from, key, to: event.place }
-    return :moved(move, @openings.track(move))
+    if move.to.is_body() { @approach = :by_move(move) }
+    return :moved(move, @openings.track(move), after)
   }
+
+  if event.action is :load and event.place.is_body() { @approach = :by_load }
 
   // The run of key presses is broken, and any dialog may have been closed and opened again.
   @openings = Openings()
@@ -92,7 +103,21 @@ fn observe_both(take session: Session, first: Event, second: Event) -> Observati
 // follows an event starts where that event ended, and no number lies between the two.
 pub proof fn no_move_is_invented(session: Session, first: Event, second: Event) {
   require first.number >= session.last_number
-  claim if observe_both(session, first, second) is :moved(move, _) {
+  claim if observe_both(session, first, second) is :moved(move, _, _) {
     second.number == first.number + 1 and move.from == first.place and move.from != browser
+  }
+}
+
+fn observe_one(take session: Session, event: Event) -> Observation { session.observe(event) }
+
+// A move from a body is put down to just what the event before it was, and to nothing earlier.
+pub proof fn no_approach_is_invented(session: Session, first: Event, second: Event) {
+  require first.number >= session.last_number + 1, first.place.control == "body"
+  claim if observe_both(session, first, second) is :moved(_, _, after) {
+    match observe_one(session, first) {
+      :loaded(_) => after is :by_load
+      :moved(move, _, _) => after == :by_move(move)
+      else => after is :unknown
+    }
   }
 }

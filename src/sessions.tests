@@ -9,7 +9,7 @@ fn Session.tab(edit self, number: EventNumber, place: Place) -> Observation {
 }
 
 fn tabbed(from: Name, to: Name) -> Observation {
-  :moved(Move { from: at(from), key: "Tab", to: at(to) }, none)
+  :moved(Move { from: at(from), key: "Tab", to: at(to) }, none, :unknown)
 }
 
 test "a key press is joined to the event before it" {
@@ -33,7 +33,8 @@ test "no move crosses a gap, even if the missing event comes late" {
 test "a move can end in the browser, but can't start there" {
   var session = Session()
   _ = session.tab(1, at("a"))
-  expect session.tab(2, browser) == :moved(Move { from: at("a"), key: "Tab", to: browser }, none)
+  expect session.tab(2, browser)
+    == :moved(Move { from: at("a"), key: "Tab", to: browser }, none, :unknown)
   expect session.tab(2, browser) == :ignored
   expect session.tab(3, at("a")) == :landed(at("a"))
 }
@@ -55,6 +56,25 @@ test "a dialog's closing is only matched with its opening in an unbroken run" {
 
   (number, action) = each((3, Action.press("Tab")), (4, Action.press("Tab")), (3, Action.focus))
   _ = session.observe(Event { number, action, place: help })
-  :moved(_, closed) = session.tab(number + 1, at("b")) else panic("it follows the last event")
+  :moved(_, closed, _) = session.tab(number + 1, at("b")) else panic("it follows the last event")
   expect (closed is not none) == (number == 3 and action is :press(_))
+}
+
+test "a move from the body says how focus came there, unless that was by a click or a gap" {
+  drop = Move { from: at("body"), key: "Enter", to: at("body") }
+  (number, action, expected) = each(
+    (2, Action.load, Approach.by_load),
+    (2, Action.press("Enter"), Approach.by_move(drop)),
+    (3, Action.press("Enter"), Approach.unknown),
+    (2, Action.focus, Approach.unknown),
+  )
+
+  var session = Session()
+  _ = session.observe(Event { number: 1, action: :load, place: at("body") })
+  for _ in 0..2 {
+    _ = session.observe(Event { number, action, place: at("body") })
+  }
+
+  expect session.tab(number + 1, at("a")) is :moved(_, _, after) and after == expected
+  expect session.tab(number + 2, at("b")) == tabbed("a", "b")
 }

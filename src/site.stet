@@ -45,6 +45,10 @@ pub Place is Ordered
 
 pub fn Place.text(self) -> Text { "{@state.text()} {@control}" }
 
+// No control has focus. Where a key goes from here depends on how focus arrived, since the browser
+// goes on from where it had been.
+pub fn Place.is_body(self) -> Bool { @control == "body" }
+
 // Focus has left the page, as for the address bar.
 pub const browser: Place = Place {
   state: PageState { page: nothing, dialog: nothing },
@@ -54,3 +58,7 @@ pub const browser: Place = Place {
 // A key press, with where focus was before and after it.
 pub data Move { from: Place, key: KeyName, to: Place }
 pub Move is Ordered
+
+// A move to a body, and one that someone made straight after it.
+pub data Passage { arriving: Move, leaving: Move }
+pub Passage is Ordered

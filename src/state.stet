@@ -3,8 +3,8 @@ import server/saved_state
 import server/store
 import ./dialogs { Visit }
 import ./rejection { Rejection }
-import ./sessions { Event, Observation, Session }
-import ./site { Declaration, Move, Name, PageState, Place }
+import ./sessions { Approach, Event, Observation, Session }
+import ./site { Declaration, Move, Name, PageState, Passage, Place }
 
 // These are for each site. A report reads a whole site, so they bound its time and memory.
 pub data Quotas {
@@ -12,6 +12,7 @@ pub data Quotas {
   declared_controls: Size = 50_000,
   places: Size = 50_000,
   moves: Size = 150_000,
+  passages: Size = 150_000,
   wrong_returns: Size = 50_000,
   sessions: Size = 100_000,
 }
@@ -19,8 +20,12 @@ pub data Quotas {
 // The ways that focus has come to a place, other than by a move.
 pub data Arrivals { has_loaded: Bool = false, has_landed: Bool = false }
 
-// `returns` counts the times that the move closed a dialog and went back to its opener.
-pub data Tally { times: Int = 0, returns: Int = 0 }
+pub data Tally {
+  times: Int = 0,
+  returns: Int = 0,      // The times that it closed a dialog and went back to its opener.
+  after_loads: Int = 0,  // The times that it left a body straight after a load there.
+  after_moves: Int = 0,  // The same after a move, which is kept as a Passage.
+}
 
 pub data Seen {}
 
@@ -42,6 +47,7 @@ pub type State {
   ), Declaration, store.InMemory, DeclarationIndexes> = store.Table(),
   pub readonly places: store.Table<(Name, Place), Arrivals> = store.Table(),
   pub readonly moves: store.Table<(Name, Move), Tally> = store.Table(),
+  pub readonly passages: store.Table<(Name, Passage), Seen> = store.Table(),
   pub readonly wrong_returns: store.Table<(Name, Visit), Seen> = store.Table(),
   sessions: store.Table<SessionKey, Session> = store.Table(),
 }
@@ -64,6 +70,14 @@ pub State is saved_state.Stored {
     })
 
     tx.guard_rule("both ends of a move are places on its site", ends_are_known)
+
+    moves_are_known = after.passages.all_changes(before.passages, ((site_name, passage), _, _) => {
+      passage.arriving.to == passage.leaving.from
+        and after.moves.has((site_name, passage.arriving))
+        and after.moves.has((site_name, passage.leaving))
+    })
+
+    tx.guard_rule("a passage is two moves on its site that meet", moves_are_known)
   }
 }
 
@@ -106,12 +120,13 @@ pub fn State.record(
     :loaded(place) => @add_place(site_name, place, Arrivals { has_loaded: true })
     :landed(place) => @add_place(site_name, place, Arrivals { has_landed: true })
     :focused(place) => @add_place(site_name, place, Arrivals {})
-    :moved(move, closed) => @add_move(site_name, move, closed)
+    :moved(move, closed, after) => @add_move(site_name, move, closed, after)
   }
 
   if @sessions.count_under(site_name) > quotas.sessions
       or @places.count_under(site_name) > quotas.places
       or @moves.count_under(site_name) > quotas.moves
+      or @passages.count_under(site_name) > quotas.passages
       or @wrong_returns.count_under(site_name) > quotas.wrong_returns {
     fail Rejection.full
   }
@@ -119,12 +134,21 @@ pub fn State.record(
   observation
 }
 
-fn State.add_move(edit self, site_name: Name, move: Move, closed: Visit?) {
+fn State.add_move(edit self, site_name: Name, move: Move, closed: Visit?, after: Approach) {
   var tally = @moves.get((site_name, move)) else Tally {}
   tally.times += 1
   if closed is some(visit) {
     if visit.returns_to_opener() { tally.returns += 1 }
     if visit.is_wrong_return() { @wrong_returns.put((site_name, visit), Seen {}) }
+  }
+
+  match after {
+    :by_load => tally.after_loads += 1
+    :by_move(arriving) => {
+      tally.after_moves += 1
+      @passages.put((site_name, Passage { arriving, leaving: move }), Seen {})
+    }
+    :unknown => {}
   }
 
   @add_place(site_name, move.to, Arrivals {})

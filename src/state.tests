@@ -52,6 +52,16 @@ test "a wrong return is refused at its quota" {
   expect state.record(session_key, closing, quotas) fails :full
 }
 
+test "a new passage through the body is refused at its quota, and a known one isn't" {
+  var state = State {}
+  quotas = Quotas { passages: 1 }
+  for i, control in ["a", "body", "a", "body", "a", "body"] {
+    _ = state.record(session_key, tab(i + 1, Name(control)), quotas)
+  }
+
+  expect state.record(session_key, tab(7, "b"), quotas) fails :full
+}
+
 // Returns whether the rules allow this edit, after one event.
 fn is_allowed(make_edit: fn(edit State) fails Rejection) -> Bool {
   var before = State {}
@@ -68,4 +78,21 @@ test "the rules refuse to forget a session, or to save a move to an unknown plac
   expect not is_allowed(state => state.sessions.remove(session_key))
   stray = Move { from: at("a"), key: "Tab", to: at("x") }
   expect not is_allowed(state => state.moves.put(("shop", stray), Tally { times: 1 }))
+}
+
+test "the rules refuse a passage whose moves aren't on the map, or don't meet" {
+  arriving = Move { from: at("a"), key: "Tab", to: at("body") }
+  leaving = Move { from: at("body"), key: "Tab", to: at("a") }
+  (passage, is_valid) = each(
+    (Passage { arriving, leaving }, true),
+    (Passage { arriving, leaving: Move { ..leaving, key: "End" } }, false),
+    (Passage { arriving: Move { ..arriving, key: "End" }, leaving }, false),
+    (Passage { arriving, leaving: arriving }, false),
+  )
+
+  expect is_valid == is_allowed(state => {
+    _ = state.record(session_key, tab(2, "body"))
+    _ = state.record(session_key, tab(3, "a"))
+    state.passages.put(("shop", passage), Seen {})
+  })
 }
