@@ -8,7 +8,7 @@ import ./site { KeyName, Name, PageState, Place }
 import ./site_map { SiteMap }
 import ./state { State }
 
-pub type Audit { state: State = State(), sessions: Int = 0 }
+pub type Audit { pub state: State = State(), sessions: Int = 0 }
 
 pub fn Audit.new() -> Audit { Audit {} }
 

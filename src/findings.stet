@@ -6,7 +6,7 @@ import ./protocol { Scope }
 import ./reach { Missed }
 import ./routes { Route }
 import ./site { Move, PageState, Place }
-import ./site_map { NodeId, SiteMap }
+import ./site_map { LinkId, NodeId, SiteMap }
 import ./wayfinder { Wayfinder }
 
 const max_named_controls = 10
@@ -55,7 +55,7 @@ fn Finding.is_confirmed(self) -> Bool {
 pub fn describe(map: SiteMap, ways: Wayfinder, finding: Finding) -> Text {
   match finding {
     :closed_loop(found) => describe_loop(map, ways, found)
-    :missed(missed) => describe_missed(map, ways, missed)
+    :missed(missed) => describe_missed(ways, missed)
     :wrong_return(visit) => describe_wrong_return(map, ways, visit)
     :jump(move) => describe_jump(map, ways, move)
     :detour(detour) => describe_detour(map, ways, detour)
@@ -77,7 +77,7 @@ fn describe_loop(map: SiteMap, ways: Wayfinder, found: Loop) -> Text {
   entrance = ways.nearest(found.members) else found.members[0]
   place = map.place(entrance)
   var route = ways.route_to(entrance)
-  tab_around(map, edit route)
+  tab_around(edit route)
 
   var names = found.members.first_items(max_named_controls)
     .map(id => name_from(place, map.place(id)))
@@ -101,17 +101,19 @@ fn describe_loop(map: SiteMap, ways: Wayfinder, found: Loop) -> Text {
 }
 
 // Presses Tab until focus is back at a place where it has been, or Tab is untried.
-fn tab_around(map: SiteMap, edit route: Route) {
+fn tab_around(edit route: Route) {
   var visited = Set<NodeId>()
-  while visited.add(route.end) { route.follow(map.nodes[route.end].find_tab() else return) }
+  while visited.add(route.end) {
+    if not route.press_tab() { return }
+  }
 }
 
 // ## Unreachable controls
 
 // The route ends with the Tab that passes the control by, if that has been tried.
-fn describe_missed(map: SiteMap, ways: Wayfinder, missed: Missed) -> Text {
+fn describe_missed(ways: Wayfinder, missed: Missed) -> Text {
   var route = ways.route_to(missed.near)
-  if map.nodes[missed.near].find_tab() is some(index) { route.follow(index) }
+  _ = route.press_tab()
 
   if missed.is_unreachable {
     line(
@@ -142,17 +144,14 @@ fn wrong_returns(map: SiteMap, scope: Scope) -> List<Visit> {
 
 fn describe_wrong_return(map: SiteMap, ways: Wayfinder, visit: Visit) -> Text {
   Visit { opening, closing } = visit
-  var route = ways.route_to(map.id_of(opening.from)), finder = Wayfinder(map)
-  route.follow(map.link_index(opening))
-  if not finder.extend(
-    edit route,
-    map.id_of(closing.from),
-    it => it.is_inside(opening.from.state),
-  ) {
-    panic("a visit is one unbroken run of moves")
+  last = map.link_id(closing)
+  var route = ways.route_through(map.link_id(opening)), finder = Wayfinder(map)
+
+  // A visit is one unbroken run, but steps may not be able to follow it through a dialog's body.
+  if not finder.extend(edit route, last, it => it.is_inside(opening.from.state)) {
+    route = wayfinder.focus_through(map, last)
   }
 
-  route.follow(map.link_index(closing))
   message = "{closing.key} closes it and goes to {closing.to.control}, but it was opened from {opening.from.control}"
   line("return", closing.from, message, route)
 }
@@ -160,17 +159,16 @@ fn describe_wrong_return(map: SiteMap, ways: Wayfinder, visit: Visit) -> Text {
 // ## Reading order
 
 fn describe_jump(map: SiteMap, ways: Wayfinder, move: Move) -> Text {
-  var route = ways.route_to(map.id_of(move.from))
-  route.follow(map.link_index(move))
+  route = ways.route_through(map.link_id(move))
   line("jump", move.from, "{move.key} goes against reading order, to {move.to.control}", route)
 }
 
 fn describe_detour(map: SiteMap, ways: Wayfinder, detour: Detour) -> Text {
   place = map.place(detour.from)
-  var route = ways.route_to(detour.from), finder = Wayfinder(map)
-  if not finder.extend(edit route, detour.to, it => it == place.state) {
-    panic("the same search found the detour")
-  }
+  var finder = Wayfinder(map)
+  way = finder.way_between(detour.from, detour.to) else panic("the same search found the detour")
+  var route = ways.route_through(LinkId { from: detour.from, index: way[0] })
+  for index in way[1..] { route.follow(index) }
 
   next = map.place(detour.to).control
   message = "{next} is read next, but the shortest known way is {detour.presses} presses"

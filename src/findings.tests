@@ -192,3 +192,64 @@ test "a way through the body that nobody took doesn't hide a detour" {
     "detour | / - a | b is read next, but the shortest known way is 6 presses | load / - body then Tab*8",
   ]
 }
+
+// Returns the steps of the findings of one kind.
+fn Audit.steps_of(self, kind: Str) -> List<Text> {
+  @found(kind).map(line => copy line.split_text(" | ").list()[3])
+}
+
+test "a dialog that's opened from the body is opened after the same arrival" {
+  var audit = Audit()
+  audit.load("body")
+  audit.click("a Enter body F1 help:x Escape b")
+  expect audit.steps_of("return") == ["focus / - a then Enter F1 Escape"]
+
+  audit.click("body F1 help:x")
+  expect audit.steps_of("return") == ["focus / - body then F1 Escape"]
+  audit.load("body Tab a")
+  expect audit.steps_of("return") == ["load / - body then Tab Enter F1 Escape"]
+  audit.load("body F1 help:x")
+  expect audit.steps_of("return") == ["load / - body then F1 Escape"]
+}
+
+test "steps through a dialog leave its body after the same arrival" {
+  var audit = Audit()
+  audit.load("a Enter m:body Tab m:x Enter m:body Escape b")
+  expect audit.steps_of("return") == ["load / - a then Enter Tab Enter Escape"]
+}
+
+test "a finding has steps even if only a dialog's return to the body leads to it" {
+  var audit = Audit()
+  audit.load("body F1 help:body Escape body F2 m:x Escape b")
+  audit.load("a Enter n:body F1 n/help:x Escape n:body Escape b")
+  expect audit.steps_of("return")
+    == ["focus / n/help x then Escape*2", "load / - body then F1 Escape F2 Escape"]
+}
+
+test "the Tabs around a loop, or past a missed control, suit how they came to the body" {
+  var audit = Audit()
+  audit.declare("/ - - logo a")
+  audit.load("body End a Tab body Tab z Tab a")
+  expect audit.steps_of("loop") == ["load / - body"]
+  expect audit.steps_of("unreached") == ["load / - body"]
+
+  audit.load("a")
+  expect audit.steps_of("loop") == ["load / - a then Tab*3"]
+}
+
+test "a control is missed in a state that the map enters from a load, even if no steps do" {
+  var audit = Audit()
+  audit.declare("/ m - first x last")
+  audit.load("body")
+  audit.click("body F1 m:x Tab m:close")
+  expect audit.steps_of("unreached") == ["focus / m x then Tab", "focus / m x then Tab"]
+}
+
+test "a jump or a detour from a declared body comes there the right way" {
+  var audit = Audit()
+  audit.declare("/ - - a body b")
+  audit.load("body End a Enter body Tab a")
+  audit.load("body End a Enter body Home v Tab w Tab x Tab y Tab z Tab b")
+  expect audit.steps_of("jump") == ["load / - body then End Enter Tab"]
+  expect audit.steps_of("detour") == ["load / - body then End Enter Home Tab*5"]
+}

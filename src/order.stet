@@ -1,5 +1,4 @@
 // Compares the observed moves with each page state's reading order.
-import ./routes { Route }
 import ./site { shift_tab, tab, Declaration, Move, PageState, Place }
 import ./site_map { NodeId, SiteMap }
 import ./wayfinder { Wayfinder }
@@ -49,10 +48,8 @@ pub fn find_detours(
 
     // Until someone presses Tab here, the next control may well be one press away.
     if not map.nodes[from].has_tried(tab) { continue }
-    var route = Route(map, from)
-    if finder.extend(edit route, to, it => it == state) and route.steps.size > max_presses {
-      detours.push(Detour { from, to, presses: route.steps.size })
-    }
+    way = finder.way_between(from, to) else continue
+    if way.size > max_presses { detours.push(Detour { from, to, presses: way.size }) }
   }
 
   detours

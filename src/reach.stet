@@ -10,28 +10,30 @@ pub data Missed {
   near: NodeId,          // Where to look from, which is before it in reading order if possible.
 }
 
-// `ways` has the routes from the page loads. A page state that none of them enters is left out,
-// since nothing shows where its visitors would start.
+// `ways` has the routes from the page loads. A page state that keys haven't entered from a load is
+// left out, since nothing shows where its visitors would start.
 pub fn find(map: SiteMap, ways: Wayfinder) -> List<Missed> {
   is_reached = reached_by_keyboard(map)
 
-  var unexplored_pages = Set<Name>(), entered = Map<PageState, List<NodeId>>()
+  from_loads = reached_from_loads(map)
+  var entered = Map<PageState, List<NodeId>>()
+  for id in from_loads { entered.get_or_insert(map.place(id).state, []).push(id) }
+
+  var unexplored_pages = Set<Name>()
   for id, node in map.nodes {
     if is_reached[id] and not map.untried_keys(node).is_empty() {
       unexplored_pages.add(node.place.state.page)
     }
-
-    if ways.has_reached(id) { entered.get_or_insert(node.place.state, []).push(id) }
   }
 
   var found = List<Missed>()
-  for state, ids in entered {
-    declaration = map.declarations.get(state) else continue
-    var near = ways.nearest(ids) else panic("they've all been reached")
+  for state, declaration in map.declarations {
+    ids = entered.get(state) else continue
+    var near = ways.nearest(ids) else ids[0]
     for control in declaration.controls {
       place = Place { state, control }
       if map.find(place) is some(id) and is_reached[id] {
-        if ways.has_reached(id) { near = id }
+        if from_loads.has(id) { near = id }
       } else {
         found.push(Missed { place, is_unreachable: not unexplored_pages.has(state.page), near })
       }
@@ -39,6 +41,14 @@ pub fn find(map: SiteMap, ways: Wayfinder) -> List<Missed> {
   }
 
   found
+}
+
+// Returns the nearest first. These go by the map, so they include places that steps can't get to.
+fn reached_from_loads(map: SiteMap) -> Set<NodeId> {
+  graph.reachable(
+    map.ids_where(node => node.arrivals.has_loaded),
+    id => map.nodes[id].links.filter(link => link.leads_on()).map(link => link.to),
+  )
 }
 
 // A key press after a gap gets the benefit of the doubt. A click doesn't, and nor do the moves that

@@ -1,17 +1,51 @@
 // The key sequences that reproduce a finding. A route's fields are private to this module, and it
-// only grows by a move that was observed from where it ends.
-import ./site { KeyName }
-import ./site_map { NodeId, SiteMap }
+// only grows by a move that was observed from where it ends, and at a body, after the same arrival.
+import ./site { tab, KeyName }
+import ./site_map { Link, NodeId, SiteMap }
 
-pub data Step { from: NodeId, key: KeyName, to: NodeId }
+// How an auditor gets to a route's start.
+pub type Origin = load | focus
+
+// Whether a route may begin by leaving a body by this link. `focus` stands for any arrival that
+// steps can't repeat: a click, one across a gap, or one in data that was saved without it.
+pub fn Origin.allows(self, link: Link) -> Bool {
+  match self {
+    :load => link.tally.after_loads > 0
+    :focus => link.tally.times > link.tally.after_loads + link.tally.after_moves
+  }
+}
+
+// `index` is its position among the links of `from`.
+pub data Step { from: NodeId, index: Size, key: KeyName, to: NodeId }
 
 spec fn was_observed(map: SiteMap, step: Step) -> Bool {
   step.from < map.nodes.size
-    and any link in map.nodes[step.from].links { link.key == step.key and link.to == step.to }
+    and map.nodes[step.from].links.get(step.index) is some(link)
+    and link.key == step.key
+    and link.to == step.to
+}
+
+// Whether this step leaves a control, or was seen straight after the arrival that comes before it.
+spec fn suits_arrival(map: SiteMap, origin: Origin, before: Step?, step: Step) -> Bool {
+  node = map.nodes.get(step.from) else return false
+  if node.place.control != "body" { return true }
+  if before is some(arriving) {
+    return was_observed(map, arriving)
+      and map.nodes[arriving.from].links[arriving.index].onward.has(step.index)
+  }
+
+  link = node.links.get(step.index) else return false
+  tally = link.tally
+  if origin is :load {
+    tally.after_loads > 0
+  } else {
+    tally.times - tally.after_loads > tally.after_moves
+  }
 }
 
 pub type Route {
   map: read SiteMap,
+  pub readonly origin: Origin,
   pub readonly start: NodeId,
   pub readonly steps: List<Step>,
   pub readonly end: NodeId,
@@ -22,23 +56,51 @@ pub type Route {
     @steps[i].from == if i == 0 { @start } else { @steps[i - 1].to }
   }
   claim @end == if @steps.is_empty() { @start } else { @steps[@steps.size - 1].to }
+  // **The body.** No step leaves it by a move that was only seen after arriving some other way.
+  claim every i in 0..@steps.size {
+    suits_arrival(@map, @origin, if i == 0 { none } else { @steps[i - 1] }, @steps[i])
+  }
 
-pub fn Route.new(map: SiteMap, start: NodeId) -> Route {
-  Route { map, start, steps: [], end: start }
+pub fn Route.new(map: SiteMap, origin: Origin, start: NodeId) -> Route {
+  Route { map, origin, start, steps: [], end: start }
 }
 
-// Adds a move, given its position among the links of the node where the route ends.
-pub fn Route.follow(edit self, link_index: Size) {
-  link = @map.nodes[@end].links[link_index]
-  @steps.push(Step { from: @end, key: link.key, to: link.to })
+// These take a link's position among those of the node where the route ends.
+pub fn Route.can_follow(self, index: Size) -> Bool {
+  node = @map.nodes[@end]
+  if not node.place.is_body() { return true }
+  last = @steps.last() else return @origin.allows(node.links[index])
+  @map.nodes[last.from].links[last.index].onward.has(index)
+}
+
+pub fn Route.follow(edit self, index: Size) {
+  require @can_follow(index)
+
+  link = @map.nodes[@end].links[index]
+  @steps.push(Step { from: @end, index, key: link.key, to: link.to })
   @end = link.to
+}
+
+// Returns the positions of all the links that it can follow.
+pub fn Route.exits(self) -> List<Size> {
+  node = @map.nodes[@end]
+  if node.place.is_body() and @steps.last() is some(last) {
+    return @map.nodes[last.from].links[last.index].onward
+  }
+
+  List.filled_by(node.links.size, index => Size(index)).filter(index => @can_follow(index))
+}
+
+// Returns false, and leaves the route alone, if it can't go on by Tab.
+pub fn Route.press_tab(edit self) -> Bool {
+  links = @map.nodes[@end].links
+  @follow(@exits().first_where(index => links[index].key == tab) else return false)
+  true
 }
 
 // Tells an auditor what to do, as in "load /cart - body then Tab*3 Enter".
 pub fn Route.text(self) -> Text {
-  node = @map.nodes[@start]
-  verb = if node.arrivals.has_loaded { "load" } else { "focus" }
-  var text = "{verb} {node.place.text()}"
+  var text = "{@origin.name} {@map.place(@start).text()}"
   if not @steps.is_empty() { text.add(" then") }
   for run in @steps.chunks_by(step => step.key[..]) {
     text.add(if run.size == 1 { " {run[0].key}" } else { " {run[0].key}*{run.size}" })

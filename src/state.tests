@@ -1,3 +1,5 @@
+import ./audits { Audit }
+
 test "a site at its quota can still replace a declaration, and doesn't hold up other sites" {
   var state = State {}
   quotas = Quotas { declarations: 1 }
@@ -95,4 +97,20 @@ test "the rules refuse a passage whose moves aren't on the map, or don't meet" {
     _ = state.record(session_key, tab(3, "a"))
     state.passages.put(("shop", passage), Seen {})
   })
+}
+
+test "moves that were saved without their arrivals have steps that begin with focus" {
+  var audit = Audit()
+  audit.load("body Tab a Enter m:body Tab m:x Escape b")
+  for key in audit.state.passages.all().keys() { audit.state.passages.remove(key) }
+  for (key, tally) in audit.state.moves.all().to_list() {
+    audit.state.moves.put(key, Tally { times: tally.times, returns: tally.returns })
+  }
+
+  finding = "return | / m x | Escape closes it and goes to b, but it was opened from a"
+  expect audit.ask("FINDINGS /") == ["{finding} | focus / m x then Escape"]
+  expect audit.ask("UNTRIED /").has("/ - a | Tab Shift+Tab | focus / - a")
+
+  audit.load("body Tab a Enter m:body Tab m:x")
+  expect audit.ask("FINDINGS /") == ["{finding} | load / - body then Tab Enter Tab Escape"]
 }
