@@ -100,7 +100,7 @@ fn describe_loop(map: SiteMap, ways: Wayfinder, found: Loop) -> Text {
   line("loop", place, "nobody has got out of {names}, but {doubt}", route)
 }
 
-// Presses Tab until focus is back at a place where it has been, or Tab is untried.
+// Presses Tab until focus is back at a place where it has been, or it can't go on by Tab.
 fn tab_around(edit route: Route) {
   var visited = Set<NodeId>()
   while visited.add(route.end) {
@@ -110,7 +110,7 @@ fn tab_around(edit route: Route) {
 
 // ## Unreachable controls
 
-// The route ends with the Tab that passes the control by, if that has been tried.
+// The route ends with the Tab that passes the control by, if it can go on by Tab.
 fn describe_missed(ways: Wayfinder, missed: Missed) -> Text {
   var route = ways.route_to(missed.near)
   _ = route.press_tab()

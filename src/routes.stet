@@ -65,7 +65,7 @@ pub fn Route.new(map: SiteMap, origin: Origin, start: NodeId) -> Route {
   Route { map, origin, start, steps: [], end: start }
 }
 
-// These take a link's position among those of the node where the route ends.
+// Takes a link's position among those of the node where the route ends.
 pub fn Route.can_follow(self, index: Size) -> Bool {
   node = @map.nodes[@end]
   if not node.place.is_body() { return true }
@@ -73,6 +73,7 @@ pub fn Route.can_follow(self, index: Size) -> Bool {
   @map.nodes[last.from].links[last.index].onward.has(index)
 }
 
+// Adds a move, given the same position.
 pub fn Route.follow(edit self, index: Size) {
   require @can_follow(index)
 

@@ -12,6 +12,7 @@ pub data Link {
   key: KeyName,
   to: NodeId,
   tally: Tally,
+  closes_dialog: Bool,
   onward: List<Size> = [],  // If `to` is a body, which of its links were taken straight after this.
 }
 
@@ -49,7 +50,8 @@ pub fn SiteMap.new(state: State, site_name: Name) -> SiteMap {
     (_, move) = row.key()
     from = map.id_of(move.from)
     to = map.id_of(move.to)
-    map.nodes[from].links.push(Link { key: move.key, to, tally: row.value() })
+    closes_dialog = move.from.state.is_inside(move.to.state)
+    map.nodes[from].links.push(Link { key: move.key, to, tally: row.value(), closes_dialog })
   }
 
   // With Tab first, a route uses it where another key would do as well.

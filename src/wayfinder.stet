@@ -62,6 +62,8 @@ fn Wayfinder.run(edit self, starts: [Spot], goal: Spot?, may_take: fn(Link) -> B
 fn Wayfinder.explore(edit self, at: Spot, may_take: fn(Link) -> Bool) {
   id = @owners[at]
   node = @map.nodes[id]
+
+  // A control's spot has all of its links. A body's own has none, and each after it has one.
   offset = at - @spots[id]
   (first, end) = if node.place.is_body() {
     (max(offset - 1, 0), offset)
@@ -72,14 +74,12 @@ fn Wayfinder.explore(edit self, at: Spot, may_take: fn(Link) -> Bool) {
   for index in first..end {
     link = node.links[index]
     if not may_take(link) { continue }
-    cost: u32 = if node.place.state.is_inside(@map.place(link.to).state) { closing_cost } else { 1 }
+    cost: u32 = if link.closes_dialog { closing_cost } else { 1 }
     step = graph.Step { to: @spots[link.to], cost, edge: u32(index) }
     _ = @search.relax(step)
     for next in link.onward {
-      _ = @search.relax(graph.Step {
-        ..step,
-        to: @spot_before(LinkId { from: link.to, index: next }),
-      })
+      spot = @spot_before(LinkId { from: link.to, index: next })
+      _ = @search.relax(graph.Step { ..step, to: spot })
     }
   }
 }
