@@ -10,7 +10,7 @@ PAGES, CONTROLS, MOVES = 50, 1_000, 150_000
 
 
 def name(text):
-    return text.rjust(256, "x")
+    return text if text == "body" else text.rjust(256, "x")
 
 
 def place(page, control):
@@ -36,7 +36,7 @@ class Client:
 def ring(page):
     """Every control is in one trap, in a shuffled order, so nearly every pair is a detour."""
     order = random.Random(page).sample(range(CONTROLS), CONTROLS)
-    yield None, place(page, order[0])
+    yield "LOAD", place(page, order[0])
     for key, step in [("Tab", 1), ("Shift+Tab", -1), ("Escape", 3)]:
         for i in range(1, CONTROLS + 1):
             yield key, place(page, order[i * step % CONTROLS])
@@ -47,21 +47,40 @@ def tangle(part):
     rng = random.Random(part)
     share = CONTROLS // PAGES
     for control in range(part * share, (part + 1) * share):
-        yield None, place(0, control)
+        yield "LOAD", place(0, control)
         yield "Tab", place(0, 1)
     for i in range(MOVES // PAGES - share):
         yield f"F{part}-{i}", place(0, rng.randrange(1, CONTROLS, 2))
 
 
-def fill(port, site, walk, pages):
+def knot(part):
+    """A tangle in which every other move is to the body."""
+    for i, (key, to) in enumerate(tangle(part)):
+        yield key, place(0, "body") if key.startswith("F") and i % 2 == 0 else to
+
+
+def drops(page):
+    """Every control drops focus to the body, and nothing is loaded, so steps have to back up."""
+    count = CONTROLS - 1
+    yield "FOCUS", place(page, 0)
+    for key, step in [("Tab", 1), ("Tab", 2), ("Shift+Tab", -1)]:
+        for i in range(1, count + 1):
+            yield "Enter", place(page, "body")
+            yield key, place(page, i * step % count)
+    for key in ["F1", "F2", "F3"]:
+        yield key, place(page, "body")
+        yield "Tab", place(page, 0)
+
+
+def fill(port, site, walk, pages, last_control=CONTROLS - 1):
     def send(part):
         client = Client(port, site)
         for number, (key, to) in enumerate(walk(part), 1):
-            event = f"KEY s{part} {number} {key}" if key else f"LOAD s{part} {number}"
+            event = f"{key} s{part} {number}" if key in ["LOAD", "FOCUS"] else f"KEY s{part} {number} {key}"
             replies.add(client.ask(f"{event} {to}"))
 
     client, replies = Client(port, site), set()
-    controls = " ".join(name(str(control)) for control in range(CONTROLS))
+    controls = " ".join(name(str(control)) for control in [*range(CONTROLS - 1), last_control])
     for page in range(pages):
         assert client.ask(f"DECLARE {name(f'/{page}')} {name('dialog')} Escape {controls}") == "OK"
 
@@ -98,6 +117,10 @@ def report(port, site):
     return listings["FINDINGS"]
 
 
+def print_peak_memory(server):
+    print(*[line for line in open(f"/proc/{server.pid}/status") if "VmHWM" in line], end="")
+
+
 with tempfile.TemporaryDirectory() as folder:
     command = [sys.argv[1], "--listen", "127.0.0.1:0", "--data", f"{folder}/data"]
     environment = {**os.environ, "TOKENS": f"ann:{TOKEN}"}
@@ -108,7 +131,12 @@ with tempfile.TemporaryDirectory() as folder:
         assert report(port, "rings")[0].startswith("trap |")
         fill(port, "tangle", tangle, 1)
         assert report(port, "tangle")
-        print(*[line for line in open(f"/proc/{server.pid}/status") if "VmHWM" in line], end="")
+        print_peak_memory(server)
+        fill(port, "knot", knot, 1)
+        assert report(port, "knot")
+        fill(port, "drops", drops, PAGES, "body")
+        assert any(line.startswith("jump |") for line in report(port, "drops"))
+        print_peak_memory(server)
     finally:
         server.terminate()
     assert server.wait() == 0
