@@ -1,12 +1,8 @@
 # Notes
 
 ## Open questions
-SPEC.md is a brief, so these are decisions that the owner may want to change.
-
-- **What is a page state?** Here it's a page, as the helper names it, with the dialog that's open on it. A helper that wants to tell more states apart, such as an expanded menu, gives them different page names.
-- **Who declares the exit keys?** The helper or an auditor does, for each page state. Tab and Shift+Tab always count as exit keys too, or a dialog that declared only Escape would be called a trap before anyone had pressed Tab in it.
-- **What is a long detour?** Here it's more than five key presses from a control to the next one in reading order. A control that is merely far down a long page isn't one.
-- **Who may connect?** Anyone with a token, and they share every site. There are no separate teams.
+- **May steps use a dialog's return to the body that it was opened from?** Here they don't, as with any other opener. So if Tab goes from a load into a banner, and closing that drops focus to the body, the steps to what follows begin with `focus`. Allowing it would give steps from the load, but they might then enter a dialog by one opener and leave as if by another.
+- **What if a finding needs a press at the body, and no steps from a load allow it?** Here the steps begin with `focus` at the body if that press has followed a click or a gap, or was saved without its arrival. Otherwise they begin further back, and take in the move that it followed, even a dialog's return.
 
 ## Rules that must always hold
 1. A loop is called a trap only after every declared exit key has been tried at every control in it, and never if someone has been seen to get out.
@@ -15,19 +11,24 @@ SPEC.md is a brief, so these are decisions that the owner may want to change.
 4. A control isn't called unreachable if the keyboard has reached it from a page load, or while there's an exit key left to try anywhere that the keyboard reaches on its page.
 5. An event that was acknowledged is never lost, and one that's sent again is never counted twice.
 6. Nobody without a token reads or changes anything.
+7. Steps never leave the body by a move that was only seen after arriving there some other way.
 
 ## Other rules
+- A page state is a page, as the helper names it, with the dialog that's open on it. A helper that wants to tell more states apart, such as an expanded menu, gives them different page names.
+- Everyone with a token shares every site.
 - Nothing is ever forgotten, so a finding can outlive its fix. Audit a new version of a site under a new name.
 - An event that comes late doesn't fill its gap, and a rejected event leaves one.
 - A session's name is its auditor's own, on one site.
-- If a key has led to different places from one control, the map keeps each, and steps may use any of them.
+- If a key has led to different places from one control, the map keeps each, and steps may use any of them. At the body, they may use any that followed the same arrival.
 - Any observed move out of a loop is an exit, whatever its key, even one that follows a link.
 - A dialog is one page state, whichever control opened it. So a loop that opens a dialog counts as having that dialog's other ways out. A helper can prevent that by naming the dialog after its opener.
 - A state that isn't declared has no jumps, detours or missed controls, and a loop through it is never a trap.
 - A key press after a gap, or from the browser, counts as reaching its control. A click doesn't, and nor do the keys pressed after one.
-- Controls are only missed in a state that keys have entered from a page load.
+- Controls are only missed in a state that keys have entered from a page load. That goes by the map, as traps do, however focus came to the body on the way.
 - A return is only judged if the dialog was opened and closed in one unbroken run of key presses, on the same page, and neither by Tab nor Shift+Tab.
 - Skipping forward in reading order isn't a jump, and nor is a dialog's wrapping between its first and last controls.
-- A detour is measured within one state, and only once Tab has been tried where it starts.
+- A detour is measured within one state, and only once Tab has been tried where it starts. It counts only a way that steps could take.
 - Steps close as few dialogs as they can, and then take the fewest presses. They never use a dialog's return to its opener as a way to get somewhere.
+- The Tabs that go around a loop, or past a missed control, stop at the body if nobody has pressed Tab there after the same arrival.
+- If steps can't get from a dialog's opening to its closing, a wrong return's steps begin with `focus` inside the dialog.
 - Each part of a listing is worked out afresh, so lines may shift if events arrive between two parts.

@@ -43,6 +43,7 @@ A request is a line of UTF-8 words, and requests may be pipelined. A name has up
 
 - A **state** is `PAGE DIALOG`. The dialog is `-` if none is open, and `outer/inner` if one is open on top of another.
 - A **place** is `PAGE DIALOG CONTROL`. `- - -` means that focus left the page, for the browser's own controls.
+- The control **`body`** means that no control has focus, in any state. A helper should use that name whenever that's so, and for nothing else.
 
 | Request | Meaning |
 |-|-|
@@ -83,15 +84,18 @@ Any request may get `ERR bad` for a malformed argument, `ERR full` if the site i
 
 Steps begin with `load` and a place, or with `focus` if no keys are known to get there from a page load. `Tab*4` is four presses.
 
+From `body`, a browser goes on from wherever focus had been. So steps that arrive there by a load or a move leave only by a move that someone made straight after arriving the same way: after a load at that place, or after that same move. Where a key has led to different places even so, steps may not reproduce a finding. Moves from `body` that an older version saved don't say what they followed, so steps that need them begin with `focus` until someone walks there again.
+
 ### Limits
-A site may have 1,000 declared states, 50,000 declared controls, 50,000 places, 150,000 different moves, 50,000 different wrong returns and 100,000 sessions. A declaration may have 1,000 controls and 16 keys. With that many places and moves, and the longest names, `FINDINGS` took under 4 seconds, and the server used about 500 MB (slow/full_site.py).
+A site may have 1,000 declared states, 50,000 declared controls, 50,000 places, 150,000 different moves, 150,000 different pairs of a move to `body` and the move straight after it, 50,000 different wrong returns and 100,000 sessions. A declaration may have 1,000 controls and 16 keys. With that many places and moves, and the longest names, `FINDINGS` took under 4 seconds, and the server used about 500 MB (slow/full_site.py). With that many pairs too, it used about 900 MB. The slowest `FINDINGS` took 12 seconds, on one page with 75,000 different moves from `body`.
 
 ## What's proved, and what's tested
 Proved:
 - A session joins a key press into a move exactly when the event numbered just before it left focus at a known place on the page, and the move starts there. An event whose number isn't new makes no move. Storing the move, and keeping sessions apart, is only tested.
+- A session puts a move from `body` down to the load or the move just before it, and to neither after a click or a gap. Storing that is only tested.
 - A set of controls is judged a trap exactly when its states are declared, every exit key has been tried at each control, and no move on the map leaves it. No chain of moves gets out of one. Finding the loops to judge is only tested.
 - Each step of a route is a move on the map, and starts where the one before it ended. Reading the map from the store, choosing a short route and printing it are only tested.
 
-Checked as the server runs: a search's route ends at its goal, a session's last number never goes back, and both ends of a stored move are on the map.
+Checked as the server runs: a route leaves `body` only by a move that the map has after the same arrival, a search's route ends at its goal, a session's last number never goes back, and both ends of a stored move are on the map, as are both moves of a stored pair.
 
-The rest is only tested. That includes the other findings, tokens, quotas, and that acknowledged events survive crashes and count once. The map, untried moves, traps and printed steps are also compared with a plain model, on random sessions with gaps and repeats.
+The rest is only tested. That includes the other findings, tokens, quotas, and that acknowledged events survive crashes and count once. The map, untried moves, traps, detours and printed steps are also compared with a plain model, on random sessions with gaps, repeats and drops to `body`.
