@@ -6,9 +6,9 @@ import ./audits { Audit }
 const keys: List<Text> = ["Tab", "Shift+Tab", "Escape", "Enter"]
 const out = "- - -"
 
-// A page loads at the first place. Tab often goes `stride` places on, and other keys often stay
-// put.
-data Site { places: List<Text>, declarations: List<Text>, stride: Size }
+// A page loads at one of the first `entrances` places. Tab often goes `stride` places on, and other
+// keys often stay put.
+data Site { places: List<Text>, declarations: List<Text>, stride: Size, entrances: Size = 1 }
 
 const small_site: Site = Site {
   places: ["/ - a", "/ - b", "/ - c", "/ - d", "/ m x", "/ m y", "/ m/n z", out],
@@ -37,15 +37,43 @@ const dropping_site: Site = Site {
   stride: 1,
 }
 
-fn is_body(place: Str) -> Bool { place.ends_with(" body") }
-
-// How many dialogs are open. The browser is in none of the page's states.
-fn depth(place: Str) -> Int? {
-  ["/ - ", "/ m ", "/ m/n "].find_where(it => place.starts_with(it))
+// It has two pages, two dialogs side by side, a state that isn't declared, and a control that's
+// never seen. One page loads with a dialog open.
+const wide_site: Site = Site {
+  places: ["/ - a", "/p m x", "/ - body", "/ m x", "/ m y", "/ m z", "/ mn x", "/p - a", out],
+  declarations: ["/ - - ghost a body", "/ m Tab,Escape x y z", "/p - - a ghost", "/p m Enter x"],
+  stride: 0,
+  entrances: 3,
 }
 
-fn exit_keys(place: Str) -> [Text] {
-  keys[..if place.starts_with("/ - ") { 2 } else if place.starts_with("/ m ") { 3 } else { 4 }]
+fn is_body(place: Str) -> Bool { place.ends_with(" body") }
+
+fn page_of(place: Str) -> Str { place.cut(' ').0 }
+
+fn state_of(place: Str) -> Str { place.cut_last(' ').0 }
+
+fn control_of(place: Str) -> Str { place.cut_last(' ').1 else panic("it's a place") }
+
+// Whether `inner` is in a dialog that's open on top of the state that `outer` is in.
+fn is_above(inner: Str, outer: Str) -> Bool {
+  if page_of(inner) != page_of(outer) or state_of(inner).ends_with(" -") { return false }
+  state_of(outer).ends_with(" -") or inner.starts_with("{state_of(outer)}/")
+}
+
+// Returns the words of the declaration of a place's state.
+fn Site.declaration(self, place: Str) -> List<Str>? {
+  (try @declarations.first_where(it => it.starts_with("{state_of(place)} "))).words().list()
+}
+
+fn Site.exit_keys(self, place: Str) -> List<Text> {
+  declared = @declaration(place).map(words => words[2]) else "-"
+  keys.filter(key => key.ends_with("Tab") or declared.split(',').has(key))
+}
+
+// Returns a declaration's places, in reading order.
+fn declared_places(declaration: Str) -> List<Text> {
+  words = declaration.words().list()
+  words[3..].map(control => "{words[0]} {words[1]} {control}")
 }
 
 // `action` is LOAD, FOCUS or a key.
@@ -77,7 +105,8 @@ fn random_events(site: Site, seed: Int) -> List<Sent> {
     var action = keys[key]
     if numbers[session] == 1 or rng.below(12) == 0 {
       action = if rng.below(2) == 0 { "LOAD" } else { "FOCUS" }
-      at[session] = if action == "LOAD" { 0 } else { rng.below(places.size) }
+      choices = if action == "LOAD" { site.entrances } else { places.size }
+      at[session] = if choices == 1 { 0 } else { rng.below(choices) }
     } else if is_body(places[at[session]]) and rng.below(2) == 0 {
       at[session] = rng.below(places.size)  // The browser goes on from wherever it had been.
     } else {
@@ -114,37 +143,55 @@ fn position_after(events: [Sent], event: Sent) -> Position {
   position(event.place, if event.action == "LOAD" { "load" } else { "focus" })
 }
 
-fn closes_dialog(from: Str, to: Str) -> Bool {
-  depth(from) is some(inner) and depth(to) is some(outer) and inner > outer
-}
+// A dialog was opened by a key at `opener`, and closed by another, in one run of keys.
+data Visit { opener: Text, opening_key: Text, from: Text, key: Text, to: Text }
 
-// Whether this event closes a dialog, and goes back to where its run of keys opened that from.
-fn is_return(events: [Sent], event: Sent) -> Bool {
-  var before = joined_to(events, event) else return false
-  if not closes_dialog(before.place, event.place) { return false }
-  while closes_dialog(before.place, event.place) {
-    before = joined_to(events, before) else return false
+// Returns none unless this event closes a dialog, and goes to the state that it was opened from.
+fn visit_ended_by(events: [Sent], event: Sent) -> Visit? {
+  last = try joined_to(events, event)
+  if not is_above(last.place, event.place) { return none }
+
+  var opening = last, before = try joined_to(events, last)
+  while is_above(before.place, event.place) {
+    opening = before
+    before = try joined_to(events, before)
   }
 
-  before.place == event.place
+  if state_of(before.place) != state_of(event.place) { return none }
+  Visit {
+    opener: before.place,
+    opening_key: opening.action,
+    from: last.place,
+    key: event.action,
+    to: event.place,
+  }
 }
 
 type Model {
+  site: Site,
   moves: Map<(Text, Text, Text), Int> = Map(),  // These are by start, key and end.
   leading_on: Set<(Text, Text, Text)> = Set(),  // The moves that weren't always a return.
   presses: Set<(Position, Text, Position)> = Set(),
   loads: Set<Position> = Set(),
+  landings: Set<Text> = Set(),  // Where a key press has ended that made no move.
+  visits: Set<Visit> = Set(),
 }
 
-fn Model.new(events: [Sent]) -> Model {
-  var model = Model {}
+fn Model.new(site: Site, events: [Sent]) -> Model {
+  var model = Model { site }
   for i, event in events {
     if events[..i].has(event) { continue }
     if event.action == "LOAD" { model.loads.add(position_after(events, event)) }
-    before = joined_to(events, event) else continue
+    before = joined_to(events, event) else {
+      if keys.has(event.action) { model.landings.add(event.place) }
+      continue
+    }
+
     move = (before.place, event.action, event.place)
     model.moves.increment(move)
-    if not is_return(events, event) { model.leading_on.add(move) }
+    visit = visit_ended_by(events, event)
+    if visit is some(it) { model.visits.add(it) }
+    if visit?.opener != event.place { model.leading_on.add(move) }
     model.presses.add((position_after(events, before), event.action, position_after(events, event)))
   }
 
@@ -166,11 +213,13 @@ fn Model.reachable(self, start: Text) -> Set<Text> {
 }
 
 fn Model.untried(self, place: Text) -> List<Text> {
-  exit_keys(place).filter(key => @after(Set.of([place]), key).is_empty())
+  @site.exit_keys(place).filter(key => @after(Set.of([place]), key).is_empty())
 }
 
 fn Model.is_in_trap(self, place: Text) -> Bool {
-  @reachable(place).all(it => it != out and @untried(it).is_empty() and @reachable(it).has(place))
+  @reachable(place).all(it => {
+    @site.declaration(it) is not none and @untried(it).is_empty() and @reachable(it).has(place)
+  })
 }
 
 // Returns each key that's pressed in directions such as "load / - a then Tab*2 Enter".
@@ -208,7 +257,7 @@ fn Model.fewest_presses(self, starts: [Position], goal: Str, prefix: Str = "") -
       }
 
       (closings, presses) = best.get(from) else continue
-      cost = (closings + if closes_dialog(from.place, to.place) { 1 } else { 0 }, presses + 1)
+      cost = (closings + if is_above(from.place, to.place) { 1 } else { 0 }, presses + 1)
       if best.get(to) is some(known) and known <= cost { continue }
       best[to] = cost
       has_improved = true
@@ -217,6 +266,86 @@ fn Model.fewest_presses(self, starts: [Position], goal: Str, prefix: Str = "") -
 
   (try best.entry_list().filter(it => it.key.place == goal).map(it => it.value).min()).1
 }
+
+// Returns the members of each loop that nobody has left, in order.
+fn Model.loops(self) -> Set<List<Text>> {
+  members = @moves.keys()
+    .map(it => it.0)
+    .filter(place => @reachable(place).all(it => @reachable(it).has(place)))
+  Set.of(members.map(place => @reachable(place).keys().sorted()))
+}
+
+// Returns a loop's kind and message, as seen from one of its members.
+fn Model.describe_loop(self, members: [Text], here: Str) -> (Text, Text) {
+  var names = members.first_items(10)
+    .map(it => if state_of(it) == state_of(here) { copy control_of(it) } else { "({it})" })
+    .join(", ")
+  if members.size > 10 { names.add(" and {members.size - 10} more") }
+
+  if @is_in_trap(members[0]) { return ("trap", "no exit key leads out of {names}") }
+  doubt = match members.sum(it => @untried(it).size) {
+    0 => "its exit keys aren't declared"
+    1 => "1 move is untried"
+    count => "{count} moves are untried"
+  }
+
+  ("loop", "nobody has got out of {names}, but {doubt}")
+}
+
+// Returns these places, and those that keys lead on to.
+fn Model.led_to(self, starts: [Text]) -> Set<Text> {
+  var seen = Set.of(starts), size = 0
+  while size < seen.size {
+    size = seen.size
+    seen.extend(@leading_on.keys().filter(it => seen.has(it.0)).map(it => it.2))
+  }
+
+  seen
+}
+
+fn Model.loaded(self) -> List<Text> { @loads.map(it => it.place) }
+
+// Returns the kind and the place of each of a declaration's missed controls.
+fn Model.missed(self, declaration: Str) -> List<(Text, Text)> {
+  reached = @led_to(@loaded() + @landings.keys())
+  is_explored = reached.all(it => page_of(it) != page_of(declaration) or @untried(it).is_empty())
+  declared_places(declaration)
+    .filter(place => @led_to(@loaded()).any(it => state_of(it) == state_of(place)))
+    .filter(place => not reached.has(place))
+    .map(place => (if is_explored { "unreachable" } else { "unreached" }, place))
+}
+
+// Returns where each of a declaration's jumps starts, and its message.
+fn Model.jumps(self, declaration: Str) -> List<(Text, Text)> {
+  places = declared_places(declaration)
+  is_dialog = declaration.words().get(1) != "-"
+  var found = List<(Text, Text)>()
+  for i, earlier in places {
+    for later in places[i + 1..] {
+      if is_dialog and i == 0 and later == places.last() { continue }
+      for (from, key, to) in [(later, keys[0], earlier), (earlier, keys[1], later)] {
+        if @moves.has((from, key, to)) {
+          found.push((from, "{key} goes against reading order, to {control_of(to)}"))
+        }
+      }
+    }
+  }
+
+  found
+}
+
+fn Model.wrong_returns(self) -> List<Visit> {
+  @visits.keys().filter(it => {
+    it.to != it.opener and not it.opening_key.ends_with("Tab") and not it.key.ends_with("Tab")
+  })
+}
+
+fn Visit.message(self) -> Text {
+  "{@key} closes it and goes to {control_of(@to)}, but it was opened from {control_of(@opener)}"
+}
+
+// The visits that share this are one finding.
+fn Visit.fault(self) -> (Text, Text, Text) { (@opener, state_of(@from), @to) }
 
 // Returns where each of a declaration's detours starts, and its message.
 fn Model.detours(self, declaration: Str) -> List<(Text, Text)> {
@@ -241,7 +370,7 @@ fn Audit.rows(self, query: Str) -> List<List<Text>> {
 
 fn check_map(audit: Audit, model: Model) {
   var listed = Map<(Text, Text, Text), Int>()
-  for state in ["/ -", "/ m", "/ m/n"] {
+  for state in Set.of(model.site.places.filter(it => it != out).map(it => copy state_of(it))) {
     for row in audit.rows("MAP {state}") {
       listed[("{state} {row[0]}", row[1], row[2])] =
         row[3].cut(' ').0.to_int() else panic("it's a count")
@@ -278,9 +407,53 @@ fn walked_to(events: [Sent]) -> Set<Text> {
   Set.of(walked.map(it => it.place))
 }
 
+fn of_kinds(rows: [List<Text>], kinds: [Str]) -> List<List<Text>> {
+  rows.filter(row => kinds.has(row[0]))
+}
+
+// Each finding is listed once, and nothing else is.
+fn check_listed(rows: [List<Text>], model: Model) {
+  declarations = model.site.declarations
+  expect of_kinds(rows, ["unreachable", "unreached"]).map(it => (it[0], it[1])).sorted()
+    == declarations.flat_map(it => model.missed(it)).sorted()
+  expect of_kinds(rows, ["jump"]).map(it => (it[1], it[2])).sorted()
+    == declarations.flat_map(it => model.jumps(it)).sorted()
+
+  loop_rows = of_kinds(rows, ["trap", "loop"])
+  loops = loop_rows.map(row => model.reachable(row[1]).keys().sorted())
+  expect loops.sorted() == model.loops().keys().sorted()
+  for i, row in loop_rows {
+    expect (row[0], row[2]) == model.describe_loop(loops[i], row[1])
+  }
+
+  visits = model.wrong_returns()
+  faults = of_kinds(rows, ["return"]).map(row => {
+    visits.first_where(it => it.from == row[1] and it.message() == row[2]).map(it => it.fault())
+  })
+
+  expected = Set.of(visits.map(it => it.fault()))
+  expect faults.size == expected.size and expected.all(it => faults.has(it))
+
+  expect rows.map(row => row[0] == "loop" or row[0] == "unreached").is_sorted()
+}
+
+// A page's findings are the site's that are on it. A loop is on each page that it passes through.
+fn check_pages(audit: Audit, rows: [List<Text>], model: Model) {
+  for page in ["/", "/p"] {
+    expect audit.rows("FINDINGS {page}") == rows.filter(row => {
+      is_loop = row[0] == "trap" or row[0] == "loop"
+      page_of(row[1]) == page
+        or (is_loop and model.reachable(row[1]).any(it => page_of(it) == page))
+    })
+  }
+}
+
 // Returns the kind of each finding.
 fn check_findings(audit: Audit, model: Model, site: Site, events: [Sent]) -> List<Text> {
   rows = audit.rows("FINDINGS -")
+  check_listed(rows, model)
+  check_pages(audit, rows, model)
+
   var trapped = Set<Text>()
   for row in rows {
     ends = model.replay(row[3])
@@ -296,7 +469,8 @@ fn check_findings(audit: Audit, model: Model, site: Site, events: [Sent]) -> Lis
     if row[0] == "trap" { trapped.add_all(model.reachable(row[1])) }
     if row[0] == "unreachable" {
       walked = walked_to(events)
-      expect not walked.has(row[1]) and walked.all(it => it == out or model.untried(it).is_empty())
+      expect not walked.has(row[1])
+      expect walked.all(it => page_of(it) != page_of(row[1]) or model.untried(it).is_empty())
     }
   }
 
@@ -306,21 +480,23 @@ fn check_findings(audit: Audit, model: Model, site: Site, events: [Sent]) -> Lis
   rows.map(it => it[0])
 }
 
+// Returns the kind of each finding.
+fn check_sessions(site: Site, seed: Int) -> List<Text> {
+  events = random_events(site, seed)
+  var audit = Audit()
+  for declaration in site.declarations { audit.declare(declaration) }
+  for event in events { audit.send(event.line()) }
+
+  model = Model(site, events)
+  check_map(audit, model)
+  check_untried(audit, model, events)
+  check_findings(audit, model, site, events)
+}
+
 // Returns the kinds of finding that came up.
 fn check_random_sessions(site: Site) -> List<Text> {
   var kinds = Set<Text>()
-  for seed in 0..500 {
-    events = random_events(site, seed)
-    var audit = Audit()
-    for declaration in site.declarations { audit.declare(declaration) }
-    for event in events { audit.send(event.line()) }
-
-    model = Model(events)
-    check_map(audit, model)
-    check_untried(audit, model, events)
-    kinds.extend(check_findings(audit, model, site, events))
-  }
-
+  for seed in 0..500 { kinds.extend(check_sessions(site, seed)) }
   kinds.keys().sorted()
 }
 
@@ -336,4 +512,16 @@ test "the reports agree with the model when focus drops to the body" {
   set_time_limit(120s)
   expect check_random_sessions(dropping_site)
     == ["detour", "jump", "loop", "return", "trap", "unreachable", "unreached"]
+}
+
+test "the reports agree with the model across pages, and where a state isn't declared" {
+  set_time_limit(120s)
+  expect check_random_sessions(wide_site)
+    == ["jump", "loop", "return", "trap", "unreachable", "unreached"]
+}
+
+// The seeds above never change, so this is the test that `stet test --for` takes further.
+test "the reports agree with the model from any seed" (seed: u32) {
+  set_time_limit(120s)
+  for site in [small_site, dropping_site, wide_site] { _ = check_sessions(site, seed) }
 }
