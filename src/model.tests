@@ -144,7 +144,7 @@ fn position_after(events: [Sent], event: Sent) -> Position {
 }
 
 // A dialog was opened by a key at `opener`, and closed by another, in one run of keys.
-data Visit { opener: Text, opening_key: Text, from: Text, key: Text, to: Text }
+data Visit { opener: Text, opening_key: Text, inside: Text, from: Text, key: Text, to: Text }
 
 // Returns none unless this event closes a dialog, and goes to the state that it was opened from.
 fn visit_ended_by(events: [Sent], event: Sent) -> Visit? {
@@ -161,6 +161,7 @@ fn visit_ended_by(events: [Sent], event: Sent) -> Visit? {
   Visit {
     opener: before.place,
     opening_key: opening.action,
+    inside: opening.place,
     from: last.place,
     key: event.action,
     to: event.place,
@@ -231,30 +232,42 @@ fn keys_in(directions: Str) -> List<Text> {
   })
 }
 
-// Follows directions by presses that someone made from the same position, and returns where they
-// can end.
-fn Model.replay(self, directions: Str) -> Set<Text> {
+fn start_of(directions: Str) -> Position {
   words = directions.words().list()
-  start = position(words[1..4].join(" "), words[0])
-  expect words[0] == "focus" or @loads.has(start)
+  position(words[1..4].join(" "), words[0])
+}
 
-  var at = Set.of([start])
-  for key in keys_in(directions) {
+// Returns where these keys can end, by presses that someone made from the same position.
+fn Model.press(self, starts: [Position], pressed: [Text]) -> List<Position> {
+  var at = Set.of(starts)
+  for key in pressed {
     at = Set.of(@presses.keys().filter(it => at.has(it.0) and it.1 == key).map(it => it.2))
   }
 
-  Set.of(at.map(it => it.place))
+  at.keys()
 }
 
-// Returns the presses in the best way to the goal, through the places that begin with `prefix`.
-fn Model.fewest_presses(self, starts: [Position], goal: Str, prefix: Str = "") -> Int? {
+// Follows directions, and returns where they can end.
+fn Model.replay(self, directions: Str) -> Set<Text> {
+  start = start_of(directions)
+  expect directions.starts_with("focus ") or @loads.has(start)
+  Set.of(@press([start], keys_in(directions)).map(it => it.place))
+}
+
+// Returns how directions can be at this place after their first `count` keys.
+fn Model.passing(self, directions: Str, count: Int, place: Str) -> List<Position> {
+  pressed = keys_in(directions)
+  if not (0 <= count <= pressed.size) { return [] }
+  @press([start_of(directions)], pressed[..count]).filter(it => it.place == place)
+}
+
+// Returns the closings and presses in the best way to each position, through the allowed places.
+fn Model.costs(self, starts: [Position], may_enter: fn(Str) -> Bool) -> Map<Position, (Int, Int)> {
   var best = Map.of(starts, start => (start, (0, 0))), has_improved = true
   while has_improved {
     has_improved = false
     for (from, key, to) in @presses {
-      if not (to.place.starts_with(prefix) and @leading_on.has((from.place, key, to.place))) {
-        continue
-      }
+      if not (may_enter(to.place) and @leading_on.has((from.place, key, to.place))) { continue }
 
       (closings, presses) = best.get(from) else continue
       cost = (closings + if is_above(from.place, to.place) { 1 } else { 0 }, presses + 1)
@@ -264,6 +277,12 @@ fn Model.fewest_presses(self, starts: [Position], goal: Str, prefix: Str = "") -
     }
   }
 
+  best
+}
+
+// Returns the presses in the best way to the goal, through the places that begin with `prefix`.
+fn Model.fewest_presses(self, starts: [Position], goal: Str, prefix: Str = "") -> Int? {
+  best = @costs(starts, place => place.starts_with(prefix))
   (try best.entry_list().filter(it => it.key.place == goal).map(it => it.value).min()).1
 }
 
@@ -448,6 +467,106 @@ fn check_pages(audit: Audit, rows: [List<Text>], model: Model) {
   }
 }
 
+// Returns each way that directions can begin by going to the nearest of these places, with the keys
+// that are then left. If no steps from a load get to any, they have to start at one.
+fn Model.arrivals(self, directions: Str, places: [Text]) -> List<(Position, List<Text>)> {
+  pressed = keys_in(directions)
+  ways = @costs(@loads.keys(), _ => true).entry_list().filter(it => places.has(it.key.place))
+  least = ways.map(it => it.value).min() else {
+    start = start_of(directions)
+    expect directions.starts_with("focus ") and places.has(start.place)
+    return [(start, pressed)]
+  }
+
+  expect directions.starts_with("load ")
+  ways
+    .filter(it => it.value == least)
+    .flat_map(it => @passing(directions, least.1, it.key.place))
+    .map(at => (at, copy pressed[least.1..]))
+}
+
+// Whether these keys are Tabs that go on until focus is somewhere that it has been, or can't go on.
+fn Model.tabs_around(self, at: Position, pressed: [Text], visited: [Text]) -> Bool {
+  if visited.has(at.place) { return pressed.is_empty() }
+  nexts = @press([at], ["Tab"])
+  if nexts.is_empty() { return pressed.is_empty() }
+  pressed.first() == "Tab"
+    and nexts.any(next => @tabs_around(next, pressed[1..], visited + [at.place]))
+}
+
+// They go to the loop's nearest member, which is the one that the line names, and then around.
+fn check_loop_steps(model: Model, place: Text, directions: Str) {
+  expect model.arrivals(directions, model.reachable(place).keys())
+    .any(((at, rest)) => at.place == place and model.tabs_around(at, rest, []))
+}
+
+// They go to the last control before it that keys reach from a load, or else into its state, and
+// then press Tab if anyone has.
+fn check_missed_steps(model: Model, place: Text, directions: Str) {
+  entered = model.led_to(model.loaded()).keys().filter(it => state_of(it) == state_of(place))
+  order = model.site.declarations.flat_map(it => declared_places(it))
+  earlier = order[..order.find(place) else panic("it's declared")].filter(it => entered.has(it))
+  goals = if earlier.is_empty() { entered[..] } else { earlier.last_items(1) }
+  expect model.arrivals(directions, goals).any(((at, rest)) => {
+    if model.press([at], ["Tab"]).is_empty() { rest.is_empty() } else { rest == ["Tab"] }
+  })
+}
+
+// Whether directions end with `count` presses that go from one place to another.
+fn Model.ends_between(self, directions: Str, count: Int, from: Str, to: Str) -> Bool {
+  pressed = keys_in(directions)
+  @press(@passing(directions, pressed.size - count, from), pressed.last_items(count))
+    .any(it => it.place == to)
+}
+
+// Whether directions open the dialog as this visit did, stay in it, and close it as the visit did.
+// If no steps get from the opening to the closing, they needn't open it.
+fn Model.repeats(self, directions: Str, visit: Visit) -> Bool {
+  pressed = keys_in(directions)
+  if pressed.last() != visit.key or not @ends_between(directions, 1, visit.from, visit.to) {
+    return false
+  }
+
+  for i in 0..pressed.size - 1 {
+    if pressed[i] != visit.opening_key { continue }
+    var at = @passing(directions, i, visit.opener)
+    for key in pressed[i..pressed.size - 1] {
+      at = @press(at, [key]).filter(it => is_above(it.place, visit.opener))
+    }
+
+    if at.any(it => @can_close(it, visit)) { return true }
+  }
+
+  opened = position(visit.inside, "{visit.opener} {visit.opening_key}")
+  not @costs([opened], place => is_above(place, visit.opener)).any((at, _) => @can_close(at, visit))
+}
+
+fn Model.can_close(self, at: Position, visit: Visit) -> Bool {
+  at.place == visit.from and @press([at], [visit.key]).any(it => it.place == visit.to)
+}
+
+// A finding's steps show what its line says.
+fn check_steps(model: Model, row: [Text]) {
+  [kind, place, message, directions] = row else panic("a finding has four columns")
+  words = message.words().list()
+  match kind {
+    "trap" | "loop" => check_loop_steps(model, place, directions)
+    "unreachable" | "unreached" => check_missed_steps(model, place, directions)
+    "return" => expect model.wrong_returns().any(visit => {
+      visit.from == place and visit.message() == message and model.repeats(directions, visit)
+    })
+    "jump" => {
+      expect keys_in(directions).last() == words[0]
+      expect model.ends_between(directions, 1, place, "{state_of(place)} {words[6]}")
+    }
+    "detour" => {
+      count = words[words.size - 2].to_int() else panic("it's a count")
+      expect model.ends_between(directions, count, place, "{state_of(place)} {words[0]}")
+    }
+    else => panic("there's no such kind of finding")
+  }
+}
+
 // Returns the kind of each finding.
 fn check_findings(audit: Audit, model: Model, site: Site, events: [Sent]) -> List<Text> {
   rows = audit.rows("FINDINGS -")
@@ -458,6 +577,7 @@ fn check_findings(audit: Audit, model: Model, site: Site, events: [Sent]) -> Lis
   for row in rows {
     ends = model.replay(row[3])
     expect not ends.is_empty()
+    check_steps(model, row)
 
     // The steps of these end at a control that the message names.
     for (kind, word) in [("return", 6), ("jump", 6), ("detour", 0)] {
