@@ -101,6 +101,26 @@ pub fn State.declare(
 // A session that hasn't begun has no events.
 pub fn State.session(self, key: SessionKey) -> Session { @sessions.get(key) else Session() }
 
+// Whether this event is a key press that makes this move, straight after its session's last event.
+spec fn makes_move(session: Session, event: Event, move: Move) -> Bool {
+  event.number == session.last_number + 1
+    and session.position == move.from
+    and event.action == :press(move.key)
+    and event.place == move.to
+}
+
+spec fn State.tally(self, site_name: Name, move: Move) -> Tally {
+  @moves.row((site_name, move)) else Tally {}
+}
+
+spec fn State.arrivals(self, site_name: Name, place: Place) -> Arrivals {
+  @places.row((site_name, place)) else Arrivals {}
+}
+
+spec fn one_if(is_true: Bool) -> Int {
+  if is_true { 1 } else { 0 }
+}
+
 // Adds an event to its session, and what it shows to the site's map. If this fails, discard the
 // State.
 pub fn State.record(
@@ -109,6 +129,71 @@ pub fn State.record(
   event: Event,
   quotas: Quotas = Quotas {},
 ) -> Observation {
+  spec was = old @sessions.row(key) else Session()
+  spec is_new = event.number > was.last_number
+
+  // **Sessions.** An event uses up its number in its own session, and touches no other.
+  claim if is_new {
+    @sessions.row(key) is some(now)
+      and now.last_number == event.number
+      and (event.place == site.browser or now.position == event.place)
+  }
+
+  claim every other: SessionKey {
+    other == key or @sessions.row(other) == (old @sessions).row(other)
+  }
+
+  // **Moves.** It counts the move that it makes, once and on its own site, and changes no other.
+  claim every site_name: Name {
+    every move: Move {
+      before = (old self).tally(site_name, move)
+      if site_name == key.0 and makes_move(was, event, move) {
+        @moves.row((site_name, move)) is some(now)
+          and now.times == before.times + 1
+          and now.after_loads == before.after_loads + one_if(was.approach is :by_load)
+          and now.after_moves == before.after_moves + one_if(was.approach is :by_move(_))
+      } else {
+        @moves.row((site_name, move)) == (old @moves).row((site_name, move))
+      }
+    }
+  }
+
+  // **The body.** A pair is only added for the move that it makes, and the one that came before.
+  claim every site_name: Name {
+    every passage: Passage {
+      (@passages.row((site_name, passage)) is not none)
+        == ((old @passages).row((site_name, passage)) is not none
+          or (site_name == key.0
+            and makes_move(was, event, passage.leaving)
+            and was.approach == :by_move(passage.arriving)))
+    }
+  }
+
+  // What a session will put its next move down to is this event, and nothing earlier.
+  claim if is_new and event.place.control == "body" {
+    @sessions.row(key) is some(now) and match now.approach {
+      :by_load => event.action is :load
+      :by_move(move) => makes_move(was, event, move)
+      :unknown => event.action is not :load
+        and every move: Move { not makes_move(was, event, move) }
+    }
+  }
+
+  // **Loads.** A place is only marked as loaded by a load there.
+  claim every site_name: Name {
+    every place: Place {
+      @arrivals(site_name, place).has_loaded
+        == ((old self).arrivals(site_name, place).has_loaded
+          or (site_name == key.0 and is_new and event.action is :load and event.place == place))
+    }
+  }
+
+  // **Repeats.** One that's sent again leaves the whole map alone.
+  claim if not is_new { identical(self, State { ..old self, sessions: @sessions }) }
+
+  // It's only refused for a quota.
+  claim if fails { @is_over_quota(key.0, quotas) }
+
   site_name = key.0
   var session = @session(key)
   observation = session.observe(event)
@@ -123,15 +208,16 @@ pub fn State.record(
     :moved(move, closed, after) => @add_move(site_name, move, closed, after)
   }
 
-  if @sessions.count_under(site_name) > quotas.sessions
-      or @places.count_under(site_name) > quotas.places
-      or @moves.count_under(site_name) > quotas.moves
-      or @passages.count_under(site_name) > quotas.passages
-      or @wrong_returns.count_under(site_name) > quotas.wrong_returns {
-    fail Rejection.full
-  }
-
+  if @is_over_quota(site_name, quotas) { fail Rejection.full }
   observation
+}
+
+fn State.is_over_quota(self, site_name: Name, quotas: Quotas) -> Bool {
+  @sessions.count_under(site_name) > quotas.sessions
+    or @places.count_under(site_name) > quotas.places
+    or @moves.count_under(site_name) > quotas.moves
+    or @passages.count_under(site_name) > quotas.passages
+    or @wrong_returns.count_under(site_name) > quotas.wrong_returns
 }
 
 fn State.add_move(edit self, site_name: Name, move: Move, closed: Visit?, after: Approach) {
