@@ -20,8 +20,14 @@ pub Openings is store.Row
 
 pub fn Openings.new() -> Openings { Openings {} }
 
+pub spec fn Openings.pending(self) -> [Move] { @moves }
+
 // Takes a run's next move. Returns a visit if it goes back to where a dialog was opened from.
 pub fn Openings.track(edit self, move: Move) -> Visit? {
+  // A visit is made of this move and an earlier one of the run.
+  claim if result is some(visit) { visit.closing == move and (old @moves).has(visit.opening) }
+  claim every kept in @moves { kept == move or (old @moves).has(kept) }
+
   var visit: Visit? = none
   while @moves.last() is some(opening) and not move.to.state.is_inside(opening.from.state) {
     if move.to.state == opening.from.state { visit = Visit { opening, closing: move } }

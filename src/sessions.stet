@@ -42,6 +42,9 @@ pub Session is store.Row
 
 pub fn Session.new() -> Session { Session {} }
 
+// The moves that opened the dialogs that are still open.
+pub spec fn Session.openers(self) -> [Move] { @openings.pending() }
+
 pub fn Session.observe(edit self, event: Event) -> Observation {
   // **Gaps.** There's a move exactly when a key press directly follows an event on the page.
   spec is_next = event.number == old @last_number + 1
@@ -62,6 +65,15 @@ pub fn Session.observe(edit self, event: Event) -> Observation {
   // **Repeats.** Only an event with a new number adds anything, and its number is then used up.
   claim (result is :ignored | :conflict) == (event.number <= old @last_number)
   claim @last_number == max(old @last_number, event.number)
+
+  // **Dialogs.** A visit only has moves that this session made.
+  claim if result is :moved(move, some(visit), _) {
+    visit.closing == move and (old self).openers().has(visit.opening)
+  }
+
+  claim every kept in @openers() {
+    (old self).openers().has(kept) or (result is :moved(move, _, _) and kept == move)
+  }
 
   place: Place? = if event.place == browser { none } else { event.place }
   if event.number < @last_number { return :ignored }

@@ -1,4 +1,6 @@
 // The stored data. Each key begins with a site's name, so a site's rows are read together.
+part state_rules
+
 import server/saved_state
 import server/store
 import ./dialogs { Visit }
@@ -63,7 +65,8 @@ pub State is saved_state.Stored {
       (later?.last_number else 0) >= (earlier?.last_number else 0)
     })
 
-    tx.guard_rule("a session's last number never goes back", numbers_rise)
+    kept_numbers_rise = tx.keeps_rule("a session's last number never goes back", numbers_rise)
+    proved require kept_numbers_rise
 
     ends_are_known = after.moves.all_changes(before.moves, ((site_name, move), _, _) => {
       after.places.has((site_name, move.from)) and after.places.has((site_name, move.to))
@@ -78,6 +81,15 @@ pub State is saved_state.Stored {
     })
 
     tx.guard_rule("a passage is two moves on its site that meet", moves_are_known)
+
+    // These never run. They're proved for every change, including any that's added later.
+    if not tx.skips_proof {
+      proved require forgets_nothing(before, after)
+      proved require invents_no_move(before, after)
+      proved require invents_no_passage(before, after)
+      proved require if before.is_valid() { after.is_valid() }
+      proved require if before.is_valid() { ends_are_known and moves_are_known }
+    }
   }
 }
 
