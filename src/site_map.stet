@@ -1,5 +1,7 @@
 // A site's stored places and moves, as a graph to search. It covers all of the site's page states,
 // since a loop or a route can pass through several.
+part site_map_reading
+
 import ./dialogs { Visit }
 import ./site { shift_tab, tab, Declaration, KeyName, Move, Name, PageState, Passage, Place }
 import ./state { Arrivals, State, Tally }
@@ -28,66 +30,32 @@ pub data Node { place: Place, arrivals: Arrivals, links: List<Link> = [] }
 pub fn Node.has_tried(self, key: KeyName) -> Bool { @links.any(link => link.key == key) }
 
 pub type SiteMap {
-  pub readonly nodes: List<Node> = [],  // These are in the order of their places.
-  pub readonly declarations: Map<PageState, Declaration> = Map(),
-  pub readonly wrong_returns: List<Visit> = [],
-  ids: Map<Place, NodeId> = Map(),
+  pub readonly nodes: List<Node>,  // These are in the order of their places.
+  pub readonly declarations: Map<PageState, Declaration>,
+  pub readonly wrong_returns: List<Visit>,
+  ids: Map<Place, NodeId>,
 }
-
-pub fn SiteMap.new(state: State, site_name: Name) -> SiteMap {
-  var map = SiteMap {}
-  for row in state.declarations.all().under(site_name) {
-    map.declarations[row.key().1] = row.value()
-  }
-
-  for row in state.places.all().under(site_name) {
-    (_, place) = row.key()
-    map.ids[place] = map.nodes.size
-    map.nodes.push(Node { place, arrivals: row.value() })
-  }
-
-  for row in state.moves.all().under(site_name) {
-    (_, move) = row.key()
-    from = map.id_of(move.from)
-    to = map.id_of(move.to)
-    closes_dialog = move.from.state.is_inside(move.to.state)
-    map.nodes[from].links.push(Link { key: move.key, to, tally: row.value(), closes_dialog })
-  }
-
-  // With Tab first, a route uses it where another key would do as well.
-  for edit node in map.nodes { node.links.sort_by(link => link.key != tab) }
-
-  map.add_passages(state, site_name)
-  map.wrong_returns = state.wrong_returns.all().under(site_name).map(row => row.key().1)
-  map
-}
-
-fn SiteMap.add_passages(edit self, state: State, site_name: Name) {
-  // `link_id` looks through a node's links, and one body may have most of the site's.
-  var indexes = Map<(NodeId, KeyName, NodeId), Size>()
-  for from, node in @nodes {
-    for index, link in node.links {
-      if node.place.is_body() or @place(link.to).is_body() {
-        indexes[(from, link.key, link.to)] = index
-      }
+  claim is_index_of(@ids, @nodes)
+  claim every node in @nodes {
+    every link in node.links {
+      link.to < @nodes.size and every next in link.onward { next < @nodes[link.to].links.size }
     }
   }
 
-  for row in state.passages.all().under(site_name) {
-    Passage { arriving, leaving } = row.key().1
-    from = @id_of(arriving.from)
-    body = @id_of(arriving.to)
-    next = indexes[(body, leaving.key, @id_of(leaving.to))]
-    @nodes[from].links[indexes[(from, arriving.key, body)]].onward.push(next)
-  }
+// Each place has one node.
+spec fn is_index_of(ids: Map<Place, NodeId>, nodes: [Node]) -> Bool {
+  (every place, id in ids { id < nodes.size and nodes[id].place == place })
+    and every id in 0..nodes.size { ids.get(nodes[id].place) is some(found) and found == id }
+}
+
+fn id_in(ids: Map<Place, NodeId>, place: Place) -> NodeId {
+  ids.get(place) else panic("State.rules keeps both ends of every move")
 }
 
 // Returns none if focus has never been seen there.
 pub fn SiteMap.find(self, place: Place) -> NodeId? { @ids.get(place) }
 
-pub fn SiteMap.id_of(self, place: Place) -> NodeId {
-  @find(place) else panic("State.rules keeps both ends of every move")
-}
+pub fn SiteMap.id_of(self, place: Place) -> NodeId { id_in(@ids, place) }
 
 pub fn SiteMap.link_id(self, move: Move) -> LinkId {
   from = @id_of(move.from)
