@@ -82,7 +82,7 @@ Any request may get `ERR bad` for a malformed argument, `ERR full` if the site i
 | `detour` | The shortest known way to the next control in reading order takes more than five presses. |
 | `loop`, `unreached` | These would be a `trap` or `unreachable`, but there's more to try or to declare. They come last. |
 
-Steps begin with `load` and a place, or with `focus` if no keys are known to get there from a page load. `Tab*4` is four presses.
+Steps begin with `load` and a place, or with `focus` if no keys are known to get there from a page load. `Tab*4` is four presses. A key whose own name has a `*` and ends in a digit always has its count, as in `F*2*1`.
 
 From `body`, a browser goes on from wherever focus had been. So steps that arrive there by a load or a move leave only by a move that someone made straight after arriving the same way: after a load at that place, or after that same move. Where a key has led to different places even so, steps may not reproduce a finding. Moves from `body` that an older version saved don't say what they followed, so steps that need them begin with `focus` until someone walks there again.
 

@@ -126,3 +126,11 @@ test "steps combine sessions at a control" {
   audit.click("b Tab c")
   expect audit.steps_to("/ - c") == "load / - body then Tab*3"
 }
+
+test "a key whose name looks like a repeat isn't printed as one" {
+  var audit = Audit()
+  audit.load("a Tab*2 b Tab*2 c * d * e")
+  expect audit.steps_to("/ - b") == "load / - a then Tab*2*1"
+  expect audit.steps_to("/ - d") == "load / - a then Tab*2*2 *"
+  expect audit.steps_to("/ - e") == "load / - a then Tab*2*2 **2"
+}

@@ -50,6 +50,7 @@ pub type Route {
   pub readonly steps: List<Step>,
   pub readonly end: NodeId,
 }
+  claim @start < @map.nodes.size
   // **Reproduction.** Every step is on the map, and starts where the one before it ended.
   claim every step in @steps { was_observed(@map, step) }
   claim every i in 0..@steps.size {
@@ -62,6 +63,8 @@ pub type Route {
   }
 
 pub fn Route.new(map: SiteMap, origin: Origin, start: NodeId) -> Route {
+  require start < map.nodes.size
+
   Route { map, origin, start, steps: [], end: start }
 }
 
@@ -99,13 +102,61 @@ pub fn Route.press_tab(edit self) -> Bool {
   true
 }
 
-// Tells an auditor what to do, as in "load /cart - body then Tab*3 Enter".
-pub fn Route.text(self) -> Text {
-  var text = "{@origin.name} {@map.place(@start).text()}"
-  if not @steps.is_empty() { text.add(" then") }
-  for run in @steps.chunks_by(step => step.key[..]) {
-    text.add(if run.size == 1 { " {run[0].key}" } else { " {run[0].key}*{run.size}" })
+// ## Printing
+
+// How README.md says to read a word of the steps: as a key, and a number of presses.
+spec fn read_word(word: [u8]) -> ([u8], Int) {
+  if word.last() is some(last) and last.is_digit() and word.find_last('*') is some(star) {
+    return (word[..star], parsed_int(word[star + 1..]) else 0)
   }
 
-  text
+  (word, 1)
+}
+
+spec fn keys_in(word: [u8]) -> [[u8]] {
+  (key, count) = read_word(word)
+  range_list(0, max(count, 0)).map(_ => key)
+}
+
+// A key whose own name would be read as a repeat, such as "F*2", has its count even if that's 1.
+fn word_for(key: Str, count: Size) -> Text {
+  claim read_word(result) == (key.bytes, count)
+
+  looks_repeated = key.has('*') and key.bytes[key.size - 1].is_digit()
+  if count == 1 and not looks_repeated { key } else { "{key}*{count}" }
+}
+
+fn words_for(steps: [Step]) -> List<Text> {
+  // **Printing.** Reading the words gives each step's key, in order, and no other.
+  claim result.flat_map(word => keys_in(word)) == steps.map(step => step.key.bytes)
+
+  var words = List<Text>(), done = 0
+  while done < steps.size {
+    invariant 0 <= done <= steps.size
+    invariant words.flat_map(word => keys_in(word)) == steps[..done].map(step => step.key.bytes)
+
+    key = steps[done].key
+    count = steps[done..].find_where(step => step.key != key) else steps.size - done
+    word = word_for(key, count)
+    prove keys_in(word) == steps[done..done + count].map(step => step.key.bytes)
+    words.push(word)
+    done += count
+  }
+
+  words
+}
+
+// Tells an auditor what to do, as in "load /cart - body then Tab*3 Enter".
+pub fn Route.text(self) -> Text {
+  spec place = @map.nodes[@start].place
+  spec beginning = "{if @origin is :load { "load" } else { "focus" }} {place.state.page} {place.state.dialog} {place.control}"
+  claim result
+    == if @steps.is_empty() {
+      beginning
+    } else {
+      beginning + " then " + words_for(@steps).join(" ")
+    }
+
+  start = "{@origin.name} {@map.place(@start).text()}"
+  if @steps.is_empty() { start } else { "{start} then {words_for(@steps).join(" ")}" }
 }
