@@ -1,6 +1,5 @@
 // Finds the loops that no observed move leaves, and decides which of them are traps.
 import graph
-import ./site { shift_tab, tab, KeyName }
 import ./site_map { Node, NodeId, SiteMap }
 
 pub type Verdict =
@@ -8,15 +7,8 @@ pub type Verdict =
   | unconfirmed  // Nobody has got out, but an exit key is untried, or they aren't declared.
   | trap
 
-spec fn was_pressed(node: Node, key: KeyName) -> Bool {
-  any link in node.links { link.key == key }
-}
-
 spec fn every_exit_was_pressed(map: SiteMap, node: Node) -> Bool {
-  map.declarations.get(node.place.state) is some(declaration)
-    and was_pressed(node, tab)
-    and was_pressed(node, shift_tab)
-    and every key in declaration.exit_keys { was_pressed(node, key) }
+  map.declarations.has(node.place.state) and map.has_nothing_to_try(node)
 }
 
 spec fn is_closed(map: SiteMap, members: Set<NodeId>) -> Bool {

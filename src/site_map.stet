@@ -68,6 +68,8 @@ pub fn SiteMap.link_id(self, move: Move) -> LinkId {
 pub fn SiteMap.place(self, id: NodeId) -> read Place { @nodes[id].place }
 
 pub fn SiteMap.ids_where(self, test: fn(Node) -> Bool) -> List<NodeId> {
+  claim every id: NodeId { result.has(id) == (id < @nodes.size and test(@nodes[id])) }
+
   var ids = List<NodeId>()
   for id, node in @nodes {
     if test(node) { ids.push(id) }
@@ -83,7 +85,22 @@ pub fn SiteMap.exit_keys(self, state: PageState) -> List<KeyName> {
   everywhere + declaration.exit_keys.filter(key => key != tab and key != shift_tab)
 }
 
+spec fn Node.was_pressed(self, key: KeyName) -> Bool {
+  any link in @links { link.key == key }
+}
+
+// Whether Tab, Shift+Tab and every exit key that's declared for its state have been pressed here.
+pub spec fn SiteMap.has_nothing_to_try(self, node: Node) -> Bool {
+  node.was_pressed("Tab")
+    and node.was_pressed("Shift+Tab")
+    and if @declarations.get(node.place.state) is some(declaration) {
+      every key in declaration.exit_keys { node.was_pressed(key) }
+    }
+}
+
 // Returns the exit keys that nobody has been seen to press here.
 pub fn SiteMap.untried_keys(self, node: Node) -> List<KeyName> {
+  claim result.is_empty() == @has_nothing_to_try(node)
+
   @exit_keys(node.place.state).filter(key => not node.has_tried(key))
 }

@@ -164,6 +164,9 @@ pub fn State.record(
           and now.times == before.times + 1
           and now.after_loads == before.after_loads + one_if(was.approach is :by_load)
           and now.after_moves == before.after_moves + one_if(was.approach is :by_move(_))
+          and (now.returns == before.returns
+            or (now.returns == before.returns + 1
+              and any opening in was.openers() { opening.from == move.to }))
       } else {
         @moves.row((site_name, move)) == (old @moves).row((site_name, move))
       }
@@ -197,6 +200,19 @@ pub fn State.record(
       @arrivals(site_name, place).has_loaded
         == ((old self).arrivals(site_name, place).has_loaded
           or (site_name == key.0 and is_new and event.action is :load and event.place == place))
+    }
+  }
+
+  // A key press that makes no move still counts as reaching its place, and nothing else does.
+  claim every site_name: Name {
+    every place: Place {
+      @arrivals(site_name, place).has_landed
+        == ((old self).arrivals(site_name, place).has_landed
+          or (site_name == key.0
+            and is_new
+            and event.action is :press(_)
+            and event.place == place
+            and (event.number != was.last_number + 1 or was.position is none)))
     }
   }
 
