@@ -18,17 +18,46 @@ pub type Finding =
   | jump(Move)
   | detour(Detour)
 
+spec fn Finding.is_true_of(self, map: SiteMap) -> Bool {
+  match self {
+    :closed_loop(found) => found.is_true_of(map)
+    :missed(missed) => missed.is_true_of(map)
+    :wrong_return(_) | :jump(_) | :detour(_) => true
+  }
+}
+
+spec fn has_every_missed(found: [Finding], map: SiteMap, scope: Scope) -> Bool {
+  every place: Place {
+    if scope.has(place.state) and reach.is_declared(map, place) and reach.is_missed(map, place) {
+      any finding in found { finding is :missed(missed) and missed.place == place }
+    }
+  }
+}
+
 // Returns the findings that stop people first, and those that aren't confirmed last. `ways` has the
 // routes from the page loads.
 pub fn find(map: SiteMap, ways: Wayfinder, scope: Scope) -> List<Finding> {
+  claim every finding in result { finding.is_true_of(map) }
+
+  // No missed control is left off the list.
+  claim has_every_missed(result, map, scope)
+
   var found = List<Finding>()
   for item in loops.find(map) {
     if item.members.any(id => scope.has(map.place(id).state)) { found.push(:closed_loop(item)) }
   }
 
-  for item in reach.find(map, ways) {
+  all_missed = reach.find(map, ways)
+  for at, item in all_missed {
+    invariant every done in all_missed[..at] {
+      if scope.has(done.place.state) { found.has(:missed(done)) }
+    }
+
     if scope.has(item.place.state) { found.push(:missed(item)) }
   }
+
+  prove has_every_missed(found, map, scope)
+  spec so_far = found
 
   for item in wrong_returns(map, scope) { found.push(:wrong_return(item)) }
 
@@ -41,6 +70,8 @@ pub fn find(map: SiteMap, ways: Wayfinder, scope: Scope) -> List<Finding> {
     }
   }
 
+  prove so_far.is_prefix_of(found)
+  prove has_every_missed(found, map, scope)
   found.sorted_by(finding => not finding.is_confirmed())
 }
 
@@ -53,6 +84,31 @@ fn Finding.is_confirmed(self) -> Bool {
 }
 
 pub fn describe(map: SiteMap, ways: Wayfinder, finding: Finding) -> Text {
+  proved require finding.is_true_of(map)
+
+  // **Traps.** A line says `trap` exactly when it's about a loop that no move leaves, and in which
+  // every exit key was tried throughout. The place that it names is in that loop.
+  claim result.starts_with("trap |")
+    == (finding is :closed_loop(found)
+      and found.is_closed_on(map)
+      and found.is_tried_throughout(map))
+  claim if finding is :closed_loop(found) {
+    any id in found.members {
+      place = map.nodes[id].place
+      is_headed(result, "trap", place) or is_headed(result, "loop", place)
+    }
+  }
+
+  // **Unreachable controls.** A line says `unreachable` exactly when it names a missed control, on
+  // a page that has nothing left to try.
+  claim result.starts_with("unreachable |")
+    == (finding is :missed(missed)
+      and reach.is_missed(map, missed.place)
+      and reach.is_explored(map, missed.place.state.page))
+  claim if finding is :missed(missed) {
+    is_headed(result, "unreachable", missed.place) or is_headed(result, "unreached", missed.place)
+  }
+
   match finding {
     :closed_loop(found) => describe_loop(map, ways, found)
     :missed(missed) => describe_missed(ways, missed)
@@ -62,7 +118,14 @@ pub fn describe(map: SiteMap, ways: Wayfinder, finding: Finding) -> Text {
   }
 }
 
+spec fn is_headed(text: [u8], kind: [u8], place: Place) -> Bool {
+  text.starts_with(kind + " | {place.state.page} {place.state.dialog} {place.control} | ".bytes)
+}
+
 fn line(kind: Str, place: Place, message: Str, route: Route) -> Text {
+  claim is_headed(result, kind, place)
+  claim result.ends_with(" | {route.text()}")
+
   "{kind} | {place.text()} | {message} | {route.text()}"
 }
 

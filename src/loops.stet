@@ -57,7 +57,26 @@ pub proof fn nobody_has_escaped(map: SiteMap, members: Set<NodeId>, walk: [NodeI
 // Each member leads to all the others. They're in the order of their places.
 pub type Loop { pub readonly members: List<NodeId>, pub readonly is_trap: Bool }
 
+// These are on the map, and no move leads from one of them to anywhere else.
+pub spec fn Loop.is_closed_on(self, map: SiteMap) -> Bool {
+  @members.size > 0 and every id in @members {
+    id < map.nodes.size and every link in map.nodes[id].links { @members.has(link.to) }
+  }
+}
+
+pub spec fn Loop.is_tried_throughout(self, map: SiteMap) -> Bool {
+  every id in @members {
+    map.nodes.get(id) is some(node) and every_exit_was_pressed(map, node)
+  }
+}
+
+pub spec fn Loop.is_true_of(self, map: SiteMap) -> Bool {
+  @is_closed_on(map) and @is_trap == @is_tried_throughout(map)
+}
+
 pub fn find(map: SiteMap) -> List<Loop> {
+  claim every found in result { found.is_true_of(map) }
+
   moves = graph.Graph.of(map.nodes, (edges, node) => {
     for link in node.links { edges.add(link.to) }
   })

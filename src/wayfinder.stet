@@ -174,6 +174,8 @@ fn follow_way(edit route: Route, way: [u32], goal: NodeId) {
 
 // Returns none if no way to any of them is known.
 pub fn Wayfinder.nearest(self, ids: [NodeId]) -> NodeId? {
+  claim if result is some(id) { ids.has(id) }
+
   (_, id) = try ids.filter_map(id => @search.paths.cost(@spots[id]).map(cost => (cost, id))).min()
   id
 }
