@@ -6,8 +6,8 @@ import ./protocol { Scope }
 import ./reach { Missed }
 import ./routes { Route }
 import ./site { Move, PageState, Place }
-import ./site_map { LinkId, NodeId, SiteMap }
-import ./wayfinder { Wayfinder }
+import ./site_map { NodeId, SiteMap }
+import ./wayfinder { Wayfinder, Ways }
 
 const max_named_controls = 10
 
@@ -34,9 +34,8 @@ spec fn has_every_missed(found: [Finding], map: SiteMap, scope: Scope) -> Bool {
   }
 }
 
-// Returns the findings that stop people first, and those that aren't confirmed last. `ways` has the
-// routes from the page loads.
-pub fn find(map: SiteMap, ways: Wayfinder, scope: Scope) -> List<Finding> {
+// Returns the findings that stop people first, and those that aren't confirmed last.
+pub fn find(map: SiteMap, ways: Ways, scope: Scope) -> List<Finding> {
   claim every finding in result { finding.is_true_of(map) }
 
   // No missed control is left off the list.
@@ -83,8 +82,8 @@ fn Finding.is_confirmed(self) -> Bool {
   }
 }
 
-pub fn describe(map: SiteMap, ways: Wayfinder, finding: Finding) -> Text {
-  proved require finding.is_true_of(map)
+pub fn describe(map: SiteMap, ways: Ways, finding: Finding) -> Text {
+  proved require ways.are_on(map) and finding.is_true_of(map)
 
   // **Traps.** A line says `trap` exactly when it's about a loop that no move leaves, and in which
   // every exit key was tried throughout. The place that it names is in that loop.
@@ -136,7 +135,7 @@ fn name_from(here: Place, place: Place) -> Text {
 
 // ## Loops
 
-fn describe_loop(map: SiteMap, ways: Wayfinder, found: Loop) -> Text {
+fn describe_loop(map: SiteMap, ways: Ways, found: Loop) -> Text {
   entrance = ways.nearest(found.members) else found.members[0]
   place = map.place(entrance)
   var route = ways.route_to(entrance)
@@ -174,7 +173,7 @@ fn tab_around(edit route: Route) {
 // ## Unreachable controls
 
 // The route ends with the Tab that passes the control by, if it can go on by Tab.
-fn describe_missed(ways: Wayfinder, missed: Missed) -> Text {
+fn describe_missed(ways: Ways, missed: Missed) -> Text {
   var route = ways.route_to(missed.near)
   _ = route.press_tab()
 
@@ -205,7 +204,9 @@ fn wrong_returns(map: SiteMap, scope: Scope) -> List<Visit> {
   found
 }
 
-fn describe_wrong_return(map: SiteMap, ways: Wayfinder, visit: Visit) -> Text {
+fn describe_wrong_return(map: SiteMap, ways: Ways, visit: Visit) -> Text {
+  proved require ways.are_on(map)
+
   Visit { opening, closing } = visit
   last = map.link_id(closing)
   var route = ways.route_through(map.link_id(opening)), finder = Wayfinder(map)
@@ -221,17 +222,21 @@ fn describe_wrong_return(map: SiteMap, ways: Wayfinder, visit: Visit) -> Text {
 
 // ## Reading order
 
-fn describe_jump(map: SiteMap, ways: Wayfinder, move: Move) -> Text {
+fn describe_jump(map: SiteMap, ways: Ways, move: Move) -> Text {
+  proved require ways.are_on(map)
+
   route = ways.route_through(map.link_id(move))
   line("jump", move.from, "{move.key} goes against reading order, to {move.to.control}", route)
 }
 
-fn describe_detour(map: SiteMap, ways: Wayfinder, detour: Detour) -> Text {
+fn describe_detour(map: SiteMap, ways: Ways, detour: Detour) -> Text {
+  proved require ways.are_on(map)
+
   place = map.place(detour.from)
   var finder = Wayfinder(map)
   way = finder.way_between(detour.from, detour.to) else panic("the same search found the detour")
-  var route = ways.route_through(LinkId { from: detour.from, index: way[0] })
-  for index in way[1..] { route.follow(index) }
+  var route = ways.route_through(way[0])
+  route.follow_way(way[1..])
 
   next = map.place(detour.to).control
   message = "{next} is read next, but the shortest known way is {detour.presses} presses"

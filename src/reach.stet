@@ -4,7 +4,7 @@ part reach_lemmas
 import graph
 import ./site { Name, PageState, Place }
 import ./site_map { Node, NodeId, SiteMap }
-import ./wayfinder { Wayfinder }
+import ./wayfinder { Ways }
 
 pub data Missed {
   place: Place,
@@ -75,9 +75,9 @@ pub spec fn Missed.is_true_of(self, map: SiteMap) -> Bool {
 
 // ## Finding them
 
-// `ways` has the routes from the page loads. A page state that keys haven't entered from a load is
-// left out, since nothing shows where its visitors would start.
-pub fn find(map: SiteMap, ways: Wayfinder) -> List<Missed> {
+// A page state that keys haven't entered from a load is left out, since nothing shows where its
+// visitors would start.
+pub fn find(map: SiteMap, ways: Ways) -> List<Missed> {
   // **Unreachable controls.** It lists just the missed ones, and leaves none out.
   claim every missed in result { missed.is_true_of(map) }
   claim every place: Place {

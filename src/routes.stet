@@ -1,7 +1,7 @@
 // The key sequences that reproduce a finding. A route's fields are private to this module, and it
 // only grows by a move that was observed from where it ends, and at a body, after the same arrival.
 import ./site { tab, KeyName }
-import ./site_map { Link, NodeId, SiteMap }
+import ./site_map { Link, LinkId, NodeId, SiteMap }
 
 // How an auditor gets to a route's start.
 pub type Origin = load | focus
@@ -34,9 +34,14 @@ spec fn suits_arrival(map: SiteMap, origin: Origin, before: Step?, step: Step) -
       and map.nodes[arriving.from].links[arriving.index].onward.has(step.index)
   }
 
-  link = node.links.get(step.index) else return false
+  node.links.get(step.index) is some(link) and origin.suits(link)
+}
+
+// Whether this move from a body was seen after a load, or after something other than a load or a
+// move.
+pub spec fn Origin.suits(self, link: Link) -> Bool {
   tally = link.tally
-  if origin is :load {
+  if self is :load {
     tally.after_loads > 0
   } else {
     tally.times - tally.after_loads > tally.after_moves
@@ -44,13 +49,15 @@ spec fn suits_arrival(map: SiteMap, origin: Origin, before: Step?, step: Step) -
 }
 
 pub type Route {
-  map: read SiteMap,
+  pub readonly map: read SiteMap,
   pub readonly origin: Origin,
   pub readonly start: NodeId,
   pub readonly steps: List<Step>,
   pub readonly end: NodeId,
 }
-  claim @start < @map.nodes.size
+  claim @start < @map.nodes.size and @end < @map.nodes.size
+  // Steps only begin with a load where someone has loaded the page.
+  claim @origin is :focus or @map.nodes[@start].arrivals.has_loaded
   // **Reproduction.** Every step is on the map, and starts where the one before it ended.
   claim every step in @steps { was_observed(@map, step) }
   claim every i in 0..@steps.size {
@@ -64,29 +71,85 @@ pub type Route {
 
 pub fn Route.new(map: SiteMap, origin: Origin, start: NodeId) -> Route {
   require start < map.nodes.size
+  proved require origin is :focus or map.nodes[start].arrivals.has_loaded
 
   Route { map, origin, start, steps: [], end: start }
 }
 
 // Takes a link's position among those of the node where the route ends.
+pub spec fn Route.may_follow(self, index: Int) -> Bool {
+  links = @map.nodes[@end].links
+  0 <= index < links.size and suits_arrival(@map, @origin, @steps.last(), Step {
+    from: @end,
+    index,
+    key: links[index].key,
+    to: links[index].to,
+  })
+}
+
 pub fn Route.can_follow(self, index: Size) -> Bool {
+  claim if index < @map.nodes[@end].links.size { result == @may_follow(index) }
+
   node = @map.nodes[@end]
   if not node.place.is_body() { return true }
   last = @steps.last() else return @origin.allows(node.links[index])
   @map.nodes[last.from].links[last.index].onward.has(index)
 }
 
+pub spec fn Route.ends_with(self, link: LinkId) -> Bool {
+  @steps.last() is some(last) and last.from == link.from and last.index == link.index
+}
+
+// Whether this route is `earlier`, perhaps with more steps.
+pub spec fn Route.extends(self, earlier: Route) -> Bool {
+  identical(@map, earlier.map)
+    and @origin == earlier.origin
+    and @start == earlier.start
+    and earlier.steps.is_prefix_of(@steps)
+}
+
 // Adds a move, given the same position.
-pub fn Route.follow(edit self, index: Size) {
-  require @can_follow(index)
+fn Route.follow(edit self, index: Size) {
+  proved require @may_follow(index)
+  claim @extends(old self) and @ends_with(LinkId { from: old @end, index })
 
   link = @map.nodes[@end].links[index]
   @steps.push(Step { from: @end, index, key: link.key, to: link.to })
   @end = link.to
 }
 
+// Whether steps may take `next` straight after `link`.
+pub spec fn may_come_after(map: SiteMap, link: LinkId, next: LinkId) -> Bool {
+  map.has_link(link)
+    and map.nodes[link.from].links[link.index].to == next.from
+    and (map.nodes[next.from].place.control != "body"
+      or map.nodes[link.from].links[link.index].onward.has(next.index))
+}
+
+pub spec fn is_way(map: SiteMap, way: [LinkId]) -> Bool {
+  every i in 0..way.size {
+    map.has_link(way[i]) and (i == 0 or may_come_after(map, way[i - 1], way[i]))
+  }
+}
+
+pub fn Route.follow_way(edit self, way: [LinkId]) {
+  proved require is_way(@map, way)
+  proved require if way.first() is some(first) { first.from == @end and @may_follow(first.index) }
+  claim @extends(old self)
+  claim if way.last() is some(last) { @ends_with(last) } else { @steps == old @steps }
+
+  for at, link in way {
+    invariant @extends(old self)
+    invariant if at == 0 { @steps == old @steps } else { @ends_with(way[at - 1]) }
+
+    @follow(link.index)
+  }
+}
+
 // Returns the positions of all the links that it can follow.
 pub fn Route.exits(self) -> List<Size> {
+  claim every index: Size { result.has(index) == @may_follow(index) }
+
   node = @map.nodes[@end]
   if node.place.is_body() and @steps.last() is some(last) {
     return @map.nodes[last.from].links[last.index].onward
@@ -97,6 +160,9 @@ pub fn Route.exits(self) -> List<Size> {
 
 // Returns false, and leaves the route alone, if it can't go on by Tab.
 pub fn Route.press_tab(edit self) -> Bool {
+  claim @extends(old self)
+  claim @end == old @end or any link in @map.nodes[old @end].links { link.to == @end }
+
   links = @map.nodes[@end].links
   @follow(@exits().first_where(index => links[index].key == tab) else return false)
   true

@@ -57,7 +57,14 @@ pub fn SiteMap.find(self, place: Place) -> NodeId? { @ids.get(place) }
 
 pub fn SiteMap.id_of(self, place: Place) -> NodeId { id_in(@ids, place) }
 
+pub spec fn SiteMap.has_link(self, link: LinkId) -> Bool {
+  link.from < @nodes.size and link.index < @nodes[link.from].links.size
+}
+
 pub fn SiteMap.link_id(self, move: Move) -> LinkId {
+  claim @has_link(result)
+  claim move_of(@nodes, @nodes[result.from], @nodes[result.from].links[result.index]) == move
+
   from = @id_of(move.from)
   to = @id_of(move.to)
   index = @nodes[from].links.find_where(link => link.key == move.key and link.to == to)

@@ -1,8 +1,8 @@
 // Searches a map for the shortest routes.
 import graph
-import ./routes { Origin, Route }
+import ./routes { is_way, Origin, Route }
 import ./site { PageState }
-import ./site_map { Link, LinkId, NodeId, SiteMap }
+import ./site_map { Link, LinkId, Node, NodeId, SiteMap }
 
 // Where a dialog's closing leads may depend on how it was opened, so a route closes as few as it
 // can. This is more than the length of any route that's searched for.
@@ -15,30 +15,106 @@ type Spot = Size
 
 // It keeps its memory between searches, so that each costs only as much as it visits.
 pub type Wayfinder {
-  map: read SiteMap,
+  pub readonly map: read SiteMap,
   spots: List<Spot>,     // Each node's own.
   owners: List<NodeId>,  // Each spot's node.
+  trail: List<LinkId?>,  // The link by which a search last came to each spot.
+  starts: List<Spot>,    // Where the last search began.
   search: graph.Search,
+}
+  claim is_layout(@map, @spots, @owners, @map.nodes.size) and @trail.size == @owners.size
+  // **The body.** A search only comes to a spot by a link that allows going on from there.
+  claim every spot in 0..@trail.size {
+    if @trail[spot] is some(link) { leads_to_spot(@map, @spots, @owners, link, spot) }
+  }
+
+spec fn spot_count(node: Node) -> Int {
+  if node.place.control == "body" { 1 + node.links.size } else { 1 }
+}
+
+// Whether the first `count` nodes each have their own run of spots.
+spec fn is_layout(map: SiteMap, spots: [Spot], owners: [NodeId], count: Int) -> Bool {
+  spots.size == count
+    and count <= map.nodes.size
+    and (every id in 0..count {
+      spots[id] + spot_count(map.nodes[id]) <= owners.size
+        and every spot in spots[id]..spots[id] + spot_count(map.nodes[id]) { owners[spot] == id }
+    })
+    and every spot, id in owners {
+      id < count and spots[id] <= spot < spots[id] + spot_count(map.nodes[id])
+    }
+}
+
+spec fn leads_to_spot(
+  map: SiteMap,
+  spots: [Spot],
+  owners: [NodeId],
+  link: LinkId,
+  spot: Int,
+) -> Bool {
+  if not map.has_link(link) { return false }
+  Link { to, onward, .. } = map.nodes[link.from].links[link.index]
+  owners.get(spot) == to
+    and spots.get(to) is some(own)
+    and (spot == own or any next in onward { spot == own + 1 + next })
+}
+
+// Whether this link can be taken from this spot.
+spec fn Wayfinder.is_before(self, spot: Int, link: LinkId) -> Bool {
+  @map.has_link(link)
+    and @owners.get(spot) == link.from
+    and (@map.nodes[link.from].place.control != "body"
+      or spot == @spots[link.from] + 1 + link.index)
+}
+
+// Whether a route ends at this spot's node, and may take whatever can be taken from the spot.
+spec fn Wayfinder.is_after(self, spot: Int, route: Route) -> Bool {
+  identical(route.map, @map)
+    and @owners.get(spot) == route.end
+    and (spot == @spots[route.end] or route.may_follow(spot - @spots[route.end] - 1))
+}
+
+// The same, for a route that has no steps yet.
+spec fn Wayfinder.is_start(self, spot: Int, origin: Origin) -> Bool {
+  id = @owners.get(spot) else return false
+  node = @map.nodes[id]
+  (origin is :focus or node.arrivals.has_loaded)
+    and (spot == @spots[id]
+      or (node.links.get(spot - @spots[id] - 1) is some(link) and origin.suits(link)))
+}
+
+spec fn Wayfinder.has_layout_of(self, other: Wayfinder) -> Bool {
+  identical(@map, other.map) and @spots == other.spots and @owners == other.owners
 }
 
 pub fn Wayfinder.new(map: SiteMap) -> Wayfinder {
+  claim identical(result.map, map)
+
   var spots = List<Spot>(), owners = List<NodeId>()
   for id, node in map.nodes {
+    invariant is_layout(map, spots, owners, id)
+
     spots.push(owners.size)
     owners.grow_by(if node.place.is_body() { 1 + node.links.size } else { 1 }, id)
   }
 
+  trail: List<LinkId?> = List.filled(owners.size, none)
   search = graph.Search(owners.size)
-  Wayfinder { map, spots, owners, search }
+  Wayfinder { map, spots, owners, trail, starts: [], search }
 }
 
 // Returns the spot from which this link can be taken.
 fn Wayfinder.spot_before(self, link: LinkId) -> Spot {
+  claim if @map.has_link(link) { @is_before(result, link) }
+
   @spots[link.from] + if @map.place(link.from).is_body() { 1 + link.index } else { 0 }
 }
 
 // Returns the spots from which a route can go on, and the one where it ends.
 fn Wayfinder.spots_after(self, route: Route) -> List<Spot> {
+  proved require identical(route.map, @map)
+  claim every spot in result { @is_after(spot, route) }
+
   var spots: List<Spot> = [@spots[route.end]]
   if @map.place(route.end).is_body() {
     spots.extend(route.exits().map(index => @spot_before(LinkId { from: route.end, index })))
@@ -48,20 +124,34 @@ fn Wayfinder.spots_after(self, route: Route) -> List<Spot> {
 }
 
 fn Wayfinder.spots_from(self, origin: Origin) -> List<Spot> {
-  @map
-    .ids_where(node => origin is :focus or node.arrivals.has_loaded)
-    .flat_map(id => @spots_after(Route(@map, origin, id)))
+  claim every spot in result { @is_start(spot, origin) }
+
+  var spots = List<Spot>()
+  for id, node in @map.nodes {
+    if origin is :focus or node.arrivals.has_loaded {
+      spots.extend(@spots_after(Route(@map, origin, id)))
+    }
+  }
+
+  spots
 }
 
 // Searches until it gets to the goal, or else everywhere.
 fn Wayfinder.run(edit self, starts: [Spot], goal: Spot?, may_take: fn(Link) -> Bool) {
+  claim @has_layout_of(old self) and @starts == starts
+
+  @starts = starts
+  for spot in starts { @trail[spot] = none }
   @search.start(starts.map(spot => graph.Step { to: spot, cost: 0 }))
   while @search.next() is some((at, _)) and goal != some(at) { @explore(at, may_take) }
 }
 
 fn Wayfinder.explore(edit self, at: Spot, may_take: fn(Link) -> Bool) {
+  claim @has_layout_of(old self) and @starts == old @starts
+
   id = @owners[at]
-  node = @map.nodes[id]
+  map = @map
+  node = map.nodes[id]
 
   // A control's spot has all of its links. A body's own has none, and each after it has one.
   offset = at - @spots[id]
@@ -75,41 +165,91 @@ fn Wayfinder.explore(edit self, at: Spot, may_take: fn(Link) -> Bool) {
     link = node.links[index]
     if not may_take(link) { continue }
     cost: u32 = if link.closes_dialog { closing_cost } else { 1 }
-    step = graph.Step { to: @spots[link.to], cost, edge: u32(index) }
-    _ = @search.relax(step)
+    by = LinkId { from: id, index }
+    prove @is_before(at, by)  // So the trail goes back the way that the search came.
+    @relax(by, @spots[link.to], cost)
     for next in link.onward {
-      spot = @spot_before(LinkId { from: link.to, index: next })
-      _ = @search.relax(graph.Step { ..step, to: spot })
+      @relax(by, @spot_before(LinkId { from: link.to, index: next }), cost)
     }
   }
 }
 
-// Returns the positions of the links to follow, in the page states that `may_enter` allows.
-fn Wayfinder.find_way(
-  edit self,
-  starts: [Spot],
-  goal: Spot,
-  may_enter: fn(PageState) -> Bool,
-) -> List<u32>? {
+inline fn Wayfinder.relax(edit self, link: LinkId, to: Spot, cost: u32) {
+  proved require leads_to_spot(@map, @spots, @owners, link, to)
+  claim @has_layout_of(old self) and @starts == old @starts
+
+  if @search.relax(graph.Step { to, cost }) { @trail[to] = link }
+}
+
+// Returns the spot from which the last search got to the goal, and the links that it took.
+fn Wayfinder.trace_back(self, goal: Spot) -> (Spot, List<LinkId>)? {
+  claim if result is some((start, way)) {
+    @starts.has(start)
+      and is_way(@map, way)
+      and if way.is_empty() {
+        start == goal
+      } else {
+        @is_before(start, way[0]) and leads_to_spot(@map, @spots, @owners, way[way.size - 1], goal)
+      }
+  }
+
+  if @search.paths.cost(goal) is none { return none }
+  var way = List<LinkId>(), at = goal
+  while @trail[at] is some(link) {
+    invariant every i in 0..way.size {
+      @map.has_link(way[i]) and (i == 0 or routes.may_come_after(@map, way[i], way[i - 1]))
+    }
+
+    invariant if way.is_empty() {
+      at == goal
+    } else {
+      @is_before(at, way[way.size - 1]) and leads_to_spot(@map, @spots, @owners, way[0], goal)
+    }
+
+    way.push(link)
+    at = @spot_before(link)
+  }
+
+  if not @starts.has(at) {
+    panic("graph.Search only goes on from the spots that it was led to")
+  }
+
+  way.reverse()
+  (at, way)
+}
+
+// The same, for a way that ends with this link.
+fn Wayfinder.trace_through(self, last: LinkId) -> (Spot, List<LinkId>)? {
+  proved require @map.has_link(last)
+  claim if result is some((start, way)) {
+    @starts.has(start) and is_way(@map, way) and way.last() == last and @is_before(start, way[0])
+  }
+
+  var (start, way) = try @trace_back(@spot_before(last))
+  way.push(last)
+  (start, way)
+}
+
+// Searches the page states that `may_enter` allows.
+fn Wayfinder.run_within(edit self, starts: [Spot], goal: Spot, may_enter: fn(PageState) -> Bool) {
+  claim @has_layout_of(old self) and @starts == starts
+
   map = @map
   @run(starts, goal, link => link.leads_on() and may_enter(map.place(link.to).state))
-  (try @search.paths.path(goal)).edges
 }
 
-// Finds the way to every node from the nearest page load.
-pub fn from_loads(map: SiteMap) -> Wayfinder {
-  var finder = Wayfinder(map)
-  finder.run(finder.spots_from(:load), none, link => link.leads_on())
-  finder
-}
+// Returns the shortest way that stays in one page state. If it starts at a body, that may be after
+// any arrival.
+pub fn Wayfinder.way_between(edit self, from: NodeId, to: NodeId) -> List<LinkId>? {
+  claim identical(@map, old @map)
+  claim if result is some(way) { is_way(@map, way) }
 
-// Returns the positions of the links on the shortest way that stays in one page state. If it starts
-// at a body, that may be after any arrival.
-pub fn Wayfinder.way_between(edit self, from: NodeId, to: NodeId) -> List<u32>? {
   map = @map
   node = map.nodes[from]
   starts = List.filled_by(node.links.size, index => @spot_before(LinkId { from, index }))
-  @find_way(starts, @spots[to], it => it == node.place.state)
+  @run_within(starts, @spots[to], it => it == node.place.state)
+  (_, way) = try @trace_back(@spots[to])
+  way
 }
 
 // Extends a route to end with this link, through the page states that `may_enter` allows. Returns
@@ -120,62 +260,83 @@ pub fn Wayfinder.extend(
   last: LinkId,
   may_enter: fn(PageState) -> Bool,
 ) -> Bool {
-  way = @find_way(@spots_after(route), @spot_before(last), may_enter) else return false
-  follow_way(edit route, way, last.from)
-  route.follow(last.index)
+  proved require identical(route.map, @map) and @map.has_link(last)
+  claim route.extends(old route) and (route.ends_with(last) or not result)
+
+  @run_within(@spots_after(route), @spot_before(last), may_enter)
+  (_, way) = @trace_through(last) else return false
+  route.follow_way(way)
   true
-}
-
-// Takes what a search from the loads found.
-fn Wayfinder.route_to_spot(self, goal: Spot) -> Route? {
-  path = try @search.paths.path(goal)
-  var route = Route(@map, :load, @owners[path.nodes[0]])
-  follow_way(edit route, path.edges, @owners[goal])
-  route
-}
-
-// If no way to the goal is known, the auditor has to put focus there, so the route starts there.
-pub fn Wayfinder.route_to(self, goal: NodeId) -> Route {
-  @route_to_spot(@spots[goal]) else Route(@map, :focus, goal)
-}
-
-// Returns a route that ends with this link.
-pub fn Wayfinder.route_through(self, last: LinkId) -> Route {
-  var route = @route_to_spot(@spot_before(last)) else return focus_through(@map, last)
-  route.follow(last.index)
-  route
 }
 
 // Returns a route that ends with this link, and starts as near to it as it can. That's further back
 // if the link leaves a body, and was only seen after other moves.
 pub fn focus_through(map: SiteMap, last: LinkId) -> Route {
-  var route = Route(map, :focus, last.from)
-  if not route.can_follow(last.index) {
-    var finder = Wayfinder(map)
-    goal = finder.spot_before(last)
+  proved require map.has_link(last)
+  claim identical(result.map, map) and result.ends_with(last)
 
-    // A dialog's return may be the only arrival that allows the link.
-    finder.run(finder.spots_from(:focus) + finder.spots_from(:load), goal, _ => true)
-    path = finder.search.paths.path(goal) else panic("someone's session led up to this move")
-    start = finder.owners[path.nodes[0]]
-    route = Route(map, :focus, start)
-    if not finder.spots_after(route).has(path.nodes[0]) { route = Route(map, :load, start) }
-    follow_way(edit route, path.edges, last.from)
+  var route = Route(map, :focus, last.from)
+  if route.can_follow(last.index) {
+    route.follow_way([last])
+    return route
   }
 
-  route.follow(last.index)
+  // A dialog's return may be the only arrival that allows the link.
+  var finder = Wayfinder(map)
+  by_focus = finder.spots_from(:focus)
+  finder.run(by_focus + finder.spots_from(:load), finder.spot_before(last), _ => true)
+  (start, way) = finder.trace_through(last) else panic("someone's session led up to this move")
+  route = Route(map, if by_focus.has(start) { :focus } else { :load }, finder.owners[start])
+  route.follow_way(way)
   route
 }
 
-fn follow_way(edit route: Route, way: [u32], goal: NodeId) {
-  for index in way { route.follow(index) }
-  if route.end != goal { panic("a search's path ends at its goal") }
+// ## From the page loads
+
+// The way to every node from the nearest page load.
+pub type Ways { finder: Wayfinder }
+  claim every spot in @finder.starts { @finder.is_start(spot, :load) }
+
+pub spec fn Ways.are_on(self, map: SiteMap) -> Bool { identical(@finder.map, map) }
+
+pub fn from_loads(map: SiteMap) -> Ways {
+  claim result.are_on(map)
+
+  var finder = Wayfinder(map)
+  finder.run(finder.spots_from(:load), none, link => link.leads_on())
+  Ways { finder }
+}
+
+// If no way to the goal is known, the auditor has to put focus there, so the route starts there.
+pub fn Ways.route_to(self, goal: NodeId) -> Route {
+  claim @are_on(result.map) and result.end == goal
+
+  finder = @finder
+  (start, way) = finder.trace_back(finder.spots[goal]) else return Route(finder.map, :focus, goal)
+  var route = Route(finder.map, :load, finder.owners[start])
+  route.follow_way(way)
+  route
+}
+
+// Returns a route that ends with this link.
+pub fn Ways.route_through(self, last: LinkId) -> Route {
+  proved require @finder.map.has_link(last)
+  claim @are_on(result.map) and result.ends_with(last)
+
+  finder = @finder
+  (start, way) = finder.trace_through(last) else return focus_through(finder.map, last)
+  var route = Route(finder.map, :load, finder.owners[start])
+  route.follow_way(way)
+  route
 }
 
 // Returns none if no way to any of them is known.
-pub fn Wayfinder.nearest(self, ids: [NodeId]) -> NodeId? {
+pub fn Ways.nearest(self, ids: [NodeId]) -> NodeId? {
   claim if result is some(id) { ids.has(id) }
 
-  (_, id) = try ids.filter_map(id => @search.paths.cost(@spots[id]).map(cost => (cost, id))).min()
+  finder = @finder
+  (_, id) = try ids
+    .filter_map(id => finder.search.paths.cost(finder.spots[id]).map(cost => (cost, id)))
+    .min()
   id
 }
