@@ -121,6 +121,14 @@ spec fn is_headed(text: [u8], kind: [u8], place: Place) -> Bool {
   text.starts_with(kind + " | {place.state.page} {place.state.dialog} {place.control} | ".bytes)
 }
 
+spec fn ends_with_move(route: Route, map: SiteMap, move: Move) -> Bool {
+  identical(route.map, map)
+    and route.steps.last() is some(step)
+    and map.nodes.get(step.from)?.place == move.from
+    and step.key == move.key
+    and map.nodes.get(step.to)?.place == move.to
+}
+
 fn line(kind: Str, place: Place, message: Str, route: Route) -> Text {
   claim is_headed(result, kind, place)
   claim result.ends_with(" | {route.text()}")
@@ -136,10 +144,15 @@ fn name_from(here: Place, place: Place) -> Text {
 // ## Loops
 
 fn describe_loop(map: SiteMap, ways: Ways, found: Loop) -> Text {
+  proved require ways.are_on(map) and found.is_true_of(map)
+
+  // **Steps.** They end inside the loop.
+  claim before line(_, _, _, route) { identical(route.map, map) and found.members.has(route.end) }
+
   entrance = ways.nearest(found.members) else found.members[0]
   place = map.place(entrance)
   var route = ways.route_to(entrance)
-  tab_around(edit route)
+  tab_around(edit route, proof_only(found))
 
   var names = found.members.first_items(max_named_controls)
     .map(id => name_from(place, map.place(id)))
@@ -163,7 +176,10 @@ fn describe_loop(map: SiteMap, ways: Ways, found: Loop) -> Text {
 }
 
 // Presses Tab until focus is back at a place where it has been, or it can't go on by Tab.
-fn tab_around(edit route: Route) {
+fn tab_around(edit route: Route, within: ProofOnly<Loop>) {
+  proved require within.is_closed_on(route.map) and within.members.has(route.end)
+  claim route.extends(old route) and within.members.has(route.end)
+
   var visited = Set<NodeId>()
   while visited.add(route.end) {
     if not route.press_tab() { return }
@@ -207,6 +223,9 @@ fn wrong_returns(map: SiteMap, scope: Scope) -> List<Visit> {
 fn describe_wrong_return(map: SiteMap, ways: Ways, visit: Visit) -> Text {
   proved require ways.are_on(map)
 
+  // **Steps.** They end with the move that closes the dialog.
+  claim before line(_, _, _, route) { ends_with_move(route, map, visit.closing) }
+
   Visit { opening, closing } = visit
   last = map.link_id(closing)
   var route = ways.route_through(map.link_id(opening)), finder = Wayfinder(map)
@@ -224,6 +243,9 @@ fn describe_wrong_return(map: SiteMap, ways: Ways, visit: Visit) -> Text {
 
 fn describe_jump(map: SiteMap, ways: Ways, move: Move) -> Text {
   proved require ways.are_on(map)
+
+  // **Steps.** They end with the jump itself.
+  claim before line(_, _, _, route) { ends_with_move(route, map, move) }
 
   route = ways.route_through(map.link_id(move))
   line("jump", move.from, "{move.key} goes against reading order, to {move.to.control}", route)
