@@ -39,6 +39,34 @@ test "a wrong token closes the connection, and the lines after it aren't run" {
   })
 }
 
+test "without a token, no request is run, and the reply is the same whatever the site holds" {
+  with_server(() => {
+    greet("member")
+    has_data = each(false, true)
+    if has_data { expect send("member", two_events("s")) == "OK\nOK" }
+    before = send("member", "STATES")
+
+    requests = """
+      DECLARE / - - a
+      LOAD s 3 / - x
+      FOCUS s 3 / - x
+      KEY s 3 Tab / - x
+      RESUME s
+      STATES
+      MAP / -
+      FINDINGS -
+      UNTRIED -
+      """
+    for i, request in requests.lines() {
+      expect closes_with("stranger-{i}", request, "ERR unknown")
+      expect closes_with("guesser-{i}", "HELLO {ann}{i} shop\n{request}", "ERR denied")
+    }
+
+    expect send("member", "STATES") == before
+    expect send("member", "RESUME s") == if has_data { "OK 2" } else { "OK 0" }
+  })
+}
+
 test "a bad argument is rejected, and a line that isn't a command closes the connection" {
   with_server(() => {
     greet("a")
@@ -173,6 +201,25 @@ test "whatever fails, an acknowledged event is kept, and a resent one counts onc
     retry = send("after", "KEY s 2 Tab / - b")
     expect retry == "OK old" or (retry == "OK" and reply != "OK")
     expect send("after", "MAP / -") == "OK 1 of 1\na | Tab | / - b | 1 time"
+  })
+}
+
+test "whatever fails, a move from the body is kept together with what it followed" {
+  with_server(() => {
+    greet("before")
+    expect send("before", "LOAD s 1 / - a") == "OK"
+    events = "KEY s 2 Enter / - body\nKEY s 3 Tab / - b"
+    acknowledged = simulate(() => send("before", events)).lines().count(it => it == "OK")
+
+    greet("after")
+    last = send("after", "RESUME s").trim_prefix("OK ").to_int() else panic("it's a number")
+    expect last >= 1 + acknowledged
+    expect send("after", events).lines() == [2, 3].map(n => if n <= last { "OK old" } else { "OK" })
+    expect send("after", "MAP / -")
+      == "OK 2 of 2\na | Enter | / - body | 1 time\nbody | Tab | / - b | 1 time"
+    expect send("after", "UNTRIED /")
+      .lines()
+      .has("/ - b | Tab Shift+Tab | load / - a then Enter Tab")
   })
 }
 

@@ -6,13 +6,14 @@ import server/auth_throttle
 import server/config
 import server/listener
 import server/rules
+import server/saved_state
 import server/slots
 import ./protocol
 import ./rejection { Rejection }
 import ./reports
 import ./site { Name }
 import ./site_map { SiteMap }
-import ./state { database }
+import ./state { database, State }
 
 const max_greeting_size = 1_024
 
@@ -42,6 +43,14 @@ fn sign_in(socket: net.Conn, line: [u8], tokens: config.Tokens) -> Visitor {
 }
 
 pub fn handle_connection(edit connection: listener.Connection, tokens: config.Tokens) {
+  // **Tokens.** Nothing is read or changed until this connection has given a valid one.
+  claim never uses saved_state.Store except [respond]
+  claim before respond(visitor, _) {
+    any auth_throttle.verify_token_text(_, _, _) returned outcome {
+      outcome == :valid(visitor.auditor)
+    }
+  }
+
   greeting = connection.read_line(max_greeting_size)
   visitor = sign_in(connection.socket, greeting, tokens) catch reason {
     return connection.send("ERR {reason.name}\n")
@@ -69,6 +78,15 @@ pub fn handle_connection(edit connection: listener.Connection, tokens: config.To
 }
 
 fn respond(visitor: Visitor, request: protocol.Request) -> Text {
+  // **Saving.** An event is only acknowledged once a change has succeeded, and it's only recorded
+  // in the visitor's own session, as it was sent.
+  claim if succeeds and request is :record(_, _) { saved_state.Database.change returned _ }
+  claim before State.record(_, key, event, _) {
+    request is :record(session, sent)
+      and event == sent
+      and key == (visitor.site_name, visitor.auditor, session)
+  }
+
   site_name = visitor.site_name
   match request {
     :declare(page_state, declaration) => {
