@@ -70,7 +70,7 @@ pub fn find(map: SiteMap, ways: Ways, scope: Scope) -> List<Finding> {
   }
 
   prove so_far.is_prefix_of(found)
-  prove has_every_missed(found, map, scope)
+  prove has_every_missed(found, map, scope)  // Later findings were only added to the end.
   found.sorted_by(finding => not finding.is_confirmed())
 }
 

@@ -51,6 +51,8 @@ proof fn search_order_is_reached(map: SiteMap, sources: Sources, ids: [NodeId], 
   if count > 0 {
     search_order_is_reached(map, sources, ids, count - 1)
     last = ids[count - 1]
+
+    // A source takes no presses, and any other takes one more than an earlier node.
     if is_source(map.nodes[last], sources) { reached_by(map, sources, last, Presses { count: 0 }) }
     prove every earlier in 0..count - 1 {
       if leads_to(map, ids[earlier], last) { is_reached(map, sources, last) }

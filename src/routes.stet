@@ -139,7 +139,6 @@ pub fn Route.follow_way(edit self, way: [LinkId]) {
   claim if way.last() is some(last) { @ends_with(last) } else { @steps == old @steps }
 
   for at, link in way {
-    invariant @extends(old self)
     invariant if at == 0 { @steps == old @steps } else { @ends_with(way[at - 1]) }
 
     @follow(link.index)
@@ -199,12 +198,13 @@ fn words_for(steps: [Step]) -> List<Text> {
   var words = List<Text>(), done = 0
   while done < steps.size {
     invariant 0 <= done <= steps.size
+
+    // The words so far read back as the steps that are done.
     invariant words.flat_map(word => keys_in(word)) == steps[..done].map(step => step.key.bytes)
 
     key = steps[done].key
     count = steps[done..].find_where(step => step.key != key) else steps.size - done
     word = word_for(key, count)
-    prove keys_in(word) == steps[done..done + count].map(step => step.key.bytes)
     words.push(word)
     done += count
   }

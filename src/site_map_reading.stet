@@ -255,7 +255,6 @@ fn add_passages(edit nodes: List<Node>, ids: Map<Place, NodeId>, state: State, s
   spec first = nodes
   indexes = index_body_links(nodes)
   for row in state.passages.all().under(site_name) {
-    invariant has_same_moves(nodes, old nodes)
     invariant every id in 0..nodes.size {
       every i in 0..nodes[id].links.size {
         every j in nodes[id].links[i].onward {
