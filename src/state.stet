@@ -103,6 +103,11 @@ pub fn State.declare(
   declaration: Declaration,
   quotas: Quotas = Quotas {},
 ) {
+  // **Declarations.** It's stored as it was given, and nothing else changes.
+  claim @declarations.row((site_name, page_state)) == declaration
+  claim @declarations.differs_only_at(old @declarations, (site_name, page_state))
+  claim identical(self, State { ..old self, declarations: @declarations })
+
   @declarations.put((site_name, page_state), declaration)
   if @declarations.count_under(site_name) > quotas.declarations
       or @declarations.sum_by(it => it.controls, site_name) > quotas.declared_controls {
@@ -148,7 +153,7 @@ pub fn State.record(
   claim if is_new {
     @sessions.row(key) is some(now)
       and now.last_number == event.number
-      and (event.place == site.browser or now.position == event.place)
+      and (now.position else site.browser) == event.place
   }
 
   claim every other: SessionKey {
@@ -218,6 +223,13 @@ pub fn State.record(
 
   // **Repeats.** One that's sent again leaves the whole map alone.
   claim if not is_new { identical(self, State { ..old self, sessions: @sessions }) }
+
+  claim if not is_new and @sessions.row(key) is some(now) {
+    now.last_number == was.last_number
+      and (now.position is none or (now.position == was.position and now.approach == was.approach))
+  }
+
+  claim identical(@declarations, old @declarations)
 
   // It's only refused for a quota.
   claim if fails { @is_over_quota(key.0, quotas) }
