@@ -3,6 +3,7 @@
 ## Open questions
 - **May steps use a dialog's return to the body that it was opened from?** Here they don't, as with any other opener. So if Tab goes from a load into a banner, and closing that drops focus to the body, the steps to what follows begin with `focus`. Allowing it would give steps from the load, but they might then enter a dialog by one opener and leave as if by another.
 - **What if a finding needs a press at the body, and no steps from a load allow it?** Here the steps begin with `focus` at the body if that press has followed a click or a gap, or was saved without its arrival. Otherwise they begin further back, and take in the move that it followed, even a dialog's return.
+- **Should an undeclared state keep a control from being called unreachable?** Here it doesn't, once Tab and Shift+Tab have been tried throughout it, since those are its only known exit keys. So a control that only Escape from an undeclared dialog would reach can be called `unreachable`. A loop through such a state is never a trap, and the same caution could apply here.
 
 ## Rules that must always hold
 1. A loop is called a trap only after every declared exit key has been tried at every control in it, and never if someone has been seen to get out.

@@ -90,12 +90,29 @@ From `body`, a browser goes on from wherever focus had been. So steps that arriv
 A site may have 1,000 declared states, 50,000 declared controls, 50,000 places, 150,000 different moves, 150,000 different pairs of a move to `body` and the move straight after it, 50,000 different wrong returns and 100,000 sessions. A declaration may have 1,000 controls and 16 keys. With that many places and moves, and the longest names, `FINDINGS` took under 4 seconds, and the server used about 500 MB (slow/full_site.py). With that many pairs too, it used about 900 MB. The slowest `FINDINGS` took 12 seconds, on one page with 75,000 different moves from `body`.
 
 ## What's proved, and what's tested
-Proved:
-- A session joins a key press into a move exactly when the event numbered just before it left focus at a known place on the page, and the move starts there. An event whose number isn't new makes no move. Storing the move, and keeping sessions apart, is only tested.
-- A session puts a move from `body` down to the load or the move just before it, and to neither after a click or a gap. Storing that is only tested.
-- A set of controls is judged a trap exactly when its states are declared, every exit key has been tried at each control, and no move on the map leaves it. No chain of moves gets out of one. Finding the loops to judge is only tested.
-- Each step of a route is a move on the map, and starts where the one before it ended. Reading the map from the store, choosing a short route and printing it are only tested.
+The proofs take the word of Stet's libraries for how the store keeps rows and how a token is checked. They start from a parsed request, and end at a line of a listing. They say nothing of a request that panics.
 
-Checked as the server runs: a route leaves `body` only by a move that the map has after the same arrival, a search's route ends at its goal, a session's last number never goes back, and both ends of a stored move are on the map, as are both moves of a stored pair.
+### Proved
+Collecting:
+- A connection reads and changes nothing stored until its token has been found valid. Its events are recorded as they were parsed, in that auditor's sessions on that site, and none is acknowledged until its change has succeeded.
+- A session joins a key press into a move exactly when the event numbered just before it left focus at a known place on the page, and the move starts there. That move is counted once, and no other move or session changes. An event whose number isn't new leaves the map alone.
+- A move from `body` is stored with the load or the move just before it, and with neither after a click or a gap.
+- A declaration is stored as it was parsed.
+- No change, including any that's added later, lowers a session's last number or a move's count, or removes a place, a move, a pair of moves or a wrong return. None adds a move or a pair unless a session on that site goes on by one number to take it.
+- All that a stored move, pair or wrong return refers to is on the map, if that was so of the data that the server started with. It is so of an empty store.
 
-The rest is only tested. That includes the other findings, tokens, quotas, and that acknowledged events survive crashes and count once. The map, untried moves, traps, detours and printed steps are also compared with a plain model, on random sessions with gaps, repeats and drops to `body`.
+Reporting:
+- The map that's read for a site has all of its stored declarations, places, moves, pairs and wrong returns, and no others. That a report asks for the connection's own site is only tested.
+- A loop's line says `trap` exactly when its states are declared and every exit key has been tried at each of its controls. No chain of moves on the map gets out of a listed loop, and the line's place and the end of its steps are inside it. That every loop is found, that its controls all lead to each other, and the list of their names are only tested.
+- A declared control is listed as missed exactly when keys from a load enter its state, and no chain of moves gets to it from a load or from a key press that made no move. Its line says `unreachable` exactly when no exit key is left to try anywhere that those chains reach on its page. The chains leave out a move that was always a dialog's return to its opener. Telling which moves those are, and which findings are on the page that was asked for, is only tested.
+- Each step is a move on the map, and starts where the one before it ended. Steps begin with `load` only where the page has been loaded, and leave `body` only by a move that's stored for the same arrival. The words that are printed for them read back as just those keys.
+- A jump's steps end with the jump, and a wrong return's with the closing. Choosing short steps, and where the other steps end, is only tested.
+
+### Checked as the server runs
+- A session's last number never goes back, and both ends of a stored move are on the map, as are both moves of a stored pair. These are proved too, but are still checked at each write, and a change that broke one wouldn't be saved.
+- A report finds each place and move that it looks up, a search's trail leads back to where the search began, and there are some steps for each jump, wrong return and detour. A report that broke one of these would end its connection with no reply.
+
+### Only tested
+Which jumps, detours and wrong returns are listed, each finding's message, the lines of `STATES`, `MAP` and `UNTRIED`, cutting a listing into replies, parsing, quotas, and that acknowledged events survive crashes.
+
+`MAP`, `UNTRIED` and `FINDINGS` are also compared with a plain model, on random sessions with gaps, repeats and drops to `body`. The model works out every finding for itself, and follows each one's steps to see that they lead to it.
