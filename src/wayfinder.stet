@@ -143,10 +143,10 @@ fn Wayfinder.run(edit self, starts: [Spot], goal: Spot?, may_take: fn(Link) -> B
   @starts = starts
   for spot in starts { @trail[spot] = none }
   @search.start(starts.map(spot => graph.Step { to: spot, cost: 0 }))
-  while @search.next() is some((at, _)) and goal != some(at) { @explore(at, may_take) }
+  while @search.next() is some((at, cost)) and goal != some(at) { @explore(at, cost, may_take) }
 }
 
-fn Wayfinder.explore(edit self, at: Spot, may_take: fn(Link) -> Bool) {
+fn Wayfinder.explore(edit self, at: Spot, so_far: Int, may_take: fn(Link) -> Bool) {
   claim @has_layout_of(old self) and @starts == old @starts
 
   id = @owners[at]
@@ -163,8 +163,13 @@ fn Wayfinder.explore(edit self, at: Spot, may_take: fn(Link) -> Bool) {
 
   for index in first..end {
     link = node.links[index]
-    if not may_take(link) { continue }
     cost: u32 = if link.closes_dialog { closing_cost } else { 1 }
+
+    // Most links are no better than a known way, and `may_take` may have long names to compare.
+    known = @search.paths.cost(@spots[link.to])
+    if link.onward.is_empty() and known is some(best) and best <= so_far + cost { continue }
+    if not may_take(link) { continue }
+
     by = LinkId { from: id, index }
     prove @is_before(at, by)  // So the trail goes back the way that the search came.
     @relax(by, @spots[link.to], cost)
