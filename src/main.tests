@@ -1,6 +1,8 @@
 // These tests run the real main on a simulated network, disk and clock.
 import tasks
-import server/scenarios { power_loss, start, checkpoint, send_sigterm, set_disk_fault, write_bytes }
+import server/scenarios {
+  power_loss, start, checkpoint, send_sigterm, set_disk_fault, wait, write_bytes,
+}
 
 with scenarios
 
@@ -148,6 +150,21 @@ test "helpers that send at once add up, and a session that's sent twice counts o
   })
 }
 
+test "an event that's still being saved isn't reported as saved on another connection" {
+  with_server(() => {
+    greet("first")
+    greet("again")
+    expect send("first", "LOAD s 1 / - a") == "OK"
+
+    set_disk_fault(:slow(5s))
+    expect write_bytes("first", "KEY s 2 Tab / - b\n", 1s).bytes() == ""
+    expect send("again", "RESUME s") == "OK 1"
+    expect write_bytes("again", "KEY s 2 Tab / - b\n", 1s).bytes() == ""
+    expect write_bytes("again", "", 10s).bytes() == "OK old\n"
+    expect send("again", "MAP / -") == "OK 1 of 1\na | Tab | / - b | 1 time"
+  })
+}
+
 test "a session carries on after a power failure" {
   with_server(() => {
     greet("before")
@@ -210,6 +227,7 @@ test "whatever fails, a move from the body is kept together with what it followe
     expect send("before", "LOAD s 1 / - a") == "OK"
     events = "KEY s 2 Enter / - body\nKEY s 3 Tab / - b"
     acknowledged = simulate(() => send("before", events)).lines().count(it => it == "OK")
+    wait(30s)  // `send` returns at a pause in the replies, when an event may still be on its way.
 
     greet("after")
     last = send("after", "RESUME s").trim_prefix("OK ").to_int() else panic("it's a number")
