@@ -88,6 +88,29 @@ test "a write that can't be saved isn't acknowledged" {
   })
 }
 
+test "a reply is sent without waiting for the requests that were pipelined after it" {
+  with_server(() => {
+    greet("a")
+    set_disk_fault(:slow(5s))
+    (first, reply) = each(
+      ("LOAD s 1 / - a", "OK"),
+      ("DECLARE / - - a", "OK"),
+      ("RESUME s", "OK 0"),
+      ("STATES", "OK 0 of 0"),
+      ("STATES x", "ERR bad"),
+    )
+    expect send("a", "{first}\nLOAD t 1 / - a") == reply
+    expect send("a", "RESUME t") == "OK\nOK 1"
+  })
+}
+
+test "the greeting is answered without waiting for the first request" {
+  with_server(() => {
+    set_disk_fault(:slow(5s))
+    expect send("a", "HELLO {ann} shop\nLOAD s 1 / - a") == "OK"
+  })
+}
+
 test "a shutdown doesn't wait for an idle client" {
   with_server(() => {
     greet("a")
