@@ -56,7 +56,7 @@ pub fn handle_connection(edit connection: listener.Connection, tokens: config.To
     return connection.send("ERR {reason.name}\n")
   }
 
-  connection.send("OK\n")
+  send_now(edit connection, "OK")
 
   loop {
     connection.mark_idle()  // A shutdown doesn't wait for a connection that is between requests.
@@ -73,8 +73,15 @@ pub fn handle_connection(edit connection: listener.Connection, tokens: config.To
       }
     }
 
-    connection.send("{reply}\n")
+    send_now(edit connection, reply)
   }
+}
+
+// `send` alone would hold a reply back behind the next request, which may wait for the disk or for
+// a report.
+fn send_now(edit connection: listener.Connection, reply: Str) {
+  connection.send("{reply}\n")
+  connection.flush()
 }
 
 fn respond(visitor: Visitor, request: protocol.Request) -> Text {
