@@ -212,6 +212,23 @@ test "a dialog that's opened from the body is opened after the same arrival" {
   expect audit.steps_of("return") == ["load / - body then F1 Escape"]
 }
 
+test "a wrong return has the shortest steps of all its visits, whatever the controls are named" {
+  var audit = Audit()
+  audit.load("size Enter guide:title Escape body")
+  audit.load("size ArrowUp guide:row Tab guide:title Escape body")
+  audit.load("size Enter guide:title Tab guide:row Tab guide:buy Enter body")
+  expect audit.found("return") == [
+    "return | / guide title | Escape closes it and goes to body, but it was opened from size | load / - size then Enter Escape",
+  ]
+}
+
+test "a visit that steps can't follow doesn't displace one that they can" {
+  var audit = Audit()
+  audit.load("a Enter m:x Escape b")
+  audit.load("a Enter m:x Enter m:body F1 m/help:ok Escape m:body Tab m:close Enter b")
+  expect audit.steps_of("return") == ["load / - a then Enter Escape"]
+}
+
 test "steps through a dialog leave its body after the same arrival" {
   var audit = Audit()
   audit.load("a Enter m:body Tab m:x Enter m:body Escape b")
