@@ -537,12 +537,53 @@ fn Model.repeats(self, directions: Str, visit: Visit) -> Bool {
     if at.any(it => @can_close(it, visit)) { return true }
   }
 
+  @cost_inside(visit) is none
+}
+
+// Returns the closings and presses in the best way from a visit's opening to its closing.
+fn Model.cost_inside(self, visit: Visit) -> (Int, Int)? {
   opened = position(visit.inside, "{visit.opener} {visit.opening_key}")
-  not @costs([opened], place => is_above(place, visit.opener)).any((at, _) => @can_close(at, visit))
+  @costs([opened], place => is_above(place, visit.opener))
+    .filter_map((at, cost) => if @can_close(at, visit) { cost } else { none })
+    .min()
+}
+
+// The same, from a load to where its opening key is pressed.
+fn Model.cost_before(self, visit: Visit) -> (Int, Int)? {
+  @costs(@loads.keys(), _ => true)
+    .filter_map((at, cost) => if @can_open(at, visit) { cost } else { none })
+    .min()
+}
+
+fn Model.can_open(self, at: Position, visit: Visit) -> Bool {
+  at.place == visit.opener and @press([at], [visit.opening_key]).any(it => it.place == visit.inside)
 }
 
 fn Model.can_close(self, at: Position, visit: Visit) -> Bool {
   at.place == visit.from and @press([at], [visit.key]).any(it => it.place == visit.to)
+}
+
+// They repeat a visit that the line describes, and no other visit of that finding has better ones.
+fn check_return_steps(model: Model, place: Text, message: Str, directions: Str) {
+  shown = model.wrong_returns().filter(visit => {
+    visit.from == place and visit.message() == message and model.repeats(directions, visit)
+  })
+
+  expect not shown.is_empty()
+
+  followable = model.wrong_returns()
+    .filter(it => it.fault() == shown[0].fault() and model.cost_inside(it) is not none)
+  expect followable.is_empty() or shown.any(it => followable.has(it))
+
+  costs = followable.filter_map(visit => {
+    before = try model.cost_before(visit)
+    inside = try model.cost_inside(visit)
+    (before.0 + inside.0, before.1 + 1 + inside.1 + 1)
+  })
+
+  if costs.min() is some((_, presses)) {
+    expect directions.starts_with("load ") and keys_in(directions).size == presses
+  }
 }
 
 // A finding's steps show what its line says.
@@ -552,9 +593,7 @@ fn check_steps(model: Model, row: [Text]) {
   match kind {
     "trap" | "loop" => check_loop_steps(model, place, directions)
     "unreachable" | "unreached" => check_missed_steps(model, place, directions)
-    "return" => expect model.wrong_returns().any(visit => {
-      visit.from == place and visit.message() == message and model.repeats(directions, visit)
-    })
+    "return" => check_return_steps(model, place, message, directions)
     "jump" => {
       expect keys_in(directions).last() == words[0]
       expect model.ends_between(directions, 1, place, "{state_of(place)} {words[6]}")
