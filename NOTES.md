@@ -31,5 +31,6 @@
 - A detour is measured within one state, and only once Tab has been tried where it starts. It counts only a way that steps could take.
 - Steps close as few dialogs as they can, and then take the fewest presses. They never use a dialog's return to its opener as a way to get somewhere.
 - The Tabs that go around a loop, or past a missed control, stop at the body if nobody has pressed Tab there after the same arrival.
-- If steps can't get from a dialog's opening to its closing, a wrong return's steps begin with `focus` inside the dialog.
+- All the visits from one opener that close one dialog to the same wrong place are one finding, which shows the visit with the best steps. If they opened it in more than eight ways, by key and place reached, only eight are compared.
+- If steps can't get from the opening to the closing in any of those visits, a wrong return's steps needn't open the dialog, and usually begin with `focus` inside it.
 - Each part of a listing is worked out afresh, so lines may shift if events arrive between two parts.

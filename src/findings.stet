@@ -11,10 +11,13 @@ import ./wayfinder { Wayfinder, Ways }
 
 const max_named_controls = 10
 
+// Each of a wrong return's openings that's compared takes a search.
+const max_compared_openings = 8
+
 pub type Finding =
   | closed_loop(Loop)
   | missed(Missed)
-  | wrong_return(Visit)
+  | wrong_return(List<Visit>)
   | jump(Move)
   | detour(Detour)
 
@@ -111,7 +114,7 @@ pub fn describe(map: SiteMap, ways: Ways, finding: Finding) -> Text {
   match finding {
     :closed_loop(found) => describe_loop(map, ways, found)
     :missed(missed) => describe_missed(ways, missed)
-    :wrong_return(visit) => describe_wrong_return(map, ways, visit)
+    :wrong_return(visits) => describe_wrong_return(map, ways, easiest_visit(map, ways, visits))
     :jump(move) => describe_jump(map, ways, move)
     :detour(detour) => describe_detour(map, ways, detour)
   }
@@ -208,16 +211,34 @@ fn describe_missed(ways: Ways, missed: Missed) -> Text {
 // ## Dialogs
 
 // The ways of closing a dialog that all go to the same wrong place are one finding.
-fn wrong_returns(map: SiteMap, scope: Scope) -> List<Visit> {
-  var seen = Set<(Place, PageState, Place)>(), found = List<Visit>()
+fn wrong_returns(map: SiteMap, scope: Scope) -> List<List<Visit>> {
+  var groups = Map<(Place, PageState, Place), List<Visit>>()
   for visit in map.wrong_returns {
     Visit { opening, closing } = visit
-    if scope.has(opening.from.state) and seen.add((opening.from, closing.from.state, closing.to)) {
-      found.push(visit)
+    if scope.has(opening.from.state) {
+      groups.get_or_insert((opening.from, closing.from.state, closing.to), []).push(visit)
     }
   }
 
-  found
+  groups.values()
+}
+
+// Returns the visit that has the best steps, or the first if steps can't follow any.
+fn easiest_visit(map: SiteMap, ways: Ways, visits: [Visit]) -> Visit {
+  proved require ways.are_on(map)
+
+  var finder = Wayfinder(map), ranked = List<(Bool, Int, Visit)>()
+  for alike in visits.chunks_by(it => it.opening).first_items(max_compared_openings) {
+    opening = alike[0].opening
+    route = ways.route_through(map.link_id(opening))
+    closings = alike.map(it => map.link_id(it.closing))
+    costs = finder.costs_to_extend(route, closings, it => it.is_inside(opening.from.state))
+    for i, visit in alike {
+      if costs[i] is some(cost) { ranked.push((route.origin is :focus, cost, visit)) }
+    }
+  }
+
+  ranked.min().map(it => it.2) else visits[0]
 }
 
 fn describe_wrong_return(map: SiteMap, ways: Ways, visit: Visit) -> Text {

@@ -8,6 +8,10 @@ import ./site_map { Link, LinkId, Node, NodeId, SiteMap }
 // can. This is more than the length of any route that's searched for.
 const closing_cost = 1 << 24
 
+fn cost_of(link: Link) -> u32 {
+  if link.closes_dialog { closing_cost } else { 1 }
+}
+
 // A search goes from spot to spot, and each node has one. A body's is a dead end. It's followed by
 // a spot for each of the body's links, which only the arrivals that allow that link lead to. So
 // spots are in the order of nodes and links, which is what breaks a tie.
@@ -163,7 +167,7 @@ fn Wayfinder.explore(edit self, at: Spot, so_far: Int, may_take: fn(Link) -> Boo
 
   for index in first..end {
     link = node.links[index]
-    cost: u32 = if link.closes_dialog { closing_cost } else { 1 }
+    cost = cost_of(link)
 
     // Most links are no better than a known way, and `may_take` may have long names to compare.
     known = @search.paths.cost(@spots[link.to])
@@ -236,7 +240,7 @@ fn Wayfinder.trace_through(self, last: LinkId) -> (Spot, List<LinkId>)? {
 }
 
 // Searches the page states that `may_enter` allows.
-fn Wayfinder.run_within(edit self, starts: [Spot], goal: Spot, may_enter: fn(PageState) -> Bool) {
+fn Wayfinder.run_within(edit self, starts: [Spot], goal: Spot?, may_enter: fn(PageState) -> Bool) {
   claim @has_layout_of(old self) and @starts == starts
 
   map = @map
@@ -272,6 +276,26 @@ pub fn Wayfinder.extend(
   (_, way) = @trace_through(last) else return false
   route.follow_way(way)
   true
+}
+
+// Returns what the whole route would cost if `extend` were given each of these links, or none for
+// one that it can't get to. Less is better.
+pub fn Wayfinder.costs_to_extend(
+  edit self,
+  route: Route,
+  lasts: [LinkId],
+  may_enter: fn(PageState) -> Bool,
+) -> List<Int?> {
+  proved require identical(route.map, @map)
+  claim identical(@map, old @map)
+
+  map = @map
+  so_far = route.steps.sum(step => Int(cost_of(map.nodes[step.from].links[step.index])))
+  @run_within(@spots_after(route), none, may_enter)
+  lasts.map(last => {
+    between = try @search.paths.cost(@spot_before(last))
+    so_far + between + cost_of(map.nodes[last.from].links[last.index])
+  })
 }
 
 // Returns a route that ends with this link, and starts as near to it as it can. That's further back
