@@ -94,15 +94,15 @@ The proofs take the word of Stet's libraries for how the store keeps rows and ho
 
 ### Proved
 Collecting:
-- A connection reads and changes nothing stored until its token has been found valid. Its events are recorded as they were parsed, in that auditor's sessions on that site, and none is acknowledged until its change has succeeded.
+- A connection reads and changes nothing stored until its token has been found valid. Its events are recorded as they were parsed, in that auditor's sessions on that site. No event or declaration is acknowledged until it has been handed to a change that succeeded.
 - A session joins a key press into a move exactly when the event numbered just before it left focus at a known place on the page, and the move starts there. That move is counted once, and no other move or session changes. An event whose number isn't new leaves the map alone.
 - A move from `body` is stored with the load or the move just before it, and with neither after a click or a gap.
-- A declaration is stored as it was parsed.
+- A declaration is stored as it was parsed, on the connection's site.
 - No change, including any that's added later, lowers a session's last number or a move's count, or removes a place, a move, a pair of moves or a wrong return. None adds a move or a pair unless a session on that site goes on by one number to take it.
 - All that a stored move, pair or wrong return refers to is on the map, if that was so of the data that the server started with. It is so of an empty store.
 
 Reporting:
-- The map that's read for a site has all of its stored declarations, places, moves, pairs and wrong returns, and no others. That a report asks for the connection's own site is only tested.
+- A report reads the map of the connection's own site. That has all of the site's stored declarations, places, moves, pairs and wrong returns, and no others.
 - A loop's line says `trap` exactly when its states are declared and every exit key has been tried at each of its controls. No chain of moves on the map gets out of a listed loop, and the line's place and the end of its steps are inside it. That every loop is found, that its controls all lead to each other, and the list of their names are only tested.
 - A declared control is listed as missed exactly when keys from a load enter its state, and no chain of moves gets to it from a load or from a key press that made no move. Its line says `unreachable` exactly when no exit key is left to try anywhere that those chains reach on its page. The chains leave out a move that was always a dialog's return to its opener. Telling which moves those are, and which findings are on the page that was asked for, is only tested.
 - Each step is a move on the map, and starts where the one before it ended. Steps begin with `load` only where the page has been loaded, and leave `body` only by a move that's stored for the same arrival. The words that are printed for them read back as just those keys.
@@ -113,6 +113,6 @@ Reporting:
 - A report finds each place and move that it looks up, a search's trail leads back to where the search began, and there are some steps for each jump, wrong return and detour. A report that broke one of these would end its connection with no reply.
 
 ### Only tested
-Which jumps, detours and wrong returns are listed, each finding's message, the lines of `STATES`, `MAP` and `UNTRIED`, cutting a listing into replies, parsing, quotas, and that acknowledged events survive crashes.
+Which jumps, detours and wrong returns are listed, each finding's message, the lines of `STATES`, `MAP` and `UNTRIED`, the reply to `RESUME`, cutting a listing into replies, parsing, quotas, and that acknowledged events survive crashes.
 
 `MAP`, `UNTRIED` and `FINDINGS` are also compared with a plain model, on random sessions with gaps, repeats and drops to `body`. The model works out every finding for itself, and follows each one's steps to see that they lead to it.

@@ -85,14 +85,28 @@ fn send_now(edit connection: listener.Connection, reply: Str) {
 }
 
 fn respond(visitor: Visitor, request: protocol.Request) -> Text {
-  // **Saving.** An event is only acknowledged once a change has succeeded, and it's only recorded
-  // in the visitor's own session, as it was sent.
-  claim if succeeds and request is :record(_, _) { saved_state.Database.change returned _ }
+  // **Saving.** An event or a declaration is only acknowledged once a change has stored it.
+  claim if succeeds and request is :record(_, _) {
+    saved_state.Database.change returned _ and State.record returned _
+  }
+
+  claim if succeeds and request is :declare(_, _) {
+    saved_state.Database.change returned _ and State.declare returned _
+  }
+
+  // It's stored as it was sent, on the visitor's site. An event goes in their own session.
   claim before State.record(_, key, event, _) {
     request is :record(session, sent)
       and event == sent
       and key == (visitor.site_name, visitor.auditor, session)
   }
+
+  claim before State.declare(_, name, page_state, declaration, _) {
+    name == visitor.site_name and request == :declare(page_state, declaration)
+  }
+
+  // **Reports.** They only read the visitor's site.
+  claim before SiteMap.new(_, name) { name == visitor.site_name }
 
   site_name = visitor.site_name
   match request {
