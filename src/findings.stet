@@ -17,7 +17,7 @@ const max_compared_openings = 8
 pub type Finding =
   | closed_loop(Loop)
   | missed(Missed)
-  | wrong_return(List<Visit>)
+  | wrong_return(List<Size>)  // These are positions in the map's `wrong_returns`.
   | jump(Move)
   | detour(Detour)
 
@@ -114,7 +114,7 @@ pub fn describe(map: SiteMap, ways: Ways, finding: Finding) -> Text {
   match finding {
     :closed_loop(found) => describe_loop(map, ways, found)
     :missed(missed) => describe_missed(ways, missed)
-    :wrong_return(visits) => describe_wrong_return(map, ways, easiest_visit(map, ways, visits))
+    :wrong_return(group) => describe_wrong_return(map, ways, easiest_visit(map, ways, group))
     :jump(move) => describe_jump(map, ways, move)
     :detour(detour) => describe_detour(map, ways, detour)
   }
@@ -211,12 +211,12 @@ fn describe_missed(ways: Ways, missed: Missed) -> Text {
 // ## Dialogs
 
 // The ways of closing a dialog that all go to the same wrong place are one finding.
-fn wrong_returns(map: SiteMap, scope: Scope) -> List<List<Visit>> {
-  var groups = Map<(Place, PageState, Place), List<Visit>>()
-  for visit in map.wrong_returns {
+fn wrong_returns(map: SiteMap, scope: Scope) -> List<List<Size>> {
+  var groups = Map<(Place, PageState, Place), List<Size>>()
+  for at, visit in map.wrong_returns {
     Visit { opening, closing } = visit
     if scope.has(opening.from.state) {
-      groups.get_or_insert((opening.from, closing.from.state, closing.to), []).push(visit)
+      groups.get_or_insert((opening.from, closing.from.state, closing.to), []).push(at)
     }
   }
 
@@ -224,9 +224,10 @@ fn wrong_returns(map: SiteMap, scope: Scope) -> List<List<Visit>> {
 }
 
 // Returns the visit that has the best steps, or the first if steps can't follow any.
-fn easiest_visit(map: SiteMap, ways: Ways, visits: [Visit]) -> Visit {
+fn easiest_visit(map: SiteMap, ways: Ways, group: [Size]) -> Visit {
   proved require ways.are_on(map)
 
+  visits = group.map(at => map.wrong_returns[at])
   var finder = Wayfinder(map), ranked = List<(Bool, Int, Visit)>()
   for alike in visits.chunks_by(it => it.opening).first_items(max_compared_openings) {
     opening = alike[0].opening
