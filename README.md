@@ -61,7 +61,7 @@ A request is a line of UTF-8 words, and requests may be pipelined. A name has up
 A listing is `OK n of total` and then n lines, at most 100. To read on, ask again and skip the lines that you have.
 
 ### Events
-A helper numbers each session's events from 1, and gives each new session a new name. It should report a key once focus has settled, including a key that loads another page. It should leave typed text out, without using up numbers, since keys are stored and shown to every auditor.
+A helper numbers each session's events from 1, and gives each new session a new name. It should report a key once focus has settled, including a key that loads another page. After it reconnects, it sends the events that follow `RESUME`'s number again, with the numbers that they had. If it has lost any, it starts a new session, since the server can only see a gap in the numbers. It should leave typed text out, without using up numbers, since keys are stored and shown to every auditor.
 
 | Reply | Meaning |
 |-|-|
@@ -76,18 +76,20 @@ Any request may get `ERR bad` for a malformed argument, `ERR full` if the site i
 | Kind | Meaning |
 |-|-|
 | `trap` | No observed move leaves this loop, and every exit key has been tried at every control in it. |
-| `unreachable` | No move reaches this declared control, and every exit key has been tried wherever the keyboard gets on its page. |
+| `unreachable` | No keys are known to reach this declared control without a click first, and every exit key has been tried wherever the keyboard gets on its page. In a state that isn't declared, that's just Tab and Shift+Tab. |
 | `return` | A dialog closed, and focus didn't go back to the control that opened it. |
 | `jump` | Tab went back in reading order, or Shift+Tab went on. |
 | `detour` | The shortest known way to the next control in reading order takes more than five presses. |
-| `loop`, `unreached` | These would be a `trap` or `unreachable`, but there's more to try or to declare. They come last. |
+| `loop`, `unreached` | These would be a `trap` or `unreachable`, but there's more to try, or for a loop, to declare. They come last. |
+
+A key counts as tried at `body` once it has been pressed there, however focus arrived. So check a trap that includes `body` by hand. A trap isn't listed at all if any move leads out of it, even a link, or the closing of a dialog that also opens from elsewhere.
 
 Steps begin with `load` and a place, or with `focus` if no keys are known to get there from a page load. `Tab*4` is four presses. A key whose own name has a `*` and ends in a digit always has its count, as in `F*2*1`.
 
-From `body`, a browser goes on from wherever focus had been. So steps that arrive there by a load or a move leave only by a move that someone made straight after arriving the same way: after a load at that place, or after that same move. Where a key has led to different places even so, steps may not reproduce a finding. Moves from `body` that an older version saved don't say what they followed, so steps that need them begin with `focus` until someone walks there again.
+From `body`, a browser goes on from wherever focus had been. So steps that arrive there by a load or a move leave only by a move that someone made straight after arriving the same way: after a load at that place, or after that same move. Where a key has led to different places even so, steps may not reproduce a finding. Nor may steps that close a dialog that has several openers. Moves from `body` that an older version saved don't say what they followed, so steps that need them begin with `focus` until someone walks there again.
 
 ### Limits
-A site may have 1,000 declared states, 50,000 declared controls, 50,000 places, 150,000 different moves, 150,000 different pairs of a move to `body` and the move straight after it, 50,000 different wrong returns and 100,000 sessions. A declaration may have 1,000 controls and 16 keys. With that many places and moves, and the longest names, `FINDINGS` took under 4 seconds, and the server used about 500 MB (slow/full_site.py). With that many pairs too, it used about 900 MB. The slowest `FINDINGS` took 12 seconds, on one page with 75,000 different moves from `body`.
+A site may have 1,000 declared states, 50,000 declared controls, 50,000 places, 150,000 different moves, 150,000 different pairs of a move to `body` and the move straight after it, 50,000 different wrong returns and 100,000 sessions. A declaration may have 1,000 controls and 16 keys. With that many places and moves, and the longest names, `FINDINGS` took under 4 seconds, and the server used about 500 MB (slow/full_site.py). With that many pairs too, it used about 900 MB. On one page with 75,000 different moves from `body`, `FINDINGS` took 12 seconds, and 34 if those led to 20,000 different places. Two reports run at a time, and another gets `ERR busy` if it has waited 30 seconds. A report that runs out of memory ends its connection with no reply.
 
 ## What's proved, and what's tested
 The proofs take the word of Stet's libraries for how the store keeps rows and how a token is checked. They start from a parsed request, and end at a line of a listing. They say nothing of a request that panics.
@@ -115,4 +117,4 @@ Reporting:
 ### Only tested
 Which jumps, detours and wrong returns are listed, each finding's message, the lines of `STATES`, `MAP` and `UNTRIED`, the reply to `RESUME`, cutting a listing into replies, parsing, quotas, and that acknowledged events survive crashes.
 
-`MAP`, `UNTRIED` and `FINDINGS` are also compared with a plain model, on random sessions with gaps, repeats and drops to `body`. The model works out every finding for itself, and follows each one's steps to see that they lead to it.
+`MAP`, `UNTRIED` and `FINDINGS` are also compared with a plain model, on random sessions with gaps, repeats and drops to `body`. The model works out every finding for itself, and follows each one's steps to see that they lead to it. It also checks that no visit of a wrong return has better steps.
