@@ -76,11 +76,11 @@ Any request may get `ERR bad` for a malformed argument, `ERR full` if the site i
 | Kind | Meaning |
 |-|-|
 | `trap` | No observed move leaves this loop, and every exit key has been tried at every control in it. |
-| `unreachable` | No keys are known to reach this declared control without a click first, and every exit key has been tried wherever the keyboard gets on its page. In a state that isn't declared, that's just Tab and Shift+Tab. |
+| `unreachable` | No keys are known to reach this declared control without a click first, and every exit key has been declared and tried wherever the keyboard gets on its page. |
 | `return` | A dialog closed, and focus didn't go back to the control that opened it. |
 | `jump` | Tab went back in reading order, or Shift+Tab went on. |
 | `detour` | The shortest known way to the next control in reading order takes more than five presses. |
-| `loop`, `unreached` | These would be a `trap` or `unreachable`, but there's more to try, or for a loop, to declare. They come last. |
+| `loop`, `unreached` | These would be a `trap` or `unreachable`, but there's more to try or to declare. They come last. |
 
 A key counts as tried at `body` once it has been pressed there, however focus arrived. So check a trap that includes `body` by hand. A trap isn't listed at all if any move leads out of it, even a link, or the closing of a dialog that also opens from elsewhere.
 

@@ -80,7 +80,7 @@ pub fn find(map: SiteMap, ways: Ways, scope: Scope) -> List<Finding> {
 fn Finding.is_confirmed(self) -> Bool {
   match self {
     :closed_loop(found) => found.is_trap
-    :missed(missed) => missed.is_unreachable
+    :missed(missed) => missed.doubt is none
     :wrong_return(_) | :jump(_) | :detour(_) => true
   }
 }
@@ -102,7 +102,7 @@ pub fn describe(map: SiteMap, ways: Ways, finding: Finding) -> Text {
   }
 
   // **Unreachable controls.** A line says `unreachable` exactly when it names a missed control, on
-  // a page that has nothing left to try.
+  // a page that has nothing left to try or declare.
   claim result.starts_with("unreachable |")
     == (finding is :missed(missed)
       and reach.is_missed(map, missed.place)
@@ -196,16 +196,16 @@ fn describe_missed(ways: Ways, missed: Missed) -> Text {
   var route = ways.route_to(missed.near)
   _ = route.press_tab()
 
-  if missed.is_unreachable {
-    line(
-      "unreachable",
-      missed.place,
-      "every exit key was tried on this page, and no move gets here",
-      route,
-    )
-  } else {
-    line("unreached", missed.place, "no move gets here yet, but this page has untried moves", route)
+  doubt = match missed.doubt {
+    none => {
+      message = "every exit key was tried on this page, and no move gets here"
+      return line("unreachable", missed.place, message, route)
+    }
+    some(:untried_moves) => "untried moves"
+    some(:undeclared_state) => "an undeclared state"
   }
+
+  line("unreached", missed.place, "no move gets here yet, but this page has {doubt}", route)
 }
 
 // ## Dialogs

@@ -128,6 +128,14 @@ test "a control is unreachable only when there's nothing left to try" {
   expect audit.found("unreachable").is_empty()
 }
 
+test "an undeclared state is no doubt if it takes a click to get there, or it's on another page" {
+  var audit = skips_coupon()
+  audit.click("pay Shift+Tab name")
+  audit.click("help:close Escape pay")
+  audit.click("pay Enter /done::top")
+  expect audit.found("unreachable").size == 1
+}
+
 test "a control that any key reaches isn't missed, even if the press came after a gap" {
   var audit = skips_coupon()
   if each(true, false) { audit.land("coupon") } else { audit.click("pay ArrowUp coupon") }

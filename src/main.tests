@@ -264,6 +264,63 @@ test "whatever fails, a move from the body is kept together with what it followe
   })
 }
 
+// One session. Each test that makes one runs again with a restart after every event.
+type Helper { restarts: Bool, sent: Int = 0 }
+
+fn Helper.new() -> Helper {
+  greet("helper-0")
+  Helper { restarts: each(false, true) }
+}
+
+fn Helper.declare(self, arguments: Str) {
+  expect send("helper-{@sent}", "DECLARE {arguments}") == "OK"
+}
+
+// Takes events such as "LOAD a, Enter faq close, Tab /p - b". A place is on the page "/", with no
+// dialog open, unless it says otherwise.
+fn Helper.walk(edit self, events: Str) {
+  for event in events.split(',') {
+    words = event.words().list()
+    place = ["", "/ - ", "/ ", ""][words.size - 1] + words[1..].join(" ")
+    number = @sent + 1
+    start_of_line = if words[0] == "LOAD" { "LOAD s {number}" } else { "KEY s {number} {words[0]}" }
+    expect send("helper-{@sent}", "{start_of_line} {place}") == "OK"
+    if @restarts {
+      power_loss()
+      start([])
+    }
+
+    @sent = number
+    greet("helper-{@sent}")
+  }
+}
+
+// Returns the lines of a listing, without its heading.
+fn Helper.ask(self, query: Str) -> List<Text> {
+  lines = send("helper-{@sent}", query).lines().map(it => copy it)
+  expect lines[0] == "OK {lines.size - 1} of {lines.size - 1}"
+  lines[1..]
+}
+
+test "a control isn't unreachable while the keyboard reaches an undeclared state on its page" {
+  with_server(() => {
+    var helper = Helper()
+    helper.declare("/ - - a z")
+    helper.walk("LOAD a, Tab - - -, LOAD a, Shift+Tab - - -")
+    helper.walk("LOAD a, Enter m x, Tab m x, Shift+Tab m x")
+    expect helper.ask("FINDINGS /") == [
+      "loop | / m x | nobody has got out of x, but its exit keys aren't declared | load / - a then Enter Tab",
+      "unreached | / - z | no move gets here yet, but this page has an undeclared state | load / - a then Tab",
+    ]
+
+    helper.declare("/ m - x")
+    expect helper.ask("FINDINGS /") == [
+      "trap | / m x | no exit key leads out of x | load / - a then Enter Tab",
+      "unreachable | / - z | every exit key was tried on this page, and no move gets here | load / - a then Tab",
+    ]
+  })
+}
+
 test "the README's example" {
   with_server(() => {
     greet("a")

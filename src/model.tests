@@ -324,14 +324,26 @@ fn Model.led_to(self, starts: [Text]) -> Set<Text> {
 
 fn Model.loaded(self) -> List<Text> { @loads.map(it => it.place) }
 
-// Returns the kind and the place of each of a declaration's missed controls.
-fn Model.missed(self, declaration: Str) -> List<(Text, Text)> {
+// Returns the kind and the message of a missed control on this page.
+fn Model.describe_missed(self, page: Str) -> (Text, Text) {
+  reached = @led_to(@loaded() + @landings.keys()).keys().filter(it => page_of(it) == page)
+  if reached.any(it => not @untried(it).is_empty()) {
+    ("unreached", "no move gets here yet, but this page has untried moves")
+  } else if reached.any(it => @site.declaration(it) is none) {
+    ("unreached", "no move gets here yet, but this page has an undeclared state")
+  } else {
+    ("unreachable", "every exit key was tried on this page, and no move gets here")
+  }
+}
+
+// Returns the kind, the place and the message of each of a declaration's missed controls.
+fn Model.missed(self, declaration: Str) -> List<(Text, Text, Text)> {
   reached = @led_to(@loaded() + @landings.keys())
-  is_explored = reached.all(it => page_of(it) != page_of(declaration) or @untried(it).is_empty())
+  (kind, message) = @describe_missed(page_of(declaration))
   declared_places(declaration)
     .filter(place => @led_to(@loaded()).any(it => state_of(it) == state_of(place)))
     .filter(place => not reached.has(place))
-    .map(place => (if is_explored { "unreachable" } else { "unreached" }, place))
+    .map(place => (kind, place, message))
 }
 
 // Returns where each of a declaration's jumps starts, and its message.
@@ -433,7 +445,7 @@ fn of_kinds(rows: [List<Text>], kinds: [Str]) -> List<List<Text>> {
 // Each finding is listed once, and nothing else is.
 fn check_listed(rows: [List<Text>], model: Model) {
   declarations = model.site.declarations
-  expect of_kinds(rows, ["unreachable", "unreached"]).map(it => (it[0], it[1])).sorted()
+  expect of_kinds(rows, ["unreachable", "unreached"]).map(it => (it[0], it[1], it[2])).sorted()
     == declarations.flat_map(it => model.missed(it)).sorted()
   expect of_kinds(rows, ["jump"]).map(it => (it[1], it[2])).sorted()
     == declarations.flat_map(it => model.jumps(it)).sorted()
@@ -629,7 +641,9 @@ fn check_findings(audit: Audit, model: Model, site: Site, events: [Sent]) -> Lis
     if row[0] == "unreachable" {
       walked = walked_to(events)
       expect not walked.has(row[1])
-      expect walked.all(it => page_of(it) != page_of(row[1]) or model.untried(it).is_empty())
+      for place in walked.keys().filter(it => page_of(it) == page_of(row[1])) {
+        expect site.declaration(place) is not none and model.untried(place).is_empty()
+      }
     }
   }
 

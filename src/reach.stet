@@ -6,10 +6,13 @@ import ./site { Name, PageState, Place }
 import ./site_map { Node, NodeId, SiteMap }
 import ./wayfinder { Ways }
 
+// Why a missed control might yet be reached.
+pub type Doubt = untried_moves | undeclared_state
+
 pub data Missed {
   place: Place,
-  is_unreachable: Bool,  // There's no exit key left to try on its page.
-  near: NodeId,          // Where to look from, which is before it in reading order if possible.
+  doubt: Doubt?,  // With none, it's unreachable.
+  near: NodeId,   // Where to look from, which is before it in reading order if possible.
 }
 
 // ## What it means to be reached
@@ -54,11 +57,11 @@ pub spec fn is_missed(map: SiteMap, place: Place) -> Bool {
     }
 }
 
-// There's no exit key left to try anywhere that the keyboard reaches on this page.
+// Exit keys are declared, and none is left to try, wherever the keyboard reaches on this page.
 pub spec fn is_explored(map: SiteMap, page: Name) -> Bool {
   every id in 0..map.nodes.size {
     if map.nodes[id].place.state.page == page and is_reached(map, :loads_and_landings, id) {
-      map.has_nothing_to_try(map.nodes[id])
+      map.declarations.has(map.nodes[id].place.state) and map.has_nothing_to_try(map.nodes[id])
     }
   }
 }
@@ -70,7 +73,7 @@ pub spec fn is_declared(map: SiteMap, place: Place) -> Bool {
 pub spec fn Missed.is_true_of(self, map: SiteMap) -> Bool {
   is_declared(map, @place)
     and is_missed(map, @place)
-    and @is_unreachable == is_explored(map, @place.state.page)
+    and (@doubt is none) == is_explored(map, @place.state.page)
 }
 
 // ## Finding them
@@ -89,7 +92,7 @@ pub fn find(map: SiteMap, ways: Ways) -> List<Missed> {
   reached = reached_from(map, :loads_and_landings)
   from_loads = reached_from(map, :loads)
   entered = by_state(map, from_loads)
-  unexplored = unexplored_pages(map, reached)
+  doubts = doubts_by_page(map, reached)
 
   var found = List<Missed>()
   for state, declaration in map.declarations {
@@ -117,7 +120,7 @@ pub fn find(map: SiteMap, ways: Ways) -> List<Missed> {
       if map.find(place) is some(id) and reached.has(id) {
         if from_loads.has(id) { near = id }
       } else {
-        found.push(Missed { place, is_unreachable: not unexplored.has(state.page), near })
+        found.push(Missed { place, doubt: doubts.get(state.page), near })
       }
     }
   }
@@ -145,22 +148,28 @@ fn by_state(map: SiteMap, ids: Set<NodeId>) -> Map<PageState, List<NodeId>> {
   groups
 }
 
-fn unexplored_pages(map: SiteMap, reached: Set<NodeId>) -> Set<Name> {
+fn doubts_by_page(map: SiteMap, reached: Set<NodeId>) -> Map<Name, Doubt> {
   claim every page: Name {
     result.has(page) == any id in 0..map.nodes.size {
       node = map.nodes[id]
-      reached.has(id) and node.place.state.page == page and not map.has_nothing_to_try(node)
+      reached.has(id)
+        and node.place.state.page == page
+        and not (map.declarations.has(node.place.state) and map.has_nothing_to_try(node))
     }
   }
 
-  var pages = Set<Name>()
+  var doubts = Map<Name, Doubt>()
   for id, node in map.nodes {
-    if reached.has(id) and not map.untried_keys(node).is_empty() {
-      pages.add(node.place.state.page)
+    if not reached.has(id) { continue }
+    state = node.place.state
+    if not map.untried_keys(node).is_empty() {
+      doubts[state.page] = :untried_moves
+    } else if not map.declarations.has(state) and not doubts.has(state.page) {
+      doubts[state.page] = :undeclared_state
     }
   }
 
-  pages
+  doubts
 }
 
 fn next_nodes(map: SiteMap, id: NodeId) -> List<NodeId> {
