@@ -248,7 +248,16 @@ test "a finding has steps even if only a dialog's return to the body leads to it
   audit.load("body F1 help:body Escape body F2 m:x Escape b")
   audit.load("a Enter n:body F1 n/help:x Escape n:body Escape b")
   expect audit.steps_of("return")
-    == ["focus / n/help x then Escape*2", "load / - body then F1 Escape F2 Escape"]
+    == ["load / - a then Enter F1 Escape*2", "load / - body then F1 Escape F2 Escape"]
+}
+
+test "a dialog's return to the body that opened it is no wrong return, and reaches nothing new" {
+  var audit = Audit()
+  audit.declare("/ - - a z")
+  audit.load("a F1 help:x Escape a")
+  audit.click("body F1 help:x Escape body Tab z")
+  expect audit.found("return").is_empty()
+  expect audit.found("unreached") is [only] and only.starts_with("unreached | / - z |")
 }
 
 test "the Tabs around a loop, or past a missed control, suit how they came to the body" {

@@ -267,7 +267,8 @@ fn Model.costs(self, starts: [Position], may_enter: fn(Str) -> Bool) -> Map<Posi
   while has_improved {
     has_improved = false
     for (from, key, to) in @presses {
-      if not (may_enter(to.place) and @leading_on.has((from.place, key, to.place))) { continue }
+      is_allowed = is_body(to.place) or @leading_on.has((from.place, key, to.place))
+      if not (is_allowed and may_enter(to.place)) { continue }
 
       (closings, presses) = best.get(from) else continue
       cost = (closings + if is_above(from.place, to.place) { 1 } else { 0 }, presses + 1)

@@ -120,6 +120,12 @@ test "a move from the body after a gap or a click isn't one after a load" {
   expect audit.steps_to("/ - d") == "focus / - d"
 }
 
+test "steps may close a dialog back to the body that opened it" {
+  var audit = Audit()
+  audit.load("body Tab cookies:accept Enter body Tab a")
+  expect audit.steps_to("/ - a") == "load / - body then Tab Enter Tab"
+}
+
 test "steps combine sessions at a control" {
   var audit = Audit()
   audit.load("body Tab a Tab b")

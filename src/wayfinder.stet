@@ -12,6 +12,12 @@ fn cost_of(link: Link) -> u32 {
   if link.closes_dialog { closing_cost } else { 1 }
 }
 
+// A dialog's return to its opener takes steps nowhere new, unless that's the body, where the next
+// key depends on how focus arrived.
+fn is_worth_taking(map: SiteMap, link: Link) -> Bool {
+  link.leads_on() or map.place(link.to).is_body()
+}
+
 // A search goes from spot to spot, and each node has one. A body's is a dead end. It's followed by
 // a spot for each of the body's links, which only the arrivals that allow that link lead to. So
 // spots are in the order of nodes and links, which is what breaks a tie.
@@ -244,7 +250,7 @@ fn Wayfinder.run_within(edit self, starts: [Spot], goal: Spot?, may_enter: fn(Pa
   claim @has_layout_of(old self) and @starts == starts
 
   map = @map
-  @run(starts, goal, link => link.leads_on() and may_enter(map.place(link.to).state))
+  @run(starts, goal, link => is_worth_taking(map, link) and may_enter(map.place(link.to).state))
 }
 
 // Returns the shortest way that stays in one page state. If it starts at a body, that may be after
@@ -310,7 +316,6 @@ pub fn focus_through(map: SiteMap, last: LinkId) -> Route {
     return route
   }
 
-  // A dialog's return may be the only arrival that allows the link.
   var finder = Wayfinder(map)
   by_focus = finder.spots_from(:focus)
   finder.run(by_focus + finder.spots_from(:load), finder.spot_before(last), _ => true)
@@ -332,7 +337,7 @@ pub fn from_loads(map: SiteMap) -> Ways {
   claim result.are_on(map)
 
   var finder = Wayfinder(map)
-  finder.run(finder.spots_from(:load), none, link => link.leads_on())
+  finder.run(finder.spots_from(:load), none, link => is_worth_taking(map, link))
   Ways { finder }
 }
 
