@@ -321,6 +321,65 @@ test "a control isn't unreachable while the keyboard reaches an undeclared state
   })
 }
 
+// Tab and Shift+Tab stay in an editor, and Escape drops focus to the body.
+fn dropped_from_editor() -> Helper {
+  var helper = Helper()
+  helper.declare("/ - Escape editor pay")
+  helper.walk("LOAD body, Shift+Tab body, Escape body")
+  helper.walk("Tab editor, Tab editor, Shift+Tab editor, Escape body")
+  helper
+}
+
+test "keys that were tried at the body after a load haven't been tried after a drop" {
+  with_server(() => {
+    helper = dropped_from_editor()
+    expect helper.ask("FINDINGS /") == [
+      "unreached | / - pay | no move gets here yet, but this page has untried moves | load / - body then Tab*2",
+    ]
+    expect helper.ask("UNTRIED /")
+      == ["/ - body | Tab Shift+Tab Escape | load / - body then Tab Escape"]
+  })
+}
+
+test "a press that stays at the body is no new arrival" {
+  with_server(() => {
+    var helper = dropped_from_editor()
+    helper.walk("Escape body, Tab pay")
+    expect helper.ask("FINDINGS /").is_empty()
+    expect helper.ask("UNTRIED /") == [
+      "/ - body | Shift+Tab | load / - body then Tab Escape",
+      "/ - pay | Tab Shift+Tab Escape | load / - body then Tab Escape Tab",
+    ]
+  })
+}
+
+test "a way out of the body after a load isn't a way out of a trap that drops there" {
+  with_server(() => {
+    var helper = dropped_from_editor()
+    helper.walk("Escape body, Tab editor, Escape body, Shift+Tab editor")
+    helper.walk("LOAD body, Shift+Tab - - -")
+    expect helper.ask("UNTRIED /").is_empty()
+    expect helper.ask("FINDINGS /") == [
+      "trap | / - editor | no exit key leads out of body, editor | load / - body then Tab*2",
+      "unreachable | / - pay | every exit key was tried on this page, and no move gets here | load / - body then Tab*2",
+    ]
+  })
+}
+
+test "closing a dialog back to the body that opened it is a drop like any other" {
+  with_server(() => {
+    var helper = Helper()
+    helper.walk("LOAD body, Tab cookies accept, Enter body, Tab a")
+    expect helper.ask("FINDINGS /").is_empty()
+    expect helper.ask("UNTRIED /") == [
+      "/ - a | Tab Shift+Tab | load / - body then Tab Enter Tab",
+      "/ - body | Shift+Tab | load / - body",
+      "/ - body | Shift+Tab | load / - body then Tab Enter",
+      "/ cookies accept | Tab Shift+Tab | load / - body then Tab",
+    ]
+  })
+}
+
 test "the README's example" {
   with_server(() => {
     greet("a")
