@@ -137,10 +137,22 @@ fn position(place: Str, arrival: Str) -> Position {
 
 fn position_after(events: [Sent], event: Sent) -> Position {
   if joined_to(events, event) is some(before) {
+    if is_body(event.place) and event.place == before.place {
+      return position_after(events, before)
+    }
+
     return position(event.place, "{before.place} {event.action}")
   }
 
   position(event.place, if event.action == "LOAD" { "load" } else { "focus" })
+}
+
+// `drop` is the place and key of a move to a body from the same page, and is otherwise empty.
+data Stop { place: Text, drop: Text }
+Stop is Ordered
+
+fn Position.stop(self) -> Stop {
+  Stop { place: @place, drop: if page_of(@arrival) == page_of(@place) { @arrival } else { "" } }
 }
 
 // A dialog was opened by a key at `opener`, and closed by another, in one run of keys.
@@ -173,6 +185,8 @@ type Model {
   moves: Map<(Text, Text, Text), Int> = Map(),  // These are by start, key and end.
   leading_on: Set<(Text, Text, Text)> = Set(),  // The moves that weren't always a return.
   presses: Set<(Position, Text, Position)> = Set(),
+  stops: Set<Stop> = Set(),
+  hops: Set<(Stop, Text, Stop)> = Set(),  // The same presses, from stop to stop.
   loads: Set<Position> = Set(),
   landings: Set<Text> = Set(),  // Where a key press has ended that made no move.
   visits: Set<Visit> = Set(),
@@ -182,7 +196,9 @@ fn Model.new(site: Site, events: [Sent]) -> Model {
   var model = Model { site }
   for i, event in events {
     if events[..i].has(event) { continue }
-    if event.action == "LOAD" { model.loads.add(position_after(events, event)) }
+    to = position_after(events, event)
+    if event.place != out { model.stops.add(to.stop()) }
+    if event.action == "LOAD" { model.loads.add(to) }
     before = joined_to(events, event) else {
       if keys.has(event.action) { model.landings.add(event.place) }
       continue
@@ -193,35 +209,36 @@ fn Model.new(site: Site, events: [Sent]) -> Model {
     visit = visit_ended_by(events, event)
     if visit is some(it) { model.visits.add(it) }
     if visit?.opener != event.place { model.leading_on.add(move) }
-    model.presses.add((position_after(events, before), event.action, position_after(events, event)))
+    from = position_after(events, before)
+    model.presses.add((from, event.action, to))
+    model.hops.add((from.stop(), event.action, to.stop()))
   }
 
   model
 }
 
-fn Model.after(self, froms: Set<Text>, key: Str) -> Set<Text> {
-  Set.of(@moves.keys().filter(it => froms.has(it.0) and it.1 == key).map(it => it.2))
-}
-
-fn Model.reachable(self, start: Text) -> Set<Text> {
+fn Model.reachable(self, start: Stop) -> Set<Stop> {
   var seen = Set.of([start]), size = 0
   while size < seen.size {
     size = seen.size
-    for key in keys { seen.add_all(@after(seen, key)) }
+    for (from, _, to) in @hops {
+      if seen.has(from) { seen.add(to) }
+    }
   }
 
   seen
 }
 
-fn Model.untried(self, place: Text) -> List<Text> {
-  @site.exit_keys(place).filter(key => @after(Set.of([place]), key).is_empty())
+fn Model.untried(self, stop: Stop) -> List<Text> {
+  @site.exit_keys(stop.place).filter(key => not @hops.any(it => it.0 == stop and it.1 == key))
 }
 
-fn Model.is_in_trap(self, place: Text) -> Bool {
-  @reachable(place).all(it => {
-    @site.declaration(it) is not none and @untried(it).is_empty() and @reachable(it).has(place)
-  })
+// Whether its exit keys are declared, and each has been pressed there.
+fn Model.is_exhausted(self, stop: Stop) -> Bool {
+  @site.declaration(stop.place) is not none and @untried(stop).is_empty()
 }
+
+fn Model.is_trap(self, members: [Stop]) -> Bool { members.all(it => @is_exhausted(it)) }
 
 // Returns each key that's pressed in directions such as "load / - a then Tab*2 Enter".
 fn keys_in(directions: Str) -> List<Text> {
@@ -248,10 +265,10 @@ fn Model.press(self, starts: [Position], pressed: [Text]) -> List<Position> {
 }
 
 // Follows directions, and returns where they can end.
-fn Model.replay(self, directions: Str) -> Set<Text> {
+fn Model.replay(self, directions: Str) -> Set<Stop> {
   start = start_of(directions)
   expect directions.starts_with("focus ") or @loads.has(start)
-  Set.of(@press([start], keys_in(directions)).map(it => it.place))
+  Set.of(@press([start], keys_in(directions)).map(it => it.stop()))
 }
 
 // Returns how directions can be at this place after their first `count` keys.
@@ -281,28 +298,31 @@ fn Model.costs(self, starts: [Position], may_enter: fn(Str) -> Bool) -> Map<Posi
   best
 }
 
-// Returns the presses in the best way to the goal, through the places that begin with `prefix`.
-fn Model.fewest_presses(self, starts: [Position], goal: Str, prefix: Str = "") -> Int? {
-  best = @costs(starts, place => place.starts_with(prefix))
-  (try best.entry_list().filter(it => it.key.place == goal).map(it => it.value).min()).1
+// Returns the presses in the best of these ways that gets to a goal.
+fn fewest_presses(ways: Map<Position, (Int, Int)>, is_goal: fn(Position) -> Bool) -> Int? {
+  (try ways.entry_list().filter(it => is_goal(it.key)).map(it => it.value).min()).1
 }
 
-// Returns the members of each loop that nobody has left, in order.
-fn Model.loops(self) -> Set<List<Text>> {
-  members = @moves.keys()
-    .map(it => it.0)
-    .filter(place => @reachable(place).all(it => @reachable(it).has(place)))
-  Set.of(members.map(place => @reachable(place).keys().sorted()))
+// Returns the members of each loop that nobody has left, in order, and the traps first.
+fn Model.loops(self) -> List<List<Stop>> {
+  onward = Map.of(@hops.keys(), it => (it.0, @reachable(it.0)))
+  closed = onward.filter_map((stop, reached) => {
+    is_closed = reached.all(it => onward.get(it) is some(back) and back.has(stop))
+    if is_closed { reached.keys().sorted() } else { none }
+  })
+
+  Set.of(closed).keys().sorted().sorted_by(members => not @is_trap(members))
 }
 
-// Returns a loop's kind and message, as seen from one of its members.
-fn Model.describe_loop(self, members: [Text], here: Str) -> (Text, Text) {
-  var names = members.first_items(10)
+// Returns a loop's kind and message, as seen from one of its places.
+fn Model.describe_loop(self, members: [Stop], here: Str) -> (Text, Text) {
+  places = Set.of(members.map(it => it.place)).keys()
+  var names = places.first_items(10)
     .map(it => if state_of(it) == state_of(here) { copy control_of(it) } else { "({it})" })
     .join(", ")
-  if members.size > 10 { names.add(" and {members.size - 10} more") }
+  if places.size > 10 { names.add(" and {places.size - 10} more") }
 
-  if @is_in_trap(members[0]) { return ("trap", "no exit key leads out of {names}") }
+  if @is_trap(members) { return ("trap", "no exit key leads out of {names}") }
   doubt = match members.sum(it => @untried(it).size) {
     0 => "its exit keys aren't declared"
     1 => "1 move is untried"
@@ -325,12 +345,24 @@ fn Model.led_to(self, starts: [Text]) -> Set<Text> {
 
 fn Model.loaded(self) -> List<Text> { @loads.map(it => it.place) }
 
+// Returns the controls that the keyboard reaches, and each stop at a body that a load, a landing or
+// a move from a reached place arrives at.
+fn Model.reached_stops(self) -> List<Stop> {
+  starts = @loaded() + @landings.keys()
+  reached = @led_to(starts)
+  @stops.keys().filter(stop => {
+    if not is_body(stop.place) { return reached.has(stop.place) }
+    (stop.drop == "" and starts.has(stop.place))
+      or @hops.any(it => it.2 == stop and it.0.place != stop.place and reached.has(it.0.place))
+  })
+}
+
 // Returns the kind and the message of a missed control on this page.
 fn Model.describe_missed(self, page: Str) -> (Text, Text) {
-  reached = @led_to(@loaded() + @landings.keys()).keys().filter(it => page_of(it) == page)
+  reached = @reached_stops().filter(it => page_of(it.place) == page)
   if reached.any(it => not @untried(it).is_empty()) {
     ("unreached", "no move gets here yet, but this page has untried moves")
-  } else if reached.any(it => @site.declaration(it) is none) {
+  } else if reached.any(it => @site.declaration(it.place) is none) {
     ("unreached", "no move gets here yet, but this page has an undeclared state")
   } else {
     ("unreachable", "every exit key was tried on this page, and no move gets here")
@@ -387,8 +419,9 @@ fn Model.detours(self, declaration: Str) -> List<(Text, Text)> {
   for i in 4..words.size {
     from = "{state}{words[i - 1]}"
     starts = @presses.map(it => it.0).filter(it => it.place == from)
-    presses = @fewest_presses(starts, "{state}{words[i]}", state) else continue
-    if presses > 5 and not @untried(from).has("Tab") {
+    ways = @costs(starts, place => place.starts_with(state))
+    presses = fewest_presses(ways, at => at.place == "{state}{words[i]}") else continue
+    if presses > 5 and @moves.any((move, _) => move.0 == from and move.1 == "Tab") {
       found.push((from, "{words[i]} is read next, but the shortest known way is {presses} presses"))
     }
   }
@@ -412,31 +445,40 @@ fn check_map(audit: Audit, model: Model) {
   expect listed == model.moves
 }
 
-fn check_untried(audit: Audit, model: Model, events: [Sent]) {
+fn check_untried(audit: Audit, model: Model) {
+  in_loops = model.loops().flat_map(it => it)
+  stops = model.stops.keys()
+    .filter(it => not model.untried(it).is_empty())
+    .sorted()
+    .sorted_by(it => not in_loops.has(it))
   rows = audit.rows("UNTRIED -")
-  seen = Set.of(events.map(it => it.place))
-  expect Set.of(rows.map(it => it[0]))
-    == Set.of(seen.keys().filter(it => it != out and not model.untried(it).is_empty()))
-  for row in rows {
-    expect row[1] == model.untried(row[0]).join(" ")
-    expect model.replay(row[2]).has(row[0])
-    if model.fewest_presses(model.loads.keys(), row[0]) is some(presses) {
-      expect row[2].starts_with("load") and keys_in(row[2]).size == presses
-    } else {
-      expect row[2] == "focus {row[0]}"
+  expect rows.map(it => (it[0], it[1])) == stops.map(it => (it.place, model.untried(it).join(" ")))
+
+  ways = model.costs(model.loads.keys(), _ => true)
+  for i, stop in stops {
+    directions = rows[i][2]
+    expect model.replay(directions).has(stop)
+    if fewest_presses(ways, at => at.stop() == stop) is some(presses) {
+      expect directions.starts_with("load") and keys_in(directions).size == presses
+    } else if stop.drop == "" {
+      expect directions == "focus {stop.place}"
+    }
+
+    if stop.drop != "" {
+      expect model.ends_between(directions, 1, stop.drop.cut_last(' ').0, stop.place)
     }
   }
 }
 
-// Returns the places that some session reached by keys alone, since a page load.
-fn walked_to(events: [Sent]) -> Set<Text> {
+// Returns the stops that some session reached by keys alone, since a page load.
+fn walked_to(events: [Sent]) -> Set<Stop> {
   var walked = List<Sent>()
   for event in events {
     follows = walked.any(it => it.session == event.session and it.number == event.number - 1)
     if event.action == "LOAD" or (follows and keys.has(event.action)) { walked.push(event) }
   }
 
-  Set.of(walked.map(it => it.place))
+  Set.of(walked.map(it => position_after(events, it).stop()))
 }
 
 fn of_kinds(rows: [List<Text>], kinds: [Str]) -> List<List<Text>> {
@@ -452,8 +494,8 @@ fn check_listed(rows: [List<Text>], model: Model) {
     == declarations.flat_map(it => model.jumps(it)).sorted()
 
   loop_rows = of_kinds(rows, ["trap", "loop"])
-  loops = loop_rows.map(row => model.reachable(row[1]).keys().sorted())
-  expect loops.sorted() == model.loops().keys().sorted()
+  loops = model.loops()
+  expect loop_rows.size == loops.size
   for i, row in loop_rows {
     expect (row[0], row[2]) == model.describe_loop(loops[i], row[1])
   }
@@ -469,47 +511,58 @@ fn check_listed(rows: [List<Text>], model: Model) {
   expect rows.map(row => row[0] == "loop" or row[0] == "unreached").is_sorted()
 }
 
+// Returns the members of the loop that a line is about, or none for any other line.
+fn Model.loop_in(self, rows: [List<Text>], row: [Text]) -> List<Stop>? {
+  @loops()[try of_kinds(rows, ["trap", "loop"]).find_where(it => it == row)]
+}
+
 // A page's findings are the site's that are on it. A loop is on each page that it passes through.
 fn check_pages(audit: Audit, rows: [List<Text>], model: Model) {
   for page in ["/", "/p"] {
     expect audit.rows("FINDINGS {page}") == rows.filter(row => {
-      is_loop = row[0] == "trap" or row[0] == "loop"
       page_of(row[1]) == page
-        or (is_loop and model.reachable(row[1]).any(it => page_of(it) == page))
+        or (model.loop_in(rows, row) is some(members)
+          and members.any(it => page_of(it.place) == page))
     })
   }
 }
 
-// Returns each way that directions can begin by going to the nearest of these places, with the keys
-// that are then left. If no steps from a load get to any, they have to start at one.
-fn Model.arrivals(self, directions: Str, places: [Text]) -> List<(Position, List<Text>)> {
+// Returns each way that directions can begin by going to the nearest of these stops, with the keys
+// that are then left. If no steps from a load get to any, they have to start at one, or else lead
+// up to a drop.
+fn Model.arrivals(self, directions: Str, goals: [Stop]) -> List<(Position, List<Text>)> {
   pressed = keys_in(directions)
-  ways = @costs(@loads.keys(), _ => true).entry_list().filter(it => places.has(it.key.place))
+  start = start_of(directions)
+  ways = @costs(@loads.keys(), _ => true).entry_list().filter(it => goals.has(it.key.stop()))
   least = ways.map(it => it.value).min() else {
-    start = start_of(directions)
-    expect directions.starts_with("focus ") and places.has(start.place)
-    return [(start, pressed)]
+    expect directions.starts_with("focus ")
+    most = if goals.any(it => it.drop != "") { pressed.size } else { 0 }
+    return List.filled_by(most + 1, count => count).flat_map(count => {
+      @press([start], pressed[..count])
+        .filter(it => goals.has(it.stop()))
+        .map(at => (at, copy pressed[count..]))
+    })
   }
 
   expect directions.starts_with("load ")
-  ways
-    .filter(it => it.value == least)
-    .flat_map(it => @passing(directions, least.1, it.key.place))
+  @press([start], pressed.first_items(least.1))
+    .filter(at => ways.any(it => it.key == at and it.value == least))
     .map(at => (at, copy pressed[least.1..]))
 }
 
-// Whether these keys are Tabs that go on until focus is somewhere that it has been, or can't go on.
-fn Model.tabs_around(self, at: Position, pressed: [Text], visited: [Text]) -> Bool {
-  if visited.has(at.place) { return pressed.is_empty() }
+// Whether these keys are Tabs that go on until focus is at a stop where it has been, or can't go
+// on.
+fn Model.tabs_around(self, at: Position, pressed: [Text], visited: [Stop]) -> Bool {
+  if visited.has(at.stop()) { return pressed.is_empty() }
   nexts = @press([at], ["Tab"])
   if nexts.is_empty() { return pressed.is_empty() }
   pressed.first() == "Tab"
-    and nexts.any(next => @tabs_around(next, pressed[1..], visited + [at.place]))
+    and nexts.any(next => @tabs_around(next, pressed[1..], visited + [at.stop()]))
 }
 
 // They go to the loop's nearest member, which is the one that the line names, and then around.
-fn check_loop_steps(model: Model, place: Text, directions: Str) {
-  expect model.arrivals(directions, model.reachable(place).keys())
+fn check_loop_steps(model: Model, members: [Stop], place: Text, directions: Str) {
+  expect model.arrivals(directions, members)
     .any(((at, rest)) => at.place == place and model.tabs_around(at, rest, []))
 }
 
@@ -519,7 +572,11 @@ fn check_missed_steps(model: Model, place: Text, directions: Str) {
   entered = model.led_to(model.loaded()).keys().filter(it => state_of(it) == state_of(place))
   order = model.site.declarations.flat_map(it => declared_places(it))
   earlier = order[..order.find(place) else panic("it's declared")].filter(it => entered.has(it))
-  goals = if earlier.is_empty() { entered[..] } else { earlier.last_items(1) }
+  places = if earlier.is_empty() { entered[..] } else { earlier.last_items(1) }
+
+  // `focus` can put it at a body, however others came there.
+  goals = places.map(it => Stop { place: it, drop: "" })
+    + model.stops.keys().filter(it => places.has(it.place) and directions.starts_with("load "))
   expect model.arrivals(directions, goals).any(((at, rest)) => {
     if model.press([at], ["Tab"]).is_empty() { rest.is_empty() } else { rest == ["Tab"] }
   })
@@ -600,11 +657,14 @@ fn check_return_steps(model: Model, place: Text, message: Str, directions: Str) 
 }
 
 // A finding's steps show what its line says.
-fn check_steps(model: Model, row: [Text]) {
+fn check_steps(model: Model, rows: [List<Text>], row: [Text]) {
   [kind, place, message, directions] = row else panic("a finding has four columns")
   words = message.words().list()
   match kind {
-    "trap" | "loop" => check_loop_steps(model, place, directions)
+    "trap" | "loop" => {
+      members = model.loop_in(rows, row) else panic("it's a loop's line")
+      check_loop_steps(model, members, place, directions)
+    }
     "unreachable" | "unreached" => check_missed_steps(model, place, directions)
     "return" => check_return_steps(model, place, message, directions)
     "jump" => {
@@ -625,30 +685,26 @@ fn check_findings(audit: Audit, model: Model, site: Site, events: [Sent]) -> Lis
   check_listed(rows, model)
   check_pages(audit, rows, model)
 
-  var trapped = Set<Text>()
   for row in rows {
     ends = model.replay(row[3])
     expect not ends.is_empty()
-    check_steps(model, row)
+    check_steps(model, rows, row)
 
     // The steps of these end at a control that the message names.
     for (kind, word) in [("return", 6), ("jump", 6), ("detour", 0)] {
       if row[0] != kind { continue }
       control = row[2].words().list()[word].trim_suffix(",")
-      expect ends.any(it => it.ends_with(" {control}"))
+      expect ends.any(it => it.place.ends_with(" {control}"))
     }
 
-    if row[0] == "trap" { trapped.add_all(model.reachable(row[1])) }
     if row[0] == "unreachable" {
-      walked = walked_to(events)
-      expect not walked.has(row[1])
-      for place in walked.keys().filter(it => page_of(it) == page_of(row[1])) {
-        expect site.declaration(place) is not none and model.untried(place).is_empty()
+      for stop in walked_to(events) {
+        expect stop.place != row[1]
+        expect page_of(stop.place) != page_of(row[1]) or model.is_exhausted(stop)
       }
     }
   }
 
-  expect trapped == Set.of(site.places.filter(it => model.is_in_trap(it)))
   expect rows.filter(it => it[0] == "detour").map(it => (it[1], it[2]))
     == site.declarations.flat_map(it => model.detours(it))
   rows.map(it => it[0])
@@ -663,7 +719,7 @@ fn check_sessions(site: Site, seed: Int) -> List<Text> {
 
   model = Model(site, events)
   check_map(audit, model)
-  check_untried(audit, model, events)
+  check_untried(audit, model)
   check_findings(audit, model, site, events)
 }
 
