@@ -11,7 +11,8 @@ pub type Origin = load | focus
 pub fn Origin.allows(self, link: Link) -> Bool {
   match self {
     :load => link.tally.after_loads > 0
-    :focus => link.tally.times > link.tally.after_loads + link.tally.after_moves
+    :focus =>
+      link.tally.times > link.tally.after_loads + link.tally.after_moves or link.follows_stay
   }
 }
 
@@ -37,14 +38,14 @@ spec fn suits_arrival(map: SiteMap, origin: Origin, before: Step?, step: Step) -
   node.links.get(step.index) is some(link) and origin.suits(link)
 }
 
-// Whether this move from a body was seen after a load, or after something other than a load or a
-// move.
+// Whether this move from a body was seen after a load, or after something that isn't known to be a
+// load or a move there.
 pub spec fn Origin.suits(self, link: Link) -> Bool {
   tally = link.tally
   if self is :load {
     tally.after_loads > 0
   } else {
-    tally.times - tally.after_loads > tally.after_moves
+    tally.times - tally.after_loads > tally.after_moves or link.follows_stay
   }
 }
 

@@ -14,7 +14,7 @@ pub type Action =
 // `place` is where focus was after the action.
 pub data Event { number: EventNumber, action: Action, place: Place }
 
-// How focus came to a body.
+// How focus came to a body. A press that stays there doesn't change it.
 pub type Approach =
   | by_load
   | by_move(Move)
@@ -91,7 +91,10 @@ pub fn Session.observe(edit self, event: Event) -> Observation {
   after = replace(edit @approach, :unknown)
   if event.action is :press(key) and origin is some(from) {
     move = Move { from, key, to: event.place }
-    if move.to.is_body() { @approach = :by_move(move) }
+    if move.to.is_body() {
+      @approach = if move.stays() { after } else { :by_move(move) }
+    }
+
     return :moved(move, @openings.track(move), after)
   }
 
@@ -122,13 +125,15 @@ pub proof fn no_move_is_invented(session: Session, first: Event, second: Event) 
 
 fn observe_one(take session: Session, event: Event) -> Observation { session.observe(event) }
 
-// A move from a body is put down to just what the event before it was, and to nothing earlier.
+// A move from a body is put down to just what the event before it was, and to nothing earlier,
+// unless that event was a press that stayed there.
 pub proof fn no_approach_is_invented(session: Session, first: Event, second: Event) {
   require first.number >= session.last_number + 1, first.place.control == "body"
   claim if observe_both(session, first, second) is :moved(_, _, after) {
     match observe_one(session, first) {
       :loaded(_) => after is :by_load
-      :moved(move, _, _) => after == :by_move(move)
+      :moved(move, _, earlier) => after
+        == if move.from == move.to { earlier } else { :by_move(move) }
       else => after is :unknown
     }
   }

@@ -61,7 +61,7 @@ test "a dialog's closing is only matched with its opening in an unbroken run" {
 }
 
 test "a move from the body says how focus came there, unless that was by a click or a gap" {
-  drop = Move { from: at("body"), key: "Enter", to: at("body") }
+  drop = Move { from: at("x"), key: "Enter", to: at("body") }
   (number, action, expected) = each(
     (2, Action.load, Approach.by_load),
     (2, Action.press("Enter"), Approach.by_move(drop)),
@@ -70,11 +70,17 @@ test "a move from the body says how focus came there, unless that was by a click
   )
 
   var session = Session()
-  _ = session.observe(Event { number: 1, action: :load, place: at("body") })
+  _ = session.observe(Event { number: 1, action: :load, place: at("x") })
   for _ in 0..2 {
     _ = session.observe(Event { number, action, place: at("body") })
   }
 
-  expect session.tab(number + 1, at("a")) is :moved(_, _, after) and after == expected
-  expect session.tab(number + 2, at("b")) == tabbed("a", "b")
+  // Presses that stay at the body make no difference.
+  stays = each(0..3)
+  for i in 1..=stays {
+    expect session.tab(number + i, at("body")) is :moved(_, _, after) and after == expected
+  }
+
+  expect session.tab(number + stays + 1, at("a")) is :moved(_, _, after) and after == expected
+  expect session.tab(number + stays + 2, at("b")) == tabbed("a", "b")
 }

@@ -59,6 +59,9 @@ pub const browser: Place = Place {
 pub data Move { from: Place, key: KeyName, to: Place }
 pub Move is Ordered
 
-// A move to a body, and one that someone made straight after it.
+pub fn Move.stays(self) -> Bool { @from == @to }
+
+// A move to a body, and one that someone then made from there, with none between them but presses
+// that stayed. In data from older versions, `arriving` may itself be such a press.
 pub data Passage { arriving: Move, leaving: Move }
 pub Passage is Ordered

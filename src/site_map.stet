@@ -15,7 +15,9 @@ pub data Link {
   to: NodeId,
   tally: Tally,
   closes_dialog: Bool,
-  onward: List<Size> = [],  // If `to` is a body, which of its links were taken straight after this.
+  onward: List<Size> = [],  // If it arrives at a body, which of its links were taken after this.
+  // An older version saved it as following a press that stayed, so its arrival there isn't known.
+  follows_stay: Bool = false,
 }
 
 // A link, by its position among those of the node where it starts.

@@ -83,6 +83,7 @@ spec fn has_only_passages(nodes: [Node], state: State, site_name: Name) -> Bool 
     every link in node.links {
       every next in link.onward {
         passage_of(nodes, node, link, next) is some(passage)
+          and passage.arriving.from != passage.arriving.to
           and state.passages.row((site_name, passage)) is not none
       }
     }
@@ -99,7 +100,9 @@ spec fn has_passage(nodes: [Node], passage: Passage) -> Bool {
 
 spec fn has_all_passages(nodes: [Node], state: State, site_name: Name) -> Bool {
   every passage: Passage {
-    state.passages.row((site_name, passage)) is none or has_passage(nodes, passage)
+    state.passages.row((site_name, passage)) is none
+      or passage.arriving.from == passage.arriving.to
+      or has_passage(nodes, passage)
   }
 }
 
@@ -259,6 +262,7 @@ fn add_passages(edit nodes: List<Node>, ids: Map<Place, NodeId>, state: State, s
       every i in 0..nodes[id].links.size {
         every j in nodes[id].links[i].onward {
           passage_of(first, first[id], first[id].links[i], j) is some(passage)
+            and passage.arriving.from != passage.arriving.to
             and state.passages.row((site_name, passage)) is not none
         }
       }
@@ -267,6 +271,7 @@ fn add_passages(edit nodes: List<Node>, ids: Map<Place, NodeId>, state: State, s
     invariant every passage: Passage {
       state.passages.row((site_name, passage)) is none
         or _rest.rows_left().has((site_name, passage))
+        or passage.arriving.from == passage.arriving.to
         or (position_of(ids, indexes, passage.arriving) is some((id, i))
           and position_of(ids, indexes, passage.leaving) is some((_, j))
           and passage.arriving.to == passage.leaving.from
@@ -278,6 +283,11 @@ fn add_passages(edit nodes: List<Node>, ids: Map<Place, NodeId>, state: State, s
     from = id_in(ids, arriving.from)
     body = id_in(ids, arriving.to)
     next = indexes[(body, leaving.key, id_in(ids, leaving.to))]
+    if arriving.stays() {
+      nodes[body].links[next].follows_stay = true
+      continue
+    }
+
     index = indexes[(from, arriving.key, body)]
     prove passage_of(first, first[from], first[from].links[index], next)
       == Passage { arriving, leaving }

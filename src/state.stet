@@ -25,7 +25,7 @@ pub data Arrivals { has_loaded: Bool = false, has_landed: Bool = false }
 pub data Tally {
   times: Int = 0,
   returns: Int = 0,      // The times that it closed a dialog and went back to its opener.
-  after_loads: Int = 0,  // The times that it left a body straight after a load there.
+  after_loads: Int = 0,  // The times that it left a body after a load there.
   after_moves: Int = 0,  // The same after a move, which is kept as a Passage.
 }
 
@@ -189,14 +189,20 @@ pub fn State.record(
     }
   }
 
-  // What a session will put its next move down to is this event, and nothing earlier.
+  // What a session will put its next move down to is this event, unless it's a press that stayed.
   claim if is_new and event.place.control == "body" {
-    @sessions.row(key) is some(now) and match now.approach {
-      :by_load => event.action is :load
-      :by_move(move) => makes_move(was, event, move)
-      :unknown => event.action is not :load
-        and every move: Move { not makes_move(was, event, move) }
-    }
+    stayed = any move: Move { makes_move(was, event, move) and move.from == move.to }
+    @sessions.row(key) is some(now)
+      and if stayed {
+        now.approach == was.approach
+      } else {
+        match now.approach {
+          :by_load => event.action is :load
+          :by_move(move) => makes_move(was, event, move)
+          :unknown => event.action is not :load
+            and every move: Move { not makes_move(was, event, move) }
+        }
+      }
   }
 
   // **Loads.** A place is only marked as loaded by a load there.

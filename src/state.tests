@@ -1,4 +1,5 @@
 import ./audits { Audit }
+import ./site { KeyName }
 
 test "a site at its quota can still replace a declaration, and doesn't hold up other sites" {
   var state = State {}
@@ -113,4 +114,36 @@ test "moves that were saved without their arrivals have steps that begin with fo
 
   audit.load("body Tab a Enter m:body Tab m:x")
   expect audit.ask("FINDINGS /") == ["{finding} | load / - body then Tab Enter Tab Escape"]
+}
+
+// Sends a session's events as the version before stops did, which took a press that stays at the
+// body for an arrival.
+fn Audit.load_as_before(edit self, walk: Str) {
+  words = walk.words().list()
+  var from = audits.place(words[0]), approach = Approach.by_load
+  @load(words[0])
+  for i in 1..words.size by 2 {
+    move = Move { from, key: KeyName(words[i]), to: audits.place(words[i + 1]) }
+    @state.add_move("shop", move, none, if from.is_body() { approach } else { :unknown })
+    from = move.to
+    approach = :by_move(move)
+  }
+}
+
+test "steps don't take a press that stayed at the body for an arrival, even if it was saved as one" {
+  var audit = Audit()
+  walk = "body Escape body Tab editor Escape body Escape body Tab pay"
+  audit.load_as_before(walk)
+  expect audit.ask("UNTRIED /").has("/ - pay | Tab Shift+Tab | focus / - pay")
+
+  audit.load(walk)
+  expect audit.ask("UNTRIED /").has("/ - pay | Tab Shift+Tab | load / - body then Tab Escape Tab")
+}
+
+test "a finding has steps even if its press at the body was only saved after one that stayed" {
+  var audit = Audit()
+  audit.declare("/ - - a body")
+  audit.load_as_before("body Escape body Tab a")
+  expect audit.ask("FINDINGS /")
+    == ["jump | / - body | Tab goes against reading order, to a | focus / - body then Tab"]
 }
