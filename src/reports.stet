@@ -5,6 +5,7 @@ import ./loops
 import ./protocol { Query, Scope }
 import ./site { browser, PageState }
 import ./site_map { Link, NodeId, SiteMap }
+import ./stops
 import ./wayfinder
 
 pub fn run(map: SiteMap, query: Query, skip: Size) -> Text {
@@ -59,13 +60,14 @@ fn list_findings(map: SiteMap, scope: Scope, skip: Size) -> Text {
 // The moves that would settle whether a loop is a trap come first.
 fn list_untried(map: SiteMap, scope: Scope, skip: Size) -> Text {
   ways = wayfinder.from_loads(map)
-  ids = map.ids_where(node => {
-    node.place != browser and scope.has(node.place.state) and not map.untried_keys(node).is_empty()
+  open = stops.all(map).filter(stop => {
+    place = map.place(stop.node)
+    place != browser and scope.has(place.state) and not stop.untried_keys(map).is_empty()
   })
 
   in_loops = Set.of(loops.find(map).flat_map(it => it.members))
-  listing.reply(ids.sorted_by(id => not in_loops.has(id)), skip, id => {
-    keys = map.untried_keys(map.nodes[id]).join(" ")
-    "{map.place(id).text()} | {keys} | {ways.route_to(id).text()}"
+  listing.reply(open.sorted_by(stop => not in_loops.has(stop.node)), skip, stop => {
+    keys = stop.untried_keys(map).join(" ")
+    "{map.place(stop.node).text()} | {keys} | {ways.route_to_stop(stop).text()}"
   })
 }

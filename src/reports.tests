@@ -126,6 +126,42 @@ test "steps may close a dialog back to the body that opened it" {
   expect audit.steps_to("/ - a") == "load / - body then Tab Enter Tab"
 }
 
+// Returns the keys and the steps of each of UNTRIED's lines for the body of the page "/".
+fn Audit.untried_at_body(self) -> List<Text> {
+  @ask("UNTRIED /").filter_map(line => line.strip_prefix("/ - body | ").map(rest => copy rest))
+}
+
+test "each drop has a line, after the shared stop and in the order of their places and keys" {
+  var audit = Audit()
+  audit.load("b Tab body")
+  audit.load("b Escape body")
+  audit.click("a Tab body")
+  drops: List<Text> = [
+    "Tab Shift+Tab | focus / - a then Tab",
+    "Tab Shift+Tab | load / - b then Escape",
+    "Tab Shift+Tab | load / - b then Tab",
+  ]
+  expect audit.untried_at_body() == drops
+
+  audit.click("body")
+  expect audit.untried_at_body()[0] == "Tab Shift+Tab | focus / - body"
+  expect audit.untried_at_body()[1..] == drops
+}
+
+test "a load, a click, a gap and a move from another page all share a stop at the body" {
+  var audit = Audit()
+  audit.declare("/ - Escape,F6,End")
+  audit.load("a Escape body End a")
+  audit.click("body Tab a")
+  audit.land("body Escape body")
+  audit.load("/p::x Tab /p::y Enter body Shift+Tab a")
+  expect audit.untried_at_body()[0] == "F6 End | load /p - x then Tab Enter"
+
+  audit.load("body F6 a")
+  expect audit.untried_at_body()
+    == ["End | load / - body", "Tab Shift+Tab Escape F6 | load / - a then Escape"]
+}
+
 test "steps combine sessions at a control" {
   var audit = Audit()
   audit.load("body Tab a Tab b")

@@ -61,6 +61,8 @@ pub Move is Ordered
 
 pub fn Move.stays(self) -> Bool { @from == @to }
 
+pub fn Move.changes_page(self) -> Bool { @from.state.page != @to.state.page }
+
 // A move to a body, and one that someone then made from there, with none between them but presses
 // that stayed. In data from older versions, `arriving` may itself be such a press.
 pub data Passage { arriving: Move, leaving: Move }

@@ -16,6 +16,7 @@ pub data Link {
   tally: Tally,
   closes_dialog: Bool,
   onward: List<Size> = [],  // If it arrives at a body, which of its links were taken after this.
+  follows_page_change: Bool = false,  // It has left a body after a move there from another page.
   // An older version saved it as following a press that stayed, so its arrival there isn't known.
   follows_stay: Bool = false,
 }

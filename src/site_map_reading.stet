@@ -292,6 +292,7 @@ fn add_passages(edit nodes: List<Node>, ids: Map<Place, NodeId>, state: State, s
     prove passage_of(first, first[from], first[from].links[index], next)
       == Passage { arriving, leaving }
     nodes[from].links[index].onward.push(next)
+    if arriving.changes_page() { nodes[body].links[next].follows_page_change = true }
   }
 
   prove every id in 0..nodes.size {

@@ -20,13 +20,16 @@ pub data Quotas {
 }
 
 // The ways that focus has come to a place, other than by a move.
-pub data Arrivals { has_loaded: Bool = false, has_landed: Bool = false }
+pub data Arrivals { has_loaded: Bool = false, has_landed: Bool = false, has_focused: Bool = false }
+
+pub fn Arrivals.has_any(self) -> Bool { @has_loaded or @has_landed or @has_focused }
 
 pub data Tally {
   times: Int = 0,
-  returns: Int = 0,      // The times that it closed a dialog and went back to its opener.
-  after_loads: Int = 0,  // The times that it left a body after a load there.
-  after_moves: Int = 0,  // The same after a move, which is kept as a Passage.
+  returns: Int = 0,       // The times that it closed a dialog and went back to its opener.
+  after_loads: Int = 0,   // The times that it left a body after a load there.
+  after_moves: Int = 0,   // The same after a move, which is kept as a Passage.
+  after_others: Int = 0,  // The rest of its times, except those that an older version saved.
 }
 
 pub data Seen {}
@@ -169,6 +172,7 @@ pub fn State.record(
           and now.times == before.times + 1
           and now.after_loads == before.after_loads + one_if(was.approach is :by_load)
           and now.after_moves == before.after_moves + one_if(was.approach is :by_move(_))
+          and now.after_others == before.after_others + one_if(was.approach is :unknown)
           and (now.returns == before.returns
             or (now.returns == before.returns + 1
               and any opening in was.openers() { opening.from == move.to }))
@@ -250,7 +254,7 @@ pub fn State.record(
     :ignored | :conflict => {}
     :loaded(place) => @add_place(site_name, place, Arrivals { has_loaded: true })
     :landed(place) => @add_place(site_name, place, Arrivals { has_landed: true })
-    :focused(place) => @add_place(site_name, place, Arrivals {})
+    :focused(place) => @add_place(site_name, place, Arrivals { has_focused: true })
     :moved(move, closed, after) => @add_move(site_name, move, closed, after)
   }
 
@@ -280,7 +284,7 @@ fn State.add_move(edit self, site_name: Name, move: Move, closed: Visit?, after:
       tally.after_moves += 1
       @passages.put((site_name, Passage { arriving, leaving: move }), Seen {})
     }
-    :unknown => {}
+    :unknown => tally.after_others += 1
   }
 
   @add_place(site_name, move.to, Arrivals {})
@@ -292,5 +296,6 @@ fn State.add_place(edit self, site_name: Name, place: Place, arrivals: Arrivals)
   @places.put((site_name, place), Arrivals {
     has_loaded: earlier.has_loaded or arrivals.has_loaded,
     has_landed: earlier.has_landed or arrivals.has_landed,
+    has_focused: earlier.has_focused or arrivals.has_focused,
   })
 }

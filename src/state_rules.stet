@@ -13,6 +13,7 @@ spec fn forgets_nothing(before: State, after: State) -> Bool {
         after.places.row(key) is some(now)
           and (now.has_loaded or not was.has_loaded)
           and (now.has_landed or not was.has_landed)
+          and (now.has_focused or not was.has_focused)
       }
     })
     and (every key: (Name, Passage) {

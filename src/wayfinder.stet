@@ -3,6 +3,7 @@ import graph
 import ./routes { is_way, Origin, Route }
 import ./site { PageState }
 import ./site_map { Link, LinkId, Node, NodeId, SiteMap }
+import ./stops { Stop }
 
 // Where a dialog's closing leads may depend on how it was opened, so a route closes as few as it
 // can. This is more than the length of any route that's searched for.
@@ -298,10 +299,7 @@ pub fn Wayfinder.costs_to_extend(
   map = @map
   so_far = route.steps.sum(step => Int(cost_of(map.nodes[step.from].links[step.index])))
   @run_within(@spots_after(route), none, may_enter)
-  lasts.map(last => {
-    between = try @search.paths.cost(@spot_before(last))
-    so_far + between + cost_of(map.nodes[last.from].links[last.index])
-  })
+  lasts.map(last => so_far + try @cost_through(last))
 }
 
 // Returns a route that ends with this link, and starts as near to it as it can. That's further back
@@ -328,7 +326,13 @@ pub fn focus_through(map: SiteMap, last: LinkId) -> Route {
 // ## From the page loads
 
 // The way to every node from the nearest page load.
-pub type Ways { finder: Wayfinder }
+pub type Ways {
+  finder: Wayfinder,
+  entrances: Map<NodeId, LinkId>,  // The best move to each body from another page.
+}
+  claim every id, link in @entrances {
+    @finder.map.has_link(link) and @finder.map.nodes[link.from].links[link.index].to == id
+  }
   claim every spot in @finder.starts { @finder.is_start(spot, :load) }
 
 pub spec fn Ways.are_on(self, map: SiteMap) -> Bool { identical(@finder.map, map) }
@@ -338,10 +342,45 @@ pub fn from_loads(map: SiteMap) -> Ways {
 
   var finder = Wayfinder(map)
   finder.run(finder.spots_from(:load), none, link => is_worth_taking(map, link))
-  Ways { finder }
+  entrances = finder.best_entrances()
+  Ways { finder, entrances }
+}
+
+// Returns what the last search's way would cost if it ended with this link.
+fn Wayfinder.cost_through(self, last: LinkId) -> Int? {
+  before = try @search.paths.cost(@spot_before(last))
+  before + cost_of(@map.nodes[last.from].links[last.index])
+}
+
+fn Wayfinder.best_entrances(self) -> Map<NodeId, LinkId> {
+  claim every id, link in result {
+    @map.has_link(link) and @map.nodes[link.from].links[link.index].to == id
+  }
+
+  var best = Map<NodeId, LinkId>()
+  for from, node in @map.nodes {
+    for index, link in node.links {
+      id = LinkId { from, index }
+      if not @map.place(link.to).is_body() or stops.reached_by(@map, id).drop is not none {
+        continue
+      }
+
+      cost = @cost_through(id) else continue
+      if best.get(link.to) is some(rival)
+          and @cost_through(rival) is some(least)
+          and least <= cost {
+        continue
+      }
+
+      best[link.to] = id
+    }
+  }
+
+  best
 }
 
 // If no way to the goal is known, the auditor has to put focus there, so the route starts there.
+// A body may be reached by any arrival.
 pub fn Ways.route_to(self, goal: NodeId) -> Route {
   claim @are_on(result.map) and result.end == goal
 
@@ -373,4 +412,22 @@ pub fn Ways.nearest(self, ids: [NodeId]) -> NodeId? {
     .filter_map(id => finder.search.paths.cost(finder.spots[id]).map(cost => (cost, id)))
     .min()
   id
+}
+
+// A node's own way may end at any of its stops. It will do for a control, or a body that's loaded.
+fn Ways.has_own_way(self, stop: Stop) -> Bool {
+  node = @finder.map.nodes[stop.node]
+  stop.drop is none and (node.arrivals.has_loaded or not node.place.is_body())
+}
+
+pub fn Ways.route_to_stop(self, stop: Stop) -> Route {
+  proved require stop.is_on(@finder.map)
+  claim @are_on(result.map) and result.end == stop.node
+
+  // **Drops.** A drop's steps end with that drop.
+  claim if stop.drop is some(drop) { result.ends_with(drop) }
+
+  if @has_own_way(stop) { return @route_to(stop.node) }
+  last = stop.drop else @entrances.get(stop.node) else return Route(@finder.map, :focus, stop.node)
+  @route_through(last)
 }

@@ -1,0 +1,129 @@
+// Tells apart the ways of being at a body, since the browser goes on from wherever focus had been.
+// A drop is a move to a body from another place on the same page. Each drop is its own stop there,
+// and all other arrivals share one. Any other place is one stop.
+import ./site { KeyName }
+import ./site_map { LinkId, NodeId, SiteMap }
+
+pub data Stop { node: NodeId, drop: LinkId? = none }
+
+pub spec fn Stop.is_on(self, map: SiteMap) -> Bool {
+  @node < map.nodes.size
+    and if @drop is some(drop) {
+      map.has_link(drop) and map.nodes[drop.from].links[drop.index].to == @node
+    }
+}
+
+// Returns the stop that a move arrives at, if it comes from another place.
+pub fn reached_by(map: SiteMap, link: LinkId) -> Stop {
+  require link.from < map.nodes.size and link.index < map.nodes[link.from].links.size
+  spec target = map.nodes[link.from].links[link.index].to
+  spec end = map.nodes[target].place
+  spec is_from_same_page = map.nodes[link.from].place.state.page == end.state.page
+  claim result.node == target
+  claim result.drop == if end.control == "body" and is_from_same_page { some(link) } else { none }
+
+  node = map.nodes[link.from].links[link.index].to
+  to = map.place(node)
+  is_drop = to.is_body() and to.state.page == map.place(link.from).state.page
+  Stop { node, drop: if is_drop { link } else { none } }
+}
+
+// Returns where one of its node's links leads. A press that stays is no new arrival.
+pub fn Stop.after(self, map: SiteMap, index: Size) -> Stop {
+  require @node < map.nodes.size and index < map.nodes[@node].links.size
+  claim result.node == map.nodes[@node].links[index].to
+
+  if map.nodes[@node].links[index].to == @node { return self }
+  reached_by(map, LinkId { from: @node, index })
+}
+
+// Returns them in the order of their places. At a body the shared stop is first, if focus has been
+// there, and then come the drops by their place and key.
+pub fn all(map: SiteMap) -> List<Stop> {
+  var drops = List.filled(map.nodes.size, List<LinkId>()), entered = Set<NodeId>()
+  for from, node in map.nodes {
+    for index, link in node.links {
+      if link.to == from or not map.place(link.to).is_body() { continue }
+      match reached_by(map, LinkId { from, index }).drop {
+        some(drop) => drops[link.to].push(drop)
+        none => _ = entered.add(link.to)
+      }
+    }
+  }
+
+  var found = List<Stop>()
+  for id, node in map.nodes {
+    // Older versions didn't record clicks, so a place may have no known arrival at all.
+    if node.arrivals.has_any() or entered.has(id) or drops[id].is_empty() {
+      found.push(Stop { node: id })
+    }
+
+    drops[id].sort_by(drop => (drop.from, map.nodes[drop.from].links[drop.index].key[..]))
+    found.extend(drops[id].map(drop => Stop { node: id, drop }))
+  }
+
+  found
+}
+
+// ## What has been tried
+
+// Whether someone took this link of its node from this stop.
+pub spec fn Stop.has_taken(self, map: SiteMap, index: Int) -> Bool {
+  if not @is_on(map) { return false }
+  node = map.nodes[@node]
+  link = node.links.get(index) else return false
+  if @drop is some(drop) {
+    return any next in map.nodes[drop.from].links[drop.index].onward { next == index }
+  }
+
+  node.place.control != "body"
+    or link.tally.after_loads > 0
+    or link.tally.after_others > 0
+    or link.follows_page_change
+}
+
+// Returns the positions, among its node's links, of the moves that were made from this stop.
+pub fn Stop.moves(self, map: SiteMap) -> List<Size> {
+  claim if @is_on(map) {
+    every index: Size { result.has(index) == @has_taken(map, index) }
+  }
+
+  if @drop is some(drop) { return map.nodes[drop.from].links[drop.index].onward }
+  node = map.nodes[@node]
+  is_body = node.place.is_body()
+  List.filled_by(node.links.size, index => Size(index)).filter(index => {
+    link = node.links[index]
+    not is_body
+      or link.tally.after_loads > 0
+      or link.tally.after_others > 0
+      or link.follows_page_change
+  })
+}
+
+spec fn Stop.has_pressed(self, map: SiteMap, key: KeyName) -> Bool {
+  map.nodes.get(@node) is some(node)
+    and any index in 0..node.links.size { node.links[index].key == key and @has_taken(map, index) }
+}
+
+// Whether Tab, Shift+Tab and every exit key that's declared for its state have been pressed here.
+pub spec fn Stop.has_nothing_to_try(self, map: SiteMap) -> Bool {
+  @has_pressed(map, "Tab")
+    and @has_pressed(map, "Shift+Tab")
+    and if map.declarations.get(map.nodes[@node].place.state) is some(declaration) {
+      every key in declaration.exit_keys { @has_pressed(map, key) }
+    }
+}
+
+// Returns the exit keys that nobody has been seen to press here.
+pub fn Stop.untried_keys(self, map: SiteMap) -> List<KeyName> {
+  claim if @is_on(map) { result.is_empty() == @has_nothing_to_try(map) }
+
+  node = map.nodes[@node]
+  moves = @moves(map)
+  map.exit_keys(node.place.state).filter(key => moves.all(index => node.links[index].key != key))
+}
+
+// Whether its exit keys are declared, and each has been pressed here.
+pub spec fn Stop.is_exhausted(self, map: SiteMap) -> Bool {
+  @has_nothing_to_try(map) and map.declarations.has(map.nodes[@node].place.state)
+}
