@@ -4,10 +4,10 @@
 There are none.
 
 ## Rules that must always hold
-1. A loop is called a trap only after every declared exit key has been tried at every control in it, and never if someone has been seen to get out.
+1. A loop is called a trap only after every declared exit key has been tried at every stop in it, and never if someone has been seen to get out.
 2. The steps that reproduce a finding are moves that someone really made, and each starts where the one before it ended.
 3. Events on either side of a sequence gap are never joined into a move, and nor are events of different sessions.
-4. A control isn't called unreachable if the keyboard has reached it from a page load, or while exit keys are untried or undeclared anywhere that the keyboard reaches on its page.
+4. A control isn't called unreachable if the keyboard has reached it from a page load, or while exit keys are untried or undeclared at any stop that the keyboard reaches on its page.
 5. An event that was acknowledged is never lost, and one that's sent again is never counted twice.
 6. Nobody without a token reads or changes anything.
 7. Steps never leave the body by a move that was only seen after arriving there some other way.
@@ -23,13 +23,15 @@ There are none.
 - A dialog is one page state, whichever control opened it. So a loop that opens a dialog counts as having that dialog's other ways out. A helper can prevent that by naming the dialog after its opener.
 - A state that isn't declared has no jumps, detours or missed controls, and a loop through it is never a trap.
 - A key press after a gap, or from the browser, counts as reaching its control. A click doesn't, and nor do the keys pressed after one.
-- Controls are only missed in a state that keys have entered from a page load. That goes by the map, as traps do, however focus came to the body on the way.
+- Controls are only missed in a state that keys have entered from a page load. That goes by the map, however focus came to the body on the way, and so does which controls are reached.
+- The keyboard reaches a drop if it reaches the place that it drops from. It reaches a body's shared stop by a load, a key press that made no move, or a move from a place that it reaches on another page.
 - A return is only judged if the dialog was opened and closed in one unbroken run of key presses, on the same page, and neither by Tab nor Shift+Tab. Closing back to the body that it was opened from is no wrong return.
 - Skipping forward in reading order isn't a jump, and nor is a dialog's wrapping between its first and last controls.
 - A detour is measured within one state, and only once Tab has been tried where it starts. It counts only a way that steps could take.
 - Steps close as few dialogs as they can, and then take the fewest presses. They don't get somewhere by a move that has always been a dialog's return to its opener, unless that opener is the body.
 - If a finding needs a press at the body, and no steps from a load allow it, the steps begin with `focus` at the body if that press has followed a click or a gap, or was saved without its arrival. Otherwise they begin further back, and take in the move that it followed.
-- The Tabs that go around a loop, or past a missed control, stop at the body if nobody has pressed Tab there after the same arrival.
+- The Tabs that go around a loop end at a stop where they've been. They, and the Tab past a missed control, end at the body if nobody has pressed Tab there after the same arrival.
+- Within a body's shared stop, steps still tell a load, a click and each move from another page apart.
 - All the visits from one opener that close one dialog to the same wrong place are one finding, which shows the visit with the best steps. If they opened it in more than eight ways, by key and place reached, only eight are compared.
 - If steps can't get from the opening to the closing in any of those visits, a wrong return's steps needn't open the dialog, and usually begin with `focus` inside it.
 - Each part of a listing is worked out afresh, so lines may shift if events arrive between two parts.

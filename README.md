@@ -25,7 +25,7 @@ Connect with any line-based client, and send this:
 
 Each line gets `OK`. Focus is going round `note` and `bold`, but that isn't a trap yet. `UNTRIED /cart` begins with the move that would settle it:
 
-    OK 4 of 4
+    OK 5 of 5
     /cart - note | Escape | load /cart - body then Tab*2
 
 After `KEY s1 12 Escape /cart - note`, the reply to `FINDINGS /cart` is:

@@ -5,8 +5,9 @@ import ./order { Detour }
 import ./protocol { Scope }
 import ./reach { Missed }
 import ./routes { Route }
-import ./site { Move, PageState, Place }
-import ./site_map { NodeId, SiteMap }
+import ./site { tab, Move, PageState, Place }
+import ./site_map { SiteMap }
+import ./stops { Stop }
 import ./wayfinder { Wayfinder, Ways }
 
 const max_named_controls = 10
@@ -46,7 +47,9 @@ pub fn find(map: SiteMap, ways: Ways, scope: Scope) -> List<Finding> {
 
   var found = List<Finding>()
   for item in loops.find(map) {
-    if item.members.any(id => scope.has(map.place(id).state)) { found.push(:closed_loop(item)) }
+    if item.members.any(stop => scope.has(map.place(stop.node).state)) {
+      found.push(:closed_loop(item))
+    }
   }
 
   all_missed = reach.find(map, ways)
@@ -95,8 +98,8 @@ pub fn describe(map: SiteMap, ways: Ways, finding: Finding) -> Text {
       and found.is_closed_on(map)
       and found.is_tried_throughout(map))
   claim if finding is :closed_loop(found) {
-    any id in found.members {
-      place = map.nodes[id].place
+    any stop in found.members {
+      place = map.nodes[stop.node].place
       is_headed(result, "trap", place) or is_headed(result, "loop", place)
     }
   }
@@ -150,25 +153,24 @@ fn describe_loop(map: SiteMap, ways: Ways, found: Loop) -> Text {
   proved require ways.are_on(map) and found.is_true_of(map)
 
   // **Steps.** They end inside the loop.
-  claim before line(_, _, _, route) { identical(route.map, map) and found.members.has(route.end) }
+  claim before line(_, _, _, route) { identical(route.map, map) and ends_inside(route, found) }
 
-  entrance = ways.nearest(found.members) else found.members[0]
-  place = map.place(entrance)
-  var route = ways.route_to(entrance)
-  tab_around(edit route, proof_only(found))
+  entrance = ways.nearest_stop(found.members) else found.members[0]
+  place = map.place(entrance.node)
+  var route = ways.route_to_stop(entrance)
+  tab_around(edit route, entrance, proof_only(found))
 
-  var names = found.members.first_items(max_named_controls)
-    .map(id => name_from(place, map.place(id)))
-    .join(", ")
-  if found.members.size > max_named_controls {
-    names.add(" and {found.members.size - max_named_controls} more")
-  }
+  var ids = found.members.map(stop => stop.node)
+  ids.dedup()
+  var names =
+    ids.first_items(max_named_controls).map(id => name_from(place, map.place(id))).join(", ")
+  if ids.size > max_named_controls { names.add(" and {ids.size - max_named_controls} more") }
 
   if found.is_trap {
     return line("trap", place, "no exit key leads out of {names}", route)
   }
 
-  untried = found.members.sum(id => map.untried_keys(map.nodes[id]).size)
+  untried = found.members.sum(stop => stop.untried_keys(map).size)
   doubt = if untried > 0 {
     untried.with_noun("move is untried", "moves are untried")
   } else {
@@ -178,14 +180,26 @@ fn describe_loop(map: SiteMap, ways: Ways, found: Loop) -> Text {
   line("loop", place, "nobody has got out of {names}, but {doubt}", route)
 }
 
-// Presses Tab until focus is back at a place where it has been, or it can't go on by Tab.
-fn tab_around(edit route: Route, within: ProofOnly<Loop>) {
-  proved require within.is_closed_on(route.map) and within.members.has(route.end)
-  claim route.extends(old route) and within.members.has(route.end)
+spec fn ends_inside(route: Route, found: Loop) -> Bool {
+  any stop in found.members { stop.node == route.end }
+}
 
-  var visited = Set<NodeId>()
-  while visited.add(route.end) {
-    if not route.press_tab() { return }
+// Presses Tab until focus is back at a stop where it has been, or it can't go on by Tab.
+fn tab_around(edit route: Route, entrance: Stop, within: ProofOnly<Loop>) {
+  proved require within.is_closed_on(route.map)
+  proved require within.members.has(entrance) and entrance.node == route.end
+  claim route.extends(old route) and ends_inside(route, within)
+
+  map = route.map
+  var at = entrance, visited = Set<Stop>()
+  while visited.add(at) {
+    invariant route.extends(old route) and within.members.has(at) and at.node == route.end
+
+    links = map.nodes[at.node].links
+    index =
+      at.moves(map).first_where(it => links[it].key == tab and route.can_follow(it)) else return
+    route.follow(index)
+    at = at.after(map, index)
   }
 }
 

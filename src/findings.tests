@@ -264,11 +264,30 @@ test "the Tabs around a loop, or past a missed control, suit how they came to th
   var audit = Audit()
   audit.declare("/ - - logo a")
   audit.load("body End a Tab body Tab z Tab a")
-  expect audit.steps_of("loop") == ["load / - body"]
+  expect audit.steps_of("loop") == ["load / - body then End Tab*3"]
   expect audit.steps_of("unreached") == ["load / - body"]
 
   audit.load("a")
   expect audit.steps_of("loop") == ["load / - a then Tab*3"]
+}
+
+test "a loop with two drops to one body names it once, and its steps go through both" {
+  var audit = Audit()
+  audit.load("a Tab body Tab b Tab body Tab a")
+  expect audit.found("loop") == [
+    "loop | / - a | nobody has got out of a, b, body, but 4 moves are untried | load / - a then Tab*4",
+  ]
+}
+
+test "a missed control doesn't wait for a stop that only a click leads to" {
+  var audit = Audit()
+  audit.declare("/ - - a z")
+  audit.load("a Tab body Tab a Shift+Tab a Tab body Shift+Tab a")
+  audit.click(each("body", "z Escape body"))
+  expect audit.found("unreachable").size == 1
+
+  audit.land("body")
+  expect audit.found("unreachable").is_empty()
 }
 
 test "a control is missed in a state that the map enters from a load, even if no steps do" {

@@ -1,73 +1,78 @@
 // Finds the loops that no observed move leaves, and decides which of them are traps.
 import graph
-import ./site_map { Node, NodeId, SiteMap }
+import ./site_map { SiteMap }
+import ./stops { Stop }
 
 pub type Verdict =
   | has_exit
   | unconfirmed  // Nobody has got out, but an exit key is untried, or they aren't declared.
   | trap
 
-spec fn every_exit_was_pressed(map: SiteMap, node: Node) -> Bool {
-  map.declarations.has(node.place.state) and map.has_nothing_to_try(node)
-}
-
-spec fn is_closed(map: SiteMap, members: Set<NodeId>) -> Bool {
-  every id in members {
-    every link in map.nodes[id].links { members.has(link.to) }
+// Whether someone went from one stop to the other.
+pub spec fn leads_to(map: SiteMap, from: Stop, to: Stop) -> Bool {
+  map.nodes.get(from.node) is some(node) and any index in 0..node.links.size {
+    from.has_taken(map, index) and from.after(map, index) == to
   }
 }
 
-fn is_exhausted(map: SiteMap, node: Node) -> Bool {
-  claim result == every_exit_was_pressed(map, node)
+fn next_stops(map: SiteMap, from: Stop) -> List<Stop> {
+  claim if from.is_on(map) {
+    every to: Stop { result.has(to) == leads_to(map, from, to) }
+  }
 
-  state = node.place.state
-  map.declarations.has(state) and map.exit_keys(state).all(key => node.has_tried(key))
+  from.moves(map).map(index => from.after(map, index))
 }
 
-pub fn judge(map: SiteMap, members: Set<NodeId>) -> Verdict {
-  require members.all(id => id < map.nodes.size)
+spec fn is_closed(map: SiteMap, members: Set<Stop>) -> Bool {
+  every from in members {
+    every to: Stop { members.has(to) or not leads_to(map, from, to) }
+  }
+}
+
+fn has_tried_all(map: SiteMap, stop: Stop) -> Bool {
+  claim if stop.is_on(map) { result == stop.is_exhausted(map) }
+
+  map.declarations.has(map.place(stop.node).state) and stop.untried_keys(map).is_empty()
+}
+
+pub fn judge(map: SiteMap, members: Set<Stop>) -> Verdict {
+  proved require every stop in members { stop.is_on(map) }
 
   // **Traps.** It's a trap exactly when every exit key was tried throughout, and no move leads out.
   claim (result is :trap)
-    == (is_closed(map, members)
-      and every id in members { every_exit_was_pressed(map, map.nodes[id]) })
+    == (is_closed(map, members) and every stop in members { stop.is_exhausted(map) })
   claim (result is :has_exit) == not is_closed(map, members)
 
-  if members.any(id => map.nodes[id].links.any(link => not members.has(link.to))) {
+  if members.any(stop => next_stops(map, stop).any(next => not members.has(next))) {
     return :has_exit
   }
 
-  if members.all(id => is_exhausted(map, map.nodes[id])) { :trap } else { :unconfirmed }
+  if members.all(stop => has_tried_all(map, stop)) { :trap } else { :unconfirmed }
 }
 
 // The harm is to blame a site for a trap that people get out of. No chain of observed moves, by any
 // keys and from any sessions, leads from a trap to anywhere outside it.
-pub proof fn nobody_has_escaped(map: SiteMap, members: Set<NodeId>, walk: [NodeId]) {
-  require members.all(id => id < map.nodes.size), walk.all(id => id < map.nodes.size)
+pub proof fn nobody_has_escaped(map: SiteMap, members: Set<Stop>, walk: [Stop]) {
+  require every stop in members { stop.is_on(map) }
   require judge(map, members) is :trap, walk.size > 0, members.has(walk[0])
-  require every i in 1..walk.size {
-    any link in map.nodes[walk[i - 1]].links { link.to == walk[i] }
-  }
-
+  require every i in 1..walk.size { leads_to(map, walk[i - 1], walk[i]) }
   claim members.has(walk[walk.size - 1])
 
   if walk.size > 1 { nobody_has_escaped(map, members, walk[..walk.size - 1]) }
 }
 
 // Each member leads to all the others. They're in the order of their places.
-pub type Loop { pub readonly members: List<NodeId>, pub readonly is_trap: Bool }
+pub type Loop { pub readonly members: List<Stop>, pub readonly is_trap: Bool }
 
 // These are on the map, and no move leads from one of them to anywhere else.
 pub spec fn Loop.is_closed_on(self, map: SiteMap) -> Bool {
-  @members.size > 0 and every id in @members {
-    id < map.nodes.size and every link in map.nodes[id].links { @members.has(link.to) }
+  @members.size > 0 and every from in @members {
+    from.is_on(map) and every to: Stop { @members.has(to) or not leads_to(map, from, to) }
   }
 }
 
 pub spec fn Loop.is_tried_throughout(self, map: SiteMap) -> Bool {
-  every id in @members {
-    map.nodes.get(id) is some(node) and every_exit_was_pressed(map, node)
-  }
+  every stop in @members { stop.is_exhausted(map) }
 }
 
 pub spec fn Loop.is_true_of(self, map: SiteMap) -> Bool {
@@ -77,19 +82,21 @@ pub spec fn Loop.is_true_of(self, map: SiteMap) -> Bool {
 pub fn find(map: SiteMap) -> List<Loop> {
   claim every found in result { found.is_true_of(map) }
 
-  moves = graph.Graph.of(map.nodes, (edges, node) => {
-    for link in node.links { edges.add(link.to) }
+  all = stops.all(map)
+  numbers = Map.of_pairs(List.filled_by(all.size, i => (all[i], i)))
+  moves = graph.Graph.of(all, (edges, stop) => {
+    for next in next_stops(map, stop) { edges.add(numbers[next]) }
   })
 
   var found = List<Loop>()
-  for component in moves.strongly_connected_components().to_lists() {
-    members = component.map(id => NodeId(id)).sorted()
-
-    // A place with no moves is the browser, or just where exploring stopped.
-    if map.nodes[members[0]].links.is_empty() { continue }
+  components = moves.strongly_connected_components().to_lists().map(it => it.sorted())
+  for component in components.sorted_by(it => it[0]) {
+    // A stop with no moves is the browser, or just where exploring stopped.
+    if moves.successors(component[0]).is_empty() { continue }
+    members = component.map(number => all[number])
     verdict = judge(map, Set.of(members))
     if verdict is not :has_exit { found.push(Loop { members, is_trap: verdict is :trap }) }
   }
 
-  found.sorted_by(it => it.members[0])
+  found
 }

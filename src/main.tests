@@ -399,7 +399,7 @@ test "the README's example" {
       """
     expect send("a", session).lines().count(it => it == "OK") == 12
     expect send("a", "UNTRIED /cart")
-      .starts_with("OK 4 of 4\n/cart - note | Escape | load /cart - body then Tab*2\n")
+      .starts_with("OK 5 of 5\n/cart - note | Escape | load /cart - body then Tab*2\n")
     expect send("a", "KEY s1 12 Escape /cart - note") == "OK"
 
     findings = """

@@ -37,6 +37,13 @@ const dropping_site: Site = Site {
   stride: 1,
 }
 
+// It's small enough that every key is often tried at every stop.
+const editor_site: Site = Site {
+  places: ["/ - body", "/ - a", "/ - b"],
+  declarations: ["/ - Escape a b ghost"],
+  stride: 1,
+}
+
 // It has two pages, two dialogs side by side, a state that isn't declared, and a control that's
 // never seen. One page loads with a dialog open.
 const wide_site: Site = Site {
@@ -741,7 +748,15 @@ test "the reports on random sessions agree with a plain model" {
 test "the reports agree with the model when focus drops to the body" {
   set_time_limit(120s)
   expect check_random_sessions(dropping_site)
-    == ["detour", "jump", "loop", "return", "trap", "unreachable", "unreached"]
+    == ["detour", "jump", "loop", "return", "trap", "unreached"]
+
+  // It has so many stops that they're seldom all tried.
+  expect check_sessions(dropping_site, 2789).has("unreachable")
+}
+
+test "the reports agree with the model when the stops at a body are tried throughout" {
+  set_time_limit(120s)
+  expect check_random_sessions(editor_site) == ["jump", "loop", "trap", "unreachable", "unreached"]
 }
 
 test "the reports agree with the model across pages, and where a state isn't declared" {
@@ -753,5 +768,5 @@ test "the reports agree with the model across pages, and where a state isn't dec
 // The seeds above never change, so this is the test that `stet test --for` takes further.
 test "the reports agree with the model from any seed" (seed: u32) {
   set_time_limit(120s)
-  for site in [small_site, dropping_site, wide_site] { _ = check_sessions(site, seed) }
+  for site in [small_site, dropping_site, editor_site, wide_site] { _ = check_sessions(site, seed) }
 }

@@ -3,7 +3,8 @@ part reach_lemmas
 
 import graph
 import ./site { Name, PageState, Place }
-import ./site_map { Node, NodeId, SiteMap }
+import ./site_map { LinkId, Node, NodeId, SiteMap }
+import ./stops { Stop }
 import ./wayfinder { Ways }
 
 // Why a missed control might yet be reached.
@@ -57,11 +58,33 @@ pub spec fn is_missed(map: SiteMap, place: Place) -> Bool {
     }
 }
 
-// Exit keys are declared, and none is left to try, wherever the keyboard reaches on this page.
+// Whether the keyboard is at this stop when it's at this node, or after one move from it. Being at
+// a body only counts for its shared stop, and only after a load or a landing.
+spec fn gives_stop(map: SiteMap, id: Int, stop: Stop) -> Bool {
+  node = map.nodes.get(id) else return false
+  (stop.node == id
+      and stop.drop is none
+      and (node.place.control != "body" or is_source(node, :loads_and_landings)))
+    or any index in 0..node.links.size {
+      to = node.links[index].to
+      to != id
+        and map.nodes[to].place.control == "body"
+        and stop == stops.reached_by(map, LinkId { from: id, index })
+    }
+}
+
+spec fn is_stop_reached(map: SiteMap, stop: Stop) -> Bool {
+  any id in 0..map.nodes.size {
+    is_reached(map, :loads_and_landings, id) and gives_stop(map, id, stop)
+  }
+}
+
+// Exit keys are declared, and none is left to try, at any stop that the keyboard reaches on this
+// page.
 pub spec fn is_explored(map: SiteMap, page: Name) -> Bool {
-  every id in 0..map.nodes.size {
-    if map.nodes[id].place.state.page == page and is_reached(map, :loads_and_landings, id) {
-      map.declarations.has(map.nodes[id].place.state) and map.has_nothing_to_try(map.nodes[id])
+  every stop: Stop {
+    if is_stop_reached(map, stop) and map.nodes.get(stop.node)?.place.state.page == page {
+      stop.is_exhausted(map)
     }
   }
 }
@@ -92,7 +115,7 @@ pub fn find(map: SiteMap, ways: Ways) -> List<Missed> {
   reached = reached_from(map, :loads_and_landings)
   from_loads = reached_from(map, :loads)
   entered = by_state(map, from_loads)
-  doubts = doubts_by_page(map, reached)
+  doubts = doubts_by_page(map, reached_stops(map, reached))
 
   var found = List<Missed>()
   for state, declaration in map.declarations {
@@ -148,21 +171,52 @@ fn by_state(map: SiteMap, ids: Set<NodeId>) -> Map<PageState, List<NodeId>> {
   groups
 }
 
-fn doubts_by_page(map: SiteMap, reached: Set<NodeId>) -> Map<Name, Doubt> {
+fn reached_stops(map: SiteMap, reached: Set<NodeId>) -> Set<Stop> {
+  claim every stop in result { stop.is_on(map) }
+  claim every stop: Stop {
+    result.has(stop)
+      == any id in 0..map.nodes.size { reached.has(id) and gives_stop(map, id, stop) }
+  }
+
+  var found = Set<Stop>()
+  for id in 0..map.nodes.size {
+    if reached.has(id) { found.extend(stops_given_by(map, id)) }
+  }
+
+  found
+}
+
+fn stops_given_by(map: SiteMap, id: NodeId) -> List<Stop> {
+  claim every stop in result { stop.is_on(map) }
+  claim every stop: Stop { result.has(stop) == gives_stop(map, id, stop) }
+
+  node = map.nodes[id]
+  var found = List<Stop>()
+  if not node.place.is_body() or node.arrivals.has_loaded or node.arrivals.has_landed {
+    found.push(Stop { node: id })
+  }
+
+  for index, link in node.links {
+    if link.to != id and map.place(link.to).is_body() {
+      found.push(stops.reached_by(map, LinkId { from: id, index }))
+    }
+  }
+
+  found
+}
+
+fn doubts_by_page(map: SiteMap, reached: Set<Stop>) -> Map<Name, Doubt> {
+  proved require every stop in reached { stop.is_on(map) }
   claim every page: Name {
-    result.has(page) == any id in 0..map.nodes.size {
-      node = map.nodes[id]
-      reached.has(id)
-        and node.place.state.page == page
-        and not (map.declarations.has(node.place.state) and map.has_nothing_to_try(node))
+    result.has(page) == any stop in reached {
+      map.nodes[stop.node].place.state.page == page and not stop.is_exhausted(map)
     }
   }
 
   var doubts = Map<Name, Doubt>()
-  for id, node in map.nodes {
-    if not reached.has(id) { continue }
-    state = node.place.state
-    if not map.untried_keys(node).is_empty() {
+  for stop in reached {
+    state = map.place(stop.node).state
+    if not stop.untried_keys(map).is_empty() {
       doubts[state.page] = :untried_moves
     } else if not map.declarations.has(state) and not doubts.has(state.page) {
       doubts[state.page] = :undeclared_state

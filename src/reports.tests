@@ -151,7 +151,7 @@ test "each drop has a line, after the shared stop and in the order of their plac
 test "a load, a click, a gap and a move from another page all share a stop at the body" {
   var audit = Audit()
   audit.declare("/ - Escape,F6,End")
-  audit.load("a Escape body End a")
+  audit.load("a Escape body End out")
   audit.click("body Tab a")
   audit.land("body Escape body")
   audit.load("/p::x Tab /p::y Enter body Shift+Tab a")

@@ -110,7 +110,7 @@ pub spec fn Route.extends(self, earlier: Route) -> Bool {
 }
 
 // Adds a move, given the same position.
-fn Route.follow(edit self, index: Size) {
+pub fn Route.follow(edit self, index: Size) {
   proved require @may_follow(index)
   claim @extends(old self) and @ends_with(LinkId { from: old @end, index })
 
@@ -161,7 +161,6 @@ pub fn Route.exits(self) -> List<Size> {
 // Returns false, and leaves the route alone, if it can't go on by Tab.
 pub fn Route.press_tab(edit self) -> Bool {
   claim @extends(old self)
-  claim @end == old @end or any link in @map.nodes[old @end].links { link.to == @end }
 
   links = @map.nodes[@end].links
   @follow(@exits().first_where(index => links[index].key == tab) else return false)

@@ -94,23 +94,3 @@ pub fn SiteMap.exit_keys(self, state: PageState) -> List<KeyName> {
   declaration = @declarations.get(state) else return everywhere
   everywhere + declaration.exit_keys.filter(key => key != tab and key != shift_tab)
 }
-
-spec fn Node.was_pressed(self, key: KeyName) -> Bool {
-  any link in @links { link.key == key }
-}
-
-// Whether Tab, Shift+Tab and every exit key that's declared for its state have been pressed here.
-pub spec fn SiteMap.has_nothing_to_try(self, node: Node) -> Bool {
-  node.was_pressed("Tab")
-    and node.was_pressed("Shift+Tab")
-    and if @declarations.get(node.place.state) is some(declaration) {
-      every key in declaration.exit_keys { node.was_pressed(key) }
-    }
-}
-
-// Returns the exit keys that nobody has been seen to press here.
-pub fn SiteMap.untried_keys(self, node: Node) -> List<KeyName> {
-  claim result.is_empty() == @has_nothing_to_try(node)
-
-  @exit_keys(node.place.state).filter(key => not node.has_tried(key))
-}

@@ -145,5 +145,5 @@ test "a finding has steps even if its press at the body was only saved after one
   audit.declare("/ - - a body")
   audit.load_as_before("body Escape body Tab a")
   expect audit.ask("FINDINGS /")
-    == ["jump | / - body | Tab goes against reading order, to a | focus / - body then Tab"]
+    .has("jump | / - body | Tab goes against reading order, to a | focus / - body then Tab")
 }

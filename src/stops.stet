@@ -40,6 +40,8 @@ pub fn Stop.after(self, map: SiteMap, index: Size) -> Stop {
 // Returns them in the order of their places. At a body the shared stop is first, if focus has been
 // there, and then come the drops by their place and key.
 pub fn all(map: SiteMap) -> List<Stop> {
+  claim every stop in result { stop.is_on(map) }
+
   var drops = List.filled(map.nodes.size, List<LinkId>()), entered = Set<NodeId>()
   for from, node in map.nodes {
     for index, link in node.links {

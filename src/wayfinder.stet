@@ -431,3 +431,20 @@ pub fn Ways.route_to_stop(self, stop: Stop) -> Route {
   last = stop.drop else @entrances.get(stop.node) else return Route(@finder.map, :focus, stop.node)
   @route_through(last)
 }
+
+// The same, for stops.
+pub fn Ways.nearest_stop(self, goals: [Stop]) -> Stop? {
+  claim if result is some(stop) { goals.has(stop) }
+
+  (_, at) = try List
+    .filled_by(goals.size, at => @cost_to(goals[at]).map(cost => (cost, at)))
+    .filter_map(it => it)
+    .min()
+  goals[at]
+}
+
+fn Ways.cost_to(self, stop: Stop) -> Int? {
+  finder = @finder
+  if @has_own_way(stop) { return finder.search.paths.cost(finder.spots[stop.node]) }
+  finder.cost_through(try (stop.drop else @entrances.get(stop.node)))
+}
