@@ -1,6 +1,6 @@
 // Finds the loops that no observed move leaves, and decides which of them are traps.
 import graph
-import ./site_map { SiteMap }
+import ./site_map { Node, SiteMap }
 import ./stops { Stop }
 
 pub type Verdict =
@@ -79,6 +79,23 @@ pub spec fn Loop.is_true_of(self, map: SiteMap) -> Bool {
   @is_closed_on(map) and @is_trap == @is_tried_throughout(map)
 }
 
+// Returns the positions of a body's links that were saved without their stop.
+fn moves_without_stop(node: Node) -> List<Size> {
+  if not node.place.is_body() { return [] }
+  List
+    .filled_by(node.links.size, index => Size(index))
+    .filter(index => node.links[index].lacks_arrival())
+}
+
+// Such a move may have been made from any stop at its body, so it may be how someone got out. That
+// holds until its key has been tried at this stop.
+fn may_have_left(map: SiteMap, stop: Stop, unplaced: [Size], members: Set<Stop>) -> Bool {
+  if unplaced.is_empty() { return false }
+  links = map.nodes[stop.node].links
+  tried = Set.of(stop.moves(map).map(index => links[index].key))
+  unplaced.any(index => not tried.has(links[index].key) and not members.has(stop.after(map, index)))
+}
+
 pub fn find(map: SiteMap) -> List<Loop> {
   claim every found in result { found.is_true_of(map) }
 
@@ -88,14 +105,18 @@ pub fn find(map: SiteMap) -> List<Loop> {
     for next in next_stops(map, stop) { edges.add(numbers[next]) }
   })
 
+  unplaced = map.nodes.map(node => moves_without_stop(node))
   var found = List<Loop>()
   components = moves.strongly_connected_components().to_lists().map(it => it.sorted())
   for component in components.sorted_by(it => it[0]) {
     // A stop with no moves is the browser, or just where exploring stopped.
     if moves.successors(component[0]).is_empty() { continue }
     members = component.map(number => all[number])
-    verdict = judge(map, Set.of(members))
-    if verdict is not :has_exit { found.push(Loop { members, is_trap: verdict is :trap }) }
+    inside = Set.of(members)
+    verdict = judge(map, inside)
+    if verdict is :has_exit { continue }
+    if members.any(stop => may_have_left(map, stop, unplaced[stop.node], inside)) { continue }
+    found.push(Loop { members, is_trap: verdict is :trap })
   }
 
   found

@@ -28,6 +28,11 @@ pub data LinkId { from: NodeId, index: Size }
 // only looks on the map like a way from one to another.
 pub fn Link.leads_on(self) -> Bool { @tally.times > @tally.returns }
 
+// Whether an older version saved a press of it without saying how focus had arrived.
+pub fn Link.lacks_arrival(self) -> Bool {
+  @follows_stay or @tally.times > @tally.after_loads + @tally.after_moves + @tally.after_others
+}
+
 pub data Node { place: Place, arrivals: Arrivals, links: List<Link> = [] }
 
 pub fn Node.has_tried(self, key: KeyName) -> Bool { @links.any(link => link.key == key) }

@@ -100,13 +100,18 @@ test "the rules refuse a passage whose moves aren't on the map, or don't meet" {
   })
 }
 
+// Leaves the moves as the first version saved them.
+fn Audit.forget_arrivals(edit self) {
+  for key in @state.passages.all().keys() { @state.passages.remove(key) }
+  for (key, tally) in @state.moves.all().to_list() {
+    @state.moves.put(key, Tally { times: tally.times, returns: tally.returns })
+  }
+}
+
 test "moves that were saved without their arrivals have steps that begin with focus" {
   var audit = Audit()
   audit.load("body Tab a Enter m:body Tab m:x Escape b")
-  for key in audit.state.passages.all().keys() { audit.state.passages.remove(key) }
-  for (key, tally) in audit.state.moves.all().to_list() {
-    audit.state.moves.put(key, Tally { times: tally.times, returns: tally.returns })
-  }
+  audit.forget_arrivals()
 
   finding = "return | / m x | Escape closes it and goes to b, but it was opened from a"
   expect audit.ask("FINDINGS /") == ["{finding} | focus / m x then Escape"]
@@ -145,5 +150,37 @@ test "a finding has steps even if its press at the body was only saved after one
   audit.declare("/ - - a body")
   audit.load_as_before("body Escape body Tab a")
   expect audit.ask("FINDINGS /")
-    .has("jump | / - body | Tab goes against reading order, to a | focus / - body then Tab")
+    == ["jump | / - body | Tab goes against reading order, to a | focus / - body then Tab"]
+}
+
+// Adds a session as one or the other of the older versions saved it.
+fn saved_without_stops(walk: Str) -> Audit {
+  var audit = Audit()
+  audit.load_as_before(walk)
+  if each(false, true) { audit.forget_arrivals() }
+  audit
+}
+
+test "a key that was saved without its stop has to be tried again" {
+  audit = saved_without_stops("body Escape body Tab a Enter body Escape body Shift+Tab a")
+  expect audit.ask("UNTRIED /").filter(it => it.starts_with("/ - body | Tab Shift+Tab |")).size == 2
+}
+
+test "a way out that was saved without its stop keeps a loop off the list until it's tried again" {
+  var audit = saved_without_stops("a Tab body Escape body F6 out")
+  audit.declare("/ - -")
+  audit.load("a Shift+Tab a Tab body Shift+Tab a Tab body Tab a")
+  expect audit.ask("FINDINGS /").is_empty()
+
+  audit.load("a Tab body F6 body")
+  expect audit.ask("FINDINGS /")
+    == ["trap | / - a | no exit key leads out of a, body | load / - a then Tab*2"]
+}
+
+test "a visit that was saved so that steps can't follow it doesn't displace one that they can" {
+  var audit = Audit()
+  audit.load("a Enter m:x Enter m:body Tab m:close Enter b")
+  audit.forget_arrivals()
+  audit.load("a Enter m:x Escape b")
+  expect audit.ask("FINDINGS /") is [only] and only.ends_with("| load / - a then Enter Escape")
 }
