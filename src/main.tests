@@ -380,6 +380,53 @@ test "closing a dialog back to the body that opened it is a drop like any other"
   })
 }
 
+test "a link is no way out of a trap, unless its key is declared" {
+  with_server(() => {
+    var helper = Helper()
+    helper.declare("/ cookies Escape privacy")
+    helper.walk("LOAD cookies privacy, Tab cookies privacy")
+    helper.walk("Shift+Tab cookies privacy, Escape cookies privacy")
+    trap = "trap | / cookies privacy | no exit key leads out of privacy | load / cookies privacy then Tab"
+    expect helper.ask("FINDINGS -") == [trap]
+
+    helper.walk("Enter /privacy - body")
+    expect helper.ask("FINDINGS -") == [trap]
+    expect helper.ask("UNTRIED /privacy")
+      == ["/privacy - body | Tab Shift+Tab | load / cookies privacy then Enter"]
+
+    helper.declare("/ cookies Escape,Enter privacy")
+    expect helper.ask("FINDINGS -").is_empty()
+  })
+}
+
+test "a shared dialog is no way out of a trap, until someone leaves it for somewhere else" {
+  with_server(() => {
+    var helper = Helper()
+    helper.declare("/ - - help note")
+    helper.walk("LOAD help, Shift+Tab - - -, LOAD help, Enter faq close, Escape help")
+    helper.walk("Tab note, Tab note, Shift+Tab note, F1 faq close, Escape note")
+    expect helper.ask("FINDINGS /")
+      == ["trap | / - note | no exit key leads out of note | load / - help then Tab*2"]
+
+    helper.walk("F1 faq close, Escape help")
+    expect helper.ask("FINDINGS /") is [only] and only.starts_with("return |")
+  })
+}
+
+test "a nested dialog is a way out of a trap once it has closed both" {
+  with_server(() => {
+    var helper = Helper()
+    helper.declare("/ edit Escape cancel")
+    helper.walk("LOAD open, Enter edit cancel, Tab edit cancel, Shift+Tab edit cancel")
+    helper.walk("Escape edit cancel, Enter edit/sure yes, Escape edit cancel")
+    expect helper.ask("FINDINGS /")
+      == ["trap | / edit cancel | no exit key leads out of cancel | load / - open then Enter Tab"]
+
+    helper.walk("Enter edit/sure yes, Enter open")
+    expect helper.ask("FINDINGS /").is_empty()
+  })
+}
+
 test "the README's example" {
   with_server(() => {
     greet("a")
