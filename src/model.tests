@@ -7,8 +7,14 @@ const keys: List<Text> = ["Tab", "Shift+Tab", "Escape", "Enter"]
 const out = "- - -"
 
 // A page loads at one of the first `entrances` places. Tab often goes `stride` places on, and other
-// keys often stay put.
-data Site { places: List<Text>, declarations: List<Text>, stride: Size, entrances: Size = 1 }
+// keys often stay put. With `returns`, closing a dialog nearly always goes back to its opener.
+data Site {
+  places: List<Text>,
+  declarations: List<Text>,
+  stride: Size,
+  entrances: Size = 1,
+  returns: Bool = false,
+}
 
 const small_site: Site = Site {
   places: ["/ - a", "/ - b", "/ - c", "/ - d", "/ m x", "/ m y", "/ m/n z", out],
@@ -53,6 +59,15 @@ const wide_site: Site = Site {
   entrances: 3,
 }
 
+// Its dialogs have several openers, and any key may be a link.
+const helpful_site: Site = Site {
+  places: ["/ - a", "/ - b", "/ - c", "/ m x", "/ m/n z", "/ help x", "/p - a"],
+  declarations: ["/ - - a b c", "/ m - x", "/ m/n Escape z", "/ help Enter x"],
+  stride: 0,
+  entrances: 3,
+  returns: true,
+}
+
 fn is_body(place: Str) -> Bool { place.ends_with(" body") }
 
 fn page_of(place: Str) -> Str { place.cut(' ').0 }
@@ -66,6 +81,13 @@ fn is_above(inner: Str, outer: Str) -> Bool {
   if page_of(inner) != page_of(outer) or state_of(inner).ends_with(" -") { return false }
   state_of(outer).ends_with(" -") or inner.starts_with("{state_of(outer)}/")
 }
+
+// Whether a place is in the state that `dialog` is in, or in a dialog on top of that.
+fn is_within(place: Str, dialog: Str) -> Bool {
+  state_of(place) == state_of(dialog) or is_above(place, dialog)
+}
+
+fn is_link(from: Str, to: Str) -> Bool { to != out and page_of(to) != page_of(from) }
 
 // Returns the words of the declaration of a place's state.
 fn Site.declaration(self, place: Str) -> List<Str>? {
@@ -105,6 +127,7 @@ fn random_events(site: Site, seed: Int) -> List<Sent> {
   })
 
   var events = List<Sent>(), at = [0, 0], numbers = [0, 0]
+  var last_in_state = Map<(Int, Text), Int>()
   for _ in 0..rng.below(120) {
     session = rng.below(2)
     numbers[session] += 1
@@ -117,9 +140,13 @@ fn random_events(site: Site, seed: Int) -> List<Sent> {
     } else if is_body(places[at[session]]) and rng.below(2) == 0 {
       at[session] = rng.below(places.size)  // The browser goes on from wherever it had been.
     } else {
-      at[session] = targets[at[session] * keys.size + key]
+      target = targets[at[session] * keys.size + key]
+      returns = site.returns and is_above(places[at[session]], places[target]) and rng.below(20) > 0
+      opener = last_in_state.get((session, copy state_of(places[target]))) else target
+      at[session] = if returns { opener } else { target }
     }
 
+    last_in_state[(session, copy state_of(places[at[session]]))] = at[session]
     if rng.below(20) == 0 { continue }
     events.push(Sent { session, number: numbers[session], action, place: places[at[session]] })
     if rng.below(20) == 0 { events.push(events[rng.below(events.size)]) }
@@ -224,11 +251,34 @@ fn Model.new(site: Site, events: [Sent]) -> Model {
   model
 }
 
-fn Model.reachable(self, start: Stop) -> Set<Stop> {
+// Whether anyone has left the dialog that this place is in, except by a link or by returning to the
+// control that opened it.
+fn Model.has_been_left(self, dialog: Str) -> Bool {
+  @moves.any(((from, key, to), _) => {
+    is_within(from, dialog)
+      and not (is_within(to, dialog) or is_link(from, to))
+      and (@leading_on.has((from, key, to)) or not @is_opener(to, dialog))
+  })
+}
+
+// Whether a return to this place is known to be one from this dialog, and not from one below it.
+fn Model.is_opener(self, place: Str, dialog: Str) -> Bool {
+  is_directly_on = state_of(place).ends_with(" -") == not dialog[1..].has('/')
+  is_directly_on or @moves.all(((from, _, to), _) => {
+    from != place or not is_above(to, from) or state_of(to) == state_of(dialog)
+  })
+}
+
+fn Model.counts_for_loops(self, from: Str, key: Text, to: Str) -> Bool {
+  if @site.exit_keys(from).has(key) { return true }
+  not is_link(from, to) and (not is_above(to, from) or @has_been_left(to))
+}
+
+fn reachable(hops: [(Stop, Text, Stop)], start: Stop) -> Set<Stop> {
   var seen = Set.of([start]), size = 0
   while size < seen.size {
     size = seen.size
-    for (from, _, to) in @hops {
+    for (from, _, to) in hops {
       if seen.has(from) { seen.add(to) }
     }
   }
@@ -312,7 +362,8 @@ fn fewest_presses(ways: Map<Position, (Int, Int)>, is_goal: fn(Position) -> Bool
 
 // Returns the members of each loop that nobody has left, in order, and the traps first.
 fn Model.loops(self) -> List<List<Stop>> {
-  onward = Map.of(@hops.keys(), it => (it.0, @reachable(it.0)))
+  hops = @hops.keys().filter(it => @counts_for_loops(it.0.place, it.1, it.2.place))
+  onward = Map.of(hops, it => (it.0, reachable(hops, it.0)))
   closed = onward.filter_map((stop, reached) => {
     is_closed = reached.all(it => onward.get(it) is some(back) and back.has(stop))
     if is_closed { reached.keys().sorted() } else { none }
@@ -686,6 +737,28 @@ fn check_steps(model: Model, rows: [List<Text>], row: [Text]) {
   }
 }
 
+// This goes by the sessions, and not by the map. Whoever stepped out of a trap followed a link, or
+// opened a dialog that they left by a link, left for where they had been, or weren't seen to leave.
+fn check_nobody_escaped(site: Site, events: [Sent], trap: [Stop]) {
+  for event in events {
+    before = joined_to(events, event) else continue
+    if not trap.has(position_after(events, before).stop()) { continue }
+    if trap.has(position_after(events, event).stop()) { continue }
+
+    expect not site.exit_keys(before.place).has(event.action)
+    if is_link(before.place, event.place) { continue }
+    expect is_above(event.place, before.place)
+    var at = event
+    while is_within(at.place, event.place) {
+      at = events.first_where(it => joined_to(events, it) == at) else break
+    }
+
+    expect is_within(at.place, event.place)
+      or is_link(event.place, at.place)
+      or at.place == before.place
+  }
+}
+
 // Returns the kind of each finding.
 fn check_findings(audit: Audit, model: Model, site: Site, events: [Sent]) -> List<Text> {
   rows = audit.rows("FINDINGS -")
@@ -702,6 +775,10 @@ fn check_findings(audit: Audit, model: Model, site: Site, events: [Sent]) -> Lis
       if row[0] != kind { continue }
       control = row[2].words().list()[word].trim_suffix(",")
       expect ends.any(it => it.place.ends_with(" {control}"))
+    }
+
+    if row[0] == "trap" and model.loop_in(rows, row) is some(members) {
+      check_nobody_escaped(site, events, members)
     }
 
     if row[0] == "unreachable" {
@@ -765,8 +842,16 @@ test "the reports agree with the model across pages, and where a state isn't dec
     == ["jump", "loop", "return", "trap", "unreachable", "unreached"]
 }
 
+test "the reports agree with the model when dialogs return to several openers" {
+  set_time_limit(120s)
+  expect check_random_sessions(helpful_site)
+    == ["jump", "loop", "return", "trap", "unreachable", "unreached"]
+}
+
 // The seeds above never change, so this is the test that `stet test --for` takes further.
 test "the reports agree with the model from any seed" (seed: u32) {
   set_time_limit(120s)
-  for site in [small_site, dropping_site, editor_site, wide_site] { _ = check_sessions(site, seed) }
+  for site in [small_site, dropping_site, editor_site, wide_site, helpful_site] {
+    _ = check_sessions(site, seed)
+  }
 }
