@@ -1,10 +1,10 @@
 # Notes
 
 ## Open questions
-There are none.
+- **Should closing a dialog back to the body that opened it count as leaving it?** Here it doesn't, since it's a return. So if F1 opens a dialog from a drop in a trap, and Escape and then Tab get past the trap, it's still a trap until F1 is declared. Counting it would hide every trap that opens a dialog which has also been opened and closed after a load.
 
 ## Rules that must always hold
-1. A loop is called a trap only after every declared exit key has been tried at every stop in it, and never if someone has been seen to get out.
+1. A loop is called a trap only after every declared exit key has been tried at every stop in it, and never if someone has been seen to get out, other than by a side trip. That's a link, or the opening of a dialog that has only been left by links and returns, by a key that isn't an exit key there.
 2. The steps that reproduce a finding are moves that someone really made, and each starts where the one before it ended.
 3. Events on either side of a sequence gap are never joined into a move, and nor are events of different sessions.
 4. A control isn't called unreachable if the keyboard has reached it from a page load, or while exit keys are untried or undeclared at any stop that the keyboard reaches on its page.
@@ -19,8 +19,9 @@ There are none.
 - An event that comes late doesn't fill its gap, and a rejected event leaves one.
 - A session's name is its auditor's own, on one site.
 - If a key has led to different places from one control, the map keeps each, and steps may use any of them. At the body, they may use any that followed the same arrival.
-- Any observed move out of a loop is an exit, whatever its key, even one that follows a link.
-- A dialog is one page state, whichever control opened it. So a loop that opens a dialog counts as having that dialog's other ways out. A helper can prevent that by naming the dialog after its opener.
+- Any observed move out of a loop is an exit, whatever its key, unless it's a side trip.
+- A dialog has been left, for all of its openers, once focus has gone from it to the browser, to a dialog that replaces it, or back to the page after an opening that wasn't seen. A link doesn't leave it, even by one of its exit keys.
+- If `edit/sure` opens from `edit`, a return from it to the page is taken to close both, and so leaves it, unless the control that it returns to opens no other dialog.
 - A state that isn't declared has no jumps, detours or missed controls, and a loop through it is never a trap.
 - A key press after a gap, or from the browser, counts as reaching its control. A click doesn't, and nor do the keys pressed after one.
 - Controls are only missed in a state that keys have entered from a page load. That goes by the map, however focus came to the body on the way, and so does which controls are reached.

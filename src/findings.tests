@@ -58,6 +58,68 @@ test "a trap can span page states, and each has its own exit keys" {
     == ["trap | / - a | no exit key leads out of a, (/ tip ok) | load / - a then Tab*2"]
 }
 
+// Tab and Shift+Tab stay on note, and lead from help to the browser.
+fn stuck_on_note() -> Audit {
+  var audit = Audit()
+  audit.declare("/ - -")
+  audit.load("note Tab note Shift+Tab note")
+  audit.load("help Tab out")
+  audit
+}
+
+test "a dialog doesn't hide a trap if it has only been left by a link or a return, or not at all" {
+  var audit = stuck_on_note()
+  audit.load("help Enter faq:x Escape help")
+  audit.load(
+    each(
+      "note F1 faq:x",
+      "note F1 faq:x Tab /more::top",
+      "note F1 faq:x Enter faq/tip:y Escape faq:x Escape note",
+      "note F1 faq:x Enter faq/tip:y Escape note",
+      "note F1 a/b:x Escape note",
+      "body F1 faq:x Escape body F1 faq:x",
+    )
+  )
+  audit.load("note F1 faq:x")
+  expect audit.found("trap")
+    == ["trap | / - note | no exit key leads out of note | load / - note then Tab"]
+}
+
+test "a dialog is a way out if it has been left in any other way, or opens by an exit key" {
+  var audit = stuck_on_note()
+  audit.load("help Enter faq:x Escape help")
+  audit.load("note F1 faq:x Escape note")
+  match each(0..5) {
+    0 => audit.load("note F1 faq:x Tab out")
+    1 => audit.load("note F1 faq:x Enter other:y")
+    2 => audit.load("note F1 faq:x Enter faq/tip:y Escape help")
+    3 => audit.click("faq:x Escape help")  // It isn't known what opened it.
+    else => audit.declare("/ - F1")
+  }
+
+  expect audit.found("trap").is_empty()
+}
+
+test "closing two dialogs gets out of the outer one, even if their opener also opens the inner" {
+  var audit = Audit()
+  audit.declare("/ edit -")
+  audit.load("open F2 edit/sure:yes Enter open")
+  audit.load("edit:a Tab edit:a Shift+Tab edit:a Enter edit/sure:yes Escape edit:a")
+  expect audit.found("trap").size == 1
+
+  audit.load(
+    each("open Enter edit:a", "open Enter intro:next Enter edit:a")
+      + " Enter edit/sure:yes Enter open"
+  )
+  expect audit.found("trap").is_empty()
+}
+
+test "a control from which only a link has been followed isn't a loop" {
+  var audit = Audit()
+  audit.load("a Enter /p::x Enter a")
+  expect audit.ask("FINDINGS -").is_empty()
+}
+
 test "a large loop names only its first controls" {
   var audit = Audit()
   audit.load("a Tab b Tab c Tab d Tab e Tab f Tab g Tab h Tab i Tab j Tab k Tab l Tab a")

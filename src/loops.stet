@@ -1,5 +1,7 @@
-// Finds the loops that no observed move leaves, and decides which of them are traps.
+// Finds the loops that no observed move leaves, and decides which of them are traps. It goes on as
+// if side trips weren't there.
 import graph
+import ./side_trips { is_side_trip, SideTrips }
 import ./site_map { Node, SiteMap }
 import ./stops { Stop }
 
@@ -8,19 +10,24 @@ pub type Verdict =
   | unconfirmed  // Nobody has got out, but an exit key is untried, or they aren't declared.
   | trap
 
-// Whether someone went from one stop to the other.
+// Whether someone went from one stop to the other, other than on a side trip.
 pub spec fn leads_to(map: SiteMap, from: Stop, to: Stop) -> Bool {
   map.nodes.get(from.node) is some(node) and any index in 0..node.links.size {
-    from.has_taken(map, index) and from.after(map, index) == to
+    from.has_taken(map, index)
+      and not is_side_trip(map, node, node.links[index])
+      and from.after(map, index) == to
   }
 }
 
-fn next_stops(map: SiteMap, from: Stop) -> List<Stop> {
-  claim if from.is_on(map) {
-    every to: Stop { result.has(to) == leads_to(map, from, to) }
+fn next_stops(trips: SideTrips, from: Stop) -> List<Stop> {
+  claim if from.is_on(trips.map) {
+    every to: Stop { result.has(to) == leads_to(trips.map, from, to) }
   }
 
-  from.moves(map).map(index => from.after(map, index))
+  node = trips.map.nodes[from.node]
+  from.moves(trips.map)
+    .filter(index => not trips.has(node, node.links[index]))
+    .map(index => from.after(trips.map, index))
 }
 
 spec fn is_closed(map: SiteMap, members: Set<Stop>) -> Bool {
@@ -35,30 +42,30 @@ fn has_tried_all(map: SiteMap, stop: Stop) -> Bool {
   map.declarations.has(map.place(stop.node).state) and stop.untried_keys(map).is_empty()
 }
 
-pub fn judge(map: SiteMap, members: Set<Stop>) -> Verdict {
-  proved require every stop in members { stop.is_on(map) }
+pub fn judge(trips: SideTrips, members: Set<Stop>) -> Verdict {
+  proved require every stop in members { stop.is_on(trips.map) }
 
   // **Traps.** It's a trap exactly when every exit key was tried throughout, and no move leads out.
   claim (result is :trap)
-    == (is_closed(map, members) and every stop in members { stop.is_exhausted(map) })
-  claim (result is :has_exit) == not is_closed(map, members)
+    == (is_closed(trips.map, members) and every stop in members { stop.is_exhausted(trips.map) })
+  claim (result is :has_exit) == not is_closed(trips.map, members)
 
-  if members.any(stop => next_stops(map, stop).any(next => not members.has(next))) {
+  if members.any(stop => next_stops(trips, stop).any(next => not members.has(next))) {
     return :has_exit
   }
 
-  if members.all(stop => has_tried_all(map, stop)) { :trap } else { :unconfirmed }
+  if members.all(stop => has_tried_all(trips.map, stop)) { :trap } else { :unconfirmed }
 }
 
-// The harm is to blame a site for a trap that people get out of. No chain of observed moves, by any
-// keys and from any sessions, leads from a trap to anywhere outside it.
-pub proof fn nobody_has_escaped(map: SiteMap, members: Set<Stop>, walk: [Stop]) {
-  require every stop in members { stop.is_on(map) }
-  require judge(map, members) is :trap, walk.size > 0, members.has(walk[0])
-  require every i in 1..walk.size { leads_to(map, walk[i - 1], walk[i]) }
+// The harm is to blame a site for a trap that people get out of. No chain of observed moves, from
+// any sessions, leads from a trap to anywhere outside it without a side trip.
+pub proof fn nobody_has_escaped(trips: SideTrips, members: Set<Stop>, walk: [Stop]) {
+  require every stop in members { stop.is_on(trips.map) }
+  require judge(trips, members) is :trap, walk.size > 0, members.has(walk[0])
+  require every i in 1..walk.size { leads_to(trips.map, walk[i - 1], walk[i]) }
   claim members.has(walk[walk.size - 1])
 
-  if walk.size > 1 { nobody_has_escaped(map, members, walk[..walk.size - 1]) }
+  if walk.size > 1 { nobody_has_escaped(trips, members, walk[..walk.size - 1]) }
 }
 
 // Each member leads to all the others. They're in the order of their places.
@@ -80,11 +87,11 @@ pub spec fn Loop.is_true_of(self, map: SiteMap) -> Bool {
 }
 
 // Returns the positions of a body's links that were saved without their stop.
-fn moves_without_stop(node: Node) -> List<Size> {
+fn moves_without_stop(trips: SideTrips, node: Node) -> List<Size> {
   if not node.place.is_body() { return [] }
   List
     .filled_by(node.links.size, index => Size(index))
-    .filter(index => node.links[index].lacks_arrival())
+    .filter(index => node.links[index].lacks_arrival() and not trips.has(node, node.links[index]))
 }
 
 // Such a move may have been made from any stop at its body, so it may be how someone got out. That
@@ -99,13 +106,14 @@ fn may_have_left(map: SiteMap, stop: Stop, unplaced: [Size], members: Set<Stop>)
 pub fn find(map: SiteMap) -> List<Loop> {
   claim every found in result { found.is_true_of(map) }
 
+  trips = SideTrips(map)
   all = stops.all(map)
   numbers = Map.of_pairs(List.filled_by(all.size, i => (all[i], i)))
   moves = graph.Graph.of(all, (edges, stop) => {
-    for next in next_stops(map, stop) { edges.add(numbers[next]) }
+    for next in next_stops(trips, stop) { edges.add(numbers[next]) }
   })
 
-  unplaced = map.nodes.map(node => moves_without_stop(node))
+  unplaced = map.nodes.map(node => moves_without_stop(trips, node))
   var found = List<Loop>()
   components = moves.strongly_connected_components().to_lists().map(it => it.sorted())
   for component in components.sorted_by(it => it[0]) {
@@ -113,7 +121,7 @@ pub fn find(map: SiteMap) -> List<Loop> {
     if moves.successors(component[0]).is_empty() { continue }
     members = component.map(number => all[number])
     inside = Set.of(members)
-    verdict = judge(map, inside)
+    verdict = judge(trips, inside)
     if verdict is :has_exit { continue }
     if members.any(stop => may_have_left(map, stop, unplaced[stop.node], inside)) { continue }
     found.push(Loop { members, is_trap: verdict is :trap })

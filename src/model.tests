@@ -261,12 +261,11 @@ fn Model.has_been_left(self, dialog: Str) -> Bool {
   })
 }
 
-// Whether a return to this place is known to be one from this dialog, and not from one below it.
+// Whether a return to this place is known to be this dialog's, and not that of one below it.
 fn Model.is_opener(self, place: Str, dialog: Str) -> Bool {
-  is_directly_on = state_of(place).ends_with(" -") == not dialog[1..].has('/')
-  is_directly_on or @moves.all(((from, _, to), _) => {
-    from != place or not is_above(to, from) or state_of(to) == state_of(dialog)
-  })
+  openings = @moves.keys().filter(it => is_above(it.2, it.0))
+  openings.all(it => it.0 != place or state_of(it.2) == state_of(dialog))
+    or openings.all(it => state_of(it.2) != state_of(dialog) or not is_above(it.0, place))
 }
 
 fn Model.counts_for_loops(self, from: Str, key: Text, to: Str) -> Bool {

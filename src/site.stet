@@ -35,6 +35,25 @@ pub fn PageState.is_inside(self, outer: PageState) -> Bool {
     or (@dialog.strip_prefix(outer.dialog) is some(rest) and rest.starts_with("/"))
 }
 
+pub fn PageState.is_within(self, outer: PageState) -> Bool { self == outer or @is_inside(outer) }
+
+// Returns this dialog, and each that it's open on top of.
+pub fn PageState.open_dialogs(self) -> List<PageState> {
+  claim every other: PageState {
+    other.dialog == nothing or result.has(other) == @is_within(other)
+  }
+
+  if @dialog == nothing { return [] }
+  var found: List<PageState> = [self]
+  for end in 1..@dialog.size {
+    if @dialog.bytes[end] == '/' {
+      found.push(PageState { ..self, dialog: Name(@dialog[..end]) })
+    }
+  }
+
+  found
+}
+
 // What a page state is meant to offer. Its controls are in reading order.
 pub data Declaration { exit_keys: List<KeyName>, controls: List<Name> }
   where exit_keys.size <= max_exit_keys and controls.size <= max_controls

@@ -94,7 +94,15 @@ pub fn SiteMap.ids_where(self, test: fn(Node) -> Bool) -> List<NodeId> {
 }
 
 // Tab and Shift+Tab are exit keys everywhere, whether or not they're declared.
+pub spec fn SiteMap.is_exit_key(self, state: PageState, key: KeyName) -> Bool {
+  key == "Tab"
+    or key == "Shift+Tab"
+    or (@declarations.get(state) is some(declaration) and declaration.exit_keys.has(key))
+}
+
 pub fn SiteMap.exit_keys(self, state: PageState) -> List<KeyName> {
+  claim every key: KeyName { result.has(key) == @is_exit_key(state, key) }
+
   everywhere: List<KeyName> = [tab, shift_tab]
   declaration = @declarations.get(state) else return everywhere
   everywhere + declaration.exit_keys.filter(key => key != tab and key != shift_tab)

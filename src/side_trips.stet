@@ -1,0 +1,122 @@
+// Tells which moves are side trips, and so no way out of a loop: following a link, and opening a
+// dialog that nobody has left except by a link or by returning to its opener.
+import ./site { browser, PageState, Place }
+import ./site_map { Link, Node, NodeId, SiteMap }
+
+// ## What a side trip is
+
+// A move by an exit key is never one.
+pub spec fn is_side_trip(map: SiteMap, node: Node, link: Link) -> Bool {
+  to = map.nodes.get(link.to)?.place else return false
+  not map.is_exit_key(node.place.state, link.key)
+    and (goes_to_other_page(node.place, to)
+      or (to.state.is_inside(node.place.state) and not has_been_left(map, to.state)))
+}
+
+spec fn goes_to_other_page(from: Place, to: Place) -> Bool {
+  to != browser and to.state.page != from.state.page
+}
+
+spec fn has_been_left(map: SiteMap, dialog: PageState) -> Bool {
+  any node in map.nodes {
+    node.place.state.is_within(dialog)
+      and any link in node.links { leaves(map, node, link, dialog) }
+  }
+}
+
+// Whether this move from within a dialog has left it, other than as a link or as its own return.
+spec fn leaves(map: SiteMap, node: Node, link: Link, dialog: PageState) -> Bool {
+  to = map.nodes.get(link.to)?.place else return false
+  not to.state.is_within(dialog)
+    and not goes_to_other_page(node.place, to)
+    and (link.tally.times > link.tally.returns or may_close_another(map, dialog, link.to))
+}
+
+// A return that closes two dialogs goes to the opener of the outer one, and gets out of the inner.
+// It may have, if this one opens from a dialog above that opener, and the opener opens any other.
+spec fn may_close_another(map: SiteMap, dialog: PageState, opener: NodeId) -> Bool {
+  below = map.nodes.get(opener)?.place.state else return false
+  (any id in 0..map.nodes.size {
+    opens(map, id, dialog) and map.nodes[id].place.state.is_inside(below)
+  }) and any other: PageState { opens(map, opener, other) and other != dialog }
+}
+
+spec fn opens(map: SiteMap, id: Int, dialog: PageState) -> Bool {
+  map.nodes.get(id) is some(node)
+    and dialog.is_inside(node.place.state)
+    and any link in node.links { map.nodes.get(link.to)?.place.state == dialog }
+}
+
+// ## Finding them
+
+pub type SideTrips { pub readonly map: read SiteMap, unleft: Set<PageState> }
+  claim every node in @map.nodes {
+    state = node.place.state
+    state.dialog == site.nothing or @unleft.has(state) == not has_been_left(@map, state)
+  }
+
+pub fn SideTrips.new(map: SiteMap) -> SideTrips {
+  claim identical(result.map, map)
+
+  var unleft = Set<PageState>()
+  for node in map.nodes { unleft.add(node.place.state) }
+
+  openers = Openers(map)
+  for node in map.nodes {
+    for dialog in node.place.state.open_dialogs() {
+      if unleft.has(dialog) and node.links.any(link => openers.is_leaving(node, link, dialog)) {
+        unleft.swap_remove(dialog)
+      }
+    }
+  }
+
+  SideTrips { map, unleft }
+}
+
+pub fn SideTrips.has(self, node: Node, link: Link) -> Bool {
+  claim result == is_side_trip(@map, node, link)
+
+  from = node.place
+  to = @map.place(link.to)
+  (is_link(from, to) or (to.state.is_inside(from.state) and @unleft.has(to.state)))
+    and not @map.exit_keys(from.state).has(link.key)
+}
+
+fn is_link(from: Place, to: Place) -> Bool { to.state.page != from.state.page and to != browser }
+
+type Openers {
+  map: read SiteMap,
+  dialogs: List<Set<PageState>>,           // The dialogs that each node opens.
+  states: Map<PageState, Set<PageState>>,  // The states that each dialog opens from.
+}
+
+fn Openers.new(map: SiteMap) -> Openers {
+  dialogs = map.nodes.map(node => opened_from(map, node))
+  var states = Map<PageState, Set<PageState>>()
+  for id, opened in dialogs {
+    for dialog in opened { states.get_or_insert(dialog, Set()).add(map.place(id).state) }
+  }
+
+  Openers { map, dialogs, states }
+}
+
+fn opened_from(map: SiteMap, node: Node) -> Set<PageState> {
+  var dialogs = Set<PageState>()
+  for link in node.links {
+    state = map.place(link.to).state
+    if state.is_inside(node.place.state) { dialogs.add(state) }
+  }
+
+  dialogs
+}
+
+fn Openers.is_leaving(self, node: Node, link: Link, dialog: PageState) -> Bool {
+  claim result == leaves(@map, node, link, dialog)
+
+  to = @map.place(link.to)
+  if to.state.is_within(dialog) or is_link(node.place, to) { return false }
+  link.leads_on()
+    or (@states.get(dialog) is some(states)
+      and states.any(state => state.is_inside(to.state))
+      and @dialogs[link.to].any(other => other != dialog))
+}
