@@ -66,7 +66,9 @@ fn list_untried(map: SiteMap, scope: Scope, skip: Size) -> Text {
   })
 
   in_loops = Set.of(loops.find(map).flat_map(it => it.members))
-  listing.reply(open.sorted_by(stop => not in_loops.has(stop)), skip, stop => {
+  listed = open.sorted_by(stop => not in_loops.has(stop))
+  prove every stop in listed { stop.is_on(map) }
+  listing.reply(listed, skip, stop => {
     keys = stop.untried_keys(map).join(" ")
     "{map.place(stop.node).text()} | {keys} | {ways.route_to_stop(stop).text()}"
   })

@@ -18,10 +18,11 @@ spec fn goes_to_other_page(from: Place, to: Place) -> Bool {
 }
 
 spec fn has_been_left(map: SiteMap, dialog: PageState) -> Bool {
-  any node in map.nodes {
-    node.place.state.is_within(dialog)
-      and any link in node.links { leaves(map, node, link, dialog) }
-  }
+  any node in map.nodes { is_left_from(map, node, dialog) }
+}
+
+spec fn is_left_from(map: SiteMap, node: Node, dialog: PageState) -> Bool {
+  node.place.state.is_within(dialog) and any link in node.links { leaves(map, node, link, dialog) }
 }
 
 // Whether this move from within a dialog has left it, other than as a link or as its own return.
@@ -58,16 +59,18 @@ pub type SideTrips { pub readonly map: read SiteMap, unleft: Set<PageState> }
 pub fn SideTrips.new(map: SiteMap) -> SideTrips {
   claim identical(result.map, map)
 
-  var unleft = Set<PageState>()
-  for node in map.nodes { unleft.add(node.place.state) }
-
+  var unleft = Set.of(map.nodes.map(node => node.place.state))
+  spec states = unleft
   openers = Openers(map)
-  for node in map.nodes {
-    for dialog in node.place.state.open_dialogs() {
-      if unleft.has(dialog) and node.links.any(link => openers.is_leaving(node, link, dialog)) {
-        unleft.swap_remove(dialog)
-      }
+  for at, node in map.nodes {
+    invariant every dialog: PageState {
+      dialog.dialog == site.nothing
+        or unleft.has(dialog)
+          == (states.has(dialog)
+            and not any done in map.nodes[..at] { is_left_from(map, done, dialog) })
     }
+
+    for dialog in openers.dialogs_left_from(node) { unleft.swap_remove(dialog) }
   }
 
   SideTrips { map, unleft }
@@ -89,18 +92,61 @@ type Openers {
   dialogs: List<Set<PageState>>,           // The dialogs that each node opens.
   states: Map<PageState, Set<PageState>>,  // The states that each dialog opens from.
 }
+  claim @dialogs.size == @map.nodes.size and every id in 0..@dialogs.size {
+    every dialog: PageState { @dialogs[id].has(dialog) == opens(@map, id, dialog) }
+  }
+  claim are_states_of(@states, @map, @map.nodes.size)
+
+spec fn has_pair(
+  states: Map<PageState, Set<PageState>>,
+  dialog: PageState,
+  state: PageState,
+) -> Bool {
+  states.get(dialog) is some(found) and found.has(state)
+}
+
+// Whether these are the states of the openers among the first `count` nodes.
+spec fn are_states_of(states: Map<PageState, Set<PageState>>, map: SiteMap, count: Int) -> Bool {
+  every dialog: PageState {
+    every state: PageState {
+      has_pair(states, dialog, state) == any id in 0..count {
+        opens(map, id, dialog) and map.nodes.get(id)?.place.state == state
+      }
+    }
+  }
+}
 
 fn Openers.new(map: SiteMap) -> Openers {
-  dialogs = map.nodes.map(node => opened_from(map, node))
+  claim identical(result.map, map)
+
+  dialogs = List.filled_by(map.nodes.size, id => opened_from(map, id))
   var states = Map<PageState, Set<PageState>>()
   for id, opened in dialogs {
-    for dialog in opened { states.get_or_insert(dialog, Set()).add(map.place(id).state) }
+    invariant are_states_of(states, map, id)
+
+    spec earlier = states
+    for dialog in opened {
+      invariant every other: PageState {
+        every state: PageState {
+          has_pair(states, other, state)
+            == (has_pair(earlier, other, state)
+              or (opened.has(other)
+                and not _rest.has(other)
+                and state == map.nodes[id].place.state))
+        }
+      }
+
+      states.get_or_insert(dialog, Set()).add(map.place(id).state)
+    }
   }
 
   Openers { map, dialogs, states }
 }
 
-fn opened_from(map: SiteMap, node: Node) -> Set<PageState> {
+fn opened_from(map: SiteMap, id: NodeId) -> Set<PageState> {
+  claim every dialog: PageState { result.has(dialog) == opens(map, id, dialog) }
+
+  node = map.nodes[id]
   var dialogs = Set<PageState>()
   for link in node.links {
     state = map.place(link.to).state
@@ -108,6 +154,15 @@ fn opened_from(map: SiteMap, node: Node) -> Set<PageState> {
   }
 
   dialogs
+}
+
+fn Openers.dialogs_left_from(self, node: Node) -> List<PageState> {
+  claim every dialog: PageState {
+    dialog.dialog == site.nothing or result.has(dialog) == is_left_from(@map, node, dialog)
+  }
+
+  node.place.state.open_dialogs()
+    .filter(dialog => node.links.any(link => @is_leaving(node, link, dialog)))
 }
 
 fn Openers.is_leaving(self, node: Node, link: Link, dialog: PageState) -> Bool {

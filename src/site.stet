@@ -37,6 +37,14 @@ pub fn PageState.is_inside(self, outer: PageState) -> Bool {
 
 pub fn PageState.is_within(self, outer: PageState) -> Bool { self == outer or @is_inside(outer) }
 
+spec fn PageState.is_on_top_of(self, outer: PageState) -> Bool {
+  size = outer.dialog.size
+  @page == outer.page
+    and size < @dialog.size
+    and @dialog.bytes[size] == '/'
+    and @dialog.bytes[..size] == outer.dialog.bytes
+}
+
 // Returns this dialog, and each that it's open on top of.
 pub fn PageState.open_dialogs(self) -> List<PageState> {
   claim every other: PageState {
@@ -46,6 +54,10 @@ pub fn PageState.open_dialogs(self) -> List<PageState> {
   if @dialog == nothing { return [] }
   var found: List<PageState> = [self]
   for end in 1..@dialog.size {
+    invariant every other: PageState {
+      found.has(other) == (other == self or (other.dialog.size < end and @is_on_top_of(other)))
+    }
+
     if @dialog.bytes[end] == '/' {
       found.push(PageState { ..self, dialog: Name(@dialog[..end]) })
     }
@@ -79,8 +91,6 @@ pub data Move { from: Place, key: KeyName, to: Place }
 pub Move is Ordered
 
 pub fn Move.stays(self) -> Bool { @from == @to }
-
-pub fn Move.changes_page(self) -> Bool { @from.state.page != @to.state.page }
 
 // A move to a body, and one that someone then made from there, with none between them but presses
 // that stayed. In data from older versions, `arriving` may itself be such a press.

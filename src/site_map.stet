@@ -16,7 +16,6 @@ pub data Link {
   tally: Tally,
   closes_dialog: Bool,
   onward: List<Size> = [],  // If it arrives at a body, which of its links were taken after this.
-  follows_page_change: Bool = false,  // It has left a body after a move there from another page.
   // An older version saved it as following a press that stayed, so its arrival there isn't known.
   follows_stay: Bool = false,
 }
@@ -41,14 +40,31 @@ pub type SiteMap {
   pub readonly nodes: List<Node>,  // These are in the order of their places.
   pub readonly declarations: Map<PageState, Declaration>,
   pub readonly wrong_returns: List<Visit>,
+  // The links that have left a body after a move there from another page.
+  pub readonly after_page_changes: Set<LinkId>,
   ids: Map<Place, NodeId>,
 }
+  claim every next: LinkId {
+    @after_page_changes.has(next)
+      == any node in @nodes { comes_from_other_page(@nodes, node, next) }
+  }
   claim is_index_of(@ids, @nodes)
   claim every node in @nodes {
     every link in node.links {
       link.to < @nodes.size and every next in link.onward { next < @nodes[link.to].links.size }
     }
   }
+
+// Whether someone went from this node to another page's body, and then took `next`.
+spec fn comes_from_other_page(nodes: [Node], node: Node, next: LinkId) -> Bool {
+  any link in node.links { enters_before(nodes, node, link, next) }
+}
+
+spec fn enters_before(nodes: [Node], node: Node, link: Link, next: LinkId) -> Bool {
+  link.to == next.from
+    and link.onward.has(next.index)
+    and nodes.get(link.to)?.place.state.page != node.place.state.page
+}
 
 // Each place has one node.
 spec fn is_index_of(ids: Map<Place, NodeId>, nodes: [Node]) -> Bool {

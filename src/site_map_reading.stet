@@ -19,7 +19,8 @@ pub fn SiteMap.new(state: State, site_name: Name) -> SiteMap {
 
   declarations = read_declarations(state, site_name)
   wrong_returns = read_wrong_returns(state, site_name)
-  SiteMap { nodes, declarations, wrong_returns, ids }
+  after_page_changes = links_after_page_changes(nodes)
+  SiteMap { nodes, declarations, wrong_returns, after_page_changes, ids }
 }
 
 // ## What it means for a map to agree with the store
@@ -258,6 +259,7 @@ fn add_passages(edit nodes: List<Node>, ids: Map<Place, NodeId>, state: State, s
   spec first = nodes
   indexes = index_body_links(nodes)
   for row in state.passages.all().under(site_name) {
+    invariant has_same_moves(nodes, first)
     invariant every id in 0..nodes.size {
       every i in 0..nodes[id].links.size {
         every j in nodes[id].links[i].onward {
@@ -292,7 +294,6 @@ fn add_passages(edit nodes: List<Node>, ids: Map<Place, NodeId>, state: State, s
     prove passage_of(first, first[from], first[from].links[index], next)
       == Passage { arriving, leaving }
     nodes[from].links[index].onward.push(next)
-    if arriving.changes_page() { nodes[body].links[next].follows_page_change = true }
   }
 
   prove every id in 0..nodes.size {
@@ -308,4 +309,34 @@ fn add_passages(edit nodes: List<Node>, ids: Map<Place, NodeId>, state: State, s
 spec fn position_of(ids: Map<Place, NodeId>, indexes: LinkIndexes, move: Move) -> (NodeId, Size)? {
   from = try ids.get(move.from)
   (from, try indexes.get((from, move.key, try ids.get(move.to))))
+}
+
+fn links_after_page_changes(nodes: [Node]) -> Set<LinkId> {
+  claim every next: LinkId {
+    result.has(next) == any node in nodes { comes_from_other_page(nodes, node, next) }
+  }
+
+  var found = Set<LinkId>()
+  for at, node in nodes {
+    invariant every next: LinkId {
+      found.has(next) == any done in nodes[..at] { comes_from_other_page(nodes, done, next) }
+    }
+
+    spec earlier = found
+    for index, link in node.links {
+      invariant every next: LinkId {
+        found.has(next)
+          == (earlier.has(next)
+            or any done in node.links[..index] { enters_before(nodes, node, done, next) })
+      }
+
+      if link.onward.is_empty() or nodes[link.to].place.state.page == node.place.state.page {
+        continue
+      }
+
+      found.extend(link.onward.map(next => LinkId { from: link.to, index: next }))
+    }
+  }
+
+  found
 }

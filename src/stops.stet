@@ -42,14 +42,16 @@ pub fn Stop.after(self, map: SiteMap, index: Size) -> Stop {
 pub fn all(map: SiteMap) -> List<Stop> {
   claim every stop in result { stop.is_on(map) }
 
-  var drops = List.filled(map.nodes.size, List<LinkId>()), entered = Set<NodeId>()
+  var drops = List.filled(map.nodes.size, List<Stop>()), entered = Set<NodeId>()
   for from, node in map.nodes {
+    invariant are_on(drops, map)
+
     for index, link in node.links {
+      invariant are_on(drops, map)
+
       if link.to == from or not map.place(link.to).is_body() { continue }
-      match reached_by(map, LinkId { from, index }).drop {
-        some(drop) => drops[link.to].push(drop)
-        none => _ = entered.add(link.to)
-      }
+      stop = reached_by(map, LinkId { from, index })
+      if stop.drop is none { _ = entered.add(link.to) } else { drops[link.to].push(stop) }
     }
   }
 
@@ -60,11 +62,21 @@ pub fn all(map: SiteMap) -> List<Stop> {
       found.push(Stop { node: id })
     }
 
-    drops[id].sort_by(drop => (drop.from, map.nodes[drop.from].links[drop.index].key[..]))
-    found.extend(drops[id].map(drop => Stop { node: id, drop }))
+    found.extend(drops[id].sorted_by(stop => drop_order(map, stop)))
   }
 
   found
+}
+
+spec fn are_on(groups: [List<Stop>], map: SiteMap) -> Bool {
+  every group in groups {
+    every stop in group { stop.is_on(map) }
+  }
+}
+
+fn drop_order(map: SiteMap, stop: Stop) -> (NodeId, KeyName) {
+  drop = stop.drop else panic("it's a drop")
+  (drop.from, map.nodes[drop.from].links[drop.index].key)
 }
 
 // ## What has been tried
@@ -81,7 +93,7 @@ pub spec fn Stop.has_taken(self, map: SiteMap, index: Int) -> Bool {
   node.place.control != "body"
     or link.tally.after_loads > 0
     or link.tally.after_others > 0
-    or link.follows_page_change
+    or map.after_page_changes.has(LinkId { from: @node, index })
 }
 
 // Returns the positions, among its node's links, of the moves that were made from this stop.
@@ -98,7 +110,7 @@ pub fn Stop.moves(self, map: SiteMap) -> List<Size> {
     not is_body
       or link.tally.after_loads > 0
       or link.tally.after_others > 0
-      or link.follows_page_change
+      or map.after_page_changes.has(LinkId { from: @node, index })
   })
 }
 
@@ -109,11 +121,9 @@ spec fn Stop.has_pressed(self, map: SiteMap, key: KeyName) -> Bool {
 
 // Whether Tab, Shift+Tab and every exit key that's declared for its state have been pressed here.
 pub spec fn Stop.has_nothing_to_try(self, map: SiteMap) -> Bool {
-  @has_pressed(map, "Tab")
-    and @has_pressed(map, "Shift+Tab")
-    and if map.declarations.get(map.nodes[@node].place.state) is some(declaration) {
-      every key in declaration.exit_keys { @has_pressed(map, key) }
-    }
+  map.nodes.get(@node) is some(node) and every key: KeyName {
+    if map.is_exit_key(node.place.state, key) { @has_pressed(map, key) }
+  }
 }
 
 // Returns the exit keys that nobody has been seen to press here.
@@ -122,7 +132,14 @@ pub fn Stop.untried_keys(self, map: SiteMap) -> List<KeyName> {
 
   node = map.nodes[@node]
   moves = @moves(map)
-  map.exit_keys(node.place.state).filter(key => moves.all(index => node.links[index].key != key))
+  prove if @is_on(map) {
+    every key: KeyName {
+      @has_pressed(map, key) == moves.any(index => node.links[index].key == key)
+    }
+  }
+
+  map.exit_keys(node.place.state)
+    .filter(key => not moves.any(index => node.links[index].key == key))
 }
 
 // Whether its exit keys are declared, and each has been pressed here.
