@@ -47,8 +47,6 @@ pub fn all(map: SiteMap) -> List<Stop> {
     invariant are_on(drops, map)
 
     for index, link in node.links {
-      invariant are_on(drops, map)
-
       if link.to == from or not map.place(link.to).is_body() { continue }
       stop = reached_by(map, LinkId { from, index })
       if stop.drop is none { _ = entered.add(link.to) } else { drops[link.to].push(stop) }
