@@ -72,6 +72,20 @@ def drops(page):
         yield "Tab", place(page, 0)
 
 
+def nests(page):
+    """Every control is a loop of its own, with a link and a dialog that's as deep as names allow."""
+    for control in range(CONTROLS // 2):
+        here = f"{name(f'/{page}')} - {name(str(control))}"
+        dialog = f"{name(f'/{page}')} {'d/' * 126}{control} {name('close')}"
+        yield "LOAD", here
+        for key in ["Tab", "Shift+Tab"]:
+            yield key, here
+        yield "F1", dialog
+        yield "F2", dialog
+        yield "Escape", here
+        yield "Enter", f"{name('/0')} - {name('0')}"
+
+
 def fill(port, site, walk, pages, last_control=CONTROLS - 1):
     def send(part):
         client = Client(port, site)
@@ -91,8 +105,9 @@ def fill(port, site, walk, pages, last_control=CONTROLS - 1):
     for thread in threads:
         thread.join()
     assert replies == {"OK"}, replies
-    assert client.ask(f"KEY s0 {10**6} Tab {place(0, 1)}") == "OK unjoined"
-    assert client.ask(f"KEY s0 {10**6 + 1} OneMore {place(0, 1)}") == "ERR full"
+    known = next(walk(0))[1]
+    assert client.ask(f"KEY s0 {10**6} Tab {known}") == "OK unjoined"
+    assert client.ask(f"KEY s0 {10**6 + 1} OneMore {known}") == "ERR full"
     print(f"{site}: filled in {time.time() - began:.1f} s")
 
 
@@ -137,6 +152,8 @@ with tempfile.TemporaryDirectory() as folder:
         fill(port, "drops", drops, PAGES, "body")
         assert any(line.startswith("jump |") for line in report(port, "drops"))
         print_peak_memory(server)
+        fill(port, "nests", nests, 0)
+        assert report(port, "nests")[0].startswith("loop |")
     finally:
         server.terminate()
     assert server.wait() == 0
