@@ -2,7 +2,7 @@
 // if side trips weren't there.
 import graph
 import ./side_trips { is_side_trip, SideTrips }
-import ./site_map { Node, SiteMap }
+import ./site_map { NodeId, SiteMap }
 import ./stops { Stop }
 
 pub type Verdict =
@@ -86,23 +86,6 @@ pub spec fn Loop.is_true_of(self, map: SiteMap) -> Bool {
   @is_closed_on(map) and @is_trap == @is_tried_throughout(map)
 }
 
-// Returns the positions of a body's links that were saved without their stop.
-fn moves_without_stop(trips: SideTrips, node: Node) -> List<Size> {
-  if not node.place.is_body() { return [] }
-  List
-    .filled_by(node.links.size, index => Size(index))
-    .filter(index => node.links[index].lacks_arrival() and not trips.has(node, node.links[index]))
-}
-
-// Such a move may have been made from any stop at its body, so it may be how someone got out. That
-// holds until its key has been tried at this stop.
-fn may_have_left(map: SiteMap, stop: Stop, unplaced: [Size], members: Set<Stop>) -> Bool {
-  if unplaced.is_empty() { return false }
-  links = map.nodes[stop.node].links
-  tried = Set.of(stop.moves(map).map(index => links[index].key))
-  unplaced.any(index => not tried.has(links[index].key) and not members.has(stop.after(map, index)))
-}
-
 pub fn find(map: SiteMap) -> List<Loop> {
   claim every found in result { found.is_true_of(map) }
 
@@ -113,7 +96,7 @@ pub fn find(map: SiteMap) -> List<Loop> {
     for next in next_stops(trips, stop) { edges.add(numbers[next]) }
   })
 
-  unplaced = map.nodes.map(node => moves_without_stop(trips, node))
+  old_moves = moves_without_stop(trips, all)
   var found = List<Loop>()
   components = moves.strongly_connected_components().to_lists().map(it => it.sorted())
   for component in components.sorted_by(it => it[0]) {
@@ -123,9 +106,50 @@ pub fn find(map: SiteMap) -> List<Loop> {
     inside = Set.of(members)
     verdict = judge(trips, inside)
     if verdict is :has_exit { continue }
-    if members.any(stop => may_have_left(map, stop, unplaced[stop.node], inside)) { continue }
+    if verdict is :trap and members.any(stop => may_have_left(map, stop, old_moves, inside)) {
+      continue
+    }
+
     found.push(Loop { members, is_trap: verdict is :trap })
   }
 
   found
+}
+
+// ## Data from older versions
+
+// For each body, the positions of the links that were saved without their stop, each with whether
+// it's also known to have been made from some stop.
+type OldMoves = Map<NodeId, Map<Size, Bool>>
+
+fn moves_without_stop(trips: SideTrips, all: [Stop]) -> OldMoves {
+  var found: OldMoves = Map()
+  for id, node in trips.map.nodes {
+    if not node.place.is_body() { continue }
+    for index, link in node.links {
+      if link.lacks_arrival() and not trips.has(node, link) {
+        found.get_or_insert(id, Map())[index] = false
+      }
+    }
+  }
+
+  for stop in all {
+    edit moves = found.get(stop.node) else continue
+    for index in stop.moves(trips.map) {
+      if moves.has(index) { moves[index] = true }
+    }
+  }
+
+  found
+}
+
+// Such a move may be how someone got out from this stop. That's ruled out once it has been made
+// from another, and its key has been tried at this one.
+fn may_have_left(map: SiteMap, stop: Stop, old_moves: OldMoves, members: Set<Stop>) -> Bool {
+  moves = old_moves.get(stop.node) else return false
+  links = map.nodes[stop.node].links
+  tried = Set.of(stop.moves(map).map(index => links[index].key))
+  moves.any((index, has_stop) => {
+    not members.has(stop.after(map, index)) and not (has_stop and tried.has(links[index].key))
+  })
 }

@@ -149,8 +149,10 @@ test "a finding has steps even if its press at the body was only saved after one
   var audit = Audit()
   audit.declare("/ - - a body")
   audit.load_as_before("body Escape body Tab a")
-  expect audit.ask("FINDINGS /")
-    == ["jump | / - body | Tab goes against reading order, to a | focus / - body then Tab"]
+  expect audit.ask("FINDINGS /") == [
+    "jump | / - body | Tab goes against reading order, to a | focus / - body then Tab",
+    "loop | / - body | nobody has got out of body, but 2 moves are untried | load / - body",
+  ]
 }
 
 // Adds a session as one or the other of the older versions saved it.
@@ -166,15 +168,27 @@ test "a key that was saved without its stop has to be tried again" {
   expect audit.ask("UNTRIED /").filter(it => it.starts_with("/ - body | Tab Shift+Tab |")).size == 2
 }
 
-test "a way out that was saved without its stop keeps a loop off the list until it's tried again" {
+test "a way out that was saved without its stop keeps a trap off the list until it's explained" {
   var audit = saved_without_stops("a Tab body Escape body F6 out")
   audit.declare("/ - -")
   audit.load("a Shift+Tab a Tab body Shift+Tab a Tab body Tab a")
   expect audit.ask("FINDINGS /").is_empty()
 
-  audit.load("a Tab body F6 body")
+  explanations = ["a Tab body F6 body", "body F6 out"]
+  first = each(0, 1)
+  audit.load(explanations[first])
+  expect audit.ask("FINDINGS /").is_empty()
+
+  audit.load(explanations[1 - first])
   expect audit.ask("FINDINGS /")
     == ["trap | / - a | no exit key leads out of a, body | load / - a then Tab*2"]
+}
+
+test "a key that stayed at the body, and then got out, isn't forgotten in old data" {
+  var audit = saved_without_stops("body Tab body Tab a")
+  audit.declare("/ - -")
+  audit.load("body Shift+Tab body Tab body")
+  expect audit.ask("FINDINGS /").is_empty()
 }
 
 test "a visit that was saved so that steps can't follow it doesn't displace one that they can" {
