@@ -67,7 +67,7 @@ fn list_untried(map: SiteMap, scope: Scope, skip: Size) -> Text {
 
   in_loops = Set.of(loops.find(map).flat_map(it => it.members))
   listed = open.sorted_by(stop => not in_loops.has(stop))
-  prove every stop in listed { stop.is_on(map) }
+  prove every stop in listed { stop.is_on(map) }  // So there are steps to each.
   listing.reply(listed, skip, stop => {
     keys = stop.untried_keys(map).join(" ")
     "{map.place(stop.node).text()} | {keys} | {ways.route_to_stop(stop).text()}"

@@ -32,6 +32,8 @@ pub fn reached_by(map: SiteMap, link: LinkId) -> Stop {
 pub fn Stop.after(self, map: SiteMap, index: Size) -> Stop {
   require @node < map.nodes.size and index < map.nodes[@node].links.size
   claim result.node == map.nodes[@node].links[index].to
+  claim result
+    == if result.node == @node { self } else { reached_by(map, LinkId { from: @node, index }) }
 
   if map.nodes[@node].links[index].to == @node { return self }
   reached_by(map, LinkId { from: @node, index })

@@ -432,7 +432,7 @@ pub fn Ways.route_to_stop(self, stop: Stop) -> Route {
   @route_through(last)
 }
 
-// The same, for stops.
+// Returns the first of the nearest, or none if no way to any of them is known.
 pub fn Ways.nearest_stop(self, goals: [Stop]) -> Stop? {
   claim if result is some(stop) { goals.has(stop) }
 
