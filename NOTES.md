@@ -35,5 +35,4 @@
 - Within a body's shared stop, steps still tell a load, a click and each move from another page apart.
 - All the visits from one opener that close one dialog to the same wrong place are one finding, which shows the visit with the best steps. If they opened it in more than eight ways, by key and place reached, only eight are compared.
 - If steps can't get from the opening to the closing in any of those visits, a wrong return's steps needn't open the dialog, and usually begin with `focus` inside it.
-- A move from the body that an older version saved without its stop counts as made from none. But if it leads outside a trap through that body, the trap isn't listed until the move has been made again, and its key has been tried at each of the trap's stops there.
 - Each part of a listing is worked out afresh, so lines may shift if events arrive between two parts.

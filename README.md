@@ -44,6 +44,7 @@ A request is a line of UTF-8 words, and requests may be pipelined. A name has up
 - A **state** is `PAGE DIALOG`. The dialog is `-` if none is open, and `outer/inner` if one is open on top of another.
 - A **place** is `PAGE DIALOG CONTROL`. `- - -` means that focus left the page, for the browser's own controls.
 - The control **`body`** means that no control has focus, in any state. A helper should use that name whenever that's so, and for nothing else.
+- A **drop** is a move to `body` from another place on the same page. From `body`, a browser goes on from wherever focus had been, so each drop is its own **stop** there, and all other arrivals share one. A press that stays at `body` is no new arrival. Any other place is one stop. A key only counts as tried at the stop where it was pressed.
 
 | Request | Meaning |
 |-|-|
@@ -56,7 +57,7 @@ A request is a line of UTF-8 words, and requests may be pipelined. A name has up
 | `STATES [skip]` | Lists the site's states, and how much of each has been seen. |
 | `MAP state [skip]` | Lists a state's moves: control, key, place reached, and how often. |
 | `FINDINGS page [skip]` | Lists findings: kind, place, what's wrong, and steps. The page `-` is the whole site. |
-| `UNTRIED page [skip]` | Lists places, their untried exit keys, and steps to get there. |
+| `UNTRIED page [skip]` | Lists stops: place, untried exit keys, and steps to get there. A drop's steps end with that drop. |
 
 A listing is `OK n of total` and then n lines, at most 100. To read on, ask again and skip the lines that you have.
 
@@ -75,21 +76,36 @@ Any request may get `ERR bad` for a malformed argument, `ERR full` if the site i
 ### Findings
 | Kind | Meaning |
 |-|-|
-| `trap` | No observed move leaves this loop, and every exit key has been tried at every control in it. |
-| `unreachable` | No keys are known to reach this declared control without a click first, and every exit key has been declared and tried wherever the keyboard gets on its page. |
+| `trap` | No observed move leaves this loop, except a side trip, and every exit key has been tried at every stop in it. |
+| `unreachable` | No keys are known to reach this declared control without a click first, and every exit key has been declared and tried at every stop that the keyboard reaches on its page. |
 | `return` | A dialog closed, and focus didn't go back to the control that opened it. |
 | `jump` | Tab went back in reading order, or Shift+Tab went on. |
 | `detour` | The shortest known way to the next control in reading order takes more than five presses. |
 | `loop`, `unreached` | These would be a `trap` or `unreachable`, but there's more to try or to declare. They come last. |
 
-A key counts as tried at `body` once it has been pressed there, however focus arrived. So check a trap that includes `body` by hand. A trap isn't listed at all if any move leads out of it, even a link, or the closing of a dialog that also opens from elsewhere.
+Loops are found as if two kinds of **side trip** weren't there, unless the key is an exit key where it's pressed:
+- A link, which is a move to another page (`- - -` isn't one). **Where a link is the intended way out, declare its key.**
+- Opening a dialog that nobody has left, except by a link or by returning to the control that opened it.
 
 Steps begin with `load` and a place, or with `focus` if no keys are known to get there from a page load. `Tab*4` is four presses. A key whose own name has a `*` and ends in a digit always has its count, as in `F*2*1`.
 
-From `body`, a browser goes on from wherever focus had been. So steps that arrive there by a load or a move leave only by a move that someone made straight after arriving the same way: after a load at that place, or after that same move. Where a key has led to different places even so, steps may not reproduce a finding. Nor may steps that close a dialog that has several openers. Moves from `body` that an older version saved don't say what they followed, so steps that need them begin with `focus` until someone walks there again.
+Steps that arrive at `body` by a load or a move leave only by a move that someone made after arriving the same way: after a load at that place, or after that same move. They skip presses that stayed there. Where a key has led to different places even so, steps may not reproduce a finding.
+
+### A dialog with several openers
+A dialog is one state, whichever control opened it, so its closings are pooled:
+- Once anyone has left it other than by a link or a return, or if it opens by an exit key, all of its closings count as ways out for each opener. That can hide a trap. It's enough to close it after opening it with a click.
+- Steps may open it by one control and close it as if from another, or from `body`, and then they don't reproduce the finding.
+- If a click opens it from a control that only a mouse reaches, closing it counts as reaching that control, whose `unreachable` line disappears.
+
+**A helper avoids all of these by naming the dialog after its opener,** as in `faq@note`. Don't join the two with `/`, which means nesting.
+
+### Data from older versions
+It still opens, but an older version can't open what this one has written. Older versions didn't always save how focus came to `body`, so `UNTRIED` may ask for keys there again, a `loop` may be listed there meanwhile, and steps that need those moves may begin with `focus`. If such a move may have left a trap, the trap isn't listed until someone has made that move again, and has tried its key at the trap's own stops there. If the key has led to different places from one stop, that can still miss a way out.
 
 ### Limits
-A site may have 1,000 declared states, 50,000 declared controls, 50,000 places, 150,000 different moves, 150,000 different pairs of a move to `body` and the move straight after it, 50,000 different wrong returns and 100,000 sessions. A declaration may have 1,000 controls and 16 keys. With that many places and moves, and the longest names, `FINDINGS` took under 4 seconds, and the server used about 500 MB (slow/full_site.py). With that many pairs too, it used about 900 MB. On one page with 75,000 different moves from `body`, `FINDINGS` took 12 seconds, and 34 if those led to 20,000 different places. Two reports run at a time, and another gets `ERR busy` if it has waited 30 seconds. A report that runs out of memory ends its connection with no reply.
+Nothing limits the number of sites, so anyone with a token can fill the server. Then nobody can add an event, and nothing can be removed.
+
+A site may have 1,000 declared states, 50,000 declared controls, 50,000 places, 150,000 different moves, 150,000 different pairs of a move to `body` and a move made after it, 50,000 different wrong returns and 100,000 sessions. A declaration may have 1,000 controls and 16 keys. With that many places and moves, and the longest names, `FINDINGS` took under 4 seconds, and the server used about 500 MB (slow/full_site.py). With that many pairs too, it used about 900 MB. On one page with 75,000 different moves from `body`, `FINDINGS` took 12 seconds, and 34 if those led to 20,000 different places. Two reports run at a time, and another gets `ERR busy` if it has waited 30 seconds. A report that runs out of memory ends its connection with no reply.
 
 ## What's proved, and what's tested
 The proofs take the word of Stet's libraries for how the store keeps rows and how a token is checked. They start from a parsed request, and end at a line of a listing. They say nothing of a request that panics.
@@ -98,23 +114,23 @@ The proofs take the word of Stet's libraries for how the store keeps rows and ho
 Collecting:
 - A connection reads and changes nothing stored until its token has been found valid. Its events are recorded as they were parsed, in that auditor's sessions on that site. No event or declaration is acknowledged until it has been handed to a change that succeeded.
 - A session joins a key press into a move exactly when the event numbered just before it left focus at a known place on the page, and the move starts there. That move is counted once, and no other move or session changes. An event whose number isn't new leaves the map alone.
-- A move from `body` is stored with the load or the move just before it, and with neither after a click or a gap.
+- A move from `body` is stored with the load or the move that brought focus there, and with neither after a click or a gap. A press that stays there doesn't change which that is.
 - A declaration is stored as it was parsed, on the connection's site.
 - No change, including any that's added later, lowers a session's last number or a move's count, or removes a place, a move, a pair of moves or a wrong return. None adds a move or a pair unless a session on that site goes on by one number to take it.
 - All that a stored move, pair or wrong return refers to is on the map, if that was so of the data that the server started with. It is so of an empty store.
 
 Reporting:
-- A report reads the map of the connection's own site. That has all of the site's stored declarations, places, moves, pairs and wrong returns, and no others.
-- A loop's line says `trap` exactly when its states are declared and every exit key has been tried at each of its controls. No chain of moves on the map gets out of a listed loop, and the line's place and the end of its steps are inside it. That every loop is found, that its controls all lead to each other, and the list of their names are only tested.
-- A declared control is listed as missed exactly when keys from a load enter its state, and no chain of moves gets to it from a load or from a key press that made no move. Its line says `unreachable` exactly when no exit key is left to try anywhere that those chains reach on its page. The chains leave out a move that was always a dialog's return to its opener. Telling which moves those are, and which findings are on the page that was asked for, is only tested.
-- Each step is a move on the map, and starts where the one before it ended. Steps begin with `load` only where the page has been loaded, and leave `body` only by a move that's stored for the same arrival. The words that are printed for them read back as just those keys.
+- A report reads the map of the connection's own site. That has all of the site's stored declarations, places, moves, pairs and wrong returns, and no others, except that it leaves out old pairs that begin with a press that stayed at `body`.
+- A loop's line says `trap` exactly when its states are declared and every exit key has been tried at each of its stops. No chain of moves gets out of a listed loop without a side trip, counting each move for the stops that it's stored as made from. The line's place and the end of its steps are among the loop's places. That every loop is found, that its stops all lead to each other, the list of its names, telling which dialog is inside which and which closings were returns, and holding back a trap for an old move that has no stop are only tested.
+- A declared control is listed as missed exactly when keys from a load enter its state, and no chain of moves gets to it from a load or from a key press that made no move. Its line says `unreachable` exactly when exit keys are declared, and none is left to try, at each stop on its page that those chains reach, or that's one drop from a place that they reach. The chains leave out a move that was always a dialog's return to its opener. Telling which moves those are, and which findings are on the page that was asked for, is only tested.
+- Each step is a move on the map, and starts where the one before it ended. Steps begin with `load` only where the page has been loaded, and leave `body` only by a move that's stored for the same arrival. A `focus` there stands for any arrival that wasn't saved, and telling which old moves followed a press that stayed is only tested. The words that are printed for them read back as just those keys.
 - A jump's steps end with the jump, and a wrong return's with the closing. Choosing short steps, and where the other steps end, is only tested.
 
 ### Checked as the server runs
 - A session's last number never goes back, and both ends of a stored move are on the map, as are both moves of a stored pair. These are proved too, but are still checked at each write, and a change that broke one wouldn't be saved.
-- A report finds each place and move that it looks up, a search's trail leads back to where the search began, and there are some steps for each jump, wrong return and detour. A report that broke one of these would end its connection with no reply.
+- A report finds each place and move that it looks up, a search's trail leads back to where the search began, and there are some steps for each jump, wrong return, detour and drop. A report that broke one of these would end its connection with no reply.
 
 ### Only tested
 Which jumps, detours and wrong returns are listed, each finding's message, the lines of `STATES`, `MAP` and `UNTRIED`, the reply to `RESUME`, cutting a listing into replies, parsing, quotas, and that acknowledged events survive crashes.
 
-`MAP`, `UNTRIED` and `FINDINGS` are also compared with a plain model, on random sessions with gaps, repeats and drops to `body`. The model works out every finding for itself, and follows each one's steps to see that they lead to it. It also checks that no visit of a wrong return has better steps.
+`MAP`, `UNTRIED` and `FINDINGS` are also compared with a plain model, on random sessions with gaps, repeats, drops to `body`, links and shared dialogs. The model works out every finding for itself, and follows each one's steps to see that they lead to it. It also checks that no visit of a wrong return has better steps, and that no session stepped out of a trap except on a side trip.

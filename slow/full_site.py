@@ -73,7 +73,7 @@ def drops(page):
 
 
 def nests(page):
-    """Every control is a loop of its own, with a link and a dialog that's as deep as names allow."""
+    """Each control is a loop, with a move to the first page and a dialog as deep as names allow."""
     for control in range(CONTROLS // 2):
         here = f"{name(f'/{page}')} - {name(str(control))}"
         dialog = f"{name(f'/{page}')} {'d/' * 126}{control} {name('close')}"
