@@ -1,7 +1,8 @@
 # Notes
 
 ## Open questions
-- **Should closing a dialog back to the body that opened it count as leaving it?** Here it doesn't, since it's a return. So if F1 opens a dialog from a drop in a trap, and Escape and then Tab get past the trap, it's still a trap until F1 is declared. Counting it would hide every trap that opens a dialog which has also been opened and closed after a load.
+- **Is a missed control `fixed` if a page now loads with focus on it?** Here it is, since the steps `load` and that place get to it. It's the only `fixed` that takes no key press.
+- **Should a loop that's wholly at `body` be `gone` once the control that dropped there is removed?** Here it isn't, since such a loop is never gone. Nobody can come to its stop again, so it stays `retry`.
 
 ## Rules that must always hold
 1. A loop is called a trap only after every declared exit key has been tried at every stop in it, and never if someone has been seen to get out, other than by a side trip. That's a link, or the opening of a dialog that has only been left by links and returns, by a key that isn't an exit key there.
@@ -11,6 +12,9 @@
 5. An event that was acknowledged is never lost, and one that's sent again is never counted twice.
 6. Nobody without a token reads or changes anything.
 7. Steps never leave the body by a move that was only seen after arriving there some other way.
+8. A retest calls nothing `fixed` just because it's no longer listed. That takes moves observed on the connection's site, and never joined across a gap.
+9. A retest loses no earlier finding: each has its own line, or matches one that's listed for the whole site.
+10. A retest changes neither site.
 
 ## Other rules
 - A page state is a page, as the helper names it, with the dialog that's open on it. A helper that wants to tell more states apart, such as an expanded menu, gives them different page names.
@@ -21,6 +25,7 @@
 - If a key has led to different places from one control, the map keeps each, and steps may use any of them. At the body, they may use any that followed the same arrival.
 - Any observed move out of a loop is an exit, whatever its key, unless it's a side trip.
 - A dialog has been left, for all of its openers, once focus has gone from it to the browser, to a dialog that replaces it, or back to the page after an opening that wasn't seen. A link doesn't leave it, even by one of its exit keys.
+- Closing a dialog back to the body that opened it is a return. So if F1 opens a dialog from a drop in a trap, and Escape and then Tab get past the trap, it's still a trap until F1 is declared.
 - If `edit/sure` opens from `edit`, a return from it to the page is taken to close both, and so leaves it, unless the control that it returns to opens no other dialog.
 - A state that isn't declared has no jumps, detours or missed controls, and a loop through it is never a trap.
 - A key press after a gap, or from the browser, counts as reaching its control. A click doesn't, and nor do the keys pressed after one.
@@ -36,3 +41,8 @@
 - All the visits from one opener that close one dialog to the same wrong place are one finding, which shows the visit with the best steps. If they opened it in more than eight ways, by key and place reached, only eight are compared.
 - If steps can't get from the opening to the closing in any of those visits, a wrong return's steps needn't open the dialog, and usually begin with `focus` inside it.
 - Each part of a listing is worked out afresh, so lines may shift if events arrive between two parts.
+- A retest compares whole sites, and the page then picks each line by its own finding. So an earlier loop through two pages may be answered by a line that's only on one of them.
+- Two sites share a drop if it's from the same place, by the same key, to the same body.
+- A wrong return's dialog, for matching, is the one that the closing key was pressed in.
+- In a retest, side trips go by the connection's site and its exit keys. A loop's states are those of all its stops, including bodies and removed controls.
+- The declared control that shows a jump to be fixed may be in any state. For jumps and detours, `body` is a declared control where a declaration names it.
