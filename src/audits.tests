@@ -3,6 +3,7 @@
 // page, and "out" is the browser.
 import ./protocol
 import ./reports
+import ./retest
 import ./sessions { Action, Event }
 import ./site { KeyName, Name, PageState, Place }
 import ./site_map { SiteMap }
@@ -62,4 +63,9 @@ pub fn Audit.map(self) -> SiteMap { SiteMap(@state, "shop") }
 pub fn Audit.ask(self, line: Str) -> List<Text> {
   :query(query, skip) = protocol.parse(line) else panic("it's a query")
   reports.run(@map(), query, skip).lines()[1..].map(it => copy it)
+}
+
+// The same, for a retest of this site against an earlier one.
+pub fn Audit.retest(self, earlier: Audit, scope: protocol.Scope = :whole_site) -> List<Text> {
+  retest.run(earlier.map(), @map(), scope, 0).lines()[1..].map(it => copy it)
 }

@@ -22,7 +22,7 @@ pub type Finding =
   | jump(Move)
   | detour(Detour)
 
-spec fn Finding.is_true_of(self, map: SiteMap) -> Bool {
+pub spec fn Finding.is_true_of(self, map: SiteMap) -> Bool {
   match self {
     :closed_loop(found) => found.is_true_of(map)
     :missed(missed) => missed.is_true_of(map)
@@ -47,9 +47,8 @@ pub fn find(map: SiteMap, ways: Ways, scope: Scope) -> List<Finding> {
 
   var found = List<Finding>()
   for item in loops.find(map) {
-    if item.members.any(stop => scope.has(map.place(stop.node).state)) {
-      found.push(:closed_loop(item))
-    }
+    finding = Finding.closed_loop(item)
+    if finding.is_in(map, scope) { found.push(finding) }
   }
 
   all_missed = reach.find(map, ways)
@@ -80,7 +79,18 @@ pub fn find(map: SiteMap, ways: Ways, scope: Scope) -> List<Finding> {
   found.sorted_by(finding => not finding.is_confirmed())
 }
 
-fn Finding.is_confirmed(self) -> Bool {
+// Whether `find` lists it for this scope.
+pub fn Finding.is_in(self, map: SiteMap, scope: Scope) -> Bool {
+  match self {
+    :closed_loop(found) => found.members.any(stop => scope.has(map.place(stop.node).state))
+    :missed(missed) => scope.has(missed.place.state)
+    :wrong_return(group) => scope.has(map.wrong_returns[group[0]].opening.from.state)
+    :jump(move) => scope.has(move.from.state)
+    :detour(detour) => scope.has(map.place(detour.from).state)
+  }
+}
+
+pub fn Finding.is_confirmed(self) -> Bool {
   match self {
     :closed_loop(found) => found.is_trap
     :missed(missed) => missed.doubt is none

@@ -58,6 +58,7 @@ test "without a token, no request is run, and the reply is the same whatever the
       MAP / -
       FINDINGS -
       UNTRIED -
+      RETEST shop -
       """
     for i, request in requests.lines() {
       expect closes_with("stranger-{i}", request, "ERR unknown")
@@ -265,39 +266,49 @@ test "whatever fails, a move from the body is kept together with what it followe
 }
 
 // One session. Each test that makes one runs again with a restart after every event.
-type Helper { restarts: Bool, sent: Int = 0 }
+type Helper { site_name: Text, restarts: Bool, sent: Int = 0 }
 
-fn Helper.new() -> Helper {
-  greet("helper-0")
-  Helper { restarts: each(false, true) }
+fn Helper.new() -> Helper { Helper.on("shop", each(false, true)) }
+
+fn Helper.on(site_name: Str, restarts: Bool) -> Helper {
+  helper = Helper { site_name, restarts }
+  greet(helper.connection(), ann, site_name)
+  helper
 }
 
+fn Helper.connection(self) -> Text { "{@site_name}-{@sent}" }
+
 fn Helper.declare(self, arguments: Str) {
-  expect send("helper-{@sent}", "DECLARE {arguments}") == "OK"
+  expect send(@connection(), "DECLARE {arguments}") == "OK"
 }
 
 // Takes events such as "LOAD a, Enter faq close, Tab /p - b". A place is on the page "/", with no
 // dialog open, unless it says otherwise.
 fn Helper.walk(edit self, events: Str) {
-  for event in events.split(',') {
-    words = event.words().list()
-    place = ["", "/ - ", "/ ", ""][words.size - 1] + words[1..].join(" ")
-    number = @sent + 1
-    start_of_line = if words[0] == "LOAD" { "LOAD s {number}" } else { "KEY s {number} {words[0]}" }
-    expect send("helper-{@sent}", "{start_of_line} {place}") == "OK"
-    if @restarts {
-      power_loss()
-      start([])
-    }
+  for event in events.split(',') { @send_event(event, @sent + 1, "OK") }
+}
 
-    @sent = number
-    greet("helper-{@sent}")
+fn Helper.send_event(edit self, event: Str, number: Int, reply: Str) {
+  words = event.words().list()
+  place = ["", "/ - ", "/ ", ""][words.size - 1] + words[1..].join(" ")
+  start_of_line = match words[0] {
+    "LOAD" | "FOCUS" => "{words[0]} s {number}"
+    else => "KEY s {number} {words[0]}"
   }
+
+  expect send(@connection(), "{start_of_line} {place}") == reply
+  if @restarts {
+    power_loss()
+    start([])
+  }
+
+  @sent = number
+  greet(@connection(), ann, @site_name)
 }
 
 // Returns the lines of a listing, without its heading.
 fn Helper.ask(self, query: Str) -> List<Text> {
-  lines = send("helper-{@sent}", query).lines().map(it => copy it)
+  lines = send(@connection(), query).lines().map(it => copy it)
   expect lines[0] == "OK {lines.size - 1} of {lines.size - 1}"
   lines[1..]
 }
@@ -459,5 +470,74 @@ test "the README's example" {
       unreached | /cart - pay | no move gets here yet, but this page has untried moves | load /cart - body then Tab*4
       """
     expect send("a", "FINDINGS /cart") == findings
+  })
+}
+
+// ## Retests
+
+// Audits the site "v1", and returns a helper for "v2".
+fn after_audit(declaration: Str?, events: Str) -> Helper {
+  var first = Helper.on("v1", each(false, true))
+  if declaration is some(arguments) { first.declare(arguments) }
+  first.walk(events)
+  Helper.on("v2", first.restarts)
+}
+
+fn Helper.retest(self) -> List<Text> { @ask("RETEST v1 -") }
+
+const cart_controls = "/ - Escape help coupon note bold pay"
+const cart_walk = "LOAD body, Tab help, Enter faq close, Escape body, Tab help, Tab note, Tab bold, Escape bold, Shift+Tab note, Shift+Tab bold, Tab note"
+
+const cart_trap = "trap | / - note | no exit key leads out of bold, note | load / - body then Tab*4"
+const cart_return = "return | / faq close | Escape closes it and goes to body, but it was opened from help | load / - body then Tab Enter Escape"
+const note_jump = "jump | / - note | Shift+Tab goes against reading order, to bold | load / - body then Tab*2 Shift+Tab"
+
+const bold_jump =
+  "jump | / - bold | Tab goes against reading order, to note | load / - body then Tab*4"
+
+const missed_coupon = "unreached | / - coupon | no move gets here yet, but this page has untried moves | load / - body then Tab*2"
+const missed_pay = "unreached | / - pay | no move gets here yet, but this page has untried moves | load / - body then Tab*4"
+
+fn after_cart_audit() -> Helper { after_audit(cart_controls, "{cart_walk}, Escape note") }
+
+test "every earlier finding is to be retried on a site that nobody has been to" {
+  with_server(() => {
+    helper = after_cart_audit()
+    lines = [cart_trap, cart_return, note_jump, bold_jump, missed_coupon, missed_pay]
+    expect helper.retest() == lines.map(line => "retry | {line}")
+
+    connection = helper.connection()
+    expect send(connection, "RETEST v1 / 5") == "OK 1 of 6\nretry | {missed_pay}"
+    expect send(connection, "RETEST v1 /other") == "OK 0 of 0"
+    expect send(connection, "RETEST v2 -\nRETEST typo -") == "ERR bad\nERR bad"
+    expect helper.ask("STATES").is_empty()
+  })
+}
+
+test "a finding that's seen again is still there, or unsure until it's confirmed" {
+  with_server(() => {
+    var helper = after_cart_audit()
+    helper.declare(cart_controls)
+    helper.walk(cart_walk)
+    still = [cart_return, note_jump, bold_jump].map(line => "still | {line}")
+    unsure = [missed_coupon, missed_pay].map(line => "unsure | {line}")
+    open_loop = "unsure | loop | / - note | nobody has got out of bold, note, but 1 move is untried | load / - body then Tab*4"
+    expect helper.retest() == still + [open_loop] + unsure
+
+    helper.walk("Escape note")
+    expect helper.retest() == ["still | {cart_trap}"] + still + unsure
+  })
+}
+
+test "a retest needs another site, with a state that's declared or has been seen" {
+  with_server(() => {
+    greet("earlier", bo, "v1")
+    greet("here", ann, "v2")
+    expect send("earlier", "FOCUS s 1 - - -") == "OK"
+    expect send("here", "RETEST v1 -") == "ERR bad"
+
+    expect send("earlier", each("DECLARE / - -", "FOCUS s 2 / - a")) == "OK"
+    expect send("here", "RETEST v1 -") == "OK 0 of 0"
+    expect send("earlier", "RETEST v1 -") == "ERR bad"
   })
 }

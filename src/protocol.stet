@@ -18,6 +18,7 @@ pub type Request =
   | record(session: Name, event: Event)
   | resume(session: Name)
   | query(query: Query, skip: Size)
+  | retest(earlier: Name, scope: Scope, skip: Size)
 
 // A connection's first line. The token borrows from it.
 pub data Greeting { token: Str, site_name: Name }
@@ -41,6 +42,8 @@ pub fn parse(line: [u8]) -> Request {
     ["MAP", page, dialog, ..] => :query(:map(parse_state(page, dialog)), parse_skip(words[3..]))
     ["FINDINGS", page, ..] => :query(:findings(parse_scope(page)), parse_skip(words[2..]))
     ["UNTRIED", page, ..] => :query(:untried(parse_scope(page)), parse_skip(words[2..]))
+    ["RETEST", earlier, page, ..] =>
+      :retest(parse_name(earlier), parse_scope(page), parse_skip(words[3..]))
     else => fail Rejection.unknown
   }
 }

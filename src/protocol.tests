@@ -22,6 +22,8 @@ test "a malformed argument is rejected" {
     "KEY s 1 Tab - - pay",
     "LOAD s 1 - - -",
     "STATES -1",
+    "RETEST v|1 -",
+    "RETEST v1 - x",
     "DECLARE - - Escape pay",
     "DECLARE /cart - Escape, pay",
     "DECLARE /cart - Escape pay pay",
@@ -36,7 +38,9 @@ test "a malformed argument is rejected" {
 }
 
 test "a line that isn't a command is unknown" {
-  expect parse(each("", "DECLARE /cart", "GET / HTTP/1.1")) fails :unknown
+  expect parse(
+    each("", "DECLARE /cart", "RETEST v1", "RETEST v1 - 0 0", "GET / HTTP/1.1")
+  ) fails :unknown
 }
 
 test "no line makes the parser panic" (line: List<u8>) {

@@ -118,6 +118,12 @@ pub fn State.declare(
   }
 }
 
+// Whether any state is declared or has been seen. The browser isn't one.
+pub fn State.has_states(self, site_name: Name) -> Bool {
+  @declarations.count_under(site_name) > 0
+    or @places.count_under(site_name) > if @places.has((site_name, site.browser)) { 1 } else { 0 }
+}
+
 // A session that hasn't begun has no events.
 pub fn State.session(self, key: SessionKey) -> Session { @sessions.get(key) else Session() }
 

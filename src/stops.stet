@@ -1,7 +1,7 @@
 // Tells apart the ways of being at a body, since the browser goes on from wherever focus had been.
 // A drop is a move to a body from another place on the same page. Each drop is its own stop there,
 // and all other arrivals share one. Any other place is one stop.
-import ./site { KeyName }
+import ./site { KeyName, Place }
 import ./site_map { LinkId, NodeId, SiteMap }
 
 pub data Stop { node: NodeId, drop: LinkId? = none }
@@ -11,6 +11,16 @@ pub spec fn Stop.is_on(self, map: SiteMap) -> Bool {
     and if @drop is some(drop) {
       map.has_link(drop) and map.nodes[drop.from].links[drop.index].to == @node
     }
+}
+
+// A stop in terms that mean the same on any site. A drop is known by its place and key.
+pub data StopName { place: Place, drop: (Place, KeyName)? }
+
+pub fn Stop.name(self, map: SiteMap) -> StopName {
+  place = map.place(@node)
+  drop = @drop else return StopName { place, drop: none }
+  from = map.nodes[drop.from]
+  StopName { place, drop: (from.place, from.links[drop.index].key) }
 }
 
 // Returns the stop that a move arrives at, if it comes from another place.

@@ -11,6 +11,7 @@ import server/slots
 import ./protocol
 import ./rejection { Rejection }
 import ./reports
+import ./retest
 import ./site { Name }
 import ./site_map { SiteMap }
 import ./state { database, State }
@@ -105,8 +106,13 @@ fn respond(visitor: Visitor, request: protocol.Request) -> Text {
     name == visitor.site_name and request == :declare(page_state, declaration)
   }
 
-  // **Reports.** They only read the visitor's site.
-  claim before SiteMap.new(_, name) { name == visitor.site_name }
+  // **Reports.** They only read the visitor's site, and the one that a retest names.
+  claim before SiteMap.new(_, name) {
+    name == visitor.site_name or (request is :retest(earlier, _, _) and name == earlier)
+  }
+
+  // **Retests.** They store nothing.
+  claim if request is :retest(_, _, _) { saved_state.Database.change never called }
 
   site_name = visitor.site_name
   match request {
@@ -131,17 +137,23 @@ fn respond(visitor: Visitor, request: protocol.Request) -> Text {
     }
     :resume(session) =>
       "OK {database.state().session((site_name, visitor.auditor, session)).last_number}"
-    :query(query, skip) => report(site_name, query, skip) else fail Rejection.busy
+    :query(query, skip) => report(state => reports.run(SiteMap(state, site_name), query, skip))
+    :retest(earlier, scope, skip) => {
+      if earlier == site_name or not database.state().has_states(earlier) { fail Rejection.bad }
+      report(state => retest.run(SiteMap(state, earlier), SiteMap(state, site_name), scope, skip))
+    }
   }
 }
 
-// A report holds a copy of its site, so only a few run at once. Each works beside the connections,
-// so that events are still collected meanwhile.
-fn report(site_name: Name, query: protocol.Query, skip: Size) -> Text? {
-  try slots.run_when_free("reports", () => max_reports, report_wait, () => {
+// A report holds a copy of each site that it reads, so only a few run at once. Each works beside
+// the connections, so that events are still collected meanwhile.
+fn report(work: pure fn(State) -> Text) -> Text {
+  reply = slots.run_when_free("reports", () => max_reports, report_wait, () => {
     state = database.state()
-    cores.compute(() => reports.run(SiteMap(state, site_name), query, skip))
-  })
+    cores.compute(() => work(state))
+  }) else fail Rejection.busy
+
+  reply else fail Rejection.busy
 }
 
 pub fn send_goodbye(socket: net.Conn, reason: listener.EndReason) {

@@ -1,0 +1,93 @@
+// Compares the findings on a site ("here") with those of an earlier audit.
+import ./findings { Finding }
+import ./listing
+import ./protocol { Scope }
+import ./site { KeyName, PageState, Place }
+import ./site_map { SiteMap }
+import ./stops { StopName }
+import ./wayfinder
+
+// They're listed in this order.
+type Verdict = new | still | unsure | retry
+
+// `at` is a position among the findings of the site that the verdict is about.
+data Row { verdict: Verdict, at: Size }
+
+fn Row.is_here(self) -> Bool { @verdict is :new | :still | :unsure }
+
+// What a finding is about. Two findings match if they have one of these in common.
+type Subject =
+  | stop(StopName)
+  | missed(Place)
+  | wrong_return(opener: Place, dialog: PageState)
+  | jump(Place, KeyName)
+  | detour(Place)
+
+fn subjects(map: SiteMap, finding: Finding) -> List<Subject> {
+  match finding {
+    :closed_loop(found) => found.members.map(stop => Subject.stop(stop.name(map)))
+    :missed(missed) => [:missed(missed.place)]
+    :wrong_return(group) => {
+      visit = map.wrong_returns[group[0]]
+      [:wrong_return(visit.opening.from, visit.closing.from.state)]
+    }
+    :jump(move) => [:jump(move.from, move.key)]
+    :detour(detour) => [:detour(map.place(detour.from))]
+  }
+}
+
+// Returns whether each of a site's findings matches any of the other's.
+fn matches(map: SiteMap, found: [Finding], other: SiteMap, others: [Finding]) -> List<Bool> {
+  var known = Set<Subject>()
+  for finding in others { known.extend(subjects(other, finding)) }
+  found.map(finding => subjects(map, finding).any(subject => known.has(subject)))
+}
+
+// A finding here isn't listed if it's neither confirmed nor a match.
+table verdict_here(is_confirmed: Bool, has_match: Bool) -> Verdict? {
+  true  | false => :new
+  true  | true  => :still
+  false | true  => :unsure
+  false | false => none
+}
+
+fn compare(earlier: SiteMap, before: [Finding], here: SiteMap, now: [Finding]) -> List<Row> {
+  var rows = List<Row>()
+  for at, has_match in matches(here, now, earlier, before) {
+    if verdict_here(now[at].is_confirmed(), has_match) is some(verdict) {
+      rows.push(Row { verdict, at })
+    }
+  }
+
+  for at, has_match in matches(earlier, before, here, now) {
+    if not has_match { rows.push(Row { verdict: :retry, at }) }
+  }
+
+  rows.sorted_by(row => Int(row.verdict))
+}
+
+// Whole sites are compared, since a loop can match one on another page.
+pub fn run(earlier: SiteMap, here: SiteMap, scope: Scope, skip: Size) -> Text {
+  earlier_ways = wayfinder.from_loads(earlier)
+  before = findings.find(earlier, earlier_ways, :whole_site)
+  ways = wayfinder.from_loads(here)
+  now = findings.find(here, ways, :whole_site)
+
+  rows = compare(earlier, before, here, now).filter(row => {
+    if row.is_here() {
+      now[row.at].is_in(here, scope)
+    } else {
+      before[row.at].is_in(earlier, scope)
+    }
+  })
+
+  listing.reply(rows, skip, row => {
+    line = if row.is_here() {
+      findings.describe(here, ways, now[row.at])
+    } else {
+      findings.describe(earlier, earlier_ways, before[row.at])
+    }
+
+    "{row.verdict.name} | {line}"
+  })
+}

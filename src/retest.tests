@@ -1,0 +1,47 @@
+import ./audits { Audit }
+
+// Takes the arguments of each DECLARE, and sessions that each begin with a load.
+fn audited(declarations: [Str], walks: [Str]) -> Audit {
+  var audit = Audit()
+  for declaration in declarations { audit.declare(declaration) }
+  for walk in walks { audit.load(walk) }
+  audit
+}
+
+// Returns each line's verdict, kind and place.
+fn verdicts(earlier: Audit, here: Audit, scope: Scope = :whole_site) -> List<Text> {
+  here.retest(earlier, scope).map(line => line.split_text(" | ").list()[..3].join(" | "))
+}
+
+test "a trap is new if nothing matches it, and a loop or an unreached control isn't listed" {
+  earlier = audited([], ["a Tab b"])
+  var here = audited(["/ - - a z"], ["a Tab a"])
+  expect verdicts(earlier, here).is_empty()
+
+  here.load("a Shift+Tab a")
+  expect verdicts(earlier, here) == ["new | trap | / - a", "new | unreachable | / - z"]
+}
+
+test "loops at a body only match if they share its stop, however the two maps are numbered" {
+  earlier = audited([], ["m Enter body Tab body"])
+  expect verdicts(earlier, audited([], ["a Tab m Tab z", "m Enter body Tab body"]))
+    == ["unsure | loop | / - body"]
+
+  other_stop = each("body Tab body", "m Escape body Tab body", "a Enter body Tab body")
+  expect verdicts(earlier, audited([], [other_stop])) == ["retry | loop | / - body"]
+}
+
+test "a page picks lines, and doesn't hide a match on another page" {
+  earlier = audited([], ["a Tab /p::b Tab a"])
+  expect verdicts(earlier, Audit(), :page(each("/", "/p"))) == ["retry | loop | / - a"]
+
+  here = audited([], ["/p::b Tab /p::b"])
+  expect verdicts(earlier, here, :page("/p")) == ["unsure | loop | /p - b"]
+  expect verdicts(earlier, here, :page("/")).is_empty()
+}
+
+test "returns match by opener and dialog, wherever they go" {
+  earlier = audited([], ["a Enter m:x Escape b", "a Enter n:x Escape b", "c Enter m:x Escape b"])
+  expect verdicts(earlier, audited([], ["a F1 m:y Enter d"]))
+    == ["still | return | / m y", "retry | return | / n x", "retry | return | / m x"]
+}
