@@ -1,4 +1,5 @@
 // Compares the findings on a site ("here") with those of an earlier audit.
+import ./evidence { Evidence }
 import ./findings { Finding }
 import ./listing
 import ./protocol { Scope }
@@ -8,7 +9,7 @@ import ./stops { StopName }
 import ./wayfinder
 
 // They're listed in this order.
-type Verdict = new | still | unsure | retry
+type Verdict = new | still | unsure | retry | gone
 
 // `at` is a position among the findings of the site that the verdict is about.
 data Row { verdict: Verdict, at: Size }
@@ -51,7 +52,8 @@ table verdict_here(is_confirmed: Bool, has_match: Bool) -> Verdict? {
   false | false => none
 }
 
-fn compare(earlier: SiteMap, before: [Finding], here: SiteMap, now: [Finding]) -> List<Row> {
+fn compare(earlier: SiteMap, before: [Finding], seen: Evidence, now: [Finding]) -> List<Row> {
+  here = seen.here
   var rows = List<Row>()
   for at, has_match in matches(here, now, earlier, before) {
     if verdict_here(now[at].is_confirmed(), has_match) is some(verdict) {
@@ -60,7 +62,8 @@ fn compare(earlier: SiteMap, before: [Finding], here: SiteMap, now: [Finding]) -
   }
 
   for at, has_match in matches(earlier, before, here, now) {
-    if not has_match { rows.push(Row { verdict: :retry, at }) }
+    if has_match { continue }
+    rows.push(Row { verdict: if seen.is_gone(earlier, before[at]) { :gone } else { :retry }, at })
   }
 
   rows.sorted_by(row => Int(row.verdict))
@@ -73,7 +76,8 @@ pub fn run(earlier: SiteMap, here: SiteMap, scope: Scope, skip: Size) -> Text {
   ways = wayfinder.from_loads(here)
   now = findings.find(here, ways, :whole_site)
 
-  rows = compare(earlier, before, here, now).filter(row => {
+  seen = Evidence(here)
+  rows = compare(earlier, before, seen, now).filter(row => {
     if row.is_here() {
       now[row.at].is_in(here, scope)
     } else {

@@ -45,3 +45,47 @@ test "returns match by opener and dialog, wherever they go" {
   expect verdicts(earlier, audited([], ["a F1 m:y Enter d"]))
     == ["still | return | / m y", "retry | return | / n x", "retry | return | / m x"]
 }
+
+// ## Gone
+
+test "a control is removed once its state is declared without it, unless focus has been on it" {
+  earlier = audited(["/ - - a z"], ["a Tab out"])
+  var here = audited(["/ m - a"], [])
+  expect verdicts(earlier, here) == ["retry | unreached | / - z"]
+
+  here.declare("/ - - a renamed")
+  expect verdicts(earlier, here) == ["gone | unreached | / - z"]
+
+  here.click("z")
+  expect verdicts(earlier, here) == ["retry | unreached | / - z"]
+}
+
+test "a loop is gone once all its controls are, whatever its body" {
+  earlier = audited([], ["a Tab b Tab body Tab a"])
+  expect verdicts(earlier, audited(["/ - - b"], [])) == ["retry | loop | / - a"]
+  expect verdicts(earlier, audited(["/ - - c"], [])) == ["gone | loop | / - a"]
+}
+
+test "the body is never removed" {
+  earlier = audited(["/ - - a body"], ["body Tab a Enter body Tab body", "body F1 m:body Escape a"])
+  expect verdicts(earlier, audited(["/ - -", "/ m -"], []))
+    == ["retry | return | / m body", "retry | jump | / - body", "retry | loop | / - body"]
+}
+
+test "a return is gone with its opener, or with every control that closed it wrongly" {
+  earlier = audited([], ["a Enter m:x Escape b", "a Enter m:x Tab m:y Enter b"])
+  expect verdicts(earlier, audited(["/ - - a", "/ m - y"], [])) is [only]
+    and only.starts_with("retry |")
+  expect verdicts(earlier, audited([each("/ - - b", "/ m -")], [])) == ["gone | return | / m x"]
+}
+
+const seven_controls = "/ - - a b c d e f g"
+const long_way = "a Tab c Tab d Tab e Tab f Tab g Tab b"
+
+test "a jump or a detour is gone with the control where it starts" {
+  earlier = audited([seven_controls], [long_way])
+  expect verdicts(earlier, audited(["/ - - a g"], []))
+    == ["retry | jump | / - g", "retry | detour | / - a"]
+  expect verdicts(earlier, audited(["/ - - b"], []))
+    == ["gone | jump | / - g", "gone | detour | / - a"]
+}
