@@ -1,17 +1,23 @@
 // Judges an earlier audit's finding by what has been declared and seen on this site ("here").
+import ./dialogs { Visit }
 import ./findings { Finding }
 import ./loops { Loop }
-import ./site { Name, Place }
-import ./site_map { SiteMap }
+import ./order
+import ./site { browser, tab, KeyName, Name, Place }
+import ./site_map { NodeId, SiteMap }
 import ./stops { Stop }
+import ./wayfinder { Wayfinder, Ways }
 
 pub type Evidence {
   pub readonly here: read SiteMap,
   declared: Map<Place, Name?>,  // Each declared control, with the one that's read next.
+  onward_keys: Set<(NodeId, KeyName)>,  // These went to another declared control, or the browser.
+  returns: Set<(NodeId, KeyName, NodeId)>,  // These moves have closed a dialog back to its opener.
 }
 
 pub fn Evidence.new(here: SiteMap) -> Evidence {
-  Evidence { here, declared: declared_controls(here) }
+  declared = declared_controls(here)
+  Evidence { here, declared, onward_keys: onward_keys(here, declared), returns: returns(here) }
 }
 
 fn declared_controls(map: SiteMap) -> Map<Place, Name?> {
@@ -19,6 +25,29 @@ fn declared_controls(map: SiteMap) -> Map<Place, Name?> {
   for state, declaration in map.declarations {
     for at, control in declaration.controls {
       found[Place { state, control }] = declaration.controls.get(at + 1)
+    }
+  }
+
+  found
+}
+
+fn onward_keys(map: SiteMap, declared: Map<Place, Name?>) -> Set<(NodeId, KeyName)> {
+  var found = Set<(NodeId, KeyName)>()
+  for from, node in map.nodes {
+    for link in node.links {
+      to = map.place(link.to)
+      if link.to != from and (to == browser or declared.has(to)) { found.add((from, link.key)) }
+    }
+  }
+
+  found
+}
+
+fn returns(map: SiteMap) -> Set<(NodeId, KeyName, NodeId)> {
+  var found = Set<(NodeId, KeyName, NodeId)>()
+  for from, node in map.nodes {
+    for link in node.links {
+      if link.tally.returns > 0 { found.add((from, link.key, link.to)) }
     }
   }
 
@@ -49,4 +78,50 @@ pub fn Evidence.is_gone(self, earlier: SiteMap, finding: Finding) -> Bool {
     :jump(move) => @is_removed(move.from)
     :detour(detour) => @is_removed(earlier.place(detour.from))
   }
+}
+
+// ## Fixed
+
+// Takes a finding that isn't gone, and that matches none here. `ways` and `finder` are for here.
+pub fn Evidence.is_fixed(
+  self,
+  ways: Ways,
+  edit finder: Wayfinder,
+  earlier: SiteMap,
+  finding: Finding,
+) -> Bool {
+  match finding {
+    :closed_loop(_) => false
+    :missed(missed) => @here.find(missed.place) is some(id) and ways.nearest([id]) is not none
+    :wrong_return(group) => @left_to_try(earlier, group).is_empty()
+    :jump(move) => @find_declared(move.from) is some(id) and @onward_keys.has((id, move.key))
+    :detour(detour) => @has_short_way_on(edit finder, earlier.place(detour.from))
+  }
+}
+
+fn Evidence.find_declared(self, place: Place) -> NodeId? {
+  if @declared.has(place) { @here.find(place) } else { none }
+}
+
+// Returns those of a wrong return's visits whose closing may still be wrong.
+pub fn Evidence.left_to_try(self, earlier: SiteMap, group: [Size]) -> List<Size> {
+  group.filter(at => {
+    visit = earlier.wrong_returns[at]
+    not @is_removed(visit.closing.from) and not @has_returned(visit)
+  })
+}
+
+fn Evidence.has_returned(self, visit: Visit) -> Bool {
+  @here.find(visit.closing.from) is some(from)
+    and @here.find(visit.opening.from) is some(opener)
+    and @returns.has((from, visit.closing.key, opener))
+}
+
+fn Evidence.has_short_way_on(self, edit finder: Wayfinder, place: Place) -> Bool {
+  from = @find_declared(place) else return false
+  if not @here.nodes[from].has_tried(tab) { return false }
+  control = @declared[place] else return true
+  @here.find(Place { state: place.state, control }) is some(to)
+    and finder.way_between(from, to) is some(way)
+    and way.size <= order.max_presses
 }

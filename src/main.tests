@@ -288,6 +288,9 @@ fn Helper.walk(edit self, events: Str) {
   for event in events.split(',') { @send_event(event, @sent + 1, "OK") }
 }
 
+// Sends a key press that follows a lost event.
+fn Helper.press_after_gap(edit self, event: Str) { @send_event(event, @sent + 2, "OK unjoined") }
+
 fn Helper.send_event(edit self, event: Str, number: Int, reply: Str) {
   words = event.words().list()
   place = ["", "/ - ", "/ ", ""][words.size - 1] + words[1..].join(" ")
@@ -539,5 +542,65 @@ test "a retest needs another site, with a state that's declared or has been seen
     expect send("earlier", each("DECLARE / - -", "FOCUS s 2 / - a")) == "OK"
     expect send("here", "RETEST v1 -") == "OK 0 of 0"
     expect send("earlier", "RETEST v1 -") == "ERR bad"
+  })
+}
+
+test "a return is fixed once each wrong closing has gone back to its opener, in an unbroken run" {
+  with_server(() => {
+    walk = "LOAD open, Enter m x, Escape body, LOAD open, Enter m x, Tab m save, Enter body"
+    var helper = after_audit(none, walk)
+    helper.walk("LOAD open, Enter m x, Escape open")
+    retry = "retry | return | / m save | Enter closes it and goes to body, but it was opened from open | load / - open then Enter Tab Enter"
+    expect helper.retest() == [retry]
+
+    helper.walk("Enter m x")
+    helper.press_after_gap("Tab m save")
+    helper.walk("Enter open")
+    expect helper.retest() == [retry]
+
+    helper.walk("Enter m x, Tab m save, Enter open")
+    expect helper.retest() == [
+      "fixed | return | / m x | Escape closes it and goes to body, but it was opened from open | load / - open then Enter Escape",
+    ]
+
+    helper.walk("Enter m x, Escape top")
+    expect helper.retest() == [
+      "still | return | / m x | Escape closes it and goes to top, but it was opened from open | load / - open then Enter Escape",
+    ]
+  })
+}
+
+test "a missed control is fixed by steps from a load, and not by a click or a press after a gap" {
+  with_server(() => {
+    walk = "LOAD a, Tab - - -, LOAD a, Shift+Tab - - -"
+    var helper = after_audit("/ - - a z", walk)
+    helper.declare("/ - - a z")
+    helper.walk("{walk}, FOCUS z")
+    line = "unreachable | / - z | every exit key was tried on this page, and no move gets here | load / - a then Tab"
+    expect helper.retest() == ["still | {line}"]
+
+    helper.press_after_gap("Tab z")
+    expect helper.retest() == ["retry | {line}"]
+
+    helper.walk("LOAD a, Down z")
+    expect helper.retest() == ["fixed | {line}"]
+  })
+}
+
+test "a jump or a detour isn't fixed until its control is declared" {
+  with_server(() => {
+    controls = "/ - - a b c d e f g"
+    var helper = after_audit(controls, "LOAD a, Tab c, Tab d, Tab e, Tab f, Tab g, Tab b")
+    helper.walk("LOAD a, Tab b, Tab c, Tab d, Tab f, Tab e, Tab g, Tab - - -")
+    jump = "jump | / - g | Tab goes against reading order, to b | load / - a then Tab*6"
+    detour = "detour | / - a | b is read next, but the shortest known way is 6 presses | load / - a then Tab*6"
+    expect helper.retest() == ["retry | {jump}", "retry | {detour}"]
+
+    helper.declare(controls)
+    expect helper.retest() == [
+      "new | jump | / - f | Tab goes against reading order, to e | load / - a then Tab*5",
+      "fixed | {jump}",
+      "fixed | {detour}",
+    ]
   })
 }

@@ -4,7 +4,7 @@ import ./site_map { NodeId, SiteMap }
 import ./wayfinder { Wayfinder }
 
 // It's a detour if the next control in reading order takes more key presses than this.
-const max_presses = 5
+pub const max_presses = 5
 
 // Returns the moves in which Tab goes back in reading order, or Shift+Tab goes on.
 pub fn find_jumps(map: SiteMap, state: PageState, declaration: Declaration) -> List<Move> {

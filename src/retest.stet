@@ -6,10 +6,10 @@ import ./protocol { Scope }
 import ./site { KeyName, PageState, Place }
 import ./site_map { SiteMap }
 import ./stops { StopName }
-import ./wayfinder
+import ./wayfinder { Wayfinder, Ways }
 
 // They're listed in this order.
-type Verdict = new | still | unsure | retry | gone
+type Verdict = new | still | unsure | retry | gone | fixed
 
 // `at` is a position among the findings of the site that the verdict is about.
 data Row { verdict: Verdict, at: Size }
@@ -52,7 +52,13 @@ table verdict_here(is_confirmed: Bool, has_match: Bool) -> Verdict? {
   false | false => none
 }
 
-fn compare(earlier: SiteMap, before: [Finding], seen: Evidence, now: [Finding]) -> List<Row> {
+fn compare(
+  earlier: SiteMap,
+  before: [Finding],
+  seen: Evidence,
+  ways: Ways,
+  now: [Finding],
+) -> List<Row> {
   here = seen.here
   var rows = List<Row>()
   for at, has_match in matches(here, now, earlier, before) {
@@ -61,9 +67,18 @@ fn compare(earlier: SiteMap, before: [Finding], seen: Evidence, now: [Finding]) 
     }
   }
 
+  var finder = Wayfinder(here)
   for at, has_match in matches(earlier, before, here, now) {
     if has_match { continue }
-    rows.push(Row { verdict: if seen.is_gone(earlier, before[at]) { :gone } else { :retry }, at })
+    verdict: Verdict = if seen.is_gone(earlier, before[at]) {
+      :gone
+    } else if seen.is_fixed(ways, edit finder, earlier, before[at]) {
+      :fixed
+    } else {
+      :retry
+    }
+
+    rows.push(Row { verdict, at })
   }
 
   rows.sorted_by(row => Int(row.verdict))
@@ -77,7 +92,7 @@ pub fn run(earlier: SiteMap, here: SiteMap, scope: Scope, skip: Size) -> Text {
   now = findings.find(here, ways, :whole_site)
 
   seen = Evidence(here)
-  rows = compare(earlier, before, seen, now).filter(row => {
+  rows = compare(earlier, before, seen, ways, now).filter(row => {
     if row.is_here() {
       now[row.at].is_in(here, scope)
     } else {
@@ -88,6 +103,8 @@ pub fn run(earlier: SiteMap, here: SiteMap, scope: Scope, skip: Size) -> Text {
   listing.reply(rows, skip, row => {
     line = if row.is_here() {
       findings.describe(here, ways, now[row.at])
+    } else if row.verdict is :retry and before[row.at] is :wrong_return(group) {
+      findings.describe(earlier, earlier_ways, :wrong_return(seen.left_to_try(earlier, group)))
     } else {
       findings.describe(earlier, earlier_ways, before[row.at])
     }

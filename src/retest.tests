@@ -89,3 +89,64 @@ test "a jump or a detour is gone with the control where it starts" {
   expect verdicts(earlier, audited(["/ - - b"], []))
     == ["gone | jump | / - g", "gone | detour | / - a"]
 }
+
+// ## Fixed
+
+// Returns the verdict on the only line of this kind.
+fn verdict_on(kind: Str, earlier: Audit, here: Audit) -> Text {
+  [line] = verdicts(earlier, here).filter(it => it.contains("| {kind} |")) else panic("there's one")
+  line.cut(' ').0
+}
+
+test "a missed control is fixed by a load there, and not by keys that steps couldn't follow" {
+  earlier = audited(["/ - - a z"], ["a Tab out"])
+  expect verdict_on("unreached", earlier, audited([], ["z"])) == "fixed"
+
+  var here = audited(["/ - - a z"], ["a Enter body"])
+  here.click("body Tab z")
+  expect verdict_on("unreached", earlier, here) == "retry"
+}
+
+test "a return isn't fixed by another key or opener, or by a closing whose opening wasn't seen" {
+  earlier = audited([], ["a Enter m:x Escape b"])
+  var here = audited([], ["a Enter m:x Enter a", "b Enter m:x Escape b"])
+  here.click("m:x Escape a")
+  expect verdict_on("return", earlier, here) == "retry"
+
+  here.load("a F1 m:x Escape a")
+  expect verdict_on("return", earlier, here) == "fixed"
+}
+
+test "a return leaves a removed control's closing aside" {
+  earlier = audited([], ["a Enter m:x Escape b", "a Enter m:x Tab m:y Enter b"])
+  var here = audited(["/ m - y"], [])
+  expect verdicts(earlier, here) == ["retry | return | / m y"]
+
+  here.load("a Enter m:y Enter a")
+  expect verdicts(earlier, here) == ["fixed | return | / m x"]
+}
+
+test "a jump is only fixed by its own key, going to another declared control or the browser" {
+  earlier = audited(["/ - - a b"], ["b Tab a"])
+  declarations = ["/ - - a b c", "/ m - x"]
+  not_yet = each("b Tab b", "b Tab body", "b Tab unknown", "b Down c", "b Tab /p::c")
+  expect verdict_on("jump", earlier, audited(declarations, [not_yet])) == "retry"
+
+  onward = each("b Tab c", "b Tab out", "b Tab m:x")
+  expect verdict_on("jump", earlier, audited(declarations, [not_yet, onward])) == "fixed"
+}
+
+test "a detour is fixed once Tab is tried, and whatever is now read next is five presses away" {
+  (controls, walk, verdict) = each(
+    ("a b", "a Tab c Tab d Tab e Tab f Tab b", "fixed"),
+    ("a b", "a Tab c Tab d Tab e Tab f Tab g Tab b", "still"),
+    ("a b", "a Down b", "retry"),
+    ("a b", "a Tab c", "retry"),
+    ("a b", "a Tab m:x Tab b", "retry"),
+    ("a c b", "a Tab c", "fixed"),
+    ("b a", "a Tab out", "fixed"),
+    ("b a", "a", "retry"),
+  )
+  earlier = audited([seven_controls], [long_way])
+  expect verdict_on("detour", earlier, audited(["/ - - {controls}"], [walk])) == verdict
+}
