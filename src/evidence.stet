@@ -1,9 +1,11 @@
 // Judges an earlier audit's finding by what has been declared and seen on this site ("here").
 import ./dialogs { Visit }
+import ./escapes
 import ./findings { Finding }
 import ./loops { Loop }
 import ./order
-import ./site { browser, tab, KeyName, Name, Place }
+import ./side_trips { SideTrips }
+import ./site { browser, tab, KeyName, Name, PageState, Place }
 import ./site_map { NodeId, SiteMap }
 import ./stops { Stop }
 import ./wayfinder { Wayfinder, Ways }
@@ -82,21 +84,30 @@ pub fn Evidence.is_gone(self, earlier: SiteMap, finding: Finding) -> Bool {
 
 // ## Fixed
 
-// Takes a finding that isn't gone, and that matches none here. `ways` and `finder` are for here.
-pub fn Evidence.is_fixed(
+// Returns those of the positions in `open` whose findings are fixed. Each has to be one that isn't
+// gone, and that matches none here. `ways` is for here.
+pub fn Evidence.fixed_among(
   self,
   ways: Ways,
-  edit finder: Wayfinder,
   earlier: SiteMap,
-  finding: Finding,
-) -> Bool {
-  match finding {
-    :closed_loop(_) => false
-    :missed(missed) => @here.find(missed.place) is some(id) and ways.nearest([id]) is not none
-    :wrong_return(group) => @left_to_try(earlier, group).is_empty()
-    :jump(move) => @find_declared(move.from) is some(id) and @onward_keys.has((id, move.key))
-    :detour(detour) => @has_short_way_on(edit finder, earlier.place(detour.from))
+  before: [Finding],
+  open: [Size],
+) -> Set<Size> {
+  var fixed = Set<Size>(), finder = Wayfinder(@here)
+  escaped = @escaped_among(earlier, before, open)
+  for at in open {
+    is_fixed = match before[at] {
+      :closed_loop(_) => escaped.has(at)
+      :missed(missed) => @here.find(missed.place) is some(id) and ways.nearest([id]) is not none
+      :wrong_return(group) => @left_to_try(earlier, group).is_empty()
+      :jump(move) => @find_declared(move.from) is some(id) and @onward_keys.has((id, move.key))
+      :detour(detour) => @has_short_way_on(edit finder, earlier.place(detour.from))
+    }
+
+    if is_fixed { fixed.add(at) }
   }
+
+  fixed
 }
 
 fn Evidence.find_declared(self, place: Place) -> NodeId? {
@@ -124,4 +135,37 @@ fn Evidence.has_short_way_on(self, edit finder: Wayfinder, place: Place) -> Bool
   @here.find(Place { state: place.state, control }) is some(to)
     and finder.way_between(from, to) is some(way)
     and way.size <= order.max_presses
+}
+
+// ## Getting out of a loop
+
+// The stops here from which chains have to get out, if the loop at this position is to be fixed.
+data Attempt { at: Size, starts: List<Stop> }
+
+// Returns the positions of the loops that have a way out from each of their starts.
+fn Evidence.escaped_among(self, earlier: SiteMap, before: [Finding], open: [Size]) -> Set<Size> {
+  stops_here = Map.of(stops.all(@here), stop => (stop.name(@here), stop))
+
+  // A page may have thousands of loops, so those in the same states share one search.
+  var groups = Map<List<PageState>, List<Attempt>>()
+  for at in open {
+    :closed_loop(found) = before[at] else continue
+    names =
+      starts_of(earlier, found).map(it => it.name(earlier)).filter(it => not @is_removed(it.place))
+    if not names.all(name => stops_here.has(name)) { continue }
+    states = escapes.outermost(Set.of(found.members.map(stop => earlier.place(stop.node).state)))
+    groups.get_or_insert(states, [])
+      .push(Attempt { at, starts: names.map(name => stops_here[name]) })
+  }
+
+  trips = SideTrips(@here)
+  var escaped = Set<Size>()
+  for states, attempts in groups {
+    free = escapes.find(trips, Set.of(states), attempts.flat_map(it => it.starts))
+    for attempt in attempts {
+      if attempt.starts.all(stop => free.has(stop)) { escaped.add(attempt.at) }
+    }
+  }
+
+  escaped
 }

@@ -19,7 +19,7 @@ pub spec fn leads_to(map: SiteMap, from: Stop, to: Stop) -> Bool {
   }
 }
 
-fn next_stops(trips: SideTrips, from: Stop) -> List<Stop> {
+pub fn next_stops(trips: SideTrips, from: Stop) -> List<Stop> {
   claim if from.is_on(trips.map) {
     every to: Stop { result.has(to) == leads_to(trips.map, from, to) }
   }

@@ -604,3 +604,54 @@ test "a jump or a detour isn't fixed until its control is declared" {
     ]
   })
 }
+
+test "each finding of a mended site is fixed once someone has been back to it" {
+  with_server(() => {
+    var helper = after_cart_audit()
+    helper.declare("/ - Escape help note bold pay")
+    helper.walk("LOAD body, Tab help, Enter faq close, Escape help, Tab note, Tab bold, Tab pay")
+    gone = "gone | {missed_coupon}"
+    mended = [cart_return, bold_jump, missed_pay].map(line => "fixed | {line}")
+    expect helper.retest() == ["retry | {cart_trap}", "retry | {note_jump}", gone] + mended
+
+    helper.walk("Tab - - -")
+    expect helper.retest() == ["retry | {note_jump}", gone, "fixed | {cart_trap}"] + mended
+
+    helper.walk("FOCUS note, Shift+Tab help")
+    all = [cart_trap, cart_return, note_jump, bold_jump, missed_pay]
+    expect helper.retest() == [gone] + all.map(line => "fixed | {line}")
+  })
+}
+
+const dialog_trap = "trap | / m x | no exit key leads out of x, y | load / m x then Tab*2"
+
+fn after_dialog_audit() -> Helper {
+  walk = "LOAD m x, Escape m x, Tab m y, Escape m y, Tab m x, Shift+Tab m y, Shift+Tab m x"
+  after_audit("/ m Escape x y", walk)
+}
+
+test "a trap isn't fixed by a link, or by a way to another control in its state" {
+  with_server(() => {
+    var helper = after_dialog_audit()
+    helper.walk("LOAD m x, Tab m y, Enter /privacy - body, LOAD m x, Tab m y, Tab m z")
+    expect helper.retest() == ["retry | {dialog_trap}"]
+
+    helper.walk("Escape body")
+    expect helper.retest() == ["fixed | {dialog_trap}"]
+  })
+}
+
+test "a trap needs a way out from each control that isn't removed" {
+  with_server(() => {
+    var helper = after_dialog_audit()
+    helper.declare("/ m -")
+    expect helper.retest() == ["gone | {dialog_trap}"]
+
+    helper.declare("/ m Escape x y")
+    helper.walk("LOAD m x, Escape body")
+    expect helper.retest() == ["retry | {dialog_trap}"]
+
+    helper.declare("/ m Escape x")
+    expect helper.retest() == ["fixed | {dialog_trap}"]
+  })
+}

@@ -6,7 +6,7 @@ import ./protocol { Scope }
 import ./site { KeyName, PageState, Place }
 import ./site_map { SiteMap }
 import ./stops { StopName }
-import ./wayfinder { Wayfinder, Ways }
+import ./wayfinder { Ways }
 
 // They're listed in this order.
 type Verdict = new | still | unsure | retry | gone | fixed
@@ -67,18 +67,19 @@ fn compare(
     }
   }
 
-  var finder = Wayfinder(here)
+  var open = List<Size>()
   for at, has_match in matches(earlier, before, here, now) {
     if has_match { continue }
-    verdict: Verdict = if seen.is_gone(earlier, before[at]) {
-      :gone
-    } else if seen.is_fixed(ways, edit finder, earlier, before[at]) {
-      :fixed
+    if seen.is_gone(earlier, before[at]) {
+      rows.push(Row { verdict: :gone, at })
     } else {
-      :retry
+      open.push(at)
     }
+  }
 
-    rows.push(Row { verdict, at })
+  fixed = seen.fixed_among(ways, earlier, before, open)
+  for at in open {
+    rows.push(Row { verdict: if fixed.has(at) { :fixed } else { :retry }, at })
   }
 
   rows.sorted_by(row => Int(row.verdict))

@@ -150,3 +150,66 @@ test "a detour is fixed once Tab is tried, and whatever is now read next is five
   earlier = audited([seven_controls], [long_way])
   expect verdict_on("detour", earlier, audited(["/ - - {controls}"], [walk])) == verdict
 }
+
+test "a way out of a loop isn't joined across a gap" {
+  earlier = audited([], ["a Tab a"])
+  var here = audited([], ["a Tab b"])
+  here.send("KEY s1 4 Tab - - -")
+  expect verdict_on("loop", earlier, here) == "retry"
+
+  here.click("b Tab out")
+  expect verdict_on("loop", earlier, here) == "fixed"
+}
+
+test "a way out of a loop has to leave all of its states, and the dialogs on top of them" {
+  (walk, verdict) = each(
+    ("m:x Tab m/sure:yes", "retry"),
+    ("m:x Tab n:z", "retry"),
+    ("m:x Tab n/more:z", "retry"),
+    ("m:x Tab mn:z", "fixed"),
+    ("m:x Tab m/sure:yes Enter a", "fixed"),
+    ("m:x Tab /p:m:x", "fixed"),
+  )
+
+  // Its only stop in the dialog n is a body.
+  earlier = audited([], ["m:x Tab n:body Tab m:x"])
+  expect verdict_on("loop", earlier, audited([], [walk])) == verdict
+}
+
+test "a link gets out of a loop if its key is declared here, whatever was declared earlier" {
+  earlier = audited(["/ - F6 a"], ["a Tab a"])
+  var here = audited([], ["a F6 /p::b"])
+  expect verdict_on("loop", earlier, here) == "retry"
+
+  here.declare("/ - F6 a")
+  expect verdict_on("loop", earlier, here) == "fixed"
+}
+
+test "a way out of a loop goes by stops" {
+  earlier = audited([], ["a Tab a"])
+  var here = audited([], ["a Escape body", "body Tab out", "b Escape body Tab out"])
+  expect verdict_on("loop", earlier, here) == "retry"
+
+  here.load("a Escape body Escape body Tab out")
+  expect verdict_on("loop", earlier, here) == "fixed"
+}
+
+test "a loop that's wholly at a body is judged from its own stops" {
+  earlier = audited([], ["a Enter body Tab body"])
+  var here = audited([], ["body Tab out", "a Escape body Tab out", "a Tab out"])
+  expect verdict_on("loop", earlier, here) == "retry"
+
+  here.load("a Enter body Tab out")
+  expect verdict_on("loop", earlier, here) == "fixed"
+}
+
+test "loops in the same states are each judged from their own controls" {
+  earlier = audited([], ["a Tab a", "b Tab m:x Tab b", "c Tab c", "n:x Tab n:x"])
+  here = audited([], ["b Tab a Tab out", "m:x Escape c", "n:x Escape c"])
+  expect verdicts(earlier, here) == [
+    "retry | loop | / - b",
+    "retry | loop | / - c",
+    "fixed | loop | / - a",
+    "fixed | loop | / n x",
+  ]
+}
