@@ -2,6 +2,7 @@
 // model. The model is written from SPEC.md and NOTES.md, and knows places only by their text.
 import random
 import ./audits { Audit }
+import ./site { Name }
 
 const keys: List<Text> = ["Tab", "Shift+Tab", "Escape", "Enter"]
 const out = "- - -"
@@ -853,4 +854,233 @@ test "the reports agree with the model from any seed" (seed: u32) {
   for site in [small_site, dropping_site, editor_site, wide_site, helpful_site] {
     _ = check_sessions(site, seed)
   }
+}
+
+// ## Retests
+
+// An audit, its model, and the lines of its FINDINGS, which the tests above check.
+type Survey { audit: Audit, model: Model, rows: List<List<Text>> }
+
+fn Survey.new(site: Site, events: [Sent]) -> Survey {
+  var audit = Audit()
+  for declaration in site.declarations { audit.declare(declaration) }
+  for event in events { audit.send(event.line()) }
+  rows = audit.rows("FINDINGS -")
+  Survey { audit, model: Model(site, events), rows }
+}
+
+// Returns the visits of the wrong return that a line is about.
+fn Survey.visits_in(self, row: [Text]) -> List<Visit> {
+  visits = @model.wrong_returns()
+  shown = visits.first_where(it => it.from == row[1] and it.message() == row[2])
+    else panic("it's a return's line")
+  visits.filter(it => it.fault() == shown.fault())
+}
+
+// Two findings match if they have one of these in common.
+fn Survey.marks(self, row: [Text]) -> List<Text> {
+  if @model.loop_in(@rows, row) is some(members) {
+    return members.map(it => "stop {it.place} {it.drop}")
+  }
+
+  match row[0] {
+    "return" => @visits_in(row).map(it => "return {it.opener} {state_of(it.from)}")
+    "jump" => ["jump {row[1]} {row[2].cut(' ').0}"]
+    "detour" => ["detour {row[1]}"]
+    else => ["missed {row[1]}"]
+  }
+}
+
+fn Survey.is_on_page(self, row: [Text], page: Str) -> Bool {
+  members = @model.loop_in(@rows, row) else return page_of(row[1]) == page
+  members.any(it => page_of(it.place) == page)
+}
+
+fn Model.is_declared(self, place: Text) -> Bool {
+  @site.declarations.any(it => declared_places(it).has(place))
+}
+
+fn Model.is_removed(self, place: Text) -> Bool {
+  @site.declaration(place) is not none
+    and not (is_body(place) or @is_declared(place) or @stops.any(it => it.place == place))
+}
+
+fn Model.judge_loop(self, members: [Stop]) -> Text {
+  controls = members.filter(it => not is_body(it.place))
+  if not controls.is_empty() and controls.all(it => @is_removed(it.place)) { return "gone" }
+
+  hops = @hops.keys().filter(it => @counts_for_loops(it.0.place, it.1, it.2.place))
+  starts = if controls.is_empty() { members[..] } else { controls[..] }
+  is_fixed = starts.filter(it => not @is_removed(it.place)).all(start => {
+    reachable(hops, start).any(end => members.all(it => not is_within(end.place, it.place)))
+  })
+
+  if is_fixed { "fixed" } else { "retry" }
+}
+
+fn Model.left_to_try(self, wrong: [Visit]) -> List<Visit> {
+  wrong.filter(was => {
+    not @is_removed(was.from) and not @visits.any(now => {
+      (now.opener, now.from, now.key, now.to) == (was.opener, was.from, was.key, was.opener)
+    })
+  })
+}
+
+fn Model.has_fixed_detour(self, place: Text) -> Bool {
+  if not (@is_declared(place) and @moves.any((move, _) => move.0 == place and move.1 == "Tab")) {
+    return false
+  }
+
+  order = @site.declarations
+    .flat_map(it => declared_places(it))
+    .filter(it => state_of(it) == state_of(place))
+  next = order.get((order.find(place) else panic("it's declared")) + 1) else return true
+  starts = @presses.map(it => it.0).filter(it => it.place == place)
+  ways = @costs(starts, it => state_of(it) == state_of(place))
+  fewest_presses(ways, at => at.place == next) is some(presses) and presses <= 5
+}
+
+// Returns the verdict on an earlier line that matches none here.
+fn Model.judge(self, earlier: Survey, row: [Text]) -> Text {
+  if earlier.model.loop_in(earlier.rows, row) is some(members) { return @judge_loop(members) }
+  place = row[1]
+  is_gone = if row[0] == "return" {
+    visits = earlier.visits_in(row)
+    @is_removed(visits[0].opener) or visits.all(it => @is_removed(it.from))
+  } else {
+    @is_removed(place)
+  }
+
+  is_fixed = match row[0] {
+    "return" => @left_to_try(earlier.visits_in(row)).is_empty()
+    "jump" => @is_declared(place) and @moves.keys().any(((from, key, to)) => {
+      from == place
+        and row[2].starts_with("{key} ")
+        and to != from
+        and (to == out or @is_declared(to))
+    })
+    "detour" => @has_fixed_detour(place)
+    else => @costs(@loads.keys(), _ => true).any((at, _) => at.place == place)
+  }
+
+  if is_gone { "gone" } else if is_fixed { "fixed" } else { "retry" }
+}
+
+const verdicts: List<Text> = ["new", "still", "unsure", "retry", "gone", "fixed"]
+
+// Returns each line's verdict, and its line of FINDINGS.
+fn plain_retest(earlier: Survey, here: Survey, page: Str?) -> List<(Text, List<Text>)> {
+  marks_before = earlier.rows.flat_map(row => earlier.marks(row))
+  marks_now = here.rows.flat_map(row => here.marks(row))
+  var lines = List<(Text, List<Text>)>()
+  for row in here.rows {
+    if page is some(name) and not here.is_on_page(row, name) { continue }
+    has_match = here.marks(row).any(it => marks_before.has(it))
+    if row[0] == "loop" or row[0] == "unreached" {
+      if has_match { lines.push(("unsure", row)) }
+    } else {
+      lines.push((if has_match { "still" } else { "new" }, row))
+    }
+  }
+
+  for row in earlier.rows {
+    if page is some(name) and not earlier.is_on_page(row, name) { continue }
+    if earlier.marks(row).any(it => marks_now.has(it)) { continue }
+    lines.push((here.model.judge(earlier, row), row))
+  }
+
+  verdicts.flat_map(verdict => lines.filter(it => it.0 == verdict))
+}
+
+// Returns a later version of a site, in which a control may be renamed, and declarations may be
+// dropped, lose controls or have another order or other exit keys. Its dialogs may now return.
+fn changed(site: Site, edit rng: random.Rng) -> Site {
+  var places = copy site.places, declarations = List<Text>()
+  renamed = rng.below(places.size)
+  if places[renamed] != out and not is_body(places[renamed]) { places[renamed].add("2") }
+  for declaration in site.declarations {
+    if rng.below(6) == 0 { continue }
+    words = declaration.words().list()
+    var controls = words[3..].filter(_ => rng.below(5) > 0)
+    if rng.below(4) == 0 { rng.shuffle(edit controls) }
+    exit_keys = if rng.below(4) == 0 { "Enter" } else { words[2] }
+    declarations.push("{words[0]} {words[1]} {exit_keys} {controls.join(" ")}")
+  }
+
+  Site { ..site, places, declarations, returns: rng.below(2) == 0 }
+}
+
+// Returns each line's verdict and kind.
+fn check_retest(site: Site, seed: Int) -> List<Text> {
+  var rng = random.new(u64(seed))
+  earlier = Survey(site, random_events(site, seed))
+
+  // With the same seed, keys lead where they did.
+  later = changed(site, edit rng)
+  events = random_events(later, if rng.below(2) == 0 { seed } else { seed + 1 })
+  here = Survey(later, events.first_items(rng.below(160)))
+
+  pages: List<Text?> = [none, "/", "/p"]
+  for page in pages {
+    expected = plain_retest(earlier, here, page)
+    lines =
+      here.audit.retest(earlier.audit, if page is some(it) { :page(Name(it)) } else { :whole_site })
+    expect lines.size == expected.size
+    for i, (verdict, row) in expected {
+      if verdict == "retry" and row[0] == "return" {
+        ["retry", "return", place, message, directions] =
+          lines[i].split_text(" | ").list() else panic("it should be a return to retry")
+        left = here.model.left_to_try(earlier.visits_in(row))
+        check_return_steps(
+          Model { ..earlier.model, visits: Set.of(left) },
+          place,
+          message,
+          directions,
+        )
+      } else {
+        expect lines[i] == "{verdict} | {row.join(" | ")}"
+      }
+    }
+  }
+
+  plain_retest(earlier, here, none).map(((verdict, row)) => "{verdict} {row[0]}")
+}
+
+// It's long and out of order, so it often has a detour.
+const long_site: Site = Site {
+  places: List.filled_by(16, i => "/ - c{i}"),
+  declarations: ["/ - - {List.filled_by(16, i => "c{i * 7 % 16}").join(" ")}"],
+  stride: 1,
+}
+
+const retested_sites: List<Site> = [
+  small_site,
+  dropping_site,
+  editor_site,
+  wide_site,
+  helpful_site,
+  long_site,
+]
+
+test "retests of random sites agree with a plain model" {
+  set_time_limit(120s)
+  var seen = Set<Text>()
+  for site in retested_sites {
+    for seed in 0..200 { seen.extend(check_retest(site, seed)) }
+  }
+
+  for kind in ["trap", "unreachable", "return", "jump", "detour"] {
+    for verdict in ["new", "still", "retry", "gone", "fixed"] {
+      expect seen.has("{verdict} {kind}")
+    }
+  }
+
+  for kind in ["loop", "unreached"] {
+    for verdict in ["unsure", "retry", "gone", "fixed"] { expect seen.has("{verdict} {kind}") }
+  }
+}
+
+test "retests agree with the model from any seed" (seed: u32) {
+  set_time_limit(120s)
+  for site in retested_sites { _ = check_retest(site, seed) }
 }
