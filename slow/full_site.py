@@ -1,9 +1,9 @@
 #!/usr/bin/env python3
-"""Fills a site to its quotas, with names of the largest size, and times each report.
+"""Fills a site to its quotas, with names of the largest size, and times each report and retest.
 
-Usage: slow/full_site.py PROGRAM
+Usage: slow/full_site.py PROGRAM [retests]
 """
-import os, random, socket, subprocess, sys, tempfile, threading, time
+import contextlib, os, random, socket, subprocess, sys, tempfile, threading, time
 
 TOKEN = "ann-0123456789abcdef"
 PAGES, CONTROLS, MOVES = 50, 1_000, 150_000
@@ -86,6 +86,34 @@ def nests(page):
         yield "Enter", f"{name('/0')} - {name('0')}"
 
 
+def mended(page):
+    """A ring in reading order, whose last Tab goes to the first page, which is the only trap."""
+    for key, step in [("Tab", 1), ("Shift+Tab", -1), ("Escape", 3)]:
+        yield "LOAD", place(page, 0)
+        for i in range(1, CONTROLS + 1):
+            yield key, place(0 if key == "Tab" and i == CONTROLS else page, i * step % CONTROLS)
+
+
+def islands(part):
+    """One state has all of the site's places, and each is a loop."""
+    for control in range(part * CONTROLS, (part + 1) * CONTROLS):
+        for key in ["LOAD", "Tab", "Shift+Tab", "Escape"]:
+            yield key, place(0, control)
+
+
+def chain(part):
+    """Those places, but the last, are one long way to the browser."""
+    last = PAGES * CONTROLS - 1
+    for key in ["Tab", "Down", "Right"]:
+        yield "LOAD", place(0, part * CONTROLS)
+        for control in range(part * CONTROLS + 1, (part + 1) * CONTROLS + 1):
+            if control > last:
+                yield "LOAD", place(0, 0)
+                yield key, place(0, 0)
+            else:
+                yield key, place(0, control) if control < last else "- - -"
+
+
 def fill(port, site, walk, pages, last_control=CONTROLS - 1):
     def send(part):
         client = Client(port, site)
@@ -136,12 +164,21 @@ def print_peak_memory(server):
     print(*[line for line in open(f"/proc/{server.pid}/status") if "VmHWM" in line], end="")
 
 
-with tempfile.TemporaryDirectory() as folder:
-    command = [sys.argv[1], "--listen", "127.0.0.1:0", "--data", f"{folder}/data"]
-    environment = {**os.environ, "TOKENS": f"ann:{TOKEN}"}
-    server = subprocess.Popen(command, env=environment, stdout=subprocess.PIPE, text=True)
-    try:
-        port = int(server.stdout.readline().rsplit(":", 1)[1])
+@contextlib.contextmanager
+def new_server():
+    with tempfile.TemporaryDirectory() as folder:
+        command = [sys.argv[1], "--listen", "127.0.0.1:0", "--data", f"{folder}/data"]
+        environment = {**os.environ, "TOKENS": f"ann:{TOKEN}"}
+        server = subprocess.Popen(command, env=environment, stdout=subprocess.PIPE, text=True)
+        try:
+            yield server, int(server.stdout.readline().rsplit(":", 1)[1])
+        finally:
+            server.terminate()
+        assert server.wait() == 0
+
+
+def time_reports():
+    with new_server() as (server, port):
         fill(port, "rings", ring, PAGES)
         assert report(port, "rings")[0].startswith("trap |")
         fill(port, "tangle", tangle, 1)
@@ -154,6 +191,33 @@ with tempfile.TemporaryDirectory() as folder:
         print_peak_memory(server)
         fill(port, "nests", nests, 0)
         assert report(port, "nests")[0].startswith("loop |")
-    finally:
-        server.terminate()
-    assert server.wait() == 0
+
+
+def retest(port, site, earlier):
+    """Returns the verdicts of the first line and the last."""
+    client, began = Client(port, site), time.time()
+    heading, first = client.listing(f"RETEST {name(earlier)} -")
+    print(f"  RETEST {earlier} on {site}: {heading} in {time.time() - began:.1f} s")
+    _, last = client.listing(f"RETEST {name(earlier)} - {int(heading.split()[3]) - 1}")
+    return first[0].split()[0], last[0].split()[0]
+
+
+def time_retests():
+    """Each pair of sites has a server to itself, to measure its memory."""
+    for before, after, pages, last_control, verdicts in [
+        (ring, mended, PAGES, CONTROLS - 1, ("still", "fixed")),
+        (drops, drops, PAGES, "body", ("still", "unsure")),
+        (islands, chain, 0, CONTROLS - 1, ("retry", "fixed")),
+    ]:
+        with new_server() as (server, port):
+            earlier, site = f"{before.__name__}-1", f"{after.__name__}-2"
+            fill(port, earlier, before, pages, last_control)
+            fill(port, site, after, pages, last_control)
+            print_peak_memory(server)
+            assert retest(port, site, earlier) == verdicts
+            print_peak_memory(server)
+
+
+if sys.argv[2:] != ["retests"]:
+    time_reports()
+time_retests()
