@@ -4,11 +4,131 @@ import ./escapes
 import ./findings { Finding }
 import ./loops { Loop }
 import ./order
+import ./reach { is_declared }
 import ./side_trips { SideTrips }
 import ./site { browser, tab, KeyName, Name, PageState, Place }
 import ./site_map { NodeId, SiteMap }
-import ./stops { Stop }
+import ./stops { Stop, StopName }
 import ./wayfinder { Wayfinder, Ways }
+
+// ## What the verdicts mean
+
+spec fn was_removed(here: SiteMap, place: Place) -> Bool {
+  place.control != "body"
+    and here.declarations.has(place.state)
+    and not is_declared(here, place)
+    and every node in here.nodes { node.place != place }
+}
+
+spec fn is_control(map: SiteMap, stop: Stop) -> Bool {
+  map.nodes.get(stop.node) is some(node) and node.place.control != "body"
+}
+
+spec fn is_start(map: SiteMap, found: Loop, stop: Stop) -> Bool {
+  found.members.has(stop)
+    and (is_control(map, stop) or every other in found.members { not is_control(map, other) })
+}
+
+spec fn was_node_removed(earlier: SiteMap, id: Int, here: SiteMap) -> Bool {
+  earlier.nodes.get(id) is some(node) and was_removed(here, node.place)
+}
+
+pub spec fn has_gone(earlier: SiteMap, finding: Finding, here: SiteMap) -> Bool {
+  visits = earlier.wrong_returns
+  match finding {
+    :closed_loop(found) => every stop in found.members {
+      if is_start(earlier, found, stop) { was_node_removed(earlier, stop.node, here) }
+    }
+    :missed(missed) => was_removed(here, missed.place)
+    :wrong_return(group) => (group.first() is some(at)
+        and visits.get(at) is some(first)
+        and was_removed(here, first.opening.from))
+      or every at in group {
+        visits.get(at) is some(visit) and was_removed(here, visit.closing.from)
+      }
+    :jump(move) => was_removed(here, move.from)
+    :detour(detour) => was_node_removed(earlier, detour.from, here)
+  }
+}
+
+spec fn goes_onward(map: SiteMap, from: Int, key: KeyName) -> Bool {
+  map.nodes.get(from) is some(node) and any link in node.links {
+    to = map.nodes[link.to].place
+    link.key == key and to != node.place and (to == browser or is_declared(map, to))
+  }
+}
+
+spec fn is_return(map: SiteMap, from: Int, key: KeyName, to: Int) -> Bool {
+  map.nodes.get(from) is some(node)
+    and any link in node.links { link.key == key and link.to == to and link.tally.returns > 0 }
+}
+
+spec fn was_returned(here: SiteMap, visit: Visit) -> Bool {
+  any from in 0..here.nodes.size {
+    here.nodes[from].place == visit.closing.from and any to in 0..here.nodes.size {
+      here.nodes[to].place == visit.opening.from and is_return(here, from, visit.closing.key, to)
+    }
+  }
+}
+
+spec fn was_tabbed_from(here: SiteMap, place: Place) -> Bool {
+  any node in here.nodes {
+    node.place == place and any link in node.links { link.key == "Tab" }
+  }
+}
+
+// What has been seen here, if a finding is fixed. It leaves out the steps to a missed control and
+// the length of a detour, which come from a search that's only tested.
+pub spec fn was_seen_fixed(earlier: SiteMap, finding: Finding, here: SiteMap) -> Bool {
+  match finding {
+    :closed_loop(found) => was_escaped(earlier, found, here)
+    :missed(missed) => any node in here.nodes { node.place == missed.place }
+    :wrong_return(group) => every at in group {
+      earlier.wrong_returns.get(at) is some(visit)
+        and (was_removed(here, visit.closing.from) or was_returned(here, visit))
+    }
+    :jump(move) => is_declared(here, move.from) and any id in 0..here.nodes.size {
+      here.nodes[id].place == move.from and goes_onward(here, id, move.key)
+    }
+    :detour(detour) => earlier.nodes.get(detour.from) is some(node)
+      and is_declared(here, node.place)
+      and was_tabbed_from(here, node.place)
+  }
+}
+
+spec fn is_same_stop(earlier: SiteMap, stop: Stop, here: SiteMap, own: Stop) -> Bool {
+  any name: StopName { stop.is_named(earlier, name) and own.is_named(here, name) }
+}
+
+// Whether `end` is in none of the loop's states, nor in a dialog on top of one.
+spec fn is_clear_of(earlier: SiteMap, found: Loop, here: SiteMap, end: Stop) -> Bool {
+  here.nodes.get(end.node) is some(node) and every stop in found.members {
+    earlier.nodes.get(stop.node) is some(member)
+      and not node.place.state.is_within(member.place.state)
+  }
+}
+
+spec fn was_escaped(earlier: SiteMap, found: Loop, here: SiteMap) -> Bool {
+  every stop in found.members {
+    if is_start(earlier, found, stop) and not was_node_removed(earlier, stop.node, here) {
+      any own: Stop {
+        is_same_stop(earlier, stop, here, own) and any end: Stop {
+          escapes.has_chain(here, own, end) and is_clear_of(earlier, found, here, end)
+        }
+      }
+    }
+  }
+}
+
+// The harm is to call something fixed because nobody has been back to it. With no moves here,
+// nothing is, except perhaps a missed control that a page now loads at.
+pub proof fn nothing_is_fixed_without_a_move(earlier: SiteMap, finding: Finding, here: SiteMap) {
+  require every node in here.nodes { node.links.is_empty() }
+  require finding is not :missed(_), not has_gone(earlier, finding, here)
+  claim not was_seen_fixed(earlier, finding, here)
+}
+
+// ## What has been seen
 
 pub type Evidence {
   pub readonly here: read SiteMap,
@@ -16,16 +136,34 @@ pub type Evidence {
   onward_keys: Set<(NodeId, KeyName)>,  // These went to another declared control, or the browser.
   returns: Set<(NodeId, KeyName, NodeId)>,  // These moves have closed a dialog back to its opener.
 }
+  claim every place: Place { @declared.has(place) == is_declared(@here, place) }
+  claim every (from, key) in @onward_keys { goes_onward(@here, from, key) }
+  claim every (from, key, to) in @returns { is_return(@here, from, key, to) }
 
 pub fn Evidence.new(here: SiteMap) -> Evidence {
+  claim identical(result.here, here)
+
   declared = declared_controls(here)
   Evidence { here, declared, onward_keys: onward_keys(here, declared), returns: returns(here) }
 }
 
 fn declared_controls(map: SiteMap) -> Map<Place, Name?> {
+  claim every place: Place { result.has(place) == is_declared(map, place) }
+
   var found = Map<Place, Name?>()
   for state, declaration in map.declarations {
+    invariant every place: Place {
+      found.has(place) == (is_declared(map, place) and not _rest.has(place.state))
+    }
+
+    spec earlier = found
     for at, control in declaration.controls {
+      invariant every place: Place {
+        found.has(place)
+          == (earlier.has(place)
+            or (place.state == state and declaration.controls[..at].has(place.control)))
+      }
+
       found[Place { state, control }] = declaration.controls.get(at + 1)
     }
   }
@@ -34,6 +172,9 @@ fn declared_controls(map: SiteMap) -> Map<Place, Name?> {
 }
 
 fn onward_keys(map: SiteMap, declared: Map<Place, Name?>) -> Set<(NodeId, KeyName)> {
+  proved require every place: Place { declared.has(place) == is_declared(map, place) }
+  claim every (from, key) in result { goes_onward(map, from, key) }
+
   var found = Set<(NodeId, KeyName)>()
   for from, node in map.nodes {
     for link in node.links {
@@ -46,6 +187,8 @@ fn onward_keys(map: SiteMap, declared: Map<Place, Name?>) -> Set<(NodeId, KeyNam
 }
 
 fn returns(map: SiteMap) -> Set<(NodeId, KeyName, NodeId)> {
+  claim every (from, key, to) in result { is_return(map, from, key, to) }
+
   var found = Set<(NodeId, KeyName, NodeId)>()
   for from, node in map.nodes {
     for link in node.links {
@@ -59,6 +202,8 @@ fn returns(map: SiteMap) -> Set<(NodeId, KeyName, NodeId)> {
 // ## Gone
 
 fn Evidence.is_removed(self, place: Place) -> Bool {
+  claim result == was_removed(@here, place)
+
   not place.is_body()
     and @here.declarations.has(place.state)
     and not @declared.has(place)
@@ -67,11 +212,23 @@ fn Evidence.is_removed(self, place: Place) -> Bool {
 
 // A loop that's wholly at a body is judged from its own stops, and any other from its controls.
 fn starts_of(map: SiteMap, found: Loop) -> List<Stop> {
-  controls = found.members.filter(stop => not map.place(stop.node).is_body())
+  claim every stop: Stop { result.has(stop) == is_start(map, found, stop) }
+
+  var controls = List<Stop>()
+  for at, member in found.members {
+    invariant every stop: Stop {
+      controls.has(stop) == (found.members[..at].has(stop) and is_control(map, stop))
+    }
+
+    if not map.place(member.node).is_body() { controls.push(member) }
+  }
+
   if controls.is_empty() { found.members } else { controls }
 }
 
 pub fn Evidence.is_gone(self, earlier: SiteMap, finding: Finding) -> Bool {
+  claim result == has_gone(earlier, finding, @here)
+
   match finding {
     :closed_loop(found) => starts_of(earlier, found).all(it => @is_removed(earlier.place(it.node)))
     :missed(missed) => @is_removed(missed.place)
@@ -84,18 +241,22 @@ pub fn Evidence.is_gone(self, earlier: SiteMap, finding: Finding) -> Bool {
 
 // ## Fixed
 
-// Returns those of the positions in `open` whose findings are fixed. Each has to be one that isn't
-// gone, and that matches none here. `ways` is for here.
+// Takes the positions of findings that match none here, and returns those that are fixed, unless
+// they're gone. `ways` is for here.
 pub fn Evidence.fixed_among(
   self,
   ways: Ways,
   earlier: SiteMap,
   before: [Finding],
-  open: [Size],
+  unmatched: [Size],
 ) -> Set<Size> {
+  claim every at in result {
+    at < before.size and was_seen_fixed(earlier, before[at], @here)
+  }
+
   var fixed = Set<Size>(), finder = Wayfinder(@here)
-  escaped = @escaped_among(earlier, before, open)
-  for at in open {
+  escaped = @escaped_among(earlier, before, unmatched)
+  for at in unmatched {
     is_fixed = match before[at] {
       :closed_loop(_) => escaped.has(at)
       :missed(missed) => @here.find(missed.place) is some(id) and ways.nearest([id]) is not none
@@ -123,12 +284,16 @@ pub fn Evidence.left_to_try(self, earlier: SiteMap, group: [Size]) -> List<Size>
 }
 
 fn Evidence.has_returned(self, visit: Visit) -> Bool {
+  claim if result { was_returned(@here, visit) }
+
   @here.find(visit.closing.from) is some(from)
     and @here.find(visit.opening.from) is some(opener)
     and @returns.has((from, visit.closing.key, opener))
 }
 
 fn Evidence.has_short_way_on(self, edit finder: Wayfinder, place: Place) -> Bool {
+  claim if result { is_declared(@here, place) and was_tabbed_from(@here, place) }
+
   from = @find_declared(place) else return false
   if not @here.nodes[from].has_tried(tab) { return false }
   control = @declared[place] else return true
@@ -139,33 +304,104 @@ fn Evidence.has_short_way_on(self, edit finder: Wayfinder, place: Place) -> Bool
 
 // ## Getting out of a loop
 
-// The stops here from which chains have to get out, if the loop at this position is to be fixed.
-data Attempt { at: Size, starts: List<Stop> }
+// A loop is fixed if a chain gets out of `states` from each of `starts`, which are stops here.
+data WayOut { states: List<PageState>, starts: List<Stop> }
+
+spec fn WayOut.would_fix(self, earlier: SiteMap, found: Loop, here: SiteMap) -> Bool {
+  (every own in @starts { own.is_on(here) }) and every stop in found.members {
+    earlier.nodes.get(stop.node) is some(node)
+      and (any outer in @states { node.place.state.is_within(outer) })
+      and if is_start(earlier, found, stop) and not was_removed(here, node.place) {
+        any own in @starts { is_same_stop(earlier, stop, here, own) }
+      }
+  }
+}
+
+spec fn is_index_of(named: Map<StopName, Stop>, map: SiteMap) -> Bool {
+  every name, stop in named { stop.is_on(map) and stop.is_named(map, name) }
+}
+
+fn stops_by_name(map: SiteMap) -> Map<StopName, Stop> {
+  claim is_index_of(result, map)
+
+  var named = Map<StopName, Stop>()
+  for stop in stops.all(map) { named[stop.name(map)] = stop }
+  named
+}
+
+// Returns none if focus has never been at one of the stops that it needs.
+fn Evidence.way_out(self, named: Map<StopName, Stop>, earlier: SiteMap, found: Loop) -> WayOut? {
+  proved require is_index_of(named, @here)
+  claim if result is some(way) { way.would_fix(earlier, found, @here) }
+
+  var starts = List<Stop>()
+  needed = starts_of(earlier, found)
+  for at, stop in needed {
+    invariant every own in starts { own.is_on(@here) }
+    invariant every done in needed[..at] {
+      was_node_removed(earlier, done.node, @here)
+        or any own in starts { is_same_stop(earlier, done, @here, own) }
+    }
+
+    name = stop.name(earlier)
+    if not @is_removed(name.place) { starts.push(try named.get(name)) }
+  }
+
+  states = escapes.outermost(found.members.map(stop => earlier.place(stop.node).state))
+  WayOut { states, starts }
+}
 
 // Returns the positions of the loops that have a way out from each of their starts.
-fn Evidence.escaped_among(self, earlier: SiteMap, before: [Finding], open: [Size]) -> Set<Size> {
-  stops_here = Map.of(stops.all(@here), stop => (stop.name(@here), stop))
+fn Evidence.escaped_among(
+  self,
+  earlier: SiteMap,
+  before: [Finding],
+  unmatched: [Size],
+) -> Set<Size> {
+  claim every at in result {
+    before.get(at) is some(:closed_loop(found)) and was_escaped(earlier, found, @here)
+  }
 
   // A page may have thousands of loops, so those in the same states share one search.
-  var groups = Map<List<PageState>, List<Attempt>>()
-  for at in open {
+  named = stops_by_name(@here)
+  var groups = Map<List<PageState>, List<(Size, WayOut)>>()
+  for at in unmatched {
+    invariant every states, group in groups {
+      every (i, way) in group {
+        way.states == states
+          and before.get(i) is some(:closed_loop(found))
+          and way.would_fix(earlier, found, @here)
+      }
+    }
+
     :closed_loop(found) = before[at] else continue
-    names =
-      starts_of(earlier, found).map(it => it.name(earlier)).filter(it => not @is_removed(it.place))
-    if not names.all(name => stops_here.has(name)) { continue }
-    states = escapes.outermost(Set.of(found.members.map(stop => earlier.place(stop.node).state)))
-    groups.get_or_insert(states, [])
-      .push(Attempt { at, starts: names.map(name => stops_here[name]) })
+    way = @way_out(named, earlier, found) else continue
+    groups.get_or_insert(way.states, []).push((at, way))
   }
 
   trips = SideTrips(@here)
   var escaped = Set<Size>()
-  for states, attempts in groups {
-    free = escapes.find(trips, Set.of(states), attempts.flat_map(it => it.starts))
-    for attempt in attempts {
-      if attempt.starts.all(stop => free.has(stop)) { escaped.add(attempt.at) }
+  for states, group in groups {
+    free = escapes.find(trips, states, group.flat_map(((_, way)) => way.starts))
+    for (at, way) in group {
+      if way.starts.all(stop => free.has(stop)) {
+        proof if before[at] is :closed_loop(found) { way_out_fixes(way, earlier, found, @here) }
+        escaped.add(at)
+      }
     }
   }
 
   escaped
+}
+
+proof fn way_out_fixes(way: WayOut, earlier: SiteMap, found: Loop, here: SiteMap) {
+  require way.would_fix(earlier, found, here)
+  require every own in way.starts { escapes.gets_out(here, way.states, own) }
+  claim was_escaped(earlier, found, here)
+
+  prove every end: Stop {
+    if escapes.is_outside(here, way.states, end) { is_clear_of(earlier, found, here, end) }
+  } by {
+    site.within_is_transitive()
+  }
 }

@@ -16,7 +16,21 @@ pub spec fn Stop.is_on(self, map: SiteMap) -> Bool {
 // A stop in terms that mean the same on any site. A drop is known by its place and key.
 pub data StopName { place: Place, drop: (Place, KeyName)? }
 
+pub spec fn Stop.is_named(self, map: SiteMap, name: StopName) -> Bool {
+  map.nodes.get(@node)?.place == name.place
+    and if @drop is some(drop) {
+      name.drop is some((place, key))
+        and map.nodes.get(drop.from) is some(from)
+        and from.place == place
+        and from.links.get(drop.index)?.key == key
+    } else {
+      name.drop is none
+    }
+}
+
 pub fn Stop.name(self, map: SiteMap) -> StopName {
+  claim every name: StopName { @is_named(map, name) == (name == result) }
+
   place = map.place(@node)
   drop = @drop else return StopName { place, drop: none }
   from = map.nodes[drop.from]
