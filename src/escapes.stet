@@ -121,7 +121,6 @@ proof fn search_order_gets_out(map: SiteMap, states: [PageState], found: [Stop],
   if count > 0 {
     search_order_gets_out(map, states, found, count - 1)
     last = found[count - 1]
-    chain_of(map, last, last, Presses { count: 0 })
     prove every earlier in 0..count - 1 {
       if leads_to(map, last, found[earlier]) { gets_out(map, states, last) }
     } by {

@@ -215,11 +215,7 @@ fn starts_of(map: SiteMap, found: Loop) -> List<Stop> {
   claim every stop: Stop { result.has(stop) == is_start(map, found, stop) }
 
   var controls = List<Stop>()
-  for at, member in found.members {
-    invariant every stop: Stop {
-      controls.has(stop) == (found.members[..at].has(stop) and is_control(map, stop))
-    }
-
+  for member in found.members {
     if not map.place(member.node).is_body() { controls.push(member) }
   }
 
@@ -337,7 +333,6 @@ fn Evidence.way_out(self, named: Map<StopName, Stop>, earlier: SiteMap, found: L
   var starts = List<Stop>()
   needed = starts_of(earlier, found)
   for at, stop in needed {
-    invariant every own in starts { own.is_on(@here) }
     invariant every done in needed[..at] {
       was_node_removed(earlier, done.node, @here)
         or any own in starts { is_same_stop(earlier, done, @here, own) }
@@ -401,7 +396,5 @@ proof fn way_out_fixes(way: WayOut, earlier: SiteMap, found: Loop, here: SiteMap
 
   prove every end: Stop {
     if escapes.is_outside(here, way.states, end) { is_clear_of(earlier, found, here, end) }
-  } by {
-    site.within_is_transitive()
   }
 }

@@ -148,11 +148,6 @@ fn rows_here(earlier: SiteMap, before: [Finding], here: SiteMap, now: [Finding])
   var rows = List<Row>()
   has_match = matches(here, now, earlier, before)
   for at, finding in now {
-    invariant every row in rows { row.is_here() and row.is_true_of(earlier, before, here, now) }
-    invariant every done in 0..at {
-      if now[done].is_confirmed() or has_match[done] { has_row(rows, done) }
-    }
-
     verdict = verdict_here(finding.is_confirmed(), has_match[at]) else continue
     rows.push(Row { verdict, at })
   }
@@ -185,10 +180,6 @@ fn earlier_rows(
 
   var rows = List<Row>()
   for i, at in unmatched {
-    invariant every row in rows {
-      not row.is_here() and row.is_true_of(earlier, before, seen.here, now)
-    }
-
     invariant every done in unmatched[..i] { has_row(rows, done) }
 
     rows.push(Row {

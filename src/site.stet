@@ -37,16 +37,6 @@ pub fn PageState.is_inside(self, outer: PageState) -> Bool {
 
 pub fn PageState.is_within(self, outer: PageState) -> Bool { self == outer or @is_inside(outer) }
 
-pub proof fn within_is_transitive() {
-  claim every inner: PageState {
-    every middle: PageState {
-      every outer: PageState {
-        if inner.is_within(middle) and middle.is_within(outer) { inner.is_within(outer) }
-      }
-    }
-  }
-}
-
 spec fn PageState.is_on_top_of(self, outer: PageState) -> Bool {
   size = outer.dialog.size
   @page == outer.page
