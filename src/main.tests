@@ -655,3 +655,30 @@ test "a trap needs a way out from each control that isn't removed" {
     expect helper.retest() == ["fixed | {dialog_trap}"]
   })
 }
+
+test "a retest changes neither site, while helpers add to both" {
+  with_server(() => {
+    for site_name in ["v1", "v2"] { greet(site_name, ann, site_name) }
+    for i in 0..3 { greet("reader-{i}", bo, "v2") }
+    expect send("v1", "LOAD s 1 / - a\nKEY s 2 Tab / - a") == "OK\nOK"
+    expect send("v2", "LOAD s 1 / - a") == "OK"
+
+    line = "loop | / - a | nobody has got out of a, but 1 move is untried | load / - a then Tab"
+    simulate(only: [], () => {
+      _ = tasks.map_index(5, i => match i {
+        3 => expect send("v1", "LOAD s 3 / - b") == "OK"
+        4 => expect send("v2", "KEY s 2 Tab - - -") == "OK"
+        else => {
+          reply = send("reader-{i}", "RETEST v1 -")
+          expect ["retry", "fixed"].any(verdict => reply == "OK 1 of 1\n{verdict} | {line}")
+        }
+      })
+    })
+
+    expect send("v2", "RETEST v1 -") == "OK 1 of 1\nfixed | {line}"
+    expect send("v1", "STATES\nFINDINGS -\nRESUME s")
+      == "OK 1 of 1\n/ - | undeclared | 2 seen | 1 move\nOK 1 of 1\n{line}\nOK 3"
+    expect send("v2", "STATES\nFINDINGS -\nRESUME s")
+      == "OK 1 of 1\n/ - | undeclared | 1 seen | 1 move\nOK 0 of 0\nOK 2"
+  })
+}
