@@ -19,7 +19,7 @@
 ## Other rules
 - A page state is a page, as the helper names it, with the dialog that's open on it. A helper that wants to tell more states apart, such as an expanded menu, gives them different page names.
 - Everyone with a token shares every site.
-- Nothing is ever forgotten, so a finding can outlive its fix. Audit a new version of a site under a new name.
+- Nothing is ever forgotten, so a finding can outlive its fix. Audit a new version of a site under a new name, and compare the two with `RETEST`.
 - An event that comes late doesn't fill its gap, and a rejected event leaves one.
 - A session's name is its auditor's own, on one site.
 - If a key has led to different places from one control, the map keeps each, and steps may use any of them. At the body, they may use any that followed the same arrival.

@@ -1,5 +1,5 @@
 # focusmap
-A TCP server for keyboard accessibility audits. A browser helper streams each key press and the control that it reached. The server combines the sessions into a map for each page state, and reports traps, unreachable controls, long detours, jumps against reading order and dialogs that return people to the wrong place. Each finding comes with the keys that reproduce it. The helper isn't part of this project.
+A TCP server for keyboard accessibility audits. A browser helper streams each key press and the control that it reached. The server combines the sessions into a map for each page state, and reports traps, unreachable controls, long detours, jumps against reading order and dialogs that return people to the wrong place. Each finding comes with the keys that reproduce it, and a retest says which of them a fix has dealt with. The helper isn't part of this project.
 
 ## Running it
     stet build
@@ -38,6 +38,29 @@ After `KEY s1 12 Escape /cart - note`, the reply to `FINDINGS /cart` is:
     unreached | /cart - coupon | no move gets here yet, but this page has untried moves | load /cart - body then Tab*2
     unreached | /cart - pay | no move gets here yet, but this page has untried moves | load /cart - body then Tab*4
 
+Once the site has been mended, audit it under a new name, on another connection:
+
+    HELLO 8f2c41d07be95a63 shop-2
+    DECLARE /cart - Escape help note bold pay
+    LOAD s1 1 /cart - body
+    KEY s1 2 Tab /cart - help
+    KEY s1 3 Enter /cart faq close
+    KEY s1 4 Escape /cart - help
+    KEY s1 5 Tab /cart - note
+    KEY s1 6 Tab /cart - bold
+    KEY s1 7 Tab /cart - pay
+    KEY s1 8 Tab - - -
+
+`FINDINGS /cart` is now empty, but `RETEST shop /cart` shows that nobody has been back to one jump:
+
+    OK 6 of 6
+    retry | jump | /cart - note | Shift+Tab goes against reading order, to bold | load /cart - body then Tab*2 Shift+Tab
+    gone | unreached | /cart - coupon | no move gets here yet, but this page has untried moves | load /cart - body then Tab*2
+    fixed | trap | /cart - note | no exit key leads out of bold, note | load /cart - body then Tab*4
+    fixed | return | /cart faq close | Escape closes it and goes to body, but it was opened from help | load /cart - body then Tab Enter Escape
+    fixed | jump | /cart - bold | Tab goes against reading order, to note | load /cart - body then Tab*4
+    fixed | unreached | /cart - pay | no move gets here yet, but this page has untried moves | load /cart - body then Tab*4
+
 ## The protocol
 A request is a line of UTF-8 words, and requests may be pipelined. A name has up to 256 bytes and a key up to 32, with no spaces, control characters or `|`, so percent-encode those.
 
@@ -58,6 +81,7 @@ A request is a line of UTF-8 words, and requests may be pipelined. A name has up
 | `MAP state [skip]` | Lists a state's moves: control, key, place reached, and how often. |
 | `FINDINGS page [skip]` | Lists findings: kind, place, what's wrong, and steps. The page `-` is the whole site. |
 | `UNTRIED page [skip]` | Lists stops: place, untried exit keys, and steps to get there. A drop's steps end with that drop. |
+| `RETEST earlier page [skip]` | Compares this site with the site named `earlier`, and stores nothing. Lists a verdict and a line of `FINDINGS`. It's `ERR bad` if `earlier` is this site, or has no states. |
 
 A listing is `OK n of total` and then n lines, at most 100. To read on, ask again and skip the lines that you have.
 
@@ -91,11 +115,34 @@ Steps begin with `load` and a place, or with `focus` if no keys are known to get
 
 Steps that arrive at `body` by a load or a move leave only by a move that someone made after arriving the same way: after a load at that place, or after that same move. They skip presses that stayed there. Where a key has led to different places even so, steps may not reproduce a finding.
 
+### Retests
+Lines come in the order of these verdicts, and then in the order of `FINDINGS`. The page picks lines as it does there, and never changes a verdict. "Here" is the connection's site.
+
+| Verdict | Whose line | Meaning |
+|-|-|-|
+| `new` | This site's | It matches no earlier finding. **It may be something that the earlier audit missed.** A `loop` or `unreached` that matches none isn't listed. |
+| `still` | This site's | It matches an earlier finding. |
+| `unsure` | This site's | The same, but it's a `loop` or `unreached`. |
+| `retry` | The earlier site's | It matches none here, but is neither `gone` nor `fixed`, so go back to it. A return shows the best visit among the closings that are left to try. |
+| `gone` | The earlier site's | It matches none here, and its control is removed. |
+| `fixed` | The earlier site's | It matches none here and isn't `gone`, and what's in the table below has been seen here. |
+
+A control is **removed** if its state is declared here without it, and focus has never been on it here. `body` never is. A trap or loop is `gone` if all its controls are removed, and a return if its opener is, or every control from which it closed wrongly. So **a renamed control is `gone`,** whether or not it was mended. **Declare a deleted dialog with no controls,** as in `DECLARE /cart faq -`, or its findings stay `retry`.
+
+| Kind | Two match if they have | It's `fixed` if, leaving removed controls aside |
+|-|-|-|
+| `trap`, `loop` | A stop in common | From each of its controls, a chain of moves without a side trip leads to a place that's in none of its states, nor in a dialog on top of one. `- - -` will do. Chains go by stops. `body` isn't one of its controls, but a loop wholly at `body` is judged from its own stops, and is never `gone`. |
+| `unreachable`, `unreached` | The same place | Steps from a load get to it. |
+| `return` | The same opener and dialog | Each control and key that closed it wrongly has closed it back to that opener, in the unbroken run that opened it. |
+| `jump` | The same place and key | Its control is declared, and its key has gone from there to another declared control, or to `- - -`. |
+| `detour` | The same start | Its control is declared, and Tab has been tried there. The control that's now read next, if any, is at most five presses away. |
+
 ### A dialog with several openers
 A dialog is one state, whichever control opened it, so its closings are pooled:
 - Once anyone has left it other than by a link or a return, or if it opens by an exit key, all of its closings count as ways out for each opener. That can hide a trap. It's enough to close it after opening it with a click.
 - Steps may open it by one control and close it as if from another, or from `body`, and then they don't reproduce the finding.
 - If a click opens it from a control that only a mouse reaches, closing it counts as reaching that control, whose `unreachable` line disappears.
+- It can mislead `fixed`. A chain out of a trap, or the steps to a missed control, may open it by one control and close it as if from another. A trap inside it is `fixed` by a way out that only works for one opener.
 
 **A helper avoids all of these by naming the dialog after its opener,** as in `faq@note`. Don't join the two with `/`, which means nesting.
 
@@ -105,7 +152,11 @@ It still opens, but an older version can't open what this one has written. Older
 ### Limits
 Nothing limits the number of sites, so anyone with a token can fill the server. Then nobody can add an event, and nothing can be removed.
 
-A site may have 1,000 declared states, 50,000 declared controls, 50,000 places, 150,000 different moves, 150,000 different pairs of a move to `body` and a move made after it, 50,000 different wrong returns and 100,000 sessions. A declaration may have 1,000 controls and 16 keys. With that many places and moves, and the longest names, `FINDINGS` took under 4 seconds, and the server used about 500 MB (slow/full_site.py). With that many pairs too, it used about 900 MB. On one page with 75,000 different moves from `body`, `FINDINGS` took 12 seconds, and 34 if those led to 20,000 different places. Two reports run at a time, and another gets `ERR busy` if it has waited 30 seconds. A report that runs out of memory ends its connection with no reply.
+A site may have 1,000 declared states, 50,000 declared controls, 50,000 places, 150,000 different moves, 150,000 different pairs of a move to `body` and a move made after it, 50,000 different wrong returns and 100,000 sessions. A declaration may have 1,000 controls and 16 keys. With that many places and moves, and the longest names, `FINDINGS` took under 4 seconds, and the server used about 500 MB (slow/full_site.py). With that many pairs too, it used about 900 MB. On one page with 75,000 different moves from `body`, `FINDINGS` took 12 seconds, and 34 if those led to 20,000 different places.
+
+With two sites that each have that many places and moves, `RETEST` took 5 to 9 seconds, and the server used about 1.1 GB, or 2.1 GB with that many pairs too. It works out all of both sites' findings, whatever the page, so it takes at least as long as `FINDINGS -` on each. Earlier loops in different sets of states each take their own search. With 5,000 that each ran through one shared dialog of 5,000 controls and through a dialog of their own, it took 10 seconds, and that grows with the product of the two numbers.
+
+Two reports run at a time, including retests, and another gets `ERR busy` if it has waited 30 seconds. A report that runs out of memory ends its connection with no reply.
 
 ## What's proved, and what's tested
 The proofs take the word of Stet's libraries for how the store keeps rows and how a token is checked. They start from a parsed request, and end at a line of a listing. They say nothing of a request that panics.
@@ -120,11 +171,17 @@ Collecting:
 - All that a stored move, pair or wrong return refers to is on the map, if that was so of the data that the server started with. It is so of an empty store.
 
 Reporting:
-- A report reads the map of the connection's own site. That has all of the site's stored declarations, places, moves, pairs and wrong returns, and no others, except that it leaves out old pairs that begin with a press that stayed at `body`.
+- A report reads the map of the connection's own site, and a retest also that of the site that it names. A map has all of its site's stored declarations, places, moves, pairs and wrong returns, and no others, except that it leaves out old pairs that begin with a press that stayed at `body`.
 - A loop's line says `trap` exactly when its states are declared and every exit key has been tried at each of its stops. No chain of moves gets out of a listed loop without a side trip, counting each move for the stops that it's stored as made from. The line's place and the end of its steps are among the loop's places. That every loop is found, that its stops all lead to each other, the list of its names, telling which dialog is inside which and which closings were returns, and holding back a trap for an old move that has no stop are only tested.
 - A declared control is listed as missed exactly when keys from a load enter its state, and no chain of moves gets to it from a load or from a key press that made no move. Its line says `unreachable` exactly when exit keys are declared, and none is left to try, at each stop on its page that those chains reach, or that's one drop from a place that they reach. The chains leave out a move that was always a dialog's return to its opener. Telling which moves those are, and which findings are on the page that was asked for, is only tested.
 - Each step is a move on the map, and starts where the one before it ended. Steps begin with `load` only where the page has been loaded, and leave `body` only by a move that's stored for the same arrival. A `focus` there stands for any arrival that wasn't saved, and telling which old moves followed a press that stayed is only tested. The words that are printed for them read back as just those keys.
 - A jump's steps end with the jump, and a wrong return's with the closing. Choosing short steps, and where the other steps end, is only tested.
+
+Retesting, given the two sites' findings:
+- A retest stores nothing.
+- Each earlier finding gets its own verdict, or matches a finding here that gets one. A finding here is `new`, `still` or `unsure` just as the table says. An earlier one only gets a verdict if it matches none here, and that's `gone` exactly when the rule for removed controls says so.
+- A trap, loop, return or jump is only `fixed` if this site's map has the moves that the table asks for. Which closings were returns in an unbroken run, and which dialog is inside which, are only tested. A detour is only `fixed` if its control is declared and Tab was tried there, and a missed control if focus has been on it. The five presses and the steps from a load are only tested. With no moves on this site, nothing but a missed control can be `fixed`.
+- That a finding does become `fixed` once those moves are made is only tested. So are which site is taken as the earlier one, `ERR bad`, and turning verdicts into lines: their order, their page, and the visit that a return shows.
 
 ### Checked as the server runs
 - A session's last number never goes back, and both ends of a stored move are on the map, as are both moves of a stored pair. These are proved too, but are still checked at each write, and a change that broke one wouldn't be saved.
@@ -134,3 +191,5 @@ Reporting:
 Which jumps, detours and wrong returns are listed, each finding's message, the lines of `STATES`, `MAP` and `UNTRIED`, the reply to `RESUME`, cutting a listing into replies, parsing, quotas, and that acknowledged events survive crashes.
 
 `MAP`, `UNTRIED` and `FINDINGS` are also compared with a plain model, on random sessions with gaps, repeats, drops to `body`, links and shared dialogs. The model works out every finding for itself, and follows each one's steps to see that they lead to it. It also checks that no visit of a wrong return has better steps, and that no session stepped out of a trap except on a side trip.
+
+`RETEST` is compared with the model too, on pairs of random audits between which controls are renamed and declarations change.

@@ -473,6 +473,32 @@ test "the README's example" {
       unreached | /cart - pay | no move gets here yet, but this page has untried moves | load /cart - body then Tab*4
       """
     expect send("a", "FINDINGS /cart") == findings
+
+    greet("b", site_name: "shop-2")
+    mended = """
+      DECLARE /cart - Escape help note bold pay
+      LOAD s1 1 /cart - body
+      KEY s1 2 Tab /cart - help
+      KEY s1 3 Enter /cart faq close
+      KEY s1 4 Escape /cart - help
+      KEY s1 5 Tab /cart - note
+      KEY s1 6 Tab /cart - bold
+      KEY s1 7 Tab /cart - pay
+      KEY s1 8 Tab - - -
+      """
+    expect send("b", mended).lines().count(it => it == "OK") == 9
+    expect send("b", "FINDINGS /cart") == "OK 0 of 0"
+
+    verdicts = """
+      OK 6 of 6
+      retry | jump | /cart - note | Shift+Tab goes against reading order, to bold | load /cart - body then Tab*2 Shift+Tab
+      gone | unreached | /cart - coupon | no move gets here yet, but this page has untried moves | load /cart - body then Tab*2
+      fixed | trap | /cart - note | no exit key leads out of bold, note | load /cart - body then Tab*4
+      fixed | return | /cart faq close | Escape closes it and goes to body, but it was opened from help | load /cart - body then Tab Enter Escape
+      fixed | jump | /cart - bold | Tab goes against reading order, to note | load /cart - body then Tab*4
+      fixed | unreached | /cart - pay | no move gets here yet, but this page has untried moves | load /cart - body then Tab*4
+      """
+    expect send("b", "RETEST shop /cart") == verdicts
   })
 }
 
