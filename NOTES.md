@@ -1,8 +1,8 @@
 # Notes
 
 ## Open questions
-- **Is a missed control `fixed` if a page now loads with focus on it?** Here it is, since the steps `load` and that place get to it. It's the only `fixed` that takes no key press.
-- **Should a loop that's wholly at `body` be `gone` once the control that dropped there is removed?** Here it isn't, since such a loop is never gone. Nobody can come to its stop again, so it stays `retry`.
+- **What should a typed character that moves focus leave on the map?** That happens where a field passes focus on once it's full, and with a shortcut that isn't declared. Here it's a move by the key `(typed,hidden)`, so it has a line in `MAP`. With no move, a loop that someone had typed their way out of would be called a trap, and a control that they had typed their way to would be called unreachable (rules 1 and 4).
+- **Can a wrong return by a typed character be `fixed`?** Here it is once any typed character has closed the dialog properly from that control, since nothing says whether it was the same one.
 
 ## Rules that must always hold
 1. A loop is called a trap only after every declared exit key has been tried at every stop in it, and never if someone has been seen to get out, other than by a side trip. That's a link, or the opening of a dialog that has only been left by links and returns, by a key that isn't an exit key there.
@@ -12,15 +12,21 @@
 5. An event that was acknowledged is never lost, and one that's sent again is never counted twice.
 6. Nobody without a token reads or changes anything.
 7. Steps never leave the body by a move that was only seen after arriving there some other way.
-8. A retest calls nothing `fixed` just because it's no longer listed. That takes moves observed on the connection's site, and never joined across a gap.
+8. A retest calls nothing `fixed` just because it's no longer listed. That takes moves observed on the connection's site, and never joined across a gap, or for a missed control, a page that now loads with focus on it.
 9. A retest loses no earlier finding: each has its own line, or matches one that's listed for the whole site.
 10. A retest changes neither site.
+11. Nobody can read a typed character back, from a reply or from the server's data. A character is typed unless it's an exit key of the state where it's pressed, as declared when the event arrives.
+12. An audit with no typed characters gets every answer that it got before they were hidden.
 
 ## Other rules
 - A page state is a page, as the helper names it, with the dialog that's open on it. A helper that wants to tell more states apart, such as an expanded menu, gives them different page names.
 - Everyone with a token shares every site.
 - Nothing is ever forgotten, so a finding can outlive its fix. Audit a new version of a site under a new name, and compare the two with `RETEST`.
 - An event that comes late doesn't fill its gap, and a rejected event leaves one.
+- A typed character that leaves focus where it was uses its number, and makes no move. It doesn't break a run of key presses, or change how focus came to the body.
+- A key is pressed in the state where focus was before it. After a gap, or from the browser, no key is stored, and a typed character counts as reaching its control as any key does.
+- A character's hex digits may be in either case. Keys are compared by their spelling, so declaring `q` doesn't declare `Q`, `Shift+q` or `%71`.
+- All the typed characters that move focus count as one key, which is never an exit key. So those that go from one place to the same body are one drop.
 - A session's name is its auditor's own, on one site.
 - If a key has led to different places from one control, the map keeps each, and steps may use any of them. At the body, they may use any that followed the same arrival.
 - Any observed move out of a loop is an exit, whatever its key, unless it's a side trip.
@@ -33,8 +39,8 @@
 - The keyboard reaches a drop if it reaches the place that it drops from. It reaches a body's shared stop by a load, a key press that made no move, or a move from a place that it reaches on another page.
 - A return is only judged if the dialog was opened and closed in one unbroken run of key presses, on the same page, and neither by Tab nor Shift+Tab. Closing back to the body that it was opened from is no wrong return.
 - Skipping forward in reading order isn't a jump, and nor is a dialog's wrapping between its first and last controls.
-- A detour is measured within one state, and only once Tab has been tried where it starts. It counts only a way that steps could take.
-- Steps close as few dialogs as they can, and then take the fewest presses. They don't get somewhere by a move that has always been a dialog's return to its opener, unless that opener is the body.
+- A detour is measured within one state, and only once Tab has been tried where it starts. It counts only a way that steps could take, in which a typed character is a press like any other.
+- Steps have as few closings of dialogs and typed characters as they can, counted together, and then take the fewest presses. They don't get somewhere by a move that has always been a dialog's return to its opener, unless that opener is the body.
 - If a finding needs a press at the body, and no steps from a load allow it, the steps begin with `focus` at the body if that press has followed a click or a gap, or was saved without its arrival. Otherwise they begin further back, and take in the move that it followed.
 - The Tabs that go around a loop end at a stop where they've been. They, and the Tab past a missed control, end at the body if nobody has pressed Tab there after the same arrival.
 - Within a body's shared stop, steps still tell a load, a click and each move from another page apart.
