@@ -19,6 +19,16 @@ fn is_word(text: Str) -> Bool {
 pub const tab: KeyName = "Tab"
 pub const shift_tab: KeyName = "Shift+Tab"
 
+// Whether a key's name is one code point, or a percent-encoded byte other than a space, either
+// alone or after "Shift+".
+pub fn is_character(key: KeyName) -> Bool {
+  name = key.trim_prefix("Shift+")
+  name.char_count() == 1
+    or (name != "%20" and name.bytes is ['%', high, low] and is_hex(high) and is_hex(low))
+}
+
+fn is_hex(byte: u8) -> Bool { byte is '0'..='9' | 'a'..='f' | 'A'..='F' }
+
 // Stands in for a name where there's none, as for the dialog of a page that has none open.
 pub const nothing: Name = "-"
 
