@@ -368,3 +368,30 @@ test "a jump or a detour from a declared body comes there the right way" {
   expect audit.steps_of("jump") == ["load / - body then End Enter Tab"]
   expect audit.steps_of("detour") == ["load / - body then End Enter Home Tab*5"]
 }
+
+test "a loop that someone has typed their way out of isn't a trap" {
+  var audit = Audit()
+  audit.declare("/ - - code next")
+  audit.load("code Tab code Shift+Tab code 1 code")
+  expect audit.ask("FINDINGS /") == [
+    "trap | / - code | no exit key leads out of code | load / - code then Tab",
+    "unreachable | / - next | every exit key was tried on this page, and no move gets here | load / - code then Tab",
+  ]
+
+  audit.load("code 1 code 2 next")
+  expect audit.ask("FINDINGS /").is_empty()
+}
+
+test "a typed character that follows a link is a side trip, and a declared one isn't" {
+  var audit = Audit()
+  audit.declare("/ - - a")
+  audit.load("a Tab a Shift+Tab a g /p::b")
+  expect audit.ask("FINDINGS /")
+    == ["trap | / - a | no exit key leads out of a | load / - a then Tab"]
+
+  audit.declare("/ - g a")
+  expect audit.ask("FINDINGS /") is [only] and only.starts_with("loop |")
+
+  audit.load("a g /p::b")
+  expect audit.ask("FINDINGS /").is_empty()
+}

@@ -1,7 +1,8 @@
 // These tests run the real main on a simulated network, disk and clock.
 import tasks
 import server/scenarios {
-  power_loss, start, checkpoint, send_sigterm, set_disk_fault, wait, write_bytes,
+  power_loss, start, checkpoint, count_files_containing, count_writes_containing, send_sigterm,
+  set_disk_fault, wait, write_bytes,
 }
 
 with scenarios
@@ -706,5 +707,155 @@ test "a retest changes neither site, while helpers add to both" {
       == "OK 1 of 1\n/ - | undeclared | 2 seen | 1 move\nOK 1 of 1\n{line}\nOK 3"
     expect send("v2", "STATES\nFINDINGS -\nRESUME s")
       == "OK 1 of 1\n/ - | undeclared | 1 seen | 1 move\nOK 0 of 0\nOK 2"
+  })
+}
+
+// ## Typed characters
+
+test "a password isn't on the map, on the disk or in the log, and its events use their numbers" {
+  with_server(() => {
+    since = checkpoint()
+    var helper = Helper()
+    helper.walk("LOAD body, Tab user, a user, Shift+N user")
+    helper.walk("Tab pass, 7 pass, é pass, %7C pass, 𝄞 pass")
+    expect send(helper.connection(), "RESUME s") == "OK 9"
+    expect helper.ask("STATES") == ["/ - | undeclared | 3 seen | 2 moves"]
+    expect helper.ask("MAP / -")
+      == ["body | Tab | / - user | 1 time", "user | Tab | / - pass | 1 time"]
+
+    send_sigterm()
+    start([])
+    greet("after")
+    expect send("after", "RESUME s") == "OK 9"
+    expect send("after", "KEY s 8 %7C / - pass\nKEY s 9 𝄞 / - pass") == "OK old\nOK old"
+    expect send("after", "KEY s 10 Tab / - go") == "OK"
+    expect send("after", "MAP / -")
+      == "OK 3 of 3\nbody | Tab | / - user | 1 time\npass | Tab | / - go | 1 time\nuser | Tab | / - pass | 1 time"
+
+    expect count_files_containing("user") > 0
+    expect count_writes_containing("𝄞") == 0 and not since.was_logged("𝄞")
+  })
+}
+
+test "a dialog that was typed in still has its return judged" {
+  with_server(() => {
+    var helper = Helper()
+    helper.walk("LOAD open, Enter m name, J m name, o m name, Escape body")
+    expect helper.ask("FINDINGS -") == [
+      "return | / m name | Escape closes it and goes to body, but it was opened from open | load / - open then Enter Escape",
+    ]
+  })
+}
+
+test "keys that aren't characters are still on the map" {
+  with_server(() => {
+    var helper = Helper()
+    helper.walk("LOAD f, Space f, %20 f, Ctrl+a f, Shift+Up f, F1 f, + f, Shift++ f, % f")
+    expect helper.ask("MAP / -")
+      == ["%20", "Ctrl+a", "F1", "Shift+Up", "Space"].map(key => "f | {key} | / - f | 1 time")
+  })
+}
+
+test "a character is only tried as an exit key once it has been declared" {
+  with_server(() => {
+    var helper = Helper()
+    helper.walk("LOAD m x, q m x")
+    helper.declare("/ m q x")
+    helper.walk("Tab m x, Shift+Tab m x, w m x")
+    expect helper.ask("UNTRIED -") == ["/ m x | q | load / m x"]
+    expect helper.ask("FINDINGS -")
+      == ["loop | / m x | nobody has got out of x, but 1 move is untried | load / m x then Tab"]
+
+    helper.walk("q m x")
+    expect helper.ask("FINDINGS -")
+      == ["trap | / m x | no exit key leads out of x | load / m x then Tab"]
+    expect helper.ask("MAP / m")
+      == ["Tab", "Shift+Tab", "q"].map(key => "x | {key} | / m x | 1 time")
+  })
+}
+
+test "typing at the body doesn't change how focus came there" {
+  with_server(() => {
+    var helper = Helper()
+    helper.walk("LOAD a, Enter body, x body, Tab b")
+    expect helper.ask("UNTRIED -") == [
+      "/ - a | Tab Shift+Tab | load / - a",
+      "/ - b | Tab Shift+Tab | load / - a then Enter Tab",
+      "/ - body | Shift+Tab | load / - a then Enter",
+    ]
+  })
+}
+
+test "a typed character gets the reply that any key would" {
+  with_server(() => {
+    greet("a")
+    key = each("𝄞", "F1")
+    for (number, place, reply) in [
+      (1, "/ - a", "OK unjoined"),
+      (2, "/ - a", "OK"),
+      (2, "/ - a", "OK old"),
+      (1, "/ - b", "OK old"),
+      (4, "/ - a", "OK unjoined"),
+      (5, "/ - b", "OK"),
+      (5, "/ - c", "ERR conflict"),
+      (6, "/ - b", "OK unjoined"),
+      (7, "- - -", "OK"),
+      (8, "- - -", "OK unjoined"),
+      (9, "/ - a", "OK unjoined"),
+      (10, "/ - a|b", "ERR bad"),
+    ] {
+      expect send("a", "KEY s {number} {key} {place}") == reply
+    }
+
+    expect send("a", "RESUME s") == "OK 9"
+    expect count_writes_containing("𝄞") == 0
+  })
+}
+
+test "a typed character that moves focus is a move that doesn't say which it was" {
+  with_server(() => {
+    var helper = Helper()
+    helper.walk("LOAD a, 𝄞 m body, 𝄞 m body, Tab m x, 𝄞 body, Tab a, é m body")
+    expect helper.ask("MAP / -")
+      == ["a | (typed,hidden) | / m body | 2 times", "body | Tab | / - a | 1 time"]
+    expect helper.ask("FINDINGS -")[0]
+      == "return | / m x | (typed,hidden) closes it and goes to body, but it was opened from a | load / - a then (typed,hidden) Tab (typed,hidden)"
+    expect count_writes_containing("𝄞") == 0
+  })
+}
+
+test "whatever fails, a typed character isn't written or logged, and the next key is joined" {
+  with_server(() => {
+    since = checkpoint()
+    greet("before")
+    expect send("before", "LOAD s 1 / - a") == "OK"
+    events = "KEY s 2 𝄞 / - a\nKEY s 3 𝄞 / - b"
+    _ = simulate(() => send("before", events))
+    wait(30s)
+
+    greet("after")
+    _ = send("after", events)
+    expect send("after", "KEY s 4 Tab / - c") == "OK"
+    expect send("after", "MAP / -")
+      == "OK 2 of 2\na | (typed,hidden) | / - b | 1 time\nb | Tab | / - c | 1 time"
+    expect count_writes_containing("𝄞") == 0 and not since.was_logged("𝄞")
+  })
+}
+
+test "a character that's sent while it's being declared is either typed or an exit key" {
+  with_server(() => {
+    greet("helper")
+    greet("auditor", bo)
+    expect send("helper", "LOAD s 1 / - a") == "OK"
+    simulate(only: [], () => {
+      _ = tasks.map([("helper", "KEY s 2 𝄞 / - a"), ("auditor", "DECLARE / - 𝄞 a")], it => {
+        expect send(it.0, it.1) == "OK"
+      })
+    })
+
+    // Sending it again doesn't bring it back, and the next one is an exit key.
+    times = if send("auditor", "MAP / -") == "OK 0 of 0" { "1 time" } else { "2 times" }
+    expect send("helper", "KEY s 2 𝄞 / - a\nKEY s 3 𝄞 / - a") == "OK old\nOK"
+    expect send("auditor", "MAP / -") == "OK 1 of 1\na | 𝄞 | / - a | {times}"
   })
 }

@@ -171,6 +171,7 @@ test "steps combine sessions at a control" {
 
 test "a key whose name looks like a repeat isn't printed as one" {
   var audit = Audit()
+  audit.declare("/ - *")
   audit.load("a Tab*2 b Tab*2 c * d * e")
   expect audit.steps_to("/ - b") == "load / - a then Tab*2*1"
   expect audit.steps_to("/ - d") == "load / - a then Tab*2*2 *"

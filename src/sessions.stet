@@ -1,7 +1,7 @@
 // Joins one session's events into moves. This is the only place where a move is made from events.
 import server/store
 import ./dialogs { Openings, Visit }
-import ./site { browser, KeyName, Move, Place }
+import ./site { browser, typed_key, KeyName, Move, Place }
 
 // A helper numbers each session's events 1, 2, 3 and so on.
 pub type EventNumber = Int where it >= 1
@@ -27,6 +27,7 @@ pub type Observation =
   | loaded(Place)
   | focused(Place)
   | landed(Place)  // A key press reached this place, but it isn't known from where.
+  | typed          // A typed character left focus where it was, which adds nothing.
   | moved(move: Move, closed: Visit?, after: Approach)
 
 pub type Session {
@@ -45,14 +46,25 @@ pub fn Session.new() -> Session { Session {} }
 // The moves that opened the dialogs that are still open.
 pub spec fn Session.openers(self) -> [Move] { @openings.pending() }
 
-pub fn Session.observe(edit self, event: Event) -> Observation {
-  // **Gaps.** There's a move exactly when a key press directly follows an event on the page.
+// If the event is a typed character, nothing that's kept or returned says which.
+pub fn Session.observe(edit self, event: Event, is_typed: Bool = false) -> Observation {
+  // **Gaps.** There's a move exactly when a key press directly follows an event on the page, unless
+  // it's a typed character that stays.
   spec is_next = event.number == old @last_number + 1
+  spec is_joined = is_next and event.action is :press(_) and old @position is not none
+  spec is_typing = is_joined and is_typed and old @position == event.place
 
-  claim (result is :moved(_, _, _))
-    == (is_next and event.action is :press(_) and old @position is not none)
+  claim (result is :moved(_, _, _)) == (is_joined and not is_typing)
   claim if result is :moved(move, _, _) {
-    old @position == move.from and event.action == :press(move.key) and move.to == event.place
+    old @position == move.from
+      and move.to == event.place
+      and if is_typed { move.key == typed_key } else { event.action == :press(move.key) }
+  }
+
+  // **Typing.** It uses up a number, and the session goes on as if it hadn't happened.
+  claim (result is :typed) == is_typing
+  claim if is_typing {
+    identical(self, Session { ..old self, last_number: event.number })
   }
 
   // A new event on the page can always be joined to, until a repeat disagrees with it.
@@ -87,10 +99,12 @@ pub fn Session.observe(edit self, event: Event) -> Observation {
 
   origin = if event.number - 1 == @last_number { @position } else { none }
   @last_number = event.number
+  if is_typed and event.action is :press(_) and origin == event.place { return :typed }
+
   @position = place
   after = replace(edit @approach, :unknown)
   if event.action is :press(key) and origin is some(from) {
-    move = Move { from, key, to: event.place }
+    move = Move { from, key: if is_typed { typed_key } else { key }, to: event.place }
     if move.to.is_body() {
       @approach = if move.stays() { after } else { :by_move(move) }
     }

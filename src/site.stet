@@ -19,6 +19,10 @@ fn is_word(text: Str) -> Bool {
 pub const tab: KeyName = "Tab"
 pub const shift_tab: KeyName = "Shift+Tab"
 
+// The key of a move that a typed character made. A declaration's keys are split at commas, so this
+// one can't be an exit key.
+pub const typed_key: KeyName = "(typed,hidden)"
+
 // Whether a key's name is one code point, or a percent-encoded byte other than a space, either
 // alone or after "Shift+".
 pub fn is_character(key: KeyName) -> Bool {

@@ -6,7 +6,7 @@ import server/store
 import ./dialogs { Visit }
 import ./rejection { Rejection }
 import ./sessions { Approach, Event, Observation, Session }
-import ./site { Declaration, Move, Name, PageState, Passage, Place }
+import ./site { typed_key, Declaration, Move, Name, PageState, Passage, Place }
 
 // These are for each site. A report reads a whole site, so they bound its time and memory.
 pub data Quotas {
@@ -252,12 +252,12 @@ pub fn State.record(
 
   site_name = key.0
   var session = @session(key)
-  observation = session.observe(event)
+  observation = session.observe(event, @is_typed(site_name, session, event))
   if observation is :ignored { return observation }
 
   @sessions.put(key, session)
   match observation {
-    :ignored | :conflict => {}
+    :ignored | :conflict | :typed => {}
     :loaded(place) => @add_place(site_name, place, Arrivals { has_loaded: true })
     :landed(place) => @add_place(site_name, place, Arrivals { has_landed: true })
     :focused(place) => @add_place(site_name, place, Arrivals { has_focused: true })
@@ -266,6 +266,14 @@ pub fn State.record(
 
   if @is_over_quota(site_name, quotas) { fail Rejection.full }
   observation
+}
+
+// A key is pressed in the state where its session's last event left focus, wherever it leads.
+fn State.is_typed(self, site_name: Name, session: Session, event: Event) -> Bool {
+  :press(key) = event.action else return false
+  if not site.is_character(key) { return false }
+  from = session.position else return true
+  @declarations.read((site_name, from.state), it => it.exit_keys.has(key)) != true
 }
 
 fn State.is_over_quota(self, site_name: Name, quotas: Quotas) -> Bool {

@@ -198,3 +198,38 @@ test "a visit that was saved so that steps can't follow it doesn't displace one 
   audit.load("a Enter m:x Escape b")
   expect audit.ask("FINDINGS /") is [only] and only.ends_with("| load / - a then Enter Escape")
 }
+
+test "a character goes by the exit keys of the state that it's pressed in, on its own site" {
+  var audit = Audit()
+  audit.state.declare("blog", at("a").state, Declaration { exit_keys: ["q"], controls: [] })
+  audit.declare("/ m q x")
+  audit.load("a q m:x Q m:x Shift+q m:x %71 m:x q a")
+  expect audit.ask("MAP / -") == ["a | (typed,hidden) | / m x | 1 time"]
+  expect audit.ask("MAP / m") == ["x | q | / - a | 1 time"]
+
+  audit.declare("/ m - x")
+  audit.load("m:x q m:x")
+  expect audit.ask("MAP / m") == ["x | q | / - a | 1 time"]
+}
+
+test "no declaration makes a typed move count as trying an exit key" {
+  var audit = Audit()
+  audit.declare("/ - {typed_key} a")
+  audit.load("a q b")
+  expect audit.ask("UNTRIED /")[0] == "/ - a | Tab Shift+Tab (typed hidden) | load / - a"
+}
+
+test "typing is accepted on a site that has no room for another move" {
+  var state = State {}
+  quotas = Quotas { moves: 0 }
+  _ = state.record(session_key, tab(1, "a"), quotas)
+  expect state.record(session_key, Event { ..tab(2, "a"), action: :press("x") }, quotas) == :typed
+}
+
+test "characters that an older version stored stay as they are" {
+  var audit = Audit()
+  audit.load_as_before("a x a y b")
+  audit.load("a x a y b")
+  expect audit.ask("MAP / -")
+    == ["a | (typed,hidden) | / - b | 1 time", "a | x | / - a | 1 time", "a | y | / - b | 1 time"]
+}

@@ -132,7 +132,7 @@ fn respond(visitor: Visitor, request: protocol.Request) -> Text {
         :ignored => "OK old"
         :conflict => "ERR conflict"
         :landed(_) => "OK unjoined"
-        :loaded(_) | :focused(_) | :moved(_, _, _) => "OK"
+        :loaded(_) | :focused(_) | :typed | :moved(_, _, _) => "OK"
       }
     }
     :resume(session) =>
