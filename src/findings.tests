@@ -395,3 +395,25 @@ test "a typed character that follows a link is a side trip, and a declared one i
   audit.load("a g /p::b")
   expect audit.ask("FINDINGS /").is_empty()
 }
+
+test "a typed character is a press like any other in measuring a detour" {
+  var audit = Audit()
+  audit.declare("/ - - menu item")
+  audit.load("menu Tab menu v v Tab w Tab x Tab y Tab z Tab item")
+  expect audit.steps_of("detour") == ["load / - menu then (typed,hidden) Tab*5"]
+
+  audit.load("menu Down v")
+  expect audit.steps_of("detour") == ["load / - menu then Down Tab*5"]
+
+  audit.load("menu i item")
+  expect audit.found("detour").is_empty()
+}
+
+test "a wrong return shows a closing by a key that it can name, if there is one" {
+  var audit = Audit()
+  audit.load("a Enter m:x q b")
+  expect audit.steps_of("return") == ["load / - a then Enter (typed,hidden)"]
+
+  audit.load("a Enter m:x Tab m:close Enter b")
+  expect audit.steps_of("return") == ["load / - a then Enter Tab Enter"]
+}

@@ -177,3 +177,12 @@ test "a key whose name looks like a repeat isn't printed as one" {
   expect audit.steps_to("/ - d") == "load / - a then Tab*2*2 *"
   expect audit.steps_to("/ - e") == "load / - a then Tab*2*2 **2"
 }
+
+test "steps only have a typed character where they can't do without" {
+  var audit = Audit()
+  audit.load("a c c 1 d 2 e")
+  expect audit.steps_to("/ - e") == "load / - a then (typed,hidden)*3"
+
+  audit.load("a Down b Down c")
+  expect audit.steps_to("/ - e") == "load / - a then Down*2 (typed,hidden)*2"
+}

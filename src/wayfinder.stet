@@ -1,16 +1,25 @@
 // Searches a map for the shortest routes.
 import graph
 import ./routes { is_way, Origin, Route }
-import ./site { PageState }
+import ./site { typed_key, PageState }
 import ./site_map { Link, LinkId, Node, NodeId, SiteMap }
 import ./stops { Stop }
 
-// Where a dialog's closing leads may depend on how it was opened, so a route closes as few as it
-// can. This is more than the length of any route that's searched for.
-const closing_cost = 1 << 24
+// What a search has as few of as it can. A route's doubts are its closings of dialogs, which may
+// depend on how they were opened, and its typed characters, since steps can't say which to type.
+type Measure =
+  | doubts   // Ties go to the fewest presses.
+  | presses  // Ties go to the fewest typed characters.
 
-fn cost_of(link: Link) -> u32 {
-  if link.closes_dialog { closing_cost } else { 1 }
+// This is more than the length of any route that's searched for.
+const high_cost = 1 << 24
+
+fn cost_of(link: Link, measure: Measure = :doubts) -> u32 {
+  typed: u32 = if link.key == typed_key { 1 } else { 0 }
+  match measure {
+    :doubts => typed * high_cost + if link.closes_dialog { high_cost } else { 1 }
+    :presses => high_cost + typed
+  }
 }
 
 // A dialog's return to its opener takes steps nowhere new, unless that's the body, where the next
@@ -148,16 +157,30 @@ fn Wayfinder.spots_from(self, origin: Origin) -> List<Spot> {
 }
 
 // Searches until it gets to the goal, or else everywhere.
-fn Wayfinder.run(edit self, starts: [Spot], goal: Spot?, may_take: fn(Link) -> Bool) {
+fn Wayfinder.run(
+  edit self,
+  starts: [Spot],
+  goal: Spot?,
+  measure: Measure,
+  may_take: fn(Link) -> Bool,
+) {
   claim @has_layout_of(old self) and @starts == starts
 
   @starts = starts
   for spot in starts { @trail[spot] = none }
   @search.start(starts.map(spot => graph.Step { to: spot, cost: 0 }))
-  while @search.next() is some((at, cost)) and goal != some(at) { @explore(at, cost, may_take) }
+  while @search.next() is some((at, cost)) and goal != some(at) {
+    @explore(at, cost, measure, may_take)
+  }
 }
 
-fn Wayfinder.explore(edit self, at: Spot, so_far: Int, may_take: fn(Link) -> Bool) {
+fn Wayfinder.explore(
+  edit self,
+  at: Spot,
+  so_far: Int,
+  measure: Measure,
+  may_take: fn(Link) -> Bool,
+) {
   claim @has_layout_of(old self) and @starts == old @starts
 
   id = @owners[at]
@@ -174,7 +197,7 @@ fn Wayfinder.explore(edit self, at: Spot, so_far: Int, may_take: fn(Link) -> Boo
 
   for index in first..end {
     link = node.links[index]
-    cost = cost_of(link)
+    cost = cost_of(link, measure)
 
     // Most links are no better than a known way, and `may_take` may have long names to compare.
     known = @search.paths.cost(@spots[link.to])
@@ -247,11 +270,22 @@ fn Wayfinder.trace_through(self, last: LinkId) -> (Spot, List<LinkId>)? {
 }
 
 // Searches the page states that `may_enter` allows.
-fn Wayfinder.run_within(edit self, starts: [Spot], goal: Spot?, may_enter: fn(PageState) -> Bool) {
+fn Wayfinder.run_within(
+  edit self,
+  starts: [Spot],
+  goal: Spot?,
+  measure: Measure,
+  may_enter: fn(PageState) -> Bool,
+) {
   claim @has_layout_of(old self) and @starts == starts
 
   map = @map
-  @run(starts, goal, link => is_worth_taking(map, link) and may_enter(map.place(link.to).state))
+  @run(
+    starts,
+    goal,
+    measure,
+    link => is_worth_taking(map, link) and may_enter(map.place(link.to).state),
+  )
 }
 
 // Returns the shortest way that stays in one page state. If it starts at a body, that may be after
@@ -263,7 +297,7 @@ pub fn Wayfinder.way_between(edit self, from: NodeId, to: NodeId) -> List<LinkId
   map = @map
   node = map.nodes[from]
   starts = List.filled_by(node.links.size, index => @spot_before(LinkId { from, index }))
-  @run_within(starts, @spots[to], it => it == node.place.state)
+  @run_within(starts, @spots[to], :presses, it => it == node.place.state)
   (_, way) = try @trace_back(@spots[to])
   way
 }
@@ -279,7 +313,7 @@ pub fn Wayfinder.extend(
   proved require identical(route.map, @map) and @map.has_link(last)
   claim route.extends(old route) and (route.ends_with(last) or not result)
 
-  @run_within(@spots_after(route), @spot_before(last), may_enter)
+  @run_within(@spots_after(route), @spot_before(last), :doubts, may_enter)
   (_, way) = @trace_through(last) else return false
   route.follow_way(way)
   true
@@ -298,7 +332,7 @@ pub fn Wayfinder.costs_to_extend(
 
   map = @map
   so_far = route.steps.sum(step => Int(cost_of(map.nodes[step.from].links[step.index])))
-  @run_within(@spots_after(route), none, may_enter)
+  @run_within(@spots_after(route), none, :doubts, may_enter)
   lasts.map(last => so_far + try @cost_through(last))
 }
 
@@ -316,7 +350,7 @@ pub fn focus_through(map: SiteMap, last: LinkId) -> Route {
 
   var finder = Wayfinder(map)
   by_focus = finder.spots_from(:focus)
-  finder.run(by_focus + finder.spots_from(:load), finder.spot_before(last), _ => true)
+  finder.run(by_focus + finder.spots_from(:load), finder.spot_before(last), :doubts, _ => true)
   (start, way) = finder.trace_through(last) else panic("someone's session led up to this move")
   route = Route(map, if by_focus.has(start) { :focus } else { :load }, finder.owners[start])
   route.follow_way(way)
@@ -341,7 +375,7 @@ pub fn from_loads(map: SiteMap) -> Ways {
   claim result.are_on(map)
 
   var finder = Wayfinder(map)
-  finder.run(finder.spots_from(:load), none, link => is_worth_taking(map, link))
+  finder.run(finder.spots_from(:load), none, :doubts, link => is_worth_taking(map, link))
   entrances = finder.best_entrances()
   Ways { finder, entrances }
 }
