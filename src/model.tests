@@ -5,6 +5,8 @@ import ./audits { Audit }
 import ./site { Name }
 
 const keys: List<Text> = ["Tab", "Shift+Tab", "Escape", "Enter"]
+const characters: List<Text> = ["q", "Shift+%7C"]
+const typed = "(typed,hidden)"
 const out = "- - -"
 
 // A page loads at one of the first `entrances` places. Tab often goes `stride` places on, and other
@@ -15,6 +17,7 @@ data Site {
   stride: Size,
   entrances: Size = 1,
   returns: Bool = false,
+  keys: List<Text> = keys,
 }
 
 const small_site: Site = Site {
@@ -69,6 +72,15 @@ const helpful_site: Site = Site {
   returns: true,
 }
 
+// Characters are pressed too, and each is an exit key in one state.
+const typing_site: Site = Site {
+  places: ["/ - a", "/ - b", "/ - body", "/ m x", "/ m body", "/p - a", out],
+  declarations: ["/ - - a b ghost", "/ m q x", "/p - Shift+%7C a"],
+  stride: 0,
+  entrances: 3,
+  keys: keys + characters,
+}
+
 fn is_body(place: Str) -> Bool { place.ends_with(" body") }
 
 fn page_of(place: Str) -> Str { place.cut(' ').0 }
@@ -97,7 +109,7 @@ fn Site.declaration(self, place: Str) -> List<Str>? {
 
 fn Site.exit_keys(self, place: Str) -> List<Text> {
   declared = @declaration(place).map(words => words[2]) else "-"
-  keys.filter(key => key.ends_with("Tab") or declared.split(',').has(key))
+  @keys.filter(key => key.ends_with("Tab") or declared.split(',').has(key))
 }
 
 // Returns a declaration's places, in reading order.
@@ -109,8 +121,10 @@ fn declared_places(declaration: Str) -> List<Text> {
 // `action` is LOAD, FOCUS or a key.
 data Sent { session: Int, number: Int, action: Text, place: Text }
 
+fn Sent.is_key(self) -> Bool { @action != "LOAD" and @action != "FOCUS" }
+
 fn Sent.line(self) -> Text {
-  if keys.has(@action) {
+  if @is_key() {
     "KEY s{@session} {@number} {@action} {@place}"
   } else {
     "{@action} s{@session} {@number} {@place}"
@@ -122,9 +136,13 @@ fn Sent.line(self) -> Text {
 fn random_events(site: Site, seed: Int) -> List<Sent> {
   places = site.places
   var rng = random.new(u64(seed))
-  targets = List.filled_by(places.size * keys.size, i => {
-    stride = if keys[i % keys.size] == "Tab" { site.stride } else { 0 }
-    if rng.below(2) == 0 { (i / keys.size + stride) % places.size } else { rng.below(places.size) }
+  targets = List.filled_by(places.size * site.keys.size, i => {
+    stride = if site.keys[i % site.keys.size] == "Tab" { site.stride } else { 0 }
+    if rng.below(2) == 0 {
+      (i / site.keys.size + stride) % places.size
+    } else {
+      rng.below(places.size)
+    }
   })
 
   var events = List<Sent>(), at = [0, 0], numbers = [0, 0]
@@ -132,8 +150,8 @@ fn random_events(site: Site, seed: Int) -> List<Sent> {
   for _ in 0..rng.below(120) {
     session = rng.below(2)
     numbers[session] += 1
-    key = rng.below(keys.size)
-    var action = keys[key]
+    key = rng.below(site.keys.size)
+    var action = site.keys[key]
     if numbers[session] == 1 or rng.below(12) == 0 {
       action = if rng.below(2) == 0 { "LOAD" } else { "FOCUS" }
       choices = if action == "LOAD" { site.entrances } else { places.size }
@@ -141,7 +159,7 @@ fn random_events(site: Site, seed: Int) -> List<Sent> {
     } else if is_body(places[at[session]]) and rng.below(2) == 0 {
       at[session] = rng.below(places.size)  // The browser goes on from wherever it had been.
     } else {
-      target = targets[at[session] * keys.size + key]
+      target = targets[at[session] * site.keys.size + key]
       returns = site.returns and is_above(places[at[session]], places[target]) and rng.below(20) > 0
       opener = last_in_state.get((session, copy state_of(places[target]))) else target
       at[session] = if returns { opener } else { target }
@@ -160,7 +178,27 @@ fn random_events(site: Site, seed: Int) -> List<Sent> {
 fn joined_to(events: [Sent], event: Sent) -> Sent? {
   before =
     try events.first_where(it => it.session == event.session and it.number == event.number - 1)
-  if keys.has(event.action) and before.place != out { before } else { none }
+  if event.is_key() and before.place != out { before } else { none }
+}
+
+// Returns the events as if typing in a field hadn't happened and had used no numbers, and with no
+// other typed character named.
+fn without_typing(site: Site, events: [Sent]) -> List<Sent> {
+  var kept = List<Sent>(), typing = List<Sent>()
+  for i, event in events {
+    if events[..i].has(event) { continue }
+    from = joined_to(events, event)?.place else out
+    is_typed = characters.has(event.action) and not site.exit_keys(from).has(event.action)
+    if is_typed and from != out and from == event.place {
+      typing.push(event)
+      continue
+    }
+
+    number = event.number - typing.count(it => it.session == event.session)
+    kept.push(Sent { ..event, number, action: if is_typed { typed } else { event.action } })
+  }
+
+  kept
 }
 
 // A place, and if it's a body, how focus came there: "load", a move, or else "focus".
@@ -235,7 +273,7 @@ fn Model.new(site: Site, events: [Sent]) -> Model {
     if event.place != out { model.stops.add(to.stop()) }
     if event.action == "LOAD" { model.loads.add(to) }
     before = joined_to(events, event) else {
-      if keys.has(event.action) { model.landings.add(event.place) }
+      if event.is_key() { model.landings.add(event.place) }
       continue
     }
 
@@ -335,8 +373,18 @@ fn Model.passing(self, directions: Str, count: Int, place: Str) -> List<Position
   @press([start_of(directions)], pressed[..count]).filter(it => it.place == place)
 }
 
-// Returns the closings and presses in the best way to each position, through the allowed places.
-fn Model.costs(self, starts: [Position], may_enter: fn(Str) -> Bool) -> Map<Position, (Int, Int)> {
+fn one_if_typed(key: Str) -> Int {
+  if key == typed { 1 } else { 0 }
+}
+
+// Returns the doubts and presses in the best way to each position, through the allowed places. A
+// closing is a doubt, and so is a typed character, except in a detour.
+fn Model.costs(
+  self,
+  starts: [Position],
+  may_enter: fn(Str) -> Bool,
+  is_detour: Bool = false,
+) -> Map<Position, (Int, Int)> {
   var best = Map.of(starts, start => (start, (0, 0))), has_improved = true
   while has_improved {
     has_improved = false
@@ -344,8 +392,9 @@ fn Model.costs(self, starts: [Position], may_enter: fn(Str) -> Bool) -> Map<Posi
       is_allowed = is_body(to.place) or @leading_on.has((from.place, key, to.place))
       if not (is_allowed and may_enter(to.place)) { continue }
 
-      (closings, presses) = best.get(from) else continue
-      cost = (closings + if is_above(from.place, to.place) { 1 } else { 0 }, presses + 1)
+      (doubts, presses) = best.get(from) else continue
+      closings = if is_above(from.place, to.place) { 1 } else { 0 }
+      cost = (doubts + closings + if is_detour { 0 } else { one_if_typed(key) }, presses + 1)
       if best.get(to) is some(known) and known <= cost { continue }
       best[to] = cost
       has_improved = true
@@ -477,7 +526,7 @@ fn Model.detours(self, declaration: Str) -> List<(Text, Text)> {
   for i in 4..words.size {
     from = "{state}{words[i - 1]}"
     starts = @presses.map(it => it.0).filter(it => it.place == from)
-    ways = @costs(starts, place => place.starts_with(state))
+    ways = @costs(starts, place => place.starts_with(state), is_detour: true)
     presses = fewest_presses(ways, at => at.place == "{state}{words[i]}") else continue
     if presses > 5 and @moves.any((move, _) => move.0 == from and move.1 == "Tab") {
       found.push((from, "{words[i]} is read next, but the shortest known way is {presses} presses"))
@@ -533,7 +582,7 @@ fn walked_to(events: [Sent]) -> Set<Stop> {
   var walked = List<Sent>()
   for event in events {
     follows = walked.any(it => it.session == event.session and it.number == event.number - 1)
-    if event.action == "LOAD" or (follows and keys.has(event.action)) { walked.push(event) }
+    if event.action == "LOAD" or (follows and event.is_key()) { walked.push(event) }
   }
 
   Set.of(walked.map(it => position_after(events, it).stop()))
@@ -668,7 +717,7 @@ fn Model.repeats(self, directions: Str, visit: Visit) -> Bool {
   @cost_inside(visit) is none
 }
 
-// Returns the closings and presses in the best way from a visit's opening to its closing.
+// Returns the doubts and presses in the best way from a visit's opening to its closing.
 fn Model.cost_inside(self, visit: Visit) -> (Int, Int)? {
   opened = position(visit.inside, "{visit.opener} {visit.opening_key}")
   @costs([opened], place => is_above(place, visit.opener))
@@ -706,7 +755,8 @@ fn check_return_steps(model: Model, place: Text, message: Str, directions: Str) 
   costs = followable.filter_map(visit => {
     before = try model.cost_before(visit)
     inside = try model.cost_inside(visit)
-    (before.0 + inside.0, before.1 + 1 + inside.1 + 1)
+    doubts = before.0 + one_if_typed(visit.opening_key) + inside.0 + one_if_typed(visit.key)
+    (doubts, before.1 + 1 + inside.1 + 1)
   })
 
   if costs.min() is some((_, presses)) {
@@ -796,11 +846,12 @@ fn check_findings(audit: Audit, model: Model, site: Site, events: [Sent]) -> Lis
 
 // Returns the kind of each finding.
 fn check_sessions(site: Site, seed: Int) -> List<Text> {
-  events = random_events(site, seed)
+  sent = random_events(site, seed)
   var audit = Audit()
   for declaration in site.declarations { audit.declare(declaration) }
-  for event in events { audit.send(event.line()) }
+  for event in sent { audit.send(event.line()) }
 
+  events = without_typing(site, sent)
   model = Model(site, events)
   check_map(audit, model)
   check_untried(audit, model)
@@ -848,10 +899,16 @@ test "the reports agree with the model when dialogs return to several openers" {
     == ["jump", "loop", "return", "trap", "unreachable", "unreached"]
 }
 
+test "the reports agree with the model when characters are typed" {
+  set_time_limit(120s)
+  expect check_random_sessions(typing_site)
+    == ["jump", "loop", "return", "trap", "unreachable", "unreached"]
+}
+
 // The seeds above never change, so this is the test that `stet test --for` takes further.
 test "the reports agree with the model from any seed" (seed: u32) {
   set_time_limit(120s)
-  for site in [small_site, dropping_site, editor_site, wide_site, helpful_site] {
+  for site in [small_site, dropping_site, editor_site, wide_site, helpful_site, typing_site] {
     _ = check_sessions(site, seed)
   }
 }
@@ -866,7 +923,7 @@ fn Survey.new(site: Site, events: [Sent]) -> Survey {
   for declaration in site.declarations { audit.declare(declaration) }
   for event in events { audit.send(event.line()) }
   rows = audit.rows("FINDINGS -")
-  Survey { audit, model: Model(site, events), rows }
+  Survey { audit, model: Model(site, without_typing(site, events)), rows }
 }
 
 // Returns the visits of the wrong return that a line is about.
@@ -936,7 +993,7 @@ fn Model.has_fixed_detour(self, place: Text) -> Bool {
     .filter(it => state_of(it) == state_of(place))
   next = order.get((order.find(place) else panic("it's declared")) + 1) else return true
   starts = @presses.map(it => it.0).filter(it => it.place == place)
-  ways = @costs(starts, it => state_of(it) == state_of(place))
+  ways = @costs(starts, it => state_of(it) == state_of(place), is_detour: true)
   fewest_presses(ways, at => at.place == next) is some(presses) and presses <= 5
 }
 
@@ -1060,6 +1117,8 @@ const retested_sites: List<Site> = [
   wide_site,
   helpful_site,
   long_site,
+  typing_site,
+  Site { ..long_site, keys: keys + characters },
 ]
 
 test "retests of random sites agree with a plain model" {

@@ -186,3 +186,14 @@ test "steps only have a typed character where they can't do without" {
   audit.load("a Down b Down c")
   expect audit.steps_to("/ - e") == "load / - a then Down*2 (typed,hidden)*2"
 }
+
+test "a closing and a typed character count alike in steps, so the fewest presses decide" {
+  var audit = Audit()
+  audit.load("a Enter m:x Tab m:y Escape c")
+  audit.load("a b b Tab c")
+  expect audit.steps_to("/ - c") == "load / - a then (typed,hidden) Tab"
+
+  audit.load("a Enter m:x Enter d")
+  audit.load("a b b Tab c Tab d")
+  expect audit.steps_to("/ - d") == "load / - a then Enter*2"
+}

@@ -213,3 +213,12 @@ test "loops in the same states are each judged from their own controls" {
     "fixed | loop | / n x",
   ]
 }
+
+test "a return by a typed character is fixed by any typed character, but not by a declared one" {
+  earlier = audited([], ["a Enter m:x 1 m:x 2 b"])
+  var here = audited(["/ m 2 x"], ["a Enter m:x 2 a"])
+  expect verdict_on("return", earlier, here) == "retry"
+
+  here.load("a Enter m:x 3 m:x 4 a")
+  expect verdict_on("return", earlier, here) == "fixed"
+}

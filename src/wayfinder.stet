@@ -15,9 +15,10 @@ type Measure =
 const high_cost = 1 << 24
 
 fn cost_of(link: Link, measure: Measure = :doubts) -> u32 {
+  closings: u32 = if link.closes_dialog { 1 } else { 0 }
   typed: u32 = if link.key == typed_key { 1 } else { 0 }
   match measure {
-    :doubts => typed * high_cost + if link.closes_dialog { high_cost } else { 1 }
+    :doubts => (closings + typed) * high_cost + 1
     :presses => high_cost + typed
   }
 }
