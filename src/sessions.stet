@@ -123,31 +123,50 @@ pub fn Session.observe(edit self, event: Event, is_typed: Bool = false) -> Obser
   }
 }
 
-fn observe_both(take session: Session, first: Event, second: Event) -> Observation {
-  _ = session.observe(first)
-  session.observe(second)
+// `typed` says whether each is a typed character.
+fn observe_both(
+  take session: Session,
+  first: Event,
+  second: Event,
+  typed: (Bool, Bool),
+) -> Observation {
+  _ = session.observe(first, typed.0)
+  session.observe(second, typed.1)
 }
 
 // The harm that the gap rule prevents is a move that nobody made. Whatever came before, a move that
 // follows an event starts where that event ended, and no number lies between the two.
-pub proof fn no_move_is_invented(session: Session, first: Event, second: Event) {
+pub proof fn no_move_is_invented(
+  session: Session,
+  first: Event,
+  second: Event,
+  typed: (Bool, Bool),
+) {
   require first.number >= session.last_number
-  claim if observe_both(session, first, second) is :moved(move, _, _) {
+  claim if observe_both(session, first, second, typed) is :moved(move, _, _) {
     second.number == first.number + 1 and move.from == first.place and move.from != browser
   }
 }
 
-fn observe_one(take session: Session, event: Event) -> Observation { session.observe(event) }
+fn observe_one(take session: Session, event: Event, is_typed: Bool) -> Observation {
+  session.observe(event, is_typed)
+}
 
 // A move from a body is put down to just what the event before it was, and to nothing earlier,
 // unless that event was a press that stayed there.
-pub proof fn no_approach_is_invented(session: Session, first: Event, second: Event) {
+pub proof fn no_approach_is_invented(
+  session: Session,
+  first: Event,
+  second: Event,
+  typed: (Bool, Bool),
+) {
   require first.number >= session.last_number + 1, first.place.control == "body"
-  claim if observe_both(session, first, second) is :moved(_, _, after) {
-    match observe_one(session, first) {
+  claim if observe_both(session, first, second, typed) is :moved(_, _, after) {
+    match observe_one(session, first, typed.0) {
       :loaded(_) => after is :by_load
       :moved(move, _, earlier) => after
         == if move.from == move.to { earlier } else { :by_move(move) }
+      :typed => after == session.approach
       else => after is :unknown
     }
   }

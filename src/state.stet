@@ -6,7 +6,7 @@ import server/store
 import ./dialogs { Visit }
 import ./rejection { Rejection }
 import ./sessions { Approach, Event, Observation, Session }
-import ./site { typed_key, Declaration, Move, Name, PageState, Passage, Place }
+import ./site { typed_key, Declaration, KeyName, Move, Name, PageState, Passage, Place }
 
 // These are for each site. A report reads a whole site, so they bound its time and memory.
 pub data Quotas {
@@ -90,6 +90,7 @@ pub State is saved_state.Stored {
       proved require forgets_nothing(before, after)
       proved require invents_no_move(before, after)
       proved require invents_no_passage(before, after)
+      proved require names_no_typed_character(before, after)
       proved require if before.is_valid() { after.is_valid() }
       proved require if before.is_valid() { ends_are_known and moves_are_known }
     }
@@ -127,12 +128,34 @@ pub fn State.has_states(self, site_name: Name) -> Bool {
 // A session that hasn't begun has no events.
 pub fn State.session(self, key: SessionKey) -> Session { @sessions.get(key) else Session() }
 
+// Whether this key is a typed character, if it's pressed at this place.
+spec fn State.is_typed_at(self, site_name: Name, place: Place, key: KeyName) -> Bool {
+  site.is_character(key)
+    and not (@declarations.row((site_name, place.state)) is some(it) and it.exit_keys.has(key))
+}
+
 // Whether this event is a key press that makes this move, straight after its session's last event.
-spec fn makes_move(session: Session, event: Event, move: Move) -> Bool {
+// A typed character only makes one if it moves focus, and then not by its own name.
+spec fn State.makes_move(self, key: SessionKey, event: Event, move: Move) -> Bool {
+  session = @sessions.row(key) else Session()
   event.number == session.last_number + 1
     and session.position == move.from
-    and event.action == :press(move.key)
     and event.place == move.to
+    and event.action is :press(pressed)
+    and if @is_typed_at(key.0, move.from, pressed) {
+      move.key == typed_key and move.from != move.to
+    } else {
+      move.key == pressed
+    }
+}
+
+// Whether it's a typed character that leaves focus where the event just before it did.
+spec fn State.is_typing(self, key: SessionKey, event: Event) -> Bool {
+  @sessions.row(key) is some(session)
+    and event.number == session.last_number + 1
+    and session.position == event.place
+    and event.action is :press(pressed)
+    and @is_typed_at(key.0, event.place, pressed)
 }
 
 spec fn State.tally(self, site_name: Name, move: Move) -> Tally {
@@ -173,7 +196,7 @@ pub fn State.record(
   claim every site_name: Name {
     every move: Move {
       before = (old self).tally(site_name, move)
-      if site_name == key.0 and makes_move(was, event, move) {
+      if site_name == key.0 and (old self).makes_move(key, event, move) {
         @moves.row((site_name, move)) is some(now)
           and now.times == before.times + 1
           and now.after_loads == before.after_loads + one_if(was.approach is :by_load)
@@ -194,23 +217,26 @@ pub fn State.record(
       (@passages.row((site_name, passage)) is not none)
         == ((old @passages).row((site_name, passage)) is not none
           or (site_name == key.0
-            and makes_move(was, event, passage.leaving)
+            and (old self).makes_move(key, event, passage.leaving)
             and was.approach == :by_move(passage.arriving)))
     }
   }
 
   // What a session will put its next move down to is this event, unless it's a press that stayed.
   claim if is_new and event.place.control == "body" {
-    stayed = any move: Move { makes_move(was, event, move) and move.from == move.to }
+    stayed = any move: Move {
+      (old self).makes_move(key, event, move) and move.from == move.to
+    }
+
     @sessions.row(key) is some(now)
-      and if stayed {
+      and if stayed or (old self).is_typing(key, event) {
         now.approach == was.approach
       } else {
         match now.approach {
           :by_load => event.action is :load
-          :by_move(move) => makes_move(was, event, move)
+          :by_move(move) => (old self).makes_move(key, event, move)
           :unknown => event.action is not :load
-            and every move: Move { not makes_move(was, event, move) }
+            and every move: Move { not (old self).makes_move(key, event, move) }
         }
       }
   }
@@ -235,6 +261,15 @@ pub fn State.record(
             and event.place == place
             and (event.number != was.last_number + 1 or was.position is none)))
     }
+  }
+
+  // **Typing.** It adds nothing to the map, and its session keeps all but its number.
+  claim if (old self).is_typing(key, event) {
+    identical(self, State { ..old self, sessions: @sessions })
+      and @sessions.row(key) is some(now)
+      and now.position == was.position
+      and now.approach == was.approach
+      and now.openers() == was.openers()
   }
 
   // **Repeats.** One that's sent again leaves the whole map alone.
@@ -274,6 +309,32 @@ fn State.is_typed(self, site_name: Name, session: Session, event: Event) -> Bool
   if not site.is_character(key) { return false }
   from = session.position else return true
   @declarations.read((site_name, from.state), it => it.exit_keys.has(key)) != true
+}
+
+fn after_recording(take state: State, key: SessionKey, event: Event) -> (State, Observation)? {
+  observation = state.record(key, event) catch _ { return none }
+  (state, observation)
+}
+
+// The harm is that someone works out a password. Whichever of two characters is typed, the same is
+// stored and the same is observed, so neither the data nor any later reply can tell them apart.
+// Where it isn't known where a key was pressed, that's so of any two keys.
+pub proof fn typed_characters_look_alike(
+  state: State,
+  key: SessionKey,
+  event: Event,
+  first: KeyName,
+  second: KeyName,
+) {
+  require if state.sessions.row(key) is some(session) and session.position is some(from) {
+    event.number != session.last_number + 1
+      or (state.is_typed_at(key.0, from, first) and state.is_typed_at(key.0, from, second))
+  }
+
+  claim identical(
+    after_recording(state, key, Event { ..event, action: :press(first) }),
+    after_recording(state, key, Event { ..event, action: :press(second) }),
+  )
 }
 
 fn State.is_over_quota(self, site_name: Name, quotas: Quotas) -> Bool {

@@ -57,6 +57,16 @@ spec fn invents_no_passage(before: State, after: State) -> Bool {
   }
 }
 
+// No move is added or counted by a character, unless that's an exit key where the move starts.
+spec fn names_no_typed_character(before: State, after: State) -> Bool {
+  every site_name: Name {
+    every move: Move {
+      after.moves.row((site_name, move)) == before.moves.row((site_name, move))
+        or not before.is_typed_at(site_name, move.from, move.key)
+    }
+  }
+}
+
 spec fn State.has_place(self, site_name: Name, place: Place) -> Bool {
   @places.row((site_name, place)) is not none
 }
