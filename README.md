@@ -86,7 +86,7 @@ A request is a line of UTF-8 words, and requests may be pipelined. A name has up
 A listing is `OK n of total` and then n lines, at most 100. To read on, ask again and skip the lines that you have.
 
 ### Events
-A helper numbers each session's events from 1, and gives each new session a new name. It should report a key once focus has settled, including a key that loads another page. After it reconnects, it sends the events that follow `RESUME`'s number again, with the numbers that they had. If it has lost any, it starts a new session, since the server can only see a gap in the numbers. It should leave typed text out, without using up numbers, since keys are stored and shown to every auditor.
+A helper numbers each session's events from 1, and gives each new session a new name. It should report a key once focus has settled, including a key that loads another page. After it reconnects, it sends the events that follow `RESUME`'s number again, with the numbers that they had. If it has lost any, it starts a new session, since the server can only see a gap in the numbers. For characters, see "Typed text" below.
 
 | Reply | Meaning |
 |-|-|
@@ -96,6 +96,21 @@ A helper numbers each session's events from 1, and gives each new session a new 
 | `ERR conflict` | It has the session's last number but another place, so the next key won't be joined to either. |
 
 Any request may get `ERR bad` for a malformed argument, `ERR full` if the site is at a quota, or `ERR busy`. The connection is closed after a refused `HELLO` (`ERR denied` for a wrong token), `ERR unknown`, `ERR long`, `ERR down`, or 30 idle minutes. After `ERR down` or no reply, a write may or may not have been saved, so send it again.
+
+### Typed text
+A key is a **character** if its name is one Unicode code point, or `%` and two hex digits other than `%20`, either alone or after `Shift+`. So `a`, `é`, `Shift+N` and `%7C` are, and `Space`, `Ctrl+a` and `F1` aren't. A character is **typed** unless it's an exit key of the state where it's pressed, as declared when the event arrives.
+
+Which character was typed is never stored, logged or shown, and declaring it later doesn't bring it back. The event uses its number, and gets the reply that any key would.
+- If focus stays where it was, it adds nothing to the map, and the audit goes on as if it hadn't happened.
+- If focus moves, as from a field that's full or by a shortcut, it's a move by the key `(typed,hidden)`. That can get out of a loop, reach a control, and open or close a dialog. Steps avoid it as they do closing a dialog, and where they have it you'll need to work out what to type. All such characters count as that one key, so a wrong return by one is `fixed` by a proper return by any.
+
+**Characters that an older version stored stay as they are,** and every auditor can still read them. Change any password that was typed in such an audit.
+
+A helper needs to:
+- **Send each typed character, or at least each that moves focus.** If it leaves one of those out, the next move seems to start from the wrong place. One that stays may still be left out, without using up a number.
+- **Send any text whose key isn't a character as one that is,** such as `•`. `Space`, `%20`, `AltGr+q`, `%C3%A9`, `Digit7` and a letter with a combining accent are all stored and shown like any other key. Sending `•` for all text also keeps it off the connection, which isn't encrypted.
+- **Declare a character that's a shortcut before it's pressed,** if it should be on the map by name. It's then stored wherever it's pressed in that state, even in a password, so send `•` for it in a field.
+- **Keep text out of the names of places,** which are always stored. Where focus goes can give a character away too, as in a list that jumps to its first letter.
 
 ### Findings
 | Kind | Meaning |
@@ -137,6 +152,8 @@ A control is **removed** if its state is declared here without it, and focus has
 | `jump` | The same place and key | Its control is declared, and its key has gone from there to another declared control, or to `- - -`. |
 | `detour` | The same start | Its control is declared, and Tab has been tried there. The control that's now read next, if any, is at most five presses away. |
 
+**Check a loop that's wholly at `body` by hand** once nothing drops there any more. Nobody can come to its stop again, so it stays `retry`. A missed control is `fixed` if a page now loads with focus on it, which is the only `fixed` that takes no key press.
+
 ### A dialog with several openers
 A dialog is one state, whichever control opened it, so its closings are pooled:
 - Once anyone has left it other than by a link or a return, or if it opens by an exit key, all of its closings count as ways out for each opener. That can hide a trap. It's enough to close it after opening it with a click.
@@ -163,9 +180,10 @@ The proofs take the word of Stet's libraries for how the store keeps rows and ho
 
 ### Proved
 Collecting:
-- A connection reads and changes nothing stored until its token has been found valid. Its events are recorded as they were parsed, in that auditor's sessions on that site. No event or declaration is acknowledged until it has been handed to a change that succeeded.
-- A session joins a key press into a move exactly when the event numbered just before it left focus at a known place on the page, and the move starts there. That move is counted once, and no other move or session changes. An event whose number isn't new leaves the map alone.
+- A connection reads and changes nothing stored until its token has been found valid. Its events are handed on to be recorded as they were parsed, in that auditor's sessions on that site. No event or declaration is acknowledged until it has been handed to a change that succeeded.
+- A session joins a key press into a move exactly when the event numbered just before it left focus at a known place on the page, unless it's a typed character that stays there. The move starts at that place. That move is counted once, and no other move or session changes. An event whose number isn't new leaves the map alone.
 - A move from `body` is stored with the load or the move that brought focus there, and with neither after a click or a gap. A press that stays there doesn't change which that is.
+- Whichever character is typed, just the same is stored, so nothing that's read from the store can tell which it was. No change, including any that's added later, adds or counts a move by a character that isn't an exit key where it starts. A typed character that stays where the event numbered just before it left focus leaves the map alone, and its session keeps its place, its open dialogs and how it came to `body`. A move by any other key has that key's name. Telling which keys are characters, and that none is logged or put in an event's reply, are only tested.
 - A declaration is stored as it was parsed, on the connection's site.
 - No change, including any that's added later, lowers a session's last number or a move's count, or removes a place, a move, a pair of moves or a wrong return. None adds a move or a pair unless a session on that site goes on by one number to take it.
 - All that a stored move, pair or wrong return refers to is on the map, if that was so of the data that the server started with. It is so of an empty store.
@@ -190,6 +208,6 @@ Retesting, given the two sites' findings:
 ### Only tested
 Which jumps, detours and wrong returns are listed, each finding's message, the lines of `STATES`, `MAP` and `UNTRIED`, the reply to `RESUME`, cutting a listing into replies, parsing, quotas, and that acknowledged events survive crashes.
 
-`MAP`, `UNTRIED` and `FINDINGS` are also compared with a plain model, on random sessions with gaps, repeats, drops to `body`, links and shared dialogs. The model works out every finding for itself, and follows each one's steps to see that they lead to it. It also checks that no visit of a wrong return has better steps, and that no session stepped out of a trap except on a side trip.
+`MAP`, `UNTRIED` and `FINDINGS` are also compared with a plain model, on random sessions with gaps, repeats, drops to `body`, links, shared dialogs and typed characters. The model works out every finding for itself, and follows each one's steps to see that they lead to it. It also checks that no visit of a wrong return has better steps, and that no session stepped out of a trap except on a side trip.
 
 `RETEST` is compared with the model too, on pairs of random audits between which controls are renamed and declarations change.
