@@ -19,7 +19,7 @@ def place(page, control):
 
 class Client:
     def __init__(self, port, site):
-        self.file = socket.create_connection(("127.0.0.1", port), timeout=300).makefile("rw")
+        self.file = socket.create_connection(("127.0.0.1", port), timeout=300).makefile("rw", encoding="utf-8")
         assert self.ask(f"HELLO {TOKEN} {name(site)}") == "OK"
 
     def ask(self, line):
@@ -40,6 +40,14 @@ def ring(page):
     for key, step in [("Tab", 1), ("Shift+Tab", -1), ("Escape", 3)]:
         for i in range(1, CONTROLS + 1):
             yield key, place(page, order[i * step % CONTROLS])
+
+
+def typed_ring(page):
+    """A ring whose third key is typed, which steps can do without. Another stays at each control."""
+    for key, to in ring(page):
+        yield "𝄞" if key == "Escape" else key, to
+        if key == "Escape":
+            yield "é", to
 
 
 def tangle(part):
@@ -191,6 +199,10 @@ def time_reports():
         print_peak_memory(server)
         fill(port, "nests", nests, 0)
         assert report(port, "nests")[0].startswith("loop |")
+        fill(port, "typed", typed_ring, PAGES)
+        assert not any("(typed,hidden)" in line for line in report(port, "typed"))
+        _, moves = Client(port, "typed").listing(f"MAP {name('/0')} {name('dialog')}")
+        assert {line.split(" | ")[1] for line in moves} == {"Tab", "Shift+Tab", "(typed,hidden)"}
 
 
 def retest(port, site, earlier):
