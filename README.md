@@ -176,37 +176,53 @@ With two sites that each have that many places and moves, `RETEST` took 5 to 9 s
 Two reports run at a time, including retests, and another gets `ERR busy` if it has waited 30 seconds. A report that runs out of memory ends its connection with no reply.
 
 ## What's proved, and what's tested
-The proofs take the word of Stet's libraries for how the store keeps rows and how a token is checked. They start from a parsed request, and end at a line of a listing. They say nothing of a request that panics.
+The proofs start from a parsed request, and end at a line of a listing. They take the word of Stet's libraries for how the store keeps rows and how a token is checked, and say nothing of a request that panics.
+
+Several of the rules below rest on three things that are only tested: telling which keys are characters, which dialog is inside which, and which closings were returns to an opener.
 
 ### Proved
 Collecting:
-- A connection reads and changes nothing stored until its token has been found valid. Its events are handed on to be recorded as they were parsed, in that auditor's sessions on that site. No event or declaration is acknowledged until it has been handed to a change that succeeded.
-- A session joins a key press into a move exactly when the event numbered just before it left focus at a known place on the page, unless it's a typed character that stays there. The move starts at that place. That move is counted once, and no other move or session changes. An event whose number isn't new leaves the map alone.
-- A move from `body` is stored with the load or the move that brought focus there, and with neither after a click or a gap. A press that stays there doesn't change which that is.
-- Whichever character is typed, just the same is stored, so nothing that's read from the store can tell which it was. No change, including any that's added later, adds or counts a move by a character that isn't an exit key where it starts. A typed character that stays where the event numbered just before it left focus leaves the map alone, and its session keeps its place, its open dialogs and how it came to `body`. A move by any other key has that key's name. Telling which keys are characters, and that none is logged or put in an event's reply, are only tested.
-- A declaration is stored as it was parsed, on the connection's site.
-- No change, including any that's added later, lowers a session's last number or a move's count, or removes a place, a move, a pair of moves or a wrong return. None adds a move or a pair unless a session on that site goes on by one number to take it.
-- All that a stored move, pair or wrong return refers to is on the map, if that was so of the data that the server started with. It is so of an empty store.
+- A connection reads and changes nothing stored until its token has been found valid.
+- An event is recorded as it was sent, in that auditor's session on the connection's site. A declaration is stored as it was sent, on that site. Neither request succeeds until the store has taken it. That a failure is then answered with `ERR` is only tested.
+- A key press makes a move exactly when the event numbered just before it left focus at a known place on the page, unless it's a typed character that stays there. The move starts at that place and is counted once. No other move or session changes.
+- An event whose number isn't new leaves the map alone.
+- A move from `body` is stored with the load or the move that brought focus there, and with neither after a click or a gap. A press that stays at `body` doesn't change which that is.
+- Two typed characters that take focus to the same place are stored just alike. **The place is stored, and can give a character away.** That no character is logged or put in an event's reply is only tested.
+- A move by a character only has its name if it's an exit key where the move starts. A move by any other key has that key's name.
+- A typed character that stays where the event just before it left focus adds nothing to the map. Its session keeps its place, its open dialogs and how it came to `body`.
+- Nothing lowers a session's last number or a move's count, or removes a place, a move, a pair of moves or a wrong return. Nothing adds a move or a pair unless a session on that site takes it with its next number.
+- Every place and move that a stored move, pair or wrong return refers to is on the map. That's so if the server started with an empty store, or with data of which it was true.
 
 Reporting:
-- A report reads the map of the connection's own site, and a retest also that of the site that it names. A map has all of its site's stored declarations, places, moves, pairs and wrong returns, and no others, except that it leaves out old pairs that begin with a press that stayed at `body`.
-- A loop's line says `trap` exactly when its states are declared and every exit key has been tried at each of its stops. No chain of moves gets out of a listed loop without a side trip, counting each move for the stops that it's stored as made from. The line's place and the end of its steps are among the loop's places. That every loop is found, that its stops all lead to each other, the list of its names, telling which dialog is inside which and which closings were returns, and holding back a trap for an old move that has no stop are only tested.
-- A declared control is listed as missed exactly when keys from a load enter its state, and no chain of moves gets to it from a load or from a key press that made no move. Its line says `unreachable` exactly when exit keys are declared, and none is left to try, at each stop on its page that those chains reach, or that's one drop from a place that they reach. The chains leave out a move that was always a dialog's return to its opener. Telling which moves those are, and which findings are on the page that was asked for, is only tested.
-- Each step is a move on the map, and starts where the one before it ended. Steps begin with `load` only where the page has been loaded, and leave `body` only by a move that's stored for the same arrival. A `focus` there stands for any arrival that wasn't saved, and telling which old moves followed a press that stayed is only tested. The words that are printed for them read back as just those keys.
-- A jump's steps end with the jump, and a wrong return's with the closing. Choosing short steps, and where the other steps end, is only tested.
+- A report reads only the connection's site, and a retest also the site that it names. It reads all the declarations, places, moves, pairs and wrong returns that are stored there, except for an older version's pairs that begin with a press that stayed at `body`.
+- A listed loop is called a `trap` exactly when its states are declared and every exit key has been tried at each of its stops.
+- No chain of moves gets out of a listed loop without a side trip. A move that an older version saved without its stop is in no chain, and holding back a trap for one is only tested.
+- The place on a loop's line is in the loop, and its steps end in the loop.
+- A declared control is listed as missed (`unreachable` or `unreached`) exactly when keys from a load enter its state, but no chain of moves gets to it. A chain begins at a load or at a key press that got `OK unjoined`, and leaves out any move that has always been a dialog's return to its opener.
+- A missed control is called `unreachable` exactly when exit keys are declared, and all have been tried, at each stop on its page that those chains reach. That includes each drop from a place that they reach.
+- Each step is a move on the map, and starts where the one before it ended. The printed steps read back as just those keys.
+- Steps begin with `load` only where a page has been loaded. They leave `body` only by a move that was made after the same arrival, where `focus` stands for a click, a gap or an arrival that an older version didn't save.
+- A jump's steps end with the jump, and a wrong return's with the closing.
 
 Retesting, given the two sites' findings:
 - A retest stores nothing.
-- Each earlier finding gets its own verdict, or matches a finding here that gets one. A finding here is `new`, `still` or `unsure` just as the table says. An earlier one only gets a verdict if it matches none here, and that's `gone` exactly when the rule for removed controls says so.
-- A trap, loop, return or jump is only `fixed` if this site's map has the moves that the table asks for. Which closings were returns in an unbroken run, and which dialog is inside which, are only tested. A detour is only `fixed` if its control is declared and Tab was tried there, and a missed control if focus has been on it. The five presses and the steps from a load are only tested. With no moves on this site, nothing but a missed control can be `fixed`.
-- That a finding does become `fixed` once those moves are made is only tested. So are which site is taken as the earlier one, `ERR bad`, and turning verdicts into lines: their order, their page, and the visit that a return shows.
+- Each earlier finding gets its own verdict, or matches a finding here that gets one.
+- A finding here is only `new` if it matches no earlier one, and only `still` or `unsure` if it matches one.
+- An earlier finding only gets a verdict if it matches none here. It's then `gone` exactly when the rule for removed controls says so.
+- A trap, loop, return or jump is only `fixed` if this site has the moves that the table under "Retests" asks for.
+- A detour is only `fixed` if its control is declared and Tab was tried there, and a missed control only if focus has been on it. The detour's five presses, and the steps from a load to the missed control, are only tested.
+- With no moves on this site, nothing but a missed control can be `fixed`.
 
 ### Checked as the server runs
 - A session's last number never goes back, and both ends of a stored move are on the map, as are both moves of a stored pair. These are proved too, but are still checked at each write, and a change that broke one wouldn't be saved.
 - A report finds each place and move that it looks up, a search's trail leads back to where the search began, and there are some steps for each jump, wrong return, detour and drop. A report that broke one of these would end its connection with no reply.
 
 ### Only tested
-Which jumps, detours and wrong returns are listed, each finding's message, the lines of `STATES`, `MAP` and `UNTRIED`, the reply to `RESUME`, cutting a listing into replies, parsing, quotas, and that acknowledged events survive crashes.
+- **Requests:** parsing, quotas, which reply an event or `RESUME` gets, and that acknowledged events survive crashes.
+- **Findings:** that every trap and loop is found, and that a loop's stops all lead to each other. Also which jumps, detours and wrong returns are listed, each finding's message, and which page it's on.
+- **Steps:** that they're short, that a wrong return's open its dialog, where a detour's and a missed control's end, and telling which of an older version's moves followed a press that stayed at `body`.
+- **Retests:** that every `new` finding is listed, telling `still` from `unsure`, and that a finding does become `fixed` once the moves are made. Also which site is taken as the earlier one, `ERR bad`, the order and page of the lines, and the visit that a return shows.
+- **Listings:** the lines of `STATES`, `MAP` and `UNTRIED`, and cutting a listing into replies.
 
 `MAP`, `UNTRIED` and `FINDINGS` are also compared with a plain model, on random sessions with gaps, repeats, drops to `body`, links, shared dialogs and typed characters. The model works out every finding for itself, and follows each one's steps to see that they lead to it. It also checks that no visit of a wrong return has better steps, and that no session stepped out of a trap except on a side trip.
 
