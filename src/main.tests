@@ -859,3 +859,39 @@ test "a character that's sent while it's being declared is either typed or an ex
     expect send("auditor", "MAP / -") == "OK 1 of 1\na | 𝄞 | / - a | {times}"
   })
 }
+
+// ## The browser's presses
+
+const stuck_in_dialog = "LOAD m x, Tab m x, Shift+Tab m x, Escape m x"
+
+test "giving up on a trap leaves it there, and only an exit key gets out to the browser" {
+  with_server(() => {
+    var helper = after_audit("/ m Escape x", stuck_in_dialog)
+    helper.declare("/ m Escape x")
+    helper.walk("{stuck_in_dialog}, F5 body, FOCUS m x, Ctrl+l - - -, FOCUS m x, Alt+Tab - - -")
+    trap = "trap | / m x | no exit key leads out of x | load / m x then Tab"
+    expect helper.retest() == ["still | {trap}"]
+    expect helper.ask("MAP / m").size == 3
+
+    helper.declare("/ m Escape,F6 x")
+    helper.walk("FOCUS m x, F6 - - -")
+    expect helper.retest() == ["fixed | {trap}"]
+  })
+}
+
+test "reloading isn't a wrong return, unless its key is the dialog's exit key" {
+  with_server(() => {
+    var helper = Helper()
+    key = each("F5", "Ctrl+F5", "Ctrl+r", "Meta+r")
+    helper.walk("LOAD o, Enter m x, {key} body")
+    expect helper.ask("FINDINGS -").is_empty()
+
+    helper.declare("/ m {key} x")
+    expect helper.ask("FINDINGS -").is_empty()
+
+    helper.walk("LOAD o, Enter m x, {key} body")
+    expect helper.ask("FINDINGS -") == [
+      "return | / m x | {key} closes it and goes to body, but it was opened from o | load / - o then Enter {key}",
+    ]
+  })
+}
