@@ -6,6 +6,7 @@ import ./site { Name }
 
 const keys: List<Text> = ["Tab", "Shift+Tab", "Escape", "Enter"]
 const characters: List<Text> = ["q", "Shift+%7C"]
+const reloads: List<Text> = ["F5", "Ctrl+F5", "Ctrl+r", "Meta+r"]
 const typed = "(typed,hidden)"
 const out = "- - -"
 
@@ -79,6 +80,15 @@ const typing_site: Site = Site {
   stride: 0,
   entrances: 3,
   keys: keys + characters,
+}
+
+// It's reloaded too, and each of the keys for that is an exit key in one state.
+const reloading_site: Site = Site {
+  places: ["/ - a", "/ - b", "/ - body", "/ m x", "/p - a", out],
+  declarations: ["/ - - a b ghost", "/ m F5 x", "/p - Meta+r a"],
+  stride: 0,
+  entrances: 3,
+  keys: keys + reloads.filter(it => not it.starts_with("Ctrl")),
 }
 
 fn is_body(place: Str) -> Bool { place.ends_with(" body") }
@@ -181,21 +191,31 @@ fn joined_to(events: [Sent], event: Sent) -> Sent? {
   if event.is_key() and before.place != out { before } else { none }
 }
 
-// Returns the events as if typing in a field hadn't happened and had used no numbers, and with no
-// other typed character named.
-fn without_typing(site: Site, events: [Sent]) -> List<Sent> {
+// Returns the events as if typing in a field hadn't happened and had used no numbers, with no other
+// typed character named, and with FOCUS for each press that's the browser's.
+fn as_taken(site: Site, events: [Sent]) -> List<Sent> {
   var kept = List<Sent>(), typing = List<Sent>()
   for i, event in events {
     if events[..i].has(event) { continue }
     from = joined_to(events, event)?.place else out
-    is_typed = characters.has(event.action) and not site.exit_keys(from).has(event.action)
+    is_exit_key = site.exit_keys(from).has(event.action)
+    is_typed = characters.has(event.action) and not is_exit_key
     if is_typed and from != out and from == event.place {
       typing.push(event)
       continue
     }
 
+    is_browsers = not is_exit_key and (event.place == out or reloads.has(event.action))
+    action = if from != out and is_browsers {
+      "FOCUS"
+    } else if is_typed {
+      typed
+    } else {
+      event.action
+    }
+
     number = event.number - typing.count(it => it.session == event.session)
-    kept.push(Sent { ..event, number, action: if is_typed { typed } else { event.action } })
+    kept.push(Sent { ..event, number, action })
   }
 
   kept
@@ -851,7 +871,7 @@ fn check_sessions(site: Site, seed: Int) -> List<Text> {
   for declaration in site.declarations { audit.declare(declaration) }
   for event in sent { audit.send(event.line()) }
 
-  events = without_typing(site, sent)
+  events = as_taken(site, sent)
   model = Model(site, events)
   check_map(audit, model)
   check_untried(audit, model)
@@ -905,12 +925,25 @@ test "the reports agree with the model when characters are typed" {
     == ["jump", "loop", "return", "trap", "unreachable", "unreached"]
 }
 
+test "the reports agree with the model when pages are reloaded" {
+  set_time_limit(120s)
+  expect check_random_sessions(reloading_site)
+    == ["jump", "loop", "return", "trap", "unreachable", "unreached"]
+}
+
 // The seeds above never change, so this is the test that `stet test --for` takes further.
 test "the reports agree with the model from any seed" (seed: u32) {
   set_time_limit(120s)
-  for site in [small_site, dropping_site, editor_site, wide_site, helpful_site, typing_site] {
-    _ = check_sessions(site, seed)
-  }
+  sites = [
+    small_site,
+    dropping_site,
+    editor_site,
+    wide_site,
+    helpful_site,
+    typing_site,
+    reloading_site,
+  ]
+  for site in sites { _ = check_sessions(site, seed) }
 }
 
 // ## Retests
@@ -923,7 +956,7 @@ fn Survey.new(site: Site, events: [Sent]) -> Survey {
   for declaration in site.declarations { audit.declare(declaration) }
   for event in events { audit.send(event.line()) }
   rows = audit.rows("FINDINGS -")
-  Survey { audit, model: Model(site, without_typing(site, events)), rows }
+  Survey { audit, model: Model(site, as_taken(site, events)), rows }
 }
 
 // Returns the visits of the wrong return that a line is about.
@@ -1118,6 +1151,7 @@ const retested_sites: List<Site> = [
   helpful_site,
   long_site,
   typing_site,
+  reloading_site,
   Site { ..long_site, keys: keys + characters },
 ]
 
@@ -1142,4 +1176,34 @@ test "retests of random sites agree with a plain model" {
 test "retests agree with the model from any seed" (seed: u32) {
   set_time_limit(120s)
   for site in retested_sites { _ = check_retest(site, seed) }
+}
+
+// ## Giving up
+
+fn Audit.traps(self) -> List<Text> { @ask("FINDINGS -").filter(it => it.starts_with("trap |")) }
+
+// This goes by the harm, and not by the model. The earlier audit is the same as this one was.
+test "wherever an auditor gives up, and however, every trap stays and none is fixed" {
+  set_time_limit(120s)
+  var trap_count = 0
+  for site in retested_sites {
+    for seed in 0..40 {
+      earlier = Survey(site, random_events(site, seed)).audit
+      var here = copy earlier, rng = random.new(u64(seed))
+      for i, from in site.places {
+        for key in reloads + characters + ["Ctrl+l", "Alt+Tab", "Escape", "Enter"] {
+          if site.exit_keys(from).has(key) { continue }
+          to = if reloads.has(key) { site.places[rng.below(site.places.size)] } else { out }
+          here.send("FOCUS {i}-{key} 1 {from}")
+          here.send("KEY {i}-{key} 2 {key} {to}")
+        }
+      }
+
+      expect here.traps() == earlier.traps()
+      expect not here.retest(earlier).any(it => it.starts_with("fixed |"))
+      trap_count += earlier.traps().size
+    }
+  }
+
+  expect trap_count > 0
 }

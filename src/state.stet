@@ -91,6 +91,7 @@ pub State is saved_state.Stored {
       proved require invents_no_move(before, after)
       proved require invents_no_passage(before, after)
       proved require names_no_typed_character(before, after)
+      proved require takes_no_browser_press(before, after)
       proved require if before.is_valid() { after.is_valid() }
       proved require if before.is_valid() { ends_are_known and moves_are_known }
     }
@@ -132,6 +133,14 @@ pub fn State.session(self, key: SessionKey) -> Session { @sessions.get(key) else
 spec fn State.is_typed_at(self, site_name: Name, place: Place, key: KeyName) -> Bool {
   site.is_character(key)
     and not (@declarations.row((site_name, place.state)) is some(it) and it.exit_keys.has(key))
+}
+
+// Whether this move would be a reload, or a way to the browser, by a key that's no exit key there.
+spec fn State.is_browser_press(self, site_name: Name, move: Move) -> Bool {
+  is_exit_key = move.key is "Tab" | "Shift+Tab"
+    or (@declarations.row((site_name, move.from.state)) is some(it) and it.exit_keys.has(move.key))
+  not is_exit_key
+    and (move.to == site.browser or move.key is "F5" | "Ctrl+F5" | "Ctrl+r" | "Meta+r")
 }
 
 // Whether this event is a key press that makes this move, straight after its session's last event.

@@ -67,6 +67,16 @@ spec fn names_no_typed_character(before: State, after: State) -> Bool {
   }
 }
 
+// No move is added or counted by a press that's the browser's, so none is ever a way out.
+spec fn takes_no_browser_press(before: State, after: State) -> Bool {
+  every site_name: Name {
+    every move: Move {
+      after.moves.row((site_name, move)) == before.moves.row((site_name, move))
+        or not before.is_browser_press(site_name, move)
+    }
+  }
+}
+
 spec fn State.has_place(self, site_name: Name, place: Place) -> Bool {
   @places.row((site_name, place)) is not none
 }
