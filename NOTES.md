@@ -1,14 +1,15 @@
 # Notes
 
 ## Open questions
+- **Should a dialog still count as returning to its opener, after a press of the browser's inside it?** That press is taken as `FOCUS`, so it breaks the run as a click does. After `F1 faq x`, `Alt+Tab - - -`, `Alt+Tab faq x`, `Escape note`, the dialog has been left, and a trap at `note` may be hidden. It's the Escape that does it, so here rule 13 is taken to hold.
 - **What should a typed character that moves focus leave on the map?** That happens where a field passes focus on once it's full, and with a shortcut that isn't declared. Here it's a move by the key `(typed,hidden)`, so it has a line in `MAP`. With no move, a loop that someone had typed their way out of would be called a trap, and a control that they had typed their way to would be called unreachable (rules 1 and 4).
 - **Can a wrong return by a typed character be `fixed`?** Here it is once any typed character has closed the dialog properly from that control, since nothing says whether it was the same one.
 
 ## Rules that must always hold
-1. A loop is called a trap only after every declared exit key has been tried at every stop in it, and never if someone has been seen to get out, other than by a side trip. That's a link, or the opening of a dialog that has only been left by links and returns, by a key that isn't an exit key there.
+1. A loop is called a trap only after every declared exit key has been tried at every stop in it, and never if someone has been seen to get out, other than by a side trip or a press that's the browser's. A side trip is a link, or the opening of a dialog that has only been left by links and returns, by a key that isn't an exit key there.
 2. The steps that reproduce a finding are moves that someone really made, and each starts where the one before it ended.
 3. Events on either side of a sequence gap are never joined into a move, and nor are events of different sessions.
-4. A control isn't called unreachable if the keyboard has reached it from a page load, or while exit keys are untried or undeclared at any stop that the keyboard reaches on its page.
+4. A control isn't called unreachable if the keyboard has reached it from a page load, other than by a press that's the browser's, or while exit keys are untried or undeclared at any stop that the keyboard reaches on its page.
 5. An event that was acknowledged is never lost, and one that's sent again is never counted twice.
 6. Nobody without a token reads or changes anything.
 7. Steps never leave the body by a move that was only seen after arriving there some other way.
@@ -16,7 +17,9 @@
 9. A retest loses no earlier finding: each has its own line, or matches one that's listed for the whole site.
 10. A retest changes neither site.
 11. Nobody can read a typed character back, from a reply or from the server's data. A character is typed unless it's an exit key of the state where it's pressed, as declared when the event arrives.
-12. An audit with no typed characters gets every answer that it got before they were hidden.
+12. Hiding typed characters changes no answer about an audit that has none.
+13. A press that's the browser's never takes a trap off the list, or makes it `fixed`.
+14. Events that are already stored keep their meaning.
 
 ## Other rules
 - A page state is a page, as the helper names it, with the dialog that's open on it. A helper that wants to tell more states apart, such as an expanded menu, gives them different page names.
@@ -29,8 +32,9 @@
 - All the typed characters that move focus count as one key, which is never an exit key. So those that go from one place to the same body are one drop.
 - A session's name is its auditor's own, on one site.
 - If a key has led to different places from one control, the map keeps each, and steps may use any of them. At the body, they may use any that followed the same arrival.
+- A typed character that takes focus to `- - -` is the browser's.
 - Any observed move out of a loop is an exit, whatever its key, unless it's a side trip.
-- A dialog has been left, for all of its openers, once focus has gone from it to the browser, to a dialog that replaces it, or back to the page after an opening that wasn't seen. A link doesn't leave it, even by one of its exit keys.
+- A dialog has been left, for all of its openers, once a move has gone from it to the browser, to a dialog that replaces it, or back to the page after an opening that wasn't seen. A link doesn't leave it, even by one of its exit keys.
 - Closing a dialog back to the body that opened it is a return. So if F1 opens a dialog from a drop in a trap, and Escape and then Tab get past the trap, it's still a trap until F1 is declared.
 - If `edit/sure` opens from `edit`, a return from it to the page is taken to close both, and so leaves it, unless the control that it returns to opens no other dialog.
 - A state that isn't declared has no jumps, detours or missed controls, and a loop through it is never a trap.

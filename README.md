@@ -86,7 +86,7 @@ A request is a line of UTF-8 words, and requests may be pipelined. A name has up
 A listing is `OK n of total` and then n lines, at most 100. To read on, ask again and skip the lines that you have.
 
 ### Events
-A helper numbers each session's events from 1, and gives each new session a new name. It should report a key once focus has settled, including a key that loads another page. After it reconnects, it sends the events that follow `RESUME`'s number again, with the numbers that they had. If it has lost any, it starts a new session, since the server can only see a gap in the numbers. For characters, see "Typed text" below.
+A helper numbers each session's events from 1, and gives each new session a new name. It should report a key once focus has settled, including a key that loads another page, but see "The browser's presses" for reloads. After it reconnects, it sends the events that follow `RESUME`'s number again, with the numbers that they had. If it has lost any, it starts a new session, since the server can only see a gap in the numbers. For characters, see "Typed text" below.
 
 | Reply | Meaning |
 |-|-|
@@ -97,12 +97,20 @@ A helper numbers each session's events from 1, and gives each new session a new 
 
 Any request may get `ERR bad` for a malformed argument, `ERR full` if the site is at a quota, or `ERR busy`. The connection is closed after a refused `HELLO` (`ERR denied` for a wrong token), `ERR unknown`, `ERR long`, `ERR down`, or 30 idle minutes. After `ERR down` or no reply, a write may or may not have been saved, so send it again.
 
+### The browser's presses
+A press is **the browser's** if it takes focus to `- - -`, or its key is `F5`, `Ctrl+F5`, `Ctrl+r` or `Meta+r`. It isn't if it's an exit key where it's pressed, as declared when the event arrives, so Tab and Shift+Tab never are.
+
+Where such a press would have made a move, it's taken as `FOCUS` at its place. It gets `OK`, makes no move, and is no way out. So an auditor who is stuck can reload, go to the address bar or switch windows, and the trap stays.
+- **A helper should send any other reload as `LOAD`.** Keys are compared by their spelling, so `Shift+F5` and `Ctrl+R` would be moves like any other.
+- **Where a key such as F6 is the intended way to the browser, declare it before it's pressed.**
+
 ### Typed text
 A key is a **character** if its name is one Unicode code point, or `%` and two hex digits other than `%20`, either alone or after `Shift+`. So `a`, `é`, `Shift+N` and `%7C` are, and `Space`, `Ctrl+a` and `F1` aren't. A character is **typed** unless it's an exit key of the state where it's pressed, as declared when the event arrives.
 
 Which character was typed is never stored, logged or shown, and declaring it later doesn't bring it back. The event uses its number, and gets the reply that any key would.
 - If focus stays where it was, it adds nothing to the map, and the audit goes on as if it hadn't happened.
-- If focus moves, as from a field that's full or by a shortcut, it's a move by the key `(typed,hidden)`. That can get out of a loop, reach a control, and open or close a dialog. Steps avoid it as they do closing a dialog, and where they have it you'll need to work out what to type. All such characters count as that one key, so a wrong return by one is `fixed` by a proper return by any.
+- If it takes focus to `- - -`, it's the browser's.
+- If focus moves anywhere else, as from a field that's full or by a shortcut, it's a move by the key `(typed,hidden)`. That can get out of a loop, reach a control, and open or close a dialog. Steps avoid it as they do closing a dialog, and where they have it you'll need to work out what to type. All such characters count as that one key, so a wrong return by one is `fixed` by a proper return by any.
 
 **Characters that an older version stored stay as they are,** and every auditor can still read them. Change any password that was typed in such an audit.
 
@@ -156,7 +164,7 @@ A control is **removed** if its state is declared here without it, and focus has
 
 ### A dialog with several openers
 A dialog is one state, whichever control opened it, so its closings are pooled:
-- Once anyone has left it other than by a link or a return, or if it opens by an exit key, all of its closings count as ways out for each opener. That can hide a trap. It's enough to close it after opening it with a click.
+- Once anyone has left it other than by a link or a return, or if it opens by an exit key, all of its closings count as ways out for each opener. That can hide a trap. It's enough to close it after opening it with a click, or after switching windows while it was open.
 - Steps may open it by one control and close it as if from another, or from `body`, and then they don't reproduce the finding.
 - If a click opens it from a control that only a mouse reaches, closing it counts as reaching that control, whose `unreachable` line disappears.
 - It can mislead `fixed`. A chain out of a trap, or the steps to a missed control, may open it by one control and close it as if from another. A trap inside it is `fixed` by a way out that only works for one opener.
@@ -164,7 +172,11 @@ A dialog is one state, whichever control opened it, so its closings are pooled:
 **A helper avoids all of these by naming the dialog after its opener,** as in `faq@note`. Don't join the two with `/`, which means nesting.
 
 ### Data from older versions
-It still opens, but an older version can't open what this one has written. Older versions didn't always save how focus came to `body`, so `UNTRIED` may ask for keys there again, a `loop` may be listed there meanwhile, and steps that need those moves may begin with `focus`. If such a move may have left a trap, the trap isn't listed until someone has made that move again, and has tried its key at the trap's own stops there. If the key has led to different places from one stop, that can still miss a way out.
+It still opens, but an older version can't open what this one has written.
+
+**Events that are already stored keep their meaning.** A press of the browser's that was stored as a move is still one, and may still hide a trap or make it `fixed`. Audit such a site again under a new name.
+
+Older versions didn't always save how focus came to `body`, so `UNTRIED` may ask for keys there again, a `loop` may be listed there meanwhile, and steps that need those moves may begin with `focus`. If such a move may have left a trap, the trap isn't listed until someone has made that move again, and has tried its key at the trap's own stops there. If the key has led to different places from one stop, that can still miss a way out. If the move was by a press that's now the browser's, its key has to be declared while it's made again.
 
 ### Limits
 Nothing limits the number of sites, so anyone with a token can fill the server. Then nobody can add an event, and nothing can be removed.
@@ -184,7 +196,8 @@ Several of the rules below rest on three things that are only tested: telling wh
 Collecting:
 - A connection reads and changes nothing stored until its token has been found valid.
 - An event is recorded as it was sent, in that auditor's session on the connection's site. A declaration is stored as it was sent, on that site. Neither request succeeds until the store has taken it. That a failure is then answered with `ERR` is only tested.
-- A key press makes a move exactly when the event numbered just before it left focus at a known place on the page, unless it's a typed character that stays there. The move starts at that place and is counted once. No other move or session changes.
+- A key press makes a move exactly when the event numbered just before it left focus at a known place on the page, unless it's the browser's, or a typed character that stays there. The move starts at that place and is counted once. No other move or session changes.
+- Nothing adds or counts a move by a press that's the browser's. That traps and their verdicts then stay as they were is only tested.
 - An event whose number isn't new leaves the map alone.
 - A move from `body` is stored with the load or the move that brought focus there, and with neither after a click or a gap. A press that stays at `body` doesn't change which that is.
 - Two typed characters that take focus to the same place are stored just alike. **The place is stored, and can give a character away.** That no character is logged or put in an event's reply is only tested.
@@ -224,6 +237,6 @@ Retesting, given the two sites' findings:
 - **Retests:** that every `new` finding is listed, telling `still` from `unsure`, and that a finding does become `fixed` once the moves are made. Also which site is taken as the earlier one, `ERR bad`, the order and page of the lines, and the visit that a return shows.
 - **Listings:** the lines of `STATES`, `MAP` and `UNTRIED`, and cutting a listing into replies.
 
-`MAP`, `UNTRIED` and `FINDINGS` are also compared with a plain model, on random sessions with gaps, repeats, drops to `body`, links, shared dialogs and typed characters. The model works out every finding for itself, and follows each one's steps to see that they lead to it. It also checks that no visit of a wrong return has better steps, and that no session stepped out of a trap except on a side trip.
+`MAP`, `UNTRIED` and `FINDINGS` are also compared with a plain model, on random sessions with gaps, repeats, drops to `body`, links, shared dialogs, reloads and typed characters. The model works out every finding for itself, and follows each one's steps to see that they lead to it. It also checks that no visit of a wrong return has better steps, and that no session stepped out of a trap except on a side trip.
 
 `RETEST` is compared with the model too, on pairs of random audits between which controls are renamed and declarations change.

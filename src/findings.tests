@@ -20,7 +20,7 @@ test "a loop becomes a trap when the last exit key is tried, in any session" {
   expect audit.ask("FINDINGS /cart").is_empty()
 }
 
-test "a trap is withdrawn when another exit key is declared, or any key leads out" {
+test "a trap is withdrawn when another exit key is declared, or any key leads out on the page" {
   var audit = stuck_in_editor()
   audit.click("text Escape text")
   audit.declare("/ - Escape,F6")
@@ -29,6 +29,9 @@ test "a trap is withdrawn when another exit key is declared, or any key leads ou
   audit.declare("/ - Escape")
   expect audit.ask("FINDINGS -") is [again] and again.starts_with("trap")
   audit.click("bold Ctrl+M out")
+  expect audit.ask("FINDINGS -") is [still] and still.starts_with("trap")
+
+  audit.click("bold Ctrl+M save")
   expect audit.ask("FINDINGS -").is_empty()
 }
 

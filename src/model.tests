@@ -82,13 +82,13 @@ const typing_site: Site = Site {
   keys: keys + characters,
 }
 
-// It's reloaded too, and each of the keys for that is an exit key in one state.
+// It's reloaded too, by two keys that are each an exit key in one state.
 const reloading_site: Site = Site {
   places: ["/ - a", "/ - b", "/ - body", "/ m x", "/p - a", out],
   declarations: ["/ - - a b ghost", "/ m F5 x", "/p - Meta+r a"],
   stride: 0,
   entrances: 3,
-  keys: keys + reloads.filter(it => not it.starts_with("Ctrl")),
+  keys: keys + ["F5", "Meta+r"],
 }
 
 fn is_body(place: Str) -> Bool { place.ends_with(" body") }

@@ -14,6 +14,12 @@ pub type Action =
 // `place` is where focus was after the action.
 pub data Event { number: EventNumber, action: Action, place: Place }
 
+// How a key press is taken, if it's joined to the event before it.
+pub type PressKind =
+  | named     // It's a move by its own key.
+  | typed     // It's a typed character, and nothing that's kept or returned says which.
+  | browsers  // It's the browser's, such as a reload, and so is like a click.
+
 // How focus came to a body. A press that stays there doesn't change it.
 pub type Approach =
   | by_load
@@ -46,20 +52,21 @@ pub fn Session.new() -> Session { Session {} }
 // The moves that opened the dialogs that are still open.
 pub spec fn Session.openers(self) -> [Move] { @openings.pending() }
 
-// If the event is a typed character, nothing that's kept or returned says which.
-pub fn Session.observe(edit self, event: Event, is_typed: Bool = false) -> Observation {
+pub fn Session.observe(edit self, event: Event, kind: PressKind = :named) -> Observation {
   // **Gaps.** There's a move exactly when a key press directly follows an event on the page, unless
-  // it's a typed character that stays.
+  // it's the browser's, or a typed character that stays.
   spec is_next = event.number == old @last_number + 1
   spec is_joined = is_next and event.action is :press(_) and old @position is not none
-  spec is_typing = is_joined and is_typed and old @position == event.place
+  spec is_typing = is_joined and kind is :typed and old @position == event.place
 
-  claim (result is :moved(_, _, _)) == (is_joined and not is_typing)
+  claim (result is :moved(_, _, _)) == (is_joined and kind is not :browsers and not is_typing)
   claim if result is :moved(move, _, _) {
     old @position == move.from
       and move.to == event.place
-      and if is_typed { move.key == typed_key } else { event.action == :press(move.key) }
+      and if kind is :typed { move.key == typed_key } else { event.action == :press(move.key) }
   }
+
+  claim if is_joined and kind is :browsers { result == :focused(event.place) }
 
   // **Typing.** It uses up a number, and the session goes on as if it hadn't happened.
   claim (result is :typed) == is_typing
@@ -99,12 +106,12 @@ pub fn Session.observe(edit self, event: Event, is_typed: Bool = false) -> Obser
 
   origin = if event.number - 1 == @last_number { @position } else { none }
   @last_number = event.number
-  if is_typed and event.action is :press(_) and origin == event.place { return :typed }
+  if kind is :typed and event.action is :press(_) and origin == event.place { return :typed }
 
   @position = place
   after = replace(edit @approach, :unknown)
-  if event.action is :press(key) and origin is some(from) {
-    move = Move { from, key: if is_typed { typed_key } else { key }, to: event.place }
+  if event.action is :press(key) and origin is some(from) and kind is not :browsers {
+    move = Move { from, key: if kind is :typed { typed_key } else { key }, to: event.place }
     if move.to.is_body() {
       @approach = if move.stays() { after } else { :by_move(move) }
     }
@@ -119,19 +126,19 @@ pub fn Session.observe(edit self, event: Event, is_typed: Bool = false) -> Obser
   match event.action {
     :load => :loaded(event.place)
     :focus => :focused(event.place)
+    :press(_) if origin is not none => :focused(event.place)  // It's the browser's.
     :press(_) => :landed(event.place)
   }
 }
 
-// `typed` says whether each is a typed character.
 fn observe_both(
   take session: Session,
   first: Event,
   second: Event,
-  typed: (Bool, Bool),
+  kinds: (PressKind, PressKind),
 ) -> Observation {
-  _ = session.observe(first, typed.0)
-  session.observe(second, typed.1)
+  _ = session.observe(first, kinds.0)
+  session.observe(second, kinds.1)
 }
 
 // The harm that the gap rule prevents is a move that nobody made. Whatever came before, a move that
@@ -140,16 +147,16 @@ pub proof fn no_move_is_invented(
   session: Session,
   first: Event,
   second: Event,
-  typed: (Bool, Bool),
+  kinds: (PressKind, PressKind),
 ) {
   require first.number >= session.last_number
-  claim if observe_both(session, first, second, typed) is :moved(move, _, _) {
+  claim if observe_both(session, first, second, kinds) is :moved(move, _, _) {
     second.number == first.number + 1 and move.from == first.place and move.from != browser
   }
 }
 
-fn observe_one(take session: Session, event: Event, is_typed: Bool) -> Observation {
-  session.observe(event, is_typed)
+fn observe_one(take session: Session, event: Event, kind: PressKind) -> Observation {
+  session.observe(event, kind)
 }
 
 // A move from a body is put down to just what the event before it was, and to nothing earlier,
@@ -158,11 +165,11 @@ pub proof fn no_approach_is_invented(
   session: Session,
   first: Event,
   second: Event,
-  typed: (Bool, Bool),
+  kinds: (PressKind, PressKind),
 ) {
   require first.number >= session.last_number + 1, first.place.control == "body"
-  claim if observe_both(session, first, second, typed) is :moved(_, _, after) {
-    match observe_one(session, first, typed.0) {
+  claim if observe_both(session, first, second, kinds) is :moved(_, _, after) {
+    match observe_one(session, first, kinds.0) {
       :loaded(_) => after is :by_load
       :moved(move, _, earlier) => after
         == if move.from == move.to { earlier } else { :by_move(move) }

@@ -19,6 +19,11 @@ fn is_word(text: Str) -> Bool {
 pub const tab: KeyName = "Tab"
 pub const shift_tab: KeyName = "Shift+Tab"
 
+// These are exit keys everywhere, whether or not they're declared.
+pub fn is_tab(key: KeyName) -> Bool { key == tab or key == shift_tab }
+
+pub fn is_reload(key: KeyName) -> Bool { key is "F5" | "Ctrl+F5" | "Ctrl+r" | "Meta+r" }
+
 // The key of a move that a typed character made. A declaration's keys are split at commas, so this
 // one can't be an exit key.
 pub const typed_key: KeyName = "(typed,hidden)"

@@ -5,7 +5,7 @@ import server/saved_state
 import server/store
 import ./dialogs { Visit }
 import ./rejection { Rejection }
-import ./sessions { Approach, Event, Observation, Session }
+import ./sessions { Approach, Event, Observation, PressKind, Session }
 import ./site { typed_key, Declaration, KeyName, Move, Name, PageState, Passage, Place }
 
 // These are for each site. A report reads a whole site, so they bound its time and memory.
@@ -144,7 +144,8 @@ spec fn State.is_browser_press(self, site_name: Name, move: Move) -> Bool {
 }
 
 // Whether this event is a key press that makes this move, straight after its session's last event.
-// A typed character only makes one if it moves focus, and then not by its own name.
+// A typed character only makes one if it moves focus, and then not by its own name. A press that's
+// the browser's makes none.
 spec fn State.makes_move(self, key: SessionKey, event: Event, move: Move) -> Bool {
   session = @sessions.row(key) else Session()
   event.number == session.last_number + 1
@@ -152,9 +153,9 @@ spec fn State.makes_move(self, key: SessionKey, event: Event, move: Move) -> Boo
     and event.place == move.to
     and event.action is :press(pressed)
     and if @is_typed_at(key.0, move.from, pressed) {
-      move.key == typed_key and move.from != move.to
+      move.key == typed_key and move.from != move.to and move.to != site.browser
     } else {
-      move.key == pressed
+      move.key == pressed and not @is_browser_press(key.0, move)
     }
 }
 
@@ -259,7 +260,7 @@ pub fn State.record(
     }
   }
 
-  // A key press that makes no move still counts as reaching its place, and nothing else does.
+  // A key press that isn't joined still counts as reaching its place, and nothing else does.
   claim every site_name: Name {
     every place: Place {
       @arrivals(site_name, place).has_landed
@@ -296,7 +297,7 @@ pub fn State.record(
 
   site_name = key.0
   var session = @session(key)
-  observation = session.observe(event, @is_typed(site_name, session, event))
+  observation = session.observe(event, @kind_of(site_name, session, event))
   if observation is :ignored { return observation }
 
   @sessions.put(key, session)
@@ -313,11 +314,19 @@ pub fn State.record(
 }
 
 // A key is pressed in the state where its session's last event left focus, wherever it leads.
-fn State.is_typed(self, site_name: Name, session: Session, event: Event) -> Bool {
-  :press(key) = event.action else return false
-  if not site.is_character(key) { return false }
-  from = session.position else return true
-  @declarations.read((site_name, from.state), it => it.exit_keys.has(key)) != true
+fn State.kind_of(self, site_name: Name, session: Session, event: Event) -> PressKind {
+  :press(key) = event.action else return :named
+  if site.is_tab(key) { return :named }
+  if session.position is some(from) and @is_declared_exit(site_name, from.state, key) {
+    return :named
+  }
+
+  if event.place == site.browser or site.is_reload(key) { return :browsers }
+  if site.is_character(key) { :typed } else { :named }
+}
+
+fn State.is_declared_exit(self, site_name: Name, page_state: PageState, key: KeyName) -> Bool {
+  @declarations.read((site_name, page_state), it => it.exit_keys.has(key)) == true
 }
 
 fn after_recording(take state: State, key: SessionKey, event: Event) -> (State, Observation)? {

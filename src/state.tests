@@ -168,6 +168,13 @@ test "a key that was saved without its stop has to be tried again" {
   expect audit.ask("UNTRIED /").filter(it => it.starts_with("/ - body | Tab Shift+Tab |")).size == 2
 }
 
+// F6 only makes a move to the browser while it's an exit key.
+fn Audit.load_with_f6(edit self, walk: Str) {
+  @declare("/ - F6")
+  @load(walk)
+  @declare("/ - -")
+}
+
 test "a way out that was saved without its stop keeps a trap off the list until it's explained" {
   var audit = saved_without_stops("a Tab body Escape body F6 out")
   audit.declare("/ - -")
@@ -176,10 +183,10 @@ test "a way out that was saved without its stop keeps a trap off the list until 
 
   explanations = ["a Tab body F6 body", "body F6 out"]
   first = each(0, 1)
-  audit.load(explanations[first])
+  audit.load_with_f6(explanations[first])
   expect audit.ask("FINDINGS /").is_empty()
 
-  audit.load(explanations[1 - first])
+  audit.load_with_f6(explanations[1 - first])
   expect audit.ask("FINDINGS /")
     == ["trap | / - a | no exit key leads out of a, body | load / - a then Tab*2"]
 }
@@ -232,4 +239,44 @@ test "characters that an older version stored stay as they are" {
   audit.load("a x a y b")
   expect audit.ask("MAP / -")
     == ["a | (typed,hidden) | / - b | 1 time", "a | x | / - a | 1 time", "a | y | / - b | 1 time"]
+}
+
+test "a press that's the browser's is stored just as a click at its place would be" {
+  (key, to) = each(("F5", "m:x"), ("Ctrl+r", "body"), ("Alt+Tab", "out"), ("q", "out"))
+  var pressed = Audit()
+  pressed.declare("/ - {key} a")  // It isn't pressed in this state.
+  pressed.load("a Enter m:x")
+
+  var clicked = copy pressed
+  place = audits.place(to).text()
+  pressed.send("KEY s1 3 {key} {place}")
+  clicked.send("FOCUS s1 3 {place}")
+  expect pressed.rows() == clicked.rows()
+}
+
+fn Audit.rows(self) -> (List<((Name, Place), Arrivals)>, List<((Name, Move), Tally)>, Session) {
+  (
+    @state.places.all().to_list(),
+    @state.moves.all().to_list(),
+    @state.session(("shop", "ann", "s1")),
+  )
+}
+
+test "a reload that isn't joined is no click, and another key that reloads is a move" {
+  var audit = Audit()
+  audit.declare("/ - - a z")
+  audit.load("a Shift+F5 a Ctrl+R a")
+  expect audit.ask("MAP / -") == ["a | Ctrl+R | / - a | 1 time", "a | Shift+F5 | / - a | 1 time"]
+  expect audit.ask("FINDINGS -").any(it => it.starts_with("unreached | / - z |"))
+
+  audit.send("KEY s1 9 F5 / - z")
+  expect not audit.ask("FINDINGS -").any(it => it.contains("| / - z |"))
+}
+
+test "the browser's presses that an older version stored are still moves" {
+  var audit = Audit()
+  audit.declare("/ - - a")
+  audit.load_as_before("a Tab a Shift+Tab a Alt+Tab out")
+  expect audit.ask("MAP / -").has("a | Alt+Tab | - - - | 1 time")
+  expect audit.ask("FINDINGS -").is_empty()
 }
