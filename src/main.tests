@@ -895,3 +895,31 @@ test "reloading isn't a wrong return, unless its key is the dialog's exit key" {
     ]
   })
 }
+
+// ## Whose declaration counts
+
+fn declare_as_bo(connection: Str, arguments: Str) {
+  greet(connection, bo)
+  expect send(connection, "DECLARE {arguments}") == "OK"
+}
+
+test "a character is only on the map if it's in its own auditor's declaration and the latest" {
+  with_server(() => {
+    var helper = Helper()
+    declare_as_bo("first", "/ - a,c,1 pass")
+    helper.walk("LOAD pass, c pass, a pass, 1 pass")
+    expect helper.ask("MAP / -").is_empty()
+
+    helper.declare("/ - c pass")
+    declare_as_bo("second", "/ - a,c,1 pass")
+    send_sigterm()
+    start([])
+    greet("restarted")
+    expect send("restarted", "KEY s 5 c / - pass\nKEY s 6 a / - pass") == "OK\nOK"
+    map = "OK 1 of 1\npass | c | / - pass | 1 time"
+    expect send("restarted", "MAP / -") == map
+
+    declare_as_bo("third", "/ - - pass")
+    expect send("restarted", "KEY s 7 c / - pass\nMAP / -") == "OK\n{map}"
+  })
+}
