@@ -37,9 +37,9 @@ pub fn Audit.declare(edit self, arguments: Str) {
 }
 
 // Takes a LOAD, FOCUS or KEY line.
-pub fn Audit.send(edit self, line: Str) {
+pub fn Audit.send(edit self, line: Str, auditor: Str = "ann") {
   :record(session, event) = protocol.parse(line) else panic("it's an event")
-  _ = @state.record(("shop", "ann", session), event)
+  _ = @state.record(("shop", auditor, session), event)
 }
 
 // These each add a session, which begins with a page load, a click or a gap.

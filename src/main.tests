@@ -923,3 +923,47 @@ test "a character is only on the map if it's in its own auditor's declaration an
     expect send("restarted", "KEY s 7 c / - pass\nMAP / -") == "OK\n{map}"
   })
 }
+
+data Setting { is_ann: Bool, is_shop: Bool, is_dialog: Bool }
+
+type Turn = declares(Setting, exit_keys: (Bool, Bool)) | types(Setting, is_first: Bool, moves: Bool)
+
+const secrets: List<Text> = ["𝄞", "𝄢"]
+
+// Two auditors declare and type in any order, in two states of two sites.
+test "a character is only ever written if its own auditor and the latest declaration have it" (
+  turns: [Turn],
+) {
+  with_server(() => {
+    var own = Map<Setting, List<Text>>(), latest = Map<(Bool, Bool), List<Text>>()
+    for i, turn in turns.first_items(12) {
+      (:declares(setting, _) | :types(setting, _, _)) = turn
+      greet(
+        "c{i}",
+        if setting.is_ann { ann } else { bo },
+        if setting.is_shop { "shop" } else { "blog" },
+      )
+      state = if setting.is_dialog { "/ m" } else { "/ -" }
+      match turn {
+        :declares(_, (has_first, has_second)) => {
+          keys = secrets.filter(it => if it == secrets[0] { has_first } else { has_second })
+          expect send("c{i}", "DECLARE {state} {(keys + ["Escape"]).join(",")}") == "OK"
+          own[setting] = keys
+          latest[(setting.is_shop, setting.is_dialog)] = keys
+        }
+        :types(_, is_first, moves) => {
+          key = secrets[if is_first { 0 } else { 1 }]
+          writes = count_writes_containing(key)
+          to = if moves { "- - -" } else { "{state} c{i}" }
+          expect send("c{i}", "LOAD s{i} 1 {state} c{i}\nKEY s{i} 2 {key} {to}") == "OK\nOK"
+
+          is_named = (own.get(setting) else []).has(key)
+            and (latest.get((setting.is_shop, setting.is_dialog)) else []).has(key)
+          moves_made = send("c{i}", "MAP {state}").lines().filter(it => it.starts_with("c{i} |"))
+          expect moves_made.size == if is_named { 1 } else { 0 }
+          expect is_named or count_writes_containing(key) == writes
+        }
+      }
+    }
+  })
+}

@@ -11,7 +11,8 @@ const typed = "(typed,hidden)"
 const out = "- - -"
 
 // A page loads at one of the first `entrances` places. Tab often goes `stride` places on, and other
-// keys often stay put. With `returns`, closing a dialog nearly always goes back to its opener.
+// keys often stay put. With `returns`, closing a dialog nearly always goes back to its opener. With
+// `has_guest`, the second session is that of another auditor, who has declared nothing.
 data Site {
   places: List<Text>,
   declarations: List<Text>,
@@ -19,6 +20,7 @@ data Site {
   entrances: Size = 1,
   returns: Bool = false,
   keys: List<Text> = keys,
+  has_guest: Bool = false,
 }
 
 const small_site: Site = Site {
@@ -82,6 +84,8 @@ const typing_site: Site = Site {
   keys: keys + characters,
 }
 
+const guest_site: Site = Site { ..typing_site, has_guest: true }
+
 // It's reloaded too, by two keys that are each an exit key in one state.
 const reloading_site: Site = Site {
   places: ["/ - a", "/ - b", "/ - body", "/ m x", "/p - a", out],
@@ -141,6 +145,10 @@ fn Sent.line(self) -> Text {
   }
 }
 
+fn Site.auditor_of(self, event: Sent) -> Str {
+  if @has_guest and event.session == 1 { "guest" } else { "ann" }
+}
+
 // Makes up a site, and two sessions on it whose events are mixed, and now and then lost or
 // repeated.
 fn random_events(site: Site, seed: Int) -> List<Sent> {
@@ -198,8 +206,10 @@ fn as_taken(site: Site, events: [Sent]) -> List<Sent> {
   for i, event in events {
     if events[..i].has(event) { continue }
     from = joined_to(events, event)?.place else out
-    is_exit_key = site.exit_keys(from).has(event.action)
-    is_typed = characters.has(event.action) and not is_exit_key
+    is_declared = site.exit_keys(from).has(event.action)
+    is_typed =
+      characters.has(event.action) and not (is_declared and site.auditor_of(event) == "ann")
+    is_exit_key = is_declared and not is_typed
     if is_typed and from != out and from == event.place {
       typing.push(event)
       continue
@@ -869,7 +879,7 @@ fn check_sessions(site: Site, seed: Int) -> List<Text> {
   sent = random_events(site, seed)
   var audit = Audit()
   for declaration in site.declarations { audit.declare(declaration) }
-  for event in sent { audit.send(event.line()) }
+  for event in sent { audit.send(event.line(), site.auditor_of(event)) }
 
   events = as_taken(site, sent)
   model = Model(site, events)
@@ -925,6 +935,12 @@ test "the reports agree with the model when characters are typed" {
     == ["jump", "loop", "return", "trap", "unreachable", "unreached"]
 }
 
+test "the reports agree with the model when an auditor types what another has declared" {
+  set_time_limit(120s)
+  expect check_random_sessions(guest_site)
+    == ["jump", "loop", "return", "trap", "unreachable", "unreached"]
+}
+
 test "the reports agree with the model when pages are reloaded" {
   set_time_limit(120s)
   expect check_random_sessions(reloading_site)
@@ -941,6 +957,7 @@ test "the reports agree with the model from any seed" (seed: u32) {
     wide_site,
     helpful_site,
     typing_site,
+    guest_site,
     reloading_site,
   ]
   for site in sites { _ = check_sessions(site, seed) }
@@ -954,7 +971,7 @@ type Survey { audit: Audit, model: Model, rows: List<List<Text>> }
 fn Survey.new(site: Site, events: [Sent]) -> Survey {
   var audit = Audit()
   for declaration in site.declarations { audit.declare(declaration) }
-  for event in events { audit.send(event.line()) }
+  for event in events { audit.send(event.line(), site.auditor_of(event)) }
   rows = audit.rows("FINDINGS -")
   Survey { audit, model: Model(site, as_taken(site, events)), rows }
 }
