@@ -16,7 +16,7 @@
 8. A retest calls nothing `fixed` just because it's no longer listed. That takes moves observed on the connection's site, and never joined across a gap, or for a missed control, a page that now loads with focus on it.
 9. A retest loses no earlier finding: each has its own line, or matches one that's listed for the whole site.
 10. A retest changes neither site.
-11. Nobody can read a typed character back, from a reply or from the server's data. A character is typed unless it's an exit key of the state where it's pressed, as declared when the event arrives.
+11. Nobody can read a typed character back, from a reply or from the server's data. A character is typed unless it's an exit key of the state where it's pressed, both in the latest declaration and in its own auditor's latest on that site, when the event arrives. So nothing that another auditor sends lets anyone read a character that its own auditor hasn't declared.
 12. Hiding typed characters changes no answer about an audit that has none.
 13. A press that's the browser's never takes a trap off the list, or makes it `fixed`.
 14. Events that are already stored keep their meaning.
@@ -32,7 +32,7 @@
 - All the typed characters that move focus count as one key, which is never an exit key. So those that go from one place to the same body are one drop.
 - A session's name is its auditor's own, on one site.
 - If a key has led to different places from one control, the map keeps each, and steps may use any of them. At the body, they may use any that followed the same arrival.
-- A typed character that takes focus to `- - -` is the browser's.
+- An auditor is a name in `TOKENS`, so a new token under the same name keeps their sessions and their own declarations.
 - Any observed move out of a loop is an exit, whatever its key, unless it's a side trip.
 - A dialog has been left, for all of its openers, once a move has gone from it to the browser, to a dialog that replaces it, or back to the page after an opening that wasn't seen. A link doesn't leave it, even by one of its exit keys.
 - Closing a dialog back to the body that opened it is a return. So if F1 opens a dialog from a drop in a trap, and Escape and then Tab get past the trap, it's still a trap until F1 is declared.

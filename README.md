@@ -72,7 +72,7 @@ A request is a line of UTF-8 words, and requests may be pipelined. A name has up
 | Request | Meaning |
 |-|-|
 | `HELLO token site` | Comes first. The rest of the connection is about this site. |
-| `DECLARE state keys control…` | Gives a state's exit keys, as `Escape,F6` or `-`, and its controls in reading order. Tab and Shift+Tab are always exit keys. It replaces any earlier declaration. |
+| `DECLARE state keys control…` | Gives a state's exit keys, as `Escape,F6` or `-`, and its controls in reading order. Tab and Shift+Tab are always exit keys. It replaces any earlier declaration, from anyone, but see "Typed text" for keys that are characters. |
 | `LOAD session n place` | A page was loaded, and focus is here. |
 | `KEY session n key place` | A key was pressed, and focus is now here, even if it didn't move. |
 | `FOCUS session n place` | Focus moved some other way, such as by a click. |
@@ -105,7 +105,7 @@ Where such a press would have made a move, it's taken as `FOCUS` at its place. I
 - **Where a key such as F6 is the intended way to the browser, declare it before it's pressed.**
 
 ### Typed text
-A key is a **character** if its name is one Unicode code point, or `%` and two hex digits other than `%20`, either alone or after `Shift+`. So `a`, `é`, `Shift+N` and `%7C` are, and `Space`, `Ctrl+a` and `F1` aren't. A character is **typed** unless it's an exit key of the state where it's pressed, as declared when the event arrives.
+A key is a **character** if its name is one Unicode code point, or `%` and two hex digits other than `%20`, either alone or after `Shift+`. So `a`, `é`, `Shift+N` and `%7C` are, and `Space`, `Ctrl+a` and `F1` aren't. A character is **typed** unless it's an exit key of the state where it's pressed, both in the latest declaration from anyone and in its own auditor's latest on that site, when the event arrives. So nobody else's declaration can reveal it. A typed character never counts as an exit key.
 
 Which character was typed is never stored, logged or shown, and declaring it later doesn't bring it back. The event uses its number, and gets the reply that any key would.
 - If focus stays where it was, it adds nothing to the map, and the audit goes on as if it hadn't happened.
@@ -117,7 +117,7 @@ Which character was typed is never stored, logged or shown, and declaring it lat
 A helper needs to:
 - **Send each typed character, or at least each that moves focus.** If it leaves one of those out, the next move seems to start from the wrong place. One that stays may still be left out, without using up a number.
 - **Send any text whose key isn't a character as one that is,** such as `•`. `Space`, `%20`, `AltGr+q`, `%C3%A9`, `Digit7` and a letter with a combining accent are all stored and shown like any other key. Sending `•` for all text also keeps it off the connection, which isn't encrypted.
-- **Declare a character that's a shortcut before it's pressed,** if it should be on the map by name. It's then stored wherever it's pressed in that state, even in a password, so send `•` for it in a field.
+- **Declare a character that's a shortcut before it's pressed,** if it should be on the map by name or count as tried. Each auditor has to declare it for themselves. It's then stored wherever they press it in that state, even in a password, so send `•` for it in a field.
 - **Keep text out of the names of places,** which are always stored. Where focus goes can give a character away too, as in a list that jumps to its first letter.
 
 ### Findings
@@ -176,6 +176,8 @@ It still opens, but an older version can't open what this one has written.
 
 **Events that are already stored keep their meaning.** A press of the browser's that was stored as a move is still one, and may still hide a trap or make it `fixed`. Audit such a site again under a new name.
 
+Declarations that an older version stored are nobody's own, so a character in one is typed until its auditor declares it again.
+
 Older versions didn't always save how focus came to `body`, so `UNTRIED` may ask for keys there again, a `loop` may be listed there meanwhile, and steps that need those moves may begin with `focus`. If such a move may have left a trap, the trap isn't listed until someone has made that move again, and has tried its key at the trap's own stops there. If the key has led to different places from one stop, that can still miss a way out. If the move was by a press that's now the browser's, its key has to be declared while it's made again.
 
 ### Limits
@@ -195,13 +197,13 @@ Several of the rules below rest on three things that are only tested: telling wh
 ### Proved
 Collecting:
 - A connection reads and changes nothing stored until its token has been found valid.
-- An event is recorded as it was sent, in that auditor's session on the connection's site. A declaration is stored as it was sent, on that site. Neither request succeeds until the store has taken it. That a failure is then answered with `ERR` is only tested.
+- An event is recorded as it was sent, in that auditor's session on the connection's site. A declaration is stored as it was sent, on that site, and becomes that auditor's own and nobody else's. Neither request succeeds until the store has taken it. That a failure is then answered with `ERR` is only tested.
 - A key press makes a move exactly when the event numbered just before it left focus at a known place on the page, unless it's the browser's, or a typed character that stays there. The move starts at that place and is counted once. No other move or session changes.
 - Nothing adds or counts a move by a press that's the browser's. That traps and their verdicts then stay as they were is only tested.
 - An event whose number isn't new leaves the map alone.
 - A move from `body` is stored with the load or the move that brought focus there, and with neither after a click or a gap. A press that stays at `body` doesn't change which that is.
-- Two typed characters that take focus to the same place are stored just alike. **The place is stored, and can give a character away.** That no character is logged or put in an event's reply is only tested.
-- A move by a character only has its name if it's an exit key where the move starts. A move by any other key has that key's name.
+- Two typed characters that take focus to the same place are stored just alike, whatever other auditors have declared. **The place is stored, and can give a character away.** That no character is logged or put in an event's reply is only tested.
+- A move by a character only has its name if it's an exit key where the move starts, both in the latest declaration and in that of the auditor who pressed it. A move by any other key has that key's name.
 - A typed character that stays where the event just before it left focus adds nothing to the map. Its session keeps its place, its open dialogs and how it came to `body`.
 - Nothing lowers a session's last number or a move's count, or removes a place, a move, a pair of moves or a wrong return. Nothing adds a move or a pair unless a session on that site takes it with its next number.
 - Every place and move that a stored move, pair or wrong return refers to is on the map. That's so if the server started with an empty store, or with data of which it was true.

@@ -33,7 +33,7 @@ pub fn place(word: Str) -> Place {
 // Takes the arguments of DECLARE.
 pub fn Audit.declare(edit self, arguments: Str) {
   :declare(state, declaration) = protocol.parse("DECLARE {arguments}") else panic("it's a DECLARE")
-  @state.declare("shop", state, declaration)
+  @state.declare("shop", "ann", state, declaration)
 }
 
 // Takes a LOAD, FOCUS or KEY line.

@@ -846,7 +846,8 @@ test "a character that's sent while it's being declared is either typed or an ex
   with_server(() => {
     greet("helper")
     greet("auditor", bo)
-    expect send("helper", "LOAD s 1 / - a") == "OK"
+    expect send("helper", "DECLARE / - 𝄞 a\nLOAD s 1 / - a") == "OK\nOK"
+    expect send("auditor", "DECLARE / - - a") == "OK"
     simulate(only: [], () => {
       _ = tasks.map([("helper", "KEY s 2 𝄞 / - a"), ("auditor", "DECLARE / - 𝄞 a")], it => {
         expect send(it.0, it.1) == "OK"

@@ -37,6 +37,12 @@ pub data Seen {}
 // A site, an auditor, and that auditor's name for the session.
 pub type SessionKey = (Name, Text, Name)
 
+// A site, an auditor, and a state that they have declared there.
+type OwnKey = (Name, Text, PageState)
+
+// What's kept of an auditor's latest declaration of a state, even once another has replaced it.
+pub data OwnDeclaration { exit_keys: List<KeyName> }
+
 pub data DeclarationIndexes { controls: store.Index<Name> }
 
 pub DeclarationIndexes is store.Indexes<(Name, PageState), Declaration> {
@@ -55,6 +61,7 @@ pub type State {
   pub readonly passages: store.Table<(Name, Passage), Seen> = store.Table(),
   pub readonly wrong_returns: store.Table<(Name, Visit), Seen> = store.Table(),
   sessions: store.Table<SessionKey, Session> = store.Table(),
+  own_declarations: store.Table<OwnKey, OwnDeclaration> = store.Table(),
 }
 
 pub State is store.Tables
@@ -104,6 +111,7 @@ pub fn State.new() -> State { State {} }
 pub fn State.declare(
   edit self,
   site_name: Name,
+  auditor: Text,
   page_state: PageState,
   declaration: Declaration,
   quotas: Quotas = Quotas {},
@@ -111,9 +119,21 @@ pub fn State.declare(
   // **Declarations.** It's stored as it was given, and nothing else changes.
   claim @declarations.row((site_name, page_state)) == declaration
   claim @declarations.differs_only_at(old @declarations, (site_name, page_state))
-  claim identical(self, State { ..old self, declarations: @declarations })
+  claim identical(self, State {
+    ..old self,
+    declarations: @declarations,
+    own_declarations: @own_declarations,
+  })
+
+  // It becomes this auditor's own, and nobody else's.
+  claim @own_declarations.row((site_name, auditor, page_state))?.exit_keys == declaration.exit_keys
+  claim @own_declarations.differs_only_at(old @own_declarations, (site_name, auditor, page_state))
 
   @declarations.put((site_name, page_state), declaration)
+  @own_declarations.put((site_name, auditor, page_state), OwnDeclaration {
+    exit_keys: declaration.exit_keys,
+  })
+
   if @declarations.count_under(site_name) > quotas.declarations
       or @declarations.sum_by(it => it.controls, site_name) > quotas.declared_controls {
     fail Rejection.full
@@ -129,10 +149,13 @@ pub fn State.has_states(self, site_name: Name) -> Bool {
 // A session that hasn't begun has no events.
 pub fn State.session(self, key: SessionKey) -> Session { @sessions.get(key) else Session() }
 
-// Whether this key is a typed character, if it's pressed at this place.
-spec fn State.is_typed_at(self, site_name: Name, place: Place, key: KeyName) -> Bool {
-  site.is_character(key)
-    and not (@declarations.row((site_name, place.state)) is some(it) and it.exit_keys.has(key))
+// Whether this key is a typed character, if this session presses it at this place.
+spec fn State.is_typed_at(self, key: SessionKey, place: Place, pressed: KeyName) -> Bool {
+  site.is_character(pressed)
+    and not (@declarations.row((key.0, place.state)) is some(latest)
+      and latest.exit_keys.has(pressed)
+      and @own_declarations.row((key.0, key.1, place.state)) is some(own)
+      and own.exit_keys.has(pressed))
 }
 
 // Whether this move would be a reload, or a way to the browser, by a key that's no exit key there.
@@ -152,7 +175,7 @@ spec fn State.makes_move(self, key: SessionKey, event: Event, move: Move) -> Boo
     and session.position == move.from
     and event.place == move.to
     and event.action is :press(pressed)
-    and if @is_typed_at(key.0, move.from, pressed) {
+    and if @is_typed_at(key, move.from, pressed) {
       move.key == typed_key and move.from != move.to and move.to != site.browser
     } else {
       move.key == pressed and not @is_browser_press(key.0, move)
@@ -165,7 +188,7 @@ spec fn State.is_typing(self, key: SessionKey, event: Event) -> Bool {
     and event.number == session.last_number + 1
     and session.position == event.place
     and event.action is :press(pressed)
-    and @is_typed_at(key.0, event.place, pressed)
+    and @is_typed_at(key, event.place, pressed)
 }
 
 spec fn State.tally(self, site_name: Name, move: Move) -> Tally {
@@ -291,13 +314,14 @@ pub fn State.record(
   }
 
   claim identical(@declarations, old @declarations)
+  claim identical(@own_declarations, old @own_declarations)
 
   // It's only refused for a quota.
   claim if fails { @is_over_quota(key.0, quotas) }
 
   site_name = key.0
   var session = @session(key)
-  observation = session.observe(event, @kind_of(site_name, session, event))
+  observation = session.observe(event, @kind_of(key, session, event))
   if observation is :ignored { return observation }
 
   @sessions.put(key, session)
@@ -314,19 +338,22 @@ pub fn State.record(
 }
 
 // A key is pressed in the state where its session's last event left focus, wherever it leads.
-fn State.kind_of(self, site_name: Name, session: Session, event: Event) -> PressKind {
-  :press(key) = event.action else return :named
-  if site.is_tab(key) { return :named }
-  if session.position is some(from) and @is_declared_exit(site_name, from.state, key) {
-    return :named
-  }
-
-  if event.place == site.browser or site.is_reload(key) { return :browsers }
-  if site.is_character(key) { :typed } else { :named }
+fn State.kind_of(self, key: SessionKey, session: Session, event: Event) -> PressKind {
+  :press(pressed) = event.action else return :named
+  if session.position is some(from) and @is_exit_key(key, from.state, pressed) { return :named }
+  if event.place == site.browser or site.is_reload(pressed) { return :browsers }
+  if site.is_character(pressed) { :typed } else { :named }
 }
 
-fn State.is_declared_exit(self, site_name: Name, page_state: PageState, key: KeyName) -> Bool {
-  @declarations.read((site_name, page_state), it => it.exit_keys.has(key)) == true
+// A character also has to be in the declaration of the session's own auditor, or anyone could
+// collect a password by declaring its letters.
+fn State.is_exit_key(self, key: SessionKey, page_state: PageState, pressed: KeyName) -> Bool {
+  if site.is_tab(pressed) { return true }
+  (site_name, auditor, _) = key
+  @declarations.read((site_name, page_state), it => it.exit_keys.has(pressed)) == true
+    and (not site.is_character(pressed)
+      or @own_declarations.read((site_name, auditor, page_state), it => it.exit_keys.has(pressed))
+        == true)
 }
 
 fn after_recording(take state: State, key: SessionKey, event: Event) -> (State, Observation)? {
@@ -346,7 +373,7 @@ pub proof fn typed_characters_look_alike(
 ) {
   require if state.sessions.row(key) is some(session) and session.position is some(from) {
     event.number != session.last_number + 1
-      or (state.is_typed_at(key.0, from, first) and state.is_typed_at(key.0, from, second))
+      or (state.is_typed_at(key, from, first) and state.is_typed_at(key, from, second))
   }
 
   claim identical(

@@ -6,10 +6,16 @@ test "a site at its quota can still replace a declaration, and doesn't hold up o
   quotas = Quotas { declarations: 1 }
   cart = PageState { page: "/cart", dialog: "-" }
   empty = Declaration { exit_keys: [], controls: [] }
-  state.declare("shop", cart, empty, quotas)
-  state.declare("shop", cart, empty, quotas)
-  state.declare("shop2", cart, empty, quotas)
-  expect state.declare("shop", PageState { ..cart, dialog: "help" }, empty, quotas) fails :full
+  state.declare("shop", "ann", cart, empty, quotas)
+  state.declare("shop", "ann", cart, empty, quotas)
+  state.declare("shop2", "ann", cart, empty, quotas)
+  expect state.declare(
+    "shop",
+    "ann",
+    PageState { ..cart, dialog: "help" },
+    empty,
+    quotas,
+  ) fails :full
 }
 
 test "the quota of declared controls is for all of a site's page states together" {
@@ -17,9 +23,9 @@ test "the quota of declared controls is for all of a site's page states together
   quotas = Quotas { declared_controls: 3 }
   cart = PageState { page: "/cart", dialog: "-" }
   two = Declaration { exit_keys: [], controls: ["a", "b"] }
-  state.declare("shop", cart, two, quotas)
-  state.declare("shop", cart, two, quotas)
-  expect state.declare("shop", PageState { ..cart, dialog: "help" }, two, quotas) fails :full
+  state.declare("shop", "ann", cart, two, quotas)
+  state.declare("shop", "ann", cart, two, quotas)
+  expect state.declare("shop", "ann", PageState { ..cart, dialog: "help" }, two, quotas) fails :full
 }
 
 const session_key: SessionKey = ("shop", "ann", "s")
@@ -208,7 +214,7 @@ test "a visit that was saved so that steps can't follow it doesn't displace one 
 
 test "a character goes by the exit keys of the state that it's pressed in, on its own site" {
   var audit = Audit()
-  audit.state.declare("blog", at("a").state, Declaration { exit_keys: ["q"], controls: [] })
+  audit.state.declare("blog", "ann", at("a").state, Declaration { exit_keys: ["q"], controls: [] })
   audit.declare("/ m q x")
   audit.load("a q m:x Q m:x Shift+q m:x %71 m:x q a")
   expect audit.ask("MAP / -") == ["a | (typed,hidden) | / m x | 1 time"]
@@ -279,4 +285,17 @@ test "the browser's presses that an older version stored are still moves" {
   audit.load_as_before("a Tab a Shift+Tab a Alt+Tab out")
   expect audit.ask("MAP / -").has("a | Alt+Tab | - - - | 1 time")
   expect audit.ask("FINDINGS -").is_empty()
+}
+
+test "a declaration that an older version stored is nobody's own" {
+  var audit = Audit()
+  declaration = Declaration { exit_keys: ["q", "F6"], controls: ["a"] }
+  audit.state.declarations.put(("shop", at("a").state), declaration)
+  audit.load("a q a F6 out")
+  expect audit.ask("MAP / -") == ["a | F6 | - - - | 1 time"]
+  expect audit.ask("UNTRIED /") == ["/ - a | Tab Shift+Tab q | load / - a"]
+
+  audit.declare("/ - q,F6 a")
+  audit.load("a q a")
+  expect audit.ask("UNTRIED /") == ["/ - a | Tab Shift+Tab | load / - a"]
 }

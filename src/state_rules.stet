@@ -57,12 +57,17 @@ spec fn invents_no_passage(before: State, after: State) -> Bool {
   }
 }
 
-// No move is added or counted by a character, unless that's an exit key where the move starts.
+// No move is added or counted by a character, unless that's an exit key where the move starts, both
+// in the latest declaration and in that of the auditor who pressed it.
 spec fn names_no_typed_character(before: State, after: State) -> Bool {
   every site_name: Name {
     every move: Move {
       after.moves.row((site_name, move)) == before.moves.row((site_name, move))
-        or not before.is_typed_at(site_name, move.from, move.key)
+        or any key: SessionKey {
+          key.0 == site_name
+            and took_move(before, after, key, move)
+            and not before.is_typed_at(key, move.from, move.key)
+        }
     }
   }
 }

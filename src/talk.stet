@@ -95,15 +95,17 @@ fn respond(visitor: Visitor, request: protocol.Request) -> Text {
     saved_state.Database.change returned _ and State.declare returned _
   }
 
-  // It's stored as it was sent, on the visitor's site. An event goes in their own session.
+  // It's stored as it was sent, on the visitor's site, and as their own.
   claim before State.record(_, key, event, _) {
     request is :record(session, sent)
       and event == sent
       and key == (visitor.site_name, visitor.auditor, session)
   }
 
-  claim before State.declare(_, name, page_state, declaration, _) {
-    name == visitor.site_name and request == :declare(page_state, declaration)
+  claim before State.declare(_, name, auditor, page_state, declaration, _) {
+    name == visitor.site_name
+      and auditor == visitor.auditor
+      and request == :declare(page_state, declaration)
   }
 
   // **Reports.** They only read the visitor's site, and the one that a retest names.
@@ -118,7 +120,7 @@ fn respond(visitor: Visitor, request: protocol.Request) -> Text {
   match request {
     :declare(page_state, declaration) => {
       database.change(rules.no_caller(), (state, _) => {
-        state.declare(site_name, page_state, declaration)
+        state.declare(site_name, visitor.auditor, page_state, declaration)
       })
 
       "OK"
