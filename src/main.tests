@@ -968,3 +968,40 @@ test "a character is only ever written if its own auditor and the latest declara
     }
   })
 }
+
+// ## Coming back to a control
+
+const unreachable_pay = "unreachable | / - pay | every exit key was tried on this page, and no move gets here | load / - a then Tab"
+
+fn misses_pay() -> Helper {
+  var helper = Helper()
+  helper.declare("/ - - a pay")
+  helper.walk("LOAD a, Tab - - -, LOAD a, Shift+Tab - - -")
+  helper
+}
+
+// Sends a key press that follows an event in the browser.
+fn Helper.press_in_browser(edit self, event: Str) { @send_event(event, @sent + 1, "OK unjoined") }
+
+test "coming back to a clicked control doesn't reach it, unless that's by Tab or Shift+Tab" {
+  with_server(() => {
+    var helper = misses_pay()
+    helper.walk("FOCUS pay, Alt+Tab - - -")
+    helper.press_in_browser("Alt+Tab pay")
+    helper.press_after_gap("4 pay")
+    expect helper.ask("FINDINGS -") == [unreachable_pay]
+
+    helper.walk("Tab - - -")
+    helper.press_in_browser(each("Shift+Tab pay", "Tab pay"))
+    expect helper.ask("FINDINGS -").is_empty()
+  })
+}
+
+test "a press after a gap reaches any control but the one where focus last was" {
+  with_server(() => {
+    var helper = misses_pay()
+    if each(false, true) { helper.walk("FOCUS pay, FOCUS a") }
+    helper.press_after_gap("Down pay")
+    expect helper.ask("FINDINGS -").is_empty()
+  })
+}
