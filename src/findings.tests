@@ -420,3 +420,41 @@ test "a wrong return shows a closing by a key that it can name, if there is one"
   audit.load("a Enter m:x Tab m:close Enter b")
   expect audit.steps_of("return") == ["load / - a then Enter Tab Enter"]
 }
+
+type Interruption =
+  | loses_event
+  | clicks_browser
+  | conflicts
+  | repeats
+  | presses(key: u8, leaves: Bool)
+
+test "a clicked control stays unreachable, whatever interrupts the keys that stay on it" (
+  interruptions: [Interruption],
+) {
+  var audit = skips_coupon()
+  audit.click("pay Shift+Tab name")
+  audit.send("FOCUS s 1 / - coupon")
+
+  keys = ["Alt+Tab", "F5", "F6", "Escape", "Down", "Space", "4"]
+  var last = 1, lost = 0
+  for interruption in interruptions {
+    next = last + lost + 1
+    match interruption {
+      :loses_event => lost += 1
+      :conflicts => audit.send("KEY s {last} Tab / - name")
+      :repeats => audit.send("FOCUS s 1 / - coupon")
+      :clicks_browser => audit.send("FOCUS s {next} - - -")
+      :presses(key, leaves) => {
+        place = if leaves { "- - -" } else { "/ - coupon" }
+        audit.send("KEY s {next} {keys[key % keys.size]} {place}")
+      }
+    }
+
+    if interruption is :clicks_browser | :presses(_, _) {
+      last = next
+      lost = 0
+    }
+
+    expect audit.found("unreachable") is [only] and only.starts_with("unreachable | / - coupon |")
+  }
+}

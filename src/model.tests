@@ -199,8 +199,14 @@ fn joined_to(events: [Sent], event: Sent) -> Sent? {
   if event.is_key() and before.place != out { before } else { none }
 }
 
+// Whether this event is at the last place on a page that its session had been to.
+fn comes_back(events: [Sent], event: Sent) -> Bool {
+  earlier = events.filter(it => it.session == event.session and it.number < event.number)
+  earlier.filter(it => it.place != out).max_by(it => it.number)?.place == event.place
+}
+
 // Returns the events as if typing in a field hadn't happened and had used no numbers, with no other
-// typed character named, and with FOCUS for each press that's the browser's.
+// typed character named, and with FOCUS for each press that's the browser's or only comes back.
 fn as_taken(site: Site, events: [Sent]) -> List<Sent> {
   var kept = List<Sent>(), typing = List<Sent>()
   for i, event in events {
@@ -215,15 +221,13 @@ fn as_taken(site: Site, events: [Sent]) -> List<Sent> {
       continue
     }
 
-    is_browsers = not is_exit_key and (event.place == out or reloads.has(event.action))
-    action = if from != out and is_browsers {
-      "FOCUS"
-    } else if is_typed {
-      typed
+    is_focus = if from == out {
+      event.is_key() and event.action is not "Tab" | "Shift+Tab" and comes_back(events, event)
     } else {
-      event.action
+      not is_exit_key and (event.place == out or reloads.has(event.action))
     }
 
+    action = if is_focus { "FOCUS" } else if is_typed { typed } else { event.action }
     number = event.number - typing.count(it => it.session == event.session)
     kept.push(Sent { ..event, number, action })
   }
