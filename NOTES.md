@@ -38,9 +38,10 @@
 - Closing a dialog back to the body that opened it is a return. So if F1 opens a dialog from a drop in a trap, and Escape and then Tab get past the trap, it's still a trap until F1 is declared.
 - If `edit/sure` opens from `edit`, a return from it to the page is taken to close both, and so leaves it, unless the control that it returns to opens no other dialog.
 - A state that isn't declared has no jumps, detours or missed controls, and a loop through it is never a trap.
-- A key press after a gap, or from the browser, counts as reaching its control. A click doesn't, and nor do the keys pressed after one.
+- A key press after a gap, or from the browser, counts as reaching its control, unless it only comes back to its session's last place. A click doesn't, and nor do the keys pressed after one.
+- A session's last place is that of its last stored event on any page. An event that got `ERR conflict` or `OK old` doesn't change it.
 - Controls are only missed in a state that keys have entered from a page load. That goes by the map, however focus came to the body on the way, and so does which controls are reached.
-- The keyboard reaches a drop if it reaches the place that it drops from. It reaches a body's shared stop by a load, a key press that made no move, or a move from a place that it reaches on another page.
+- The keyboard reaches a drop if it reaches the place that it drops from. It reaches a body's shared stop by a load, an unjoined press that counts as reaching it, or a move from a place that it reaches on another page.
 - A return is only judged if the dialog was opened and closed in one unbroken run of key presses, on the same page, and neither by Tab nor Shift+Tab. Closing back to the body that it was opened from is no wrong return.
 - Skipping forward in reading order isn't a jump, and nor is a dialog's wrapping between its first and last controls.
 - A detour is measured within one state, and only once Tab has been tried where it starts. It counts only a way that steps could take, in which a typed character is a press like any other.

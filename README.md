@@ -97,6 +97,8 @@ A helper numbers each session's events from 1, and gives each new session a new 
 
 Any request may get `ERR bad` for a malformed argument, `ERR full` if the site is at a quota, or `ERR busy`. The connection is closed after a refused `HELLO` (`ERR denied` for a wrong token), `ERR unknown`, `ERR long`, `ERR down`, or 30 idle minutes. After `ERR down` or no reply, a write may or may not have been saved, so send it again.
 
+A press that gets `OK unjoined` is taken as `FOCUS` if its place is the last one on a page that its session had stored. So clicking a control, switching windows and coming back doesn't count as reaching it. **Tab and Shift+Tab still count as reaching their control, and so does an unjoined press that lands anywhere else,** even if it was a lost click that put focus there. That control's `unreachable` line then goes for good.
+
 ### The browser's presses
 A press is **the browser's** if it takes focus to `- - -`, or its key is `F5`, `Ctrl+F5`, `Ctrl+r` or `Meta+r`. It isn't if it's an exit key where it's pressed, as declared when the event arrives, so Tab and Shift+Tab never are.
 
@@ -174,7 +176,9 @@ A dialog is one state, whichever control opened it, so its closings are pooled:
 ### Data from older versions
 It still opens, but an older version can't open what this one has written.
 
-**Events that are already stored keep their meaning.** A press of the browser's that was stored as a move is still one, and may still hide a trap or make it `fixed`. Audit such a site again under a new name.
+**Events that are already stored keep their meaning.** A press of the browser's that was stored as a move is still one, and may still hide a trap or make it `fixed`. One that came back to a clicked control still counts as reaching it. Audit such a site again under a new name.
+
+A session that an older version left in the browser, or after `ERR conflict`, has no last place until its next event on a page.
 
 Declarations that an older version stored are nobody's own, so a character in one is typed until its auditor declares it again.
 
@@ -200,6 +204,7 @@ Collecting:
 - An event is recorded as it was sent, in that auditor's session on the connection's site. A declaration is stored as it was sent, on that site, and becomes that auditor's own and nobody else's. Neither request succeeds until the store has taken it. That a failure is then answered with `ERR` is only tested.
 - A key press makes a move exactly when the event numbered just before it left focus at a known place on the page, unless it's the browser's, or a typed character that stays there. The move starts at that place and is counted once. No other move or session changes.
 - Nothing adds or counts a move by a press that's the browser's. That traps and their verdicts then stay as they were is only tested.
+- A press that isn't joined counts as reaching its place exactly when it's Tab or Shift+Tab, or that place isn't the last one on a page that its session had stored.
 - An event whose number isn't new leaves the map alone.
 - A move from `body` is stored with the load or the move that brought focus there, and with neither after a click or a gap. A press that stays at `body` doesn't change which that is.
 - Two typed characters that take focus to the same place are stored just alike, whatever other auditors have declared. **The place is stored, and can give a character away.** That no character is logged or put in an event's reply is only tested.
@@ -213,7 +218,7 @@ Reporting:
 - A listed loop is called a `trap` exactly when its states are declared and every exit key has been tried at each of its stops.
 - No chain of moves gets out of a listed loop without a side trip. A move that an older version saved without its stop is in no chain, and holding back a trap for one is only tested.
 - The place on a loop's line is in the loop, and its steps end in the loop.
-- A declared control is listed as missed (`unreachable` or `unreached`) exactly when keys from a load enter its state, but no chain of moves gets to it. A chain begins at a load or at a key press that got `OK unjoined`, and leaves out any move that has always been a dialog's return to its opener.
+- A declared control is listed as missed (`unreachable` or `unreached`) exactly when keys from a load enter its state, but no chain of moves gets to it. A chain begins at a load or at a key press that counts as reaching its place, and leaves out any move that has always been a dialog's return to its opener.
 - A missed control is called `unreachable` exactly when exit keys are declared, and all have been tried, at each stop on its page that those chains reach. That includes each drop from a place that they reach.
 - Each step is a move on the map, and starts where the one before it ended. The printed steps read back as just those keys.
 - Steps begin with `load` only where a page has been loaded. They leave `body` only by a move that was made after the same arrival, where `focus` stands for a click, a gap or an arrival that an older version didn't save.

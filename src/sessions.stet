@@ -32,8 +32,9 @@ pub type Observation =
   | conflict  // It has the session's last number, but another place.
   | loaded(Place)
   | focused(Place)
-  | landed(Place)  // A key press reached this place, but it isn't known from where.
-  | typed          // A typed character left focus where it was, which adds nothing.
+  | landed(Place)     // A key press reached this place, but it isn't known from where.
+  | came_back(Place)  // The same, but focus may never have left it, so it's like a click.
+  | typed             // A typed character left focus where it was, which adds nothing.
   | moved(move: Move, closed: Visit?, after: Approach)
 
 pub type Session {
@@ -43,6 +44,7 @@ pub type Session {
   pub readonly position: Place? = none,
   pub readonly approach: Approach = :unknown,  // How focus came to `position`.
   openings: Openings = Openings(),
+  last_position: Place? = none,  // What `position` last was, while it's none.
 } where position != some(browser)
 
 pub Session is store.Row
@@ -51,6 +53,14 @@ pub fn Session.new() -> Session { Session {} }
 
 // The moves that opened the dialogs that are still open.
 pub spec fn Session.openers(self) -> [Move] { @openings.pending() }
+
+// The last place on a page that an event was stored with.
+pub fn Session.last_place(self) -> Place? { @position else @last_position }
+
+fn Session.set_position(edit self, place: Place?) {
+  @last_position = if place is none { @last_place() } else { none }
+  @position = place
+}
 
 pub fn Session.observe(edit self, event: Event, kind: PressKind = :named) -> Observation {
   // **Gaps.** There's a move exactly when a key press directly follows an event on the page, unless
@@ -81,6 +91,14 @@ pub fn Session.observe(edit self, event: Event, kind: PressKind = :named) -> Obs
     event.number == old @last_number and old @position != event.place
   }
 
+  // Its last place outlasts a gap, a conflict and a trip to the browser.
+  claim @last_place()
+    == if event.number > old @last_number and event.place != browser {
+      some(event.place)
+    } else {
+      (old self).last_place()
+    }
+
   // **Repeats.** Only an event with a new number adds anything, and its number is then used up.
   claim (result is :ignored | :conflict) == (event.number <= old @last_number)
   claim @last_number == max(old @last_number, event.number)
@@ -100,7 +118,7 @@ pub fn Session.observe(edit self, event: Event, kind: PressKind = :named) -> Obs
     if place == @position { return :ignored }
 
     // Two helpers may be using one session's name, so the next event could follow either's.
-    @position = none
+    @set_position(none)
     return :conflict
   }
 
@@ -108,7 +126,8 @@ pub fn Session.observe(edit self, event: Event, kind: PressKind = :named) -> Obs
   @last_number = event.number
   if kind is :typed and event.action is :press(_) and origin == event.place { return :typed }
 
-  @position = place
+  is_back = @last_place() == event.place
+  @set_position(place)
   after = replace(edit @approach, :unknown)
   if event.action is :press(key) and origin is some(from) and kind is not :browsers {
     move = Move { from, key: if kind is :typed { typed_key } else { key }, to: event.place }
@@ -127,6 +146,7 @@ pub fn Session.observe(edit self, event: Event, kind: PressKind = :named) -> Obs
     :load => :loaded(event.place)
     :focus => :focused(event.place)
     :press(_) if origin is not none => :focused(event.place)  // It's the browser's.
+    :press(key) if is_back and not site.is_tab(key) => :came_back(event.place)
     :press(_) => :landed(event.place)
   }
 }

@@ -84,3 +84,20 @@ test "a move from the body says how focus came there, unless that was by a click
   expect session.tab(number + stays + 1, at("a")) is :moved(_, _, after) and after == expected
   expect session.tab(number + stays + 2, at("b")) == tabbed("a", "b")
 }
+
+test "a session that an older version saved has a last place only if it's still there" {
+  back = Event { number: 3, action: :press("Alt+Tab"), place: at("a") }
+  var on_page = Session { last_number: 1, position: at("a") }
+  expect on_page.observe(back) == :came_back(at("a"))
+
+  var in_browser = Session { last_number: 2 }
+  expect in_browser.observe(back) == :landed(at("a"))
+}
+
+test "a place that was only sent in a conflict, or late, isn't a session's last" {
+  var session = Session()
+  _ = session.tab(2, at("a"))
+  _ = session.tab(each(1, 2), at("b"))
+  expect session.observe(Event { number: 4, action: :press("Down"), place: at("b") })
+    == :landed(at("b"))
+}

@@ -221,6 +221,9 @@ pub fn State.record(
       and (now.position else site.browser) == event.place
   }
 
+  claim @session(key).last_place()
+    == if is_new and event.place != site.browser { some(event.place) } else { was.last_place() }
+
   claim every other: SessionKey {
     other == key or @sessions.row(other) == (old @sessions).row(other)
   }
@@ -283,15 +286,17 @@ pub fn State.record(
     }
   }
 
-  // A key press that isn't joined still counts as reaching its place, and nothing else does.
+  // A key press that isn't joined still counts as reaching its place, and nothing else does. At the
+  // session's last place, only Tab and Shift+Tab do.
   claim every site_name: Name {
     every place: Place {
       @arrivals(site_name, place).has_landed
         == ((old self).arrivals(site_name, place).has_landed
           or (site_name == key.0
             and is_new
-            and event.action is :press(_)
+            and event.action is :press(pressed)
             and event.place == place
+            and (pressed is "Tab" | "Shift+Tab" or was.last_place() != place)
             and (event.number != was.last_number + 1 or was.position is none)))
     }
   }
@@ -329,7 +334,8 @@ pub fn State.record(
     :ignored | :conflict | :typed => {}
     :loaded(place) => @add_place(site_name, place, Arrivals { has_loaded: true })
     :landed(place) => @add_place(site_name, place, Arrivals { has_landed: true })
-    :focused(place) => @add_place(site_name, place, Arrivals { has_focused: true })
+    :focused(place) | :came_back(place) =>
+      @add_place(site_name, place, Arrivals { has_focused: true })
     :moved(move, closed, after) => @add_move(site_name, move, closed, after)
   }
 
@@ -363,7 +369,7 @@ fn after_recording(take state: State, key: SessionKey, event: Event) -> (State, 
 
 // The harm is that someone works out a password. Whichever of two characters is typed, the same is
 // stored and the same is observed, so neither the data nor any later reply can tell them apart.
-// Where it isn't known where a key was pressed, that's so of any two keys.
+// Where it isn't known where a key was pressed, that's so of any two keys but Tab and Shift+Tab.
 pub proof fn typed_characters_look_alike(
   state: State,
   key: SessionKey,
@@ -371,6 +377,7 @@ pub proof fn typed_characters_look_alike(
   first: KeyName,
   second: KeyName,
 ) {
+  require not site.is_tab(first), not site.is_tab(second)
   require if state.sessions.row(key) is some(session) and session.position is some(from) {
     event.number != session.last_number + 1
       or (state.is_typed_at(key, from, first) and state.is_typed_at(key, from, second))

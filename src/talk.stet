@@ -133,7 +133,7 @@ fn respond(visitor: Visitor, request: protocol.Request) -> Text {
       match observation {
         :ignored => "OK old"
         :conflict => "ERR conflict"
-        :landed(_) => "OK unjoined"
+        :landed(_) | :came_back(_) => "OK unjoined"
         :loaded(_) | :focused(_) | :typed | :moved(_, _, _) => "OK"
       }
     }
