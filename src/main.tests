@@ -1005,3 +1005,18 @@ test "a press after a gap reaches any control but the one where focus last was" 
     expect helper.ask("FINDINGS -").is_empty()
   })
 }
+
+// ## Controls that weren't declared
+
+test "a trap at a control that the earlier site doesn't declare isn't gone" {
+  with_server(() => {
+    helper = after_audit("/ - - a", "LOAD a, Tab w, Tab w, Shift+Tab w")
+    helper.declare("/ - - a")
+    trap = "trap | / - w | no exit key leads out of w | load / - a then Tab*2"
+    expect helper.retest() == ["retry | {trap}"]
+
+    greet("earlier", ann, "v1")
+    expect send("earlier", "DECLARE / - - a w") == "OK"
+    expect helper.retest() == ["gone | {trap}"]
+  })
+}
