@@ -128,6 +128,29 @@ pub proof fn nothing_is_fixed_without_a_move(earlier: SiteMap, finding: Finding,
   claim not was_seen_fixed(earlier, finding, here)
 }
 
+// The harm is that nobody is sent back to a control that was just never declared. Whatever is
+// declared here, a control that the earlier site doesn't declare can't make a finding gone.
+pub proof fn nothing_undeclared_is_gone(earlier: SiteMap, finding: Finding, here: SiteMap) {
+  require has_gone(earlier, finding, here)
+
+  spec visits = earlier.wrong_returns
+  claim match finding {
+    :closed_loop(found) => every stop in found.members {
+      if is_control(earlier, stop) { is_declared(earlier, earlier.nodes[stop.node].place) }
+    }
+    :missed(missed) => is_declared(earlier, missed.place)
+    :wrong_return(group) => (any at in group {
+      visits.get(at) is some(visit) and is_declared(earlier, visit.opening.from)
+    })
+      or every at in group {
+        visits.get(at) is some(visit) and is_declared(earlier, visit.closing.from)
+      }
+    :jump(move) => is_declared(earlier, move.from)
+    :detour(detour) =>
+      earlier.nodes.get(detour.from) is some(node) and is_declared(earlier, node.place)
+  }
+}
+
 // ## What has been seen
 
 pub type Evidence {

@@ -1011,27 +1011,30 @@ fn Model.is_declared(self, place: Text) -> Bool {
   @site.declarations.any(it => declared_places(it).has(place))
 }
 
-fn Model.is_removed(self, place: Text) -> Bool {
-  @site.declaration(place) is not none
+fn Model.is_removed(self, earlier: Model, place: Text) -> Bool {
+  earlier.is_declared(place)
+    and @site.declaration(place) is not none
     and not (is_body(place) or @is_declared(place) or @stops.any(it => it.place == place))
 }
 
-fn Model.judge_loop(self, members: [Stop]) -> Text {
+fn Model.judge_loop(self, earlier: Model, members: [Stop]) -> Text {
   controls = members.filter(it => not is_body(it.place))
-  if not controls.is_empty() and controls.all(it => @is_removed(it.place)) { return "gone" }
+  if not controls.is_empty() and controls.all(it => @is_removed(earlier, it.place)) {
+    return "gone"
+  }
 
   hops = @hops.keys().filter(it => @counts_for_loops(it.0.place, it.1, it.2.place))
   starts = if controls.is_empty() { members[..] } else { controls[..] }
-  is_fixed = starts.filter(it => not @is_removed(it.place)).all(start => {
+  is_fixed = starts.filter(it => not @is_removed(earlier, it.place)).all(start => {
     reachable(hops, start).any(end => members.all(it => not is_within(end.place, it.place)))
   })
 
   if is_fixed { "fixed" } else { "retry" }
 }
 
-fn Model.left_to_try(self, wrong: [Visit]) -> List<Visit> {
+fn Model.left_to_try(self, earlier: Model, wrong: [Visit]) -> List<Visit> {
   wrong.filter(was => {
-    not @is_removed(was.from) and not @visits.any(now => {
+    not @is_removed(earlier, was.from) and not @visits.any(now => {
       (now.opener, now.from, now.key, now.to) == (was.opener, was.from, was.key, was.opener)
     })
   })
@@ -1053,17 +1056,21 @@ fn Model.has_fixed_detour(self, place: Text) -> Bool {
 
 // Returns the verdict on an earlier line that matches none here.
 fn Model.judge(self, earlier: Survey, row: [Text]) -> Text {
-  if earlier.model.loop_in(earlier.rows, row) is some(members) { return @judge_loop(members) }
+  if earlier.model.loop_in(earlier.rows, row) is some(members) {
+    return @judge_loop(earlier.model, members)
+  }
+
   place = row[1]
   is_gone = if row[0] == "return" {
     visits = earlier.visits_in(row)
-    @is_removed(visits[0].opener) or visits.all(it => @is_removed(it.from))
+    @is_removed(earlier.model, visits[0].opener)
+      or visits.all(it => @is_removed(earlier.model, it.from))
   } else {
-    @is_removed(place)
+    @is_removed(earlier.model, place)
   }
 
   is_fixed = match row[0] {
-    "return" => @left_to_try(earlier.visits_in(row)).is_empty()
+    "return" => @left_to_try(earlier.model, earlier.visits_in(row)).is_empty()
     "jump" => @is_declared(place) and @moves.keys().any(((from, key, to)) => {
       from == place
         and row[2].starts_with("{key} ")
@@ -1141,7 +1148,7 @@ fn check_retest(site: Site, seed: Int) -> List<Text> {
       if verdict == "retry" and row[0] == "return" {
         ["retry", "return", place, message, directions] =
           lines[i].split_text(" | ").list() else panic("it should be a return to retry")
-        left = here.model.left_to_try(earlier.visits_in(row))
+        left = here.model.left_to_try(earlier.model, earlier.visits_in(row))
         check_return_steps(
           Model { ..earlier.model, visits: Set.of(left) },
           place,
