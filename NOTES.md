@@ -19,7 +19,8 @@
 11. Nobody can read a typed character back, from a reply or from the server's data. A character is typed unless it's an exit key of the state where it's pressed, both in the latest declaration and in its own auditor's latest on that site, when the event arrives. So nothing that another auditor sends lets anyone read a character that its own auditor hasn't declared.
 12. Hiding typed characters changes no answer about an audit that has none.
 13. A press that's the browser's never takes a trap off the list, or makes it `fixed`.
-14. Events that are already stored keep their meaning.
+14. Nothing is `gone` because of a control that the earlier site doesn't declare.
+15. Events that are already stored keep their meaning.
 
 ## Other rules
 - A page state is a page, as the helper names it, with the dialog that's open on it. A helper that wants to tell more states apart, such as an expanded menu, gives them different page names.

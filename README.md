@@ -152,7 +152,7 @@ Lines come in the order of these verdicts, and then in the order of `FINDINGS`. 
 | `gone` | The earlier site's | It matches none here, and its control is removed. |
 | `fixed` | The earlier site's | It matches none here and isn't `gone`, and what's in the table below has been seen here. |
 
-A control is **removed** if its state is declared here without it, and focus has never been on it here. `body` never is. A trap or loop is `gone` if all its controls are removed, and a return if its opener is, or every control from which it closed wrongly. So **a renamed control is `gone`,** whether or not it was mended. **Declare a deleted dialog with no controls,** as in `DECLARE /cart faq -`, or its findings stay `retry`.
+A control is **removed** if the earlier site declares it, its state is declared here without it, and focus has never been on it here. `body` never is. A trap or loop is `gone` if all its controls are removed, and a return if its opener is, or every control from which it closed wrongly. So **a renamed control is `gone`,** whether or not it was mended. **Declare a deleted dialog with no controls,** as in `DECLARE /cart faq -`, or its findings stay `retry`. **To have any other control counted as removed, including one in a deleted dialog, declare it on the earlier site.** That can be done after the audit.
 
 | Kind | Two match if they have | It's `fixed` if, leaving removed controls aside |
 |-|-|-|
@@ -229,6 +229,7 @@ Retesting, given the two sites' findings:
 - Each earlier finding gets its own verdict, or matches a finding here that gets one.
 - A finding here is only `new` if it matches no earlier one, and only `still` or `unsure` if it matches one.
 - An earlier finding only gets a verdict if it matches none here. It's then `gone` exactly when the rule for removed controls says so.
+- Nothing is `gone` because of a control that the earlier site doesn't declare.
 - A trap, loop, return or jump is only `fixed` if this site has the moves that the table under "Retests" asks for.
 - A detour is only `fixed` if its control is declared and Tab was tried there, and a missed control only if focus has been on it. The detour's five presses, and the steps from a load to the missed control, are only tested.
 - With no moves on this site, nothing but a missed control can be `fixed`.

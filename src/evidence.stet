@@ -13,8 +13,9 @@ import ./wayfinder { Wayfinder, Ways }
 
 // ## What the verdicts mean
 
-spec fn was_removed(here: SiteMap, place: Place) -> Bool {
+spec fn was_removed(earlier: SiteMap, here: SiteMap, place: Place) -> Bool {
   place.control != "body"
+    and is_declared(earlier, place)
     and here.declarations.has(place.state)
     and not is_declared(here, place)
     and every node in here.nodes { node.place != place }
@@ -30,7 +31,7 @@ spec fn is_start(map: SiteMap, found: Loop, stop: Stop) -> Bool {
 }
 
 spec fn was_node_removed(earlier: SiteMap, id: Int, here: SiteMap) -> Bool {
-  earlier.nodes.get(id) is some(node) and was_removed(here, node.place)
+  earlier.nodes.get(id) is some(node) and was_removed(earlier, here, node.place)
 }
 
 pub spec fn has_gone(earlier: SiteMap, finding: Finding, here: SiteMap) -> Bool {
@@ -39,14 +40,14 @@ pub spec fn has_gone(earlier: SiteMap, finding: Finding, here: SiteMap) -> Bool 
     :closed_loop(found) => every stop in found.members {
       if is_start(earlier, found, stop) { was_node_removed(earlier, stop.node, here) }
     }
-    :missed(missed) => was_removed(here, missed.place)
+    :missed(missed) => was_removed(earlier, here, missed.place)
     :wrong_return(group) => (group.first() is some(at)
         and visits.get(at) is some(first)
-        and was_removed(here, first.opening.from))
+        and was_removed(earlier, here, first.opening.from))
       or every at in group {
-        visits.get(at) is some(visit) and was_removed(here, visit.closing.from)
+        visits.get(at) is some(visit) and was_removed(earlier, here, visit.closing.from)
       }
-    :jump(move) => was_removed(here, move.from)
+    :jump(move) => was_removed(earlier, here, move.from)
     :detour(detour) => was_node_removed(earlier, detour.from, here)
   }
 }
@@ -85,7 +86,7 @@ pub spec fn was_seen_fixed(earlier: SiteMap, finding: Finding, here: SiteMap) ->
     :missed(missed) => any node in here.nodes { node.place == missed.place }
     :wrong_return(group) => every at in group {
       earlier.wrong_returns.get(at) is some(visit)
-        and (was_removed(here, visit.closing.from) or was_returned(here, visit))
+        and (was_removed(earlier, here, visit.closing.from) or was_returned(here, visit))
     }
     :jump(move) => is_declared(here, move.from) and any id in 0..here.nodes.size {
       here.nodes[id].place == move.from and goes_onward(here, id, move.key)
@@ -154,20 +155,31 @@ pub proof fn nothing_undeclared_is_gone(earlier: SiteMap, finding: Finding, here
 // ## What has been seen
 
 pub type Evidence {
+  pub readonly earlier: read SiteMap,
   pub readonly here: read SiteMap,
+  removed: Set<Place>,
   declared: Map<Place, Name?>,  // Each declared control, with the one that's read next.
   onward_keys: Set<(NodeId, KeyName)>,  // These went to another declared control, or the browser.
   returns: Set<(NodeId, KeyName, NodeId)>,  // These moves have closed a dialog back to its opener.
 }
+  claim every place: Place { @removed.has(place) == was_removed(@earlier, @here, place) }
   claim every place: Place { @declared.has(place) == is_declared(@here, place) }
   claim every (from, key) in @onward_keys { goes_onward(@here, from, key) }
   claim every (from, key, to) in @returns { is_return(@here, from, key, to) }
 
-pub fn Evidence.new(here: SiteMap) -> Evidence {
-  claim identical(result.here, here)
+pub fn Evidence.new(earlier: SiteMap, here: SiteMap) -> Evidence {
+  claim identical(result.earlier, earlier) and identical(result.here, here)
 
   declared = declared_controls(here)
-  Evidence { here, declared, onward_keys: onward_keys(here, declared), returns: returns(here) }
+  removed = removed_controls(earlier, here, declared)
+  Evidence {
+    earlier,
+    here,
+    removed,
+    declared,
+    onward_keys: onward_keys(here, declared),
+    returns: returns(here),
+  }
 }
 
 fn declared_controls(map: SiteMap) -> Map<Place, Name?> {
@@ -224,13 +236,21 @@ fn returns(map: SiteMap) -> Set<(NodeId, KeyName, NodeId)> {
 
 // ## Gone
 
-fn Evidence.is_removed(self, place: Place) -> Bool {
-  claim result == was_removed(@here, place)
+fn removed_controls(earlier: SiteMap, here: SiteMap, declared: Map<Place, Name?>) -> Set<Place> {
+  proved require every place: Place { declared.has(place) == is_declared(here, place) }
+  claim every place: Place { result.has(place) == was_removed(earlier, here, place) }
 
-  not place.is_body()
-    and @here.declarations.has(place.state)
-    and not @declared.has(place)
-    and @here.find(place) is none
+  var found = Set<Place>()
+  for place, _ in declared_controls(earlier) {
+    if not place.is_body()
+        and here.declarations.has(place.state)
+        and not declared.has(place)
+        and here.find(place) is none {
+      found.add(place)
+    }
+  }
+
+  found
 }
 
 // A loop that's wholly at a body is judged from its own stops, and any other from its controls.
@@ -245,16 +265,17 @@ fn starts_of(map: SiteMap, found: Loop) -> List<Stop> {
   if controls.is_empty() { found.members } else { controls }
 }
 
-pub fn Evidence.is_gone(self, earlier: SiteMap, finding: Finding) -> Bool {
-  claim result == has_gone(earlier, finding, @here)
+pub fn Evidence.is_gone(self, finding: Finding) -> Bool {
+  claim result == has_gone(@earlier, finding, @here)
 
   match finding {
-    :closed_loop(found) => starts_of(earlier, found).all(it => @is_removed(earlier.place(it.node)))
-    :missed(missed) => @is_removed(missed.place)
-    :wrong_return(group) => @is_removed(earlier.wrong_returns[group[0]].opening.from)
-      or group.all(at => @is_removed(earlier.wrong_returns[at].closing.from))
-    :jump(move) => @is_removed(move.from)
-    :detour(detour) => @is_removed(earlier.place(detour.from))
+    :closed_loop(found) =>
+      starts_of(@earlier, found).all(it => @removed.has(@earlier.place(it.node)))
+    :missed(missed) => @removed.has(missed.place)
+    :wrong_return(group) => @removed.has(@earlier.wrong_returns[group[0]].opening.from)
+      or group.all(at => @removed.has(@earlier.wrong_returns[at].closing.from))
+    :jump(move) => @removed.has(move.from)
+    :detour(detour) => @removed.has(@earlier.place(detour.from))
   }
 }
 
@@ -262,26 +283,20 @@ pub fn Evidence.is_gone(self, earlier: SiteMap, finding: Finding) -> Bool {
 
 // Takes the positions of findings that match none here, and returns those that are fixed, unless
 // they're gone. `ways` is for here.
-pub fn Evidence.fixed_among(
-  self,
-  ways: Ways,
-  earlier: SiteMap,
-  before: [Finding],
-  unmatched: [Size],
-) -> Set<Size> {
+pub fn Evidence.fixed_among(self, ways: Ways, before: [Finding], unmatched: [Size]) -> Set<Size> {
   claim every at in result {
-    at < before.size and was_seen_fixed(earlier, before[at], @here)
+    at < before.size and was_seen_fixed(@earlier, before[at], @here)
   }
 
   var fixed = Set<Size>(), finder = Wayfinder(@here)
-  escaped = @escaped_among(earlier, before, unmatched)
+  escaped = @escaped_among(before, unmatched)
   for at in unmatched {
     is_fixed = match before[at] {
       :closed_loop(_) => escaped.has(at)
       :missed(missed) => @here.find(missed.place) is some(id) and ways.nearest([id]) is not none
-      :wrong_return(group) => @left_to_try(earlier, group).is_empty()
+      :wrong_return(group) => @left_to_try(group).is_empty()
       :jump(move) => @find_declared(move.from) is some(id) and @onward_keys.has((id, move.key))
-      :detour(detour) => @has_short_way_on(edit finder, earlier.place(detour.from))
+      :detour(detour) => @has_short_way_on(edit finder, @earlier.place(detour.from))
     }
 
     if is_fixed { fixed.add(at) }
@@ -295,10 +310,10 @@ fn Evidence.find_declared(self, place: Place) -> NodeId? {
 }
 
 // Returns those of a wrong return's visits whose closing may still be wrong.
-pub fn Evidence.left_to_try(self, earlier: SiteMap, group: [Size]) -> List<Size> {
+pub fn Evidence.left_to_try(self, group: [Size]) -> List<Size> {
   group.filter(at => {
-    visit = earlier.wrong_returns[at]
-    not @is_removed(visit.closing.from) and not @has_returned(visit)
+    visit = @earlier.wrong_returns[at]
+    not @removed.has(visit.closing.from) and not @has_returned(visit)
   })
 }
 
@@ -330,7 +345,7 @@ spec fn WayOut.would_fix(self, earlier: SiteMap, found: Loop, here: SiteMap) -> 
   (every own in @starts { own.is_on(here) }) and every stop in found.members {
     earlier.nodes.get(stop.node) is some(node)
       and (any outer in @states { node.place.state.is_within(outer) })
-      and if is_start(earlier, found, stop) and not was_removed(here, node.place) {
+      and if is_start(earlier, found, stop) and not was_removed(earlier, here, node.place) {
         any own in @starts { is_same_stop(earlier, stop, here, own) }
       }
   }
@@ -349,35 +364,30 @@ fn stops_by_name(map: SiteMap) -> Map<StopName, Stop> {
 }
 
 // Returns none if focus has never been at one of the stops that it needs.
-fn Evidence.way_out(self, named: Map<StopName, Stop>, earlier: SiteMap, found: Loop) -> WayOut? {
+fn Evidence.way_out(self, named: Map<StopName, Stop>, found: Loop) -> WayOut? {
   proved require is_index_of(named, @here)
-  claim if result is some(way) { way.would_fix(earlier, found, @here) }
+  claim if result is some(way) { way.would_fix(@earlier, found, @here) }
 
   var starts = List<Stop>()
-  needed = starts_of(earlier, found)
+  needed = starts_of(@earlier, found)
   for at, stop in needed {
     invariant every done in needed[..at] {
-      was_node_removed(earlier, done.node, @here)
-        or any own in starts { is_same_stop(earlier, done, @here, own) }
+      was_node_removed(@earlier, done.node, @here)
+        or any own in starts { is_same_stop(@earlier, done, @here, own) }
     }
 
-    name = stop.name(earlier)
-    if not @is_removed(name.place) { starts.push(try named.get(name)) }
+    name = stop.name(@earlier)
+    if not @removed.has(name.place) { starts.push(try named.get(name)) }
   }
 
-  states = escapes.outermost(found.members.map(stop => earlier.place(stop.node).state))
+  states = escapes.outermost(found.members.map(stop => @earlier.place(stop.node).state))
   WayOut { states, starts }
 }
 
 // Returns the positions of the loops that have a way out from each of their starts.
-fn Evidence.escaped_among(
-  self,
-  earlier: SiteMap,
-  before: [Finding],
-  unmatched: [Size],
-) -> Set<Size> {
+fn Evidence.escaped_among(self, before: [Finding], unmatched: [Size]) -> Set<Size> {
   claim every at in result {
-    before.get(at) is some(:closed_loop(found)) and was_escaped(earlier, found, @here)
+    before.get(at) is some(:closed_loop(found)) and was_escaped(@earlier, found, @here)
   }
 
   // A page may have thousands of loops, so those in the same states share one search.
@@ -388,12 +398,12 @@ fn Evidence.escaped_among(
       every (i, way) in group {
         way.states == states
           and before.get(i) is some(:closed_loop(found))
-          and way.would_fix(earlier, found, @here)
+          and way.would_fix(@earlier, found, @here)
       }
     }
 
     :closed_loop(found) = before[at] else continue
-    way = @way_out(named, earlier, found) else continue
+    way = @way_out(named, found) else continue
     groups.get_or_insert(way.states, []).push((at, way))
   }
 
@@ -403,7 +413,7 @@ fn Evidence.escaped_among(
     free = escapes.find(trips, states, group.flat_map(((_, way)) => way.starts))
     for (at, way) in group {
       if way.starts.all(stop => free.has(stop)) {
-        proof if before[at] is :closed_loop(found) { way_out_fixes(way, earlier, found, @here) }
+        proof if before[at] is :closed_loop(found) { way_out_fixes(way, @earlier, found, @here) }
         escaped.add(at)
       }
     }

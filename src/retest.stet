@@ -114,28 +114,22 @@ spec fn Row.is_true_of(
     and (@verdict is not :fixed or evidence.was_seen_fixed(earlier, finding, here))
 }
 
-fn compare(
-  earlier: SiteMap,
-  before: [Finding],
-  seen: Evidence,
-  ways: Ways,
-  now: [Finding],
-) -> List<Row> {
+fn compare(before: [Finding], seen: Evidence, ways: Ways, now: [Finding]) -> List<Row> {
   // **Verdicts.** Each is true of its finding.
-  claim every row in result { row.is_true_of(earlier, before, seen.here, now) }
+  claim every row in result { row.is_true_of(seen.earlier, before, seen.here, now) }
 
   // **Nothing is lost.** Each earlier finding has its own row, or matches one that's listed.
   claim every at in 0..before.size {
     any row in result {
       if row.is_here() {
-        now.get(row.at) is some(finding) and is_match(earlier, before[at], seen.here, finding)
+        now.get(row.at) is some(finding) and is_match(seen.earlier, before[at], seen.here, finding)
       } else {
         row.at == at
       }
     }
   }
 
-  rows = rows_here(earlier, before, seen.here, now) + earlier_rows(earlier, before, seen, ways, now)
+  rows = rows_here(seen.earlier, before, seen.here, now) + earlier_rows(before, seen, ways, now)
   rows.sorted_by(row => Int(row.verdict))
 }
 
@@ -159,33 +153,24 @@ spec fn has_row(rows: [Row], at: Int) -> Bool {
   any row in rows { row.at == at }
 }
 
-fn earlier_rows(
-  earlier: SiteMap,
-  before: [Finding],
-  seen: Evidence,
-  ways: Ways,
-  now: [Finding],
-) -> List<Row> {
+fn earlier_rows(before: [Finding], seen: Evidence, ways: Ways, now: [Finding]) -> List<Row> {
   claim every row in result {
-    not row.is_here() and row.is_true_of(earlier, before, seen.here, now)
+    not row.is_here() and row.is_true_of(seen.earlier, before, seen.here, now)
   }
 
   claim every at in 0..before.size {
-    has_row(result, at) or is_matched(earlier, before[at], seen.here, now)
+    has_row(result, at) or is_matched(seen.earlier, before[at], seen.here, now)
   }
 
-  has_match = matches(earlier, before, seen.here, now)
+  has_match = matches(seen.earlier, before, seen.here, now)
   unmatched = List.filled_by(before.size, at => Size(at)).filter(at => not has_match[at])
-  fixed = seen.fixed_among(ways, earlier, before, unmatched)
+  fixed = seen.fixed_among(ways, before, unmatched)
 
   var rows = List<Row>()
   for i, at in unmatched {
     invariant every done in unmatched[..i] { has_row(rows, done) }
 
-    rows.push(Row {
-      verdict: earlier_verdict(seen.is_gone(earlier, before[at]), fixed.has(at)),
-      at,
-    })
+    rows.push(Row { verdict: earlier_verdict(seen.is_gone(before[at]), fixed.has(at)), at })
   }
 
   rows
@@ -198,8 +183,8 @@ pub fn run(earlier: SiteMap, here: SiteMap, scope: Scope, skip: Size) -> Text {
   ways = wayfinder.from_loads(here)
   now = findings.find(here, ways, :whole_site)
 
-  seen = Evidence(here)
-  rows = compare(earlier, before, seen, ways, now).filter(row => {
+  seen = Evidence(earlier, here)
+  rows = compare(before, seen, ways, now).filter(row => {
     if row.is_here() {
       now[row.at].is_in(here, scope)
     } else {
@@ -211,7 +196,7 @@ pub fn run(earlier: SiteMap, here: SiteMap, scope: Scope, skip: Size) -> Text {
     line = if row.is_here() {
       findings.describe(here, ways, now[row.at])
     } else if row.verdict is :retry and before[row.at] is :wrong_return(group) {
-      findings.describe(earlier, earlier_ways, :wrong_return(seen.left_to_try(earlier, group)))
+      findings.describe(earlier, earlier_ways, :wrong_return(seen.left_to_try(group)))
     } else {
       findings.describe(earlier, earlier_ways, before[row.at])
     }

@@ -61,22 +61,42 @@ test "a control is removed once its state is declared without it, unless focus h
 }
 
 test "a loop is gone once all its controls are, whatever its body" {
-  earlier = audited([], ["a Tab b Tab body Tab a"])
+  earlier = audited(["/ - - a b"], ["a Tab b Tab body Tab a"])
   expect verdicts(earlier, audited(["/ - - b"], [])) == ["retry | loop | / - a"]
   expect verdicts(earlier, audited(["/ - - c"], [])) == ["gone | loop | / - a"]
 }
 
 test "the body is never removed" {
-  earlier = audited(["/ - - a body"], ["body Tab a Enter body Tab body", "body F1 m:body Escape a"])
+  earlier = audited(
+    ["/ - - a body", "/ m - body"],
+    ["body Tab a Enter body Tab body", "body F1 m:body Escape a"],
+  )
   expect verdicts(earlier, audited(["/ - -", "/ m -"], []))
     == ["retry | return | / m body", "retry | jump | / - body", "retry | loop | / - body"]
 }
 
+const two_closings: List<Str> = ["a Enter m:x Escape b", "a Enter m:x Tab m:y Enter b"]
+
 test "a return is gone with its opener, or with every control that closed it wrongly" {
-  earlier = audited([], ["a Enter m:x Escape b", "a Enter m:x Tab m:y Enter b"])
+  earlier = audited(["/ - - a b", "/ m - x y"], two_closings)
   expect verdicts(earlier, audited(["/ - - a", "/ m - y"], [])) is [only]
     and only.starts_with("retry |")
   expect verdicts(earlier, audited([each("/ - - b", "/ m -")], [])) == ["gone | return | / m x"]
+}
+
+test "a control that the earlier site doesn't declare is neither gone nor left aside" {
+  var earlier = audited(["/ m - y", "/ n - v"], two_closings)
+  earlier.load("n:v Tab n:w Tab n:v")
+  here = audited(["/ - - a", "/ m - y", "/ n - v"], ["a Enter m:y Enter a", "n:v Tab out"])
+  deleted = audited(["/ - -", "/ m -", "/ n -"], [])
+  lines = ["return | / m x", "loop | / n v"]
+  expect verdicts(earlier, here) == lines.map(it => "retry | {it}")
+  expect verdicts(earlier, deleted) == lines.map(it => "retry | {it}")
+
+  earlier.declare("/ m - x y")
+  earlier.declare("/ n - v w")
+  expect verdicts(earlier, here) == lines.map(it => "fixed | {it}")
+  expect verdicts(earlier, deleted) == lines.map(it => "gone | {it}")
 }
 
 const seven_controls = "/ - - a b c d e f g"
@@ -118,7 +138,7 @@ test "a return isn't fixed by another key or opener, or by a closing whose openi
 }
 
 test "a return leaves a removed control's closing aside" {
-  earlier = audited([], ["a Enter m:x Escape b", "a Enter m:x Tab m:y Enter b"])
+  earlier = audited(["/ m - x y"], two_closings)
   var here = audited(["/ m - y"], [])
   expect verdicts(earlier, here) == ["retry | return | / m y"]
 
