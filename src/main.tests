@@ -1020,3 +1020,31 @@ test "a trap at a control that the earlier site doesn't declare isn't gone" {
     expect helper.retest() == ["gone | {trap}"]
   })
 }
+
+// ## Going further in
+
+test "a trap isn't fixed by a way into another dialog, until that leads back to the page" {
+  with_server(() => {
+    walk = "LOAD o, Enter s1 x"
+    var helper = after_audit("/ s1 Escape x", "{walk}, Tab s1 x, Shift+Tab s1 x, Escape s1 x")
+    helper.declare("/ s1 Escape x")
+    helper.walk("{walk}, Enter s2 y")
+    trap = "trap | / s1 x | no exit key leads out of x | load / - o then Enter Tab"
+    expect helper.retest() == ["retry | {trap}"]
+
+    helper.walk("Escape o, Tab - - -")
+    expect helper.retest() == ["fixed | {trap}"]
+  })
+}
+
+test "a trap in a nested dialog is fixed by a way to the one below it, and not to one beside it" {
+  with_server(() => {
+    var helper = after_audit("/ m/n - x", "LOAD m/n x, Tab m/n x, Shift+Tab m/n x")
+    helper.walk("LOAD m/n x, Enter m/k z")
+    trap = "trap | / m/n x | no exit key leads out of x | load / m/n x then Tab"
+    expect helper.retest() == ["retry | {trap}"]
+
+    helper.walk("Escape m y")
+    expect helper.retest() == ["fixed | {trap}"]
+  })
+}
