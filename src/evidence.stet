@@ -101,12 +101,16 @@ spec fn is_same_stop(earlier: SiteMap, stop: Stop, here: SiteMap, own: Stop) -> 
   any name: StopName { stop.is_named(earlier, name) and own.is_named(here, name) }
 }
 
-// Whether `end` is in none of the loop's states, nor in a dialog on top of one.
+// Whether `end` is in none of the loop's states, nor in a dialog on top of one. It may only be in a
+// dialog at all if one of those states is on top of it.
 spec fn is_clear_of(earlier: SiteMap, found: Loop, here: SiteMap, end: Stop) -> Bool {
-  here.nodes.get(end.node) is some(node) and every stop in found.members {
-    earlier.nodes.get(stop.node) is some(member)
-      and not node.place.state.is_within(member.place.state)
-  }
+  state = here.nodes.get(end.node)?.place.state else return false
+  (every stop in found.members {
+    earlier.nodes.get(stop.node) is some(member) and not state.is_within(member.place.state)
+  })
+    and (state.dialog == site.nothing or any stop in found.members {
+      earlier.nodes.get(stop.node) is some(member) and member.place.state.is_inside(state)
+    })
 }
 
 spec fn was_escaped(earlier: SiteMap, found: Loop, here: SiteMap) -> Bool {

@@ -1026,7 +1026,11 @@ fn Model.judge_loop(self, earlier: Model, members: [Stop]) -> Text {
   hops = @hops.keys().filter(it => @counts_for_loops(it.0.place, it.1, it.2.place))
   starts = if controls.is_empty() { members[..] } else { controls[..] }
   is_fixed = starts.filter(it => not @is_removed(earlier, it.place)).all(start => {
-    reachable(hops, start).any(end => members.all(it => not is_within(end.place, it.place)))
+    reachable(hops, start).any(end => {
+      members.all(it => not is_within(end.place, it.place))
+        and (state_of(end.place).ends_with(" -")
+          or members.any(it => is_above(it.place, end.place)))
+    })
   })
 
   if is_fixed { "fixed" } else { "retry" }
@@ -1171,6 +1175,14 @@ const long_site: Site = Site {
   stride: 1,
 }
 
+// Its dialogs are beside and on top of each other, and seldom lead back to a page.
+const wizard_site: Site = Site {
+  places: ["/ m/n/o x", "/ m/n x", "/ m/k x", "/ m x", "/ mn x", "/ s/n x", "/p m x", "/ - a"],
+  declarations: ["/ m/n/o - x", "/ m/n - x", "/ m/k Escape x", "/p m - x"],
+  stride: 0,
+  entrances: 7,
+}
+
 const retested_sites: List<Site> = [
   small_site,
   dropping_site,
@@ -1180,6 +1192,7 @@ const retested_sites: List<Site> = [
   long_site,
   typing_site,
   reloading_site,
+  wizard_site,
   Site { ..long_site, keys: keys + characters },
 ]
 
