@@ -156,7 +156,7 @@ A control is **removed** if the earlier site declares it, its state is declared 
 
 | Kind | Two match if they have | It's `fixed` if, leaving removed controls aside |
 |-|-|-|
-| `trap`, `loop` | A stop in common | From each of its controls, a chain of moves without a side trip leads to a place that's in none of its states, nor in a dialog on top of one. `- - -` will do. Chains go by stops. `body` isn't one of its controls, but a loop wholly at `body` is judged from its own stops, and is never `gone`. |
+| `trap`, `loop` | A stop in common | From each of its controls, a chain of moves without a side trip leads to a place that's in none of its states, nor in a dialog on top of one. It may pass through any dialog, but only end in one that one of those states is on top of. `- - -` will do. Chains go by stops. `body` isn't one of its controls, but a loop wholly at `body` is judged from its own stops, and is never `gone`. |
 | `unreachable`, `unreached` | The same place | Steps from a load get to it. |
 | `return` | The same opener and dialog | Each control and key that closed it wrongly has closed it back to that opener, in the unbroken run that opened it. |
 | `jump` | The same place and key | Its control is declared, and its key has gone from there to another declared control, or to `- - -`. |

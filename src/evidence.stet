@@ -1,6 +1,6 @@
 // Judges an earlier audit's finding by what has been declared and seen on this site ("here").
 import ./dialogs { Visit }
-import ./escapes
+import ./escapes { Ends }
 import ./findings { Finding }
 import ./loops { Loop }
 import ./order
@@ -342,17 +342,20 @@ fn Evidence.has_short_way_on(self, edit finder: Wayfinder, place: Place) -> Bool
 
 // ## Getting out of a loop
 
-// A loop is fixed if a chain gets out of `states` from each of `starts`, which are stops here.
-data WayOut { states: List<PageState>, starts: List<Stop> }
+// A loop is fixed if a chain gets to one of `ends` from each of `starts`, which are stops here.
+data WayOut { ends: Ends, starts: List<Stop> }
 
 spec fn WayOut.would_fix(self, earlier: SiteMap, found: Loop, here: SiteMap) -> Bool {
-  (every own in @starts { own.is_on(here) }) and every stop in found.members {
-    earlier.nodes.get(stop.node) is some(node)
-      and (any outer in @states { node.place.state.is_within(outer) })
-      and if is_start(earlier, found, stop) and not was_removed(earlier, here, node.place) {
-        any own in @starts { is_same_stop(earlier, stop, here, own) }
-      }
-  }
+  (every end: Stop {
+    if escapes.is_outside(here, @ends, end) { is_clear_of(earlier, found, here, end) }
+  })
+    and (every own in @starts { own.is_on(here) })
+    and every stop in found.members {
+      earlier.nodes.get(stop.node) is some(node)
+        and if is_start(earlier, found, stop) and not was_removed(earlier, here, node.place) {
+          any own in @starts { is_same_stop(earlier, stop, here, own) }
+        }
+    }
 }
 
 spec fn is_index_of(named: Map<StopName, Stop>, map: SiteMap) -> Bool {
@@ -384,8 +387,8 @@ fn Evidence.way_out(self, named: Map<StopName, Stop>, found: Loop) -> WayOut? {
     if not @removed.has(name.place) { starts.push(try named.get(name)) }
   }
 
-  states = escapes.outermost(found.members.map(stop => @earlier.place(stop.node).state))
-  WayOut { states, starts }
+  ends = Ends(found.members.map(stop => @earlier.place(stop.node).state))
+  WayOut { ends, starts }
 }
 
 // Returns the positions of the loops that have a way out from each of their starts.
@@ -394,13 +397,13 @@ fn Evidence.escaped_among(self, before: [Finding], unmatched: [Size]) -> Set<Siz
     before.get(at) is some(:closed_loop(found)) and was_escaped(@earlier, found, @here)
   }
 
-  // A page may have thousands of loops, so those in the same states share one search.
+  // A page may have thousands of loops, so those with the same ends share one search.
   named = stops_by_name(@here)
-  var groups = Map<List<PageState>, List<(Size, WayOut)>>()
+  var groups = Map<Ends, List<(Size, WayOut)>>()
   for at in unmatched {
-    invariant every states, group in groups {
+    invariant every ends, group in groups {
       every (i, way) in group {
-        way.states == states
+        way.ends == ends
           and before.get(i) is some(:closed_loop(found))
           and way.would_fix(@earlier, found, @here)
       }
@@ -408,13 +411,13 @@ fn Evidence.escaped_among(self, before: [Finding], unmatched: [Size]) -> Set<Siz
 
     :closed_loop(found) = before[at] else continue
     way = @way_out(named, found) else continue
-    groups.get_or_insert(way.states, []).push((at, way))
+    groups.get_or_insert(way.ends, []).push((at, way))
   }
 
   trips = SideTrips(@here)
   var escaped = Set<Size>()
-  for states, group in groups {
-    free = escapes.find(trips, states, group.flat_map(((_, way)) => way.starts))
+  for ends, group in groups {
+    free = escapes.find(trips, ends, group.flat_map(((_, way)) => way.starts))
     for (at, way) in group {
       if way.starts.all(stop => free.has(stop)) {
         proof if before[at] is :closed_loop(found) { way_out_fixes(way, @earlier, found, @here) }
@@ -428,10 +431,6 @@ fn Evidence.escaped_among(self, before: [Finding], unmatched: [Size]) -> Set<Siz
 
 proof fn way_out_fixes(way: WayOut, earlier: SiteMap, found: Loop, here: SiteMap) {
   require way.would_fix(earlier, found, here)
-  require every own in way.starts { escapes.gets_out(here, way.states, own) }
+  require every own in way.starts { escapes.gets_out(here, way.ends, own) }
   claim was_escaped(earlier, found, here)
-
-  prove every end: Stop {
-    if escapes.is_outside(here, way.states, end) { is_clear_of(earlier, found, here, end) }
-  }
 }

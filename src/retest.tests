@@ -181,19 +181,35 @@ test "a way out of a loop isn't joined across a gap" {
   expect verdict_on("loop", earlier, here) == "fixed"
 }
 
-test "a way out of a loop has to leave all of its states, and the dialogs on top of them" {
+test "a way out of a loop has to leave all of its states, and may pass through other dialogs" {
   (walk, verdict) = each(
     ("m:x Tab m/sure:yes", "retry"),
     ("m:x Tab n:z", "retry"),
     ("m:x Tab n/more:z", "retry"),
-    ("m:x Tab mn:z", "fixed"),
+    ("m:x Tab mn:z", "retry"),
+    ("m:x Tab mn:z Enter a", "fixed"),
     ("m:x Tab m/sure:yes Enter a", "fixed"),
-    ("m:x Tab /p:m:x", "fixed"),
+    ("m:x Tab /p:m:x", "retry"),
+    ("m:x Tab /p:m:x Escape /p::a", "fixed"),
   )
 
   // Its only stop in the dialog n is a body.
   earlier = audited([], ["m:x Tab n:body Tab m:x"])
   expect verdict_on("loop", earlier, audited([], [walk])) == verdict
+}
+
+test "a way out may end in a dialog below any of a loop's states, unless it's within another" {
+  (earlier_walk, end, verdict) = each(
+    ("m/n/o:x Tab m/n/o:x", "m/n:y", "fixed"),
+    ("m/n/o:x Tab m/n/o:x", "m:y", "fixed"),
+    ("m/n/o:x Tab m/n/o:x", "m/k:y", "retry"),
+    ("m/n/o:x Tab m/n/o:x", "/p:m:y", "retry"),
+    ("m/n/o:x Tab k/j:body Tab m/n/o:x", "k:y", "fixed"),
+    ("m/n/o:x Tab m:body Tab m/n/o:x", "m/n:y", "retry"),
+    ("m/n/o:x Tab body Tab m/n/o:x", "m:y", "retry"),
+  )
+  expect verdict_on("loop", audited([], [earlier_walk]), audited([], ["m/n/o:x Tab {end}"]))
+    == verdict
 }
 
 test "a link gets out of a loop if its key is declared here, whatever was declared earlier" {
