@@ -2,8 +2,6 @@
 
 ## Open questions
 - **Should a dialog still count as returning to its opener, after a press of the browser's inside it?** That press is taken as `FOCUS`, so it breaks the run as a click does. After `F1 faq x`, `Alt+Tab - - -`, `Alt+Tab faq x`, `Escape note`, the dialog has been left, and a trap at `note` may be hidden. It's the Escape that does it, so here rule 13 is taken to hold.
-- **What should a typed character that moves focus leave on the map?** That happens where a field passes focus on once it's full, and with a shortcut that isn't declared. Here it's a move by the key `(typed,hidden)`, so it has a line in `MAP`. With no move, a loop that someone had typed their way out of would be called a trap, and a control that they had typed their way to would be called unreachable (rules 1 and 4).
-- **Can a wrong return by a typed character be `fixed`?** Here it is once any typed character has closed the dialog properly from that control, since nothing says whether it was the same one.
 
 ## Rules that must always hold
 1. A loop is called a trap only after every declared exit key has been tried at every stop in it, and never if someone has been seen to get out, other than by a side trip or a press that's the browser's. A side trip is a link, or the opening of a dialog that has only been left by links and returns, by a key that isn't an exit key there.

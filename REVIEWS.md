@@ -1,5 +1,7 @@
 # Reviews
 
+The owner has decided all of the cases below. Cases 1, 2, 9, 10 and 13 were faults, and have been fixed. The rest are settled as the program stands.
+
 ## 2027-01-09, at 16a375c
 **No bug found.** The cases under "For the owner to decide" all follow the written rules, but could hurt a user. The first matters most.
 
