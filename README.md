@@ -189,7 +189,7 @@ Nothing limits the number of sites, so anyone with a token can fill the server. 
 
 A site may have 1,000 declared states, 50,000 declared controls, 50,000 places, 150,000 different moves, 150,000 different pairs of a move to `body` and a move made after it, 50,000 different wrong returns and 100,000 sessions. A declaration may have 1,000 controls and 16 keys. With that many places and moves, and the longest names, `FINDINGS` took under 4 seconds, and the server used about 500 MB (slow/full_site.py). With that many pairs too, it used about 900 MB. On one page with 75,000 different moves from `body`, `FINDINGS` took 12 seconds, and 34 if those led to 20,000 different places.
 
-With two sites that each have that many places and moves, `RETEST` took 5 to 9 seconds, and the server used about 1.1 GB, or 2.1 GB with that many pairs too. It works out all of both sites' findings, whatever the page, so it takes at least as long as `FINDINGS -` on each. Earlier loops in different sets of states each take their own search. With 5,000 that each ran through one shared dialog of 5,000 controls and through a dialog of their own, it took 10 seconds, and that grows with the product of the two numbers.
+With two sites that each have that many places and moves, `RETEST` took 5 to 9 seconds, and the server used about 1.1 GB, or 2.1 GB with that many pairs too. It works out all of both sites' findings, whatever the page, so it takes at least as long as `FINDINGS -` on each. Earlier loops share a search if their chains may end in the same states, so 50,000 in a wizard's dialogs took 3 seconds. Loops that are on top of different dialogs, or on different pages with no dialog open, each take their own. With 5,000 of those, whose way out led through 5,000 dialogs with short names, it took over a second, and that grows with the product of the two numbers.
 
 Two reports run at a time, including retests, and another gets `ERR busy` if it has waited 30 seconds. A report that runs out of memory ends its connection with no reply.
 

@@ -110,16 +110,36 @@ def islands(part):
 
 
 def chain(part):
-    """Those places, but the last, are one long way to the browser."""
+    """Those places, but the last, are one long way to the browser, which only Tab can move to."""
     last = PAGES * CONTROLS - 1
     for key in ["Tab", "Down", "Right"]:
         yield "LOAD", place(0, part * CONTROLS)
         for control in range(part * CONTROLS + 1, (part + 1) * CONTROLS + 1):
-            if control > last:
-                yield "LOAD", place(0, 0)
-                yield key, place(0, 0)
+            if control > last or (control == last and key != "Tab"):
+                yield "LOAD", place(0, control - last)
+                yield key, place(0, control - last)
             else:
                 yield key, place(0, control) if control < last else "- - -"
+
+
+def in_own_dialog(to):
+    """Moves a control to a dialog of its own, on top of the one that it was in."""
+    if to == "- - -":
+        return to
+    page, _, control = to.split()
+    return f"{page} {name('wizard/' + control.lstrip('x'))} {control}"
+
+
+def stuck_steps(part):
+    """Each island is in its own dialog."""
+    for key, to in islands(part):
+        yield key, in_own_dialog(to)
+
+
+def wizard(part):
+    """The chain goes through all of those dialogs, and so does the way out of each."""
+    for key, to in chain(part):
+        yield key, in_own_dialog(to)
 
 
 def fill(port, site, walk, pages, last_control=CONTROLS - 1):
@@ -220,6 +240,7 @@ def time_retests():
         (ring, mended, PAGES, CONTROLS - 1, ("still", "fixed")),
         (drops, drops, PAGES, "body", ("still", "unsure")),
         (islands, chain, 0, CONTROLS - 1, ("retry", "fixed")),
+        (stuck_steps, wizard, 0, CONTROLS - 1, ("retry", "fixed")),
     ]:
         with new_server() as (server, port):
             earlier, site = f"{before.__name__}-1", f"{after.__name__}-2"
