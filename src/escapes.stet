@@ -145,28 +145,10 @@ spec fn are_sources(map: SiteMap, sources: Map<Stop, List<Stop>>) -> Bool {
 
 // ## Lemmas
 
-proof fn nesting_carries_on(inner: PageState, middle: PageState, outer: PageState) {
-  require inner.is_inside(middle), middle.is_inside(outer)
-  claim inner.is_inside(outer)
-}
-
 proof fn below_is_clear(states: [PageState], state: PageState, below: PageState) {
   require states.has(state), state.is_inside(below)
   require every outer in states { not below.is_within(outer) }
   claim are_clear_from(states, below)
-
-  prove every end: PageState {
-    if below.is_inside(end) {
-      state.is_inside(end) and every outer in states { not end.is_within(outer) }
-    }
-  } by {
-    nesting_carries_on(state, below, end)
-    prove every outer in states {
-      if end.is_inside(outer) { below.is_inside(outer) }
-    } by {
-      nesting_carries_on(below, end, outer)
-    }
-  }
 }
 
 // If each is outside, or leads to an earlier one, they all get out.
