@@ -1,24 +1,15 @@
 # Notes
 
-## Open questions
-- **Should a dialog still count as returning to its opener, after a press of the browser's inside it?** That press is taken as `FOCUS`, so it breaks the run as a click does. After `F1 faq x`, `Alt+Tab - - -`, `Alt+Tab faq x`, `Escape note`, the dialog has been left, and a trap at `note` may be hidden. It's the Escape that does it, so here rule 13 is taken to hold.
-
 ## Rules that must always hold
-1. A loop is called a trap only after every declared exit key has been tried at every stop in it, and never if someone has been seen to get out, other than by a side trip or a press that's the browser's. A side trip is a link, or the opening of a dialog that has only been left by links and returns, by a key that isn't an exit key there.
-2. The steps that reproduce a finding are moves that someone really made, and each starts where the one before it ended.
+1. A loop is called a trap only after every declared exit key has been tried at every stop in it, and never if someone has been seen to get out, other than by a side trip. A press that's the browser's is no way out, so it never takes a trap off the list, or makes it `fixed`.
+2. The steps that reproduce a finding are moves that someone really made. Each starts where the one before it ended, and none leaves the body by a move that was only seen after arriving there some other way.
 3. Events on either side of a sequence gap are never joined into a move, and nor are events of different sessions.
 4. A control isn't called unreachable if the keyboard has reached it from a page load, other than by a press that's the browser's, or while exit keys are untried or undeclared at any stop that the keyboard reaches on its page.
-5. An event that was acknowledged is never lost, and one that's sent again is never counted twice.
+5. An event that was acknowledged is never lost, and keeps the meaning that it was stored with. One that's sent again is never counted twice.
 6. Nobody without a token reads or changes anything.
-7. Steps never leave the body by a move that was only seen after arriving there some other way.
-8. A retest calls nothing `fixed` just because it's no longer listed. That takes moves observed on the connection's site, and never joined across a gap, or for a missed control, a page that now loads with focus on it.
-9. A retest loses no earlier finding: each has its own line, or matches one that's listed for the whole site.
-10. A retest changes neither site.
-11. Nobody can read a typed character back, from a reply or from the server's data. A character is typed unless it's an exit key of the state where it's pressed, both in the latest declaration and in its own auditor's latest on that site, when the event arrives. So nothing that another auditor sends lets anyone read a character that its own auditor hasn't declared.
-12. Hiding typed characters changes no answer about an audit that has none.
-13. A press that's the browser's never takes a trap off the list, or makes it `fixed`.
-14. Nothing is `gone` because of a control that the earlier site doesn't declare.
-15. Events that are already stored keep their meaning.
+7. Nobody can read a typed character back, from a reply or from the server's data. So nothing that another auditor sends lets anyone read a character that its own auditor hasn't declared.
+8. A retest drops no earlier finding without evidence. Each has its own line, or matches one that's listed for the whole site. It's only `fixed` by moves that were observed on the connection's site, or for a missed control, by a page that now loads with focus on it. It's never `gone` because of a control that the earlier site doesn't declare.
+9. A retest changes neither site.
 
 ## Other rules
 - A page state is a page, as the helper names it, with the dialog that's open on it. A helper that wants to tell more states apart, such as an expanded menu, gives them different page names.
@@ -41,6 +32,7 @@
 - A session's last place is that of its last stored event on any page. An event that got `ERR conflict` or `OK old` doesn't change it.
 - Controls are only missed in a state that keys have entered from a page load. That goes by the map, however focus came to the body on the way, and so does which controls are reached.
 - The keyboard reaches a drop if it reaches the place that it drops from. It reaches a body's shared stop by a load, an unjoined press that counts as reaching it, or a move from a place that it reaches on another page.
+- A load, a click, a gap and a press that's the browser's each break a run of key presses. So switching windows inside a dialog breaks it, as a click does.
 - A return is only judged if the dialog was opened and closed in one unbroken run of key presses, on the same page, and neither by Tab nor Shift+Tab. Closing back to the body that it was opened from is no wrong return.
 - Skipping forward in reading order isn't a jump, and nor is a dialog's wrapping between its first and last controls.
 - A detour is measured within one state, and only once Tab has been tried where it starts. It counts only a way that steps could take, in which a typed character is a press like any other.
