@@ -69,3 +69,25 @@ pub fn Audit.ask(self, line: Str) -> List<Text> {
 pub fn Audit.retest(self, earlier: Audit, scope: protocol.Scope = :whole_site) -> List<Text> {
   retest.run(earlier.map(), @map(), scope, 0).lines()[1..].map(it => copy it)
 }
+
+// ## Reading a listing
+
+pub fn columns(line: Str) -> List<Text> { line.split_text(" | ").map(column => copy column) }
+
+// Returns the columns of each of a listing's lines.
+pub fn Audit.rows(self, query: Str) -> List<List<Text>> { @ask(query).map(line => columns(line)) }
+
+// Returns the findings of one kind.
+pub fn Audit.found(self, kind: Str) -> List<Text> {
+  @ask("FINDINGS -").filter(line => columns(line)[0] == kind)
+}
+
+// Returns the steps of the findings of one kind.
+pub fn Audit.steps_of(self, kind: Str) -> List<Text> { @found(kind).map(line => columns(line)[3]) }
+
+// Returns the steps of UNTRIED's first line for a place.
+pub fn Audit.steps_to(self, word: Str) -> Text {
+  rows = @rows("UNTRIED -")
+  row = rows.first_where(it => it[0] == place(word).text()) else panic("it has an untried key")
+  row[2]
+}

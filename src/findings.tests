@@ -129,11 +129,6 @@ test "a large loop names only its first controls" {
   expect audit.ask("FINDINGS -") is [only] and only.contains("h, i, j and 2 more, but")
 }
 
-// Returns the findings of one kind.
-fn Audit.found(self, kind: Str) -> List<Text> {
-  @ask("FINDINGS -").filter(it => it.starts_with("{kind} |"))
-}
-
 test "a dialog that doesn't return to its opener is reported once, with the shortest way through" {
   var audit = Audit()
   audit.load("body Tab ask Enter help:a Tab help:b Tab help:a Tab help:b Escape body")
@@ -264,11 +259,6 @@ test "a way through the body that nobody took doesn't hide a detour" {
   expect audit.found("detour") == [
     "detour | / - a | b is read next, but the shortest known way is 6 presses | load / - body then Tab*8",
   ]
-}
-
-// Returns the steps of the findings of one kind.
-fn Audit.steps_of(self, kind: Str) -> List<Text> {
-  @found(kind).map(line => copy line.split_text(" | ").list()[3])
 }
 
 test "a dialog that's opened from the body is opened after the same arrival" {

@@ -570,10 +570,6 @@ fn Model.detours(self, declaration: Str) -> List<(Text, Text)> {
   found
 }
 
-fn Audit.rows(self, query: Str) -> List<List<Text>> {
-  @ask(query).map(line => line.split_text(" | ").map(column => copy column))
-}
-
 fn check_map(audit: Audit, model: Model) {
   var listed = Map<(Text, Text, Text), Int>()
   for state in Set.of(model.site.places.filter(it => it != out).map(it => copy state_of(it))) {
@@ -1151,7 +1147,7 @@ fn check_retest(site: Site, seed: Int) -> List<Text> {
     for i, (verdict, row) in expected {
       if verdict == "retry" and row[0] == "return" {
         ["retry", "return", place, message, directions] =
-          lines[i].split_text(" | ").list() else panic("it should be a return to retry")
+          audits.columns(lines[i]) else panic("it should be a return to retry")
         left = here.model.left_to_try(earlier.model, earlier.visits_in(row))
         check_return_steps(
           Model { ..earlier.model, visits: Set.of(left) },
@@ -1221,8 +1217,6 @@ test "retests agree with the model from any seed" (seed: u32) {
 
 // ## Giving up
 
-fn Audit.traps(self) -> List<Text> { @ask("FINDINGS -").filter(it => it.starts_with("trap |")) }
-
 // This goes by the harm, and not by the model. The earlier audit is the same as this one was.
 test "wherever an auditor gives up, and however, every trap stays and none is fixed" {
   set_time_limit(120s)
@@ -1240,9 +1234,9 @@ test "wherever an auditor gives up, and however, every trap stays and none is fi
         }
       }
 
-      expect here.traps() == earlier.traps()
+      expect here.found("trap") == earlier.found("trap")
       expect not here.retest(earlier).any(it => it.starts_with("fixed |"))
-      trap_count += earlier.traps().size
+      trap_count += earlier.found("trap").size
     }
   }
 

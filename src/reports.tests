@@ -73,13 +73,6 @@ test "a route uses Tab where another key goes to the same place" {
   expect audit.ask("UNTRIED /") == ["/ - b | Shift+Tab | load / - a then Tab"]
 }
 
-// Returns the steps that UNTRIED gives for a place.
-fn Audit.steps_to(self, place: Str) -> Text {
-  lines = @ask("UNTRIED -")
-  line = lines.first_where(it => it.starts_with("{place} |")) else panic("it has an untried key")
-  line.split_text(" | ").list()[2]
-}
-
 test "steps go on from the body as someone did who had come there the same way" {
   var audit = Audit()
   audit.declare("/cart - - logo search size pay")
@@ -112,18 +105,18 @@ test "a move from the body after a gap or a click isn't one after a load" {
   audit.send("KEY s 3 Enter / - body")
   audit.send("KEY s 4 Tab / - c")
   audit.click("body Tab d")
-  expect audit.steps_to("/ - c") == "focus / - c"
-  expect audit.steps_to("/ - d") == "focus / - d"
+  expect audit.steps_to("c") == "focus / - c"
+  expect audit.steps_to("d") == "focus / - d"
 
   audit.load("body Tab c")
-  expect audit.steps_to("/ - c") == "load / - body then Tab"
-  expect audit.steps_to("/ - d") == "focus / - d"
+  expect audit.steps_to("c") == "load / - body then Tab"
+  expect audit.steps_to("d") == "focus / - d"
 }
 
 test "steps may close a dialog back to the body that opened it" {
   var audit = Audit()
   audit.load("body Tab cookies:accept Enter body Tab a")
-  expect audit.steps_to("/ - a") == "load / - body then Tab Enter Tab"
+  expect audit.steps_to("a") == "load / - body then Tab Enter Tab"
 }
 
 // Returns the keys and the steps of each of UNTRIED's lines for the body of the page "/".
@@ -166,34 +159,34 @@ test "steps combine sessions at a control" {
   var audit = Audit()
   audit.load("body Tab a Tab b")
   audit.click("b Tab c")
-  expect audit.steps_to("/ - c") == "load / - body then Tab*3"
+  expect audit.steps_to("c") == "load / - body then Tab*3"
 }
 
 test "a key whose name looks like a repeat isn't printed as one" {
   var audit = Audit()
   audit.declare("/ - *")
   audit.load("a Tab*2 b Tab*2 c * d * e")
-  expect audit.steps_to("/ - b") == "load / - a then Tab*2*1"
-  expect audit.steps_to("/ - d") == "load / - a then Tab*2*2 *"
-  expect audit.steps_to("/ - e") == "load / - a then Tab*2*2 **2"
+  expect audit.steps_to("b") == "load / - a then Tab*2*1"
+  expect audit.steps_to("d") == "load / - a then Tab*2*2 *"
+  expect audit.steps_to("e") == "load / - a then Tab*2*2 **2"
 }
 
 test "steps only have a typed character where they can't do without" {
   var audit = Audit()
   audit.load("a c c 1 d 2 e")
-  expect audit.steps_to("/ - e") == "load / - a then (typed,hidden)*3"
+  expect audit.steps_to("e") == "load / - a then (typed,hidden)*3"
 
   audit.load("a Down b Down c")
-  expect audit.steps_to("/ - e") == "load / - a then Down*2 (typed,hidden)*2"
+  expect audit.steps_to("e") == "load / - a then Down*2 (typed,hidden)*2"
 }
 
 test "a closing and a typed character count alike in steps, so the fewest presses decide" {
   var audit = Audit()
   audit.load("a Enter m:x Tab m:y Escape c")
   audit.load("a b b Tab c")
-  expect audit.steps_to("/ - c") == "load / - a then (typed,hidden) Tab"
+  expect audit.steps_to("c") == "load / - a then (typed,hidden) Tab"
 
   audit.load("a Enter m:x Enter d")
   audit.load("a b b Tab c Tab d")
-  expect audit.steps_to("/ - d") == "load / - a then Enter*2"
+  expect audit.steps_to("d") == "load / - a then Enter*2"
 }

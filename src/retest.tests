@@ -1,4 +1,4 @@
-import ./audits { Audit }
+import ./audits { columns, Audit }
 
 // Takes the arguments of each DECLARE, and sessions that each begin with a load.
 fn audited(declarations: [Str], walks: [Str]) -> Audit {
@@ -10,7 +10,7 @@ fn audited(declarations: [Str], walks: [Str]) -> Audit {
 
 // Returns each line's verdict, kind and place.
 fn verdicts(earlier: Audit, here: Audit, scope: Scope = :whole_site) -> List<Text> {
-  here.retest(earlier, scope).map(line => line.split_text(" | ").list()[..3].join(" | "))
+  here.retest(earlier, scope).map(line => columns(line)[..3].join(" | "))
 }
 
 test "a trap is new if nothing matches it, and a loop or an unreached control isn't listed" {
@@ -114,8 +114,9 @@ test "a jump or a detour is gone with the control where it starts" {
 
 // Returns the verdict on the only line of this kind.
 fn verdict_on(kind: Str, earlier: Audit, here: Audit) -> Text {
-  [line] = verdicts(earlier, here).filter(it => it.contains("| {kind} |")) else panic("there's one")
-  line.cut(' ').0
+  rows = here.retest(earlier).map(line => columns(line))
+  [row] = rows.filter(it => it[1] == kind) else panic("there's one")
+  row[0]
 }
 
 test "a missed control is fixed by a load there, and not by keys that steps couldn't follow" {

@@ -1,4 +1,4 @@
-import ./audits { Audit }
+import ./audits { place, Audit }
 import ./site { KeyName }
 
 test "a site at its quota can still replace a declaration, and doesn't hold up other sites" {
@@ -30,19 +30,15 @@ test "the quota of declared controls is for all of a site's page states together
 
 const session_key: SessionKey = ("shop", "ann", "s")
 
-fn at(control: Name) -> Place {
-  Place { state: PageState { page: "/", dialog: "-" }, control }
-}
-
-fn tab(number: sessions.EventNumber, control: Name) -> Event {
-  Event { number, action: :press("Tab"), place: at(control) }
+fn tab(number: sessions.EventNumber, to: Str) -> Event {
+  Event { number, action: :press("Tab"), place: place(to) }
 }
 
 test "a new session, place or move is refused at its quota, and a known one isn't" {
   var state = State {}
   quotas = Quotas { sessions: 1, places: 2, moves: 2 }
   for i, control in ["a", "b", "a", "b"] {
-    _ = state.record(session_key, tab(i + 1, Name(control)), quotas)
+    _ = state.record(session_key, tab(i + 1, control), quotas)
   }
 
   other_key: SessionKey = ("shop", "bo", "s")
@@ -54,10 +50,10 @@ test "a new session, place or move is refused at its quota, and a known one isn'
 test "a wrong return is refused at its quota" {
   var state = State {}
   quotas = Quotas { wrong_returns: 0 }
-  help = Place { state: PageState { page: "/", dialog: "help" }, control: "close" }
+  opening = Event { number: 2, action: :press("Enter"), place: place("help:close") }
   _ = state.record(session_key, tab(1, "a"), quotas)
-  _ = state.record(session_key, Event { number: 2, action: :press("Enter"), place: help }, quotas)
-  closing = Event { number: 3, action: :press("Escape"), place: at("b") }
+  _ = state.record(session_key, opening, quotas)
+  closing = Event { number: 3, action: :press("Escape"), place: place("b") }
   expect state.record(session_key, closing, quotas) fails :full
 }
 
@@ -65,7 +61,7 @@ test "a new passage through the body is refused at its quota, and a known one is
   var state = State {}
   quotas = Quotas { passages: 1 }
   for i, control in ["a", "body", "a", "body", "a", "body"] {
-    _ = state.record(session_key, tab(i + 1, Name(control)), quotas)
+    _ = state.record(session_key, tab(i + 1, control), quotas)
   }
 
   expect state.record(session_key, tab(7, "b"), quotas) fails :full
@@ -85,13 +81,13 @@ fn is_allowed(make_edit: fn(edit State) fails Rejection) -> Bool {
 test "the rules refuse to forget a session, or to save a move to an unknown place" {
   expect is_allowed(state => { _ = state.record(session_key, tab(2, "b")) })
   expect not is_allowed(state => state.sessions.remove(session_key))
-  stray = Move { from: at("a"), key: "Tab", to: at("x") }
+  stray = Move { from: place("a"), key: "Tab", to: place("x") }
   expect not is_allowed(state => state.moves.put(("shop", stray), Tally { times: 1 }))
 }
 
 test "the rules refuse a passage whose moves aren't on the map, or don't meet" {
-  arriving = Move { from: at("a"), key: "Tab", to: at("body") }
-  leaving = Move { from: at("body"), key: "Tab", to: at("a") }
+  arriving = Move { from: place("a"), key: "Tab", to: place("body") }
+  leaving = Move { from: place("body"), key: "Tab", to: place("a") }
   (passage, is_valid) = each(
     (Passage { arriving, leaving }, true),
     (Passage { arriving, leaving: Move { ..leaving, key: "End" } }, false),
@@ -131,10 +127,10 @@ test "moves that were saved without their arrivals have steps that begin with fo
 // body for an arrival.
 fn Audit.load_as_before(edit self, walk: Str) {
   words = walk.words().list()
-  var from = audits.place(words[0]), approach = Approach.by_load
+  var from = place(words[0]), approach = Approach.by_load
   @load(words[0])
   for i in 1..words.size by 2 {
-    move = Move { from, key: KeyName(words[i]), to: audits.place(words[i + 1]) }
+    move = Move { from, key: KeyName(words[i]), to: place(words[i + 1]) }
     @state.add_move("shop", move, none, if from.is_body() { approach } else { :unknown })
     from = move.to
     approach = :by_move(move)
@@ -214,7 +210,11 @@ test "a visit that was saved so that steps can't follow it doesn't displace one 
 
 test "a character goes by the exit keys of the state that it's pressed in, on its own site" {
   var audit = Audit()
-  audit.state.declare("blog", "ann", at("a").state, Declaration { exit_keys: ["q"], controls: [] })
+  audit.state.declare("blog", "ann", place("a").state, Declaration {
+    exit_keys: ["q"],
+    controls: [],
+  })
+
   audit.declare("/ m q x")
   audit.load("a q m:x Q m:x Shift+q m:x %71 m:x q a")
   expect audit.ask("MAP / -") == ["a | (typed,hidden) | / m x | 1 time"]
@@ -254,13 +254,14 @@ test "a press that's the browser's is stored just as a click at its place would 
   pressed.load("a Enter m:x")
 
   var clicked = copy pressed
-  place = audits.place(to).text()
-  pressed.send("KEY s1 3 {key} {place}")
-  clicked.send("FOCUS s1 3 {place}")
-  expect pressed.rows() == clicked.rows()
+  reached = place(to).text()
+  pressed.send("KEY s1 3 {key} {reached}")
+  clicked.send("FOCUS s1 3 {reached}")
+  expect pressed.stored() == clicked.stored()
 }
 
-fn Audit.rows(self) -> (List<((Name, Place), Arrivals)>, List<((Name, Move), Tally)>, Session) {
+// Returns its places, its moves and its first session.
+fn Audit.stored(self) -> (List<((Name, Place), Arrivals)>, List<((Name, Move), Tally)>, Session) {
   (
     @state.places.all().to_list(),
     @state.moves.all().to_list(),
@@ -290,7 +291,7 @@ test "the browser's presses that an older version stored are still moves" {
 test "a declaration that an older version stored is nobody's own" {
   var audit = Audit()
   declaration = Declaration { exit_keys: ["q", "F6"], controls: ["a"] }
-  audit.state.declarations.put(("shop", at("a").state), declaration)
+  audit.state.declarations.put(("shop", place("a").state), declaration)
   audit.load("a q a F6 out")
   expect audit.ask("MAP / -") == ["a | F6 | - - - | 1 time"]
   expect audit.ask("UNTRIED /") == ["/ - a | Tab Shift+Tab q | load / - a"]
