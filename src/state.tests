@@ -1,6 +1,14 @@
 import ./audits { place, Audit }
 import ./site { KeyName }
 
+const session_key: SessionKey = ("shop", "ann", "s")
+
+fn tab(number: sessions.EventNumber, to: Str) -> Event {
+  Event { number, action: :press("Tab"), place: place(to) }
+}
+
+// ## Quotas
+
 test "a site at its quota can still replace a declaration, and doesn't hold up other sites" {
   var state = State {}
   quotas = Quotas { declarations: 1 }
@@ -26,12 +34,6 @@ test "the quota of declared controls is for all of a site's page states together
   state.declare("shop", "ann", cart, two, quotas)
   state.declare("shop", "ann", cart, two, quotas)
   expect state.declare("shop", "ann", PageState { ..cart, dialog: "help" }, two, quotas) fails :full
-}
-
-const session_key: SessionKey = ("shop", "ann", "s")
-
-fn tab(number: sessions.EventNumber, to: Str) -> Event {
-  Event { number, action: :press("Tab"), place: place(to) }
 }
 
 test "a new session, place or move is refused at its quota, and a known one isn't" {
@@ -66,6 +68,15 @@ test "a new passage through the body is refused at its quota, and a known one is
 
   expect state.record(session_key, tab(7, "b"), quotas) fails :full
 }
+
+test "typing is accepted on a site that has no room for another move" {
+  var state = State {}
+  quotas = Quotas { moves: 0 }
+  _ = state.record(session_key, tab(1, "a"), quotas)
+  expect state.record(session_key, Event { ..tab(2, "a"), action: :press("x") }, quotas) == :typed
+}
+
+// ## Rules
 
 // Returns whether the rules allow this edit, after one event.
 fn is_allowed(make_edit: fn(edit State) fails Rejection) -> Bool {
@@ -102,26 +113,66 @@ test "the rules refuse a passage whose moves aren't on the map, or don't meet" {
   })
 }
 
-// Leaves the moves as the first version saved them.
-fn Audit.forget_arrivals(edit self) {
-  for key in @state.passages.all().keys() { @state.passages.remove(key) }
-  for (key, tally) in @state.moves.all().to_list() {
-    @state.moves.put(key, Tally { times: tally.times, returns: tally.returns })
-  }
-}
+// ## Typed characters, and the browser's presses
 
-test "moves that were saved without their arrivals have steps that begin with focus" {
+test "a character goes by the exit keys of the state that it's pressed in, on its own site" {
   var audit = Audit()
-  audit.load("body Tab a Enter m:body Tab m:x Escape b")
-  audit.forget_arrivals()
+  audit.state.declare("blog", "ann", place("a").state, Declaration {
+    exit_keys: ["q"],
+    controls: [],
+  })
 
-  finding = "return | / m x | Escape closes it and goes to b, but it was opened from a"
-  expect audit.ask("FINDINGS /") == ["{finding} | focus / m x then Escape"]
-  expect audit.ask("UNTRIED /").has("/ - a | Tab Shift+Tab | focus / - a")
+  audit.declare("/ m q x")
+  audit.load("a q m:x Q m:x Shift+q m:x %71 m:x q a")
+  expect audit.ask("MAP / -") == ["a | (typed,hidden) | / m x | 1 time"]
+  expect audit.ask("MAP / m") == ["x | q | / - a | 1 time"]
 
-  audit.load("body Tab a Enter m:body Tab m:x")
-  expect audit.ask("FINDINGS /") == ["{finding} | load / - body then Tab Enter Tab Escape"]
+  audit.declare("/ m - x")
+  audit.load("m:x q m:x")
+  expect audit.ask("MAP / m") == ["x | q | / - a | 1 time"]
 }
+
+test "no declaration makes a typed move count as trying an exit key" {
+  var audit = Audit()
+  audit.declare("/ - {typed_key} a")
+  audit.load("a q b")
+  expect audit.ask("UNTRIED /")[0] == "/ - a | Tab Shift+Tab (typed hidden) | load / - a"
+}
+
+// Returns its places, its moves and its first session.
+fn Audit.stored(self) -> (List<((Name, Place), Arrivals)>, List<((Name, Move), Tally)>, Session) {
+  (
+    @state.places.all().to_list(),
+    @state.moves.all().to_list(),
+    @state.session(("shop", "ann", "s1")),
+  )
+}
+
+test "a press that's the browser's is stored just as a click at its place would be" {
+  (key, to) = each(("F5", "m:x"), ("Ctrl+r", "body"), ("Alt+Tab", "out"), ("q", "out"))
+  var pressed = Audit()
+  pressed.declare("/ - {key} a")  // It isn't pressed in this state.
+  pressed.load("a Enter m:x")
+
+  var clicked = copy pressed
+  reached = place(to).text()
+  pressed.send("KEY s1 3 {key} {reached}")
+  clicked.send("FOCUS s1 3 {reached}")
+  expect pressed.stored() == clicked.stored()
+}
+
+test "a reload that isn't joined is no click, and another key that reloads is a move" {
+  var audit = Audit()
+  audit.declare("/ - - a z")
+  audit.load("a Shift+F5 a Ctrl+R a")
+  expect audit.ask("MAP / -") == ["a | Ctrl+R | / - a | 1 time", "a | Shift+F5 | / - a | 1 time"]
+  expect audit.ask("FINDINGS -").any(it => it.starts_with("unreached | / - z |"))
+
+  audit.send("KEY s1 9 F5 / - z")
+  expect not audit.ask("FINDINGS -").any(it => it.contains("| / - z |"))
+}
+
+// ## Data from older versions
 
 // Sends a session's events as the version before stops did, which took a press that stays at the
 // body for an arrival.
@@ -135,6 +186,35 @@ fn Audit.load_as_before(edit self, walk: Str) {
     from = move.to
     approach = :by_move(move)
   }
+}
+
+// Leaves the moves as the first version saved them.
+fn Audit.forget_arrivals(edit self) {
+  for key in @state.passages.all().keys() { @state.passages.remove(key) }
+  for (key, tally) in @state.moves.all().to_list() {
+    @state.moves.put(key, Tally { times: tally.times, returns: tally.returns })
+  }
+}
+
+// Adds a session as one or the other of the older versions saved it.
+fn saved_without_stops(walk: Str) -> Audit {
+  var audit = Audit()
+  audit.load_as_before(walk)
+  if each(false, true) { audit.forget_arrivals() }
+  audit
+}
+
+test "moves that were saved without their arrivals have steps that begin with focus" {
+  var audit = Audit()
+  audit.load("body Tab a Enter m:body Tab m:x Escape b")
+  audit.forget_arrivals()
+
+  finding = "return | / m x | Escape closes it and goes to b, but it was opened from a"
+  expect audit.ask("FINDINGS /") == ["{finding} | focus / m x then Escape"]
+  expect audit.ask("UNTRIED /").has("/ - a | Tab Shift+Tab | focus / - a")
+
+  audit.load("body Tab a Enter m:body Tab m:x")
+  expect audit.ask("FINDINGS /") == ["{finding} | load / - body then Tab Enter Tab Escape"]
 }
 
 test "steps don't take a press that stayed at the body for an arrival, even if it was saved as one" {
@@ -155,14 +235,6 @@ test "a finding has steps even if its press at the body was only saved after one
     "jump | / - body | Tab goes against reading order, to a | focus / - body then Tab",
     "loop | / - body | nobody has got out of body, but 2 moves are untried | load / - body",
   ]
-}
-
-// Adds a session as one or the other of the older versions saved it.
-fn saved_without_stops(walk: Str) -> Audit {
-  var audit = Audit()
-  audit.load_as_before(walk)
-  if each(false, true) { audit.forget_arrivals() }
-  audit
 }
 
 test "a key that was saved without its stop has to be tried again" {
@@ -208,76 +280,12 @@ test "a visit that was saved so that steps can't follow it doesn't displace one 
   expect audit.ask("FINDINGS /") is [only] and only.ends_with("| load / - a then Enter Escape")
 }
 
-test "a character goes by the exit keys of the state that it's pressed in, on its own site" {
-  var audit = Audit()
-  audit.state.declare("blog", "ann", place("a").state, Declaration {
-    exit_keys: ["q"],
-    controls: [],
-  })
-
-  audit.declare("/ m q x")
-  audit.load("a q m:x Q m:x Shift+q m:x %71 m:x q a")
-  expect audit.ask("MAP / -") == ["a | (typed,hidden) | / m x | 1 time"]
-  expect audit.ask("MAP / m") == ["x | q | / - a | 1 time"]
-
-  audit.declare("/ m - x")
-  audit.load("m:x q m:x")
-  expect audit.ask("MAP / m") == ["x | q | / - a | 1 time"]
-}
-
-test "no declaration makes a typed move count as trying an exit key" {
-  var audit = Audit()
-  audit.declare("/ - {typed_key} a")
-  audit.load("a q b")
-  expect audit.ask("UNTRIED /")[0] == "/ - a | Tab Shift+Tab (typed hidden) | load / - a"
-}
-
-test "typing is accepted on a site that has no room for another move" {
-  var state = State {}
-  quotas = Quotas { moves: 0 }
-  _ = state.record(session_key, tab(1, "a"), quotas)
-  expect state.record(session_key, Event { ..tab(2, "a"), action: :press("x") }, quotas) == :typed
-}
-
 test "characters that an older version stored stay as they are" {
   var audit = Audit()
   audit.load_as_before("a x a y b")
   audit.load("a x a y b")
   expect audit.ask("MAP / -")
     == ["a | (typed,hidden) | / - b | 1 time", "a | x | / - a | 1 time", "a | y | / - b | 1 time"]
-}
-
-test "a press that's the browser's is stored just as a click at its place would be" {
-  (key, to) = each(("F5", "m:x"), ("Ctrl+r", "body"), ("Alt+Tab", "out"), ("q", "out"))
-  var pressed = Audit()
-  pressed.declare("/ - {key} a")  // It isn't pressed in this state.
-  pressed.load("a Enter m:x")
-
-  var clicked = copy pressed
-  reached = place(to).text()
-  pressed.send("KEY s1 3 {key} {reached}")
-  clicked.send("FOCUS s1 3 {reached}")
-  expect pressed.stored() == clicked.stored()
-}
-
-// Returns its places, its moves and its first session.
-fn Audit.stored(self) -> (List<((Name, Place), Arrivals)>, List<((Name, Move), Tally)>, Session) {
-  (
-    @state.places.all().to_list(),
-    @state.moves.all().to_list(),
-    @state.session(("shop", "ann", "s1")),
-  )
-}
-
-test "a reload that isn't joined is no click, and another key that reloads is a move" {
-  var audit = Audit()
-  audit.declare("/ - - a z")
-  audit.load("a Shift+F5 a Ctrl+R a")
-  expect audit.ask("MAP / -") == ["a | Ctrl+R | / - a | 1 time", "a | Shift+F5 | / - a | 1 time"]
-  expect audit.ask("FINDINGS -").any(it => it.starts_with("unreached | / - z |"))
-
-  audit.send("KEY s1 9 F5 / - z")
-  expect not audit.ask("FINDINGS -").any(it => it.contains("| / - z |"))
 }
 
 test "the browser's presses that an older version stored are still moves" {
