@@ -4,11 +4,9 @@ import server/scenarios {
   power_loss, start, checkpoint, count_files_containing, count_writes_containing, send_sigterm,
   set_disk_fault, wait, write_bytes,
 }
+import ./clients { ann, bo, closes_with, greet, send, Helper }
 
 with scenarios
-
-const ann = "ann-0123456789abcdef"
-const bo = "bo-0123456789abcdefg"
 
 fn with_server(scenario: fn()) {
   scenarios.run(
@@ -16,21 +14,6 @@ fn with_server(scenario: fn()) {
     settings: ["--listen", "127.0.0.1:8090", "TOKENS=ann:{ann},bo:{bo}"],
     scenario,
   )
-}
-
-// Sends lines on the named connection, which stays open. Returns the replies, if there were any.
-fn send(connection: Str, lines: Str) -> Text {
-  write_bytes(connection, "{lines}\n", 10s).bytes().utf8_lossy().trim_end()
-}
-
-// Returns whether these lines get just this reply, and then the connection is closed.
-fn closes_with(connection: Str, lines: Str, expected: Str) -> Bool {
-  reply = write_bytes(connection, "{lines}\n", 10s)
-  reply.bytes() == "{expected}\n" and reply.is_closed()
-}
-
-fn greet(connection: Str, token: Str = ann, site_name: Str = "shop") {
-  expect send(connection, "HELLO {token} {site_name}") == "OK"
 }
 
 test "a wrong token closes the connection, and the lines after it aren't run" {
@@ -266,63 +249,12 @@ test "whatever fails, a move from the body is kept together with what it followe
   })
 }
 
-// One session. Each test that makes one runs again with a restart after every event.
-type Helper { site_name: Text, restarts: Bool, sent: Int = 0 }
-
-fn Helper.new() -> Helper { Helper.on("shop", each(false, true)) }
-
-fn Helper.on(site_name: Str, restarts: Bool) -> Helper {
-  helper = Helper { site_name, restarts }
-  greet(helper.connection(), ann, site_name)
-  helper
-}
-
-fn Helper.connection(self) -> Text { "{@site_name}-{@sent}" }
-
-fn Helper.declare(self, arguments: Str) {
-  expect send(@connection(), "DECLARE {arguments}") == "OK"
-}
-
-// Takes events such as "LOAD a, Enter faq close, Tab /p - b". A place is on the page "/", with no
-// dialog open, unless it says otherwise.
-fn Helper.walk(edit self, events: Str) {
-  for event in events.split(',') { @send_event(event, @sent + 1, "OK") }
-}
-
-// Sends a key press that follows a lost event.
-fn Helper.press_after_gap(edit self, event: Str) { @send_event(event, @sent + 2, "OK unjoined") }
-
-fn Helper.send_event(edit self, event: Str, number: Int, reply: Str) {
-  words = event.words().list()
-  place = ["", "/ - ", "/ ", ""][words.size - 1] + words[1..].join(" ")
-  start_of_line = match words[0] {
-    "LOAD" | "FOCUS" => "{words[0]} s {number}"
-    else => "KEY s {number} {words[0]}"
-  }
-
-  expect send(@connection(), "{start_of_line} {place}") == reply
-  if @restarts {
-    power_loss()
-    start([])
-  }
-
-  @sent = number
-  greet(@connection(), ann, @site_name)
-}
-
-// Returns the lines of a listing, without its heading.
-fn Helper.ask(self, query: Str) -> List<Text> {
-  lines = send(@connection(), query).lines().map(it => copy it)
-  expect lines[0] == "OK {lines.size - 1} of {lines.size - 1}"
-  lines[1..]
-}
-
 test "a control isn't unreachable while the keyboard reaches an undeclared state on its page" {
   with_server(() => {
     var helper = Helper()
     helper.declare("/ - - a z")
-    helper.walk("LOAD a, Tab - - -, LOAD a, Shift+Tab - - -")
-    helper.walk("LOAD a, Enter m x, Tab m x, Shift+Tab m x")
+    helper.walk("LOAD a, Tab out, LOAD a, Shift+Tab out")
+    helper.walk("LOAD a, Enter m:x, Tab m:x, Shift+Tab m:x")
     expect helper.ask("FINDINGS /") == [
       "loop | / m x | nobody has got out of x, but its exit keys aren't declared | load / - a then Enter Tab",
       "unreached | / - z | no move gets here yet, but this page has an undeclared state | load / - a then Tab",
@@ -372,7 +304,7 @@ test "a way out of the body after a load isn't a way out of a trap that drops th
   with_server(() => {
     var helper = dropped_from_editor()
     helper.walk("Escape body, Tab editor, Escape body, Shift+Tab editor")
-    helper.walk("LOAD body, Shift+Tab - - -")
+    helper.walk("LOAD body, Shift+Tab out")
     expect helper.ask("UNTRIED /").is_empty()
     expect helper.ask("FINDINGS /") == [
       "trap | / - editor | no exit key leads out of body, editor | load / - body then Tab*2",
@@ -384,7 +316,7 @@ test "a way out of the body after a load isn't a way out of a trap that drops th
 test "closing a dialog back to the body that opened it is a drop like any other" {
   with_server(() => {
     var helper = Helper()
-    helper.walk("LOAD body, Tab cookies accept, Enter body, Tab a")
+    helper.walk("LOAD body, Tab cookies:accept, Enter body, Tab a")
     expect helper.ask("FINDINGS /").is_empty()
     expect helper.ask("UNTRIED /") == [
       "/ - a | Tab Shift+Tab | load / - body then Tab Enter Tab",
@@ -399,12 +331,12 @@ test "a link is no way out of a trap, unless its key is declared" {
   with_server(() => {
     var helper = Helper()
     helper.declare("/ cookies Escape privacy")
-    helper.walk("LOAD cookies privacy, Tab cookies privacy")
-    helper.walk("Shift+Tab cookies privacy, Escape cookies privacy")
+    helper.walk("LOAD cookies:privacy, Tab cookies:privacy")
+    helper.walk("Shift+Tab cookies:privacy, Escape cookies:privacy")
     trap = "trap | / cookies privacy | no exit key leads out of privacy | load / cookies privacy then Tab"
     expect helper.ask("FINDINGS -") == [trap]
 
-    helper.walk("Enter /privacy - body")
+    helper.walk("Enter /privacy::body")
     expect helper.ask("FINDINGS -") == [trap]
     expect helper.ask("UNTRIED /privacy")
       == ["/privacy - body | Tab Shift+Tab | load / cookies privacy then Enter"]
@@ -418,12 +350,12 @@ test "a shared dialog is no way out of a trap, until someone leaves it for somew
   with_server(() => {
     var helper = Helper()
     helper.declare("/ - - help note")
-    helper.walk("LOAD help, Shift+Tab - - -, LOAD help, Enter faq close, Escape help")
-    helper.walk("Tab note, Tab note, Shift+Tab note, F1 faq close, Escape note")
+    helper.walk("LOAD help, Shift+Tab out, LOAD help, Enter faq:close, Escape help")
+    helper.walk("Tab note, Tab note, Shift+Tab note, F1 faq:close, Escape note")
     expect helper.ask("FINDINGS /")
       == ["trap | / - note | no exit key leads out of note | load / - help then Tab*2"]
 
-    helper.walk("F1 faq close, Escape help")
+    helper.walk("F1 faq:close, Escape help")
     expect helper.ask("FINDINGS /") is [only] and only.starts_with("return |")
   })
 }
@@ -432,12 +364,12 @@ test "a nested dialog is a way out of a trap once it has closed both" {
   with_server(() => {
     var helper = Helper()
     helper.declare("/ edit Escape cancel")
-    helper.walk("LOAD open, Enter edit cancel, Tab edit cancel, Shift+Tab edit cancel")
-    helper.walk("Escape edit cancel, Enter edit/sure yes, Escape edit cancel")
+    helper.walk("LOAD open, Enter edit:cancel, Tab edit:cancel, Shift+Tab edit:cancel")
+    helper.walk("Escape edit:cancel, Enter edit/sure:yes, Escape edit:cancel")
     expect helper.ask("FINDINGS /")
       == ["trap | / edit cancel | no exit key leads out of cancel | load / - open then Enter Tab"]
 
-    helper.walk("Enter edit/sure yes, Enter open")
+    helper.walk("Enter edit/sure:yes, Enter open")
     expect helper.ask("FINDINGS /").is_empty()
   })
 }
@@ -516,7 +448,7 @@ fn after_audit(declaration: Str?, events: Str) -> Helper {
 fn Helper.retest(self) -> List<Text> { @ask("RETEST v1 -") }
 
 const cart_controls = "/ - Escape help coupon note bold pay"
-const cart_walk = "LOAD body, Tab help, Enter faq close, Escape body, Tab help, Tab note, Tab bold, Escape bold, Shift+Tab note, Shift+Tab bold, Tab note"
+const cart_walk = "LOAD body, Tab help, Enter faq:close, Escape body, Tab help, Tab note, Tab bold, Escape bold, Shift+Tab note, Shift+Tab bold, Tab note"
 
 const cart_trap = "trap | / - note | no exit key leads out of bold, note | load / - body then Tab*4"
 const cart_return = "return | / faq close | Escape closes it and goes to body, but it was opened from help | load / - body then Tab Enter Escape"
@@ -574,23 +506,23 @@ test "a retest needs another site, with a state that's declared or has been seen
 
 test "a return is fixed once each wrong closing has gone back to its opener, in an unbroken run" {
   with_server(() => {
-    walk = "LOAD open, Enter m x, Escape body, LOAD open, Enter m x, Tab m save, Enter body"
+    walk = "LOAD open, Enter m:x, Escape body, LOAD open, Enter m:x, Tab m:save, Enter body"
     var helper = after_audit(none, walk)
-    helper.walk("LOAD open, Enter m x, Escape open")
+    helper.walk("LOAD open, Enter m:x, Escape open")
     retry = "retry | return | / m save | Enter closes it and goes to body, but it was opened from open | load / - open then Enter Tab Enter"
     expect helper.retest() == [retry]
 
-    helper.walk("Enter m x")
-    helper.press_after_gap("Tab m save")
+    helper.walk("Enter m:x")
+    helper.press_after_gap("Tab m:save")
     helper.walk("Enter open")
     expect helper.retest() == [retry]
 
-    helper.walk("Enter m x, Tab m save, Enter open")
+    helper.walk("Enter m:x, Tab m:save, Enter open")
     expect helper.retest() == [
       "fixed | return | / m x | Escape closes it and goes to body, but it was opened from open | load / - open then Enter Escape",
     ]
 
-    helper.walk("Enter m x, Escape top")
+    helper.walk("Enter m:x, Escape top")
     expect helper.retest() == [
       "still | return | / m x | Escape closes it and goes to top, but it was opened from open | load / - open then Enter Escape",
     ]
@@ -599,7 +531,7 @@ test "a return is fixed once each wrong closing has gone back to its opener, in 
 
 test "a missed control is fixed by steps from a load, and not by a click or a press after a gap" {
   with_server(() => {
-    walk = "LOAD a, Tab - - -, LOAD a, Shift+Tab - - -"
+    walk = "LOAD a, Tab out, LOAD a, Shift+Tab out"
     var helper = after_audit("/ - - a z", walk)
     helper.declare("/ - - a z")
     helper.walk("{walk}, FOCUS z")
@@ -618,7 +550,7 @@ test "a jump or a detour isn't fixed until its control is declared" {
   with_server(() => {
     controls = "/ - - a b c d e f g"
     var helper = after_audit(controls, "LOAD a, Tab c, Tab d, Tab e, Tab f, Tab g, Tab b")
-    helper.walk("LOAD a, Tab b, Tab c, Tab d, Tab f, Tab e, Tab g, Tab - - -")
+    helper.walk("LOAD a, Tab b, Tab c, Tab d, Tab f, Tab e, Tab g, Tab out")
     jump = "jump | / - g | Tab goes against reading order, to b | load / - a then Tab*6"
     detour = "detour | / - a | b is read next, but the shortest known way is 6 presses | load / - a then Tab*6"
     expect helper.retest() == ["retry | {jump}", "retry | {detour}"]
@@ -636,12 +568,12 @@ test "each finding of a mended site is fixed once someone has been back to it" {
   with_server(() => {
     var helper = after_cart_audit()
     helper.declare("/ - Escape help note bold pay")
-    helper.walk("LOAD body, Tab help, Enter faq close, Escape help, Tab note, Tab bold, Tab pay")
+    helper.walk("LOAD body, Tab help, Enter faq:close, Escape help, Tab note, Tab bold, Tab pay")
     gone = "gone | {missed_coupon}"
     mended = [cart_return, bold_jump, missed_pay].map(line => "fixed | {line}")
     expect helper.retest() == ["retry | {cart_trap}", "retry | {note_jump}", gone] + mended
 
-    helper.walk("Tab - - -")
+    helper.walk("Tab out")
     expect helper.retest() == ["retry | {note_jump}", gone, "fixed | {cart_trap}"] + mended
 
     helper.walk("FOCUS note, Shift+Tab help")
@@ -653,14 +585,14 @@ test "each finding of a mended site is fixed once someone has been back to it" {
 const dialog_trap = "trap | / m x | no exit key leads out of x, y | load / m x then Tab*2"
 
 fn after_dialog_audit() -> Helper {
-  walk = "LOAD m x, Escape m x, Tab m y, Escape m y, Tab m x, Shift+Tab m y, Shift+Tab m x"
+  walk = "LOAD m:x, Escape m:x, Tab m:y, Escape m:y, Tab m:x, Shift+Tab m:y, Shift+Tab m:x"
   after_audit("/ m Escape x y", walk)
 }
 
 test "a trap isn't fixed by a link, or by a way to another control in its state" {
   with_server(() => {
     var helper = after_dialog_audit()
-    helper.walk("LOAD m x, Tab m y, Enter /privacy - body, LOAD m x, Tab m y, Tab m z")
+    helper.walk("LOAD m:x, Tab m:y, Enter /privacy::body, LOAD m:x, Tab m:y, Tab m:z")
     expect helper.retest() == ["retry | {dialog_trap}"]
 
     helper.walk("Escape body")
@@ -675,7 +607,7 @@ test "a trap needs a way out from each control that isn't removed" {
     expect helper.retest() == ["gone | {dialog_trap}"]
 
     helper.declare("/ m Escape x y")
-    helper.walk("LOAD m x, Escape body")
+    helper.walk("LOAD m:x, Escape body")
     expect helper.retest() == ["retry | {dialog_trap}"]
 
     helper.declare("/ m Escape x")
@@ -740,7 +672,7 @@ test "a password isn't on the map, on the disk or in the log, and its events use
 test "a dialog that was typed in still has its return judged" {
   with_server(() => {
     var helper = Helper()
-    helper.walk("LOAD open, Enter m name, J m name, o m name, Escape body")
+    helper.walk("LOAD open, Enter m:name, J m:name, o m:name, Escape body")
     expect helper.ask("FINDINGS -") == [
       "return | / m name | Escape closes it and goes to body, but it was opened from open | load / - open then Enter Escape",
     ]
@@ -759,14 +691,14 @@ test "keys that aren't characters are still on the map" {
 test "a character is only tried as an exit key once it has been declared" {
   with_server(() => {
     var helper = Helper()
-    helper.walk("LOAD m x, q m x")
+    helper.walk("LOAD m:x, q m:x")
     helper.declare("/ m q x")
-    helper.walk("Tab m x, Shift+Tab m x, w m x")
+    helper.walk("Tab m:x, Shift+Tab m:x, w m:x")
     expect helper.ask("UNTRIED -") == ["/ m x | q | load / m x"]
     expect helper.ask("FINDINGS -")
       == ["loop | / m x | nobody has got out of x, but 1 move is untried | load / m x then Tab"]
 
-    helper.walk("q m x")
+    helper.walk("q m:x")
     expect helper.ask("FINDINGS -")
       == ["trap | / m x | no exit key leads out of x | load / m x then Tab"]
     expect helper.ask("MAP / m")
@@ -815,7 +747,7 @@ test "a typed character gets the reply that any key would" {
 test "a typed character that moves focus is a move that doesn't say which it was" {
   with_server(() => {
     var helper = Helper()
-    helper.walk("LOAD a, 𝄞 m body, 𝄞 m body, Tab m x, 𝄞 body, Tab a, é m body")
+    helper.walk("LOAD a, 𝄞 m:body, 𝄞 m:body, Tab m:x, 𝄞 body, Tab a, é m:body")
     expect helper.ask("MAP / -")
       == ["a | (typed,hidden) | / m body | 2 times", "body | Tab | / - a | 1 time"]
     expect helper.ask("FINDINGS -")[0]
@@ -863,19 +795,19 @@ test "a character that's sent while it's being declared is either typed or an ex
 
 // ## The browser's presses
 
-const stuck_in_dialog = "LOAD m x, Tab m x, Shift+Tab m x, Escape m x"
+const stuck_in_dialog = "LOAD m:x, Tab m:x, Shift+Tab m:x, Escape m:x"
 
 test "giving up on a trap leaves it there, and only an exit key gets out to the browser" {
   with_server(() => {
     var helper = after_audit("/ m Escape x", stuck_in_dialog)
     helper.declare("/ m Escape x")
-    helper.walk("{stuck_in_dialog}, F5 body, FOCUS m x, Ctrl+l - - -, FOCUS m x, Alt+Tab - - -")
+    helper.walk("{stuck_in_dialog}, F5 body, FOCUS m:x, Ctrl+l out, FOCUS m:x, Alt+Tab out")
     trap = "trap | / m x | no exit key leads out of x | load / m x then Tab"
     expect helper.retest() == ["still | {trap}"]
     expect helper.ask("MAP / m").size == 3
 
     helper.declare("/ m Escape,F6 x")
-    helper.walk("FOCUS m x, F6 - - -")
+    helper.walk("FOCUS m:x, F6 out")
     expect helper.retest() == ["fixed | {trap}"]
   })
 }
@@ -884,13 +816,13 @@ test "reloading isn't a wrong return, unless its key is the dialog's exit key" {
   with_server(() => {
     var helper = Helper()
     key = each("F5", "Ctrl+F5", "Ctrl+r", "Meta+r")
-    helper.walk("LOAD o, Enter m x, {key} body")
+    helper.walk("LOAD o, Enter m:x, {key} body")
     expect helper.ask("FINDINGS -").is_empty()
 
     helper.declare("/ m {key} x")
     expect helper.ask("FINDINGS -").is_empty()
 
-    helper.walk("LOAD o, Enter m x, {key} body")
+    helper.walk("LOAD o, Enter m:x, {key} body")
     expect helper.ask("FINDINGS -") == [
       "return | / m x | {key} closes it and goes to body, but it was opened from o | load / - o then Enter {key}",
     ]
@@ -976,22 +908,19 @@ const unreachable_pay = "unreachable | / - pay | every exit key was tried on thi
 fn misses_pay() -> Helper {
   var helper = Helper()
   helper.declare("/ - - a pay")
-  helper.walk("LOAD a, Tab - - -, LOAD a, Shift+Tab - - -")
+  helper.walk("LOAD a, Tab out, LOAD a, Shift+Tab out")
   helper
 }
-
-// Sends a key press that follows an event in the browser.
-fn Helper.press_in_browser(edit self, event: Str) { @send_event(event, @sent + 1, "OK unjoined") }
 
 test "coming back to a clicked control doesn't reach it, unless that's by Tab or Shift+Tab" {
   with_server(() => {
     var helper = misses_pay()
-    helper.walk("FOCUS pay, Alt+Tab - - -")
+    helper.walk("FOCUS pay, Alt+Tab out")
     helper.press_in_browser("Alt+Tab pay")
     helper.press_after_gap("4 pay")
     expect helper.ask("FINDINGS -") == [unreachable_pay]
 
-    helper.walk("Tab - - -")
+    helper.walk("Tab out")
     helper.press_in_browser(each("Shift+Tab pay", "Tab pay"))
     expect helper.ask("FINDINGS -").is_empty()
   })
@@ -1025,26 +954,26 @@ test "a trap at a control that the earlier site doesn't declare isn't gone" {
 
 test "a trap isn't fixed by a way into another dialog, until that leads back to the page" {
   with_server(() => {
-    walk = "LOAD o, Enter s1 x"
-    var helper = after_audit("/ s1 Escape x", "{walk}, Tab s1 x, Shift+Tab s1 x, Escape s1 x")
+    walk = "LOAD o, Enter s1:x"
+    var helper = after_audit("/ s1 Escape x", "{walk}, Tab s1:x, Shift+Tab s1:x, Escape s1:x")
     helper.declare("/ s1 Escape x")
-    helper.walk("{walk}, Enter s2 y")
+    helper.walk("{walk}, Enter s2:y")
     trap = "trap | / s1 x | no exit key leads out of x | load / - o then Enter Tab"
     expect helper.retest() == ["retry | {trap}"]
 
-    helper.walk("Escape o, Tab - - -")
+    helper.walk("Escape o, Tab out")
     expect helper.retest() == ["fixed | {trap}"]
   })
 }
 
 test "a trap in a nested dialog is fixed by a way to the one below it, and not to one beside it" {
   with_server(() => {
-    var helper = after_audit("/ m/n - x", "LOAD m/n x, Tab m/n x, Shift+Tab m/n x")
-    helper.walk("LOAD m/n x, Enter m/k z")
+    var helper = after_audit("/ m/n - x", "LOAD m/n:x, Tab m/n:x, Shift+Tab m/n:x")
+    helper.walk("LOAD m/n:x, Enter m/k:z")
     trap = "trap | / m/n x | no exit key leads out of x | load / m/n x then Tab"
     expect helper.retest() == ["retry | {trap}"]
 
-    helper.walk("Escape m y")
+    helper.walk("Escape m:y")
     expect helper.retest() == ["fixed | {trap}"]
   })
 }
