@@ -16,6 +16,71 @@ fn with_server(scenario: fn()) {
   )
 }
 
+// ## The README's example
+
+test "the README's example" {
+  with_server(() => {
+    greet("a")
+    session = """
+      DECLARE /cart - Escape help coupon note bold pay
+      LOAD s1 1 /cart - body
+      KEY s1 2 Tab /cart - help
+      KEY s1 3 Enter /cart faq close
+      KEY s1 4 Escape /cart - body
+      KEY s1 5 Tab /cart - help
+      KEY s1 6 Tab /cart - note
+      KEY s1 7 Tab /cart - bold
+      KEY s1 8 Escape /cart - bold
+      KEY s1 9 Shift+Tab /cart - note
+      KEY s1 10 Shift+Tab /cart - bold
+      KEY s1 11 Tab /cart - note
+      """
+    expect send("a", session).lines().count(it => it == "OK") == 12
+    expect send("a", "UNTRIED /cart")
+      .starts_with("OK 5 of 5\n/cart - note | Escape | load /cart - body then Tab*2\n")
+    expect send("a", "KEY s1 12 Escape /cart - note") == "OK"
+
+    findings = """
+      OK 6 of 6
+      trap | /cart - note | no exit key leads out of bold, note | load /cart - body then Tab*4
+      return | /cart faq close | Escape closes it and goes to body, but it was opened from help | load /cart - body then Tab Enter Escape
+      jump | /cart - note | Shift+Tab goes against reading order, to bold | load /cart - body then Tab*2 Shift+Tab
+      jump | /cart - bold | Tab goes against reading order, to note | load /cart - body then Tab*4
+      unreached | /cart - coupon | no move gets here yet, but this page has untried moves | load /cart - body then Tab*2
+      unreached | /cart - pay | no move gets here yet, but this page has untried moves | load /cart - body then Tab*4
+      """
+    expect send("a", "FINDINGS /cart") == findings
+
+    greet("b", site_name: "shop-2")
+    mended = """
+      DECLARE /cart - Escape help note bold pay
+      LOAD s1 1 /cart - body
+      KEY s1 2 Tab /cart - help
+      KEY s1 3 Enter /cart faq close
+      KEY s1 4 Escape /cart - help
+      KEY s1 5 Tab /cart - note
+      KEY s1 6 Tab /cart - bold
+      KEY s1 7 Tab /cart - pay
+      KEY s1 8 Tab - - -
+      """
+    expect send("b", mended).lines().count(it => it == "OK") == 9
+    expect send("b", "FINDINGS /cart") == "OK 0 of 0"
+
+    verdicts = """
+      OK 6 of 6
+      retry | jump | /cart - note | Shift+Tab goes against reading order, to bold | load /cart - body then Tab*2 Shift+Tab
+      gone | unreached | /cart - coupon | no move gets here yet, but this page has untried moves | load /cart - body then Tab*2
+      fixed | trap | /cart - note | no exit key leads out of bold, note | load /cart - body then Tab*4
+      fixed | return | /cart faq close | Escape closes it and goes to body, but it was opened from help | load /cart - body then Tab Enter Escape
+      fixed | jump | /cart - bold | Tab goes against reading order, to note | load /cart - body then Tab*4
+      fixed | unreached | /cart - pay | no move gets here yet, but this page has untried moves | load /cart - body then Tab*4
+      """
+    expect send("b", "RETEST shop /cart") == verdicts
+  })
+}
+
+// ## Connections and tokens
+
 test "a wrong token closes the connection, and the lines after it aren't run" {
   with_server(() => {
     expect closes_with("a", "HELLO {ann}x shop\nDECLARE /cart - -", "ERR denied")
@@ -65,14 +130,6 @@ test "a bad argument is rejected, and a line that isn't a command closes the con
   })
 }
 
-test "a write that can't be saved isn't acknowledged" {
-  with_server(() => {
-    greet("a")
-    set_disk_fault(:full)
-    expect closes_with("a", "DECLARE /cart - Escape pay", "ERR down")
-  })
-}
-
 test "a reply is sent without waiting for the requests that were pipelined after it" {
   with_server(() => {
     greet("a")
@@ -105,6 +162,10 @@ test "a shutdown doesn't wait for an idle client" {
     expect checkpoint().at - since.at < 1000
   })
 }
+
+// ## Sessions
+
+fn two_events(session: Str) -> Text { "LOAD {session} 1 / - a\nKEY {session} 2 Tab / - b" }
 
 test "a helper that reconnects learns where its session stopped" {
   with_server(() => {
@@ -144,8 +205,6 @@ test "a gap leaves no move on the map, and one site's moves aren't on another's"
   })
 }
 
-fn two_events(session: Str) -> Text { "LOAD {session} 1 / - a\nKEY {session} 2 Tab / - b" }
-
 test "helpers that send at once add up, and a session that's sent twice counts once" {
   with_server(() => {
     for i in 0..3 { greet("helper-{i}") }
@@ -155,6 +214,16 @@ test "helpers that send at once add up, and a session that's sent twice counts o
 
     greet("reader")
     expect send("reader", "MAP / -") == "OK 1 of 1\na | Tab | / - b | 2 times"
+  })
+}
+
+// ## Saving, and failures
+
+test "a write that can't be saved isn't acknowledged" {
+  with_server(() => {
+    greet("a")
+    set_disk_fault(:full)
+    expect closes_with("a", "DECLARE /cart - Escape pay", "ERR down")
   })
 }
 
@@ -249,24 +318,7 @@ test "whatever fails, a move from the body is kept together with what it followe
   })
 }
 
-test "a control isn't unreachable while the keyboard reaches an undeclared state on its page" {
-  with_server(() => {
-    var helper = Helper()
-    helper.declare("/ - - a z")
-    helper.walk("LOAD a, Tab out, LOAD a, Shift+Tab out")
-    helper.walk("LOAD a, Enter m:x, Tab m:x, Shift+Tab m:x")
-    expect helper.ask("FINDINGS /") == [
-      "loop | / m x | nobody has got out of x, but its exit keys aren't declared | load / - a then Enter Tab",
-      "unreached | / - z | no move gets here yet, but this page has an undeclared state | load / - a then Tab",
-    ]
-
-    helper.declare("/ m - x")
-    expect helper.ask("FINDINGS /") == [
-      "trap | / m x | no exit key leads out of x | load / - a then Enter Tab",
-      "unreachable | / - z | every exit key was tried on this page, and no move gets here | load / - a then Tab",
-    ]
-  })
-}
+// ## Stops at the body
 
 // Tab and Shift+Tab stay in an editor, and Escape drops focus to the body.
 fn dropped_from_editor() -> Helper {
@@ -327,6 +379,8 @@ test "closing a dialog back to the body that opened it is a drop like any other"
   })
 }
 
+// ## Ways out of a trap
+
 test "a link is no way out of a trap, unless its key is declared" {
   with_server(() => {
     var helper = Helper()
@@ -374,64 +428,56 @@ test "a nested dialog is a way out of a trap once it has closed both" {
   })
 }
 
-test "the README's example" {
+// ## Missed controls
+
+test "a control isn't unreachable while the keyboard reaches an undeclared state on its page" {
   with_server(() => {
-    greet("a")
-    session = """
-      DECLARE /cart - Escape help coupon note bold pay
-      LOAD s1 1 /cart - body
-      KEY s1 2 Tab /cart - help
-      KEY s1 3 Enter /cart faq close
-      KEY s1 4 Escape /cart - body
-      KEY s1 5 Tab /cart - help
-      KEY s1 6 Tab /cart - note
-      KEY s1 7 Tab /cart - bold
-      KEY s1 8 Escape /cart - bold
-      KEY s1 9 Shift+Tab /cart - note
-      KEY s1 10 Shift+Tab /cart - bold
-      KEY s1 11 Tab /cart - note
-      """
-    expect send("a", session).lines().count(it => it == "OK") == 12
-    expect send("a", "UNTRIED /cart")
-      .starts_with("OK 5 of 5\n/cart - note | Escape | load /cart - body then Tab*2\n")
-    expect send("a", "KEY s1 12 Escape /cart - note") == "OK"
+    var helper = Helper()
+    helper.declare("/ - - a z")
+    helper.walk("LOAD a, Tab out, LOAD a, Shift+Tab out")
+    helper.walk("LOAD a, Enter m:x, Tab m:x, Shift+Tab m:x")
+    expect helper.ask("FINDINGS /") == [
+      "loop | / m x | nobody has got out of x, but its exit keys aren't declared | load / - a then Enter Tab",
+      "unreached | / - z | no move gets here yet, but this page has an undeclared state | load / - a then Tab",
+    ]
 
-    findings = """
-      OK 6 of 6
-      trap | /cart - note | no exit key leads out of bold, note | load /cart - body then Tab*4
-      return | /cart faq close | Escape closes it and goes to body, but it was opened from help | load /cart - body then Tab Enter Escape
-      jump | /cart - note | Shift+Tab goes against reading order, to bold | load /cart - body then Tab*2 Shift+Tab
-      jump | /cart - bold | Tab goes against reading order, to note | load /cart - body then Tab*4
-      unreached | /cart - coupon | no move gets here yet, but this page has untried moves | load /cart - body then Tab*2
-      unreached | /cart - pay | no move gets here yet, but this page has untried moves | load /cart - body then Tab*4
-      """
-    expect send("a", "FINDINGS /cart") == findings
+    helper.declare("/ m - x")
+    expect helper.ask("FINDINGS /") == [
+      "trap | / m x | no exit key leads out of x | load / - a then Enter Tab",
+      "unreachable | / - z | every exit key was tried on this page, and no move gets here | load / - a then Tab",
+    ]
+  })
+}
 
-    greet("b", site_name: "shop-2")
-    mended = """
-      DECLARE /cart - Escape help note bold pay
-      LOAD s1 1 /cart - body
-      KEY s1 2 Tab /cart - help
-      KEY s1 3 Enter /cart faq close
-      KEY s1 4 Escape /cart - help
-      KEY s1 5 Tab /cart - note
-      KEY s1 6 Tab /cart - bold
-      KEY s1 7 Tab /cart - pay
-      KEY s1 8 Tab - - -
-      """
-    expect send("b", mended).lines().count(it => it == "OK") == 9
-    expect send("b", "FINDINGS /cart") == "OK 0 of 0"
+const unreachable_pay = "unreachable | / - pay | every exit key was tried on this page, and no move gets here | load / - a then Tab"
 
-    verdicts = """
-      OK 6 of 6
-      retry | jump | /cart - note | Shift+Tab goes against reading order, to bold | load /cart - body then Tab*2 Shift+Tab
-      gone | unreached | /cart - coupon | no move gets here yet, but this page has untried moves | load /cart - body then Tab*2
-      fixed | trap | /cart - note | no exit key leads out of bold, note | load /cart - body then Tab*4
-      fixed | return | /cart faq close | Escape closes it and goes to body, but it was opened from help | load /cart - body then Tab Enter Escape
-      fixed | jump | /cart - bold | Tab goes against reading order, to note | load /cart - body then Tab*4
-      fixed | unreached | /cart - pay | no move gets here yet, but this page has untried moves | load /cart - body then Tab*4
-      """
-    expect send("b", "RETEST shop /cart") == verdicts
+fn misses_pay() -> Helper {
+  var helper = Helper()
+  helper.declare("/ - - a pay")
+  helper.walk("LOAD a, Tab out, LOAD a, Shift+Tab out")
+  helper
+}
+
+test "coming back to a clicked control doesn't reach it, unless that's by Tab or Shift+Tab" {
+  with_server(() => {
+    var helper = misses_pay()
+    helper.walk("FOCUS pay, Alt+Tab out")
+    helper.press_in_browser("Alt+Tab pay")
+    helper.press_after_gap("4 pay")
+    expect helper.ask("FINDINGS -") == [unreachable_pay]
+
+    helper.walk("Tab out")
+    helper.press_in_browser(each("Shift+Tab pay", "Tab pay"))
+    expect helper.ask("FINDINGS -").is_empty()
+  })
+}
+
+test "a press after a gap reaches any control but the one where focus last was" {
+  with_server(() => {
+    var helper = misses_pay()
+    if each(false, true) { helper.walk("FOCUS pay, FOCUS a") }
+    helper.press_after_gap("Down pay")
+    expect helper.ask("FINDINGS -").is_empty()
   })
 }
 
@@ -462,6 +508,46 @@ const missed_pay = "unreached | / - pay | no move gets here yet, but this page h
 
 fn after_cart_audit() -> Helper { after_audit(cart_controls, "{cart_walk}, Escape note") }
 
+test "a retest needs another site, with a state that's declared or has been seen" {
+  with_server(() => {
+    greet("earlier", bo, "v1")
+    greet("here", ann, "v2")
+    expect send("earlier", "FOCUS s 1 - - -") == "OK"
+    expect send("here", "RETEST v1 -") == "ERR bad"
+
+    expect send("earlier", each("DECLARE / - -", "FOCUS s 2 / - a")) == "OK"
+    expect send("here", "RETEST v1 -") == "OK 0 of 0"
+    expect send("earlier", "RETEST v1 -") == "ERR bad"
+  })
+}
+
+test "a retest changes neither site, while helpers add to both" {
+  with_server(() => {
+    for site_name in ["v1", "v2"] { greet(site_name, ann, site_name) }
+    for i in 0..3 { greet("reader-{i}", bo, "v2") }
+    expect send("v1", "LOAD s 1 / - a\nKEY s 2 Tab / - a") == "OK\nOK"
+    expect send("v2", "LOAD s 1 / - a") == "OK"
+
+    line = "loop | / - a | nobody has got out of a, but 1 move is untried | load / - a then Tab"
+    simulate(only: [], () => {
+      _ = tasks.map_index(5, i => match i {
+        3 => expect send("v1", "LOAD s 3 / - b") == "OK"
+        4 => expect send("v2", "KEY s 2 Tab - - -") == "OK"
+        else => {
+          reply = send("reader-{i}", "RETEST v1 -")
+          expect ["retry", "fixed"].any(verdict => reply == "OK 1 of 1\n{verdict} | {line}")
+        }
+      })
+    })
+
+    expect send("v2", "RETEST v1 -") == "OK 1 of 1\nfixed | {line}"
+    expect send("v1", "STATES\nFINDINGS -\nRESUME s")
+      == "OK 1 of 1\n/ - | undeclared | 2 seen | 1 move\nOK 1 of 1\n{line}\nOK 3"
+    expect send("v2", "STATES\nFINDINGS -\nRESUME s")
+      == "OK 1 of 1\n/ - | undeclared | 1 seen | 1 move\nOK 0 of 0\nOK 2"
+  })
+}
+
 test "every earlier finding is to be retried on a site that nobody has been to" {
   with_server(() => {
     helper = after_cart_audit()
@@ -491,16 +577,21 @@ test "a finding that's seen again is still there, or unsure until it's confirmed
   })
 }
 
-test "a retest needs another site, with a state that's declared or has been seen" {
+test "each finding of a mended site is fixed once someone has been back to it" {
   with_server(() => {
-    greet("earlier", bo, "v1")
-    greet("here", ann, "v2")
-    expect send("earlier", "FOCUS s 1 - - -") == "OK"
-    expect send("here", "RETEST v1 -") == "ERR bad"
+    var helper = after_cart_audit()
+    helper.declare("/ - Escape help note bold pay")
+    helper.walk("LOAD body, Tab help, Enter faq:close, Escape help, Tab note, Tab bold, Tab pay")
+    gone = "gone | {missed_coupon}"
+    mended = [cart_return, bold_jump, missed_pay].map(line => "fixed | {line}")
+    expect helper.retest() == ["retry | {cart_trap}", "retry | {note_jump}", gone] + mended
 
-    expect send("earlier", each("DECLARE / - -", "FOCUS s 2 / - a")) == "OK"
-    expect send("here", "RETEST v1 -") == "OK 0 of 0"
-    expect send("earlier", "RETEST v1 -") == "ERR bad"
+    helper.walk("Tab out")
+    expect helper.retest() == ["retry | {note_jump}", gone, "fixed | {cart_trap}"] + mended
+
+    helper.walk("FOCUS note, Shift+Tab help")
+    all = [cart_trap, cart_return, note_jump, bold_jump, missed_pay]
+    expect helper.retest() == [gone] + all.map(line => "fixed | {line}")
   })
 }
 
@@ -564,24 +655,6 @@ test "a jump or a detour isn't fixed until its control is declared" {
   })
 }
 
-test "each finding of a mended site is fixed once someone has been back to it" {
-  with_server(() => {
-    var helper = after_cart_audit()
-    helper.declare("/ - Escape help note bold pay")
-    helper.walk("LOAD body, Tab help, Enter faq:close, Escape help, Tab note, Tab bold, Tab pay")
-    gone = "gone | {missed_coupon}"
-    mended = [cart_return, bold_jump, missed_pay].map(line => "fixed | {line}")
-    expect helper.retest() == ["retry | {cart_trap}", "retry | {note_jump}", gone] + mended
-
-    helper.walk("Tab out")
-    expect helper.retest() == ["retry | {note_jump}", gone, "fixed | {cart_trap}"] + mended
-
-    helper.walk("FOCUS note, Shift+Tab help")
-    all = [cart_trap, cart_return, note_jump, bold_jump, missed_pay]
-    expect helper.retest() == [gone] + all.map(line => "fixed | {line}")
-  })
-}
-
 const dialog_trap = "trap | / m x | no exit key leads out of x, y | load / m x then Tab*2"
 
 fn after_dialog_audit() -> Helper {
@@ -600,6 +673,32 @@ test "a trap isn't fixed by a link, or by a way to another control in its state"
   })
 }
 
+test "a trap isn't fixed by a way into another dialog, until that leads back to the page" {
+  with_server(() => {
+    walk = "LOAD o, Enter s1:x"
+    var helper = after_audit("/ s1 Escape x", "{walk}, Tab s1:x, Shift+Tab s1:x, Escape s1:x")
+    helper.declare("/ s1 Escape x")
+    helper.walk("{walk}, Enter s2:y")
+    trap = "trap | / s1 x | no exit key leads out of x | load / - o then Enter Tab"
+    expect helper.retest() == ["retry | {trap}"]
+
+    helper.walk("Escape o, Tab out")
+    expect helper.retest() == ["fixed | {trap}"]
+  })
+}
+
+test "a trap in a nested dialog is fixed by a way to the one below it, and not to one beside it" {
+  with_server(() => {
+    var helper = after_audit("/ m/n - x", "LOAD m/n:x, Tab m/n:x, Shift+Tab m/n:x")
+    helper.walk("LOAD m/n:x, Enter m/k:z")
+    trap = "trap | / m/n x | no exit key leads out of x | load / m/n x then Tab"
+    expect helper.retest() == ["retry | {trap}"]
+
+    helper.walk("Escape m:y")
+    expect helper.retest() == ["fixed | {trap}"]
+  })
+}
+
 test "a trap needs a way out from each control that isn't removed" {
   with_server(() => {
     var helper = after_dialog_audit()
@@ -615,30 +714,52 @@ test "a trap needs a way out from each control that isn't removed" {
   })
 }
 
-test "a retest changes neither site, while helpers add to both" {
+test "a trap at a control that the earlier site doesn't declare isn't gone" {
   with_server(() => {
-    for site_name in ["v1", "v2"] { greet(site_name, ann, site_name) }
-    for i in 0..3 { greet("reader-{i}", bo, "v2") }
-    expect send("v1", "LOAD s 1 / - a\nKEY s 2 Tab / - a") == "OK\nOK"
-    expect send("v2", "LOAD s 1 / - a") == "OK"
+    helper = after_audit("/ - - a", "LOAD a, Tab w, Tab w, Shift+Tab w")
+    helper.declare("/ - - a")
+    trap = "trap | / - w | no exit key leads out of w | load / - a then Tab*2"
+    expect helper.retest() == ["retry | {trap}"]
 
-    line = "loop | / - a | nobody has got out of a, but 1 move is untried | load / - a then Tab"
-    simulate(only: [], () => {
-      _ = tasks.map_index(5, i => match i {
-        3 => expect send("v1", "LOAD s 3 / - b") == "OK"
-        4 => expect send("v2", "KEY s 2 Tab - - -") == "OK"
-        else => {
-          reply = send("reader-{i}", "RETEST v1 -")
-          expect ["retry", "fixed"].any(verdict => reply == "OK 1 of 1\n{verdict} | {line}")
-        }
-      })
-    })
+    greet("earlier", ann, "v1")
+    expect send("earlier", "DECLARE / - - a w") == "OK"
+    expect helper.retest() == ["gone | {trap}"]
+  })
+}
 
-    expect send("v2", "RETEST v1 -") == "OK 1 of 1\nfixed | {line}"
-    expect send("v1", "STATES\nFINDINGS -\nRESUME s")
-      == "OK 1 of 1\n/ - | undeclared | 2 seen | 1 move\nOK 1 of 1\n{line}\nOK 3"
-    expect send("v2", "STATES\nFINDINGS -\nRESUME s")
-      == "OK 1 of 1\n/ - | undeclared | 1 seen | 1 move\nOK 0 of 0\nOK 2"
+// ## The browser's presses
+
+const stuck_in_dialog = "LOAD m:x, Tab m:x, Shift+Tab m:x, Escape m:x"
+
+test "giving up on a trap leaves it there, and only an exit key gets out to the browser" {
+  with_server(() => {
+    var helper = after_audit("/ m Escape x", stuck_in_dialog)
+    helper.declare("/ m Escape x")
+    helper.walk("{stuck_in_dialog}, F5 body, FOCUS m:x, Ctrl+l out, FOCUS m:x, Alt+Tab out")
+    trap = "trap | / m x | no exit key leads out of x | load / m x then Tab"
+    expect helper.retest() == ["still | {trap}"]
+    expect helper.ask("MAP / m").size == 3
+
+    helper.declare("/ m Escape,F6 x")
+    helper.walk("FOCUS m:x, F6 out")
+    expect helper.retest() == ["fixed | {trap}"]
+  })
+}
+
+test "reloading isn't a wrong return, unless its key is the dialog's exit key" {
+  with_server(() => {
+    var helper = Helper()
+    key = each("F5", "Ctrl+F5", "Ctrl+r", "Meta+r")
+    helper.walk("LOAD o, Enter m:x, {key} body")
+    expect helper.ask("FINDINGS -").is_empty()
+
+    helper.declare("/ m {key} x")
+    expect helper.ask("FINDINGS -").is_empty()
+
+    helper.walk("LOAD o, Enter m:x, {key} body")
+    expect helper.ask("FINDINGS -") == [
+      "return | / m x | {key} closes it and goes to body, but it was opened from o | load / - o then Enter {key}",
+    ]
   })
 }
 
@@ -793,44 +914,6 @@ test "a character that's sent while it's being declared is either typed or an ex
   })
 }
 
-// ## The browser's presses
-
-const stuck_in_dialog = "LOAD m:x, Tab m:x, Shift+Tab m:x, Escape m:x"
-
-test "giving up on a trap leaves it there, and only an exit key gets out to the browser" {
-  with_server(() => {
-    var helper = after_audit("/ m Escape x", stuck_in_dialog)
-    helper.declare("/ m Escape x")
-    helper.walk("{stuck_in_dialog}, F5 body, FOCUS m:x, Ctrl+l out, FOCUS m:x, Alt+Tab out")
-    trap = "trap | / m x | no exit key leads out of x | load / m x then Tab"
-    expect helper.retest() == ["still | {trap}"]
-    expect helper.ask("MAP / m").size == 3
-
-    helper.declare("/ m Escape,F6 x")
-    helper.walk("FOCUS m:x, F6 out")
-    expect helper.retest() == ["fixed | {trap}"]
-  })
-}
-
-test "reloading isn't a wrong return, unless its key is the dialog's exit key" {
-  with_server(() => {
-    var helper = Helper()
-    key = each("F5", "Ctrl+F5", "Ctrl+r", "Meta+r")
-    helper.walk("LOAD o, Enter m:x, {key} body")
-    expect helper.ask("FINDINGS -").is_empty()
-
-    helper.declare("/ m {key} x")
-    expect helper.ask("FINDINGS -").is_empty()
-
-    helper.walk("LOAD o, Enter m:x, {key} body")
-    expect helper.ask("FINDINGS -") == [
-      "return | / m x | {key} closes it and goes to body, but it was opened from o | load / - o then Enter {key}",
-    ]
-  })
-}
-
-// ## Whose declaration counts
-
 fn declare_as_bo(connection: Str, arguments: Str) {
   greet(connection, bo)
   expect send(connection, "DECLARE {arguments}") == "OK"
@@ -898,82 +981,5 @@ test "a character is only ever written if its own auditor and the latest declara
         }
       }
     }
-  })
-}
-
-// ## Coming back to a control
-
-const unreachable_pay = "unreachable | / - pay | every exit key was tried on this page, and no move gets here | load / - a then Tab"
-
-fn misses_pay() -> Helper {
-  var helper = Helper()
-  helper.declare("/ - - a pay")
-  helper.walk("LOAD a, Tab out, LOAD a, Shift+Tab out")
-  helper
-}
-
-test "coming back to a clicked control doesn't reach it, unless that's by Tab or Shift+Tab" {
-  with_server(() => {
-    var helper = misses_pay()
-    helper.walk("FOCUS pay, Alt+Tab out")
-    helper.press_in_browser("Alt+Tab pay")
-    helper.press_after_gap("4 pay")
-    expect helper.ask("FINDINGS -") == [unreachable_pay]
-
-    helper.walk("Tab out")
-    helper.press_in_browser(each("Shift+Tab pay", "Tab pay"))
-    expect helper.ask("FINDINGS -").is_empty()
-  })
-}
-
-test "a press after a gap reaches any control but the one where focus last was" {
-  with_server(() => {
-    var helper = misses_pay()
-    if each(false, true) { helper.walk("FOCUS pay, FOCUS a") }
-    helper.press_after_gap("Down pay")
-    expect helper.ask("FINDINGS -").is_empty()
-  })
-}
-
-// ## Controls that weren't declared
-
-test "a trap at a control that the earlier site doesn't declare isn't gone" {
-  with_server(() => {
-    helper = after_audit("/ - - a", "LOAD a, Tab w, Tab w, Shift+Tab w")
-    helper.declare("/ - - a")
-    trap = "trap | / - w | no exit key leads out of w | load / - a then Tab*2"
-    expect helper.retest() == ["retry | {trap}"]
-
-    greet("earlier", ann, "v1")
-    expect send("earlier", "DECLARE / - - a w") == "OK"
-    expect helper.retest() == ["gone | {trap}"]
-  })
-}
-
-// ## Going further in
-
-test "a trap isn't fixed by a way into another dialog, until that leads back to the page" {
-  with_server(() => {
-    walk = "LOAD o, Enter s1:x"
-    var helper = after_audit("/ s1 Escape x", "{walk}, Tab s1:x, Shift+Tab s1:x, Escape s1:x")
-    helper.declare("/ s1 Escape x")
-    helper.walk("{walk}, Enter s2:y")
-    trap = "trap | / s1 x | no exit key leads out of x | load / - o then Enter Tab"
-    expect helper.retest() == ["retry | {trap}"]
-
-    helper.walk("Escape o, Tab out")
-    expect helper.retest() == ["fixed | {trap}"]
-  })
-}
-
-test "a trap in a nested dialog is fixed by a way to the one below it, and not to one beside it" {
-  with_server(() => {
-    var helper = after_audit("/ m/n - x", "LOAD m/n:x, Tab m/n:x, Shift+Tab m/n:x")
-    helper.walk("LOAD m/n:x, Enter m/k:z")
-    trap = "trap | / m/n x | no exit key leads out of x | load / m/n x then Tab"
-    expect helper.retest() == ["retry | {trap}"]
-
-    helper.walk("Escape m:y")
-    expect helper.retest() == ["fixed | {trap}"]
   })
 }
