@@ -375,6 +375,13 @@ test "a loop that someone has typed their way out of isn't a trap" {
   expect audit.ask("FINDINGS /").is_empty()
 }
 
+test "a code that submits itself is a link, and so no way out of a trap" {
+  var audit = Audit()
+  audit.declare("/ m - p")
+  audit.load("m:p Tab m:p Shift+Tab m:p 1 m:p 2 /home::body")
+  expect audit.found("trap") == ["trap | / m p | no exit key leads out of p | load / m p then Tab"]
+}
+
 test "a typed character that follows a link is a side trip, and a declared one isn't" {
   var audit = Audit()
   audit.declare("/ - - a")

@@ -180,6 +180,17 @@ test "a helper that reconnects learns where its session stopped" {
   })
 }
 
+test "after a conflict, the session's real last event is one too, and the next isn't joined" {
+  with_server(() => {
+    greet("a")
+    expect send("a", two_events("s")) == "OK\nOK"
+    expect send("a", "KEY s 2 Tab / - c") == "ERR conflict"
+    expect send("a", "KEY s 2 Tab / - b") == "ERR conflict"
+    expect send("a", "KEY s 3 Tab / - d") == "OK unjoined"
+    expect send("a", "MAP / -") == "OK 1 of 1\na | Tab | / - b | 1 time"
+  })
+}
+
 test "a session belongs to one auditor and one site" {
   with_server(() => {
     greet("a")
@@ -214,6 +225,27 @@ test "helpers that send at once add up, and a session that's sent twice counts o
 
     greet("reader")
     expect send("reader", "MAP / -") == "OK 1 of 1\na | Tab | / - b | 2 times"
+  })
+}
+
+// ## Large numbers
+
+test "a move's count has a comma from a thousand on" {
+  with_server(() => {
+    greet("a")
+    expect send("a", "LOAD s 1 / - a") == "OK"
+    for i in 0..1_000 { expect send("a", "KEY s {i + 2} Tab / - a") == "OK" }
+    expect send("a", "MAP / -") == "OK 1 of 1\na | Tab | / - a | 1,000 times"
+  })
+}
+
+test "a site with a thousand declarations refuses another, and can still replace one" {
+  with_server(() => {
+    greet("a")
+    for i in 0..1_000 { expect send("a", "DECLARE /{i} - -") == "OK" }
+    expect send("a", "DECLARE /more - -") == "ERR full"
+    expect send("a", "DECLARE /999 - - a") == "OK"
+    expect send("a", "STATES 999") == "OK 1 of 1000\n/999 - | 1 declared | 0 seen | 0 moves"
   })
 }
 
@@ -318,7 +350,9 @@ test "whatever fails, a move from the body is kept together with what it followe
   })
 }
 
-// ## Stops at the body
+// ## Stops and steps
+
+const stuck_in_dialog = "LOAD m:x, Tab m:x, Shift+Tab m:x, Escape m:x"
 
 // Tab and Shift+Tab stay in an editor, and Escape drops focus to the body.
 fn dropped_from_editor() -> Helper {
@@ -379,6 +413,30 @@ test "closing a dialog back to the body that opened it is a drop like any other"
   })
 }
 
+test "a loop isn't listed while it leads to a drop that nobody has explored" {
+  with_server(() => {
+    var helper = Helper()
+    helper.declare("/ m Escape x")
+    helper.walk("{stuck_in_dialog}, Enter m:body")
+    expect helper.ask("FINDINGS -").is_empty()
+    expect helper.ask("UNTRIED -") == ["/ m body | Tab Shift+Tab Escape | load / m x then Enter"]
+
+    helper.walk("Escape m:body, Tab m:x, Enter m:body, Shift+Tab m:x")
+    expect helper.ask("FINDINGS -")
+      == ["trap | / m x | no exit key leads out of body, x | load / m x then Tab"]
+  })
+}
+
+test "steps leave out a press that stayed at a control, even if it was needed" {
+  with_server(() => {
+    var helper = Helper()
+    helper.walk("LOAD agree, Space agree, Tab go, Enter m:x, Escape body")
+    expect helper.ask("FINDINGS -") == [
+      "return | / m x | Escape closes it and goes to body, but it was opened from go | load / - agree then Tab Enter Escape",
+    ]
+  })
+}
+
 // ## Ways out of a trap
 
 test "a link is no way out of a trap, unless its key is declared" {
@@ -400,17 +458,38 @@ test "a link is no way out of a trap, unless its key is declared" {
   })
 }
 
+const note_trap = "trap | / - note | no exit key leads out of note | load / - help then Tab*2"
+
+// Both help and note open the dialog faq, which has only ever returned to its opener.
+fn trapped_beside_dialog() -> Helper {
+  var helper = Helper()
+  helper.declare("/ - - help note")
+  helper.walk("LOAD help, Shift+Tab out, LOAD help, Enter faq:close, Escape help")
+  helper.walk("Tab note, Tab note, Shift+Tab note, F1 faq:close, Escape note")
+  helper
+}
+
 test "a shared dialog is no way out of a trap, until someone leaves it for somewhere else" {
   with_server(() => {
-    var helper = Helper()
-    helper.declare("/ - - help note")
-    helper.walk("LOAD help, Shift+Tab out, LOAD help, Enter faq:close, Escape help")
-    helper.walk("Tab note, Tab note, Shift+Tab note, F1 faq:close, Escape note")
-    expect helper.ask("FINDINGS /")
-      == ["trap | / - note | no exit key leads out of note | load / - help then Tab*2"]
+    var helper = trapped_beside_dialog()
+    expect helper.ask("FINDINGS /") == [note_trap]
 
     helper.walk("F1 faq:close, Escape help")
     expect helper.ask("FINDINGS /") is [only] and only.starts_with("return |")
+  })
+}
+
+test "switching windows in a shared dialog breaks the run, so closing it then leaves it" {
+  with_server(() => {
+    var helper = trapped_beside_dialog()
+    expect helper.ask("FINDINGS -") == [note_trap]
+
+    helper.walk("F1 faq:close, Alt+Tab out")
+    helper.press_in_browser("Alt+Tab faq:close")
+    expect helper.ask("FINDINGS -") == [note_trap]
+
+    helper.walk("Escape note")
+    expect helper.ask("FINDINGS -").is_empty()
   })
 }
 
@@ -446,6 +525,23 @@ test "a control isn't unreachable while the keyboard reaches an undeclared state
       "trap | / m x | no exit key leads out of x | load / - a then Enter Tab",
       "unreachable | / - z | every exit key was tried on this page, and no move gets here | load / - a then Tab",
     ]
+  })
+}
+
+test "a radio button is unreachable until the arrow key of its group is declared" {
+  with_server(() => {
+    var helper = Helper()
+    helper.declare("/ - - r1 r2")
+    helper.walk("LOAD r1, Tab out, LOAD r1, Shift+Tab out")
+    expect helper.ask("FINDINGS -") is [only] and only.starts_with("unreachable | / - r2 |")
+    expect helper.ask("UNTRIED -").is_empty()
+
+    helper.declare("/ - Down r1 r2")
+    expect helper.ask("FINDINGS -") is [open] and open.starts_with("unreached | / - r2 |")
+    expect helper.ask("UNTRIED -") == ["/ - r1 | Down | load / - r1"]
+
+    helper.walk("FOCUS r1, Down r2")
+    expect helper.ask("FINDINGS -").is_empty()
   })
 }
 
@@ -655,6 +751,19 @@ test "a jump or a detour isn't fixed until its control is declared" {
   })
 }
 
+test "a jump from a declared body is fixed from any stop there" {
+  with_server(() => {
+    controls = "/ - - a b body c"
+    var helper = after_audit(controls, "LOAD b, Enter body, Tab a")
+    helper.declare(controls)
+    helper.walk("LOAD body, Tab c")
+    expect helper.retest() == [
+      "fixed | jump | / - body | Tab goes against reading order, to a | load / - b then Enter Tab",
+      "fixed | unreached | / - c | no move gets here yet, but this page has untried moves | load / - b then Enter Tab",
+    ]
+  })
+}
+
 const dialog_trap = "trap | / m x | no exit key leads out of x, y | load / m x then Tab*2"
 
 fn after_dialog_audit() -> Helper {
@@ -729,8 +838,6 @@ test "a trap at a control that the earlier site doesn't declare isn't gone" {
 
 // ## The browser's presses
 
-const stuck_in_dialog = "LOAD m:x, Tab m:x, Shift+Tab m:x, Escape m:x"
-
 test "giving up on a trap leaves it there, and only an exit key gets out to the browser" {
   with_server(() => {
     var helper = after_audit("/ m Escape x", stuck_in_dialog)
@@ -787,6 +894,16 @@ test "a password isn't on the map, on the disk or in the log, and its events use
 
     expect count_files_containing("user") > 0
     expect count_writes_containing("𝄞") == 0 and not since.was_logged("𝄞")
+  })
+}
+
+test "a key that no name may hold is refused, and leaves a gap" {
+  with_server(() => {
+    var helper = Helper()
+    helper.walk("LOAD open, Enter m:name")
+    expect send(helper.connection(), "KEY s 3 | / m name") == "ERR bad"
+    helper.press_after_gap("Escape body")
+    expect helper.ask("FINDINGS -").is_empty()
   })
 }
 
