@@ -570,6 +570,47 @@ fn Model.detours(self, declaration: Str) -> List<(Text, Text)> {
   found
 }
 
+// An audit of some events, beside the model of them.
+type Survey {
+  audit: Audit,
+  events: List<Sent>,  // These are as the model takes them.
+  model: Model,
+  rows: List<List<Text>>,  // The columns of each line of FINDINGS, for the whole site.
+}
+
+fn Survey.new(site: Site, sent: [Sent]) -> Survey {
+  var audit = Audit()
+  for declaration in site.declarations { audit.declare(declaration) }
+  for event in sent { audit.send(event.line(), site.auditor_of(event)) }
+  rows = audit.rows("FINDINGS -")
+  events = as_taken(site, sent)
+  model = Model(site, events)
+  Survey { audit, events, model, rows }
+}
+
+fn Survey.of_kinds(self, kinds: [Str]) -> List<List<Text>> {
+  @rows.filter(row => kinds.has(row[0]))
+}
+
+// Returns the members of the loop that a line is about, or none for any other line.
+fn Survey.loop_in(self, row: [Text]) -> List<Stop>? {
+  @model.loops()[try @of_kinds(["trap", "loop"]).find_where(it => it == row)]
+}
+
+// Returns the visits of the wrong return that a line is about.
+fn Survey.visits_in(self, row: [Text]) -> List<Visit> {
+  visits = @model.wrong_returns()
+  shown = visits.first_where(it => it.from == row[1] and it.message() == row[2])
+    else panic("it's a return's line")
+  visits.filter(it => it.fault() == shown.fault())
+}
+
+// A loop is on each page that it passes through.
+fn Survey.is_on_page(self, row: [Text], page: Str) -> Bool {
+  members = @loop_in(row) else return page_of(row[1]) == page
+  members.any(it => page_of(it.place) == page)
+}
+
 fn check_map(audit: Audit, model: Model) {
   var listed = Map<(Text, Text, Text), Int>()
   for state in Set.of(model.site.places.filter(it => it != out).map(it => copy state_of(it))) {
@@ -618,19 +659,18 @@ fn walked_to(events: [Sent]) -> Set<Stop> {
   Set.of(walked.map(it => position_after(events, it).stop()))
 }
 
-fn of_kinds(rows: [List<Text>], kinds: [Str]) -> List<List<Text>> {
-  rows.filter(row => kinds.has(row[0]))
-}
-
 // Each finding is listed once, and nothing else is.
-fn check_listed(rows: [List<Text>], model: Model) {
+fn check_listed(survey: Survey) {
+  model = survey.model
   declarations = model.site.declarations
-  expect of_kinds(rows, ["unreachable", "unreached"]).map(it => (it[0], it[1], it[2])).sorted()
+  expect survey.of_kinds(["unreachable", "unreached"]).map(it => (it[0], it[1], it[2])).sorted()
     == declarations.flat_map(it => model.missed(it)).sorted()
-  expect of_kinds(rows, ["jump"]).map(it => (it[1], it[2])).sorted()
+  expect survey.of_kinds(["jump"]).map(it => (it[1], it[2])).sorted()
     == declarations.flat_map(it => model.jumps(it)).sorted()
+  expect survey.of_kinds(["detour"]).map(it => (it[1], it[2]))
+    == declarations.flat_map(it => model.detours(it))
 
-  loop_rows = of_kinds(rows, ["trap", "loop"])
+  loop_rows = survey.of_kinds(["trap", "loop"])
   loops = model.loops()
   expect loop_rows.size == loops.size
   for i, row in loop_rows {
@@ -638,29 +678,21 @@ fn check_listed(rows: [List<Text>], model: Model) {
   }
 
   visits = model.wrong_returns()
-  faults = of_kinds(rows, ["return"]).map(row => {
+  faults = survey.of_kinds(["return"]).map(row => {
     visits.first_where(it => it.from == row[1] and it.message() == row[2]).map(it => it.fault())
   })
 
   expected = Set.of(visits.map(it => it.fault()))
   expect faults.size == expected.size and expected.all(it => faults.has(it))
 
-  expect rows.map(row => row[0] == "loop" or row[0] == "unreached").is_sorted()
+  expect survey.rows.map(row => row[0] == "loop" or row[0] == "unreached").is_sorted()
 }
 
-// Returns the members of the loop that a line is about, or none for any other line.
-fn Model.loop_in(self, rows: [List<Text>], row: [Text]) -> List<Stop>? {
-  @loops()[try of_kinds(rows, ["trap", "loop"]).find_where(it => it == row)]
-}
-
-// A page's findings are the site's that are on it. A loop is on each page that it passes through.
-fn check_pages(audit: Audit, rows: [List<Text>], model: Model) {
+// A page's findings are the site's that are on it.
+fn check_pages(survey: Survey) {
   for page in ["/", "/p"] {
-    expect audit.rows("FINDINGS {page}") == rows.filter(row => {
-      page_of(row[1]) == page
-        or (model.loop_in(rows, row) is some(members)
-          and members.any(it => page_of(it.place) == page))
-    })
+    expect survey.audit.rows("FINDINGS {page}")
+      == survey.rows.filter(row => survey.is_on_page(row, page))
   }
 }
 
@@ -794,13 +826,16 @@ fn check_return_steps(model: Model, place: Text, message: Str, directions: Str) 
   }
 }
 
-// A finding's steps show what its line says.
-fn check_steps(model: Model, rows: [List<Text>], row: [Text]) {
+// A finding's steps can be followed, and show what its line says.
+fn check_steps(survey: Survey, row: [Text]) {
   [kind, place, message, directions] = row else panic("a finding has four columns")
+  model = survey.model
+  expect not model.replay(directions).is_empty()
+
   words = message.words().list()
   match kind {
     "trap" | "loop" => {
-      members = model.loop_in(rows, row) else panic("it's a loop's line")
+      members = survey.loop_in(row) else panic("it's a loop's line")
       check_loop_steps(model, members, place, directions)
     }
     "unreachable" | "unreached" => check_missed_steps(model, place, directions)
@@ -839,156 +874,77 @@ fn check_nobody_escaped(site: Site, events: [Sent], trap: [Stop]) {
   }
 }
 
-// Returns the kind of each finding.
-fn check_findings(audit: Audit, model: Model, site: Site, events: [Sent]) -> List<Text> {
-  rows = audit.rows("FINDINGS -")
-  check_listed(rows, model)
-  check_pages(audit, rows, model)
-
-  for row in rows {
-    ends = model.replay(row[3])
-    expect not ends.is_empty()
-    check_steps(model, rows, row)
-
-    // The steps of these end at a control that the message names.
-    for (kind, word) in [("return", 6), ("jump", 6), ("detour", 0)] {
-      if row[0] != kind { continue }
-      control = row[2].words().list()[word].trim_suffix(",")
-      expect ends.any(it => it.place.ends_with(" {control}"))
-    }
-
-    if row[0] == "trap" and model.loop_in(rows, row) is some(members) {
-      check_nobody_escaped(site, events, members)
-    }
-
-    if row[0] == "unreachable" {
-      for stop in walked_to(events) {
-        expect stop.place != row[1]
-        expect page_of(stop.place) != page_of(row[1]) or model.is_exhausted(stop)
-      }
-    }
+// This goes by the sessions too. Nobody walked to an unreachable control, or to a stop on its page
+// that has more to try.
+fn check_nobody_reached(model: Model, events: [Sent], place: Text) {
+  for stop in walked_to(events) {
+    expect stop.place != place
+    expect page_of(stop.place) != page_of(place) or model.is_exhausted(stop)
   }
+}
 
-  expect rows.filter(it => it[0] == "detour").map(it => (it[1], it[2]))
-    == site.declarations.flat_map(it => model.detours(it))
-  rows.map(it => it[0])
+fn check_findings(survey: Survey) {
+  check_listed(survey)
+  check_pages(survey)
+  for row in survey.rows {
+    check_steps(survey, row)
+    if row[0] == "trap" and survey.loop_in(row) is some(members) {
+      check_nobody_escaped(survey.model.site, survey.events, members)
+    }
+
+    if row[0] == "unreachable" { check_nobody_reached(survey.model, survey.events, row[1]) }
+  }
 }
 
 // Returns the kind of each finding.
 fn check_sessions(site: Site, seed: Int) -> List<Text> {
-  sent = random_events(site, seed)
-  var audit = Audit()
-  for declaration in site.declarations { audit.declare(declaration) }
-  for event in sent { audit.send(event.line(), site.auditor_of(event)) }
-
-  events = as_taken(site, sent)
-  model = Model(site, events)
-  check_map(audit, model)
-  check_untried(audit, model)
-  check_findings(audit, model, site, events)
+  survey = Survey(site, random_events(site, seed))
+  check_map(survey.audit, survey.model)
+  check_untried(survey.audit, survey.model)
+  check_findings(survey)
+  survey.rows.map(it => it[0])
 }
 
-// Returns the kinds of finding that came up.
-fn check_random_sessions(site: Site) -> List<Text> {
-  var kinds = Set<Text>()
-  for seed in 0..500 { kinds.extend(check_sessions(site, seed)) }
-  kinds.keys().sorted()
-}
+const all_kinds: List<Text> = [
+  "detour", "jump", "loop", "return", "trap", "unreachable", "unreached",
+]
+
+// Each comes with the kinds of finding that its first 500 seeds don't give.
+const reported_sites: List<(Site, List<Text>)> = [
+  (small_site, ["detour"]),
+  (dropping_site, ["unreachable"]),
+  (editor_site, ["detour", "return"]),
+  (wide_site, ["detour"]),
+  (helpful_site, ["detour"]),
+  (typing_site, ["detour"]),
+  (guest_site, ["detour"]),
+  (reloading_site, ["detour"]),
+]
 
 test "the reports on random sessions agree with a plain model" {
   set_time_limit(120s)
-
-  // The site is too small for a detour.
-  expect check_random_sessions(small_site)
-    == ["jump", "loop", "return", "trap", "unreachable", "unreached"]
+  (site, absent) = reported_sites[each(0..reported_sites.size)]
+  var kinds = Set<Text>()
+  for seed in 0..500 { kinds.extend(check_sessions(site, seed)) }
+  expect kinds.keys().sorted() == all_kinds.filter(it => not absent.has(it))
 }
 
-test "the reports agree with the model when focus drops to the body" {
-  set_time_limit(120s)
-  expect check_random_sessions(dropping_site)
-    == ["detour", "jump", "loop", "return", "trap", "unreached"]
-
-  // It has so many stops that they're seldom all tried.
+// That site has so many stops that they're seldom all tried.
+test "the reports agree with the model on an unreachable control, where focus drops to the body" {
   expect check_sessions(dropping_site, 2789).has("unreachable")
-}
-
-test "the reports agree with the model when the stops at a body are tried throughout" {
-  set_time_limit(120s)
-  expect check_random_sessions(editor_site) == ["jump", "loop", "trap", "unreachable", "unreached"]
-}
-
-test "the reports agree with the model across pages, and where a state isn't declared" {
-  set_time_limit(120s)
-  expect check_random_sessions(wide_site)
-    == ["jump", "loop", "return", "trap", "unreachable", "unreached"]
-}
-
-test "the reports agree with the model when dialogs return to several openers" {
-  set_time_limit(120s)
-  expect check_random_sessions(helpful_site)
-    == ["jump", "loop", "return", "trap", "unreachable", "unreached"]
-}
-
-test "the reports agree with the model when characters are typed" {
-  set_time_limit(120s)
-  expect check_random_sessions(typing_site)
-    == ["jump", "loop", "return", "trap", "unreachable", "unreached"]
-}
-
-test "the reports agree with the model when an auditor types what another has declared" {
-  set_time_limit(120s)
-  expect check_random_sessions(guest_site)
-    == ["jump", "loop", "return", "trap", "unreachable", "unreached"]
-}
-
-test "the reports agree with the model when pages are reloaded" {
-  set_time_limit(120s)
-  expect check_random_sessions(reloading_site)
-    == ["jump", "loop", "return", "trap", "unreachable", "unreached"]
 }
 
 // The seeds above never change, so this is the test that `stet test --for` takes further.
 test "the reports agree with the model from any seed" (seed: u32) {
   set_time_limit(120s)
-  sites = [
-    small_site,
-    dropping_site,
-    editor_site,
-    wide_site,
-    helpful_site,
-    typing_site,
-    guest_site,
-    reloading_site,
-  ]
-  for site in sites { _ = check_sessions(site, seed) }
+  for (site, _) in reported_sites { _ = check_sessions(site, seed) }
 }
 
 // ## Retests
 
-// An audit, its model, and the lines of its FINDINGS, which the tests above check.
-type Survey { audit: Audit, model: Model, rows: List<List<Text>> }
-
-fn Survey.new(site: Site, events: [Sent]) -> Survey {
-  var audit = Audit()
-  for declaration in site.declarations { audit.declare(declaration) }
-  for event in events { audit.send(event.line(), site.auditor_of(event)) }
-  rows = audit.rows("FINDINGS -")
-  Survey { audit, model: Model(site, as_taken(site, events)), rows }
-}
-
-// Returns the visits of the wrong return that a line is about.
-fn Survey.visits_in(self, row: [Text]) -> List<Visit> {
-  visits = @model.wrong_returns()
-  shown = visits.first_where(it => it.from == row[1] and it.message() == row[2])
-    else panic("it's a return's line")
-  visits.filter(it => it.fault() == shown.fault())
-}
-
 // Two findings match if they have one of these in common.
 fn Survey.marks(self, row: [Text]) -> List<Text> {
-  if @model.loop_in(@rows, row) is some(members) {
-    return members.map(it => "stop {it.place} {it.drop}")
-  }
+  if @loop_in(row) is some(members) { return members.map(it => "stop {it.place} {it.drop}") }
 
   match row[0] {
     "return" => @visits_in(row).map(it => "return {it.opener} {state_of(it.from)}")
@@ -996,11 +952,6 @@ fn Survey.marks(self, row: [Text]) -> List<Text> {
     "detour" => ["detour {row[1]}"]
     else => ["missed {row[1]}"]
   }
-}
-
-fn Survey.is_on_page(self, row: [Text], page: Str) -> Bool {
-  members = @model.loop_in(@rows, row) else return page_of(row[1]) == page
-  members.any(it => page_of(it.place) == page)
 }
 
 fn Model.is_declared(self, place: Text) -> Bool {
@@ -1056,9 +1007,7 @@ fn Model.has_fixed_detour(self, place: Text) -> Bool {
 
 // Returns the verdict on an earlier line that matches none here.
 fn Model.judge(self, earlier: Survey, row: [Text]) -> Text {
-  if earlier.model.loop_in(earlier.rows, row) is some(members) {
-    return @judge_loop(earlier.model, members)
-  }
+  if earlier.loop_in(row) is some(members) { return @judge_loop(earlier.model, members) }
 
   place = row[1]
   is_gone = if row[0] == "return" {
