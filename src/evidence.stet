@@ -53,15 +53,15 @@ pub spec fn has_gone(earlier: SiteMap, finding: Finding, here: SiteMap) -> Bool 
 }
 
 spec fn goes_onward(map: SiteMap, from: Int, key: KeyName) -> Bool {
-  map.nodes.get(from) is some(node) and any link in node.links {
-    to = map.nodes[link.to].place
-    link.key == key and to != node.place and (to == browser or is_declared(map, to))
+  map.nodes.get(from) is some(node) and any edge in node.edges {
+    to = map.nodes[edge.to].place
+    edge.key == key and to != node.place and (to == browser or is_declared(map, to))
   }
 }
 
 spec fn is_return(map: SiteMap, from: Int, key: KeyName, to: Int) -> Bool {
   map.nodes.get(from) is some(node)
-    and any link in node.links { link.key == key and link.to == to and link.tally.returns > 0 }
+    and any edge in node.edges { edge.key == key and edge.to == to and edge.tally.returns > 0 }
 }
 
 spec fn was_returned(here: SiteMap, visit: Visit) -> Bool {
@@ -74,7 +74,7 @@ spec fn was_returned(here: SiteMap, visit: Visit) -> Bool {
 
 spec fn was_tabbed_from(here: SiteMap, place: Place) -> Bool {
   any node in here.nodes {
-    node.place == place and any link in node.links { link.key == "Tab" }
+    node.place == place and any edge in node.edges { edge.key == "Tab" }
   }
 }
 
@@ -128,7 +128,7 @@ spec fn was_escaped(earlier: SiteMap, found: Loop, here: SiteMap) -> Bool {
 // The harm is to call something fixed because nobody has been back to it. With no moves here,
 // nothing is, except perhaps a missed control that a page now loads at.
 pub proof fn nothing_is_fixed_without_a_move(earlier: SiteMap, finding: Finding, here: SiteMap) {
-  require every node in here.nodes { node.links.is_empty() }
+  require every node in here.nodes { node.edges.is_empty() }
   require finding is not :missed(_), not has_gone(earlier, finding, here)
   claim not was_seen_fixed(earlier, finding, here)
 }
@@ -216,9 +216,9 @@ fn onward_keys(map: SiteMap, declared: Map<Place, Name?>) -> Set<(NodeId, KeyNam
 
   var found = Set<(NodeId, KeyName)>()
   for from, node in map.nodes {
-    for link in node.links {
-      to = map.place(link.to)
-      if link.to != from and (to == browser or declared.has(to)) { found.add((from, link.key)) }
+    for edge in node.edges {
+      to = map.place(edge.to)
+      if edge.to != from and (to == browser or declared.has(to)) { found.add((from, edge.key)) }
     }
   }
 
@@ -230,8 +230,8 @@ fn returns(map: SiteMap) -> Set<(NodeId, KeyName, NodeId)> {
 
   var found = Set<(NodeId, KeyName, NodeId)>()
   for from, node in map.nodes {
-    for link in node.links {
-      if link.tally.returns > 0 { found.add((from, link.key, link.to)) }
+    for edge in node.edges {
+      if edge.tally.returns > 0 { found.add((from, edge.key, edge.to)) }
     }
   }
 

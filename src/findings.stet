@@ -205,9 +205,9 @@ fn tab_around(edit route: Route, entrance: Stop, within: ProofOnly<Loop>) {
   while visited.add(at) {
     invariant route.extends(old route) and within.members.has(at) and at.node == route.end
 
-    links = map.nodes[at.node].links
+    edges = map.nodes[at.node].edges
     index =
-      at.moves(map).first_where(it => links[it].key == tab and route.can_follow(it)) else return
+      at.moves(map).first_where(it => edges[it].key == tab and route.can_follow(it)) else return
     route.follow(index)
     at = at.after(map, index)
   }
@@ -255,8 +255,8 @@ fn easiest_visit(map: SiteMap, ways: Ways, group: [Size]) -> Visit {
   var finder = Wayfinder(map), ranked = List<(Bool, Int, Visit)>()
   for alike in visits.chunks_by(it => it.opening).first_items(max_compared_openings) {
     opening = alike[0].opening
-    route = ways.route_through(map.link_id(opening))
-    closings = alike.map(it => map.link_id(it.closing))
+    route = ways.route_through(map.edge_id(opening))
+    closings = alike.map(it => map.edge_id(it.closing))
     costs = finder.costs_to_extend(route, closings, it => it.is_inside(opening.from.state))
     for i, visit in alike {
       if costs[i] is some(cost) { ranked.push((route.origin is :focus, cost, visit)) }
@@ -273,8 +273,8 @@ fn describe_wrong_return(map: SiteMap, ways: Ways, visit: Visit) -> Text {
   claim before line(_, _, _, route) { ends_with_move(route, map, visit.closing) }
 
   Visit { opening, closing } = visit
-  last = map.link_id(closing)
-  var route = ways.route_through(map.link_id(opening)), finder = Wayfinder(map)
+  last = map.edge_id(closing)
+  var route = ways.route_through(map.edge_id(opening)), finder = Wayfinder(map)
 
   // A visit is one unbroken run, but steps may not be able to follow it through a dialog's body.
   if not finder.extend(edit route, last, it => it.is_inside(opening.from.state)) {
@@ -293,7 +293,7 @@ fn describe_jump(map: SiteMap, ways: Ways, move: Move) -> Text {
   // **Steps.** They end with the jump itself.
   claim before line(_, _, _, route) { ends_with_move(route, map, move) }
 
-  route = ways.route_through(map.link_id(move))
+  route = ways.route_through(map.edge_id(move))
   line("jump", move.from, "{move.key} goes against reading order, to {move.to.control}", route)
 }
 

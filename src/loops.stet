@@ -12,9 +12,9 @@ pub type Verdict =
 
 // Whether someone went from one stop to the other, other than on a side trip.
 pub spec fn leads_to(map: SiteMap, from: Stop, to: Stop) -> Bool {
-  map.nodes.get(from.node) is some(node) and any index in 0..node.links.size {
+  map.nodes.get(from.node) is some(node) and any index in 0..node.edges.size {
     from.has_taken(map, index)
-      and not is_side_trip(map, node, node.links[index])
+      and not is_side_trip(map, node, node.edges[index])
       and from.after(map, index) == to
   }
 }
@@ -26,7 +26,7 @@ pub fn next_stops(trips: SideTrips, from: Stop) -> List<Stop> {
 
   node = trips.map.nodes[from.node]
   from.moves(trips.map)
-    .filter(index => not trips.has(node, node.links[index]))
+    .filter(index => not trips.has(node, node.edges[index]))
     .map(index => from.after(trips.map, index))
 }
 
@@ -118,7 +118,7 @@ pub fn find(map: SiteMap) -> List<Loop> {
 
 // ## Data from older versions
 
-// For each body, the positions of the links that were saved without their stop, each with whether
+// For each body, the positions of the edges that were saved without their stop, each with whether
 // it's also known to have been made from some stop.
 type OldMoves = Map<NodeId, Map<Size, Bool>>
 
@@ -126,8 +126,8 @@ fn moves_without_stop(trips: SideTrips, all: [Stop]) -> OldMoves {
   var found: OldMoves = Map()
   for id, node in trips.map.nodes {
     if not node.place.is_body() { continue }
-    for index, link in node.links {
-      if link.lacks_arrival() and not trips.has(node, link) {
+    for index, edge in node.edges {
+      if edge.lacks_arrival() and not trips.has(node, edge) {
         found.get_or_insert(id, Map())[index] = false
       }
     }
@@ -147,9 +147,9 @@ fn moves_without_stop(trips: SideTrips, all: [Stop]) -> OldMoves {
 // from another, and its key has been tried at this one.
 fn may_have_left(map: SiteMap, stop: Stop, old_moves: OldMoves, members: Set<Stop>) -> Bool {
   moves = old_moves.get(stop.node) else return false
-  links = map.nodes[stop.node].links
-  tried = Set.of(stop.moves(map).map(index => links[index].key))
+  edges = map.nodes[stop.node].edges
+  tried = Set.of(stop.moves(map).map(index => edges[index].key))
   moves.any((index, has_stop) => {
-    not members.has(stop.after(map, index)) and not (has_stop and tried.has(links[index].key))
+    not members.has(stop.after(map, index)) and not (has_stop and tried.has(edges[index].key))
   })
 }

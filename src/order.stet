@@ -15,15 +15,15 @@ pub fn find_jumps(map: SiteMap, state: PageState, declaration: Declaration) -> L
   for from, control in controls {
     place = Place { state, control }
     id = map.find(place) else continue
-    for link in map.nodes[id].links {
-      target = map.place(link.to)
+    for edge in map.nodes[id].edges {
+      target = map.place(edge.to)
       if target.state != state { continue }
       to = positions.get(target.control) else continue
 
       // A dialog is meant to wrap around from one end to the other.
       wraps = state.dialog != site.nothing and (from - to).abs() == controls.size - 1
-      is_against = (link.key == tab and to < from) or (link.key == shift_tab and to > from)
-      if is_against and not wraps { jumps.push(Move { from: place, key: link.key, to: target }) }
+      is_against = (edge.key == tab and to < from) or (edge.key == shift_tab and to > from)
+      if is_against and not wraps { jumps.push(Move { from: place, key: edge.key, to: target }) }
     }
   }
 

@@ -3,7 +3,7 @@ part reach_lemmas
 
 import graph
 import ./site { Name, PageState, Place }
-import ./site_map { LinkId, Node, NodeId, SiteMap }
+import ./site_map { EdgeId, Node, NodeId, SiteMap }
 import ./stops { Stop }
 import ./wayfinder { Ways }
 
@@ -29,7 +29,7 @@ spec fn is_source(node: Node, sources: Sources) -> Bool {
 // Whether a move goes from one to the other that wasn't always a dialog's return to its opener.
 spec fn leads_to(map: SiteMap, from: Int, to: Int) -> Bool {
   map.nodes.get(from) is some(node)
-    and any link in node.links { link.to == to and link.tally.times > link.tally.returns }
+    and any edge in node.edges { edge.to == to and edge.tally.times > edge.tally.returns }
 }
 
 spec data Presses { count: Int }
@@ -65,11 +65,11 @@ spec fn gives_stop(map: SiteMap, id: Int, stop: Stop) -> Bool {
   (stop.node == id
       and stop.drop is none
       and (node.place.control != "body" or is_source(node, :loads_and_landings)))
-    or any index in 0..node.links.size {
-      to = node.links[index].to
+    or any index in 0..node.edges.size {
+      to = node.edges[index].to
       to != id
         and map.nodes[to].place.control == "body"
-        and stop == stops.reached_by(map, LinkId { from: id, index })
+        and stop == stops.reached_by(map, EdgeId { from: id, index })
     }
 }
 
@@ -196,9 +196,9 @@ fn stops_given_by(map: SiteMap, id: NodeId) -> List<Stop> {
     found.push(Stop { node: id })
   }
 
-  for index, link in node.links {
-    if link.to != id and map.place(link.to).is_body() {
-      found.push(stops.reached_by(map, LinkId { from: id, index }))
+  for index, edge in node.edges {
+    if edge.to != id and map.place(edge.to).is_body() {
+      found.push(stops.reached_by(map, EdgeId { from: id, index }))
     }
   }
 
@@ -229,7 +229,7 @@ fn doubts_by_page(map: SiteMap, reached: Set<Stop>) -> Map<Name, Doubt> {
 fn next_nodes(map: SiteMap, id: NodeId) -> List<NodeId> {
   claim every to: NodeId { result.has(to) == leads_to(map, id, to) }
 
-  map.nodes[id].links.filter(link => link.leads_on()).map(link => link.to)
+  map.nodes[id].edges.filter(edge => edge.leads_on()).map(edge => edge.to)
 }
 
 // Returns the nearest first. These go by the map, so they include places that steps can't get to.

@@ -4,7 +4,7 @@ import ./listing
 import ./loops
 import ./protocol { Query, Scope }
 import ./site { browser, PageState }
-import ./site_map { Link, NodeId, SiteMap }
+import ./site_map { Edge, NodeId, SiteMap }
 import ./stops
 import ./wayfinder
 
@@ -25,7 +25,7 @@ fn list_states(map: SiteMap, skip: Size) -> Text {
     if node.place == browser { continue }
     edit coverage = seen.get_or_insert(node.place.state, Coverage {})
     coverage.controls += 1
-    coverage.moves += node.links.size
+    coverage.moves += node.edges.size
   }
 
   listing.reply(seen.keys().sorted(), skip, state => {
@@ -37,14 +37,14 @@ fn list_states(map: SiteMap, skip: Size) -> Text {
 }
 
 fn list_moves(map: SiteMap, state: PageState, skip: Size) -> Text {
-  var moves = List<(NodeId, Link)>()
+  var moves = List<(NodeId, Edge)>()
   for id, node in map.nodes {
-    if node.place.state == state { moves.extend(node.links.map(link => (id, link))) }
+    if node.place.state == state { moves.extend(node.edges.map(edge => (id, edge))) }
   }
 
-  listing.reply(moves, skip, ((from, link)) => {
-    times = link.tally.times.with_noun("time", "times")
-    "{map.place(from).control} | {link.key} | {map.place(link.to).text()} | {times}"
+  listing.reply(moves, skip, ((from, edge)) => {
+    times = edge.tally.times.with_noun("time", "times")
+    "{map.place(from).control} | {edge.key} | {map.place(edge.to).text()} | {times}"
   })
 }
 

@@ -1,29 +1,29 @@
 // The key sequences that reproduce a finding. A route's fields are private to this module, and it
 // only grows by a move that was observed from where it ends, and at a body, after the same arrival.
 import ./site { tab, KeyName }
-import ./site_map { Link, LinkId, NodeId, SiteMap }
+import ./site_map { Edge, EdgeId, NodeId, SiteMap }
 
 // How an auditor gets to a route's start.
 pub type Origin = load | focus
 
-// Whether a route may begin by leaving a body by this link. `focus` stands for any arrival that
+// Whether a route may begin by leaving a body by this edge. `focus` stands for any arrival that
 // steps can't repeat: a click, one across a gap, or one in data that was saved without it.
-pub fn Origin.allows(self, link: Link) -> Bool {
+pub fn Origin.allows(self, edge: Edge) -> Bool {
   match self {
-    :load => link.tally.after_loads > 0
+    :load => edge.tally.after_loads > 0
     :focus =>
-      link.tally.times > link.tally.after_loads + link.tally.after_moves or link.follows_stay
+      edge.tally.times > edge.tally.after_loads + edge.tally.after_moves or edge.follows_stay
   }
 }
 
-// `index` is its position among the links of `from`.
+// `index` is its position among the edges of `from`.
 pub data Step { from: NodeId, index: Size, key: KeyName, to: NodeId }
 
 spec fn was_observed(map: SiteMap, step: Step) -> Bool {
   step.from < map.nodes.size
-    and map.nodes[step.from].links.get(step.index) is some(link)
-    and link.key == step.key
-    and link.to == step.to
+    and map.nodes[step.from].edges.get(step.index) is some(edge)
+    and edge.key == step.key
+    and edge.to == step.to
 }
 
 // Whether this step leaves a control, or was seen straight after the arrival that comes before it.
@@ -32,20 +32,20 @@ spec fn suits_arrival(map: SiteMap, origin: Origin, before: Step?, step: Step) -
   if node.place.control != "body" { return true }
   if before is some(arriving) {
     return was_observed(map, arriving)
-      and map.nodes[arriving.from].links[arriving.index].onward.has(step.index)
+      and map.nodes[arriving.from].edges[arriving.index].onward.has(step.index)
   }
 
-  node.links.get(step.index) is some(link) and origin.suits(link)
+  node.edges.get(step.index) is some(edge) and origin.suits(edge)
 }
 
 // Whether this move from a body was seen after a load, or after something that isn't known to be a
 // load or a move there.
-pub spec fn Origin.suits(self, link: Link) -> Bool {
-  tally = link.tally
+pub spec fn Origin.suits(self, edge: Edge) -> Bool {
+  tally = edge.tally
   if self is :load {
     tally.after_loads > 0
   } else {
-    tally.times - tally.after_loads > tally.after_moves or link.follows_stay
+    tally.times - tally.after_loads > tally.after_moves or edge.follows_stay
   }
 }
 
@@ -77,28 +77,28 @@ pub fn Route.new(map: SiteMap, origin: Origin, start: NodeId) -> Route {
   Route { map, origin, start, steps: [], end: start }
 }
 
-// Takes a link's position among those of the node where the route ends.
+// Takes an edge's position among those of the node where the route ends.
 pub spec fn Route.may_follow(self, index: Int) -> Bool {
-  links = @map.nodes[@end].links
-  0 <= index < links.size and suits_arrival(@map, @origin, @steps.last(), Step {
+  edges = @map.nodes[@end].edges
+  0 <= index < edges.size and suits_arrival(@map, @origin, @steps.last(), Step {
     from: @end,
     index,
-    key: links[index].key,
-    to: links[index].to,
+    key: edges[index].key,
+    to: edges[index].to,
   })
 }
 
 pub fn Route.can_follow(self, index: Size) -> Bool {
-  claim if index < @map.nodes[@end].links.size { result == @may_follow(index) }
+  claim if index < @map.nodes[@end].edges.size { result == @may_follow(index) }
 
   node = @map.nodes[@end]
   if not node.place.is_body() { return true }
-  last = @steps.last() else return @origin.allows(node.links[index])
-  @map.nodes[last.from].links[last.index].onward.has(index)
+  last = @steps.last() else return @origin.allows(node.edges[index])
+  @map.nodes[last.from].edges[last.index].onward.has(index)
 }
 
-pub spec fn Route.ends_with(self, link: LinkId) -> Bool {
-  @steps.last() is some(last) and last.from == link.from and last.index == link.index
+pub spec fn Route.ends_with(self, edge: EdgeId) -> Bool {
+  @steps.last() is some(last) and last.from == edge.from and last.index == edge.index
 }
 
 // Whether this route is `earlier`, perhaps with more steps.
@@ -112,58 +112,58 @@ pub spec fn Route.extends(self, earlier: Route) -> Bool {
 // Adds a move, given the same position.
 pub fn Route.follow(edit self, index: Size) {
   proved require @may_follow(index)
-  claim @extends(old self) and @ends_with(LinkId { from: old @end, index })
+  claim @extends(old self) and @ends_with(EdgeId { from: old @end, index })
 
-  link = @map.nodes[@end].links[index]
-  @steps.push(Step { from: @end, index, key: link.key, to: link.to })
-  @end = link.to
+  edge = @map.nodes[@end].edges[index]
+  @steps.push(Step { from: @end, index, key: edge.key, to: edge.to })
+  @end = edge.to
 }
 
-// Whether steps may take `next` straight after `link`.
-pub spec fn may_come_after(map: SiteMap, link: LinkId, next: LinkId) -> Bool {
-  map.has_link(link)
-    and map.nodes[link.from].links[link.index].to == next.from
+// Whether steps may take `next` straight after `edge`.
+pub spec fn may_come_after(map: SiteMap, edge: EdgeId, next: EdgeId) -> Bool {
+  map.has_edge(edge)
+    and map.nodes[edge.from].edges[edge.index].to == next.from
     and (map.nodes[next.from].place.control != "body"
-      or map.nodes[link.from].links[link.index].onward.has(next.index))
+      or map.nodes[edge.from].edges[edge.index].onward.has(next.index))
 }
 
-pub spec fn is_way(map: SiteMap, way: [LinkId]) -> Bool {
+pub spec fn is_way(map: SiteMap, way: [EdgeId]) -> Bool {
   every i in 0..way.size {
-    map.has_link(way[i]) and (i == 0 or may_come_after(map, way[i - 1], way[i]))
+    map.has_edge(way[i]) and (i == 0 or may_come_after(map, way[i - 1], way[i]))
   }
 }
 
-pub fn Route.follow_way(edit self, way: [LinkId]) {
+pub fn Route.follow_way(edit self, way: [EdgeId]) {
   proved require is_way(@map, way)
   proved require if way.first() is some(first) { first.from == @end and @may_follow(first.index) }
   claim @extends(old self)
   claim if way.last() is some(last) { @ends_with(last) } else { @steps == old @steps }
 
-  for at, link in way {
+  for at, edge in way {
     invariant if at == 0 { @steps == old @steps } else { @ends_with(way[at - 1]) }
 
-    @follow(link.index)
+    @follow(edge.index)
   }
 }
 
-// Returns the positions of all the links that it can follow.
+// Returns the positions of all the edges that it can follow.
 pub fn Route.exits(self) -> List<Size> {
   claim every index: Size { result.has(index) == @may_follow(index) }
 
   node = @map.nodes[@end]
   if node.place.is_body() and @steps.last() is some(last) {
-    return @map.nodes[last.from].links[last.index].onward
+    return @map.nodes[last.from].edges[last.index].onward
   }
 
-  List.filled_by(node.links.size, index => Size(index)).filter(index => @can_follow(index))
+  List.filled_by(node.edges.size, index => Size(index)).filter(index => @can_follow(index))
 }
 
 // Returns false, and leaves the route alone, if it can't go on by Tab.
 pub fn Route.press_tab(edit self) -> Bool {
   claim @extends(old self)
 
-  links = @map.nodes[@end].links
-  @follow(@exits().first_where(index => links[index].key == tab) else return false)
+  edges = @map.nodes[@end].edges
+  @follow(@exits().first_where(index => edges[index].key == tab) else return false)
   true
 }
 

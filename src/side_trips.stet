@@ -1,14 +1,14 @@
 // Tells which moves are side trips, and so no way out of a loop: following a link, and opening a
 // dialog that nobody has left except by a link or by returning to its opener.
 import ./site { browser, PageState, Place }
-import ./site_map { Link, Node, NodeId, SiteMap }
+import ./site_map { Edge, Node, NodeId, SiteMap }
 
 // ## What a side trip is
 
 // A move by an exit key is never one.
-pub spec fn is_side_trip(map: SiteMap, node: Node, link: Link) -> Bool {
-  to = map.nodes.get(link.to)?.place else return false
-  not map.is_exit_key(node.place.state, link.key)
+pub spec fn is_side_trip(map: SiteMap, node: Node, edge: Edge) -> Bool {
+  to = map.nodes.get(edge.to)?.place else return false
+  not map.is_exit_key(node.place.state, edge.key)
     and (goes_to_other_page(node.place, to)
       or (to.state.is_inside(node.place.state) and not has_been_left(map, to.state)))
 }
@@ -22,15 +22,15 @@ spec fn has_been_left(map: SiteMap, dialog: PageState) -> Bool {
 }
 
 spec fn is_left_from(map: SiteMap, node: Node, dialog: PageState) -> Bool {
-  node.place.state.is_within(dialog) and any link in node.links { leaves(map, node, link, dialog) }
+  node.place.state.is_within(dialog) and any edge in node.edges { leaves(map, node, edge, dialog) }
 }
 
 // Whether this move from within a dialog has left it, other than as a link or as its own return.
-spec fn leaves(map: SiteMap, node: Node, link: Link, dialog: PageState) -> Bool {
-  to = map.nodes.get(link.to)?.place else return false
+spec fn leaves(map: SiteMap, node: Node, edge: Edge, dialog: PageState) -> Bool {
+  to = map.nodes.get(edge.to)?.place else return false
   not to.state.is_within(dialog)
     and not goes_to_other_page(node.place, to)
-    and (link.tally.times > link.tally.returns or may_close_another(map, dialog, link.to))
+    and (edge.tally.times > edge.tally.returns or may_close_another(map, dialog, edge.to))
 }
 
 // A return that closes two dialogs goes to the opener of the outer one, and gets out of the inner.
@@ -45,7 +45,7 @@ spec fn may_close_another(map: SiteMap, dialog: PageState, opener: NodeId) -> Bo
 spec fn opens(map: SiteMap, id: Int, dialog: PageState) -> Bool {
   map.nodes.get(id) is some(node)
     and dialog.is_inside(node.place.state)
-    and any link in node.links { map.nodes.get(link.to)?.place.state == dialog }
+    and any edge in node.edges { map.nodes.get(edge.to)?.place.state == dialog }
 }
 
 // ## Finding them
@@ -76,15 +76,16 @@ pub fn SideTrips.new(map: SiteMap) -> SideTrips {
   SideTrips { map, unleft }
 }
 
-pub fn SideTrips.has(self, node: Node, link: Link) -> Bool {
-  claim result == is_side_trip(@map, node, link)
+pub fn SideTrips.has(self, node: Node, edge: Edge) -> Bool {
+  claim result == is_side_trip(@map, node, edge)
 
   from = node.place
-  to = @map.place(link.to)
+  to = @map.place(edge.to)
   (is_link(from, to) or (to.state.is_inside(from.state) and @unleft.has(to.state)))
-    and not @map.exit_keys(from.state).has(link.key)
+    and not @map.exit_keys(from.state).has(edge.key)
 }
 
+// A link is a move to another page.
 fn is_link(from: Place, to: Place) -> Bool { to.state.page != from.state.page and to != browser }
 
 type Openers {
@@ -148,8 +149,8 @@ fn opened_from(map: SiteMap, id: NodeId) -> Set<PageState> {
 
   node = map.nodes[id]
   var dialogs = Set<PageState>()
-  for link in node.links {
-    state = map.place(link.to).state
+  for edge in node.edges {
+    state = map.place(edge.to).state
     if state.is_inside(node.place.state) { dialogs.add(state) }
   }
 
@@ -162,16 +163,16 @@ fn Openers.dialogs_left_from(self, node: Node) -> List<PageState> {
   }
 
   node.place.state.open_dialogs()
-    .filter(dialog => node.links.any(link => @is_leaving(node, link, dialog)))
+    .filter(dialog => node.edges.any(edge => @is_leaving(node, edge, dialog)))
 }
 
-fn Openers.is_leaving(self, node: Node, link: Link, dialog: PageState) -> Bool {
-  claim result == leaves(@map, node, link, dialog)
+fn Openers.is_leaving(self, node: Node, edge: Edge, dialog: PageState) -> Bool {
+  claim result == leaves(@map, node, edge, dialog)
 
-  to = @map.place(link.to)
+  to = @map.place(edge.to)
   if to.state.is_within(dialog) or is_link(node.place, to) { return false }
-  link.leads_on()
+  edge.leads_on()
     or (@states.get(dialog) is some(states)
       and states.any(state => state.is_inside(to.state))
-      and @dialogs[link.to].any(other => other != dialog))
+      and @dialogs[edge.to].any(other => other != dialog))
 }

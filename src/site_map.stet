@@ -9,61 +9,61 @@ import ./state { Arrivals, State, Tally }
 // An index into a SiteMap's nodes.
 pub type NodeId = Size
 
-// An observed move, from the node that holds it.
-pub data Link {
+// An observed move, from the node that holds it. Only a move to another page is called a link.
+pub data Edge {
   key: KeyName,
   to: NodeId,
   tally: Tally,
   closes_dialog: Bool,
-  onward: List<Size> = [],  // If it arrives at a body, which of its links were taken after this.
+  onward: List<Size> = [],  // If it arrives at a body, which of its edges were taken after this.
   // An older version saved it as following a press that stayed, so its arrival there isn't known.
   follows_stay: Bool = false,
 }
 
-// A link, by its position among those of the node where it starts.
-pub data LinkId { from: NodeId, index: Size }
+// An edge, by its position among those of the node where it starts.
+pub data EdgeId { from: NodeId, index: Size }
 
 // A dialog that returns people to its opener takes them nowhere new. If it has several openers, it
 // only looks on the map like a way from one to another.
-pub fn Link.leads_on(self) -> Bool { @tally.times > @tally.returns }
+pub fn Edge.leads_on(self) -> Bool { @tally.times > @tally.returns }
 
 // Whether an older version saved a press of it without saying how focus had arrived.
-pub fn Link.lacks_arrival(self) -> Bool {
+pub fn Edge.lacks_arrival(self) -> Bool {
   @follows_stay or @tally.times > @tally.after_loads + @tally.after_moves + @tally.after_others
 }
 
-pub data Node { place: Place, arrivals: Arrivals, links: List<Link> = [] }
+pub data Node { place: Place, arrivals: Arrivals, edges: List<Edge> = [] }
 
-pub fn Node.has_tried(self, key: KeyName) -> Bool { @links.any(link => link.key == key) }
+pub fn Node.has_tried(self, key: KeyName) -> Bool { @edges.any(edge => edge.key == key) }
 
 pub type SiteMap {
   pub readonly nodes: List<Node>,  // These are in the order of their places.
   pub readonly declarations: Map<PageState, Declaration>,
   pub readonly wrong_returns: List<Visit>,
-  // The links that have left a body after a move there from another page.
-  pub readonly after_page_changes: Set<LinkId>,
+  // The edges that have left a body after a move there from another page.
+  pub readonly after_page_changes: Set<EdgeId>,
   ids: Map<Place, NodeId>,
 }
-  claim every next: LinkId {
+  claim every next: EdgeId {
     @after_page_changes.has(next)
       == any node in @nodes { comes_from_other_page(@nodes, node, next) }
   }
   claim is_index_of(@ids, @nodes)
   claim every node in @nodes {
-    every link in node.links {
-      link.to < @nodes.size and every next in link.onward { next < @nodes[link.to].links.size }
+    every edge in node.edges {
+      edge.to < @nodes.size and every next in edge.onward { next < @nodes[edge.to].edges.size }
     }
   }
 
 // Whether someone went from this node to another page's body, and then took `next`.
-spec fn comes_from_other_page(nodes: [Node], node: Node, next: LinkId) -> Bool {
-  any link in node.links { enters_before(nodes, node, link, next) }
+spec fn comes_from_other_page(nodes: [Node], node: Node, next: EdgeId) -> Bool {
+  any edge in node.edges { enters_before(nodes, node, edge, next) }
 }
 
-spec fn enters_before(nodes: [Node], node: Node, link: Link, next: LinkId) -> Bool {
-  link.to == next.from
-    and link.onward.has(next.index)
-    and nodes.get(link.to)?.place.state.page != node.place.state.page
+spec fn enters_before(nodes: [Node], node: Node, edge: Edge, next: EdgeId) -> Bool {
+  edge.to == next.from
+    and edge.onward.has(next.index)
+    and nodes.get(edge.to)?.place.state.page != node.place.state.page
 }
 
 // Each place has one node.
@@ -81,19 +81,19 @@ pub fn SiteMap.find(self, place: Place) -> NodeId? { @ids.get(place) }
 
 pub fn SiteMap.id_of(self, place: Place) -> NodeId { id_in(@ids, place) }
 
-pub spec fn SiteMap.has_link(self, link: LinkId) -> Bool {
-  link.from < @nodes.size and link.index < @nodes[link.from].links.size
+pub spec fn SiteMap.has_edge(self, edge: EdgeId) -> Bool {
+  edge.from < @nodes.size and edge.index < @nodes[edge.from].edges.size
 }
 
-pub fn SiteMap.link_id(self, move: Move) -> LinkId {
-  claim @has_link(result)
-  claim move_of(@nodes, @nodes[result.from], @nodes[result.from].links[result.index]) == move
+pub fn SiteMap.edge_id(self, move: Move) -> EdgeId {
+  claim @has_edge(result)
+  claim move_of(@nodes, @nodes[result.from], @nodes[result.from].edges[result.index]) == move
 
   from = @id_of(move.from)
   to = @id_of(move.to)
-  index = @nodes[from].links.find_where(link => link.key == move.key and link.to == to)
+  index = @nodes[from].edges.find_where(edge => edge.key == move.key and edge.to == to)
     else panic("the move is on the map")
-  LinkId { from, index }
+  EdgeId { from, index }
 }
 
 pub fn SiteMap.place(self, id: NodeId) -> read Place { @nodes[id].place }

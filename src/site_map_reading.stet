@@ -19,7 +19,7 @@ pub fn SiteMap.new(state: State, site_name: Name) -> SiteMap {
 
   declarations = read_declarations(state, site_name)
   wrong_returns = read_wrong_returns(state, site_name)
-  after_page_changes = links_after_page_changes(nodes)
+  after_page_changes = edges_after_page_changes(nodes)
   SiteMap { nodes, declarations, wrong_returns, after_page_changes, ids }
 }
 
@@ -46,22 +46,22 @@ spec fn has_places(nodes: [Node], state: State, site_name: Name) -> Bool {
     }
 }
 
-spec fn move_of(nodes: [Node], node: Node, link: Link) -> Move {
-  Move { from: node.place, key: link.key, to: nodes.get(link.to)?.place else site.browser }
+spec fn move_of(nodes: [Node], node: Node, edge: Edge) -> Move {
+  Move { from: node.place, key: edge.key, to: nodes.get(edge.to)?.place else site.browser }
 }
 
 spec fn has_only_moves(nodes: [Node], state: State, site_name: Name) -> Bool {
   every node in nodes {
-    every link in node.links {
-      link.to < nodes.size
-        and state.moves.row((site_name, move_of(nodes, node, link))) == link.tally
+    every edge in node.edges {
+      edge.to < nodes.size
+        and state.moves.row((site_name, move_of(nodes, node, edge))) == edge.tally
     }
   }
 }
 
 spec fn has_move(nodes: [Node], move: Move) -> Bool {
   any node in nodes {
-    any link in node.links { move_of(nodes, node, link) == move }
+    any edge in node.edges { move_of(nodes, node, edge) == move }
   }
 }
 
@@ -71,19 +71,19 @@ spec fn has_all_moves(nodes: [Node], state: State, site_name: Name) -> Bool {
   }
 }
 
-spec fn passage_of(nodes: [Node], node: Node, link: Link, next: Int) -> Passage? {
-  body = try nodes.get(link.to)
+spec fn passage_of(nodes: [Node], node: Node, edge: Edge, next: Int) -> Passage? {
+  body = try nodes.get(edge.to)
   Passage {
-    arriving: move_of(nodes, node, link),
-    leaving: move_of(nodes, body, try body.links.get(next)),
+    arriving: move_of(nodes, node, edge),
+    leaving: move_of(nodes, body, try body.edges.get(next)),
   }
 }
 
 spec fn has_only_passages(nodes: [Node], state: State, site_name: Name) -> Bool {
   every node in nodes {
-    every link in node.links {
-      every next in link.onward {
-        passage_of(nodes, node, link, next) is some(passage)
+    every edge in node.edges {
+      every next in edge.onward {
+        passage_of(nodes, node, edge, next) is some(passage)
           and passage.arriving.from != passage.arriving.to
           and state.passages.row((site_name, passage)) is not none
       }
@@ -93,8 +93,8 @@ spec fn has_only_passages(nodes: [Node], state: State, site_name: Name) -> Bool 
 
 spec fn has_passage(nodes: [Node], passage: Passage) -> Bool {
   any node in nodes {
-    any link in node.links {
-      any next in link.onward { passage_of(nodes, node, link, next) == passage }
+    any edge in node.edges {
+      any next in edge.onward { passage_of(nodes, node, edge, next) == passage }
     }
   }
 }
@@ -117,17 +117,17 @@ spec fn has_same_places(nodes: [Node], before: [Node]) -> Bool {
 
 spec fn has_same_moves(nodes: [Node], before: [Node]) -> Bool {
   has_same_places(nodes, before) and every id in 0..nodes.size {
-    links = nodes[id].links
-    links.size == before[id].links.size and every index in 0..links.size {
-      was = before[id].links[index]
-      links[index].key == was.key and links[index].to == was.to and links[index].tally == was.tally
+    edges = nodes[id].edges
+    edges.size == before[id].edges.size and every index in 0..edges.size {
+      was = before[id].edges[index]
+      edges[index].key == was.key and edges[index].to == was.to and edges[index].tally == was.tally
     }
   }
 }
 
 spec fn has_no_passages(nodes: [Node]) -> Bool {
   every node in nodes {
-    every link in node.links { link.onward.is_empty() }
+    every edge in node.edges { edge.onward.is_empty() }
   }
 }
 
@@ -172,12 +172,12 @@ fn add_places(edit nodes: List<Node>, edit ids: Map<Place, NodeId>, state: State
   proved require nodes.is_empty() and ids.is_empty()
   claim is_index_of(ids, nodes)
   claim has_places(nodes, state, site_name)
-  claim every node in nodes { node.links.is_empty() }
+  claim every node in nodes { node.edges.is_empty() }
 
   for row in state.places.all().under(site_name) {
     invariant is_index_of(ids, nodes)
     invariant every node in nodes {
-      node.links.is_empty() and state.places.row((site_name, node.place)) == node.arrivals
+      node.edges.is_empty() and state.places.row((site_name, node.place)) == node.arrivals
     }
 
     invariant every place: Place {
@@ -193,7 +193,7 @@ fn add_places(edit nodes: List<Node>, edit ids: Map<Place, NodeId>, state: State
 }
 
 fn add_moves(edit nodes: List<Node>, ids: Map<Place, NodeId>, state: State, site_name: Name) {
-  proved require is_index_of(ids, nodes) and every node in nodes { node.links.is_empty() }
+  proved require is_index_of(ids, nodes) and every node in nodes { node.edges.is_empty() }
   claim has_same_places(nodes, old nodes) and has_no_passages(nodes)
   claim has_only_moves(nodes, state, site_name)
   claim has_all_moves(nodes, state, site_name)
@@ -211,38 +211,38 @@ fn add_moves(edit nodes: List<Node>, ids: Map<Place, NodeId>, state: State, site
     from = id_in(ids, move.from)
     to = id_in(ids, move.to)
     closes_dialog = move.from.state.is_inside(move.to.state)
-    nodes[from].links.push(Link { key: move.key, to, tally: row.value(), closes_dialog })
+    nodes[from].edges.push(Edge { key: move.key, to, tally: row.value(), closes_dialog })
   }
 }
 
 // With Tab first, a route uses it where another key would do as well.
 fn put_tab_first(edit nodes: List<Node>) {
   claim has_same_places(nodes, old nodes)
-  claim every id in 0..nodes.size { is_permutation(nodes[id].links, (old nodes)[id].links) }
+  claim every id in 0..nodes.size { is_permutation(nodes[id].edges, (old nodes)[id].edges) }
 
-  for edit node in nodes { node.links.sort_by(link => link.key != tab) }
+  for edit node in nodes { node.edges.sort_by(edge => edge.key != tab) }
 }
 
-type LinkIndexes = Map<(NodeId, KeyName, NodeId), Size>
+type EdgeIndexes = Map<(NodeId, KeyName, NodeId), Size>
 
-spec fn are_indexes_of(indexes: LinkIndexes, nodes: [Node]) -> Bool {
+spec fn are_indexes_of(indexes: EdgeIndexes, nodes: [Node]) -> Bool {
   every (from, key, to), index in indexes {
     from < nodes.size
-      and nodes[from].links.get(index) is some(link)
-      and link.key == key
-      and link.to == to
+      and nodes[from].edges.get(index) is some(edge)
+      and edge.key == key
+      and edge.to == to
   }
 }
 
-// `link_id` looks through a node's links, and one body may have most of the site's.
-fn index_body_links(nodes: [Node]) -> LinkIndexes {
+// `edge_id` looks through a node's edges, and one body may have most of the site's.
+fn index_body_edges(nodes: [Node]) -> EdgeIndexes {
   claim are_indexes_of(result, nodes)
 
-  var indexes: LinkIndexes = Map()
+  var indexes: EdgeIndexes = Map()
   for from, node in nodes {
-    for index, link in node.links {
-      if node.place.is_body() or nodes[link.to].place.is_body() {
-        indexes[(from, link.key, link.to)] = index
+    for index, edge in node.edges {
+      if node.place.is_body() or nodes[edge.to].place.is_body() {
+        indexes[(from, edge.key, edge.to)] = index
       }
     }
   }
@@ -257,13 +257,13 @@ fn add_passages(edit nodes: List<Node>, ids: Map<Place, NodeId>, state: State, s
   claim has_all_passages(nodes, state, site_name)
 
   spec first = nodes
-  indexes = index_body_links(nodes)
+  indexes = index_body_edges(nodes)
   for row in state.passages.all().under(site_name) {
     invariant has_same_moves(nodes, first)
     invariant every id in 0..nodes.size {
-      every i in 0..nodes[id].links.size {
-        every j in nodes[id].links[i].onward {
-          passage_of(first, first[id], first[id].links[i], j) is some(passage)
+      every i in 0..nodes[id].edges.size {
+        every j in nodes[id].edges[i].onward {
+          passage_of(first, first[id], first[id].edges[i], j) is some(passage)
             and passage.arriving.from != passage.arriving.to
             and state.passages.row((site_name, passage)) is not none
         }
@@ -277,7 +277,7 @@ fn add_passages(edit nodes: List<Node>, ids: Map<Place, NodeId>, state: State, s
         or (position_of(ids, indexes, passage.arriving) is some((id, i))
           and position_of(ids, indexes, passage.leaving) is some((_, j))
           and passage.arriving.to == passage.leaving.from
-          and nodes[id].links[i].onward.has(j))
+          and nodes[id].edges[i].onward.has(j))
     }
 
     Passage { arriving, leaving } = row.key().1
@@ -286,55 +286,55 @@ fn add_passages(edit nodes: List<Node>, ids: Map<Place, NodeId>, state: State, s
     body = id_in(ids, arriving.to)
     next = indexes[(body, leaving.key, id_in(ids, leaving.to))]
     if arriving.stays() {
-      nodes[body].links[next].follows_stay = true
+      nodes[body].edges[next].follows_stay = true
       continue
     }
 
     index = indexes[(from, arriving.key, body)]
-    prove passage_of(first, first[from], first[from].links[index], next)
+    prove passage_of(first, first[from], first[from].edges[index], next)
       == Passage { arriving, leaving }
-    nodes[from].links[index].onward.push(next)
+    nodes[from].edges[index].onward.push(next)
   }
 
   prove every id in 0..nodes.size {
-    every i in 0..nodes[id].links.size {
-      every j in nodes[id].links[i].onward {
-        passage_of(first, first[id], first[id].links[i], j)
-          == passage_of(nodes, nodes[id], nodes[id].links[i], j)
+    every i in 0..nodes[id].edges.size {
+      every j in nodes[id].edges[i].onward {
+        passage_of(first, first[id], first[id].edges[i], j)
+          == passage_of(nodes, nodes[id], nodes[id].edges[i], j)
       }
     }
   }
 }
 
-spec fn position_of(ids: Map<Place, NodeId>, indexes: LinkIndexes, move: Move) -> (NodeId, Size)? {
+spec fn position_of(ids: Map<Place, NodeId>, indexes: EdgeIndexes, move: Move) -> (NodeId, Size)? {
   from = try ids.get(move.from)
   (from, try indexes.get((from, move.key, try ids.get(move.to))))
 }
 
-fn links_after_page_changes(nodes: [Node]) -> Set<LinkId> {
-  claim every next: LinkId {
+fn edges_after_page_changes(nodes: [Node]) -> Set<EdgeId> {
+  claim every next: EdgeId {
     result.has(next) == any node in nodes { comes_from_other_page(nodes, node, next) }
   }
 
-  var found = Set<LinkId>()
+  var found = Set<EdgeId>()
   for at, node in nodes {
-    invariant every next: LinkId {
+    invariant every next: EdgeId {
       found.has(next) == any done in nodes[..at] { comes_from_other_page(nodes, done, next) }
     }
 
     spec earlier = found
-    for index, link in node.links {
-      invariant every next: LinkId {
+    for index, edge in node.edges {
+      invariant every next: EdgeId {
         found.has(next)
           == (earlier.has(next)
-            or any done in node.links[..index] { enters_before(nodes, node, done, next) })
+            or any done in node.edges[..index] { enters_before(nodes, node, done, next) })
       }
 
-      if link.onward.is_empty() or nodes[link.to].place.state.page == node.place.state.page {
+      if edge.onward.is_empty() or nodes[edge.to].place.state.page == node.place.state.page {
         continue
       }
 
-      found.extend(link.onward.map(next => LinkId { from: link.to, index: next }))
+      found.extend(edge.onward.map(next => EdgeId { from: edge.to, index: next }))
     }
   }
 

@@ -2,14 +2,14 @@
 // A drop is a move to a body from another place on the same page. Each drop is its own stop there,
 // and all other arrivals share one. Any other place is one stop.
 import ./site { KeyName, Place }
-import ./site_map { LinkId, NodeId, SiteMap }
+import ./site_map { EdgeId, NodeId, SiteMap }
 
-pub data Stop { node: NodeId, drop: LinkId? = none }
+pub data Stop { node: NodeId, drop: EdgeId? = none }
 
 pub spec fn Stop.is_on(self, map: SiteMap) -> Bool {
   @node < map.nodes.size
     and if @drop is some(drop) {
-      map.has_link(drop) and map.nodes[drop.from].links[drop.index].to == @node
+      map.has_edge(drop) and map.nodes[drop.from].edges[drop.index].to == @node
     }
 }
 
@@ -22,7 +22,7 @@ pub spec fn Stop.is_named(self, map: SiteMap, name: StopName) -> Bool {
       name.drop is some((place, key))
         and map.nodes.get(drop.from) is some(from)
         and from.place == place
-        and from.links.get(drop.index)?.key == key
+        and from.edges.get(drop.index)?.key == key
     } else {
       name.drop is none
     }
@@ -34,33 +34,33 @@ pub fn Stop.name(self, map: SiteMap) -> StopName {
   place = map.place(@node)
   drop = @drop else return StopName { place, drop: none }
   from = map.nodes[drop.from]
-  StopName { place, drop: (from.place, from.links[drop.index].key) }
+  StopName { place, drop: (from.place, from.edges[drop.index].key) }
 }
 
 // Returns the stop that a move arrives at, if it comes from another place.
-pub fn reached_by(map: SiteMap, link: LinkId) -> Stop {
-  require link.from < map.nodes.size and link.index < map.nodes[link.from].links.size
-  spec target = map.nodes[link.from].links[link.index].to
+pub fn reached_by(map: SiteMap, edge: EdgeId) -> Stop {
+  require edge.from < map.nodes.size and edge.index < map.nodes[edge.from].edges.size
+  spec target = map.nodes[edge.from].edges[edge.index].to
   spec end = map.nodes[target].place
-  spec is_from_same_page = map.nodes[link.from].place.state.page == end.state.page
+  spec is_from_same_page = map.nodes[edge.from].place.state.page == end.state.page
   claim result.node == target
-  claim result.drop == if end.control == "body" and is_from_same_page { some(link) } else { none }
+  claim result.drop == if end.control == "body" and is_from_same_page { some(edge) } else { none }
 
-  node = map.nodes[link.from].links[link.index].to
+  node = map.nodes[edge.from].edges[edge.index].to
   to = map.place(node)
-  is_drop = to.is_body() and to.state.page == map.place(link.from).state.page
-  Stop { node, drop: if is_drop { link } else { none } }
+  is_drop = to.is_body() and to.state.page == map.place(edge.from).state.page
+  Stop { node, drop: if is_drop { edge } else { none } }
 }
 
-// Returns where one of its node's links leads. A press that stays is no new arrival.
+// Returns where one of its node's edges leads. A press that stays is no new arrival.
 pub fn Stop.after(self, map: SiteMap, index: Size) -> Stop {
-  require @node < map.nodes.size and index < map.nodes[@node].links.size
-  claim result.node == map.nodes[@node].links[index].to
+  require @node < map.nodes.size and index < map.nodes[@node].edges.size
+  claim result.node == map.nodes[@node].edges[index].to
   claim result
-    == if result.node == @node { self } else { reached_by(map, LinkId { from: @node, index }) }
+    == if result.node == @node { self } else { reached_by(map, EdgeId { from: @node, index }) }
 
-  if map.nodes[@node].links[index].to == @node { return self }
-  reached_by(map, LinkId { from: @node, index })
+  if map.nodes[@node].edges[index].to == @node { return self }
+  reached_by(map, EdgeId { from: @node, index })
 }
 
 // Returns them in the order of their places. At a body the shared stop is first, if focus has been
@@ -72,10 +72,10 @@ pub fn all(map: SiteMap) -> List<Stop> {
   for from, node in map.nodes {
     invariant are_on(drops, map)
 
-    for index, link in node.links {
-      if link.to == from or not map.place(link.to).is_body() { continue }
-      stop = reached_by(map, LinkId { from, index })
-      if stop.drop is none { _ = entered.add(link.to) } else { drops[link.to].push(stop) }
+    for index, edge in node.edges {
+      if edge.to == from or not map.place(edge.to).is_body() { continue }
+      stop = reached_by(map, EdgeId { from, index })
+      if stop.drop is none { _ = entered.add(edge.to) } else { drops[edge.to].push(stop) }
     }
   }
 
@@ -100,47 +100,47 @@ spec fn are_on(groups: [List<Stop>], map: SiteMap) -> Bool {
 
 fn drop_order(map: SiteMap, stop: Stop) -> (NodeId, KeyName) {
   drop = stop.drop else panic("it's a drop")
-  (drop.from, map.nodes[drop.from].links[drop.index].key)
+  (drop.from, map.nodes[drop.from].edges[drop.index].key)
 }
 
 // ## What has been tried
 
-// Whether someone took this link of its node from this stop.
+// Whether someone took this edge of its node from this stop.
 pub spec fn Stop.has_taken(self, map: SiteMap, index: Int) -> Bool {
   if not @is_on(map) { return false }
   node = map.nodes[@node]
-  link = node.links.get(index) else return false
+  edge = node.edges.get(index) else return false
   if @drop is some(drop) {
-    return any next in map.nodes[drop.from].links[drop.index].onward { next == index }
+    return any next in map.nodes[drop.from].edges[drop.index].onward { next == index }
   }
 
   node.place.control != "body"
-    or link.tally.after_loads > 0
-    or link.tally.after_others > 0
-    or map.after_page_changes.has(LinkId { from: @node, index })
+    or edge.tally.after_loads > 0
+    or edge.tally.after_others > 0
+    or map.after_page_changes.has(EdgeId { from: @node, index })
 }
 
-// Returns the positions, among its node's links, of the moves that were made from this stop.
+// Returns the positions, among its node's edges, of the moves that were made from this stop.
 pub fn Stop.moves(self, map: SiteMap) -> List<Size> {
   claim if @is_on(map) {
     every index: Size { result.has(index) == @has_taken(map, index) }
   }
 
-  if @drop is some(drop) { return map.nodes[drop.from].links[drop.index].onward }
+  if @drop is some(drop) { return map.nodes[drop.from].edges[drop.index].onward }
   node = map.nodes[@node]
   is_body = node.place.is_body()
-  List.filled_by(node.links.size, index => Size(index)).filter(index => {
-    link = node.links[index]
+  List.filled_by(node.edges.size, index => Size(index)).filter(index => {
+    edge = node.edges[index]
     not is_body
-      or link.tally.after_loads > 0
-      or link.tally.after_others > 0
-      or map.after_page_changes.has(LinkId { from: @node, index })
+      or edge.tally.after_loads > 0
+      or edge.tally.after_others > 0
+      or map.after_page_changes.has(EdgeId { from: @node, index })
   })
 }
 
 spec fn Stop.has_pressed(self, map: SiteMap, key: KeyName) -> Bool {
   map.nodes.get(@node) is some(node)
-    and any index in 0..node.links.size { node.links[index].key == key and @has_taken(map, index) }
+    and any index in 0..node.edges.size { node.edges[index].key == key and @has_taken(map, index) }
 }
 
 // Whether Tab, Shift+Tab and every exit key that's declared for its state have been pressed here.
@@ -158,12 +158,12 @@ pub fn Stop.untried_keys(self, map: SiteMap) -> List<KeyName> {
   moves = @moves(map)
   prove if @is_on(map) {
     every key: KeyName {
-      @has_pressed(map, key) == moves.any(index => node.links[index].key == key)
+      @has_pressed(map, key) == moves.any(index => node.edges[index].key == key)
     }
   }
 
   map.exit_keys(node.place.state)
-    .filter(key => not moves.any(index => node.links[index].key == key))
+    .filter(key => not moves.any(index => node.edges[index].key == key))
 }
 
 // Whether its exit keys are declared, and each has been pressed here.

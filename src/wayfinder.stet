@@ -2,7 +2,7 @@
 import graph
 import ./routes { is_way, Origin, Route }
 import ./site { typed_key, PageState }
-import ./site_map { Link, LinkId, Node, NodeId, SiteMap }
+import ./site_map { Edge, EdgeId, Node, NodeId, SiteMap }
 import ./stops { Stop }
 
 // What a search has as few of as it can. A route's doubts are its closings of dialogs, which may
@@ -14,9 +14,9 @@ type Measure =
 // This is more than the length of any route that's searched for.
 const high_cost = 1 << 24
 
-fn cost_of(link: Link, measure: Measure = :doubts) -> u32 {
-  closings: u32 = if link.closes_dialog { 1 } else { 0 }
-  typed: u32 = if link.key == typed_key { 1 } else { 0 }
+fn cost_of(edge: Edge, measure: Measure = :doubts) -> u32 {
+  closings: u32 = if edge.closes_dialog { 1 } else { 0 }
+  typed: u32 = if edge.key == typed_key { 1 } else { 0 }
   match measure {
     :doubts => (closings + typed) * high_cost + 1
     :presses => high_cost + typed
@@ -25,13 +25,13 @@ fn cost_of(link: Link, measure: Measure = :doubts) -> u32 {
 
 // A dialog's return to its opener takes steps nowhere new, unless that's the body, where the next
 // key depends on how focus arrived.
-fn is_worth_taking(map: SiteMap, link: Link) -> Bool {
-  link.leads_on() or map.place(link.to).is_body()
+fn is_worth_taking(map: SiteMap, edge: Edge) -> Bool {
+  edge.leads_on() or map.place(edge.to).is_body()
 }
 
 // A search goes from spot to spot, and each node has one. A body's is a dead end. It's followed by
-// a spot for each of the body's links, which only the arrivals that allow that link lead to. So
-// spots are in the order of nodes and links, which is what breaks a tie.
+// a spot for each of the body's edges, which only the arrivals that allow that edge lead to. So
+// spots are in the order of nodes and edges, which is what breaks a tie.
 type Spot = Size
 
 // It keeps its memory between searches, so that each costs only as much as it visits.
@@ -39,18 +39,18 @@ pub type Wayfinder {
   pub readonly map: read SiteMap,
   spots: List<Spot>,     // Each node's own.
   owners: List<NodeId>,  // Each spot's node.
-  trail: List<LinkId?>,  // The link by which a search last came to each spot.
+  trail: List<EdgeId?>,  // The edge by which a search last came to each spot.
   starts: List<Spot>,    // Where the last search began.
   search: graph.Search,
 }
   claim is_layout(@map, @spots, @owners, @map.nodes.size) and @trail.size == @owners.size
-  // **The body.** A search only comes to a spot by a link that allows going on from there.
+  // **The body.** A search only comes to a spot by an edge that allows going on from there.
   claim every spot in 0..@trail.size {
-    if @trail[spot] is some(link) { leads_to_spot(@map, @spots, @owners, link, spot) }
+    if @trail[spot] is some(edge) { leads_to_spot(@map, @spots, @owners, edge, spot) }
   }
 
 spec fn spot_count(node: Node) -> Int {
-  if node.place.control == "body" { 1 + node.links.size } else { 1 }
+  if node.place.control == "body" { 1 + node.edges.size } else { 1 }
 }
 
 // Whether the first `count` nodes each have their own run of spots.
@@ -70,22 +70,22 @@ spec fn leads_to_spot(
   map: SiteMap,
   spots: [Spot],
   owners: [NodeId],
-  link: LinkId,
+  edge: EdgeId,
   spot: Int,
 ) -> Bool {
-  if not map.has_link(link) { return false }
-  Link { to, onward, .. } = map.nodes[link.from].links[link.index]
+  if not map.has_edge(edge) { return false }
+  Edge { to, onward, .. } = map.nodes[edge.from].edges[edge.index]
   owners.get(spot) == to
     and spots.get(to) is some(own)
     and (spot == own or any next in onward { spot == own + 1 + next })
 }
 
-// Whether this link can be taken from this spot.
-spec fn Wayfinder.is_before(self, spot: Int, link: LinkId) -> Bool {
-  @map.has_link(link)
-    and @owners.get(spot) == link.from
-    and (@map.nodes[link.from].place.control != "body"
-      or spot == @spots[link.from] + 1 + link.index)
+// Whether this edge can be taken from this spot.
+spec fn Wayfinder.is_before(self, spot: Int, edge: EdgeId) -> Bool {
+  @map.has_edge(edge)
+    and @owners.get(spot) == edge.from
+    and (@map.nodes[edge.from].place.control != "body"
+      or spot == @spots[edge.from] + 1 + edge.index)
 }
 
 // Whether a route ends at this spot's node, and may take whatever can be taken from the spot.
@@ -101,7 +101,7 @@ spec fn Wayfinder.is_start(self, spot: Int, origin: Origin) -> Bool {
   node = @map.nodes[id]
   (origin is :focus or node.arrivals.has_loaded)
     and (spot == @spots[id]
-      or (node.links.get(spot - @spots[id] - 1) is some(link) and origin.suits(link)))
+      or (node.edges.get(spot - @spots[id] - 1) is some(edge) and origin.suits(edge)))
 }
 
 spec fn Wayfinder.has_layout_of(self, other: Wayfinder) -> Bool {
@@ -116,19 +116,19 @@ pub fn Wayfinder.new(map: SiteMap) -> Wayfinder {
     invariant is_layout(map, spots, owners, id)
 
     spots.push(owners.size)
-    owners.grow_by(if node.place.is_body() { 1 + node.links.size } else { 1 }, id)
+    owners.grow_by(if node.place.is_body() { 1 + node.edges.size } else { 1 }, id)
   }
 
-  trail: List<LinkId?> = List.filled(owners.size, none)
+  trail: List<EdgeId?> = List.filled(owners.size, none)
   search = graph.Search(owners.size)
   Wayfinder { map, spots, owners, trail, starts: [], search }
 }
 
-// Returns the spot from which this link can be taken.
-fn Wayfinder.spot_before(self, link: LinkId) -> Spot {
-  claim if @map.has_link(link) { @is_before(result, link) }
+// Returns the spot from which this edge can be taken.
+fn Wayfinder.spot_before(self, edge: EdgeId) -> Spot {
+  claim if @map.has_edge(edge) { @is_before(result, edge) }
 
-  @spots[link.from] + if @map.place(link.from).is_body() { 1 + link.index } else { 0 }
+  @spots[edge.from] + if @map.place(edge.from).is_body() { 1 + edge.index } else { 0 }
 }
 
 // Returns the spots from which a route can go on, and the one where it ends.
@@ -138,7 +138,7 @@ fn Wayfinder.spots_after(self, route: Route) -> List<Spot> {
 
   var spots: List<Spot> = [@spots[route.end]]
   if @map.place(route.end).is_body() {
-    spots.extend(route.exits().map(index => @spot_before(LinkId { from: route.end, index })))
+    spots.extend(route.exits().map(index => @spot_before(EdgeId { from: route.end, index })))
   }
 
   spots
@@ -163,7 +163,7 @@ fn Wayfinder.run(
   starts: [Spot],
   goal: Spot?,
   measure: Measure,
-  may_take: fn(Link) -> Bool,
+  may_take: fn(Edge) -> Bool,
 ) {
   claim @has_layout_of(old self) and @starts == starts
 
@@ -180,7 +180,7 @@ fn Wayfinder.explore(
   at: Spot,
   so_far: Int,
   measure: Measure,
-  may_take: fn(Link) -> Bool,
+  may_take: fn(Edge) -> Bool,
 ) {
   claim @has_layout_of(old self) and @starts == old @starts
 
@@ -188,41 +188,41 @@ fn Wayfinder.explore(
   map = @map
   node = map.nodes[id]
 
-  // A control's spot has all of its links. A body's own has none, and each after it has one.
+  // A control's spot has all of its edges. A body's own has none, and each after it has one.
   offset = at - @spots[id]
   (first, end) = if node.place.is_body() {
     (max(offset - 1, 0), offset)
   } else {
-    (0, node.links.size)
+    (0, node.edges.size)
   }
 
   for index in first..end {
-    link = node.links[index]
-    cost = cost_of(link, measure)
+    edge = node.edges[index]
+    cost = cost_of(edge, measure)
 
-    // Most links are no better than a known way, and `may_take` may have long names to compare.
-    known = @search.paths.cost(@spots[link.to])
-    if link.onward.is_empty() and known is some(best) and best <= so_far + cost { continue }
-    if not may_take(link) { continue }
+    // Most edges are no better than a known way, and `may_take` may have long names to compare.
+    known = @search.paths.cost(@spots[edge.to])
+    if edge.onward.is_empty() and known is some(best) and best <= so_far + cost { continue }
+    if not may_take(edge) { continue }
 
-    by = LinkId { from: id, index }
+    by = EdgeId { from: id, index }
     prove @is_before(at, by)  // So the trail goes back the way that the search came.
-    @relax(by, @spots[link.to], cost)
-    for next in link.onward {
-      @relax(by, @spot_before(LinkId { from: link.to, index: next }), cost)
+    @relax(by, @spots[edge.to], cost)
+    for next in edge.onward {
+      @relax(by, @spot_before(EdgeId { from: edge.to, index: next }), cost)
     }
   }
 }
 
-inline fn Wayfinder.relax(edit self, link: LinkId, to: Spot, cost: u32) {
-  proved require leads_to_spot(@map, @spots, @owners, link, to)
+inline fn Wayfinder.relax(edit self, edge: EdgeId, to: Spot, cost: u32) {
+  proved require leads_to_spot(@map, @spots, @owners, edge, to)
   claim @has_layout_of(old self) and @starts == old @starts
 
-  if @search.relax(graph.Step { to, cost }) { @trail[to] = link }
+  if @search.relax(graph.Step { to, cost }) { @trail[to] = edge }
 }
 
-// Returns the spot from which the last search got to the goal, and the links that it took.
-fn Wayfinder.trace_back(self, goal: Spot) -> (Spot, List<LinkId>)? {
+// Returns the spot from which the last search got to the goal, and the edges that it took.
+fn Wayfinder.trace_back(self, goal: Spot) -> (Spot, List<EdgeId>)? {
   claim if result is some((start, way)) {
     @starts.has(start)
       and is_way(@map, way)
@@ -234,10 +234,10 @@ fn Wayfinder.trace_back(self, goal: Spot) -> (Spot, List<LinkId>)? {
   }
 
   if @search.paths.cost(goal) is none { return none }
-  var way = List<LinkId>(), at = goal
-  while @trail[at] is some(link) {
+  var way = List<EdgeId>(), at = goal
+  while @trail[at] is some(edge) {
     invariant every i in 0..way.size {
-      @map.has_link(way[i]) and (i == 0 or routes.may_come_after(@map, way[i], way[i - 1]))
+      @map.has_edge(way[i]) and (i == 0 or routes.may_come_after(@map, way[i], way[i - 1]))
     }
 
     invariant if way.is_empty() {
@@ -246,8 +246,8 @@ fn Wayfinder.trace_back(self, goal: Spot) -> (Spot, List<LinkId>)? {
       @is_before(at, way[way.size - 1]) and leads_to_spot(@map, @spots, @owners, way[0], goal)
     }
 
-    way.push(link)
-    at = @spot_before(link)
+    way.push(edge)
+    at = @spot_before(edge)
   }
 
   if not @starts.has(at) {
@@ -258,9 +258,9 @@ fn Wayfinder.trace_back(self, goal: Spot) -> (Spot, List<LinkId>)? {
   (at, way)
 }
 
-// The same, for a way that ends with this link.
-fn Wayfinder.trace_through(self, last: LinkId) -> (Spot, List<LinkId>)? {
-  proved require @map.has_link(last)
+// The same, for a way that ends with this edge.
+fn Wayfinder.trace_through(self, last: EdgeId) -> (Spot, List<EdgeId>)? {
+  proved require @map.has_edge(last)
   claim if result is some((start, way)) {
     @starts.has(start) and is_way(@map, way) and way.last() == last and @is_before(start, way[0])
   }
@@ -285,33 +285,33 @@ fn Wayfinder.run_within(
     starts,
     goal,
     measure,
-    link => is_worth_taking(map, link) and may_enter(map.place(link.to).state),
+    edge => is_worth_taking(map, edge) and may_enter(map.place(edge.to).state),
   )
 }
 
 // Returns the shortest way that stays in one page state. If it starts at a body, that may be after
 // any arrival.
-pub fn Wayfinder.way_between(edit self, from: NodeId, to: NodeId) -> List<LinkId>? {
+pub fn Wayfinder.way_between(edit self, from: NodeId, to: NodeId) -> List<EdgeId>? {
   claim identical(@map, old @map)
   claim if result is some(way) { is_way(@map, way) }
 
   map = @map
   node = map.nodes[from]
-  starts = List.filled_by(node.links.size, index => @spot_before(LinkId { from, index }))
+  starts = List.filled_by(node.edges.size, index => @spot_before(EdgeId { from, index }))
   @run_within(starts, @spots[to], :presses, it => it == node.place.state)
   (_, way) = try @trace_back(@spots[to])
   way
 }
 
-// Extends a route to end with this link, through the page states that `may_enter` allows. Returns
+// Extends a route to end with this edge, through the page states that `may_enter` allows. Returns
 // false, and leaves the route alone, if no such way is known.
 pub fn Wayfinder.extend(
   edit self,
   edit route: Route,
-  last: LinkId,
+  last: EdgeId,
   may_enter: fn(PageState) -> Bool,
 ) -> Bool {
-  proved require identical(route.map, @map) and @map.has_link(last)
+  proved require identical(route.map, @map) and @map.has_edge(last)
   claim route.extends(old route) and (route.ends_with(last) or not result)
 
   @run_within(@spots_after(route), @spot_before(last), :doubts, may_enter)
@@ -320,27 +320,27 @@ pub fn Wayfinder.extend(
   true
 }
 
-// Returns what the whole route would cost if `extend` were given each of these links, or none for
+// Returns what the whole route would cost if `extend` were given each of these edges, or none for
 // one that it can't get to. Less is better.
 pub fn Wayfinder.costs_to_extend(
   edit self,
   route: Route,
-  lasts: [LinkId],
+  lasts: [EdgeId],
   may_enter: fn(PageState) -> Bool,
 ) -> List<Int?> {
   proved require identical(route.map, @map)
   claim identical(@map, old @map)
 
   map = @map
-  so_far = route.steps.sum(step => Int(cost_of(map.nodes[step.from].links[step.index])))
+  so_far = route.steps.sum(step => Int(cost_of(map.nodes[step.from].edges[step.index])))
   @run_within(@spots_after(route), none, :doubts, may_enter)
   lasts.map(last => so_far + try @cost_through(last))
 }
 
-// Returns a route that ends with this link, and starts as near to it as it can. That's further back
-// if the link leaves a body, and was only seen after other moves.
-pub fn focus_through(map: SiteMap, last: LinkId) -> Route {
-  proved require map.has_link(last)
+// Returns a route that ends with this edge, and starts as near to it as it can. That's further back
+// if the edge leaves a body, and was only seen after other moves.
+pub fn focus_through(map: SiteMap, last: EdgeId) -> Route {
+  proved require map.has_edge(last)
   claim identical(result.map, map) and result.ends_with(last)
 
   var route = Route(map, :focus, last.from)
@@ -363,10 +363,10 @@ pub fn focus_through(map: SiteMap, last: LinkId) -> Route {
 // The way to every node from the nearest page load.
 pub type Ways {
   finder: Wayfinder,
-  entrances: Map<NodeId, LinkId>,  // The best move to each body from another page.
+  entrances: Map<NodeId, EdgeId>,  // The best move to each body from another page.
 }
-  claim every id, link in @entrances {
-    @finder.map.has_link(link) and @finder.map.nodes[link.from].links[link.index].to == id
+  claim every id, edge in @entrances {
+    @finder.map.has_edge(edge) and @finder.map.nodes[edge.from].edges[edge.index].to == id
   }
   claim every spot in @finder.starts { @finder.is_start(spot, :load) }
 
@@ -376,38 +376,38 @@ pub fn from_loads(map: SiteMap) -> Ways {
   claim result.are_on(map)
 
   var finder = Wayfinder(map)
-  finder.run(finder.spots_from(:load), none, :doubts, link => is_worth_taking(map, link))
+  finder.run(finder.spots_from(:load), none, :doubts, edge => is_worth_taking(map, edge))
   entrances = finder.best_entrances()
   Ways { finder, entrances }
 }
 
-// Returns what the last search's way would cost if it ended with this link.
-fn Wayfinder.cost_through(self, last: LinkId) -> Int? {
+// Returns what the last search's way would cost if it ended with this edge.
+fn Wayfinder.cost_through(self, last: EdgeId) -> Int? {
   before = try @search.paths.cost(@spot_before(last))
-  before + cost_of(@map.nodes[last.from].links[last.index])
+  before + cost_of(@map.nodes[last.from].edges[last.index])
 }
 
-fn Wayfinder.best_entrances(self) -> Map<NodeId, LinkId> {
-  claim every id, link in result {
-    @map.has_link(link) and @map.nodes[link.from].links[link.index].to == id
+fn Wayfinder.best_entrances(self) -> Map<NodeId, EdgeId> {
+  claim every id, edge in result {
+    @map.has_edge(edge) and @map.nodes[edge.from].edges[edge.index].to == id
   }
 
-  var best = Map<NodeId, LinkId>()
+  var best = Map<NodeId, EdgeId>()
   for from, node in @map.nodes {
-    for index, link in node.links {
-      id = LinkId { from, index }
-      if not @map.place(link.to).is_body() or stops.reached_by(@map, id).drop is not none {
+    for index, edge in node.edges {
+      id = EdgeId { from, index }
+      if not @map.place(edge.to).is_body() or stops.reached_by(@map, id).drop is not none {
         continue
       }
 
       cost = @cost_through(id) else continue
-      if best.get(link.to) is some(rival)
+      if best.get(edge.to) is some(rival)
           and @cost_through(rival) is some(least)
           and least <= cost {
         continue
       }
 
-      best[link.to] = id
+      best[edge.to] = id
     }
   }
 
@@ -426,9 +426,9 @@ pub fn Ways.route_to(self, goal: NodeId) -> Route {
   route
 }
 
-// Returns a route that ends with this link.
-pub fn Ways.route_through(self, last: LinkId) -> Route {
-  proved require @finder.map.has_link(last)
+// Returns a route that ends with this edge.
+pub fn Ways.route_through(self, last: EdgeId) -> Route {
+  proved require @finder.map.has_edge(last)
   claim @are_on(result.map) and result.ends_with(last)
 
   finder = @finder
