@@ -1,6 +1,7 @@
 // Joins one session's events into moves. This is the only place where a move is made from events.
 import server/store
 import ./dialogs { Openings, Visit }
+import ./presses { Declared, Press }
 import ./site { browser, typed_key, KeyName, Move, Place }
 
 // A helper numbers each session's events 1, 2, 3 and so on.
@@ -14,12 +15,6 @@ pub type Action =
 // `place` is where focus was after the action.
 pub data Event { number: EventNumber, action: Action, place: Place }
 
-// How a key press is taken, if it's joined to the event before it.
-pub type PressKind =
-  | named     // It's a move by its own key.
-  | typed     // It's a typed character, and nothing that's kept or returned says which.
-  | browsers  // It's the browser's, such as a reload, and so is like a click.
-
 // How focus came to a body. A press that stays there doesn't change it.
 pub type Approach =
   | by_load
@@ -31,12 +26,16 @@ pub type Observation =
   | ignored   // Its number isn't above the session's last.
   | conflict  // It has the session's last number, but another place.
   | loaded(Place)
-  | focused(Place)
-  | landed(Place)     // A key press reached this place, but it isn't known from where.
-  | came_back(Place)  // The same, but focus may never have left it, so it's like a click.
-  | typed             // A typed character left focus where it was, which adds nothing.
+  | focused(Place)  // It was a click, or a press that's the browser's.
+  // The rest are key presses, as `Press` describes them.
+  | landed(Place)
+  | came_back(Place)
+  | typed_in_place
   | moved(move: Move, closed: Visit?, after: Approach)
 
+// Its last place is `position` if the next press can be joined to that, and otherwise
+// `last_position`. One field and a flag would do, but then every stored session would need
+// converting, since `last_position` was added later.
 pub type Session {
   pub readonly last_number: Int = 0,
   // Where the last event left focus. It's none if that was outside the page, where the helper can't
@@ -57,29 +56,37 @@ pub spec fn Session.openers(self) -> [Move] { @openings.pending() }
 // The last place on a page that an event was stored with.
 pub fn Session.last_place(self) -> Place? { @position else @last_position }
 
-fn Session.set_position(edit self, place: Place?) {
-  @last_position = if place is none { @last_place() } else { none }
-  @position = place
+fn Session.lose_position(edit self) {
+  if @position is not none { @last_position = @position.take() }
 }
 
-pub fn Session.observe(edit self, event: Event, kind: PressKind = :named) -> Observation {
+fn Session.set_position(edit self, place: Place) {
+  if place == browser { return @lose_position() }
+  @position = place
+  @last_position = none
+}
+
+// `declared` is about the event's key, in the state that `position` is in.
+pub fn Session.observe(edit self, event: Event, declared: Declared = :no) -> Observation {
   // **Gaps.** There's a move exactly when a key press directly follows an event on the page, unless
   // it's the browser's, or a typed character that stays.
   spec is_next = event.number == old @last_number + 1
   spec is_joined = is_next and event.action is :press(_) and old @position is not none
-  spec is_typing = is_joined and kind is :typed and old @position == event.place
+  spec is_typed = event.action is :press(key) and presses.is_typed(key, declared)
+  spec is_browsers = event.action is :press(key) and presses.is_browsers(key, event.place, declared)
+  spec is_typing = is_joined and is_typed and old @position == event.place
 
-  claim (result is :moved(_, _, _)) == (is_joined and kind is not :browsers and not is_typing)
+  claim (result is :moved(_, _, _)) == (is_joined and not is_browsers and not is_typing)
   claim if result is :moved(move, _, _) {
     old @position == move.from
       and move.to == event.place
-      and if kind is :typed { move.key == typed_key } else { event.action == :press(move.key) }
+      and if is_typed { move.key == typed_key } else { event.action == :press(move.key) }
   }
 
-  claim if is_joined and kind is :browsers { result == :focused(event.place) }
+  claim if is_joined and is_browsers { result == :focused(event.place) }
 
   // **Typing.** It uses up a number, and the session goes on as if it hadn't happened.
-  claim (result is :typed) == is_typing
+  claim (result is :typed_in_place) == is_typing
   claim if is_typing {
     identical(self, Session { ..old self, last_number: event.number })
   }
@@ -112,53 +119,70 @@ pub fn Session.observe(edit self, event: Event, kind: PressKind = :named) -> Obs
     (old self).openers().has(kept) or (result is :moved(move, _, _) and kept == move)
   }
 
-  place: Place? = if event.place == browser { none } else { event.place }
   if event.number < @last_number { return :ignored }
   if event.number == @last_number {
-    if place == @position { return :ignored }
+    if event.place == (@position else browser) { return :ignored }
 
     // Two helpers may be using one session's name, so the next event could follow either's.
-    @set_position(none)
+    @lose_position()
     return :conflict
   }
 
-  origin = if event.number - 1 == @last_number { @position } else { none }
+  follows_gap = event.number - 1 > @last_number
   @last_number = event.number
-  if kind is :typed and event.action is :press(_) and origin == event.place { return :typed }
-
-  is_back = @last_place() == event.place
-  @set_position(place)
-  after = replace(edit @approach, :unknown)
-  if event.action is :press(key) and origin is some(from) and kind is not :browsers {
-    move = Move { from, key: if kind is :typed { typed_key } else { key }, to: event.place }
-    if move.to.is_body() {
-      @approach = if move.stays() { after } else { :by_move(move) }
-    }
-
-    return :moved(move, @openings.track(move), after)
-  }
-
-  if event.action is :load and event.place.is_body() { @approach = :by_load }
-
-  // The run of key presses is broken, and any dialog may have been closed and opened again.
-  @openings = Openings()
-  match event.action {
+  observation: Observation = match event.action {
     :load => :loaded(event.place)
     :focus => :focused(event.place)
-    :press(_) if origin is not none => :focused(event.place)  // It's the browser's.
-    :press(key) if is_back and not site.is_tab(key) => :came_back(event.place)
-    :press(_) => :landed(event.place)
+    :press(key) => match @take_press(key, event.place, follows_gap, declared) {
+      :move(move) => return @follow(move)
+      :typed_in_place => return :typed_in_place
+      :browsers => :focused(event.place)
+      :landed => :landed(event.place)
+      :came_back => :came_back(event.place)
+    }
+  }
+
+  // The run of key presses is broken, and any dialog may have been closed and opened again.
+  @set_position(event.place)
+  @approach = if event.action is :load and event.place.is_body() { :by_load } else { :unknown }
+  @openings = Openings()
+  observation
+}
+
+fn Session.take_press(
+  self,
+  key: KeyName,
+  to: Place,
+  follows_gap: Bool,
+  declared: Declared,
+) -> Press {
+  if not follows_gap and @position is some(from) {
+    presses.take_joined(Move { from, key, to }, declared)
+  } else {
+    presses.take_unjoined(key, is_at_last_place: @last_place() == to)
   }
 }
+
+fn Session.follow(edit self, move: Move) -> Observation {
+  @set_position(move.to)
+  after = replace(edit @approach, :unknown)
+  if move.to.is_body() {
+    @approach = if move.stays() { after } else { :by_move(move) }
+  }
+
+  :moved(move, @openings.track(move), after)
+}
+
+// ## Two events in a row
 
 fn observe_both(
   take session: Session,
   first: Event,
   second: Event,
-  kinds: (PressKind, PressKind),
+  declared: (Declared, Declared),
 ) -> Observation {
-  _ = session.observe(first, kinds.0)
-  session.observe(second, kinds.1)
+  _ = session.observe(first, declared.0)
+  session.observe(second, declared.1)
 }
 
 // The harm that the gap rule prevents is a move that nobody made. Whatever came before, a move that
@@ -167,16 +191,16 @@ pub proof fn no_move_is_invented(
   session: Session,
   first: Event,
   second: Event,
-  kinds: (PressKind, PressKind),
+  declared: (Declared, Declared),
 ) {
   require first.number >= session.last_number
-  claim if observe_both(session, first, second, kinds) is :moved(move, _, _) {
+  claim if observe_both(session, first, second, declared) is :moved(move, _, _) {
     second.number == first.number + 1 and move.from == first.place and move.from != browser
   }
 }
 
-fn observe_one(take session: Session, event: Event, kind: PressKind) -> Observation {
-  session.observe(event, kind)
+fn observe_one(take session: Session, event: Event, declared: Declared) -> Observation {
+  session.observe(event, declared)
 }
 
 // A move from a body is put down to just what the event before it was, and to nothing earlier,
@@ -185,15 +209,15 @@ pub proof fn no_approach_is_invented(
   session: Session,
   first: Event,
   second: Event,
-  kinds: (PressKind, PressKind),
+  declared: (Declared, Declared),
 ) {
   require first.number >= session.last_number + 1, first.place.control == "body"
-  claim if observe_both(session, first, second, kinds) is :moved(_, _, after) {
-    match observe_one(session, first, kinds.0) {
+  claim if observe_both(session, first, second, declared) is :moved(_, _, after) {
+    match observe_one(session, first, declared.0) {
       :loaded(_) => after is :by_load
       :moved(move, _, earlier) => after
         == if move.from == move.to { earlier } else { :by_move(move) }
-      :typed => after == session.approach
+      :typed_in_place => after == session.approach
       else => after is :unknown
     }
   }

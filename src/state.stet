@@ -4,8 +4,9 @@ part state_rules
 import server/saved_state
 import server/store
 import ./dialogs { Visit }
+import ./presses { Declared }
 import ./rejection { Rejection }
-import ./sessions { Approach, Event, Observation, PressKind, Session }
+import ./sessions { Approach, Event, Observation, Session }
 import ./site { typed_key, Declaration, KeyName, Move, Name, PageState, Passage, Place }
 
 // These are for each site. A report reads a whole site, so they bound its time and memory.
@@ -326,12 +327,12 @@ pub fn State.record(
 
   site_name = key.0
   var session = @session(key)
-  observation = session.observe(event, @kind_of(key, session, event))
+  observation = session.observe(event, @who_declared(key, session, event))
   if observation is :ignored { return observation }
 
   @sessions.put(key, session)
   match observation {
-    :ignored | :conflict | :typed => {}
+    :ignored | :conflict | :typed_in_place => {}
     :loaded(place) => @add_place(site_name, place, Arrivals { has_loaded: true })
     :landed(place) => @add_place(site_name, place, Arrivals { has_landed: true })
     :focused(place) | :came_back(place) =>
@@ -343,23 +344,17 @@ pub fn State.record(
   observation
 }
 
-// A key is pressed in the state where its session's last event left focus, wherever it leads.
-fn State.kind_of(self, key: SessionKey, session: Session, event: Event) -> PressKind {
-  :press(pressed) = event.action else return :named
-  if session.position is some(from) and @is_exit_key(key, from.state, pressed) { return :named }
-  if event.place == site.browser or site.is_reload(pressed) { return :browsers }
-  if site.is_character(pressed) { :typed } else { :named }
-}
-
-// A character also has to be in the declaration of the session's own auditor, or anyone could
-// collect a password by declaring its letters.
-fn State.is_exit_key(self, key: SessionKey, page_state: PageState, pressed: KeyName) -> Bool {
-  if site.is_tab(pressed) { return true }
+// Looks an event's key up for the state where its session's last event left focus.
+fn State.who_declared(self, key: SessionKey, session: Session, event: Event) -> Declared {
+  :press(pressed) = event.action else return :no
+  from = session.position else return :no
   (site_name, auditor, _) = key
-  @declarations.read((site_name, page_state), it => it.exit_keys.has(pressed)) == true
-    and (not site.is_character(pressed)
-      or @own_declarations.read((site_name, auditor, page_state), it => it.exit_keys.has(pressed))
-        == true)
+  if @declarations.read((site_name, from.state), it => it.exit_keys.has(pressed)) != true {
+    return :no
+  }
+
+  own = @own_declarations.read((site_name, auditor, from.state), it => it.exit_keys.has(pressed))
+  if own == true { :latest_and_own } else { :latest }
 }
 
 fn after_recording(take state: State, key: SessionKey, event: Event) -> (State, Observation)? {

@@ -73,7 +73,8 @@ test "typing is accepted on a site that has no room for another move" {
   var state = State {}
   quotas = Quotas { moves: 0 }
   _ = state.record(session_key, tab(1, "a"), quotas)
-  expect state.record(session_key, Event { ..tab(2, "a"), action: :press("x") }, quotas) == :typed
+  expect state.record(session_key, Event { ..tab(2, "a"), action: :press("x") }, quotas)
+    == :typed_in_place
 }
 
 // ## Rules

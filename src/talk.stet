@@ -134,7 +134,7 @@ fn respond(visitor: Visitor, request: protocol.Request) -> Text {
         :ignored => "OK old"
         :conflict => "ERR conflict"
         :landed(_) | :came_back(_) => "OK unjoined"
-        :loaded(_) | :focused(_) | :typed | :moved(_, _, _) => "OK"
+        :loaded(_) | :focused(_) | :typed_in_place | :moved(_, _, _) => "OK"
       }
     }
     :resume(session) =>
