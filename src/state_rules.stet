@@ -33,12 +33,41 @@ spec fn took_move(before: State, after: State, key: SessionKey, move: Move) -> B
     and (now.position else site.browser) == move.to
 }
 
+// Whether a change added this move, or did anything to its counts.
+spec fn counts_move(before: State, after: State, site_name: Name, move: Move) -> Bool {
+  after.moves.row((site_name, move)) != before.moves.row((site_name, move))
+}
+
 // A move is only added or counted as one session on its site takes it, so never across a gap.
 spec fn invents_no_move(before: State, after: State) -> Bool {
   every site_name: Name {
     every move: Move {
-      after.moves.row((site_name, move)) == before.moves.row((site_name, move))
-        or any key: SessionKey { key.0 == site_name and took_move(before, after, key, move) }
+      if counts_move(before, after, site_name, move) {
+        any key: SessionKey { key.0 == site_name and took_move(before, after, key, move) }
+      }
+    }
+  }
+}
+
+// No move is added or counted by a character, unless that's an exit key where the move starts, both
+// in the latest declaration and in that of the auditor who pressed it.
+spec fn names_no_typed_character(before: State, after: State) -> Bool {
+  every key: SessionKey {
+    every move: Move {
+      if counts_move(before, after, key.0, move) and took_move(before, after, key, move) {
+        not before.is_typed_at(key, move.from, move.key)
+      }
+    }
+  }
+}
+
+// No move is added or counted by a press that's the browser's, so none is ever a way out.
+spec fn takes_no_browser_press(before: State, after: State) -> Bool {
+  every site_name: Name {
+    every move: Move {
+      if counts_move(before, after, site_name, move) {
+        not before.is_browser_press(site_name, move)
+      }
     }
   }
 }
@@ -53,31 +82,6 @@ spec fn invents_no_passage(before: State, after: State) -> Bool {
             and took_move(before, after, key, passage.leaving)
             and before.sessions.row(key)?.approach == Approach.by_move(passage.arriving)
         }
-    }
-  }
-}
-
-// No move is added or counted by a character, unless that's an exit key where the move starts, both
-// in the latest declaration and in that of the auditor who pressed it.
-spec fn names_no_typed_character(before: State, after: State) -> Bool {
-  every site_name: Name {
-    every move: Move {
-      after.moves.row((site_name, move)) == before.moves.row((site_name, move))
-        or any key: SessionKey {
-          key.0 == site_name
-            and took_move(before, after, key, move)
-            and not before.is_typed_at(key, move.from, move.key)
-        }
-    }
-  }
-}
-
-// No move is added or counted by a press that's the browser's, so none is ever a way out.
-spec fn takes_no_browser_press(before: State, after: State) -> Bool {
-  every site_name: Name {
-    every move: Move {
-      after.moves.row((site_name, move)) == before.moves.row((site_name, move))
-        or not before.is_browser_press(site_name, move)
     }
   }
 }
