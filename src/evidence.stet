@@ -1,56 +1,19 @@
-// Judges an earlier audit's finding by what has been declared and seen on this site ("here").
+// Tells which of an earlier audit's findings are fixed, by what has been seen on this site
+// ("here").
 import ./dialogs { Visit }
 import ./escapes { Ends }
 import ./findings { Finding }
 import ./loops { Loop }
 import ./order
 import ./reach { is_declared }
+import ./removals { has_gone, was_node_removed, was_removed, Removals }
 import ./side_trips { SideTrips }
 import ./site { browser, tab, KeyName, Name, PageState, Place }
 import ./site_map { NodeId, SiteMap }
 import ./stops { Stop, StopName }
 import ./wayfinder { Wayfinder, Ways }
 
-// ## What the verdicts mean
-
-spec fn was_removed(earlier: SiteMap, here: SiteMap, place: Place) -> Bool {
-  place.control != "body"
-    and is_declared(earlier, place)
-    and here.declarations.has(place.state)
-    and not is_declared(here, place)
-    and every node in here.nodes { node.place != place }
-}
-
-spec fn is_control(map: SiteMap, stop: Stop) -> Bool {
-  map.nodes.get(stop.node) is some(node) and node.place.control != "body"
-}
-
-spec fn is_start(map: SiteMap, found: Loop, stop: Stop) -> Bool {
-  found.members.has(stop)
-    and (is_control(map, stop) or every other in found.members { not is_control(map, other) })
-}
-
-spec fn was_node_removed(earlier: SiteMap, id: Int, here: SiteMap) -> Bool {
-  earlier.nodes.get(id) is some(node) and was_removed(earlier, here, node.place)
-}
-
-pub spec fn has_gone(earlier: SiteMap, finding: Finding, here: SiteMap) -> Bool {
-  visits = earlier.wrong_returns
-  match finding {
-    :closed_loop(found) => every stop in found.members {
-      if is_start(earlier, found, stop) { was_node_removed(earlier, stop.node, here) }
-    }
-    :missed(missed) => was_removed(earlier, here, missed.place)
-    :wrong_return(group) => (group.first() is some(at)
-        and visits.get(at) is some(first)
-        and was_removed(earlier, here, first.opening.from))
-      or every at in group {
-        visits.get(at) is some(visit) and was_removed(earlier, here, visit.closing.from)
-      }
-    :jump(move) => was_removed(earlier, here, move.from)
-    :detour(detour) => was_node_removed(earlier, detour.from, here)
-  }
-}
+// ## What it means to be fixed
 
 spec fn goes_onward(map: SiteMap, from: Int, key: KeyName) -> Bool {
   map.nodes.get(from) is some(node) and any edge in node.edges {
@@ -115,7 +78,7 @@ spec fn is_clear_of(earlier: SiteMap, found: Loop, here: SiteMap, end: Stop) -> 
 
 spec fn was_escaped(earlier: SiteMap, found: Loop, here: SiteMap) -> Bool {
   every stop in found.members {
-    if is_start(earlier, found, stop) and not was_node_removed(earlier, stop.node, here) {
+    if found.has_start(earlier, stop) and not was_node_removed(earlier, stop.node, here) {
       any own: Stop {
         is_same_stop(earlier, stop, here, own) and any end: Stop {
           escapes.has_chain(here, own, end) and is_clear_of(earlier, found, here, end)
@@ -133,40 +96,17 @@ pub proof fn nothing_is_fixed_without_a_move(earlier: SiteMap, finding: Finding,
   claim not was_seen_fixed(earlier, finding, here)
 }
 
-// The harm is that nobody is sent back to a control that was just never declared. Whatever is
-// declared here, a control that the earlier site doesn't declare can't make a finding gone.
-pub proof fn nothing_undeclared_is_gone(earlier: SiteMap, finding: Finding, here: SiteMap) {
-  require has_gone(earlier, finding, here)
-
-  spec visits = earlier.wrong_returns
-  claim match finding {
-    :closed_loop(found) => every stop in found.members {
-      if is_control(earlier, stop) { is_declared(earlier, earlier.nodes[stop.node].place) }
-    }
-    :missed(missed) => is_declared(earlier, missed.place)
-    :wrong_return(group) => (any at in group {
-      visits.get(at) is some(visit) and is_declared(earlier, visit.opening.from)
-    })
-      or every at in group {
-        visits.get(at) is some(visit) and is_declared(earlier, visit.closing.from)
-      }
-    :jump(move) => is_declared(earlier, move.from)
-    :detour(detour) =>
-      earlier.nodes.get(detour.from) is some(node) and is_declared(earlier, node.place)
-  }
-}
-
 // ## What has been seen
 
 pub type Evidence {
   pub readonly earlier: read SiteMap,
   pub readonly here: read SiteMap,
-  removed: Set<Place>,
+  pub readonly removed: Removals,
   declared: Map<Place, Name?>,  // Each declared control, with the one that's read next.
   onward_keys: Set<(NodeId, KeyName)>,  // These went to another declared control, or the browser.
   returns: Set<(NodeId, KeyName, NodeId)>,  // These moves have closed a dialog back to its opener.
 }
-  claim every place: Place { @removed.has(place) == was_removed(@earlier, @here, place) }
+  claim identical(@removed.earlier, @earlier) and identical(@removed.here, @here)
   claim every place: Place { @declared.has(place) == is_declared(@here, place) }
   claim every (from, key) in @onward_keys { goes_onward(@here, from, key) }
   claim every (from, key, to) in @returns { is_return(@here, from, key, to) }
@@ -174,8 +114,8 @@ pub type Evidence {
 pub fn Evidence.new(earlier: SiteMap, here: SiteMap) -> Evidence {
   claim identical(result.earlier, earlier) and identical(result.here, here)
 
-  declared = declared_controls(here)
-  removed = removed_controls(earlier, here, declared)
+  declared = order.declared_controls(here)
+  removed = Removals(earlier, here, declared)
   Evidence {
     earlier,
     here,
@@ -184,30 +124,6 @@ pub fn Evidence.new(earlier: SiteMap, here: SiteMap) -> Evidence {
     onward_keys: onward_keys(here, declared),
     returns: returns(here),
   }
-}
-
-fn declared_controls(map: SiteMap) -> Map<Place, Name?> {
-  claim every place: Place { result.has(place) == is_declared(map, place) }
-
-  var found = Map<Place, Name?>()
-  for state, declaration in map.declarations {
-    invariant every place: Place {
-      found.has(place) == (is_declared(map, place) and not _rest.has(place.state))
-    }
-
-    spec earlier = found
-    for at, control in declaration.controls {
-      invariant every place: Place {
-        found.has(place)
-          == (earlier.has(place)
-            or (place.state == state and declaration.controls[..at].has(place.control)))
-      }
-
-      found[Place { state, control }] = declaration.controls.get(at + 1)
-    }
-  }
-
-  found
 }
 
 fn onward_keys(map: SiteMap, declared: Map<Place, Name?>) -> Set<(NodeId, KeyName)> {
@@ -236,51 +152,6 @@ fn returns(map: SiteMap) -> Set<(NodeId, KeyName, NodeId)> {
   }
 
   found
-}
-
-// ## Gone
-
-fn removed_controls(earlier: SiteMap, here: SiteMap, declared: Map<Place, Name?>) -> Set<Place> {
-  proved require every place: Place { declared.has(place) == is_declared(here, place) }
-  claim every place: Place { result.has(place) == was_removed(earlier, here, place) }
-
-  var found = Set<Place>()
-  for place, _ in declared_controls(earlier) {
-    if not place.is_body()
-        and here.declarations.has(place.state)
-        and not declared.has(place)
-        and here.find(place) is none {
-      found.add(place)
-    }
-  }
-
-  found
-}
-
-// A loop that's wholly at a body is judged from its own stops, and any other from its controls.
-fn starts_of(map: SiteMap, found: Loop) -> List<Stop> {
-  claim every stop: Stop { result.has(stop) == is_start(map, found, stop) }
-
-  var controls = List<Stop>()
-  for member in found.members {
-    if not map.place(member.node).is_body() { controls.push(member) }
-  }
-
-  if controls.is_empty() { found.members } else { controls }
-}
-
-pub fn Evidence.is_gone(self, finding: Finding) -> Bool {
-  claim result == has_gone(@earlier, finding, @here)
-
-  match finding {
-    :closed_loop(found) =>
-      starts_of(@earlier, found).all(it => @removed.has(@earlier.place(it.node)))
-    :missed(missed) => @removed.has(missed.place)
-    :wrong_return(group) => @removed.has(@earlier.wrong_returns[group[0]].opening.from)
-      or group.all(at => @removed.has(@earlier.wrong_returns[at].closing.from))
-    :jump(move) => @removed.has(move.from)
-    :detour(detour) => @removed.has(@earlier.place(detour.from))
-  }
 }
 
 // ## Fixed
@@ -352,7 +223,7 @@ spec fn WayOut.would_fix(self, earlier: SiteMap, found: Loop, here: SiteMap) -> 
     and (every own in @starts { own.is_on(here) })
     and every stop in found.members {
       earlier.nodes.get(stop.node) is some(node)
-        and if is_start(earlier, found, stop) and not was_removed(earlier, here, node.place) {
+        and if found.has_start(earlier, stop) and not was_removed(earlier, here, node.place) {
           any own in @starts { is_same_stop(earlier, stop, here, own) }
         }
     }
@@ -376,7 +247,7 @@ fn Evidence.way_out(self, named: Map<StopName, Stop>, found: Loop) -> WayOut? {
   claim if result is some(way) { way.would_fix(@earlier, found, @here) }
 
   var starts = List<Stop>()
-  needed = starts_of(@earlier, found)
+  needed = found.starts(@earlier)
   for at, stop in needed {
     invariant every done in needed[..at] {
       was_node_removed(@earlier, done.node, @here)

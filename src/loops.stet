@@ -86,6 +86,24 @@ pub spec fn Loop.is_true_of(self, map: SiteMap) -> Bool {
   @is_closed_on(map) and @is_trap == @is_tried_throughout(map)
 }
 
+// Whether a retest judges it from this stop. A loop that's wholly at a body is judged from its own
+// stops, and any other from its controls.
+pub spec fn Loop.has_start(self, map: SiteMap, stop: Stop) -> Bool {
+  @members.has(stop)
+    and (stop.is_control(map) or every other in @members { not other.is_control(map) })
+}
+
+pub fn Loop.starts(self, map: SiteMap) -> List<Stop> {
+  claim every stop: Stop { result.has(stop) == @has_start(map, stop) }
+
+  var controls = List<Stop>()
+  for member in @members {
+    if not map.place(member.node).is_body() { controls.push(member) }
+  }
+
+  if controls.is_empty() { @members } else { controls }
+}
+
 pub fn find(map: SiteMap) -> List<Loop> {
   claim every found in result { found.is_true_of(map) }
 

@@ -1,10 +1,36 @@
 // Compares the observed moves with each page state's reading order.
-import ./site { shift_tab, tab, Declaration, Move, PageState, Place }
+import ./reach { is_declared }
+import ./site { shift_tab, tab, Declaration, Move, Name, PageState, Place }
 import ./site_map { NodeId, SiteMap }
 import ./wayfinder { Wayfinder }
 
 // It's a detour if the next control in reading order takes more key presses than this.
 pub const max_presses = 5
+
+// Returns each declared control, with the one that's read next.
+pub fn declared_controls(map: SiteMap) -> Map<Place, Name?> {
+  claim every place: Place { result.has(place) == is_declared(map, place) }
+
+  var found = Map<Place, Name?>()
+  for state, declaration in map.declarations {
+    invariant every place: Place {
+      found.has(place) == (is_declared(map, place) and not _rest.has(place.state))
+    }
+
+    spec earlier = found
+    for at, control in declaration.controls {
+      invariant every place: Place {
+        found.has(place)
+          == (earlier.has(place)
+            or (place.state == state and declaration.controls[..at].has(place.control)))
+      }
+
+      found[Place { state, control }] = declaration.controls.get(at + 1)
+    }
+  }
+
+  found
+}
 
 // Returns the moves in which Tab goes back in reading order, or Shift+Tab goes on.
 pub fn find_jumps(map: SiteMap, state: PageState, declaration: Declaration) -> List<Move> {

@@ -3,6 +3,7 @@ import ./evidence { Evidence }
 import ./findings { Finding }
 import ./listing
 import ./protocol { Scope }
+import ./removals
 import ./site { KeyName, PageState, Place }
 import ./site_map { SiteMap }
 import ./stops { StopName }
@@ -110,7 +111,7 @@ spec fn Row.is_true_of(
 
   finding = before.get(@at) else return false
   not is_matched(earlier, finding, here, now)
-    and (@verdict is :gone) == evidence.has_gone(earlier, finding, here)
+    and (@verdict is :gone) == removals.has_gone(earlier, finding, here)
     and (@verdict is not :fixed or evidence.was_seen_fixed(earlier, finding, here))
 }
 
@@ -170,7 +171,7 @@ fn earlier_rows(before: [Finding], seen: Evidence, ways: Ways, now: [Finding]) -
   for i, at in unmatched {
     invariant every done in unmatched[..i] { has_row(rows, done) }
 
-    rows.push(Row { verdict: earlier_verdict(seen.is_gone(before[at]), fixed.has(at)), at })
+    rows.push(Row { verdict: earlier_verdict(seen.removed.is_gone(before[at]), fixed.has(at)), at })
   }
 
   rows

@@ -13,6 +13,10 @@ pub spec fn Stop.is_on(self, map: SiteMap) -> Bool {
     }
 }
 
+pub spec fn Stop.is_control(self, map: SiteMap) -> Bool {
+  map.nodes.get(@node) is some(node) and node.place.control != "body"
+}
+
 // A stop in terms that mean the same on any site. A drop is known by its place and key.
 pub data StopName { place: Place, drop: (Place, KeyName)? }
 
