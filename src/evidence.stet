@@ -1,16 +1,13 @@
 // Tells which of an earlier audit's findings are fixed, by what has been seen on this site
 // ("here").
 import ./dialogs { Visit }
-import ./escapes { Ends }
+import ./escapes
 import ./findings { Finding }
-import ./loops { Loop }
 import ./order
 import ./reach { is_declared }
-import ./removals { has_gone, was_node_removed, was_removed, Removals }
-import ./side_trips { SideTrips }
-import ./site { browser, tab, KeyName, Name, PageState, Place }
+import ./removals { has_gone, was_removed, Removals }
+import ./site { browser, tab, KeyName, Name, Place }
 import ./site_map { NodeId, SiteMap }
-import ./stops { Stop, StopName }
 import ./wayfinder { Wayfinder, Ways }
 
 // ## What it means to be fixed
@@ -45,7 +42,7 @@ spec fn was_tabbed_from(here: SiteMap, place: Place) -> Bool {
 // the length of a detour, which come from a search that's only tested.
 pub spec fn was_seen_fixed(earlier: SiteMap, finding: Finding, here: SiteMap) -> Bool {
   match finding {
-    :closed_loop(found) => was_escaped(earlier, found, here)
+    :closed_loop(found) => escapes.was_escaped(earlier, found, here)
     :missed(missed) => any node in here.nodes { node.place == missed.place }
     :wrong_return(group) => every at in group {
       earlier.wrong_returns.get(at) is some(visit)
@@ -57,34 +54,6 @@ pub spec fn was_seen_fixed(earlier: SiteMap, finding: Finding, here: SiteMap) ->
     :detour(detour) => earlier.nodes.get(detour.from) is some(node)
       and is_declared(here, node.place)
       and was_tabbed_from(here, node.place)
-  }
-}
-
-spec fn is_same_stop(earlier: SiteMap, stop: Stop, here: SiteMap, own: Stop) -> Bool {
-  any name: StopName { stop.is_named(earlier, name) and own.is_named(here, name) }
-}
-
-// Whether `end` is in none of the loop's states, nor in a dialog on top of one. It may only be in a
-// dialog at all if one of those states is on top of it.
-spec fn is_clear_of(earlier: SiteMap, found: Loop, here: SiteMap, end: Stop) -> Bool {
-  state = here.nodes.get(end.node)?.place.state else return false
-  (every stop in found.members {
-    earlier.nodes.get(stop.node) is some(member) and not state.is_within(member.place.state)
-  })
-    and (state.dialog == site.nothing or any stop in found.members {
-      earlier.nodes.get(stop.node) is some(member) and member.place.state.is_inside(state)
-    })
-}
-
-spec fn was_escaped(earlier: SiteMap, found: Loop, here: SiteMap) -> Bool {
-  every stop in found.members {
-    if found.has_start(earlier, stop) and not was_node_removed(earlier, stop.node, here) {
-      any own: Stop {
-        is_same_stop(earlier, stop, here, own) and any end: Stop {
-          escapes.has_chain(here, own, end) and is_clear_of(earlier, found, here, end)
-        }
-      }
-    }
   }
 }
 
@@ -164,7 +133,7 @@ pub fn Evidence.fixed_among(self, ways: Ways, before: [Finding], unmatched: [Siz
   }
 
   var fixed = Set<Size>(), finder = Wayfinder(@here)
-  escaped = @escaped_among(before, unmatched)
+  escaped = escapes.find(@removed, before, unmatched)
   for at in unmatched {
     is_fixed = match before[at] {
       :closed_loop(_) => escaped.has(at)
@@ -209,99 +178,4 @@ fn Evidence.has_short_way_on(self, edit finder: Wayfinder, place: Place) -> Bool
   @here.find(Place { state: place.state, control }) is some(to)
     and finder.way_between(from, to) is some(way)
     and way.size <= order.max_presses
-}
-
-// ## Getting out of a loop
-
-// A loop is fixed if a chain gets to one of `ends` from each of `starts`, which are stops here.
-data WayOut { ends: Ends, starts: List<Stop> }
-
-spec fn WayOut.would_fix(self, earlier: SiteMap, found: Loop, here: SiteMap) -> Bool {
-  (every end: Stop {
-    if escapes.is_outside(here, @ends, end) { is_clear_of(earlier, found, here, end) }
-  })
-    and (every own in @starts { own.is_on(here) })
-    and every stop in found.members {
-      earlier.nodes.get(stop.node) is some(node)
-        and if found.has_start(earlier, stop) and not was_removed(earlier, here, node.place) {
-          any own in @starts { is_same_stop(earlier, stop, here, own) }
-        }
-    }
-}
-
-spec fn is_index_of(named: Map<StopName, Stop>, map: SiteMap) -> Bool {
-  every name, stop in named { stop.is_on(map) and stop.is_named(map, name) }
-}
-
-fn stops_by_name(map: SiteMap) -> Map<StopName, Stop> {
-  claim is_index_of(result, map)
-
-  var named = Map<StopName, Stop>()
-  for stop in stops.all(map) { named[stop.name(map)] = stop }
-  named
-}
-
-// Returns none if focus has never been at one of the stops that it needs.
-fn Evidence.way_out(self, named: Map<StopName, Stop>, found: Loop) -> WayOut? {
-  proved require is_index_of(named, @here)
-  claim if result is some(way) { way.would_fix(@earlier, found, @here) }
-
-  var starts = List<Stop>()
-  needed = found.starts(@earlier)
-  for at, stop in needed {
-    invariant every done in needed[..at] {
-      was_node_removed(@earlier, done.node, @here)
-        or any own in starts { is_same_stop(@earlier, done, @here, own) }
-    }
-
-    name = stop.name(@earlier)
-    if not @removed.has(name.place) { starts.push(try named.get(name)) }
-  }
-
-  ends = Ends(found.members.map(stop => @earlier.place(stop.node).state))
-  WayOut { ends, starts }
-}
-
-// Returns the positions of the loops that have a way out from each of their starts.
-fn Evidence.escaped_among(self, before: [Finding], unmatched: [Size]) -> Set<Size> {
-  claim every at in result {
-    before.get(at) is some(:closed_loop(found)) and was_escaped(@earlier, found, @here)
-  }
-
-  // A page may have thousands of loops, so those with the same ends share one search.
-  named = stops_by_name(@here)
-  var groups = Map<Ends, List<(Size, WayOut)>>()
-  for at in unmatched {
-    invariant every ends, group in groups {
-      every (i, way) in group {
-        way.ends == ends
-          and before.get(i) is some(:closed_loop(found))
-          and way.would_fix(@earlier, found, @here)
-      }
-    }
-
-    :closed_loop(found) = before[at] else continue
-    way = @way_out(named, found) else continue
-    groups.get_or_insert(way.ends, []).push((at, way))
-  }
-
-  trips = SideTrips(@here)
-  var escaped = Set<Size>()
-  for ends, group in groups {
-    free = escapes.find(trips, ends, group.flat_map(((_, way)) => way.starts))
-    for (at, way) in group {
-      if way.starts.all(stop => free.has(stop)) {
-        proof if before[at] is :closed_loop(found) { way_out_fixes(way, @earlier, found, @here) }
-        escaped.add(at)
-      }
-    }
-  }
-
-  escaped
-}
-
-proof fn way_out_fixes(way: WayOut, earlier: SiteMap, found: Loop, here: SiteMap) {
-  require way.would_fix(earlier, found, here)
-  require every own in way.starts { escapes.gets_out(here, way.ends, own) }
-  claim was_escaped(earlier, found, here)
 }
