@@ -8,7 +8,8 @@ import ./reach { is_declared }
 import ./removals { has_gone, was_removed, Removals }
 import ./site { browser, tab, KeyName, Name, Place }
 import ./site_map { NodeId, SiteMap }
-import ./wayfinder { Wayfinder, Ways }
+import ./wayfinder { Wayfinder }
+import ./ways { Ways }
 
 // ## What it means to be fixed
 

@@ -8,7 +8,8 @@ import ./routes { Route }
 import ./site { tab, Move, PageState, Place }
 import ./site_map { SiteMap }
 import ./stops { Stop }
-import ./wayfinder { Wayfinder, Ways }
+import ./wayfinder { Wayfinder }
+import ./ways { Ways }
 
 const max_named_controls = 10
 

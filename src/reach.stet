@@ -5,7 +5,7 @@ import graph
 import ./site { Name, PageState, Place }
 import ./site_map { EdgeId, Node, NodeId, SiteMap }
 import ./stops { Stop }
-import ./wayfinder { Ways }
+import ./ways { Ways }
 
 // Why a missed control might yet be reached.
 pub type Doubt = untried_moves | undeclared_state

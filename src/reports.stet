@@ -6,7 +6,7 @@ import ./protocol { Query, Scope }
 import ./site { browser, PageState }
 import ./site_map { Edge, NodeId, SiteMap }
 import ./stops
-import ./wayfinder
+import ./ways { Ways }
 
 pub fn run(map: SiteMap, query: Query, skip: Size) -> Text {
   match query {
@@ -49,7 +49,7 @@ fn list_moves(map: SiteMap, state: PageState, skip: Size) -> Text {
 }
 
 fn list_findings(map: SiteMap, scope: Scope, skip: Size) -> Text {
-  ways = wayfinder.from_loads(map)
+  ways = Ways(map)
   listing.reply(
     findings.find(map, ways, scope),
     skip,
@@ -59,7 +59,7 @@ fn list_findings(map: SiteMap, scope: Scope, skip: Size) -> Text {
 
 // The moves that would settle whether a loop is a trap come first.
 fn list_untried(map: SiteMap, scope: Scope, skip: Size) -> Text {
-  ways = wayfinder.from_loads(map)
+  ways = Ways(map)
   open = stops.all(map).filter(stop => {
     place = map.place(stop.node)
     place != browser and scope.has(place.state) and not stop.untried_keys(map).is_empty()

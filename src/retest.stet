@@ -7,7 +7,7 @@ import ./removals
 import ./site { KeyName, PageState, Place }
 import ./site_map { SiteMap }
 import ./stops { StopName }
-import ./wayfinder { Ways }
+import ./ways { Ways }
 
 // They're listed in this order.
 type Verdict = new | still | unsure | retry | gone | fixed
@@ -179,9 +179,9 @@ fn earlier_rows(before: [Finding], seen: Evidence, ways: Ways, now: [Finding]) -
 
 // Whole sites are compared, since a loop can match one on another page.
 pub fn run(earlier: SiteMap, here: SiteMap, scope: Scope, skip: Size) -> Text {
-  earlier_ways = wayfinder.from_loads(earlier)
+  earlier_ways = Ways(earlier)
   before = findings.find(earlier, earlier_ways, :whole_site)
-  ways = wayfinder.from_loads(here)
+  ways = Ways(here)
   now = findings.find(here, ways, :whole_site)
 
   seen = Evidence(earlier, here)

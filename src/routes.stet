@@ -146,6 +146,24 @@ pub fn Route.follow_way(edit self, way: [EdgeId]) {
   }
 }
 
+// Returns the route that begins at `start`, and takes a way that a search has found.
+pub fn Route.along(map: SiteMap, origin: Origin, start: NodeId, way: [EdgeId]) -> Route {
+  from map
+  require start < map.nodes.size
+  proved require (origin is :focus or map.nodes[start].arrivals.has_loaded) and is_way(map, way)
+  proved require if way.first() is some(first) {
+    node = map.nodes[start]
+    first.from == start and (node.place.control != "body" or origin.suits(node.edges[first.index]))
+  }
+
+  claim identical(result.map, map)
+  claim if way.last() is some(last) { result.ends_with(last) } else { result.end == start }
+
+  var route = Route(map, origin, start)
+  route.follow_way(way)
+  route
+}
+
 // Returns the positions of all the edges that it can follow.
 pub fn Route.exits(self) -> List<Size> {
   claim every index: Size { result.has(index) == @may_follow(index) }

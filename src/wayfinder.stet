@@ -3,7 +3,6 @@ import graph
 import ./routes { is_way, Origin, Route }
 import ./site { typed_key, PageState }
 import ./site_map { Edge, EdgeId, Node, NodeId, SiteMap }
-import ./stops { Stop }
 
 // What a search has as few of as it can. A route's doubts are its closings of dialogs, which may
 // depend on how they were opened, and its typed characters, since steps can't say which to type.
@@ -157,6 +156,8 @@ fn Wayfinder.spots_from(self, origin: Origin) -> List<Spot> {
   spots
 }
 
+// ## Searching, and reading the result
+
 // Searches until it gets to the goal, or else everywhere.
 fn Wayfinder.run(
   edit self,
@@ -270,6 +271,17 @@ fn Wayfinder.trace_through(self, last: EdgeId) -> (Spot, List<EdgeId>)? {
   (start, way)
 }
 
+// Returns what the last search's way to this node costs, or none if it didn't get there.
+pub fn Wayfinder.cost_to(self, goal: NodeId) -> Int? { @search.paths.cost(@spots[goal]) }
+
+// The same, for a way that ends with this edge.
+pub fn Wayfinder.cost_through(self, last: EdgeId) -> Int? {
+  before = try @search.paths.cost(@spot_before(last))
+  before + cost_of(@map.nodes[last.from].edges[last.index])
+}
+
+// ## Searches towards one goal
+
 // Searches the page states that `may_enter` allows.
 fn Wayfinder.run_within(
   edit self,
@@ -353,133 +365,37 @@ pub fn focus_through(map: SiteMap, last: EdgeId) -> Route {
   by_focus = finder.spots_from(:focus)
   finder.run(by_focus + finder.spots_from(:load), finder.spot_before(last), :doubts, _ => true)
   (start, way) = finder.trace_through(last) else panic("someone's session led up to this move")
-  route = Route(map, if by_focus.has(start) { :focus } else { :load }, finder.owners[start])
-  route.follow_way(way)
-  route
+  Route.along(map, if by_focus.has(start) { :focus } else { :load }, finder.owners[start], way)
 }
 
-// ## From the page loads
+// ## One search from all of the page loads
 
-// The way to every node from the nearest page load.
-pub type Ways {
-  finder: Wayfinder,
-  entrances: Map<NodeId, EdgeId>,  // The best move to each body from another page.
+pub spec fn Wayfinder.began_at_loads(self) -> Bool {
+  every spot in @starts { @is_start(spot, :load) }
 }
-  claim every id, edge in @entrances {
-    @finder.map.has_edge(edge) and @finder.map.nodes[edge.from].edges[edge.index].to == id
-  }
-  claim every spot in @finder.starts { @finder.is_start(spot, :load) }
 
-pub spec fn Ways.are_on(self, map: SiteMap) -> Bool { identical(@finder.map, map) }
-
-pub fn from_loads(map: SiteMap) -> Ways {
-  claim result.are_on(map)
+pub fn from_loads(map: SiteMap) -> Wayfinder {
+  claim identical(result.map, map) and result.began_at_loads()
 
   var finder = Wayfinder(map)
   finder.run(finder.spots_from(:load), none, :doubts, edge => is_worth_taking(map, edge))
-  entrances = finder.best_entrances()
-  Ways { finder, entrances }
+  finder
 }
 
-// Returns what the last search's way would cost if it ended with this edge.
-fn Wayfinder.cost_through(self, last: EdgeId) -> Int? {
-  before = try @search.paths.cost(@spot_before(last))
-  before + cost_of(@map.nodes[last.from].edges[last.index])
+// Returns none if that search didn't get there.
+pub fn Wayfinder.load_to(self, goal: NodeId) -> Route? {
+  proved require @began_at_loads()
+  claim if result is some(route) { identical(route.map, @map) and route.end == goal }
+
+  (start, way) = try @trace_back(@spots[goal])
+  Route.along(@map, :load, @owners[start], way)
 }
 
-fn Wayfinder.best_entrances(self) -> Map<NodeId, EdgeId> {
-  claim every id, edge in result {
-    @map.has_edge(edge) and @map.nodes[edge.from].edges[edge.index].to == id
-  }
+// The same, for a route that ends with this edge.
+pub fn Wayfinder.load_through(self, last: EdgeId) -> Route? {
+  proved require @began_at_loads() and @map.has_edge(last)
+  claim if result is some(route) { identical(route.map, @map) and route.ends_with(last) }
 
-  var best = Map<NodeId, EdgeId>()
-  for from, node in @map.nodes {
-    for index, edge in node.edges {
-      id = EdgeId { from, index }
-      if not @map.place(edge.to).is_body() or stops.reached_by(@map, id).drop is not none {
-        continue
-      }
-
-      cost = @cost_through(id) else continue
-      if best.get(edge.to) is some(rival)
-          and @cost_through(rival) is some(least)
-          and least <= cost {
-        continue
-      }
-
-      best[edge.to] = id
-    }
-  }
-
-  best
-}
-
-// If no way to the goal is known, the auditor has to put focus there, so the route starts there.
-// A body may be reached by any arrival.
-pub fn Ways.route_to(self, goal: NodeId) -> Route {
-  claim @are_on(result.map) and result.end == goal
-
-  finder = @finder
-  (start, way) = finder.trace_back(finder.spots[goal]) else return Route(finder.map, :focus, goal)
-  var route = Route(finder.map, :load, finder.owners[start])
-  route.follow_way(way)
-  route
-}
-
-// Returns a route that ends with this edge.
-pub fn Ways.route_through(self, last: EdgeId) -> Route {
-  proved require @finder.map.has_edge(last)
-  claim @are_on(result.map) and result.ends_with(last)
-
-  finder = @finder
-  (start, way) = finder.trace_through(last) else return focus_through(finder.map, last)
-  var route = Route(finder.map, :load, finder.owners[start])
-  route.follow_way(way)
-  route
-}
-
-// Returns none if no way to any of them is known.
-pub fn Ways.nearest(self, ids: [NodeId]) -> NodeId? {
-  claim if result is some(id) { ids.has(id) }
-
-  finder = @finder
-  (_, id) = try ids
-    .filter_map(id => finder.search.paths.cost(finder.spots[id]).map(cost => (cost, id)))
-    .min()
-  id
-}
-
-// A node's own way may end at any of its stops. It will do for a control, or a body that's loaded.
-fn Ways.has_own_way(self, stop: Stop) -> Bool {
-  node = @finder.map.nodes[stop.node]
-  stop.drop is none and (node.arrivals.has_loaded or not node.place.is_body())
-}
-
-pub fn Ways.route_to_stop(self, stop: Stop) -> Route {
-  proved require stop.is_on(@finder.map)
-  claim @are_on(result.map) and result.end == stop.node
-
-  // **Drops.** A drop's steps end with that drop.
-  claim if stop.drop is some(drop) { result.ends_with(drop) }
-
-  if @has_own_way(stop) { return @route_to(stop.node) }
-  last = stop.drop else @entrances.get(stop.node) else return Route(@finder.map, :focus, stop.node)
-  @route_through(last)
-}
-
-// Returns the first of the nearest, or none if no way to any of them is known.
-pub fn Ways.nearest_stop(self, goals: [Stop]) -> Stop? {
-  claim if result is some(stop) { goals.has(stop) }
-
-  (_, at) = try List
-    .filled_by(goals.size, at => @cost_to(goals[at]).map(cost => (cost, at)))
-    .filter_map(it => it)
-    .min()
-  goals[at]
-}
-
-fn Ways.cost_to(self, stop: Stop) -> Int? {
-  finder = @finder
-  if @has_own_way(stop) { return finder.search.paths.cost(finder.spots[stop.node]) }
-  finder.cost_through(try (stop.drop else @entrances.get(stop.node)))
+  (start, way) = try @trace_through(last)
+  Route.along(@map, :load, @owners[start], way)
 }
