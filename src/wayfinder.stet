@@ -41,7 +41,7 @@ pub type Wayfinder {
   trail: List<EdgeId?>,  // The edge by which a search last came to each spot.
   starts: List<Spot>,    // Where the last search began.
   search: graph.Search,
-}
+} where trail.size == search.paths.node_count
   claim is_layout(@map, @spots, @owners, @map.nodes.size) and @trail.size == @owners.size
   // **The body.** A search only comes to a spot by an edge that allows going on from there.
   claim every spot in 0..@trail.size {
@@ -169,8 +169,15 @@ fn Wayfinder.run(
   claim @has_layout_of(old self) and @starts == starts
 
   @starts = starts
-  for spot in starts { @trail[spot] = none }
-  @search.start(starts.map(spot => graph.Step { to: spot, cost: 0 }))
+
+  // One loop does both, so that checking a spot against the trail also checks it for the search.
+  var steps = List<graph.Step>()
+  for spot in starts {
+    @trail[spot] = none
+    steps.push(graph.Step { to: spot, cost: 0 })
+  }
+
+  @search.start(steps)
   while @search.next() is some((at, cost)) and goal != some(at) {
     @explore(at, cost, measure, may_take)
   }
