@@ -219,7 +219,7 @@ fn tab_around(edit route: Route, entrance: Stop, within: ProofOnly<Loop>) {
 // The route ends with the Tab that passes the control by, if it can go on by Tab.
 fn describe_missed(ways: Ways, missed: Missed) -> Text {
   var route = ways.route_to(missed.near)
-  _ = route.press_tab()
+  route.press_tab()
 
   doubt = match missed.doubt {
     none => {

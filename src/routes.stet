@@ -176,13 +176,12 @@ pub fn Route.exits(self) -> List<Size> {
   List.filled_by(node.edges.size, index => Size(index)).filter(index => @can_follow(index))
 }
 
-// Returns false, and leaves the route alone, if it can't go on by Tab.
-pub fn Route.press_tab(edit self) -> Bool {
+// It leaves the route alone if that can't go on by Tab.
+pub fn Route.press_tab(edit self) {
   claim @extends(old self)
 
   edges = @map.nodes[@end].edges
-  @follow(@exits().first_where(index => edges[index].key == tab) else return false)
-  true
+  if @exits().first_where(it => edges[it].key == tab) is some(index) { @follow(index) }
 }
 
 // ## Printing
