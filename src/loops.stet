@@ -1,8 +1,9 @@
 // Finds the loops that no observed move leaves, and decides which of them are traps. It goes on as
 // if side trips weren't there.
 import graph
+import ./older_data { OldMoves }
 import ./side_trips { is_side_trip, SideTrips }
-import ./site_map { NodeId, SiteMap }
+import ./site_map { SiteMap }
 import ./stops { Stop }
 
 pub type Verdict =
@@ -114,7 +115,7 @@ pub fn find(map: SiteMap) -> List<Loop> {
     for next in next_stops(trips, stop) { edges.add(numbers[next]) }
   })
 
-  old_moves = moves_without_stop(trips, all)
+  old_moves = OldMoves(trips, all)
   var found = List<Loop>()
   components = moves.strongly_connected_components().to_lists().map(it => it.sorted())
   for component in components.sorted_by(it => it[0]) {
@@ -124,50 +125,10 @@ pub fn find(map: SiteMap) -> List<Loop> {
     inside = Set.of(members)
     verdict = judge(trips, inside)
     if verdict is :has_exit { continue }
-    if verdict is :trap and members.any(stop => may_have_left(map, stop, old_moves, inside)) {
-      continue
-    }
+    if verdict is :trap and members.any(stop => old_moves.may_leave(map, stop, inside)) { continue }
 
     found.push(Loop { members, is_trap: verdict is :trap })
   }
 
   found
-}
-
-// ## Data from older versions
-
-// For each body, the positions of the edges that were saved without their stop, each with whether
-// it's also known to have been made from some stop.
-type OldMoves = Map<NodeId, Map<Size, Bool>>
-
-fn moves_without_stop(trips: SideTrips, all: [Stop]) -> OldMoves {
-  var found: OldMoves = Map()
-  for id, node in trips.map.nodes {
-    if not node.place.is_body() { continue }
-    for index, edge in node.edges {
-      if edge.lacks_arrival() and not trips.has(node, edge) {
-        found.get_or_insert(id, Map())[index] = false
-      }
-    }
-  }
-
-  for stop in all {
-    edit moves = found.get(stop.node) else continue
-    for index in stop.moves(trips.map) {
-      if moves.has(index) { moves[index] = true }
-    }
-  }
-
-  found
-}
-
-// Such a move may be how someone got out from this stop. That's ruled out once it has been made
-// from another, and its key has been tried at this one.
-fn may_have_left(map: SiteMap, stop: Stop, old_moves: OldMoves, members: Set<Stop>) -> Bool {
-  moves = old_moves.get(stop.node) else return false
-  edges = map.nodes[stop.node].edges
-  tried = Set.of(stop.moves(map).map(index => edges[index].key))
-  moves.any((index, has_stop) => {
-    not members.has(stop.after(map, index)) and not (has_stop and tried.has(edges[index].key))
-  })
 }

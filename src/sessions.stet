@@ -33,9 +33,9 @@ pub type Observation =
   | typed_in_place
   | moved(move: Move, closed: Visit?, after: Approach)
 
-// Its last place is `position` if the next press can be joined to that, and otherwise
-// `last_position`. One field and a flag would do, but then every stored session would need
-// converting, since `last_position` was added later.
+// Its last place is in `position` if the next press can be joined to it, and otherwise in
+// `last_position`. One field and a flag would do, but stored sessions would need converting, since
+// versions 1 to 4 saved only `position` (see older_data.stet).
 pub type Session {
   pub readonly last_number: Int = 0,
   // Where the last event left focus. It's none if that was outside the page, where the helper can't

@@ -112,6 +112,6 @@ pub Move is Ordered
 pub fn Move.stays(self) -> Bool { @from == @to }
 
 // A move to a body, and one that someone then made from there, with none between them but presses
-// that stayed. In data from older versions, `arriving` may itself be such a press.
+// that stayed. In data from version 2 (see older_data.stet), `arriving` may itself be such a press.
 pub data Passage { arriving: Move, leaving: Move }
 pub Passage is Ordered

@@ -16,7 +16,7 @@ pub data Edge {
   tally: Tally,
   closes_dialog: Bool,
   onward: List<Size> = [],  // If it arrives at a body, which of its edges were taken after this.
-  // An older version saved it as following a press that stayed, so its arrival there isn't known.
+  // Version 2 saved it as following a press that stayed, so its arrival there isn't known.
   follows_stay: Bool = false,
 }
 
@@ -27,7 +27,7 @@ pub data EdgeId { from: NodeId, index: Size }
 // only looks on the map like a way from one to another.
 pub fn Edge.leads_on(self) -> Bool { @tally.times > @tally.returns }
 
-// Whether an older version saved a press of it without saying how focus had arrived.
+// Whether version 1 or 2 saved a press of it without its arrival (see older_data.stet).
 pub fn Edge.lacks_arrival(self) -> Bool {
   @follows_stay or @tally.times > @tally.after_loads + @tally.after_moves + @tally.after_others
 }

@@ -1,4 +1,5 @@
 // The stored data. Each key begins with a site's name, so a site's rows are read together.
+// older_data.stet lists the versions before this one, and what their rows lack.
 part state_recording, state_rules
 
 import server/saved_state
@@ -30,7 +31,7 @@ pub data Tally {
   returns: Int = 0,       // The times that it closed a dialog and went back to its opener.
   after_loads: Int = 0,   // The times that it left a body after a load there.
   after_moves: Int = 0,   // The same after a move, which is kept as a Passage.
-  after_others: Int = 0,  // The rest of its times, except those that an older version saved.
+  after_others: Int = 0,  // The rest of its times, except those that version 1 or 2 saved.
 }
 
 pub data Seen {}

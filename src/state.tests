@@ -173,11 +173,11 @@ test "a reload that isn't joined is no click, and another key that reloads is a 
   expect not audit.ask("FINDINGS -").any(it => it.contains("| / - z |"))
 }
 
-// ## Data from older versions
+// ## Data from older versions, which older_data.stet numbers
 
-// Sends a session's events as the version before stops did, which took a press that stays at the
-// body for an arrival.
-fn Audit.load_as_before(edit self, walk: Str) {
+// Sends a session's events as version 2 did, which took a press that stays at the body for an
+// arrival, and every key for a move by that name.
+fn Audit.load_as_version_2(edit self, walk: Str) {
   words = walk.words().list()
   var from = place(words[0]), approach = Approach.by_load
   @load(words[0])
@@ -189,7 +189,7 @@ fn Audit.load_as_before(edit self, walk: Str) {
   }
 }
 
-// Leaves the moves as the first version saved them.
+// Leaves the moves as version 1 saved them.
 fn Audit.forget_arrivals(edit self) {
   for key in @state.passages.all().keys() { @state.passages.remove(key) }
   for (key, tally) in @state.moves.all().to_list() {
@@ -197,10 +197,10 @@ fn Audit.forget_arrivals(edit self) {
   }
 }
 
-// Adds a session as one or the other of the older versions saved it.
+// Adds a session as version 1 or version 2 saved it.
 fn saved_without_stops(walk: Str) -> Audit {
   var audit = Audit()
-  audit.load_as_before(walk)
+  audit.load_as_version_2(walk)
   if each(false, true) { audit.forget_arrivals() }
   audit
 }
@@ -221,7 +221,7 @@ test "moves that were saved without their arrivals have steps that begin with fo
 test "steps don't take a press that stayed at the body for an arrival, even if it was saved as one" {
   var audit = Audit()
   walk = "body Escape body Tab editor Escape body Escape body Tab pay"
-  audit.load_as_before(walk)
+  audit.load_as_version_2(walk)
   expect audit.ask("UNTRIED /").has("/ - pay | Tab Shift+Tab | focus / - pay")
 
   audit.load(walk)
@@ -231,7 +231,7 @@ test "steps don't take a press that stayed at the body for an arrival, even if i
 test "a finding has steps even if its press at the body was only saved after one that stayed" {
   var audit = Audit()
   audit.declare("/ - - a body")
-  audit.load_as_before("body Escape body Tab a")
+  audit.load_as_version_2("body Escape body Tab a")
   expect audit.ask("FINDINGS /") == [
     "jump | / - body | Tab goes against reading order, to a | focus / - body then Tab",
     "loop | / - body | nobody has got out of body, but 2 moves are untried | load / - body",
@@ -283,7 +283,7 @@ test "a visit that was saved so that steps can't follow it doesn't displace one 
 
 test "characters that an older version stored stay as they are" {
   var audit = Audit()
-  audit.load_as_before("a x a y b")
+  audit.load_as_version_2("a x a y b")
   audit.load("a x a y b")
   expect audit.ask("MAP / -")
     == ["a | (typed,hidden) | / - b | 1 time", "a | x | / - a | 1 time", "a | y | / - b | 1 time"]
@@ -292,7 +292,7 @@ test "characters that an older version stored stay as they are" {
 test "the browser's presses that an older version stored are still moves" {
   var audit = Audit()
   audit.declare("/ - - a")
-  audit.load_as_before("a Tab a Shift+Tab a Alt+Tab out")
+  audit.load_as_version_2("a Tab a Shift+Tab a Alt+Tab out")
   expect audit.ask("MAP / -").has("a | Alt+Tab | - - - | 1 time")
   expect audit.ask("FINDINGS -").is_empty()
 }

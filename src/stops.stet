@@ -85,7 +85,8 @@ pub fn all(map: SiteMap) -> List<Stop> {
 
   var found = List<Stop>()
   for id, node in map.nodes {
-    // Older versions didn't record clicks, so a place may have no known arrival at all.
+    // Versions 1 and 2 didn't record clicks (see older_data.stet), so a place may have no known
+    // arrival at all.
     if node.arrivals.has_any() or entered.has(id) or drops[id].is_empty() {
       found.push(Stop { node: id })
     }
