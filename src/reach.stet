@@ -18,8 +18,9 @@ pub data Missed {
 
 // ## What it means to be reached
 
-// Where keys are followed from. A key press after a gap gets the benefit of the doubt. A click
-// doesn't, and nor do the moves that follow one.
+// Where keys are followed from. A landing is an unjoined press that gets the benefit of the doubt,
+// as presses.stet decides. One that only comes back to its session's last place doesn't get it, and
+// nor does a click, or the moves that follow either.
 type Sources = loads | loads_and_landings
 
 spec fn is_source(node: Node, sources: Sources) -> Bool {
