@@ -36,8 +36,16 @@ test "the README's example" {
       KEY s1 11 Tab /cart - note
       """
     expect send("a", session).lines().count(it => it == "OK") == 12
-    expect send("a", "UNTRIED /cart")
-      .starts_with("OK 5 of 5\n/cart - note | Escape | load /cart - body then Tab*2\n")
+
+    untried = """
+      OK 5 of 5
+      /cart - note | Escape | load /cart - body then Tab*2
+      /cart - body | Shift+Tab Escape | load /cart - body
+      /cart - body | Shift+Tab Escape | load /cart - body then Tab Enter Escape
+      /cart - help | Shift+Tab Escape | load /cart - body then Tab
+      /cart faq close | Tab Shift+Tab | load /cart - body then Tab Enter
+      """
+    expect send("a", "UNTRIED /cart") == untried
     expect send("a", "KEY s1 12 Escape /cart - note") == "OK"
 
     findings = """
