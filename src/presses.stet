@@ -4,9 +4,9 @@ import ./site { browser, typed_key, KeyName, Move, Place }
 
 // Where a key is declared as an exit key of the state in which it's pressed.
 pub type Declared =
-  | no      // It's not in the latest declaration.
-  | latest  // It's in the latest, but not in that of the auditor who pressed it.
-  | latest_and_own
+  | no              // It's not in the latest declaration, or it's a Tab, which needn't be.
+  | latest          // It's in the latest declaration.
+  | latest_and_own  // It's also in that of the auditor who pressed it, and it's a character.
 
 pub type Press =
   | move(Move)      // If it was a typed character, the move doesn't say which.

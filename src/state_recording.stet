@@ -142,15 +142,18 @@ pub fn State.record(
   observation
 }
 
-// Looks an event's key up for the state where its session's last event left focus.
+// Looks an event's key up for the state where its session's last event left focus. A lookup is a
+// good part of an event's cost, so it skips those that can't change how the press is taken.
 fn State.who_declared(self, key: SessionKey, session: Session, event: Event) -> Declared {
   :press(pressed) = event.action else return :no
+  if site.is_tab(pressed) { return :no }
   from = session.position else return :no
   (site_name, auditor, _) = key
   if @declarations.read((site_name, from.state), it => it.exit_keys.has(pressed)) != true {
     return :no
   }
 
+  if not site.is_character(pressed) { return :latest }
   own = @own_declarations.read((site_name, auditor, from.state), it => it.exit_keys.has(pressed))
   if own == true { :latest_and_own } else { :latest }
 }
