@@ -214,7 +214,7 @@ fn words_for(steps: [Step]) -> List<Text> {
 
   var words = List<Text>(), done = 0
   while done < steps.size {
-    invariant 0 <= done <= steps.size
+    invariant 0 <= done <= steps.size  // Without this, the proof takes a long search.
 
     // The words so far read back as the steps that are done.
     invariant words.flat_map(word => keys_in(word)) == steps[..done].map(step => step.key.bytes)
